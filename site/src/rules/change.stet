@@ -1,0 +1,103 @@
+// The changes that an amendment can make, and when each of them makes sense.
+part of terms
+
+// A change says what it expects to find, as well as what it leaves. That's how a replay can tell
+// that the ground has shifted under it, where it would otherwise overwrite the backdated change.
+pub type Change =
+  | add_vehicle(Vehicle)
+  | remove_vehicle(Car)
+  | replace_vehicle(outgoing: Car, incoming: Vehicle)
+  | set_cover(car: Car, from: Cover, to: Cover)
+  | set_driver(car: Car, from: Text, to: Text)
+  | add_driver(Driver)
+  | remove_driver(name: Text, successor: Text?)  // The successor takes over their vehicles.
+  | move(from: Address, to: Address)
+
+// Why a change makes no sense. Each case holds what the change ran into.
+pub type Problem =
+  | car_missing(Car)
+  | car_listed(Car)
+  | last_car(Car)
+  | other_cover(Car, Cover)
+  | other_driver(Car, Text)
+  | driver_missing(Text)
+  | driver_listed(Text)
+  | still_drives(Text, Car)
+  | other_address(Address)
+
+pub Change is Json
+pub Problem is Json
+
+pub fn Change.problem(self, terms: Terms) -> Problem? {
+  match self {
+    :add_vehicle(vehicle) => arrival_problem(vehicle, terms)
+    :remove_vehicle(car) if not terms.has_car(car) => :car_missing(car)
+    :remove_vehicle(car) => if terms.vehicles.size == 1 { :last_car(car) } else { none }
+    :replace_vehicle(outgoing, incoming) => {
+      if arrival_problem(incoming, terms) is some(problem) { return problem }
+      if terms.has_car(outgoing) { none } else { :car_missing(outgoing) }
+    }
+    :set_cover(car, from, _) => {
+      at = terms.position_of(car) else return :car_missing(car)
+      found = terms.vehicles[at].cover
+      if found == from { none } else { :other_cover(car, found) }
+    }
+    :set_driver(car, from, to) => {
+      at = terms.position_of(car) else return :car_missing(car)
+      if not terms.has_driver(to) { return :driver_missing(to) }
+      found = terms.vehicles[at].driver
+      if found == from { none } else { :other_driver(car, found) }
+    }
+    :add_driver(driver) if terms.has_driver(driver.name) => :driver_listed(driver.name)
+    :add_driver(_) => none
+    :remove_driver(name, successor) => departure_problem(name, successor, terms)
+    :move(from, _) => if from == terms.address { none } else { :other_address(terms.address) }
+  }
+}
+
+fn arrival_problem(vehicle: Vehicle, terms: Terms) -> Problem? {
+  if terms.has_car(vehicle.car) { return :car_listed(vehicle.car) }
+  if terms.has_driver(vehicle.driver) { none } else { :driver_missing(vehicle.driver) }
+}
+
+fn departure_problem(name: Text, successor: Text?, terms: Terms) -> Problem? {
+  if not terms.has_driver(name) { return :driver_missing(name) }
+  driven = try terms.vehicles.first_where(vehicle => vehicle.driver == name)
+  heir = successor else return :still_drives(name, driven.car)
+  if heir == name { return :still_drives(name, driven.car) }
+  if terms.has_driver(heir) { none } else { :driver_missing(heir) }
+}
+
+pub fn Change.fits(self, terms: Terms) -> Bool { @problem(terms) is none }
+
+// Returns the terms after the change. One that doesn't fit leaves them as they are.
+pub fn Change.applied_to(self, terms: Terms) -> Terms {
+  if not @fits(terms) { return terms }
+
+  var vehicles = copy terms.vehicles, drivers = copy terms.drivers, address = copy terms.address
+  match self {
+    :add_vehicle(vehicle) => vehicles.push(vehicle)
+    :remove_vehicle(car) => _ = vehicles.remove(position(car, terms))
+    :replace_vehicle(outgoing, incoming) => vehicles[position(outgoing, terms)] = incoming
+    :set_cover(car, _, to) => vehicles[position(car, terms)].cover = to
+    :set_driver(car, _, to) => vehicles[position(car, terms)].driver = to
+    :add_driver(driver) => drivers.push(driver)
+    :remove_driver(name, successor) => {
+      drivers.retain(driver => driver.name != name)
+      if successor is some(heir) {
+        vehicles = vehicles.map(vehicle => handed(vehicle, name, heir))
+      }
+    }
+    :move(_, to) => address = to
+  }
+
+  Terms { vehicles, drivers, address }
+}
+
+fn position(car: Car, terms: Terms) -> Size {
+  terms.position_of(car) else panic("a change that fits names a car on the policy")
+}
+
+fn handed(vehicle: Vehicle, from: Text, to: Text) -> Vehicle {
+  if vehicle.driver == from { Vehicle { ..vehicle, driver: to } } else { vehicle }
+}

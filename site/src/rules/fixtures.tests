@@ -1,0 +1,21 @@
+// A small household that the rules' tests share.
+import ./terms { Address, Car, Driver, Terms, Vehicle }
+
+pub const civic = Car { plate: "CIV1", model: "Civic", body: :sedan }
+pub const rav = Car { plate: "RAV4", model: "RAV4", body: :suv }
+pub const fiat = Car { plate: "F500", model: "Fiat", body: :compact }
+
+pub const ann = Driver { name: "Ann", age: :adult }
+pub const bo = Driver { name: "Bo", age: :young }
+pub const cy = Driver { name: "Cy", age: :senior }
+
+pub const home = Address { street: "1 Elm St", area: :suburb }
+pub const flat = Address { street: "2 Dock Rd", area: :city }
+pub const farm = Address { street: "3 Hay Ln", area: :rural }
+
+// Ann drives the Civic, with liability cover, and lives in a suburb.
+pub const opening = Terms(civic, :liability, ann, home)
+
+pub fn driven(car: Car, driver: Driver) -> Vehicle {
+  Vehicle { car, cover: :liability, driver: driver.name }
+}

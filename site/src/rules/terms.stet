@@ -1,0 +1,71 @@
+// What a policy covers on one day: its vehicles, its drivers and its address.
+import json { Json }
+
+part change
+
+pub table Body | label: Str {
+  compact      | "Compact"
+  sedan        | "Sedan"
+  suv          | "SUV"
+  pickup       | "Pickup"
+  sports       | "Sports car"
+}
+
+pub table Cover | label: Str {
+  liability     | "Liability"
+  collision     | "Collision"
+  full          | "Full cover"
+}
+
+pub table Age | label: Str {
+  young       | "Under 25"
+  adult       | "25 to 69"
+  senior      | "70 or over"
+}
+
+pub table Area | label: Str {
+  rural        | "Rural"
+  suburb       | "Suburb"
+  city         | "City"
+}
+
+// A car is known by its plate, and a driver by their name.
+pub data Car { plate: Text, model: Text, body: Body }
+pub data Driver { name: Text, age: Age }
+pub data Address { street: Text, area: Area }
+
+// A car as it's insured, with the name of its main driver.
+pub data Vehicle { car: Car, cover: Cover, driver: Text }
+
+pub type Terms {
+  pub readonly vehicles: List<Vehicle>,
+  pub readonly drivers: List<Driver>,
+  pub readonly address: Address,
+}
+  // There's always something to insure, and someone on the policy to drive it.
+  claim not @vehicles.is_empty()
+  // allow(slow-guard): a household has only a few vehicles and drivers.
+  claim every vehicle in @vehicles { @drivers.any(driver => driver.name == vehicle.driver) }
+  // Nothing is listed twice, so nothing is charged twice.
+  // allow(slow-guard): a household has only a few vehicles and drivers.
+  claim every later in 0..@vehicles.size {
+    every earlier in 0..later { @vehicles[earlier].car.plate != @vehicles[later].car.plate }
+  }
+  // allow(slow-guard): a household has only a few vehicles and drivers.
+  claim every later in 0..@drivers.size {
+    every earlier in 0..later { @drivers[earlier].name != @drivers[later].name }
+  }
+
+pub Terms is Json
+
+pub fn Terms.new(car: Car, cover: Cover, driver: Driver, address: Address) -> Terms {
+  Terms { vehicles: [Vehicle { car, cover, driver: driver.name }], drivers: [driver], address }
+}
+
+pub fn Terms.position_of(self, car: Car) -> Size? {
+  @vehicles.find_where(vehicle => vehicle.car.plate == car.plate)
+}
+
+pub fn Terms.has_car(self, car: Car) -> Bool { @position_of(car) is not none }
+
+pub fn Terms.has_driver(self, name: Str) -> Bool { @drivers.any(driver => driver.name == name) }

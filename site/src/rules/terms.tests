@@ -1,0 +1,60 @@
+import ./fixtures { ann, bo, civic, driven, farm, fiat, flat, home, opening, rav }
+
+// Ann drives the Civic, and Bo the Fiat.
+const family = Terms {
+  vehicles: [driven(civic, ann), driven(fiat, bo)],
+  drivers: [ann, bo],
+  address: home,
+}
+
+fn after(change: Change) -> Terms { change.applied_to(family) }
+fn problem_of(change: Change) -> Problem? { change.problem(family) }
+
+test "vehicles are added, replaced and removed" {
+  (first, second, third) = (driven(civic, ann), driven(fiat, bo), driven(rav, bo))
+  expect after(:add_vehicle(third)) == Terms { ..family, vehicles: [first, second, third] }
+  expect after(:replace_vehicle(civic, third)) == Terms { ..family, vehicles: [third, second] }
+  expect after(:remove_vehicle(civic)) == Terms { ..family, vehicles: [second] }
+}
+
+test "a cover, a main driver or an address changes, and nothing else does" {
+  expect after(:set_cover(fiat, :liability, :full)).vehicles
+    == [driven(civic, ann), Vehicle { car: fiat, cover: :full, driver: "Bo" }]
+  expect after(:set_driver(civic, "Ann", "Bo")).vehicles == [driven(civic, bo), driven(fiat, bo)]
+  expect after(:move(home, flat)) == Terms { ..family, address: flat }
+}
+
+test "a driver who leaves hands their vehicles on" {
+  left = after(:remove_driver("Bo", "Ann"))
+  expect left.drivers == [ann]
+  expect left.vehicles == [driven(civic, ann), driven(fiat, ann)]
+}
+
+test "a change to a vehicle needs the vehicle as it was written for" {
+  expect problem_of(:remove_vehicle(rav)) == some(:car_missing(rav))
+  expect problem_of(:set_cover(rav, :liability, :full)) == some(:car_missing(rav))
+  expect problem_of(:set_driver(rav, "Ann", "Bo")) == some(:car_missing(rav))
+  expect problem_of(:set_cover(civic, :collision, :full)) == some(:other_cover(civic, :liability))
+  expect problem_of(:set_driver(fiat, "Ann", "Bo")) == some(:other_driver(fiat, "Bo"))
+  expect Change.replace_vehicle(fiat, driven(rav, ann)).problem(opening) == some(:car_missing(fiat))
+}
+
+test "nothing is listed twice, and the last vehicle stays" {
+  expect problem_of(:add_vehicle(driven(fiat, ann))) == some(:car_listed(fiat))
+  expect problem_of(:replace_vehicle(civic, driven(fiat, ann))) == some(:car_listed(fiat))
+  expect problem_of(:add_driver(Driver { name: "Bo", age: :adult })) == some(:driver_listed("Bo"))
+  expect Change.remove_vehicle(civic).problem(opening) == some(:last_car(civic))
+}
+
+test "no vehicle is left without a driver" {
+  expect problem_of(:remove_driver("Bo", none)) == some(:still_drives("Bo", fiat))
+  expect problem_of(:remove_driver("Bo", "Bo")) == some(:still_drives("Bo", fiat))
+  expect problem_of(:remove_driver("Bo", "Cy")) == some(:driver_missing("Cy"))
+  expect problem_of(:set_driver(civic, "Ann", "Cy")) == some(:driver_missing("Cy"))
+  expect Change.add_vehicle(driven(rav, bo)).problem(opening) == some(:driver_missing("Bo"))
+}
+
+test "a move starts from the address on the policy, or changes nothing" {
+  expect problem_of(:move(farm, flat)) == some(:other_address(home))
+  expect after(:move(farm, flat)) == family
+}
