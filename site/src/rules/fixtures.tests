@@ -1,5 +1,6 @@
 // A small household that the rules' tests share.
-import ./terms { Address, Car, Driver, Terms, Vehicle }
+import ./history { Entry, History }
+import ./terms { Address, Car, Change, Driver, Terms, Vehicle }
 
 pub const civic = Car { plate: "CIV1", model: "Civic", body: :sedan }
 pub const rav = Car { plate: "RAV4", model: "RAV4", body: :suv }
@@ -18,4 +19,14 @@ pub const opening = Terms(civic, :liability, ann, home)
 
 pub fn driven(car: Car, driver: Driver) -> Vehicle {
   Vehicle { car, cover: :liability, driver: driver.name }
+}
+
+// A year that begins with `opening`, and has an amendment for each of these days and changes.
+pub fn history_of(changes: [(Int, Change)]) -> History {
+  var history = History(opening, 365)
+  for index, (day, written) in changes {
+    history.append(Entry { amendment: index + 1, day, written })
+  }
+
+  history
 }

@@ -1,0 +1,108 @@
+// A policy's year: its opening terms, and each change that has been made since, in order of effect.
+import json { Json }
+import ./rates { Cents, YearLength, prorate, yearly_rate }
+import ./terms { Change, Terms }
+
+// What the administrator did with a change that no longer made sense.
+pub type Decision = rewrite(Change) | withdraw
+
+// One change of one amendment. Days are counted from the policy's first, which is 0. An entry
+// keeps the change as it was written, even once that's been rewritten or withdrawn.
+pub data Entry { amendment: Int, day: Int, written: Change, decision: Decision? = none }
+
+// The change that's in force, or none if it has been withdrawn.
+pub fn Entry.effect(self) -> Change? {
+  match @decision {
+    none => @written
+    some(:rewrite(change)) => change
+    some(:withdraw) => none
+  }
+}
+
+pub fn Entry.fits(self, terms: Terms) -> Bool { (@effect() else return true).fits(terms) }
+
+pub fn Entry.applied_to(self, terms: Terms) -> Terms {
+  (@effect() else return terms).applied_to(terms)
+}
+
+// `versions[i]` has the terms after the first `i` entries.
+pub type History {
+  pub readonly length: YearLength,
+  pub readonly entries: List<Entry>,
+  pub readonly versions: List<Terms>,
+}
+  claim @versions.size == @entries.size + 1
+  claim every entry in @entries { 0 <= entry.day < @length }
+  claim every i in 1..@entries.size { @entries[i - 1].day <= @entries[i].day }
+  // Every change in force makes sense where it stands, and takes effect.
+  claim every i, entry in @entries {
+    entry.fits(@versions[i]) and @versions[i + 1] == entry.applied_to(@versions[i])
+  }
+
+pub fn History.new(opening: Terms, length: YearLength) -> History {
+  History { length, entries: [], versions: [opening] }
+}
+
+pub fn History.latest(self) -> read Terms { @versions[@entries.size] }
+
+// How many entries have taken effect by this day, including its own.
+pub fn History.count_by(self, day: Int) -> Size {
+  claim result <= @entries.size
+  claim every i, entry in @entries { (i < result) == (entry.day <= day) }
+
+  @entries.find_where(entry => entry.day > day) else @entries.size
+}
+
+pub fn History.terms_on(self, day: Int) -> read Terms { @versions[@count_by(day)] }
+
+// The history without the entries that take effect after this day.
+pub fn History.through(self, day: Int) -> History {
+  count = @count_by(day)
+  History { length: @length, entries: @entries[..count], versions: @versions[..count + 1] }
+}
+
+pub fn History.accepts(self, entry: Entry) -> Bool {
+  0 <= entry.day < @length and @count_by(entry.day) == @entries.size and entry.fits(@latest())
+}
+
+pub fn History.append(edit self, entry: Entry) {
+  proved require @accepts(entry)
+  claim @length == old @length and @entries == old @entries + [entry]
+  claim @versions == old @versions + [entry.applied_to((old self).latest())]
+
+  @versions.push(entry.applied_to(@latest()))
+  @entries.push(entry)
+}
+
+pub fn History.price_of_day(self, day: Int) -> Cents {
+  prorate(yearly_rate(@terms_on(day)), day, day + 1, @length)
+}
+
+// The total premium, which is what all of the year's days cost.
+pub fn History.premium(self) -> Cents {
+  claim result == range_list(0, @length).sum(day => @price_of_day(day))
+
+  var total = 0
+  for day in 0..@length { total += @price_of_day(day) }
+  total
+}
+
+// Only the opening terms and the entries are saved. The rest is worked out again as they're read.
+pub data SavedHistory { length: YearLength, opening: Terms, entries: List<Entry> }
+pub SavedHistory is Json
+
+pub History is StandIn {
+  fn stand_in(self) -> SavedHistory {
+    SavedHistory { length: @length, opening: @versions[0], entries: @entries }
+  }
+
+  fn from_stand_in(take saved: SavedHistory) -> History? {
+    var history = History(saved.opening, saved.length)
+    for entry in saved.entries {
+      if not history.accepts(entry) { return none }
+      history.append(entry)
+    }
+
+    history
+  }
+}
