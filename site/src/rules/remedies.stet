@@ -1,0 +1,75 @@
+// The ways to settle a change that no longer makes sense.
+import ./history { Decision }
+import ./terms { Car, Change, Terms, Vehicle }
+
+// The decisions on offer, with withdrawing the change last. The helpers below only guess at what
+// was meant, and the guesses that don't fit are dropped here.
+pub fn remedies(change: Change, terms: Terms) -> List<Decision> {
+  // There's always a way out, and no way out is itself a conflict.
+  claim result.has(:withdraw)
+  claim every decision in result {
+    if decision is :rewrite(other) { other.fits(terms) }
+  }
+
+  var offered = List<Decision>()
+  for guess in guesses(change, terms) {
+    if guess.fits(terms) and guess.applied_to(terms) != terms { offered.push(:rewrite(guess)) }
+  }
+
+  offered.push(:withdraw)
+  offered
+}
+
+fn guesses(change: Change, terms: Terms) -> List<Change> {
+  match change {
+    :add_vehicle(vehicle) if terms.has_car(vehicle.car) => updates_to(vehicle, terms)
+    :add_vehicle(vehicle) => with_a_driver(vehicle, terms).map(it => :add_vehicle(it))
+    :remove_vehicle(car) => like(car, terms).map(it => :remove_vehicle(it.car))
+    :replace_vehicle(outgoing, incoming) => replacements(outgoing, incoming, terms)
+    :set_cover(car, _, to) => like(car, terms).map(it => :set_cover(it.car, it.cover, to))
+    :set_driver(car, _, to) => like(car, terms).flat_map(it => handovers(it, to, terms))
+    :add_driver(_) => []
+    :remove_driver(name, _) => terms.drivers.map(heir => :remove_driver(name, heir.name))
+    :move(_, to) => [:move(terms.address, to)]
+  }
+}
+
+// The vehicle with this car, or if that has gone, all those that could have taken its place.
+fn like(car: Car, terms: Terms) -> List<Vehicle> {
+  terms.vehicles.filter(it => it.car.plate == car.plate or not terms.has_car(car))
+}
+
+// This driver's name, or if they have gone, the names of all those who could stand in.
+fn stand_ins(name: Text, terms: Terms) -> List<Text> {
+  if terms.has_driver(name) { [name] } else { terms.drivers.map(driver => driver.name) }
+}
+
+fn with_a_driver(vehicle: Vehicle, terms: Terms) -> List<Vehicle> {
+  stand_ins(vehicle.driver, terms).map(driver => Vehicle { ..vehicle, driver })
+}
+
+fn handovers(vehicle: Vehicle, to: Text, terms: Terms) -> List<Change> {
+  stand_ins(to, terms).map(name => :set_driver(vehicle.car, vehicle.driver, name))
+}
+
+// The car is on the policy already, but perhaps not as the later amendment wanted it.
+fn updates_to(wanted: Vehicle, terms: Terms) -> List<Change> {
+  like(wanted.car, terms).flat_map(it => [
+    Change.set_cover(it.car, it.cover, wanted.cover),
+    Change.set_driver(it.car, it.driver, wanted.driver),
+  ])
+}
+
+fn replacements(outgoing: Car, incoming: Vehicle, terms: Terms) -> List<Change> {
+  if terms.has_car(incoming.car) {
+    return updates_to(incoming, terms) + [Change.remove_vehicle(outgoing)]
+  }
+
+  var found = List<Change>()
+  for vehicle in with_a_driver(incoming, terms) {
+    for other in like(outgoing, terms) { found.push(:replace_vehicle(other.car, vehicle)) }
+    if not terms.has_car(outgoing) { found.push(:add_vehicle(vehicle)) }
+  }
+
+  found
+}

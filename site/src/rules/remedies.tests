@@ -1,0 +1,43 @@
+import ./fixtures { ann, bo, civic, cy, driven, farm, fiat, flat, home, opening, rav }
+
+// Ann drives the Civic, and Bo the Fiat.
+const family =
+  Change.add_vehicle(driven(fiat, bo)).applied_to(Change.add_driver(bo).applied_to(opening))
+
+fn rewrites(change: Change, terms: Terms = family) -> List<Change> {
+  remedies(change, terms).filter_map(it => if it is :rewrite(other) { some(other) } else { none })
+}
+
+test "a change to a car that has gone can be made to another" {
+  expect rewrites(:set_cover(rav, :collision, :full))
+    == [:set_cover(civic, :liability, :full), :set_cover(fiat, :liability, :full)]
+  expect rewrites(:remove_vehicle(rav)) == [:remove_vehicle(civic), :remove_vehicle(fiat)]
+  expect rewrites(:set_driver(rav, "Ann", "Bo")) == [:set_driver(civic, "Ann", "Bo")]
+  expect rewrites(:replace_vehicle(fiat, driven(rav, ann)), terms: opening)
+    == [:replace_vehicle(civic, driven(rav, ann)), :add_vehicle(driven(rav, ann))]
+}
+
+test "a vehicle whose driver has gone can go to another" {
+  expect rewrites(:add_vehicle(driven(rav, cy)))
+    == [:add_vehicle(driven(rav, ann)), :add_vehicle(driven(rav, bo))]
+  expect rewrites(:remove_driver("Bo", none)) == [:remove_driver("Bo", "Ann")]
+}
+
+test "a change that finds something else in place can be made anyway" {
+  expect rewrites(:move(farm, flat)) == [:move(home, flat)]
+  expect rewrites(:set_cover(fiat, :full, :collision)) == [:set_cover(fiat, :liability, :collision)]
+}
+
+test "a car that came earlier can still get the later amendment's cover and driver" {
+  wanted = Vehicle { car: fiat, cover: :full, driver: "Ann" }
+  updates: List<Change> = [:set_cover(fiat, :liability, :full), :set_driver(fiat, "Bo", "Ann")]
+  expect rewrites(:add_vehicle(wanted)) == updates
+  expect rewrites(:replace_vehicle(civic, wanted)) == updates + [Change.remove_vehicle(civic)]
+}
+
+test "a change that has already happened, or can't, can only be withdrawn" {
+  expect remedies(:add_driver(bo), family) == [:withdraw]
+  expect remedies(:move(farm, home), family) == [:withdraw]
+  expect remedies(:remove_driver("Cy", none), family) == [:withdraw]
+  expect remedies(:remove_vehicle(civic), opening) == [:withdraw]
+}
