@@ -1,0 +1,128 @@
+// Slots an amendment into a history, and replays the later ones on top of it.
+import json { Json }
+import ./history { Decision, Entry, History }
+import ./remedies { remedies }
+import ./terms { Change, Problem, Terms }
+
+// The administrator's answer to a conflict, with the problem that they were looking at.
+pub data Ruling { problem: Problem, decision: Decision }
+pub Ruling is Json
+
+// An amendment that hasn't been issued. Its rulings are keyed by their entries' positions in the
+// history on file.
+pub data Proposal {
+  amendment: Int,
+  day: Int,
+  changes: List<Change>,
+  rulings: Map<Int, Ruling> = Map(),
+}
+
+// A conflict is open until it has a decision.
+pub data Conflict { change: Change, problem: Problem, choices: List<Decision>, decision: Decision? }
+pub data Review { entry: Entry, conflict: Conflict? }
+
+// `own` has a review of each of the proposal's changes, and `later` one of each entry after its
+// day. The first of those is at `first_later` in the history on file.
+pub data Replay { history: History, own: List<Review>, later: List<Review>, first_later: Size }
+
+pub fn Review.is_open(self) -> Bool { @conflict is some(conflict) and conflict.decision is none }
+
+// The entry as it goes into the new history. An open conflict is left without effect for now, so
+// that the rest of the year can still be shown. Such a history can't be issued.
+pub fn Review.outcome(self) -> Entry {
+  conflict = @conflict else return @entry
+  Entry { ..@entry, decision: conflict.decision else :withdraw }
+}
+
+pub fn Replay.is_settled(self) -> Bool {
+  @own.all(it => it.conflict is none) and @later.all(it => not it.is_open())
+}
+
+fn review(entry: Entry, terms: Terms, ruling: Ruling?) -> Review {
+  claim result.entry == entry and result.outcome().fits(terms)
+  claim (result.conflict is none) == entry.fits(terms)
+  claim is_ruled_by(result, ruling)
+
+  change = entry.effect() else return Review { entry, conflict: none }
+  problem = change.problem(terms) else return Review { entry, conflict: none }
+  choices = remedies(change, terms)
+
+  // The form may have changed since the ruling was made, and then it may no longer hold.
+  var decision: Decision? = none
+  if ruling is some(it) and it.problem == problem and choices.has(it.decision) {
+    decision = it.decision
+  }
+
+  Review { entry, conflict: Conflict { change, problem, choices, decision } }
+}
+
+// A conflict only has a decision if the administrator made that one, about that very problem.
+pub spec fn is_ruled_by(review: Review, ruling: Ruling?) -> Bool {
+  conflict = review.conflict else return true
+  decision = conflict.decision else return true
+  ruling == Ruling { problem: conflict.problem, decision }
+}
+
+// Reviews each entry in turn, and appends its outcome.
+fn play(edit history: History, entries: [Entry], rulings: fn(Int) -> Ruling?) -> List<Review> {
+  proved require every entry in entries {
+    0 <= entry.day < history.length and every it in history.entries { it.day <= entry.day }
+  }
+
+  proved require every i in 1..entries.size { entries[i - 1].day <= entries[i].day }
+  spec start = old history.entries.size
+  claim history.length == old history.length
+  claim history.versions[..start + 1] == old history.versions
+  claim history.entries == old history.entries + result.map(it => it.outcome())
+  claim result.size == entries.size
+  claim every i, it in result {
+    it.entry == entries[i]
+      and (it.conflict is none) == it.entry.fits(history.versions[start + i])
+      and is_ruled_by(it, rulings(i))
+  }
+
+  var reviews = List<Review>()
+  for i, entry in entries {
+    reviewed = review(entry, history.latest(), rulings(i))
+    history.append(reviewed.outcome())
+    reviews.push(reviewed)
+  }
+
+  reviews
+}
+
+pub fn Proposal.entries(self) -> List<Entry> {
+  @changes.map(written => Entry { amendment: @amendment, day: @day, written })
+}
+
+// The proposal goes after any amendment that's on file for the same day.
+pub fn replay(on_file: History, proposal: Proposal) -> Replay {
+  require 0 <= proposal.day < on_file.length
+  spec after = result.history
+  spec first = result.first_later
+  claim after.length == on_file.length and first == on_file.count_by(proposal.day)
+
+  // The days before the effective date keep their terms.
+  claim every day in 0..proposal.day { after.terms_on(day) == on_file.terms_on(day) }
+
+  // The new history has the earlier entries, the proposal's, and then every later one.
+  claim after.entries
+    == on_file.entries[..first]
+      + result.own.map(it => it.outcome())
+      + result.later.map(it => it.outcome())
+  claim result.own.map(it => it.entry) == proposal.entries()
+  claim result.later.map(it => it.entry) == on_file.entries[first..]
+
+  // A later entry is raised just when it no longer makes sense, and only a ruling settles it.
+  claim every i, it in result.later {
+    (it.conflict is none) == it.entry.fits(after.versions[first + proposal.changes.size + i])
+      and is_ruled_by(it, proposal.rulings.get(first + i))
+  }
+
+  first_later = on_file.count_by(proposal.day)
+  var history = on_file.through(proposal.day)
+  own = play(edit history, proposal.entries(), _ => none)
+  later =
+    play(edit history, on_file.entries[first_later..], i => proposal.rulings.get(first_later + i))
+  Replay { history, own, later, first_later }
+}

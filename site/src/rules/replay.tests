@@ -1,0 +1,71 @@
+import ./fixtures { ann, bo, civic, driven, farm, fiat, flat, history_of, home, rav }
+
+// Bo joins on day 50, the Civic gets full cover on day 200, and they move on day 250.
+const on_file = history_of([
+  (50, :add_driver(bo)),
+  (200, :set_cover(civic, :liability, :full)),
+  (250, :move(home, flat)),
+])
+
+const swap = Proposal {
+  amendment: 4,
+  day: 120,
+  changes: [:replace_vehicle(civic, driven(rav, ann))],
+}
+
+const cover_the_rav = Decision.rewrite(:set_cover(rav, :liability, :full))
+
+fn ruled(proposal: Proposal, decision: Decision) -> Proposal {
+  var answered = copy proposal
+  answered.rulings[1] = Ruling { problem: :car_missing(civic), decision }
+  answered
+}
+
+fn problems(reviews: [Review]) -> List<Problem?> { reviews.map(it => it.conflict?.problem) }
+
+test "a later change to the car that was replaced is raised, and the move is kept" {
+  replayed = replay(on_file, swap)
+  expect problems(replayed.later) == [some(:car_missing(civic)), none]
+  expect not replayed.is_settled()
+  expect replayed.history.terms_on(119).vehicles == [driven(civic, ann)]
+  expect replayed.history.terms_on(120).vehicles == [driven(rav, ann)]
+  expect replayed.history.terms_on(250).address == flat
+}
+
+test "a ruling settles the conflict, from the later amendment's own day" {
+  replayed = replay(on_file, ruled(swap, cover_the_rav))
+  expect replayed.is_settled()
+  expect [199, 200].map(day => replayed.history.terms_on(day).vehicles[0].cover)
+    == [:liability, :full]
+}
+
+test "a withdrawn change stays on the record" {
+  replayed = replay(on_file, ruled(swap, :withdraw))
+  expect replayed.is_settled()
+  expect replayed.history.entries[2] == Entry { ..on_file.entries[1], decision: :withdraw }
+}
+
+test "a ruling is ignored once its conflict has gone" {
+  replayed = replay(on_file, Proposal { ..ruled(swap, :withdraw), day: 10, changes: [] })
+  expect replayed.history == on_file
+}
+
+test "a conflict opens again if its ruling no longer answers it" {
+  other_car = Proposal { ..swap, changes: [:replace_vehicle(civic, driven(fiat, ann))] }
+  expect replay(on_file, ruled(other_car, cover_the_rav)).later[0].is_open()
+  other_problem = Proposal { ..swap, changes: [:set_cover(civic, :liability, :collision)] }
+  expect replay(on_file, ruled(other_problem, :withdraw)).later[0].is_open()
+}
+
+test "an amendment for the same day goes after the one on file" {
+  replayed = replay(on_file, Proposal { ..swap, day: 250, changes: [:move(flat, farm)] })
+  expect replayed.later.is_empty() and replayed.is_settled()
+  expect replayed.history.terms_on(250).address == farm
+}
+
+test "the proposal's own changes have to make sense on its day" {
+  replayed =
+    replay(on_file, Proposal { ..swap, day: 49, changes: [:set_driver(civic, "Ann", "Bo")] })
+  expect problems(replayed.own) == [some(:driver_missing("Bo"))]
+  expect not replayed.is_settled()
+}
