@@ -74,16 +74,26 @@ pub fn History.append(edit self, entry: Entry) {
   @entries.push(entry)
 }
 
-pub fn History.price_of_day(self, day: Int) -> Cents {
-  prorate(yearly_rate(@terms_on(day)), day, day + 1, @length)
+// What a day costs is what it adds to the year's running total at its own rate.
+pub spec fn History.price_of_day(self, day: Int) -> Int {
+  rate = yearly_rate(@terms_on(day))
+  rate * (day + 1) / @length - rate * day / @length
+}
+
+// What the days before `end` cost together.
+pub spec fn History.cost_until(self, end: Int) -> Int {
+  range_list(0, end).sum(day => @price_of_day(day))
 }
 
 // The total premium, which is what all of the year's days cost.
 pub fn History.premium(self) -> Cents {
-  claim result == range_list(0, @length).sum(day => @price_of_day(day))
+  claim result == @cost_until(@length)
 
   var total = 0
-  for day in 0..@length { total += @price_of_day(day) }
+  for day in 0..@length {
+    total += prorate(yearly_rate(@terms_on(day)), day, day + 1, @length)
+  }
+
   total
 }
 
