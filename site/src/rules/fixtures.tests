@@ -1,5 +1,7 @@
 // A small household that the rules' tests share.
+import time { Date }
 import ./history { Entry, History }
+import ./policy { Policy }
 import ./terms { Address, Car, Change, Driver, Terms, Vehicle }
 
 pub const civic = Car { plate: "CIV1", model: "Civic", body: :sedan }
@@ -29,4 +31,11 @@ pub fn history_of(changes: [(Int, Change)]) -> History {
   }
 
   history
+}
+
+pub fn date(text: Str) -> Date { Date.parse(text) else panic("that isn't a date") }
+
+// A policy for 2026 that begins with `opening`.
+pub fn new_policy() -> Policy {
+  Policy.open("P-1", "Ann", date("2026-01-01"), opening) else panic("2026 is in the calendar")
 }

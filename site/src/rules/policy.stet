@@ -1,0 +1,106 @@
+// A policy, and the one way to change it, which is to issue a notice.
+import json { Json }
+import time { Date }
+import ./charges
+import ./history { History }
+import ./notice { Notice }
+import ./promises {
+  drops_nothing, is_priced_right, keeps_days_before, leaves_the_past_paid, past_stays_paid,
+}
+import ./rates { YearLength }
+import ./replay { Proposal, Replay, Ruling, replay }
+import ./stretches
+import ./terms { Change, Terms }
+
+// What's on the change form. `rulings` are as in a Proposal.
+pub data Draft {
+  effective: Date? = none,
+  reported: Date? = none,
+  reason: Text = "",
+  changes: List<Change> = [],
+  rulings: Map<Int, Ruling> = Map(),
+}
+
+// What issuing a draft would do. Its figures are provisional until it's ready.
+pub data Preview { replay: Replay, notice: Notice }
+
+pub fn Preview.is_ready(self) -> Bool { not @notice.changes.is_empty() and @replay.is_settled() }
+
+pub data NotReady {}
+
+// Amendment number n has the nth notice.
+pub type Policy {
+  pub readonly number: Text,
+  pub readonly holder: Text,
+  pub readonly start: Date,
+  pub readonly history: History,
+  pub readonly notices: List<Notice>,
+}
+
+pub Policy is Json
+
+// A policy runs for a year, so this is none if it starts in the calendar's last.
+pub fn Policy.open(number: Str, holder: Str, start: Date, opening: Terms) -> Policy? {
+  length = try YearLength.of(time.days_between(start, try start.plus_months(12)))
+  Policy { number, holder, start, history: History(opening, length), notices: [] }
+}
+
+pub fn Policy.date_of(self, day: Int) -> Date {
+  @start.plus_days(day) else panic("a policy's year is within the calendar")
+}
+
+// This is none for a date outside the policy's year.
+pub fn Policy.day_of(self, date: Date?) -> Int? {
+  day = time.days_between(@start, try date)
+  if 0 <= day < @history.length { day } else { none }
+}
+
+pub fn Policy.preview(self, draft: Draft) -> Preview? {
+  claim (result is none) == (@day_of(draft.effective) is none)
+  claim if result is some(it) { is_priced_right(it.notice, @history, it.replay.history) }
+  claim if result is some(it) and it.is_ready() {
+    drops_nothing(it.notice, @history, it.replay.history, draft.rulings)
+  }
+
+  day = try @day_of(draft.effective)
+  amendment = @notices.size + 1
+  replayed =
+    replay(@history, Proposal { amendment, day, changes: draft.changes, rulings: draft.rulings })
+  notice = Notice {
+    amendment,
+    day,
+    reported: draft.reported,
+    reason: draft.reason.trim(),
+    changes: draft.changes,
+    later: replayed.later,
+    stretches: stretches.compare(@history, replayed.history),
+    charges: charges.compare(@history, replayed.history),
+    old_total: @history.premium(),
+    new_total: replayed.history.premium(),
+  }
+
+  Preview { replay: replayed, notice }
+}
+
+pub fn Policy.issue(edit self, draft: Draft) -> ignorable Notice {
+  spec before = old @history
+  claim succeeds == ((old self).preview(draft) is some(it) and it.is_ready())
+  claim if fails { identical(self, old self) }
+  claim if succeeds {
+    @notices == old @notices + [result] and @day_of(draft.effective) == result.day
+  }
+
+  claim if succeeds { keeps_days_before(result.day, before, @history) }
+  claim if succeeds { drops_nothing(result, before, @history, draft.rulings) }
+  claim if succeeds { is_priced_right(result, before, @history) }
+  claim if succeeds { result.adjustment() == @history.premium() - before.premium() }
+  claim if succeeds { leaves_the_past_paid(result, before) }
+
+  previewed = @preview(draft) else fail NotReady {}
+  if not previewed.is_ready() { fail NotReady {} }
+  proof past_stays_paid(previewed.notice, @history, previewed.replay.history)
+
+  @history = previewed.replay.history
+  @notices.push(previewed.notice)
+  previewed.notice
+}

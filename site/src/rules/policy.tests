@@ -1,0 +1,62 @@
+import ./fixtures { ann, bo, civic, date, driven, flat, home, new_policy, opening, rav }
+import ./history { Decision }
+
+// From October 20, which leaves a fifth of the year, the Civic has full cover.
+fn upgraded() -> Policy {
+  var policy = new_policy()
+  policy.issue(Draft {
+    effective: date("2026-10-20"),
+    changes: [:set_cover(civic, :liability, :full)],
+  })
+
+  policy
+}
+
+// From March 15, which leaves four fifths.
+const swap = Draft {
+  effective: date("2026-03-15"),
+  changes: [:replace_vehicle(civic, driven(rav, ann))],
+}
+
+test "nothing is issued until the conflict is settled, and then there's one notice" {
+  var policy = upgraded(), draft = copy swap
+  expect policy.issue(draft) fails NotReady {}
+  expect policy == upgraded()
+
+  decision = Decision.rewrite(:set_cover(rav, :liability, :full))
+  draft.rulings[0] = Ruling { problem: :car_missing(civic), decision }
+  policy.issue(draft)
+
+  // The SUV costs $140 more a year for three fifths of it, and $252 more with full cover for one.
+  expect policy.notices.map(it => it.adjustment()) == [96_00, 84_00 + 50_40]
+  expect (policy.notices[1].old_total, policy.notices[1].new_total) == (736_00, 870_40)
+}
+
+test "withdrawing a change refunds its charge" {
+  var policy = upgraded(), draft = copy swap
+  draft.rulings[0] = Ruling { problem: :car_missing(civic), decision: :withdraw }
+  policy.issue(draft)
+  expect policy.notices[1].adjustment() == 112_00 - 96_00
+}
+
+test "a draft needs a change, and a date within the policy's year" {
+  var policy = new_policy()
+  moving = Draft { changes: [:move(home, flat)] }
+  for effective in [
+    none, some(date("2025-12-31")), some(date("2027-01-01")), some(date("9999-12-31")),
+  ] {
+    expect policy.issue(Draft { ..moving, effective }) fails NotReady {}
+  }
+
+  expect policy.issue(Draft { effective: date("2026-06-01") }) fails NotReady {}
+  policy.issue(Draft { ..moving, effective: date("2026-12-31") })
+  policy.issue(Draft { effective: date("2026-01-01"), changes: [:add_driver(bo)] })
+  expect policy.notices.map(it => it.adjustment()) == [49, 180_00]
+}
+
+test "a year that has February 29 has 366 days" {
+  lengths = ["2027-02-28", "2027-03-01", "2028-02-29", "9999-06-01"].map(
+    start => Policy.open("P-1", "Ann", date(start), opening)?.history.length
+  )
+  expect lengths == [some(365), some(366), some(365), none]
+}

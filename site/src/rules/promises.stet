@@ -1,0 +1,79 @@
+// What an issued notice promises about the histories before and after it. Nothing here runs.
+// `Policy.issue` claims each of these, and the lemmas are the steps that its proof needs.
+import ./history { Entry, History }
+import ./notice { Notice }
+import ./replay { Review, Ruling }
+import ./stretches { is_true_to, tiles }
+
+// The days before this one keep their terms and their price.
+pub spec fn keeps_days_before(day: Int, before: History, after: History) -> Bool {
+  after.length == before.length and every earlier in 0..day {
+    after.terms_on(earlier) == before.terms_on(earlier)
+      and after.price_of_day(earlier) == before.price_of_day(earlier)
+  }
+}
+
+// Every day is in just one of the notice's stretches, at its own terms and price, and the
+// stretches' differences add up to the new total premium minus the old one.
+pub spec fn is_priced_right(notice: Notice, before: History, after: History) -> Bool {
+  tiles(notice.stretches, before.length)
+    and (every stretch in notice.stretches { is_true_to(stretch, before, after) })
+    and notice.old_total == before.cost_until(before.length)
+    and notice.new_total == after.cost_until(after.length)
+    and notice.stretches.sum(it => it.new_price - it.old_price)
+      == notice.new_total - notice.old_total
+}
+
+// The entries up to the effective date are untouched, and each later one is accounted for.
+pub spec fn drops_nothing(
+  notice: Notice,
+  before: History,
+  after: History,
+  rulings: Map<Int, Ruling>,
+) -> Bool {
+  first = before.count_by(notice.day)
+  after.entries[..first] == before.entries[..first]
+    and after.entries.size == before.entries.size + notice.changes.size
+    and notice.later.size == before.entries.size - first
+    and every i, listed in notice.later {
+      is_accounted_for(
+        before.entries[first + i],
+        after.entries[first + notice.changes.size + i],
+        listed,
+        rulings.get(first + i),
+      )
+    }
+}
+
+// The notice lists the entry. It's as it was, or else the administrator ruled on it, and then both
+// the entry and the notice have that decision.
+spec fn is_accounted_for(was: Entry, now: Entry, listed: Review, ruling: Ruling?) -> Bool {
+  conflict = listed.conflict else return listed.entry == was and now == was
+  made = ruling else return false
+  listed.entry == was
+    and conflict.decision == made.decision
+    and now == Entry { ..was, decision: made.decision }
+}
+
+// Nobody is billed again for days before the effective date, or gets back what they paid for them.
+pub spec fn leaves_the_past_paid(notice: Notice, before: History) -> Bool {
+  (every it in notice.stretches { it.until > notice.day or it.new_price == it.old_price })
+    and notice.new_total >= before.cost_until(notice.day)
+}
+
+pub proof fn past_stays_paid(notice: Notice, before: History, after: History) {
+  require 0 <= notice.day < before.length
+  require keeps_days_before(notice.day, before, after) and is_priced_right(notice, before, after)
+  claim leaves_the_past_paid(notice, before)
+
+  prove every it in notice.stretches { it.from >= 0 }
+  prove every it in notice.stretches {
+    it.was == before.terms_on(it.from) and it.now == after.terms_on(it.from)
+  }
+
+  prove every it in notice.stretches { it.until > notice.day or it.was == it.now }
+  prove every end in 0..=notice.day { after.cost_until(end) == before.cost_until(end) }
+  prove every end in notice.day..=after.length {
+    after.cost_until(end) >= after.cost_until(notice.day)
+  }
+}
