@@ -1,0 +1,94 @@
+// How the page puts changes, problems, dates and money into words.
+import locale
+import ./rules/history { Decision }
+import ./rules/policy { Policy }
+import ./rules/rates { Cents }
+import ./rules/terms { Change, Problem, Vehicle }
+
+pub fn money(cents: Cents) -> Text { locale.money_minor(cents, "USD") }
+
+pub fn signed_money(cents: Cents) -> Text {
+  sign = if cents > 0 { "+" } else if cents < 0 { "−" } else { "" }
+  "{sign}{money(cents.abs())}"
+}
+
+pub table Direction | label: Str {
+  extra             | "Extra premium"
+  refund            | "Refund"
+  even              | "Nothing to pay"
+}
+
+pub fn direction(cents: Cents) -> Direction {
+  if cents > 0 { :extra } else if cents < 0 { :refund } else { :even }
+}
+
+pub fn long_day(policy: Policy, day: Int) -> Text { locale.date(policy.date_of(day)) }
+
+pub fn short_day(policy: Policy, day: Int) -> Text {
+  locale.date(policy.date_of(day), :month_and_day)
+}
+
+// The first and the last of the days in `from..until`.
+pub fn days(policy: Policy, from: Int, until: Int) -> Text {
+  if until == from + 1 { return short_day(policy, from) }
+  "{short_day(policy, from)} – {short_day(policy, until - 1)}"
+}
+
+pub fn year(policy: Policy) -> Text {
+  "{long_day(policy, 0)} to {long_day(policy, policy.history.length - 1)}"
+}
+
+pub data Phrase { title: Text, detail: Text }
+
+pub fn change(it: Change) -> Phrase {
+  (title, detail) = match it {
+    :add_vehicle(vehicle) => ("Add the {vehicle.car.model}", particulars(vehicle))
+    :remove_vehicle(car) => ("Remove the {car.model}", "{car.plate}")
+    :replace_vehicle(outgoing, incoming) => (
+      "Replace the {outgoing.model} with the {incoming.car.model}",
+      "{outgoing.plate} → {particulars(incoming)}",
+    )
+    :set_cover(car, from, to) => (
+      "Put the {car.model} on {to.label.lower_ascii()}",
+      "{car.plate} · was on {from.label.lower_ascii()}",
+    )
+    :set_driver(car, from, to) =>
+      ("Make {to} the {car.model}’s main driver", "{car.plate} · was {from}")
+    :add_driver(driver) => ("Add {driver.name} as a driver", "{driver.age.label}")
+    :remove_driver(name, none) => ("Remove {name} as a driver", "")
+    :remove_driver(name, some(heir)) =>
+      ("Remove {name} as a driver", "{heir} takes over their vehicles")
+    :move(from, to) => ("Move to {to.street}", "{to.area.label} · from {from.street}")
+  }
+
+  Phrase { title, detail }
+}
+
+fn particulars(vehicle: Vehicle) -> Text {
+  "{vehicle.car.plate} · {vehicle.car.body.label} · {vehicle.cover.label} · {vehicle.driver}"
+}
+
+pub fn problem(it: Problem) -> Text {
+  match it {
+    :car_missing(car) => "The {car.model} isn’t on the policy on that day."
+    :car_listed(car) => "A vehicle with the plate {car.plate} is already on the policy."
+    :last_car(car) => "The {car.model} is the only vehicle left on the policy."
+    :other_cover(car, cover) => "By then the {car.model} is on {cover.label.lower_ascii()}."
+    :other_driver(car, name) => "By then the {car.model}’s main driver is {name}."
+    :driver_missing(name) => "{name} isn’t on the policy on that day."
+    :driver_listed(name) => "{name} is already on the policy."
+    :still_drives(name, car) => "{name} is the {car.model}’s main driver on that day."
+    :other_address(address) =>
+      "By then the address is {address.street} ({address.area.label.lower_ascii()})."
+  }
+}
+
+pub fn decision(it: Decision) -> Phrase {
+  match it {
+    :rewrite(other) => change(other)
+    :withdraw => Phrase {
+      title: "Withdraw this change",
+      detail: "It stays on the record, but has no effect",
+    }
+  }
+}

@@ -1,0 +1,32 @@
+import messages
+import ./rules/fixtures { bo, civic, driven, flat, home, new_policy, rav }
+
+with Intl = messages.English {}
+
+test "a difference has its sign, and a direction" {
+  expect [1234_05, -7, 0].map(signed_money) == ["+$1,234.05", "−$0.07", "$0.00"]
+  expect [1, -1, 0].map(direction) == [:extra, :refund, :even]
+}
+
+test "a stretch is named by its first and its last day" {
+  expect days(new_policy(), 0, 31) == "Jan 1 – Jan 31"
+  expect days(new_policy(), 364, 365) == "Dec 31"
+  expect year(new_policy()) == "Jan 1, 2026 to Dec 31, 2026"
+}
+
+test "a change says where it comes from and where it goes" {
+  changes: List<Change> = [
+    :replace_vehicle(civic, driven(rav, bo)),
+    :set_cover(civic, :liability, :full),
+    :set_driver(civic, "Ann", "Bo"),
+    :remove_driver("Bo", "Ann"),
+    :move(home, flat),
+  ]
+  expect changes.map(it => "{change(it).title}: {change(it).detail}") == [
+    "Replace the Civic with the RAV4: CIV1 → RAV4 · SUV · Liability · Bo",
+    "Put the Civic on full cover: CIV1 · was on liability",
+    "Make Bo the Civic’s main driver: CIV1 · was Ann",
+    "Remove Bo as a driver: Ann takes over their vehicles",
+    "Move to 2 Dock Rd: City · from 1 Elm St",
+  ]
+}
