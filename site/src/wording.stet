@@ -1,6 +1,7 @@
 // How the page puts changes, problems, dates and money into words.
 import locale
 import ./rules/history { Decision }
+import ./rules/notice { Notice }
 import ./rules/policy { Policy }
 import ./rules/rates { Cents }
 import ./rules/terms { Change, Problem, Vehicle }
@@ -91,4 +92,13 @@ pub fn decision(it: Decision) -> Phrase {
       detail: "It stays on the record, but has no effect",
     }
   }
+}
+
+// An amendment goes by its reason, or if it has none, by its first change.
+pub fn heading(notice: Notice) -> Text {
+  if notice.reason.is_empty() and notice.changes.first() is some(first) {
+    return change(first).title
+  }
+
+  notice.reason
 }
