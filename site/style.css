@@ -9,7 +9,9 @@
   --desk: light-dark(#f5f2eb, #131210);
 }
 
-body { background: var(--desk) }
+html, body { background: var(--desk) }
+h1, h2, h3, h4, p, ul, ol, dl { margin: 0 }
+h2, h3 { font-family: var(--font-heading) }
 
 .masthead {
   display: flex;
@@ -50,7 +52,7 @@ body { background: var(--desk) }
 
   > header { display: flex; flex-wrap: wrap; align-items: baseline; justify-content: space-between; gap: .15rem 1rem }
   > header p { color: var(--muted-foreground); font-size: .9rem }
-  h3 { font-family: var(--font-heading); font-size: 1.2rem }
+  h3 { font-size: 1.2rem }
 }
 
 /* An amendment's number, which looks the same wherever the amendment is mentioned. */
@@ -65,6 +67,9 @@ body { background: var(--desk) }
   color: var(--card);
   font-size: .78rem;
   font-weight: 700;
+
+  &.new { padding: 0 .5rem; background: var(--primary); color: var(--primary-foreground) }
+  &.conflict { background: var(--destructive-fill); color: var(--destructive-foreground) }
 }
 
 @media (max-width: 62rem) {

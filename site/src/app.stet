@@ -1,7 +1,9 @@
 import icons { Icon }
 import widgets/tabs
+import widgets/tooltips
 import ./desk
 import ./views/on_file { OnFile }
+import ./views/timeline { Timeline }
 import ./wording
 
 view Page() {
@@ -14,6 +16,7 @@ view Page() {
       <Workspace key={desk.policy.number}/>
     </tabs.Panel>
   </main>
+  <tooltips.Tooltips/>
 }
 
 view PolicyTabs() {
@@ -40,6 +43,7 @@ view Workspace() {
       </hgroup>
     </div>
     <div class="effects">
+      <Timeline/>
       <OnFile/>
     </div>
   </div>

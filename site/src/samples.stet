@@ -15,14 +15,14 @@ fn traded_car() -> Folder {
   rav4 = Car { plate: "9TRV551", model: "Toyota RAV4", body: :suv }
   home = Address { street: "14 Alder Lane", area: :suburb }
 
-  var policy = opened("AU-1041", maria.name, "2026-01-01", Terms(civic, :collision, maria, home))
+  var policy = opened("AU-1041", maria.name, "2026-01-01", Terms(civic, :liability, maria, home))
   amend(edit policy, "2026-03-09", "Daniel and his pickup join the policy", [
     :add_driver(daniel),
     :add_vehicle(Vehicle { car: ranger, cover: :liability, driver: daniel.name }),
   ])
   amend(edit policy, "2026-07-15", "Leo has passed his driving test", [
     :add_driver(Driver { name: "Leo Alvarez", age: :young }),
-    :set_cover(civic, :collision, :full),
+    :set_cover(civic, :liability, :full),
   ])
   amend(edit policy, "2026-08-24", "The family has moved into town", [
     :move(home, Address { street: "220 Harbor Street", area: :city }),
@@ -33,7 +33,7 @@ fn traded_car() -> Folder {
     reported: date("2026-09-14"),
     reason: "Traded in the Civic",
     changes: [
-      :replace_vehicle(civic, Vehicle { car: rav4, cover: :collision, driver: maria.name }),
+      :replace_vehicle(civic, Vehicle { car: rav4, cover: :liability, driver: maria.name }),
     ],
   }
 

@@ -102,3 +102,7 @@ pub fn heading(notice: Notice) -> Text {
 
   notice.reason
 }
+
+pub fn from_to(was: Str, now: Str) -> Text {
+  if was == now { was } else { "{was} → {now}" }
+}

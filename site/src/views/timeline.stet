@@ -1,0 +1,168 @@
+// The policy's year in one picture: the amendments, the yearly rate, and what's covered when.
+import icons { Icon }
+import locale
+import ../desk
+import ../rules/lanes { Lane, Span, Subject }
+import ../rules/rates { yearly_rate }
+import ../rules/stretches { Stretch }
+import ../wording
+
+// Pins that are fewer days apart than this would overlap.
+const pin_room = 22
+
+live length = desk.policy.history.length
+live effective = desk.preview?.notice.day
+
+// The share of the year that these days take up, as a percentage.
+fn share(days: Int) -> F64 { F64(days) * 100.0 / F64(@length) }
+
+pub view Timeline() {
+  <section class="panel" id="timeline">
+    <header>
+      <h3>"The policy year"</h3>
+      <ul class="legend" aria-label="Legend">
+        <li><i class="same"></i>"Unchanged"</li>
+        <li><i class="added"></i>"Added or altered"</li>
+        <li><i class="removed"></i>"Taken off"</li>
+        <li><i class="extra"></i>"Costs more"</li>
+        <li><i class="refund"></i>"Costs less"</li>
+      </ul>
+    </header>
+    <div class="scroller">
+      <div class="chart">
+        <Months/>
+        <Pins/>
+        <Rates/>
+        for lane in lanes.lanes(desk.stretches) key lane.name { <LaneRow lane={lane}/> }
+        if @effective is some(day) {
+          <div class="overlay"><div class="past" style.width="{share(day)}%"></div></div>
+        }
+      </div>
+    </div>
+  </section>
+}
+
+view Months() {
+  live firsts = List.filled_by(@length, day => day).filter(day => desk.policy.date_of(day).day == 1)
+
+  <div class="line" aria-hidden="true">
+    <span></span>
+    <div class="track months">
+      for day in @firsts {
+        <span style.left="{share(day)}%" style.width="{share(min(30, @length - day))}%">
+          {locale.date(desk.policy.date_of(day), :short_month)}
+        </span>
+      }
+    </div>
+  </div>
+}
+
+data Pin { day: Int, text: Text, tip: Text, class: HtmlName }
+
+live pins = pins_in_order()
+
+fn pins_in_order() -> List<Pin> {
+  var all = desk.policy.notices.map(notice => Pin {
+    day: notice.day,
+    text: "{notice.amendment}",
+    tip: "{wording.short_day(desk.policy, notice.day)}: {wording.heading(notice)}",
+    class: if desk.has_open_conflict(notice.amendment) { "conflict" } else { "issued" },
+  })
+
+  if @effective is some(day) {
+    all.push(Pin {
+      day,
+      text: "New",
+      tip: "{wording.short_day(desk.policy, day)}: this change",
+      class: "new",
+    })
+  }
+
+  all.sorted_by(pin => pin.day)
+}
+
+view Pins() {
+  live rows = lanes.pin_rows(@pins.map(pin => pin.day), pin_room)
+
+  <div class="line">
+    <span class="name">"Amendments"</span>
+    <div class="track pins" style.height="{((@rows.max() else 0) + 1) * 28}px">
+      for i, pin in @pins key pin.text {
+        <div class="post {pin.class}" style.left="{share(pin.day)}%" style.top="{@rows[i] * 28}px">
+          <span class="pin {pin.class}" tabindex="0" data-tip={pin.tip}>{pin.text}</span>
+        </div>
+      }
+    </div>
+  </div>
+}
+
+// The bars start from zero, so each one's area is its price.
+view Rates() {
+  live highest =
+    desk.stretches.map(it => max(yearly_rate(it.was), yearly_rate(it.now))).max() else 1
+
+  <div class="line">
+    <span class="name">"Yearly rate"</span>
+    <div class="track rates">
+      for stretch in desk.stretches key stretch.from {
+        <RateBar stretch={stretch} highest={@highest}/>
+      }
+    </div>
+  </div>
+}
+
+view RateBar(stretch: Stretch, highest: Int) {
+  live was = yearly_rate(stretch.was)
+  live now = yearly_rate(stretch.now)
+  live rates = wording.from_to(wording.money(@was), wording.money(@now))
+
+  <div
+    class="bar"
+    style.left="{share(stretch.from)}%"
+    style.width="{share(stretch.until - stretch.from)}%"
+    data-tip="{wording.days(desk.policy, stretch.from, stretch.until)}: {@rates} a year"
+  >
+    <span>{wording.money(@now)}</span>
+    <i
+      class={wording.direction(@now - @was).name}
+      style.height="{(@now - @was).abs() * 72 / highest}px"
+    ></i>
+    <i class="same" style.height="{min(@was, @now) * 72 / highest}px"></i>
+  </div>
+}
+
+pub fn icon_of(subject: Subject) -> icons.Drawing {
+  match subject {
+    :vehicle => icons.car
+    :driver => icons.user
+    :address => icons.house
+  }
+}
+
+view LaneRow(lane: Lane) {
+  <div class="line lane">
+    <span class="name" data-tip="{lane.name.title} {lane.name.tag}">
+      <Icon name={icon_of(lane.name.subject)}/>
+      <span>{lane.name.title}</span>
+    </span>
+    <div class="track">
+      for span in lane.spans key span.from {
+        <div
+          class="span {span.effect().name}"
+          style.left="{share(span.from)}%"
+          style.width="{share(span.until - span.from)}%"
+          role="img"
+          aria-label={describe(span)}
+          data-tip={describe(span)}
+        >
+          <span>{span.now else span.was else ""}</span>
+        </div>
+      }
+    </div>
+  </div>
+}
+
+fn describe(span: Span) -> Text {
+  listing = wording.from_to(span.was else "Not covered", span.now else "Not covered")
+  "{wording.days(desk.policy, span.from, span.until)}: {listing}"
+}

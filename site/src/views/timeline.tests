@@ -1,0 +1,28 @@
+import test_tabs { css, open_tab }
+
+with test_tabs
+
+test "the timeline shows the traded car, the rates and the amendment in conflict" {
+  tab = open_tab("/")
+  expect tab.texts(css(".pins .pin")) == ["1", "New", "2", "3"]
+  expect tab.texts(css(".pins .pin.conflict")) == ["2"]
+  expect tab.texts(css(".bar")) == ["$640.00", "$1,360.00", "$1,500.00", "$1,680.00", "$2,106.00"]
+  expect (tab.count(css(".bar .extra")), tab.count(css(".bar .refund"))) == (1, 2)
+  expect tab.attribute(css(".span.added"), "aria-label")
+    == "May 12 – Dec 31: Not covered → Liability · Maria Alvarez"
+  expect tab.texts(css(".span.removed"))
+    == ["Liability · Maria Alvarez", "Full cover · Maria Alvarez"]
+}
+
+test "spans and bars are drawn to scale" {
+  tab = open_tab("/")
+  year = tab.bounding_box(css(".rates"))
+  rav4 = tab.bounding_box(css(".span.added"))
+
+  // May 12 has 131 days before it, and 234 from it on.
+  expect (rav4.x - year.x - year.width * 131.0 / 365.0).abs() < 1.0
+  expect (rav4.width - year.width * 234.0 / 365.0).abs() < 1.0
+
+  // The tallest bar is 72 pixels for $2,548, so the $140 that the SUV adds is 3 whole ones.
+  expect tab.bounding_box(css(".bar .extra")).height == 3.0
+}
