@@ -55,6 +55,12 @@ h2, h3 { font-family: var(--font-heading) }
   h3 { font-size: 1.2rem }
 }
 
+.pair { display: grid; grid-template-columns: repeat(2, minmax(0, 1fr)); gap: .6rem }
+.pair :is(input, select) { width: 100%; min-width: 0 }
+
+.phrase { display: grid; min-width: 0; overflow-wrap: anywhere }
+.phrase small { color: var(--muted-foreground); font-size: .82rem; font-weight: 400 }
+
 /* An amendment's number, which looks the same wherever the amendment is mentioned. */
 .pin {
   display: inline-grid;

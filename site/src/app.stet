@@ -1,7 +1,9 @@
 import icons { Icon }
+import widgets/dialog
 import widgets/tabs
 import widgets/tooltips
 import ./desk
+import ./views/change_form { ChangeForm, RequestNote }
 import ./views/on_file { OnFile }
 import ./views/timeline { Timeline }
 import ./wording
@@ -16,6 +18,7 @@ view Page() {
       <Workspace key={desk.policy.number}/>
     </tabs.Panel>
   </main>
+  <dialog.ConfirmDialog/>
   <tooltips.Tooltips/>
 }
 
@@ -41,6 +44,8 @@ view Workspace() {
         <h2>{desk.policy.holder}</h2>
         <p>"Policy {desk.policy.number} · {wording.year(desk.policy)}"</p>
       </hgroup>
+      if desk.folder.request is some(request) { <RequestNote request={request}/> }
+      <ChangeForm/>
     </div>
     <div class="effects">
       <Timeline/>

@@ -1,7 +1,9 @@
 // The page's state: the folders, which are saved in the browser, and the one that's open.
 import json { Json }
 import storage
+import time { Date }
 import ./rules/folder { Folder }
+import ./rules/policy { Draft }
 import ./rules/stretches { compare }
 import ./samples
 
@@ -29,3 +31,21 @@ pub fn has_open_conflict(amendment: Int) -> Bool {
 }
 
 pub fn open(number: Str) { @chosen.set(number) }
+
+fn change_folder(make_change: pure fn(edit Folder)) {
+  number = copy @policy.number
+  @store.change(saved => {
+    for edit it in saved.folders {
+      if it.policy.number == number { make_change(edit it) }
+    }
+  })
+}
+
+pub fn set_effective(date: Date?) { change_folder(it => it.draft.effective = date) }
+pub fn set_reported(date: Date?) { change_folder(it => it.draft.reported = date) }
+pub fn set_reason(reason: Str) { change_folder(it => it.draft.reason = reason) }
+pub fn set_draft(draft: Draft) { change_folder(it => it.draft = draft) }
+
+pub fn take_back(position: Size) {
+  change_folder(it => if position < it.draft.changes.size { _ = it.draft.changes.remove(position) })
+}

@@ -73,8 +73,25 @@
   text-decoration: line-through;
 }
 
-.overlay { position: absolute; inset: 1.5rem 0 0 var(--names); pointer-events: none }
-.past { height: 100%; background: color-mix(in srgb, var(--foreground) 5%, transparent) }
+.overlay { position: absolute; inset: 1.5rem 0 2rem var(--names); pointer-events: none }
+.past { height: 100%; background: color-mix(in srgb, var(--foreground) 7%, transparent) }
+
+/* The slider overhangs by half its thumb, so that the thumb's middle is on the day. */
+input[type=range] {
+  --thumb: var(--primary);
+  z-index: 1;
+  width: calc(100% + 16px - 100% / 365);
+  max-width: none;
+  height: 1.6rem;
+  margin: 0 -8px;
+  appearance: none;
+  background: linear-gradient(var(--border) 0 0) center / 100% 4px no-repeat;
+  cursor: ew-resize;
+
+  &::-webkit-slider-thumb { width: 16px; height: 16px; border-radius: 50%; appearance: none; background: var(--thumb) }
+  &::-moz-range-thumb { width: 16px; height: 16px; border: 0; border-radius: 50%; background: var(--thumb) }
+  &.unset { --thumb: var(--input) }
+}
 
 .legend {
   display: flex;

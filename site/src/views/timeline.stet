@@ -21,7 +21,7 @@ pub view Timeline() {
     <header>
       <h3>"The policy year"</h3>
       <ul class="legend" aria-label="Legend">
-        <li><i class="same"></i>"Unchanged"</li>
+        <li><i class="past"></i>"Locked"</li>
         <li><i class="added"></i>"Added or altered"</li>
         <li><i class="removed"></i>"Taken off"</li>
         <li><i class="extra"></i>"Costs more"</li>
@@ -34,6 +34,7 @@ pub view Timeline() {
         <Pins/>
         <Rates/>
         for lane in lanes.lanes(desk.stretches) key lane.name { <LaneRow lane={lane}/> }
+        <DateSlider/>
         if @effective is some(day) {
           <div class="overlay"><div class="past" style.width="{share(day)}%"></div></div>
         }
@@ -165,4 +166,20 @@ view LaneRow(lane: Lane) {
 fn describe(span: Span) -> Text {
   listing = wording.from_to(span.was else "Not covered", span.now else "Not covered")
   "{wording.days(desk.policy, span.from, span.until)}: {listing}"
+}
+
+view DateSlider() {
+  <div class="line">
+    <span class="name">"Drag the date"</span>
+    <input
+      type="range"
+      class.unset={@effective is none}
+      aria-label="Effective day"
+      aria-valuetext={@effective.map(day => wording.long_day(desk.policy, day)) else "Not chosen"}
+      min="0"
+      max={@length - 1}
+      value={@effective else 0}
+      on.input={desk.set_effective(desk.policy.date_of(value))}
+    />
+  </div>
 }
