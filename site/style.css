@@ -58,6 +58,9 @@ h2, h3 { font-family: var(--font-heading) }
 .pair { display: grid; grid-template-columns: repeat(2, minmax(0, 1fr)); gap: .6rem }
 .pair :is(input, select) { width: 100%; min-width: 0 }
 
+dialog form { display: grid; gap: .9rem }
+dialog h2 { font-size: 1.35rem }
+
 .phrase { display: grid; min-width: 0; overflow-wrap: anywhere }
 .phrase small { color: var(--muted-foreground); font-size: .82rem; font-weight: 400 }
 

@@ -5,6 +5,7 @@ import widgets/tooltips
 import ./desk
 import ./views/change_form { ChangeForm, RequestNote }
 import ./views/on_file { OnFile }
+import ./views/terms_editor { TermsEditor }
 import ./views/timeline { Timeline }
 import ./wording
 
@@ -46,6 +47,9 @@ view Workspace() {
       </hgroup>
       if desk.folder.request is some(request) { <RequestNote request={request}/> }
       <ChangeForm/>
+      if desk.preview is some(it) {
+        <TermsEditor day={it.notice.day} terms={it.replay.history.terms_on(it.notice.day)}/>
+      }
     </div>
     <div class="effects">
       <Timeline/>

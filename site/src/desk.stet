@@ -5,6 +5,7 @@ import time { Date }
 import ./rules/folder { Folder }
 import ./rules/policy { Draft }
 import ./rules/stretches { compare }
+import ./rules/terms { Change }
 import ./samples
 
 data Saved { folders: List<Folder> } where not @folders.is_empty()
@@ -45,6 +46,7 @@ pub fn set_effective(date: Date?) { change_folder(it => it.draft.effective = dat
 pub fn set_reported(date: Date?) { change_folder(it => it.draft.reported = date) }
 pub fn set_reason(reason: Str) { change_folder(it => it.draft.reason = reason) }
 pub fn set_draft(draft: Draft) { change_folder(it => it.draft = draft) }
+pub fn add_change(change: Change) { change_folder(it => it.add_change(change)) }
 
 pub fn take_back(position: Size) {
   change_folder(it => if position < it.draft.changes.size { _ = it.draft.changes.remove(position) })

@@ -1,0 +1,99 @@
+import test_tabs { BrowserTab, css, open_tab, role }
+
+with test_tabs
+
+fn changes(tab: BrowserTab) -> List<Text> { tab.texts(css(".changes .phrase > span")) }
+
+// Maria's policy on May 12, with nothing changed yet.
+fn blank_form() -> BrowserTab {
+  tab = open_tab("/")
+  tab.click("Take back: Replace the Honda Civic with the Toyota RAV4")
+  tab
+}
+
+test "the terms are those of the effective date" {
+  tab = blank_form()
+  expect tab.texts(css("#terms .phrase > span"))
+    == ["Honda Civic", "Ford Ranger", "Maria Alvarez", "Daniel Alvarez", "14 Alder Lane"]
+  tab.type("Effective date", "2026-03-08")
+  expect tab.texts(css("#terms .phrase > span"))
+    == ["Honda Civic", "Maria Alvarez", "14 Alder Lane"]
+
+  // The only vehicle and the only driver can't be removed.
+  expect tab.count(css("#terms [aria-label^=Remove]")) == 0
+  tab.type("Effective date", "2026-07-15")
+  expect tab.count(css("#terms [aria-label^=Remove]")) == 5
+  expect tab.value("Cover of 7KLM204") == "full"
+}
+
+test "a replacement needs a model and a plate of its own, and keeps the driver" {
+  tab = blank_form()
+  tab.click("Replace 4PRT918")
+  tab.press_in("Plate", "enter")
+  expect tab.texts(role(:alert)) == ["Enter the make and model."]
+  tab.type("Make and model", "Kia Soul")
+  expect tab.texts(role(:alert)) == ["Enter the plate."]
+  tab.type("Plate", "7klm 204")
+  expect tab.texts(role(:alert)) == ["A vehicle with the plate 7KLM204 is already on the policy."]
+  tab.type("Plate", "5abc-123")
+  tab.type("Body", "Compact")
+  tab.click(css("dialog .primary"))
+  expect changes(tab) == ["Replace the Ford Ranger with the Kia Soul"]
+  expect tab.texts(css(".changes small"))
+    == ["4PRT918 → 5ABC123 · Compact · Liability · Daniel Alvarez"]
+}
+
+test "a dialog that's abandoned changes nothing, and starts afresh" {
+  tab = blank_form()
+  tab.click("Add a vehicle")
+  tab.type("Make and model", "Kia Soul")
+  tab.press("escape")
+  tab.click("Add a vehicle")
+  expect tab.value("Make and model") == "" and changes(tab).is_empty()
+}
+
+test "a cover or a driver that's put back leaves no change" {
+  tab = blank_form()
+  tab.type("Cover of 4PRT918", "Collision")
+  tab.type("Main driver of 7KLM204", "Daniel Alvarez")
+  tab.type("Cover of 4PRT918", "Full cover")
+  expect changes(tab)
+    == ["Put the Ford Ranger on full cover", "Make Daniel Alvarez the Honda Civic’s main driver"]
+  tab.type("Cover of 4PRT918", "Liability")
+  tab.type("Main driver of 7KLM204", "Maria Alvarez")
+  expect changes(tab).is_empty()
+}
+
+test "a driver is known however their name is typed" {
+  tab = blank_form()
+  tab.click("Add a driver")
+  tab.type("Name", "daniel  ALVAREZ")
+  tab.click("Add")
+  expect tab.texts(role(:alert)) == ["Daniel Alvarez is already on the policy."]
+  tab.type("Name", "leo alvarez")
+  tab.click("Add")
+  expect changes(tab) == ["Add Leo Alvarez as a driver"]
+  expect tab.texts(css(".pins .pin.conflict")) == ["2"]
+}
+
+test "someone takes over from a main driver who leaves" {
+  tab = blank_form()
+  tab.click("Remove Daniel Alvarez")
+  expect tab.is_visible("Someone has to take over the Ford Ranger.")
+  tab.click(css("dialog .primary"))
+  expect tab.value("Main driver of 4PRT918") == "Maria Alvarez"
+  tab.click("Remove 4PRT918")
+  expect changes(tab) == ["Remove Daniel Alvarez as a driver", "Remove the Ford Ranger"]
+}
+
+test "a move needs another address" {
+  tab = blank_form()
+  tab.click("Change the address")
+  tab.type("Street", " 14 Alder Lane ")
+  tab.click("Move")
+  expect tab.texts(role(:alert)) == ["That’s the address already."]
+  tab.type("Street", "1 Mill Road")
+  tab.type("Area", "Rural")
+  tab.click("Move")
+  expect tab.texts(css(".changes small")) == ["Rural · from 14 Alder Lane"]
+}
