@@ -4,6 +4,7 @@ import widgets/tabs
 import widgets/tooltips
 import ./desk
 import ./views/change_form { ChangeForm, RequestNote }
+import ./views/later { LaterAmendments }
 import ./views/on_file { OnFile }
 import ./views/terms_editor { TermsEditor }
 import ./views/timeline { Timeline }
@@ -53,6 +54,9 @@ view Workspace() {
     </div>
     <div class="effects">
       <Timeline/>
+      if desk.preview is some(it) {
+        <LaterAmendments replay={it.replay}/>
+      }
       <OnFile/>
     </div>
   </div>

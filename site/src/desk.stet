@@ -4,6 +4,7 @@ import storage
 import time { Date }
 import ./rules/folder { Folder }
 import ./rules/policy { Draft }
+import ./rules/replay { Ruling }
 import ./rules/stretches { compare }
 import ./rules/terms { Change }
 import ./samples
@@ -50,4 +51,8 @@ pub fn add_change(change: Change) { change_folder(it => it.add_change(change)) }
 
 pub fn take_back(position: Size) {
   change_folder(it => if position < it.draft.changes.size { _ = it.draft.changes.remove(position) })
+}
+
+pub fn rule(position: Int, ruling: Ruling) {
+  change_folder(it => it.draft.rulings[position] = ruling)
 }

@@ -126,3 +126,29 @@ pub fn replay(on_file: History, proposal: Proposal) -> Replay {
     play(edit history, on_file.entries[first_later..], i => proposal.rulings.get(first_later + i))
   Replay { history, own, later, first_later }
 }
+
+// A later amendment's reviews. The first is of the entry at `position` in the history on file.
+pub data Group { amendment: Int, day: Int, position: Int, reviews: List<Review> }
+
+pub fn Replay.groups(self) -> List<Group> {
+  claim result.flat_map(group => group.reviews) == @later
+
+  var groups = List<Group>()
+  for i, it in @later {
+    invariant groups.flat_map(group => group.reviews) == @later[..i]
+
+    if groups.last()?.amendment == it.entry.amendment {
+      groups[groups.size - 1].reviews.push(it)
+    } else {
+      position = @first_later + i
+      groups.push(Group {
+        amendment: it.entry.amendment,
+        day: it.entry.day,
+        position,
+        reviews: [it],
+      })
+    }
+  }
+
+  groups
+}

@@ -1,0 +1,83 @@
+// The later amendments as they were replayed, with a choice to make for each conflict.
+import icons { Icon }
+import ../desk
+import ../rules/history { Entry }
+import ../rules/replay { Conflict, Group, Replay, Ruling }
+import ../wording
+import ./phrases { PhraseLines }
+
+pub view LaterAmendments(replay: Replay) {
+  <section class="panel" id="later">
+    <header>
+      <h3>"Later amendments"</h3>
+      <p>
+        if replay.later.is_empty() {
+          "There are none after this date, so nothing needs replaying."
+        } else {
+          "Each is replayed on top of the new one, in order."
+        }
+      </p>
+    </header>
+    for group in replay.groups() key group.amendment { <Amendment group={group}/> }
+  </section>
+}
+
+view Amendment(group: Group) {
+  live is_open = desk.has_open_conflict(group.amendment)
+
+  <article class="amendment">
+    <span class="pin" class.conflict={@is_open}>"{group.amendment}"</span>
+    <header>
+      <h4>{wording.heading(desk.policy.notices[group.amendment - 1])}</h4>
+      <span class="muted">{wording.long_day(desk.policy, group.day)}</span>
+      if @is_open {
+        <span class="badge danger">"Needs a decision"</span>
+      } else if group.reviews.any(it => it.conflict is not none) {
+        <span class="badge primary">"Settled"</span>
+      } else {
+        <span class="badge success">"No conflict"</span>
+      }
+    </header>
+    for i, review in group.reviews key i {
+      if review.conflict is some(conflict) {
+        <Choices position={group.position + i} conflict={conflict}/>
+      } else {
+        <Kept entry={review.entry}/>
+      }
+    }
+  </article>
+}
+
+view Kept(entry: Entry) {
+  if entry.effect() is some(change) {
+    <p class="kept"><Icon name={icons.check} class="success"/>{wording.change(change).title}</p>
+  } else {
+    <p class="kept muted">
+      <Icon name={icons.minus}/>
+      "{wording.change(entry.written).title} (withdrawn by an earlier notice)"
+    </p>
+  }
+}
+
+view Choices(position: Int, conflict: Conflict) {
+  live title = wording.change(conflict.change).title
+
+  <div class="clash" class.open={conflict.decision is none} role="radiogroup" aria-label={@title}>
+    <Icon name={if conflict.decision is none { icons.triangle_alert } else { icons.check }}/>
+    <p><b>"{@title}."</b> " {wording.problem(conflict.problem)}"</p>
+    <div class="choices">
+      for i, decision in conflict.choices key i {
+        <label>
+          <input
+            type="radio"
+            name="ruling-{position}"
+            id="ruling-{position}-{i}"
+            checked={conflict.decision == decision}
+            on.change={desk.rule(position, Ruling { problem: conflict.problem, decision })}
+          />
+          <PhraseLines phrase={wording.decision(decision)}/>
+        </label>
+      }
+    </div>
+  </div>
+}

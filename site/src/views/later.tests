@@ -1,0 +1,59 @@
+import test_tabs { BrowserTab, css, open_tab }
+
+with test_tabs
+
+fn badges(tab: BrowserTab) -> List<Text> { tab.texts(css("#later .badge")) }
+fn choose(tab: BrowserTab, title: Str) { tab.click(css(".choices .phrase > span", text: title)) }
+
+test "July's upgrade of the Civic is raised, and the other later changes are kept" {
+  tab = open_tab("/")
+  expect tab.texts(css("#later h4"))
+    == ["Leo has passed his driving test", "The family has moved into town"]
+  expect badges(tab) == ["Needs a decision", "No conflict"]
+  expect tab.texts(css(".kept")) == ["Add Leo Alvarez as a driver", "Move to 220 Harbor Street"]
+  expect tab.texts(css(".clash p"))
+    == ["Put the Honda Civic on full cover. The Honda Civic isn’t on the policy on that day."]
+  expect tab.texts(css(".choices .phrase > span")) == [
+    "Put the Toyota RAV4 on full cover",
+    "Put the Ford Ranger on full cover",
+    "Withdraw this change",
+  ]
+
+  choose(tab, "Put the Toyota RAV4 on full cover")
+  expect badges(tab) == ["Settled", "No conflict"]
+  expect tab.texts(css(".span.added"))
+    == ["Liability · Maria Alvarez", "Full cover · Maria Alvarez"]
+}
+
+test "a decision is asked for again once it no longer fits" {
+  tab = open_tab("/")
+  choose(tab, "Put the Toyota RAV4 on full cover")
+  tab.type("Cover of 9TRV551", "Collision")
+  expect badges(tab) == ["Needs a decision", "No conflict"]
+  expect tab.count(css(".choices :checked")) == 0
+}
+
+test "a change that was to be withdrawn is kept if its conflict goes away" {
+  tab = open_tab("/")
+  choose(tab, "Withdraw this change")
+  tab.click("Take back: Replace the Honda Civic with the Toyota RAV4")
+  expect badges(tab) == ["No conflict", "No conflict"]
+  expect tab.texts(css(".kept")).has("Put the Honda Civic on full cover")
+}
+
+test "settling one conflict can clear another that followed from it" {
+  tab = open_tab("/")
+  tab.click("Tom Okafor")
+  tab.click("Fill in the form from this call")
+  expect tab.count(css(".clash.open")) == 3
+  choose(tab, "Add the Mazda MX-5")
+  expect tab.count(css(".clash.open")) == 1
+  expect tab.texts(css(".kept")) == ["Put the Mazda MX-5 on full cover"]
+}
+
+test "a date after the last amendment has nothing to replay" {
+  tab = open_tab("/")
+  tab.type("Effective date", "2026-08-24")
+  expect tab.is_visible("There are none after this date, so nothing needs replaying.")
+  expect badges(tab).is_empty()
+}
