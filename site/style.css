@@ -81,6 +81,22 @@ dialog h2 { font-size: 1.35rem }
   &.conflict { background: var(--destructive-fill); color: var(--destructive-foreground) }
 }
 
+.figures {
+  font-variant-numeric: tabular-nums;
+
+  :is(th, td):not(:first-child) { width: 16% }
+  tr:has(.line-locked) td { color: var(--muted-foreground) }
+  tr:has(.line-total) td { border-top: 1px solid var(--foreground); font-weight: 700 }
+}
+
+.difference {
+  white-space: nowrap;
+
+  &.extra { color: var(--warning); font-weight: 700 }
+  &.refund { color: var(--success); font-weight: 700 }
+  svg { display: inline; width: .8rem; height: .8rem; margin-right: .35rem; vertical-align: -.05rem }
+}
+
 @media (max-width: 62rem) {
   .masthead { padding: 0 .75rem }
   .workspace { grid-template-columns: minmax(0, 1fr); padding: 1rem .75rem }

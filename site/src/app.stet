@@ -6,6 +6,7 @@ import ./desk
 import ./views/change_form { ChangeForm, RequestNote }
 import ./views/later { LaterAmendments }
 import ./views/on_file { OnFile }
+import ./views/price { Price }
 import ./views/terms_editor { TermsEditor }
 import ./views/timeline { Timeline }
 import ./wording
@@ -56,6 +57,7 @@ view Workspace() {
       <Timeline/>
       if desk.preview is some(it) {
         <LaterAmendments replay={it.replay}/>
+        <Price notice={it.notice}/>
       }
       <OnFile/>
     </div>

@@ -40,7 +40,7 @@
   flex-direction: column;
   container-type: inline-size;
 
-  span { font-size: .75rem; font-variant-numeric: tabular-nums; text-align: center; white-space: nowrap }
+  span { position: absolute; inset: auto 0 .1rem; font-size: .75rem; font-variant-numeric: tabular-nums; text-align: center; white-space: nowrap }
   i { transition: height .2s }
 }
 
@@ -85,7 +85,6 @@ input[type=range] {
   height: 1.6rem;
   margin: 0 -8px;
   appearance: none;
-  background: linear-gradient(var(--border) 0 0) center / 100% 4px no-repeat;
   cursor: ew-resize;
 
   &::-webkit-slider-thumb { width: 16px; height: 16px; border-radius: 50%; appearance: none; background: var(--thumb) }

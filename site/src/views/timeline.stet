@@ -10,6 +10,9 @@ import ../wording
 // Pins that are fewer days apart than this would overlap.
 const pin_room = 22
 
+// The height of the tallest bar.
+const bar_pixels = 90
+
 live length = desk.policy.history.length
 live effective = desk.preview?.notice.day
 
@@ -126,9 +129,9 @@ view RateBar(stretch: Stretch, highest: Int) {
     <span>{wording.money(@now)}</span>
     <i
       class={wording.direction(@now - @was).name}
-      style.height="{(@now - @was).abs() * 72 / highest}px"
+      style.height="{(@now - @was).abs() * bar_pixels / highest}px"
     ></i>
-    <i class="same" style.height="{min(@was, @now) * 72 / highest}px"></i>
+    <i class="same" style.height="{min(@was, @now) * bar_pixels / highest}px"></i>
   </div>
 }
 

@@ -23,6 +23,6 @@ test "spans and bars are drawn to scale" {
   expect (rav4.x - year.x - year.width * 131.0 / 365.0).abs() < 1.0
   expect (rav4.width - year.width * 234.0 / 365.0).abs() < 1.0
 
-  // The tallest bar is 72 pixels for $2,548, so the $140 that the SUV adds is 3 whole ones.
-  expect tab.bounding_box(css(".bar .extra")).height == 3.0
+  // The tallest bar is 90 pixels for $2,548, so the $140 that the SUV adds is 4 whole ones.
+  expect tab.bounding_box(css(".bar .extra")).height == 4.0
 }
