@@ -27,6 +27,12 @@ h2, h3 { font-family: var(--font-heading) }
   [role=tablist] { flex: 1 1 20rem; align-self: stretch; min-width: 0; border: 0; box-shadow: none }
 }
 
+main { display: grid; grid-template: 1fr auto / minmax(0, 1fr); min-height: calc(100dvh - 3.2rem) }
+
+/* The summary sticks to the foot of the window, so whatever is scrolled to has to clear it. */
+html { scroll-padding-block: 1rem 7rem }
+.toasts { --toasts-inset: auto 1rem 6rem auto }
+
 .workspace {
   display: grid;
   grid-template-columns: 24rem minmax(0, 1fr);

@@ -1,12 +1,15 @@
 import icons { Icon }
 import widgets/dialog
 import widgets/tabs
+import widgets/toasts
 import widgets/tooltips
 import ./desk
 import ./views/change_form { ChangeForm, RequestNote }
 import ./views/later { LaterAmendments }
+import ./views/notice_dialog { NoticeDialog }
 import ./views/on_file { OnFile }
 import ./views/price { Price }
+import ./views/summary { Summary }
 import ./views/terms_editor { TermsEditor }
 import ./views/timeline { Timeline }
 import ./wording
@@ -20,8 +23,11 @@ view Page() {
     <tabs.Panel id="policies">
       <Workspace key={desk.policy.number}/>
     </tabs.Panel>
+    <Summary/>
   </main>
+  <NoticeDialog/>
   <dialog.ConfirmDialog/>
+  <toasts.ToastList/>
   <tooltips.Tooltips/>
 }
 

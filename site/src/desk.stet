@@ -3,6 +3,7 @@ import json { Json }
 import storage
 import time { Date }
 import ./rules/folder { Folder }
+import ./rules/notice { Notice }
 import ./rules/policy { Draft }
 import ./rules/replay { Ruling }
 import ./rules/stretches { compare }
@@ -34,7 +35,7 @@ pub fn has_open_conflict(amendment: Int) -> Bool {
 
 pub fn open(number: Str) { @chosen.set(number) }
 
-fn change_folder(make_change: pure fn(edit Folder)) {
+fn change_folder<E>(make_change: pure fn(edit Folder) fails E) fails E {
   number = copy @policy.number
   @store.change(saved => {
     for edit it in saved.folders {
@@ -56,3 +57,5 @@ pub fn take_back(position: Size) {
 pub fn rule(position: Int, ruling: Ruling) {
   change_folder(it => it.draft.rulings[position] = ruling)
 }
+
+pub fn issue(reviewed: Notice) { change_folder(it => it.issue(reviewed)) }

@@ -106,3 +106,8 @@ pub fn heading(notice: Notice) -> Text {
 pub fn from_to(was: Str, now: Str) -> Text {
   if was == now { was } else { "{was} → {now}" }
 }
+
+pub fn in_full(it: Change) -> Text {
+  phrase = change(it)
+  if phrase.detail.is_empty() { phrase.title } else { "{phrase.title} ({phrase.detail})" }
+}

@@ -1,7 +1,8 @@
 // All that the desk keeps about one policy.
 import json { Json }
 import ./drafting
-import ./policy { Draft, Policy }
+import ./notice { Notice }
+import ./policy { Draft, NotReady, Policy }
 import ./terms { Change }
 
 // What a customer has asked for, and the form as it would be filled in from that.
@@ -13,4 +14,18 @@ pub Folder is Json
 pub fn Folder.add_change(edit self, change: Change) {
   day = @policy.day_of(@draft.effective) else return
   @draft.changes = drafting.with_change(@policy.history.terms_on(day), @draft.changes, change)
+}
+
+// Issues the draft, unless its notice is no longer the one that the administrator read. Another
+// tab may have changed the form since, or issued it already.
+pub fn Folder.issue(edit self, reviewed: Notice) {
+  claim if succeeds {
+    @policy.notices == old @policy.notices + [reviewed] and @draft.changes.is_empty()
+  }
+
+  claim if fails { identical(self, old self) }
+
+  var amended = copy @policy
+  if amended.issue(@draft) != reviewed { fail NotReady {} }
+  self = Folder { policy: amended }
 }

@@ -62,7 +62,13 @@ view Kept(entry: Entry) {
 view Choices(position: Int, conflict: Conflict) {
   live title = wording.change(conflict.change).title
 
-  <div class="clash" class.open={conflict.decision is none} role="radiogroup" aria-label={@title}>
+  <div
+    id="conflict-{position}"
+    class="clash"
+    class.open={conflict.decision is none}
+    role="radiogroup"
+    aria-label={@title}
+  >
     <Icon name={if conflict.decision is none { icons.triangle_alert } else { icons.check }}/>
     <p><b>"{@title}."</b> " {wording.problem(conflict.problem)}"</p>
     <div class="choices">

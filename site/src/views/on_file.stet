@@ -1,6 +1,7 @@
 // The amendments that have been issued.
 import ../desk
 import ../wording
+import ./notice_dialog
 
 pub view OnFile() {
   <section class="panel" id="on-file">
@@ -20,6 +21,13 @@ pub view OnFile() {
             <small>"Effective {wording.long_day(desk.policy, notice.day)}"</small>
           </div>
           <span class="number">{wording.signed_money(notice.adjustment())}</span>
+          <button
+            class="small"
+            aria-label="Read notice {notice.amendment}"
+            on.click={notice_dialog.show(notice)}
+          >
+            "Read"
+          </button>
         </li>
       }
     </ul>

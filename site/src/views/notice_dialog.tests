@@ -1,0 +1,81 @@
+import test_tabs { BrowserTab, css, open_tab }
+
+with test_tabs
+
+fn choose(tab: BrowserTab, title: Str) { tab.click(css(".choices .phrase > span", text: title)) }
+
+fn reviewing_the_trade() -> BrowserTab {
+  tab = open_tab("/")
+  choose(tab, "Put the Toyota RAV4 on full cover")
+  tab.click("Review the notice")
+  tab
+}
+
+test "the notice has the extra premium, and says what became of each later change" {
+  tab = reviewing_the_trade()
+  expect tab.texts(css(".stamp")) == ["Draft"]
+  expect tab.texts(css(".facts dd")) == ["Maria Alvarez", "AU-1041", "May 12, 2026", "Sep 14, 2026"]
+  expect tab.is_visible("Extra premium: $168.84")
+  expect tab.is_visible(
+    "Your premium for Jan 1, 2026 to Dec 31, 2026 was $1,723.28, and is now $1,892.12."
+  )
+  expect tab.texts(css(".own .phrase > span")) == ["Replace the Honda Civic with the Toyota RAV4"]
+  expect tab.texts(css(".later .change")) == [
+    "Add Leo Alvarez as a driver",
+    "Put the Honda Civic on full cover",
+    "Move to 220 Harbor Street",
+  ]
+  expect tab.texts(css(".later .badge")) == ["Kept", "Rewritten", "Kept"]
+  expect tab.texts(css(".why")) == [
+    "The Honda Civic isn’t on the policy on that day. Instead: Put the Toyota RAV4 on full cover (9TRV551 · was on liability).",
+  ]
+
+  tab.click("Back to the form")
+  expect tab.count(css("#on-file li")) == 3
+}
+
+test "a notice is issued once, even by a double click, and can be read after a reload" {
+  tab = reviewing_the_trade()
+  tab.double_click("Issue the notice")
+  expect tab.texts(css(".stamp")) == ["Issued"]
+  tab.reload()
+  expect tab.texts(css("#on-file li .number")) == ["+$587.83", "+$307.40", "+$188.05", "+$168.84"]
+  expect tab.texts(css("#on-file header b")) == ["$1,892.12"]
+  expect tab.value("Effective date") == "" and tab.is_disabled("Review the notice")
+
+  // July's notice is a record of what was sent then, so it stays as it was.
+  tab.click("Read notice 2")
+  expect tab.is_visible("Extra premium: $307.40")
+}
+
+test "a withdrawn change is on the notice, and stays withdrawn in the next replay" {
+  tab = open_tab("/")
+  choose(tab, "Withdraw this change")
+  tab.click("Review the notice")
+  expect tab.texts(css(".later .badge")) == ["Kept", "Withdrawn", "Kept"]
+  expect tab.is_visible("Refund: $170.14")
+  tab.click("Issue the notice")
+  tab.click("Close")
+
+  tab.type("Effective date", "2026-04-01")
+  expect tab.texts(css(".kept"))
+    .has("Put the Honda Civic on full cover (withdrawn by an earlier notice)")
+}
+
+test "two tabs can't both issue the same amendment" {
+  first = reviewing_the_trade()
+  second = open_tab("/")
+  second.click("Review the notice")
+  first.click("Issue the notice")
+  second.click("Issue the notice")
+  expect second.is_visible("Nothing was issued, because the form was changed in another tab.")
+  expect (first.count(css("#on-file li")), second.count(css("#on-file li"))) == (4, 4)
+}
+
+test "what's issued is what was read, even if another tab has changed the form" {
+  first = reviewing_the_trade()
+  open_tab("/").type("Effective date", "2026-05-01")
+  first.click("Issue the notice")
+  expect first.is_visible("Nothing was issued, because the form was changed in another tab.")
+  expect first.count(css("#on-file li")) == 3
+}
