@@ -24,6 +24,7 @@ h2, h3 { font-family: var(--font-heading) }
 
   h1 { display: flex; align-items: center; gap: .5rem; padding: .8rem 0; font-size: 1.2rem }
   h1 svg { color: var(--primary-text) }
+  .tools { display: flex; gap: .15rem }
   [role=tablist] { flex: 1 1 20rem; align-self: stretch; min-width: 0; border: 0; box-shadow: none }
 }
 

@@ -9,6 +9,7 @@ import ./views/later { LaterAmendments }
 import ./views/notice_dialog { NoticeDialog }
 import ./views/on_file { OnFile }
 import ./views/price { Price }
+import ./views/rate_sheet { RateSheet }
 import ./views/summary { Summary }
 import ./views/terms_editor { TermsEditor }
 import ./views/timeline { Timeline }
@@ -18,6 +19,7 @@ view Page() {
   <header class="masthead">
     <h1><Icon name={icons.history}/>"Backdated Policy Change"</h1>
     <PolicyTabs/>
+    <Tools/>
   </header>
   <main>
     <tabs.Panel id="policies">
@@ -44,6 +46,17 @@ view PolicyTabs() {
       {folder.policy.holder}
     }
   </tabs.Tabs>
+}
+
+view Tools() {
+  var shows_rates = false
+
+  <div class="tools">
+    <button class="ghost" on.click={@shows_rates = true}>
+      <Icon name={icons.percent}/>"Rates"
+    </button>
+  </div>
+  if @shows_rates { <RateSheet on.close={@shows_rates = false}/> }
 }
 
 view Workspace() {
