@@ -6,6 +6,7 @@ import widgets/tooltips
 import ./desk
 import ./views/change_form { ChangeForm, RequestNote }
 import ./views/later { LaterAmendments }
+import ./views/new_policy { NewPolicyDialog }
 import ./views/notice_dialog { NoticeDialog }
 import ./views/on_file { OnFile }
 import ./views/price { Price }
@@ -14,6 +15,9 @@ import ./views/summary { Summary }
 import ./views/terms_editor { TermsEditor }
 import ./views/timeline { Timeline }
 import ./wording
+
+// Nobody's work is erased unless they've agreed to that.
+claim before desk.start_over() { dialog.confirm returned true }
 
 view Page() {
   <header class="masthead">
@@ -50,13 +54,31 @@ view PolicyTabs() {
 
 view Tools() {
   var shows_rates = false
+  var is_adding = false
 
   <div class="tools">
+    <button class="ghost" on.click={@is_adding = true}>
+      <Icon name={icons.plus}/>"New policy"
+    </button>
     <button class="ghost" on.click={@shows_rates = true}>
       <Icon name={icons.percent}/>"Rates"
     </button>
+    <button class="ghost" on.click={ask_to_start_over()}>
+      <Icon name={icons.rotate_ccw}/>"Start over"
+    </button>
   </div>
+  if @is_adding { <NewPolicyDialog on.close={@is_adding = false}/> }
   if @shows_rates { <RateSheet on.close={@shows_rates = false}/> }
+}
+
+action ask_to_start_over() {
+  skip if running
+
+  detail =
+    "This erases every policy and notice that you’ve added, and brings back the three samples."
+  if await dialog.confirm("Start over?", detail: detail, accept: "Erase", is_destructive: true) {
+    desk.start_over()
+  }
 }
 
 view Workspace() {
@@ -73,6 +95,11 @@ view Workspace() {
       }
     </div>
     <div class="effects">
+      if desk.is_unreadable {
+        <p class="alert warning" role="alert">
+          "What this browser had saved can’t be read, so these are the samples."
+        </p>
+      }
       <Timeline/>
       if desk.preview is some(it) {
         <LaterAmendments replay={it.replay}/>

@@ -13,3 +13,10 @@ test "each policy shows its own notices, and stays open after a reload" {
   expect tab.texts(css("#on-file li .number")) == ["+$433.71", "−$188.90"]
   expect tab.texts(css("#on-file header b")) == ["$1,919.41"]
 }
+
+test "damaged storage is reported, and the samples are shown" {
+  tab = open_tab("/")
+  tab.store(:local, "desk", `{"folders":[]}`)
+  tab.reload()
+  expect tab.is_visible("What this browser had saved can’t be read, so these are the samples.")
+}

@@ -4,10 +4,10 @@ import storage
 import time { Date }
 import ./rules/folder { Folder }
 import ./rules/notice { Notice }
-import ./rules/policy { Draft }
+import ./rules/policy { Draft, Policy }
 import ./rules/replay { Ruling }
 import ./rules/stretches { compare }
-import ./rules/terms { Change }
+import ./rules/terms { Change, Terms }
 import ./samples
 
 data Saved { folders: List<Folder> } where not @folders.is_empty()
@@ -18,6 +18,7 @@ live store = storage.slot("desk", Saved { folders: samples.folders })
 // Each tab has its own open folder.
 live chosen = storage.slot("open-policy", "", area: :session)
 
+pub live is_unreadable = @store.is_unreadable
 pub live folders = @store.value.folders
 pub live folder = @folders.first_where(it => it.policy.number == @chosen.value) else @folders[0]
 pub live policy = @folder.policy
@@ -59,3 +60,20 @@ pub fn rule(position: Int, ruling: Ruling) {
 }
 
 pub fn issue(reviewed: Notice) { change_folder(it => it.issue(reviewed)) }
+
+// Opens a folder for a policy that has no amendments yet.
+pub fn add_policy(holder: Str, start: Date, opening: Terms) {
+  number = @store.change(saved => {
+    next = "AU-{samples.first_number + saved.folders.size}"
+    added = Policy.open(next, holder, start, opening) else panic("the dialog checks the start date")
+    saved.folders.push(Folder { policy: added })
+    next
+  })
+
+  open(number)
+}
+
+pub fn start_over() {
+  @store.set(Saved { folders: samples.folders })
+  open("")
+}

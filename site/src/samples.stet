@@ -4,6 +4,9 @@ import ./rules/folder { Folder, Request }
 import ./rules/policy { Draft, Policy }
 import ./rules/terms { Address, Car, Change, Driver, Terms, Vehicle }
 
+// Policies are numbered in order from this one.
+pub const first_number = 1041
+
 pub const folders: List<Folder> = [traded_car(), daughter_left(), earlier_move()]
 
 // The first visit opens on this one, so its form is already filled in.
