@@ -28,7 +28,8 @@ h2, h3 { font-family: var(--font-heading) }
   [role=tablist] { flex: 1 1 20rem; align-self: stretch; min-width: 0; border: 0; box-shadow: none }
 }
 
-main { display: grid; grid-template: 1fr auto / minmax(0, 1fr); min-height: calc(100dvh - 3.2rem) }
+body { display: flex; flex-direction: column; min-height: 100dvh }
+main { display: grid; flex: 1; grid-template: 1fr auto / minmax(0, 1fr) }
 
 /* The summary sticks to the foot of the window, so whatever is scrolled to has to clear it. */
 html { scroll-padding-block: 1rem 7rem }
@@ -89,11 +90,17 @@ dialog h2 { font-size: 1.35rem }
 }
 
 .figures {
+  background: none;
   font-variant-numeric: tabular-nums;
 
-  :is(th, td):not(:first-child) { width: 16% }
+  :is(table, thead, tr, th, td) { background: none }
   tr:has(.line-locked) td { color: var(--muted-foreground) }
-  tr:has(.line-total) td { border-top: 1px solid var(--foreground); font-weight: 700 }
+  tr:has(.line-total) td { font-weight: 700 }
+}
+
+@media (min-width: 48rem) {
+  .figures :is(th, td):not(:first-child) { width: 17% }
+  .figures tr:has(.line-total) td { border-top: 1px solid var(--foreground) }
 }
 
 .difference {
@@ -107,4 +114,9 @@ dialog h2 { font-size: 1.35rem }
 @media (max-width: 62rem) {
   .masthead { padding: 0 .75rem }
   .workspace { grid-template-columns: minmax(0, 1fr); padding: 1rem .75rem }
+}
+
+@media print {
+  html, body { background: none }
+  body:has(.notice) > :is(.masthead, main) { display: none }
 }

@@ -6,11 +6,12 @@ import ./rules/policy { Policy }
 import ./rules/rates { Cents }
 import ./rules/terms { Change, Problem, Vehicle }
 
-pub fn money(cents: Cents) -> Text { locale.money_minor(cents, "USD") }
+pub fn money(cents: Cents) -> Text {
+  "{if cents < 0 { "−" } else { "" }}{locale.money_minor(cents.abs(), "USD")}"
+}
 
 pub fn signed_money(cents: Cents) -> Text {
-  sign = if cents > 0 { "+" } else if cents < 0 { "−" } else { "" }
-  "{sign}{money(cents.abs())}"
+  if cents > 0 { "+{money(cents)}" } else { money(cents) }
 }
 
 pub table Direction | label: Str {
@@ -43,7 +44,8 @@ pub data Phrase { title: Text, detail: Text }
 
 pub fn change(it: Change) -> Phrase {
   (title, detail) = match it {
-    :add_vehicle(vehicle) => ("Add the {vehicle.car.model}", particulars(vehicle))
+    :add_vehicle(vehicle) =>
+      ("Add the {vehicle.car.model} for {vehicle.driver}", particulars(vehicle))
     :remove_vehicle(car) => ("Remove the {car.model}", "{car.plate}")
     :replace_vehicle(outgoing, incoming) => (
       "Replace the {outgoing.model} with the {incoming.car.model}",

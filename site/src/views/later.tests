@@ -46,7 +46,7 @@ test "settling one conflict can clear another that followed from it" {
   tab.click("Tom Okafor")
   tab.click("Fill in the form from this call")
   expect tab.count(css(".clash.open")) == 3
-  choose(tab, "Add the Mazda MX-5")
+  choose(tab, "Add the Mazda MX-5 for Tom Okafor")
   expect tab.count(css(".clash.open")) == 1
   expect tab.texts(css(".kept")) == ["Put the Mazda MX-5 on full cover"]
 }

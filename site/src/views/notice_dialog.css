@@ -73,6 +73,6 @@ footer {
 
 @media print {
   footer { display: none }
-  .letter { padding: 0 }
+  .letter { padding: .75rem .25rem 0 }
   h3 { break-after: avoid }
 }

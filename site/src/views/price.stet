@@ -107,15 +107,11 @@ view Figures(subject: Str, lines: List<Line>, notice: Notice) {
     data_table.column("now", "Now", sortable: false),
     data_table.column("difference", "Difference", sortable: false),
   ]
-  live table =
-    data_table.table(lines + [total_line(notice)], line => line.id, @columns, is_paged: false)
+  live rows = lines + [total_line(notice)]
+  live one_page = data_table.Query { page_size: @rows.size }
+  live table = data_table.table(@rows, line => line.id, @columns, @one_page)
 
-  <data_table.Table
-    table={@table}
-    label="Premium by {subject.lower_ascii()}"
-    cards={false}
-    class="figures"
-  >
+  <data_table.Table table={@table} label="Premium by {subject.lower_ascii()}" class="figures">
     view cell(line, field) {
       match field {
         "was" => if line.was is some(was) { "{wording.money(was)}" } else { "—" }

@@ -1,7 +1,6 @@
 .panel { --names: 9.5rem }
 
-.scroller { overflow-x: auto; margin-inline: -.5rem; padding-inline: .5rem }
-.chart { position: relative; display: grid; gap: 3px; min-width: 38rem; margin-right: .9rem; padding-bottom: 4px }
+.chart { position: relative; display: grid; gap: 3px; margin-right: .9rem; overflow-y: clip }
 .line { display: grid; grid-template-columns: var(--names) minmax(0, 1fr); align-items: center }
 .track { position: relative; height: 1.35rem }
 .track > * { position: absolute }
@@ -18,7 +17,6 @@
 }
 
 .months span {
-  overflow: hidden;
   border-left: 1px solid var(--border);
   color: var(--muted-foreground);
   font-size: .75rem;
@@ -26,7 +24,6 @@
 }
 
 /* A post's line runs down the whole chart, which cuts it off at its foot. */
-.chart { overflow-y: clip }
 .post { width: 0; height: 200rem; border-left: 1px dashed var(--input); pointer-events: none }
 .post.new { z-index: 1; border-left: 2px solid var(--ring) }
 .post.conflict { border-left-color: var(--destructive) }
@@ -73,23 +70,18 @@
   text-decoration: line-through;
 }
 
-.overlay { position: absolute; inset: 1.5rem 0 2rem var(--names); pointer-events: none }
+.overlay { position: absolute; inset: 3.3rem 0 0 var(--names); pointer-events: none }
 .past { height: 100%; background: color-mix(in srgb, var(--foreground) 7%, transparent) }
 
 /* The slider overhangs by half its thumb, so that the thumb's middle is on the day. */
 input[type=range] {
-  --thumb: var(--primary);
-  z-index: 1;
   width: calc(100% + 16px - 100% / 365);
   max-width: none;
   height: 1.6rem;
   margin: 0 -8px;
-  appearance: none;
   cursor: ew-resize;
 
-  &::-webkit-slider-thumb { width: 16px; height: 16px; border-radius: 50%; appearance: none; background: var(--thumb) }
-  &::-moz-range-thumb { width: 16px; height: 16px; border: 0; border-radius: 50%; background: var(--thumb) }
-  &.unset { --thumb: var(--input) }
+  &.unset { filter: grayscale(1) }
 }
 
 .legend {
@@ -102,4 +94,16 @@ input[type=range] {
 
   li { display: flex; align-items: center; gap: .35rem; margin: 0 }
   i { width: .8rem; height: .8rem; border-radius: 3px }
+}
+
+/* On a phone the names go above their tracks, so that the whole year fits. */
+@media (max-width: 40rem) {
+  .panel { --names: 0px }
+  .chart { margin-inline: .5rem }
+  .line { grid-template-columns: minmax(0, 1fr) }
+  .line:has(.pins) .name { display: none }
+  .lane .name { margin-top: .15rem }
+  .months span { font-size: .62rem; text-indent: 1px }
+  .overlay { top: 4.7rem }
+  .post:not(.new) { height: 8.5rem }
 }

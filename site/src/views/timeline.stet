@@ -10,6 +10,9 @@ import ../wording
 // Pins that are fewer days apart than this would overlap.
 const pin_room = 22
 
+// A month with fewer of the year's days than this has no room for its name.
+const label_room = 10
+
 // The height of the tallest bar.
 const bar_pixels = 90
 
@@ -31,29 +34,29 @@ pub view Timeline() {
         <li><i class="refund"></i>"Costs less"</li>
       </ul>
     </header>
-    <div class="scroller">
-      <div class="chart">
-        <Months/>
-        <Pins/>
-        <Rates/>
-        for lane in lanes.lanes(desk.stretches) key lane.name { <LaneRow lane={lane}/> }
-        <DateSlider/>
-        if @effective is some(day) {
-          <div class="overlay"><div class="past" style.width="{share(day)}%"></div></div>
-        }
-      </div>
+    <div class="chart">
+      <DateSlider/>
+      <Months/>
+      <Pins/>
+      <Rates/>
+      for lane in lanes.lanes(desk.stretches) key lane.name { <LaneRow lane={lane}/> }
+      if @effective is some(day) {
+        <div class="overlay"><div class="past" style.width="{share(day)}%"></div></div>
+      }
     </div>
   </section>
 }
 
 view Months() {
-  live firsts = List.filled_by(@length, day => day).filter(day => desk.policy.date_of(day).day == 1)
+  live firsts = List
+    .filled_by(@length - label_room, day => day)
+    .filter(day => desk.policy.date_of(day).day == 1)
 
   <div class="line" aria-hidden="true">
     <span></span>
     <div class="track months">
       for day in @firsts {
-        <span style.left="{share(day)}%" style.width="{share(min(30, @length - day))}%">
+        <span style.left="{share(day)}%">
           {locale.date(desk.policy.date_of(day), :short_month)}
         </span>
       }
