@@ -23,5 +23,5 @@ pub data Notice {
 pub Notice is Json
 
 // The extra premium, or the refund if it's negative. It's added up from the lines that the notice
-// shows, and `Policy.preview` claims that it's the difference between the totals.
+// shows, and `Policy.issue` claims that it's the difference between the totals.
 pub fn Notice.adjustment(self) -> Cents { @stretches.sum(it => it.difference()) }

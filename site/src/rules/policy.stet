@@ -5,7 +5,8 @@ import ./charges
 import ./history { History }
 import ./notice { Notice }
 import ./promises {
-  drops_nothing, is_priced_right, keeps_days_before, leaves_the_past_paid, past_stays_paid,
+  drops_nothing, is_priced_right, keeps_days_before, leaves_the_past_paid, makes_its_changes,
+  past_stays_paid,
 }
 import ./rates { YearLength }
 import ./replay { Proposal, Replay, Ruling, replay }
@@ -59,7 +60,8 @@ pub fn Policy.preview(self, draft: Draft) -> Preview? {
   claim (result is none) == (@day_of(draft.effective) is none)
   claim if result is some(it) { is_priced_right(it.notice, @history, it.replay.history) }
   claim if result is some(it) and it.is_ready() {
-    drops_nothing(it.notice, @history, it.replay.history, draft.rulings)
+    makes_its_changes(it.notice, @history, it.replay.history)
+      and drops_nothing(it.notice, @history, it.replay.history, draft.rulings)
   }
 
   day = try @day_of(draft.effective)
@@ -88,6 +90,10 @@ pub fn Policy.issue(edit self, draft: Draft) -> ignorable Notice {
   claim if fails { identical(self, old self) }
   claim if succeeds {
     @notices == old @notices + [result] and @day_of(draft.effective) == result.day
+  }
+
+  claim if succeeds {
+    result.changes == draft.changes and makes_its_changes(result, before, @history)
   }
 
   claim if succeeds { keeps_days_before(result.day, before, @history) }

@@ -24,6 +24,14 @@ pub spec fn is_priced_right(notice: Notice, before: History, after: History) -> 
       == notice.new_total - notice.old_total
 }
 
+// Each of the notice's own changes is in force from its day, just as it was entered.
+pub spec fn makes_its_changes(notice: Notice, before: History, after: History) -> Bool {
+  every i, written in notice.changes {
+    after.entries[before.count_by(notice.day) + i]
+      == Entry { amendment: notice.amendment, day: notice.day, written }
+  }
+}
+
 // The entries up to the effective date are untouched, and each later one is accounted for.
 pub spec fn drops_nothing(
   notice: Notice,
