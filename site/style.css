@@ -118,5 +118,5 @@ dialog h2 { font-size: 1.35rem }
 
 @media print {
   html, body { background: none }
-  body:has(.notice) > :is(.masthead, main) { display: none }
+  :is(.masthead, main):has(~ .notice) { display: none }
 }

@@ -35,6 +35,7 @@
   bottom: 0;
   display: flex;
   flex-direction: column;
+  padding-right: 1px;
   container-type: inline-size;
 
   span { position: absolute; inset: auto 0 .1rem; font-size: .75rem; font-variant-numeric: tabular-nums; text-align: center; white-space: nowrap }
@@ -43,6 +44,7 @@
 
 .span {
   height: 100%;
+  border-right: 1px solid var(--card);
   border-radius: 4px;
   container-type: inline-size;
   font-size: .75rem;
