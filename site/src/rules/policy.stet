@@ -42,7 +42,11 @@ pub Policy is Json
 
 // A policy runs for a year, so this is none if it starts in the calendar's last.
 pub fn Policy.open(number: Str, holder: Str, start: Date, opening: Terms) -> Policy? {
-  length = try YearLength.of(time.days_between(start, try start.plus_months(12)))
+  anniversary = try start.plus_months(12)
+
+  // February 29 has its anniversary on the 28th, which is still part of that policy's year.
+  leap_day = start.day - anniversary.day
+  length = try YearLength.of(time.days_between(start, anniversary) + leap_day)
   Policy { number, holder, start, history: History(opening, length), notices: [] }
 }
 

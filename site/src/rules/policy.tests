@@ -58,5 +58,5 @@ test "a year that has February 29 has 366 days" {
   lengths = ["2027-02-28", "2027-03-01", "2028-02-29", "9999-06-01"].map(
     start => Policy.open("P-1", "Ann", date(start), opening)?.history.length
   )
-  expect lengths == [some(365), some(366), some(365), none]
+  expect lengths == [some(365), some(366), some(366), none]
 }
