@@ -1,4 +1,4 @@
-import test_tabs { css, open_tab }
+import test_tabs { css, open_tab, role }
 
 with test_tabs
 
@@ -19,4 +19,27 @@ test "damaged storage is reported, and the samples are shown" {
   tab.store(:local, "desk", `{"folders":[]}`)
   tab.reload()
   expect tab.is_visible("What this browser had saved can’t be read, so these are the samples.")
+}
+
+test "a save that fails is reported" {
+  tab = open_tab("/")
+  tab.set_storage_full(true)
+  tab.type("Reason", "A new car")
+  expect tab.has_text(role(:alert), "couldn't be saved")
+}
+
+test "a phone has room for a long name, and for the figures" {
+  set_time_limit(120s)
+  tab = open_tab("/")
+  tab.resize(360, 740)
+  tab.click("Add a driver")
+  tab.type("Name", "Wolfeschlegelsteinhausenbergerdorff".repeat(2))
+  tab.click("Add")
+  expect not tab.overflows_horizontally(css("html"))
+  expect not tab.overflows_horizontally(css("#stretches .figures"))
+}
+
+test "clicking and typing at random breaks nothing" {
+  set_time_limit(120s)
+  open_tab("/").run_random_steps(80)
 }

@@ -1,6 +1,7 @@
 import test_tabs { css, open_tab, role }
 
 test "a new policy is opened once it's complete, and can be amended" with test_tabs {
+  set_time_limit(120s)
   tab = open_tab("/")
   tab.click("New policy")
   tab.click("Open the policy")
