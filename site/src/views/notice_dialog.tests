@@ -6,6 +6,7 @@ fn choose(tab: BrowserTab, title: Str) { tab.click(css(".choices .phrase > span"
 
 fn reviewing_the_trade() -> BrowserTab {
   tab = open_tab("/")
+  tab.type("Reported on", "2026-09-15")
   choose(tab, "Put the Toyota RAV4 on full cover")
   tab.click("Review the notice")
   tab
@@ -14,7 +15,7 @@ fn reviewing_the_trade() -> BrowserTab {
 test "the notice has the extra premium, and says what became of each later change" {
   tab = reviewing_the_trade()
   expect tab.texts(css(".stamp")) == ["Draft"]
-  expect tab.texts(css(".facts dd")) == ["Maria Alvarez", "AU-1041", "May 12, 2026", "Sep 14, 2026"]
+  expect tab.texts(css(".facts dd")) == ["Maria Alvarez", "AU-1041", "May 12, 2026", "Sep 15, 2026"]
   expect tab.is_visible("Extra premium: $168.84")
   expect tab.is_visible(
     "Your premium for Jan 1, 2026 to Dec 31, 2026 was $1,723.28, and is now $1,892.12."
@@ -28,6 +29,11 @@ test "the notice has the extra premium, and says what became of each later chang
   expect tab.texts(css(".later .badge")) == ["Kept", "Rewritten", "Kept"]
   expect tab.texts(css(".why")) == [
     "The Honda Civic isn’t on the policy on that day. Instead: Put the Toyota RAV4 on full cover (9TRV551 · was on liability).",
+  ]
+
+  expect tab.texts(css(".letter .difference")) == [
+    "$0.00", "$0.00", "+$24.54", "+$27.62", "+$116.68", "+$168.84",
+    "$0.00", "$0.00", "+$89.75", "+$52.16", "+$26.93", "+$168.84",
   ]
 
   tab.click("Back to the form")

@@ -97,3 +97,16 @@ test "a move needs another address" {
   tab.click("Move")
   expect tab.texts(css(".changes small")) == ["Rural · from 14 Alder Lane"]
 }
+
+test "a vehicle is added with the body, the cover and the driver that were chosen" {
+  tab = blank_form()
+  tab.click("Add a vehicle")
+  tab.type("Make and model", "Kia Soul")
+  tab.type("Plate", "5ABC123")
+  tab.type("Body", "SUV")
+  tab.type("Cover", "Collision")
+  tab.type("Main driver", "Daniel Alvarez")
+  tab.click("Add")
+  expect changes(tab) == ["Add the Kia Soul for Daniel Alvarez"]
+  expect tab.texts(css(".changes small")) == ["5ABC123 · SUV · Collision · Daniel Alvarez"]
+}

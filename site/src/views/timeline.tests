@@ -26,3 +26,19 @@ test "spans and bars are drawn to scale" {
   // The tallest bar is 90 pixels for $2,548, so the $140 that the SUV adds is 4 whole ones.
   expect tab.bounding_box(css(".bar .extra")).height == 4.0
 }
+
+test "the months, the pins and the locked days share one scale" {
+  tab = open_tab("/")
+  year = tab.bounding_box(css(".rates"))
+  placed = [
+    (tab.bounding_box(css(".months span", text: "Mar")).x, 59.0),
+    (tab.bounding_box(css(".post.new")).x, 131.0),
+    (tab.bounding_box(css(".post.conflict")).x, 195.0),
+    (year.x + tab.bounding_box(css(".overlay .past")).width, 131.0),
+  ]
+  for (x, day) in placed { expect (x - year.x - year.width * day / 365.0).abs() < 1.0 }
+
+  // The last bar is the $2,548 that it was, of which $2,106 is left.
+  expect tab.bounding_box(css(".bar:last-child .same")).height == 74.0
+  expect tab.bounding_box(css(".bar:last-child .refund")).height == 15.0
+}
