@@ -16,13 +16,15 @@ There's no server. Policies, notices and half-filled forms are kept in the brows
 
 ## The rules that it keeps
 
-These are **proved** of every notice that's issued. [promises.stet](site/src/rules/promises.stet) states them, and `Policy.issue`, the only way to amend a policy, claims them. The proofs cover calls that return, so they say nothing of a sum that's too large for 64 bits, which would panic.
+These are **proved** of every notice that's issued. [promises.stet](site/src/rules/promises.stet) states the main ones, which are claimed by `Policy.issue`, the only way to amend a policy. The proofs cover calls that return, so they say nothing of a sum that's too large for 64 bits, which would panic.
 
 - **Every day has exactly one set of terms.** A notice's stretches cover the year with no gap and no overlap, and each day has its stretch's terms. Those always have a vehicle, list no plate or name twice, and list every vehicle's main driver.
 - **Days before the effective date never change,** in their terms or in their price. No stretch that ends before that date is charged again, and no refund takes the premium below what those days cost.
 - **A later amendment is never silently dropped.** Each of its changes stays in the history and is in the notice's record. It's either as it was, or has the decision that the administrator made. A change that still fits is always kept, and nothing is issued while a conflict is open.
 - **The adjustment is the new total premium minus the old one, to the cent.** The adjustment is added up from the stretches, and the totals from each day's price. Cutting a stretch in two never moves a cent, and each is priced within a cent of its exact share of the yearly rate.
-- **The amendment's own changes go into the history as they were entered,** and the notice that's issued is the one that was reviewed, even if another tab has changed the form.
+- **The amendment's own changes go into the history as they were entered.**
+
+One more is **checked on every call**: the notice that's issued is the one that was reviewed. If another tab has changed the form, nothing is issued.
 
 These are **only tested**:
 
