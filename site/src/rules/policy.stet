@@ -5,7 +5,7 @@ import ./charges
 import ./history { History }
 import ./notice { Notice }
 import ./promises {
-  drops_nothing, is_priced_right, keeps_days_before, leaves_the_past_paid, makes_its_changes,
+  drops_nothing, is_priced_right, keeps_days_before, keeps_vehicles_apart, leaves_the_past_paid, makes_its_changes,
   past_stays_paid,
 }
 import ./rates { YearLength }
@@ -102,6 +102,7 @@ pub fn Policy.issue(edit self, draft: Draft) -> ignorable Notice {
 
   claim if succeeds { keeps_days_before(result.day, before, @history) }
   claim if succeeds { drops_nothing(result, before, @history, draft.rulings) }
+  claim if succeeds { keeps_vehicles_apart(@history) }
   claim if succeeds { is_priced_right(result, before, @history) }
   claim if succeeds { result.adjustment() == @history.premium() - before.premium() }
   claim if succeeds { leaves_the_past_paid(result, before) }

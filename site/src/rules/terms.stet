@@ -1,5 +1,6 @@
 // What a policy covers on one day: its vehicles, its drivers and its address.
 import json { Json }
+import unicode
 
 part change
 
@@ -29,10 +30,17 @@ pub table Area | label: Str {
   city         | "City"
 }
 
-// A car is known by its plate, and a driver by their name.
+// A car is known by its plate and its model together, and a driver by their name.
 pub data Car { plate: Text, model: Text, body: Body }
 pub data Driver { name: Text, age: Age }
 pub data Address { street: Text, area: Area }
+
+// A plate can move to another car, so it isn't enough that the plates match.
+pub fn Car.is_same_as(self, other: Car) -> Bool {
+  @plate == other.plate and (@model == other.model or model_key(@model) == model_key(other.model))
+}
+
+fn model_key(model: Str) -> Text { unicode.name_key(unicode.words(model).join(" ")) }
 
 // A car as it's insured, with the name of its main driver.
 pub data Vehicle { car: Car, cover: Cover, driver: Text }

@@ -10,6 +10,20 @@ const family = Terms {
 fn after(change: Change) -> Terms { change.applied_to(family) }
 fn problem_of(change: Change) -> Problem? { change.problem(family) }
 
+test "two cars are the same only if their plates and their models match" {
+  honda = Car { ..civic, model: "Honda Civic" }
+  for model in ["Honda Civic", "HONDA CIVIC", " honda  civic ", "Honda\u{a0}Civic"] {
+    expect honda.is_same_as(Car { ..honda, model, body: :suv })
+  }
+
+  for model in ["2024 Honda Civic", "HondaCivic", "Civic"] {
+    expect not honda.is_same_as(Car { ..honda, model })
+  }
+
+  expect not honda.is_same_as(Car { ..honda, plate: "CIV2" })
+  expect Car { ..civic, model: "Škoda" }.is_same_as(Car { ..civic, model: "šKODA" })
+}
+
 test "vehicles are added, replaced and removed" {
   (first, second, third) = (driven(civic, ann), driven(fiat, bo), driven(rav, bo))
   expect after(:add_vehicle(third)) == Terms { ..family, vehicles: [first, second, third] }
