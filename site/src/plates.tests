@@ -95,3 +95,33 @@ test "a car that's added with a removed car's plate isn't removed later in its p
   enter(tab, "Honda Fit", "6BNC142", "Compact", "Ada Okafor")
   expect raised(tab) == yaris_has_gone
 }
+
+// Maria's folder, as it was saved by the page that knew a vehicle by its plate alone. Its notice 4
+// gave the Civic's plate to a RAV4, and kept July's full cover for the Civic with nothing raised.
+const saved_by_plate_alone: [u8] = embed "golden/plate_alone.json"
+
+test "a notice that let a new car inherit a change still stands, and can be amended" {
+  tab = open_tab("/")
+  tab.store(:local, "desk", saved_by_plate_alone.utf8_lossy())
+  tab.reload()
+  expect tab.count(css("[role=alert]")) == 0
+  expect tab.texts(css("#on-file li .number")) == ["+$587.83", "+$307.40", "+$188.05", "+$168.84"]
+  expect tab.texts(css("#on-file header b")) == ["$1,892.12"]
+  tab.click("Read notice 4")
+  expect tab.is_visible("Extra premium: $168.84")
+  expect tab.texts(css(".later .change"))[1] == "Put the Honda Civic on full cover"
+  expect tab.texts(css(".later .badge")) == ["Kept", "Kept", "Kept"]
+  tab.click("Close")
+
+  tab.type("Effective date", "2026-07-14")
+  expect raised(tab).is_empty() and tab.value("Cover of 7KLM204") == "liability"
+  tab.type("Effective date", "2026-07-15")
+  expect tab.texts(css(".vehicle .phrase > span")) == ["Ford Ranger", "Toyota RAV4"]
+  expect tab.value("Cover of 7KLM204") == "full"
+
+  // Taking the cover off again gives the premium that withdrawing it would have.
+  tab.type("Cover of 7KLM204", "Liability")
+  issue(tab)
+  tab.reload()
+  expect tab.texts(css("#on-file header b")) == ["$1,553.14"]
+}
