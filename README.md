@@ -33,6 +33,14 @@ These are **only tested**:
 - The table of charges. A generated test issues amendments in any order of dates, checks each notice against a day-by-day model, and checks that the charges come to the same totals.
 - All that the page draws and says, the tidying of typed names and plates, and saving. Page tests read back the figures and measure the timeline.
 
+## Vehicles and their plates
+
+- Two vehicles are the same only if both the plate and the make and model match. Case and extra spaces in the make and model are ignored, and so are case, spaces and dashes in the plate.
+- Two vehicles never share a plate on the same day. A replacement needs a plate of its own.
+- A later change to a vehicle that has gone is raised, whichever vehicle has its plate now.
+- If a later change brings in a vehicle whose plate another has by then, it's raised too. That other vehicle isn't offered the newcomer's cover or driver.
+- A policy that was saved when only plates were compared keeps its notices, its terms and its premium. If one of its changes was made to another vehicle than it names, it's replayed as rewritten for that vehicle, and later notices name that one.
+
 ## Where the brief was silent
 
 - A policy runs for one year. Any day in it can be the effective date, whatever today is.
@@ -40,7 +48,7 @@ These are **only tested**:
 - A later change conflicts if its vehicle or driver has gone or is already there, or if it would leave the policy with no vehicle, or a vehicle with no driver. It also conflicts if it finds another cover, main driver or address than it was written for, since it would otherwise overwrite the backdated change unseen.
 - A decision is asked for again if the form changes so that it no longer answers the conflict. Once it's issued, a rewritten change is replayed as rewritten, and a withdrawn one stays withdrawn.
 - An issued notice is never edited. A mistake is put right by another amendment.
-- A vehicle is known by its plate, so a replacement needs a plate of its own. A driver is known by their name, ignoring case, and keeps one age band while they're listed.
+- A driver is known by their name, ignoring case, and keeps one age band while they're listed.
 - Odd cents are spread over the year, so two stretches of the same length and rate can differ by a cent.
 
 ## The code

@@ -11,7 +11,7 @@ import ./rules/terms { Change, Terms }
 import ./samples
 
 data Saved { folders: List<Folder> } where not @folders.is_empty()
-Saved is Json
+Saved is Json { is_saved = true }
 
 live store = storage.slot("desk", Saved { folders: samples.folders })
 

@@ -16,7 +16,7 @@ pub type Change =
 // Why a change makes no sense. Each case holds what the change ran into.
 pub type Problem =
   | car_missing(Car)
-  | car_listed(Car)
+  | car_listed(Car)  // Its plate is taken, whether by this car or another.
   | last_car(Car)
   | other_cover(Car, Cover)
   | other_driver(Car, Text)
@@ -56,7 +56,7 @@ pub fn Change.problem(self, terms: Terms) -> Problem? {
 }
 
 fn arrival_problem(vehicle: Vehicle, terms: Terms) -> Problem? {
-  if terms.has_car(vehicle.car) { return :car_listed(vehicle.car) }
+  if terms.has_plate(vehicle.car.plate) { return :car_listed(vehicle.car) }
   if terms.has_driver(vehicle.driver) { none } else { :driver_missing(vehicle.driver) }
 }
 

@@ -8,6 +8,9 @@ pub const civic = Car { plate: "CIV1", model: "Civic", body: :sedan }
 pub const rav = Car { plate: "RAV4", model: "RAV4", body: :suv }
 pub const fiat = Car { plate: "F500", model: "Fiat", body: :compact }
 
+// Another car, to which the Civic's plate has been moved.
+pub const kia = Car { plate: civic.plate, model: "Kia", body: :pickup }
+
 pub const ann = Driver { name: "Ann", age: :adult }
 pub const bo = Driver { name: "Bo", age: :young }
 pub const cy = Driver { name: "Cy", age: :senior }

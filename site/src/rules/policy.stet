@@ -5,13 +5,15 @@ import ./charges
 import ./history { History }
 import ./notice { Notice }
 import ./promises {
-  drops_nothing, is_priced_right, keeps_days_before, keeps_vehicles_apart, leaves_the_past_paid, makes_its_changes,
-  past_stays_paid,
+  drops_nothing, is_priced_right, keeps_days_before, keeps_vehicles_apart, leaves_the_past_paid,
+  makes_its_changes, past_stays_paid,
 }
 import ./rates { YearLength }
 import ./replay { Proposal, Replay, Ruling, replay }
 import ./stretches
 import ./terms { Change, Terms }
+
+part upgrade
 
 // What's on the change form. `rulings` are as in a Proposal.
 pub data Draft {
@@ -38,7 +40,10 @@ pub type Policy {
   pub readonly notices: List<Notice>,
 }
 
-pub Policy is Json
+pub Policy is Json {
+  version = 2
+  fn upgrade(take old: PolicyV1) -> Policy { old.upgraded() }
+}
 
 // A policy runs for a year, so this is none if it starts in the calendar's last.
 pub fn Policy.open(number: Str, holder: Str, start: Date, opening: Terms) -> Policy? {

@@ -77,8 +77,10 @@ pub spec fn keeps_vehicles_apart(history: History) -> Bool {
 // The vehicle that the change names is on the policy, and every other one is left as it was.
 spec fn keeps_to_its_vehicle(change: Change, before: Terms, after: Terms) -> Bool {
   match change {
-    :remove_vehicle(car) | :replace_vehicle(car, _) | :set_cover(car, _, _) | :set_driver(car, _, _) =>
-      before.vehicles.any(it => it.car.is_same_as(car))
+    :remove_vehicle(car)
+      | :replace_vehicle(car, _)
+      | :set_cover(car, _, _)
+      | :set_driver(car, _, _) => before.vehicles.any(it => it.car.is_same_as(car))
         and every it in before.vehicles { it.car.is_same_as(car) or after.vehicles.has(it) }
     :add_vehicle(_) => every it in before.vehicles { after.vehicles.has(it) }
     :add_driver(_) | :remove_driver(_, _) | :move(_, _) => true

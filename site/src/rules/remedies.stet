@@ -36,7 +36,7 @@ fn guesses(change: Change, terms: Terms) -> List<Change> {
 
 // The vehicle with this car, or if that has gone, all those that could have taken its place.
 fn like(car: Car, terms: Terms) -> List<Vehicle> {
-  terms.vehicles.filter(it => it.car.plate == car.plate or not terms.has_car(car))
+  terms.vehicles.filter(it => it.car.is_same_as(car) or not terms.has_car(car))
 }
 
 // This driver's name, or if they have gone, the names of all those who could stand in.
@@ -71,5 +71,7 @@ fn replacements(outgoing: Car, incoming: Vehicle, terms: Terms) -> List<Change> 
     if not terms.has_car(outgoing) { found.push(:add_vehicle(vehicle)) }
   }
 
+  // If another car has the plate that the new one needs, the old one can still go.
+  if terms.has_plate(incoming.car.plate) { found.push(:remove_vehicle(outgoing)) }
   found
 }

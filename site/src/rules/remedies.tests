@@ -1,4 +1,4 @@
-import ./fixtures { ann, bo, civic, cy, driven, farm, fiat, flat, home, opening, rav }
+import ./fixtures { ann, bo, civic, cy, driven, farm, fiat, flat, home, kia, opening, rav }
 
 // Ann drives the Civic, and Bo the Fiat.
 const family =
@@ -15,6 +15,22 @@ test "a change to a car that has gone can be made to another" {
   expect rewrites(:set_driver(rav, "Ann", "Bo")) == [:set_driver(civic, "Ann", "Bo")]
   expect rewrites(:replace_vehicle(fiat, driven(rav, ann)), terms: opening)
     == [:replace_vehicle(civic, driven(rav, ann)), :add_vehicle(driven(rav, ann))]
+}
+
+test "a car that has gone has the same choices, whichever car has its plate" {
+  expect rewrites(:set_cover(kia, :collision, :full))
+    == rewrites(:set_cover(rav, :collision, :full))
+  expect rewrites(:remove_vehicle(kia)) == rewrites(:remove_vehicle(rav))
+  expect rewrites(:set_driver(kia, "Bo", "Ann")) == [:set_driver(fiat, "Bo", "Ann")]
+  incoming = driven(rav, ann)
+  expect rewrites(:replace_vehicle(kia, incoming))
+    == [:replace_vehicle(civic, incoming), :replace_vehicle(fiat, incoming), :add_vehicle(incoming)]
+}
+
+test "a car that only has a newcomer's plate isn't offered the newcomer's cover or driver" {
+  wanted = Vehicle { car: kia, cover: :full, driver: "Bo" }
+  expect rewrites(:add_vehicle(wanted)).is_empty()
+  expect rewrites(:replace_vehicle(fiat, wanted)) == [:remove_vehicle(fiat)]
 }
 
 test "a vehicle whose driver has gone can go to another" {

@@ -54,7 +54,7 @@ pub type Terms {
   claim not @vehicles.is_empty()
   // allow(slow-guard): a household has only a few vehicles and drivers.
   claim every vehicle in @vehicles { @drivers.any(driver => driver.name == vehicle.driver) }
-  // Nothing is listed twice, so nothing is charged twice.
+  // No two vehicles share a plate, and no two drivers a name, so nothing is charged twice.
   // allow(slow-guard): a household has only a few vehicles and drivers.
   claim every later in 0..@vehicles.size {
     every earlier in 0..later { @vehicles[earlier].car.plate != @vehicles[later].car.plate }
@@ -71,9 +71,15 @@ pub fn Terms.new(car: Car, cover: Cover, driver: Driver, address: Address) -> Te
 }
 
 pub fn Terms.position_of(self, car: Car) -> Size? {
-  @vehicles.find_where(vehicle => vehicle.car.plate == car.plate)
+  @vehicles.find_where(vehicle => vehicle.car.is_same_as(car))
 }
 
 pub fn Terms.has_car(self, car: Car) -> Bool { @position_of(car) is not none }
+
+pub fn Terms.car_with_plate(self, plate: Str) -> Car? {
+  @vehicles.first_where(vehicle => vehicle.car.plate == plate)?.car
+}
+
+pub fn Terms.has_plate(self, plate: Str) -> Bool { @car_with_plate(plate) is not none }
 
 pub fn Terms.has_driver(self, name: Str) -> Bool { @drivers.any(driver => driver.name == name) }

@@ -1,4 +1,4 @@
-import ./fixtures { ann, bo, civic, driven, farm, fiat, flat, home, opening, rav }
+import ./fixtures { ann, bo, civic, driven, farm, fiat, flat, home, kia, opening, rav }
 
 // Ann drives the Civic, and Bo the Fiat.
 const family = Terms {
@@ -51,6 +51,21 @@ test "a change to a vehicle needs the vehicle as it was written for" {
   expect problem_of(:set_cover(civic, :collision, :full)) == some(:other_cover(civic, :liability))
   expect problem_of(:set_driver(fiat, "Ann", "Bo")) == some(:other_driver(fiat, "Bo"))
   expect Change.replace_vehicle(fiat, driven(rav, ann)).problem(opening) == some(:car_missing(fiat))
+}
+
+test "a change isn't made to another car that has the plate" {
+  changes: List<Change> = [
+    :remove_vehicle(kia),
+    :replace_vehicle(kia, driven(rav, ann)),
+    :set_cover(kia, :liability, :full),
+    :set_driver(kia, "Ann", "Bo"),
+  ]
+  for change in changes { expect problem_of(change) == some(:car_missing(kia)) }
+}
+
+test "two cars never share a plate" {
+  expect problem_of(:add_vehicle(driven(kia, ann))) == some(:car_listed(kia))
+  expect problem_of(:replace_vehicle(fiat, driven(kia, ann))) == some(:car_listed(kia))
 }
 
 test "nothing is listed twice, and the last vehicle stays" {

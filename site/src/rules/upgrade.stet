@@ -1,0 +1,51 @@
+// Reads a policy that was saved in version 1, when a change was made to whichever car had the plate
+// that it named.
+part of policy
+
+import ./history { Entry, SavedHistory }
+import ./terms { Car }
+
+data PolicyV1 {
+  number: Text,
+  holder: Text,
+  start: Date,
+  history: SavedHistory,
+  notices: List<Notice>,
+} where as_charged(history) is not none
+
+pub PolicyV1 is Json
+
+fn PolicyV1.upgraded(self) -> Policy {
+  charged = as_charged(@history) else panic("a PolicyV1's history can be read")
+  Policy { number: @number, holder: @holder, start: @start, history: charged, notices: @notices }
+}
+
+// The notices and the premium have to stand, so a change that was made to another car than it names
+// is read as rewritten for that car. This is none if the history makes no sense even so.
+fn as_charged(saved: SavedHistory) -> History? {
+  var history = History(saved.opening, saved.length)
+  for written in saved.entries {
+    entry = by_plate(written, history.latest())
+    if not history.accepts(entry) { return none }
+    history.append(entry)
+  }
+
+  history
+}
+
+fn by_plate(entry: Entry, terms: Terms) -> Entry {
+  change = entry.effect() else return entry
+  if change.fits(terms) { return entry }
+
+  made: Change = match change {
+    :remove_vehicle(car) => :remove_vehicle(plate_holder(car, terms))
+    :replace_vehicle(car, incoming) => :replace_vehicle(plate_holder(car, terms), incoming)
+    :set_cover(car, from, to) => :set_cover(plate_holder(car, terms), from, to)
+    :set_driver(car, from, to) => :set_driver(plate_holder(car, terms), from, to)
+    else => return entry
+  }
+
+  Entry { ..entry, decision: :rewrite(made) }
+}
+
+fn plate_holder(car: Car, terms: Terms) -> Car { terms.car_with_plate(car.plate) else car }
