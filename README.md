@@ -36,7 +36,9 @@ These are **only tested**:
 ## Vehicles and their plates
 
 - Two vehicles are the same only if both the plate and the make and model match. Case and extra spaces in the make and model are ignored, and so are case, spaces and dashes in the plate.
-- Two vehicles never share a plate on the same day. A replacement needs a plate of its own.
+- Two vehicles never share a plate on the same day.
+- A replacement may keep the outgoing vehicle's plate. If the make and model match too, Replace refuses it, and says to tell the two apart, as by the year: "2024 Honda Civic".
+- **The limit of this rule** is that the page only knows what's typed. If a vehicle is removed, and one is added with the same plate, make and model, they count as one, and later changes carry over with nothing raised. If the same vehicle is typed another way, such as "Civic" for "Honda Civic", it counts as another.
 - A later change to a vehicle that has gone is raised, whichever vehicle has its plate now.
 - If a later change brings in a vehicle whose plate another has by then, it's raised too. That other vehicle isn't offered the newcomer's cover or driver.
 - A policy that was saved when only plates were compared keeps its notices, its terms and its premium. If one of its changes was made to another vehicle than it names, it's replayed as rewritten for that vehicle, and later notices name that one.

@@ -1,11 +1,19 @@
 // A plate that moves from one vehicle to another, from the form through to the notice.
-import test_tabs { BrowserTab, css, open_tab }
+import test_tabs { BrowserTab, css, open_tab, role }
 
 with test_tabs
 
 fn choose(tab: BrowserTab, title: Str) { tab.click(css(".choices .phrase > span", text: title)) }
 fn choices(tab: BrowserTab) -> List<Text> { tab.texts(css(".choices .phrase > span")) }
 fn raised(tab: BrowserTab) -> List<Text> { tab.texts(css(".clash p")) }
+
+// What the timeline says of each span in this vehicle's lane.
+fn spans(tab: BrowserTab, model: Str) -> List<Text> {
+  lane = ".name[data-tip^='{model}'] + .track"
+  List.filled_by(tab.count(css("{lane} .span")), i => {
+    tab.attribute(css("{lane} .span:nth-child({i + 1})"), "aria-label") else ""
+  })
+}
 
 // The old premium, the new one, and the adjustment with its label.
 fn figures(tab: BrowserTab) -> List<Text> {
@@ -96,6 +104,72 @@ test "a car that's added with a removed car's plate isn't removed later in its p
   expect raised(tab) == yaris_has_gone
 }
 
+test "a replacement can keep the plate, and the old car's later cover is raised" {
+  tab = maria_on_may_12()
+  tab.click("Replace 7KLM204")
+  enter(tab, "Toyota RAV4", "7klm-204", "SUV", "Maria Alvarez")
+  expect tab.texts(css(".vehicle .phrase > span")) == ["Toyota RAV4", "Ford Ranger"]
+  expect spans(tab, "Honda Civic") == [
+    "Jan 1 – May 11: Liability · Maria Alvarez",
+    "May 12 – Jul 14: Liability · Maria Alvarez → Not covered",
+    "Jul 15 – Dec 31: Full cover · Maria Alvarez → Not covered",
+  ]
+  expect spans(tab, "Toyota RAV4") == ["May 12 – Dec 31: Not covered → Liability · Maria Alvarez"]
+  settle_the_rav4(tab)
+}
+
+test "a replacement can't have another car's plate, or be the car that it replaces" {
+  tab = maria_on_may_12()
+  tab.click("Replace 7KLM204")
+  enter(tab, "Toyota RAV4", "4PRT918", "SUV", "Maria Alvarez")
+  expect tab.texts(role(:alert)) == ["A vehicle with the plate 4PRT918 is already on the policy."]
+  enter(tab, "honda  civic", "7KLM204", "Sedan", "Maria Alvarez")
+  expect tab.texts(role(:alert)) == [
+    "That’s the same plate, make and model as the Honda Civic. Tell the two apart in the make and model, as by the year.",
+  ]
+  expect tab.count(css(".changes li")) == 0
+
+  enter(tab, "2024 Honda Civic", "7KLM204", "Sedan", "Maria Alvarez")
+  expect raised(tab) == [civic_has_gone]
+  choose(tab, "Put the 2024 Honda Civic on full cover")
+  expect figures(tab) == ["$1,723.28", "$1,723.28", "Nothing to pay", "$0.00"]
+}
+
+test "a policy's only car can be replaced by one with its plate" {
+  tab = open_tab("/")
+  tab.click("Ruth Lindqvist")
+  tab.type("Effective date", "2026-05-30")
+  tab.click("Replace 2VLV860")
+  expect tab.value("Cover") == "full"
+  enter(tab, "Kia Niro", "2VLV860", "SUV", "Ruth Lindqvist")
+  expect raised(tab) == [
+    "Make Erik Lindqvist the Volvo S60’s main driver. The Volvo S60 isn’t on the policy on that day.",
+  ]
+  expect tab.texts(css(".kept")) == ["Add Erik Lindqvist as a driver", "Move to 3 Linden Court"]
+  choose(tab, "Make Erik Lindqvist the Kia Niro’s main driver")
+  expect figures(tab) == ["$1,919.41", "$2,252.39", "Extra premium", "$332.98"]
+  choose(tab, "Withdraw this change")
+  expect figures(tab) == ["$1,919.41", "$1,901.61", "Refund", "$17.80"]
+}
+
+test "each later change to a replaced car needs a decision of its own" {
+  tab = tom_on_june_20()
+  tab.click("Replace 6BNC142")
+  enter(tab, "Honda Fit", "6BNC142", "Compact", "Ada Okafor")
+  expect raised(tab) == yaris_has_gone
+  expect tab.texts(css(".kept"))
+    == ["Add the Mazda MX-5 for Ada Okafor", "Put the Mazda MX-5 on full cover"]
+  choose(tab, "Put the Honda Fit on full cover")
+  expect not tab.is_visible("Review the notice")
+  choose(tab, "Remove the Honda Fit")
+  expect figures(tab) == ["$3,567.50", "$3,567.50", "Nothing to pay", "$0.00"]
+  for change in ["Put the Toyota Yaris on full cover", "Remove the Toyota Yaris"] {
+    tab.click(css(".clash[aria-label='{change}'] label:last-child"))
+  }
+
+  expect figures(tab) == ["$3,567.50", "$3,727.98", "Extra premium", "$160.48"]
+}
+
 // Maria's folder, as it was saved by the page that knew a vehicle by its plate alone. Its notice 4
 // gave the Civic's plate to a RAV4, and kept July's full cover for the Civic with nothing raised.
 const saved_by_plate_alone: [u8] = embed "golden/plate_alone.json"
@@ -104,7 +178,7 @@ test "a notice that let a new car inherit a change still stands, and can be amen
   tab = open_tab("/")
   tab.store(:local, "desk", saved_by_plate_alone.utf8_lossy())
   tab.reload()
-  expect tab.count(css("[role=alert]")) == 0
+  expect tab.count(role(:alert)) == 0
   expect tab.texts(css("#on-file li .number")) == ["+$587.83", "+$307.40", "+$188.05", "+$168.84"]
   expect tab.texts(css("#on-file header b")) == ["$1,892.12"]
   tab.click("Read notice 4")

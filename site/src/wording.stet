@@ -83,6 +83,7 @@ pub fn problem(it: Problem) -> Text {
     :still_drives(name, car) => "{name} is the {car.model}’s main driver on that day."
     :other_address(address) =>
       "By then the address is {address.street} ({address.area.label.lower_ascii()})."
+    :same_car(car) => "That’s the same plate, make and model as the {car.model}. Tell the two apart in the make and model, as by the year."
   }
 }
 

@@ -24,19 +24,17 @@ pub type Problem =
   | driver_listed(Text)
   | still_drives(Text, Car)
   | other_address(Address)
+  | same_car(Car)
 
 pub Change is Json
 pub Problem is Json
 
 pub fn Change.problem(self, terms: Terms) -> Problem? {
   match self {
-    :add_vehicle(vehicle) => arrival_problem(vehicle, terms)
+    :add_vehicle(vehicle) => arrival_problem(vehicle, none, terms)
     :remove_vehicle(car) if not terms.has_car(car) => :car_missing(car)
     :remove_vehicle(car) => if terms.vehicles.size == 1 { :last_car(car) } else { none }
-    :replace_vehicle(outgoing, incoming) => {
-      if arrival_problem(incoming, terms) is some(problem) { return problem }
-      if terms.has_car(outgoing) { none } else { :car_missing(outgoing) }
-    }
+    :replace_vehicle(outgoing, incoming) => replacement_problem(outgoing, incoming, terms)
     :set_cover(car, from, _) => {
       at = terms.position_of(car) else return :car_missing(car)
       found = terms.vehicles[at].cover
@@ -55,9 +53,18 @@ pub fn Change.problem(self, terms: Terms) -> Problem? {
   }
 }
 
-fn arrival_problem(vehicle: Vehicle, terms: Terms) -> Problem? {
-  if terms.has_plate(vehicle.car.plate) { return :car_listed(vehicle.car) }
+fn arrival_problem(vehicle: Vehicle, outgoing: Car?, terms: Terms) -> Problem? {
+  if terms.has_car(vehicle.car) or terms.is_plate_taken(vehicle.car.plate, outgoing) {
+    return :car_listed(vehicle.car)
+  }
+
   if terms.has_driver(vehicle.driver) { none } else { :driver_missing(vehicle.driver) }
+}
+
+fn replacement_problem(outgoing: Car, incoming: Vehicle, terms: Terms) -> Problem? {
+  if incoming.car.is_same_as(outgoing) { return :same_car(outgoing) }
+  if arrival_problem(incoming, outgoing, terms) is some(problem) { return problem }
+  if terms.has_car(outgoing) { none } else { :car_missing(outgoing) }
 }
 
 fn departure_problem(name: Text, successor: Text?, terms: Terms) -> Problem? {

@@ -72,6 +72,6 @@ fn replacements(outgoing: Car, incoming: Vehicle, terms: Terms) -> List<Change> 
   }
 
   // If another car has the plate that the new one needs, the old one can still go.
-  if terms.has_plate(incoming.car.plate) { found.push(:remove_vehicle(outgoing)) }
+  if terms.is_plate_taken(incoming.car.plate, outgoing) { found.push(:remove_vehicle(outgoing)) }
   found
 }

@@ -33,6 +33,13 @@ test "a car that only has a newcomer's plate isn't offered the newcomer's cover 
   expect rewrites(:replace_vehicle(fiat, wanted)) == [:remove_vehicle(fiat)]
 }
 
+test "a replacement that keeps a plate can only take the place of the car that has it" {
+  jeep = driven(Car { ..kia, model: "Jeep" }, ann)
+  expect rewrites(:replace_vehicle(kia, jeep)) == [:replace_vehicle(civic, jeep)]
+  expect rewrites(:replace_vehicle(civic, driven(kia, cy)))
+    == [:replace_vehicle(civic, driven(kia, ann)), :replace_vehicle(civic, driven(kia, bo))]
+}
+
 test "a vehicle whose driver has gone can go to another" {
   expect rewrites(:add_vehicle(driven(rav, cy)))
     == [:add_vehicle(driven(rav, ann)), :add_vehicle(driven(rav, bo))]

@@ -80,6 +80,10 @@ pub fn Terms.car_with_plate(self, plate: Str) -> Car? {
   @vehicles.first_where(vehicle => vehicle.car.plate == plate)?.car
 }
 
-pub fn Terms.has_plate(self, plate: Str) -> Bool { @car_with_plate(plate) is not none }
+// The plate of a car that's being replaced doesn't count as taken. If another car has it, then the
+// outgoing one has gone, and that's the problem to raise.
+pub fn Terms.is_plate_taken(self, plate: Text, outgoing: Car?) -> Bool {
+  outgoing?.plate != plate and @car_with_plate(plate) is not none
+}
 
 pub fn Terms.has_driver(self, name: Str) -> Bool { @drivers.any(driver => driver.name == name) }

@@ -68,6 +68,22 @@ test "two cars never share a plate" {
   expect problem_of(:replace_vehicle(fiat, driven(kia, ann))) == some(:car_listed(kia))
 }
 
+test "a replacement can keep the plate, unless it has the same model too" {
+  expect after(:replace_vehicle(civic, driven(kia, bo))).vehicles
+    == [driven(kia, bo), driven(fiat, bo)]
+  twin = Car { ..civic, model: "CIVIC", body: :suv }
+  expect problem_of(:replace_vehicle(civic, driven(twin, ann))) == some(:same_car(civic))
+  expect problem_of(:replace_vehicle(civic, driven(Car { ..twin, plate: "CIV2" }, ann))) is none
+}
+
+test "a replacement that keeps the plate meets the same problems as any other" {
+  jeep = Car { ..civic, model: "Jeep" }
+  expect problem_of(:replace_vehicle(kia, driven(jeep, ann))) == some(:car_missing(kia))
+  expect problem_of(:replace_vehicle(kia, driven(civic, ann))) == some(:car_listed(civic))
+  expect Change.replace_vehicle(civic, driven(kia, bo)).problem(opening)
+    == some(:driver_missing("Bo"))
+}
+
 test "nothing is listed twice, and the last vehicle stays" {
   expect problem_of(:add_vehicle(driven(fiat, ann))) == some(:car_listed(fiat))
   expect problem_of(:replace_vehicle(civic, driven(fiat, ann))) == some(:car_listed(fiat))

@@ -26,7 +26,7 @@ test "the terms are those of the effective date" {
   expect tab.value("Cover of 7KLM204") == "full"
 }
 
-test "a replacement needs a model and a plate of its own, and keeps the driver" {
+test "a replacement needs a model and a plate that no other vehicle has, and keeps the driver" {
   tab = blank_form()
   tab.click("Replace 4PRT918")
   tab.press_in("Plate", "enter")
