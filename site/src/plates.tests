@@ -104,6 +104,18 @@ test "a car that's added with a removed car's plate isn't removed later in its p
   expect raised(tab) == yaris_has_gone
 }
 
+test "a car that's removed and added again is the same car, however it's spelled" {
+  tab = maria_on_may_12()
+  tab.click("Remove 7KLM204")
+  tab.click("Add a vehicle")
+  enter(tab, "HONDA CIVIC", "7KLM204", "Sedan", "Maria Alvarez")
+  expect tab.texts(css("#later .badge")) == ["No conflict", "No conflict"]
+  expect figures(tab) == ["$1,723.28", "$1,723.28", "Nothing to pay", "$0.00"]
+  expect spans(tab, "Honda Civic")
+    == ["Jan 1 – Jul 14: Liability · Maria Alvarez", "Jul 15 – Dec 31: Full cover · Maria Alvarez"]
+  expect spans(tab, "HONDA CIVIC").is_empty()
+}
+
 test "a replacement can keep the plate, and the old car's later cover is raised" {
   tab = maria_on_may_12()
   tab.click("Replace 7KLM204")

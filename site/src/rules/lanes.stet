@@ -1,6 +1,6 @@
 // Lays the year out for the timeline, with a lane for each vehicle, driver and address.
 import ./stretches { Stretch }
-import ./terms { Terms }
+import ./terms { Car, Terms }
 
 pub type Subject = vehicle | driver | address
 pub type Effect = same | added | removed | changed
@@ -20,9 +20,10 @@ pub fn Span.effect(self) -> Effect {
 
 // Vehicles come first, then drivers and then addresses, each in the order that they appear.
 pub fn lanes(stretches: [Stretch]) -> List<Lane> {
-  var spans = Map<Name, List<Span>>()
+  var spans = Map<Name, List<Span>>(), cars = List<Car>()
   for stretch in stretches {
-    (was, now) = (listings(stretch.was), listings(stretch.now))
+    was = listings(stretch.was, edit cars)
+    now = listings(stretch.now, edit cars)
     for name in Set.of(was.keys() + now.keys()) {
       span = Span {
         from: stretch.from,
@@ -40,11 +41,12 @@ pub fn lanes(stretches: [Stretch]) -> List<Lane> {
     .sorted_by(lane => Int(lane.name.subject))
 }
 
-fn listings(terms: Terms) -> Map<Name, Text> {
+fn listings(terms: Terms, edit cars: List<Car>) -> Map<Name, Text> {
   var listed = Map<Name, Text>()
   for it in terms.vehicles {
-    listed[Name { subject: :vehicle, title: it.car.model, tag: it.car.plate }] =
-      "{it.cover.label} · {it.driver}"
+    listed[
+      Name { subject: :vehicle, title: first_spelling(it.car, edit cars), tag: it.car.plate }
+    ] = "{it.cover.label} · {it.driver}"
   }
 
   for it in terms.drivers {
@@ -53,6 +55,13 @@ fn listings(terms: Terms) -> Map<Name, Text> {
 
   listed[Name { subject: :address, title: terms.address.street }] = terms.address.area.label
   listed
+}
+
+// A car that comes back spelled another way stays in its lane. `seen` has the cars so far.
+fn first_spelling(car: Car, edit seen: List<Car>) -> Text {
+  if seen.first_where(it => it.is_same_as(car)) is some(first) { return first.model }
+  seen.push(car)
+  car.model
 }
 
 fn extend(edit spans: List<Span>, span: Span) {

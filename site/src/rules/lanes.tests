@@ -1,4 +1,4 @@
-import ./fixtures { ann, bo, civic, driven, flat, history_of, home, rav }
+import ./fixtures { ann, bo, civic, driven, flat, history_of, home, kia, rav }
 import ./stretches { compare }
 
 fn outline(lane: Lane) -> Text {
@@ -25,6 +25,15 @@ test "someone who leaves and comes back has a gap" {
   history =
     history_of([(10, :add_driver(bo)), (20, :remove_driver("Bo", none)), (30, :add_driver(bo))])
   expect outline(lanes(compare(history, history))[2]) == "Bo: 10-20 same, 30-365 same"
+}
+
+test "a lane follows its car, and not the plate or the spelling" {
+  history = history_of([
+    (10, :replace_vehicle(civic, driven(kia, ann))),
+    (20, :replace_vehicle(kia, driven(Car { ..civic, model: "CIVIC" }, ann))),
+  ])
+  expect lanes(compare(history, history)).map(outline)[..2]
+    == ["Civic: 0-10 same, 20-365 same", "Kia: 10-20 same"]
 }
 
 expect pin_rows([0, 0, 5, 20, 21, 60], 15) == [0, 1, 2, 0, 1, 0]
