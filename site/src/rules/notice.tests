@@ -5,8 +5,8 @@ import ./fixtures { ann, bo, civic, cy, farm, fiat, flat, home, new_policy, open
 import ./history { Entry }
 import ./policy { Draft, Policy }
 import ./rates { yearly_rate }
-import ./replay { Ruling }
-import ./terms { Cover, Terms, Vehicle }
+import ./replay { Conflict, Ruling }
+import ./terms { Car, Cover, Terms, Vehicle }
 
 type Pick = Int where 0 <= it <= 2
 
@@ -22,14 +22,17 @@ type Kind =
 
 type Day = first | second | spring | summer | autumn | last
 
-data Wish { kind: Kind, subject: Pick, object: Pick }
+// A new car has its own plate, unless `plate` picks another car's.
+data Wish { kind: Kind, subject: Pick, object: Pick, plate: Pick? }
 data Round { day: Day, wishes: [Wish; 3], choice: Pick }
 
 // There are only a few cars, people and days, so that amendments often collide.
 fn change_for(wish: Wish, terms: Terms) -> Change {
   listed = terms.vehicles[wish.subject % terms.vehicles.size]
   driver = terms.drivers[wish.object % terms.drivers.size].name
-  vehicle = Vehicle { car: [civic, rav, fiat][wish.object], cover: Cover.all[wish.subject], driver }
+  cars = [civic, rav, fiat]
+  car = Car { ..cars[wish.object], plate: cars[wish.plate else wish.object].plate }
+  vehicle = Vehicle { car, cover: Cover.all[wish.subject], driver }
   match wish.kind {
     :add_car => :add_vehicle(vehicle)
     :remove_car => :remove_vehicle(listed.car)
@@ -42,8 +45,10 @@ fn change_for(wish: Wish, terms: Terms) -> Change {
   }
 }
 
+fn Day.number(self) -> Int { [0, 1, 100, 200, 300, 364][Int(self)] }
+
 fn settled_draft(policy: Policy, round: Round) -> Draft {
-  day = [0, 1, 100, 200, 300, 364][Int(round.day)]
+  day = round.day.number()
   var draft = Draft { effective: policy.date_of(day) }, terms = copy policy.history.terms_on(day)
   for wish in round.wishes {
     change = change_for(wish, terms)
@@ -52,13 +57,19 @@ fn settled_draft(policy: Policy, round: Round) -> Draft {
     draft.changes.push(change)
   }
 
-  loop {
-    replayed = (policy.preview(draft) else panic("the day is in the year")).replay
-    at = replayed.later.find_where(it => it.is_open()) else return draft
-    conflict = replayed.later[at].conflict else panic("an open review has a conflict")
+  while first_open(policy, draft) is some((position, conflict)) {
     decision = conflict.choices[round.choice % conflict.choices.size]
-    draft.rulings[replayed.first_later + at] = Ruling { problem: conflict.problem, decision }
+    draft.rulings[position] = Ruling { problem: conflict.problem, decision }
   }
+
+  draft
+}
+
+// The first conflict that has no decision, with its entry's position.
+fn first_open(policy: Policy, draft: Draft) -> (Int, Conflict)? {
+  replayed = (policy.preview(draft) else panic("the day is in the year")).replay
+  at = try replayed.later.find_where(it => it.is_open())
+  (replayed.first_later + at, try replayed.later[at].conflict)
 }
 
 fn model_days(entries: [Entry]) -> List<Terms> {
@@ -109,4 +120,45 @@ test "each notice agrees with the model, and the notices add up to the premium" 
   }
 
   expect json.try_decode<Policy>(json.encode(policy)) == policy
+}
+
+test "keeping the plate raises the same conflicts as a new plate, and costs the same" (
+  rounds: [Round; 3],
+  day: Day,
+  subject: Pick,
+  choices: [Pick; 3],
+) {
+  set_time_limit(120s)
+  var policy = new_policy()
+  for round in rounds {
+    draft = settled_draft(policy, round)
+    if not draft.changes.is_empty() { policy.issue(draft) }
+  }
+
+  vehicles = policy.history.terms_on(day.number()).vehicles
+  outgoing = vehicles[subject % vehicles.size]
+  old_plate = Car { plate: outgoing.car.plate, model: "Jeep", body: :sports }
+  new_plate = Car { ..old_plate, plate: "NEW1" }
+  var drafts = [old_plate, new_plate].map(car => Draft {
+    effective: policy.date_of(day.number()),
+    changes: [:replace_vehicle(outgoing.car, Vehicle { ..outgoing, car })],
+  })
+
+  while first_open(policy, drafts[0]) is some((position, kept)) {
+    // A later car needs the plate too. Only the Jeep that kept it is in that car's way, so the
+    // decisions can't be the same.
+    if kept.problem is :car_listed(car) and car.plate == old_plate.plate { return }
+
+    // The other draft gets the same ruling, which only counts if it has the same problem and
+    // choice.
+    decision = kept.choices[choices[position % choices.size] % kept.choices.size]
+    ruling = Ruling { problem: kept.problem, decision }
+    same = json.encode(ruling).replace(old_plate.plate + `","model":"Jeep`, `NEW1","model":"Jeep`)
+    drafts[0].rulings[position] = ruling
+    drafts[1].rulings[position] = json.decode<Ruling>(same)
+  }
+
+  var with_new_plate = copy policy
+  expect policy.issue(drafts[0]).charges == with_new_plate.issue(drafts[1]).charges
+  expect policy.history.premium() == with_new_plate.history.premium()
 }
