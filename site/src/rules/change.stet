@@ -77,8 +77,25 @@ fn departure_problem(name: Text, successor: Text?, terms: Terms) -> Problem? {
 
 pub fn Change.fits(self, terms: Terms) -> Bool { @problem(terms) is none }
 
+// The vehicle that the change names is on the policy, and every other one is left as it was.
+pub spec fn Change.keeps_to_its_vehicle(self, before: Terms, after: Terms) -> Bool {
+  opaque
+
+  match self {
+    :remove_vehicle(car)
+      | :replace_vehicle(car, _)
+      | :set_cover(car, _, _)
+      | :set_driver(car, _, _) => before.vehicles.any(it => it.car.is_same_as(car))
+        and every it in before.vehicles { it.car.is_same_as(car) or after.vehicles.has(it) }
+    :add_vehicle(_) => every it in before.vehicles { after.vehicles.has(it) }
+    :add_driver(_) | :remove_driver(_, _) | :move(_, _) => true
+  }
+}
+
 // Returns the terms after the change. One that doesn't fit leaves them as they are.
 pub fn Change.applied_to(self, terms: Terms) -> Terms {
+  claim if @fits(terms) { @keeps_to_its_vehicle(terms, result) }
+
   if not @fits(terms) { return terms }
 
   var vehicles = copy terms.vehicles, drivers = copy terms.drivers, address = copy terms.address

@@ -38,6 +38,12 @@ pub type History {
   claim every i, entry in @entries {
     entry.fits(@versions[i]) and @versions[i + 1] == entry.applied_to(@versions[i])
   }
+  // None takes effect on another vehicle than the one that it names.
+  claim every i, entry in @entries {
+    if entry.effect() is some(change) {
+      change.keeps_to_its_vehicle(@versions[i], @versions[i + 1])
+    }
+  }
 
 pub fn History.new(opening: Terms, length: YearLength) -> History {
   History { length, entries: [], versions: [opening] }

@@ -4,7 +4,6 @@ import ./history { Entry, History }
 import ./notice { Notice }
 import ./replay { Review, Ruling }
 import ./stretches { is_true_to, tiles }
-import ./terms { Change, Terms }
 
 // The days before this one keep their terms and their price.
 pub spec fn keeps_days_before(day: Int, before: History, after: History) -> Bool {
@@ -69,21 +68,8 @@ spec fn is_accounted_for(was: Entry, now: Entry, listed: Review, ruling: Ruling?
 pub spec fn keeps_vehicles_apart(history: History) -> Bool {
   every i, entry in history.entries {
     if entry.effect() is some(change) {
-      keeps_to_its_vehicle(change, history.versions[i], history.versions[i + 1])
+      change.keeps_to_its_vehicle(history.versions[i], history.versions[i + 1])
     }
-  }
-}
-
-// The vehicle that the change names is on the policy, and every other one is left as it was.
-spec fn keeps_to_its_vehicle(change: Change, before: Terms, after: Terms) -> Bool {
-  match change {
-    :remove_vehicle(car)
-      | :replace_vehicle(car, _)
-      | :set_cover(car, _, _)
-      | :set_driver(car, _, _) => before.vehicles.any(it => it.car.is_same_as(car))
-        and every it in before.vehicles { it.car.is_same_as(car) or after.vehicles.has(it) }
-    :add_vehicle(_) => every it in before.vehicles { after.vehicles.has(it) }
-    :add_driver(_) | :remove_driver(_, _) | :move(_, _) => true
   }
 }
 

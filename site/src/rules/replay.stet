@@ -75,10 +75,9 @@ fn play(edit history: History, entries: [Entry], rulings: fn(Int) -> Ruling?) ->
   claim history.versions[..start + 1] == old history.versions
   claim history.entries == old history.entries + result.map(it => it.outcome())
   claim result.size == entries.size
+  claim every i, it in result { it.entry == entries[i] and is_ruled_by(it, rulings(i)) }
   claim every i, it in result {
-    it.entry == entries[i]
-      and (it.conflict is none) == it.entry.fits(history.versions[start + i])
-      and is_ruled_by(it, rulings(i))
+    (it.conflict is none) == it.entry.fits(history.versions[start + i])
   }
 
   var reviews = List<Review>()
@@ -116,8 +115,9 @@ pub fn replay(on_file: History, proposal: Proposal) -> Replay {
   // A later entry is raised just when it no longer makes sense, and only a ruling settles it.
   claim every i, it in result.later {
     (it.conflict is none) == it.entry.fits(after.versions[first + proposal.changes.size + i])
-      and is_ruled_by(it, proposal.rulings.get(first + i))
   }
+
+  claim every i, it in result.later { is_ruled_by(it, proposal.rulings.get(first + i)) }
 
   first_later = on_file.count_by(proposal.day)
   var history = on_file.through(proposal.day)
