@@ -44,9 +44,8 @@ pub fn lanes(stretches: [Stretch]) -> List<Lane> {
 fn listings(terms: Terms, edit cars: List<Car>) -> Map<Name, Text> {
   var listed = Map<Name, Text>()
   for it in terms.vehicles {
-    listed[
-      Name { subject: :vehicle, title: first_spelling(it.car, edit cars), tag: it.car.plate }
-    ] = "{it.cover.label} · {it.driver}"
+    title = first_spelling(it.car, edit cars)
+    listed[Name { subject: :vehicle, title, tag: it.car.plate }] = "{it.cover.label} · {it.driver}"
   }
 
   for it in terms.drivers {
