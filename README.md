@@ -21,6 +21,7 @@ These are **proved** of every notice that's issued. [promises.stet](site/src/rul
 - **Every day has exactly one set of terms.** A notice's stretches cover the year with no gap and no overlap, and each day has its stretch's terms. Those always have a vehicle, list no plate or name twice, and list every vehicle's main driver.
 - **Days before the effective date never change,** in their terms or in their price. No stretch that ends before that date is charged again, and no refund takes the premium below what those days cost.
 - **A later amendment is never silently dropped.** Each of its changes stays in the history and is in the notice's record. It's either as it was, or has the decision that the administrator made. A change that still fits is always kept, and nothing is issued while a conflict is open.
+- **A change that's written for one vehicle never takes effect on another,** unless the administrator rewrote it, and then the notice's record has that decision. Each change in force finds the vehicle that it names on the policy, and leaves every other as it was. Telling whether two vehicles are the same is only tested, and a policy that was saved when only plates were compared is an exception, described below.
 - **The adjustment is the new total premium minus the old one, to the cent.** The adjustment is added up from the stretches, and the totals from each day's price. Cutting a stretch in two never moves a cent, and each is priced within a cent of its exact share of the yearly rate.
 - **The amendment's own changes go into the history as they were entered.**
 
@@ -29,6 +30,8 @@ One more is **checked on every call**: the notice that's issued is the one that 
 These are **only tested**:
 
 - What each kind of change does to the terms, when it counts as not fitting, and which rewrites are offered. It's proved that every rewrite on offer fits.
+- That keeping a plate costs what a new plate would, given the same decisions. A generated test backdates both replacements into the same history.
+- That a policy which was saved when only plates were compared keeps its terms. A generated test checks that against a model of that rule, and a page test opens a real save.
 - The yearly rate for a set of terms, and the length of a policy's year.
 - The table of charges. A generated test issues amendments in any order of dates, checks each notice against a day-by-day model, and checks that the charges come to the same totals.
 - All that the page draws and says, the tidying of typed names and plates, and saving. Page tests read back the figures and measure the timeline.
@@ -40,7 +43,7 @@ These are **only tested**:
 - A replacement may keep the outgoing vehicle's plate. If the make and model match too, Replace refuses it, and says to tell the two apart, as by the year: "2024 Honda Civic".
 - **The limit of this rule** is that the page only knows what's typed. If a vehicle is removed, and one is added with the same plate, make and model, they count as one, and later changes carry over with nothing raised. If the same vehicle is typed another way, such as "Civic" for "Honda Civic", it counts as another.
 - A later change to a vehicle that has gone is raised, whichever vehicle has its plate now.
-- If a later change brings in a vehicle whose plate another has by then, it's raised too. That other vehicle isn't offered the newcomer's cover or driver.
+- If a later change brings in a vehicle whose plate another has by then, it's raised too. That other vehicle isn't offered the newcomer's cover or driver. So keeping a plate can call for a decision that a new plate wouldn't.
 - A policy that was saved when only plates were compared keeps its notices, its terms and its premium. If one of its changes was made to another vehicle than it names, it's replayed as rewritten for that vehicle, and later notices name that one.
 
 ## Where the brief was silent
@@ -55,7 +58,7 @@ These are **only tested**:
 
 ## The code
 
-- site/src/rules/ has the rules, with no vars or views. Read terms, history, replay, stretches and policy, in that order.
+- site/src/rules/ has the rules, with no vars or views. Read terms, history, replay, stretches and policy, in that order. upgrade.stet reads the policies that were saved when only plates were compared.
 - site/src/desk.stet has the page's state, wording.stet its sentences, and samples.stet the sample policies.
 - site/src/views/ has the parts of the page, most with their own styles and tests.
 
