@@ -5,8 +5,8 @@ import ./charges
 import ./history { History }
 import ./notice { Notice }
 import ./promises {
-  drops_nothing, is_priced_right, keeps_days_before, keeps_vehicles_apart, leaves_the_past_paid,
-  makes_its_changes, past_stays_paid,
+  drops_nothing, is_priced_right, keeps_days_before, keeps_vehicles_apart, keeps_what_fits,
+  leaves_the_past_paid, makes_its_changes, past_stays_paid,
 }
 import ./rates { YearLength }
 import ./replay { Proposal, Replay, Ruling, replay }
@@ -73,6 +73,8 @@ pub fn Policy.preview(self, draft: Draft) -> Preview? {
       and drops_nothing(it.notice, @history, it.replay.history, draft.rulings)
   }
 
+  claim if result is some(it) { keeps_what_fits(it.notice, @history, it.replay.history) }
+
   day = try @day_of(draft.effective)
   amendment = @notices.size + 1
   replayed =
@@ -107,6 +109,7 @@ pub fn Policy.issue(edit self, draft: Draft) -> ignorable Notice {
 
   claim if succeeds { keeps_days_before(result.day, before, @history) }
   claim if succeeds { drops_nothing(result, before, @history, draft.rulings) }
+  claim if succeeds { keeps_what_fits(result, before, @history) }
   claim if succeeds { keeps_vehicles_apart(@history) }
   claim if succeeds { is_priced_right(result, before, @history) }
   claim if succeeds { result.adjustment() == @history.premium() - before.premium() }

@@ -39,6 +39,19 @@ test "withdrawing a change refunds its charge" {
   expect policy.notices[1].adjustment() == 112_00 - 96_00
 }
 
+test "a change that still fits is kept, even if the form has a ruling to withdraw it" {
+  var policy = upgraded(), draft = Draft { ..swap, changes: [:add_driver(bo)] }
+  draft.rulings[0] = Ruling { problem: :car_missing(civic), decision: :withdraw }
+  policy.issue(draft)
+  expect policy.history.latest().vehicles[0].cover == :full
+}
+
+test "a rewrite that fits but wasn't on offer isn't issued" {
+  var policy = upgraded(), draft = copy swap
+  draft.rulings[0] = Ruling { problem: :car_missing(civic), decision: :rewrite(:move(home, flat)) }
+  expect policy.issue(draft) fails NotReady {}
+}
+
 test "a draft needs a change, and a date within the policy's year" {
   var policy = new_policy()
   moving = Draft { changes: [:move(home, flat)] }

@@ -2,7 +2,7 @@
 // `Policy.issue` claims each of these, and the lemmas are the steps that its proof needs.
 import ./history { Entry, History }
 import ./notice { Notice }
-import ./replay { Review, Ruling }
+import ./replay { Review, Ruling, is_raised_truly }
 import ./stretches { is_true_to, tiles }
 
 // The days before this one keep their terms and their price.
@@ -61,6 +61,21 @@ spec fn is_accounted_for(was: Entry, now: Entry, listed: Review, ruling: Ruling?
   listed.entry == was
     and conflict.decision == made.decision
     and now == Entry { ..was, decision: made.decision }
+}
+
+// A later change that still fits when its turn comes is kept, whatever rulings the form has. Any
+// other is raised for what's really wrong with it, and gets one of the decisions on offer.
+pub spec fn keeps_what_fits(notice: Notice, before: History, after: History) -> Bool {
+  first = before.count_by(notice.day)
+  every i, listed in notice.later {
+    was = before.entries[first + i]
+    at = first + notice.changes.size + i
+    if was.fits(after.versions[at]) {
+      listed.conflict is none and after.entries[at] == was
+    } else {
+      listed.conflict is not none and is_raised_truly(listed, after.versions[at])
+    }
+  }
 }
 
 // No change in force takes effect on another vehicle than the one that it names. It only names

@@ -41,7 +41,7 @@ pub fn Replay.is_settled(self) -> Bool {
 fn review(entry: Entry, terms: Terms, ruling: Ruling?) -> Review {
   claim result.entry == entry and result.outcome().fits(terms)
   claim (result.conflict is none) == entry.fits(terms)
-  claim is_ruled_by(result, ruling)
+  claim is_ruled_by(result, ruling) and is_raised_truly(result, terms)
 
   change = entry.effect() else return Review { entry, conflict: none }
   problem = change.problem(terms) else return Review { entry, conflict: none }
@@ -63,6 +63,18 @@ pub spec fn is_ruled_by(review: Review, ruling: Ruling?) -> Bool {
   ruling == Ruling { problem: conflict.problem, decision }
 }
 
+// A conflict names the change in force, what that runs into, and the choices that are on offer.
+// Any decision is one of those.
+pub spec fn is_raised_truly(review: Review, terms: Terms) -> Bool {
+  opaque
+
+  conflict = review.conflict else return true
+  review.entry.effect() == conflict.change
+    and conflict.change.problem(terms) == conflict.problem
+    and conflict.choices == remedies(conflict.change, terms)
+    and if conflict.decision is some(decision) { conflict.choices.has(decision) }
+}
+
 // Reviews each entry in turn, and appends its outcome.
 fn play(edit history: History, entries: [Entry], rulings: fn(Int) -> Ruling?) -> List<Review> {
   proved require every entry in entries {
@@ -79,6 +91,8 @@ fn play(edit history: History, entries: [Entry], rulings: fn(Int) -> Ruling?) ->
   claim every i, it in result {
     (it.conflict is none) == it.entry.fits(history.versions[start + i])
   }
+
+  claim every i, it in result { is_raised_truly(it, history.versions[start + i]) }
 
   var reviews = List<Review>()
   for i, entry in entries {
@@ -118,6 +132,9 @@ pub fn replay(on_file: History, proposal: Proposal) -> Replay {
   }
 
   claim every i, it in result.later { is_ruled_by(it, proposal.rulings.get(first + i)) }
+  claim every i, it in result.later {
+    is_raised_truly(it, after.versions[first + proposal.changes.size + i])
+  }
 
   first_later = on_file.count_by(proposal.day)
   var history = on_file.through(proposal.day)
