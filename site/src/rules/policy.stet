@@ -5,8 +5,8 @@ import ./charges
 import ./history { History }
 import ./notice { Notice }
 import ./promises {
-  drops_nothing, is_priced_right, keeps_days_before, keeps_vehicles_apart, keeps_what_fits,
-  leaves_the_past_paid, makes_its_changes, past_stays_paid,
+  drops_nothing, is_in_order, is_priced_right, keeps_days_before, keeps_vehicles_apart,
+  keeps_what_fits, leaves_the_past_paid, makes_its_changes, past_stays_paid,
 }
 import ./rates { YearLength }
 import ./replay { Proposal, Replay, Ruling, replay }
@@ -71,6 +71,11 @@ pub fn Policy.preview(self, draft: Draft) -> Preview? {
   claim if result is some(it) and it.is_ready() {
     makes_its_changes(it.notice, @history, it.replay.history)
       and drops_nothing(it.notice, @history, it.replay.history, draft.rulings)
+  }
+
+  claim if result is some(it) {
+    it.notice.changes == draft.changes
+      and it.is_ready() == is_in_order(it.notice, @history, it.replay.history, draft.rulings)
   }
 
   claim if result is some(it) { keeps_what_fits(it.notice, @history, it.replay.history) }

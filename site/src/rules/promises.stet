@@ -2,7 +2,7 @@
 // `Policy.issue` claims each of these, and the lemmas are the steps that its proof needs.
 import ./history { Entry, History }
 import ./notice { Notice }
-import ./replay { Review, Ruling, is_raised_truly }
+import ./replay { Review, Ruling, is_raised_truly, needs_a_ruling }
 import ./stretches { is_true_to, tiles }
 
 // The days before this one keep their terms and their price.
@@ -76,6 +76,22 @@ pub spec fn keeps_what_fits(notice: Notice, before: History, after: History) -> 
       listed.conflict is not none and is_raised_truly(listed, after.versions[at])
     }
   }
+}
+
+// All that it takes to be issued: there's a change, each of the notice's own fits when its turn
+// comes, and each later one either fits or has a valid ruling.
+pub spec fn is_in_order(
+  notice: Notice,
+  before: History,
+  after: History,
+  rulings: Map<Int, Ruling>,
+) -> Bool {
+  first = before.count_by(notice.day)
+  not notice.changes.is_empty()
+    and (every i, change in notice.changes { change.fits(after.versions[first + i]) })
+    and every i in first..before.entries.size {
+      not needs_a_ruling(before.entries[i], after.versions[i + notice.changes.size], rulings.get(i))
+    }
 }
 
 // No change in force takes effect on another vehicle than the one that it names. It only names

@@ -42,6 +42,7 @@ fn review(entry: Entry, terms: Terms, ruling: Ruling?) -> Review {
   claim result.entry == entry and result.outcome().fits(terms)
   claim (result.conflict is none) == entry.fits(terms)
   claim is_ruled_by(result, ruling) and is_raised_truly(result, terms)
+  claim result.is_open() == needs_a_ruling(entry, terms, ruling)
 
   change = entry.effect() else return Review { entry, conflict: none }
   problem = change.problem(terms) else return Review { entry, conflict: none }
@@ -75,6 +76,16 @@ pub spec fn is_raised_truly(review: Review, terms: Terms) -> Bool {
     and if conflict.decision is some(decision) { conflict.choices.has(decision) }
 }
 
+// The entry doesn't fit, and no ruling both names its problem and picks one of its choices.
+pub spec fn needs_a_ruling(entry: Entry, terms: Terms, ruling: Ruling?) -> Bool {
+  opaque
+
+  change = entry.effect() else return false
+  problem = change.problem(terms) else return false
+  made = ruling else return true
+  made.problem != problem or not remedies(change, terms).has(made.decision)
+}
+
 // Reviews each entry in turn, and appends its outcome.
 fn play(edit history: History, entries: [Entry], rulings: fn(Int) -> Ruling?) -> List<Review> {
   proved require every entry in entries {
@@ -93,6 +104,9 @@ fn play(edit history: History, entries: [Entry], rulings: fn(Int) -> Ruling?) ->
   }
 
   claim every i, it in result { is_raised_truly(it, history.versions[start + i]) }
+  claim every i, it in result {
+    it.is_open() == needs_a_ruling(it.entry, history.versions[start + i], rulings(i))
+  }
 
   var reviews = List<Review>()
   for i, entry in entries {
@@ -134,6 +148,17 @@ pub fn replay(on_file: History, proposal: Proposal) -> Replay {
   claim every i, it in result.later { is_ruled_by(it, proposal.rulings.get(first + i)) }
   claim every i, it in result.later {
     is_raised_truly(it, after.versions[first + proposal.changes.size + i])
+  }
+
+  // Nothing else stands in the way: a change that fits isn't raised, and a valid ruling settles one
+  // that doesn't.
+  claim every i, it in result.own {
+    (it.conflict is none) == it.entry.fits(after.versions[first + i])
+  }
+
+  claim every i, it in result.later {
+    terms = after.versions[first + proposal.changes.size + i]
+    it.is_open() == needs_a_ruling(it.entry, terms, proposal.rulings.get(first + i))
   }
 
   first_later = on_file.count_by(proposal.day)
