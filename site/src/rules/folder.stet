@@ -25,6 +25,16 @@ pub fn Folder.issue(edit self, reviewed: Notice) {
 
   claim if fails { identical(self, old self) }
 
+  // It's refused for no other reason, and the policy is left with the history that was previewed.
+  spec previewed = (old @policy).preview(old @draft)
+  claim succeeds == (previewed is some(it) and it.is_ready() and it.notice == reviewed)
+  claim if succeeds { previewed?.replay.history == @policy.history }
+  claim (@policy.number, @policy.holder, @policy.start)
+    == (old @policy.number, old @policy.holder, old @policy.start)
+
+  // The rulings are for positions in the old history, so none may be left for the next amendment.
+  claim if succeeds { @draft.rulings.is_empty() }
+
   var amended = copy @policy
   if amended.issue(@draft) != reviewed { fail NotReady {} }
   self = Folder { policy: amended }

@@ -39,6 +39,16 @@ pub type Policy {
   pub readonly history: History,
   pub readonly notices: List<Notice>,
 }
+  // No method changes whose policy it is, its year or the terms that it opened with.
+  claim every method {
+    (@number, @holder, @start) == (old @number, old @holder, old @start)
+      and @history.length == old @history.length
+      and @history.versions[0] == old @history.versions[0]
+  }
+  // None edits or removes a notice that has been issued.
+  claim every method {
+    @notices.size >= old @notices.size and @notices[..old @notices.size] == old @notices
+  }
 
 pub Policy is Json {
   version = 2
@@ -105,11 +115,19 @@ pub fn Policy.issue(edit self, draft: Draft) -> ignorable Notice {
   claim succeeds == ((old self).preview(draft) is some(it) and it.is_ready())
   claim if fails { identical(self, old self) }
   claim if succeeds {
+    (old self).preview(draft) is some(it) and result == it.notice and @history == it.replay.history
+  }
+
+  claim if succeeds {
     @notices == old @notices + [result] and @day_of(draft.effective) == result.day
   }
 
   claim if succeeds {
     result.changes == draft.changes and makes_its_changes(result, before, @history)
+  }
+
+  claim if succeeds {
+    result.reported == draft.reported and result.reason == draft.reason.trim()
   }
 
   claim if succeeds { keeps_days_before(result.day, before, @history) }

@@ -131,6 +131,7 @@ pub fn replay(on_file: History, proposal: Proposal) -> Replay {
 
   // The days before the effective date keep their terms.
   claim every day in 0..proposal.day { after.terms_on(day) == on_file.terms_on(day) }
+  claim after.versions[0] == on_file.versions[0]
 
   // The new history has the earlier entries, the proposal's, and then every later one.
   claim after.entries
