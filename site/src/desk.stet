@@ -66,7 +66,7 @@ pub fn add_policy(holder: Str, start: Date, opening: Terms) {
   number = @store.change(saved => {
     next = "AU-{samples.first_number + saved.folders.size}"
     added = Policy.open(next, holder, start, opening) else panic("the dialog checks the start date")
-    saved.folders.push(Folder { policy: added })
+    saved.folders.push(Folder(added))
     next
   })
 

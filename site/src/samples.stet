@@ -41,7 +41,7 @@ fn traded_car() -> Folder {
   }
 
   message = "I should have called sooner. I traded my Civic for a Toyota RAV4 back on May 12. The plate is 9TRV551."
-  Folder { policy, draft, request: Request { message, draft } }
+  Folder(policy, draft: draft, request: Request { message, draft })
 }
 
 fn daughter_left() -> Folder {
@@ -73,7 +73,7 @@ fn daughter_left() -> Folder {
   }
 
   message = "It turns out that Ada has had her own policy since June 20, with the Yaris on it. Have I been paying for both?"
-  Folder { policy, request: Request { message, draft } }
+  Folder(policy, request: Request { message, draft })
 }
 
 fn earlier_move() -> Folder {
@@ -101,7 +101,7 @@ fn earlier_move() -> Folder {
   }
 
   message = "I left Canal Street on May 30, to stay at Birch Hill Farm. Erik has been borrowing the car ever since."
-  Folder { policy, request: Request { message, draft } }
+  Folder(policy, request: Request { message, draft })
 }
 
 fn date(text: Str) -> Date { Date.parse(text) else panic("a sample's date is mistyped") }

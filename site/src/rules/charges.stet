@@ -12,6 +12,10 @@ pub fn Charge.difference(self) -> Cents { @now - (@was else 0) }
 
 // The opening premium, and then each amendment's charge, in order of effect.
 pub fn compare(before: History, after: History) -> List<Charge> {
+  claim every charge in result {
+    if charge.amendment is some(number) { after.entries.any(it => it.amendment == number) }
+  }
+
   old_charges = by_amendment(before)
   var charges: List<Charge> = [
     Charge {
@@ -32,6 +36,8 @@ pub fn compare(before: History, after: History) -> List<Charge> {
 // An amendment is charged for what it adds to the price of the rest of the year. The keys are the
 // amendments' numbers and days.
 fn by_amendment(history: History) -> Map<(Int, Int), Cents> {
+  claim every key, _ in result { history.entries.any(it => (it.amendment, it.day) == key) }
+
   var charges = Map<(Int, Int), Cents>()
   for i, entry in history.entries {
     charges.get_or_insert((entry.amendment, entry.day), 0) += rest_of_year(

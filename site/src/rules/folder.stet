@@ -1,6 +1,7 @@
 // All that the desk keeps about one policy.
 import json { Json }
 import ./drafting
+import ./filing { is_filed }
 import ./notice { Notice }
 import ./policy { Draft, NotReady, Policy }
 import ./terms { Change }
@@ -8,8 +9,22 @@ import ./terms { Change }
 // What a customer has asked for, and the form as it would be filled in from that.
 pub data Request { message: Text, draft: Draft }
 
-pub data Folder { policy: Policy, draft: Draft = Draft {}, request: Request? = none }
+pub type Folder {
+  pub readonly policy: Policy,
+  pub draft: Draft = Draft {},
+  pub request: Request? = none,
+}
+  // This is here and not on Policy, which has to take whatever version 1 could have saved.
+  // allow(slow-guard): a policy has only so many amendments in its year.
+  claim is_filed(@policy.history.entries, @policy.notices)
+
 pub Folder is Json
+
+pub fn Folder.new(policy: Policy, draft: Draft = Draft {}, request: Request? = none) -> Folder {
+  proved require is_filed(policy.history.entries, policy.notices)
+
+  Folder { policy, draft, request }
+}
 
 pub fn Folder.add_change(edit self, change: Change) {
   day = @policy.day_of(@draft.effective) else return

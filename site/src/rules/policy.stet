@@ -2,6 +2,7 @@
 import json { Json }
 import time { Date }
 import ./charges
+import ./filing { charges_none_after_it, is_filed, stays_filed }
 import ./history { History }
 import ./notice { Notice }
 import ./promises {
@@ -31,7 +32,6 @@ pub fn Preview.is_ready(self) -> Bool { not @notice.changes.is_empty() and @repl
 
 pub data NotReady {}
 
-// Amendment number n has the nth notice.
 pub type Policy {
   pub readonly number: Text,
   pub readonly holder: Text,
@@ -44,6 +44,10 @@ pub type Policy {
     (@number, @holder, @start) == (old @number, old @holder, old @start)
       and @history.length == old @history.length
       and @history.versions[0] == old @history.versions[0]
+  }
+  // None parts the notices from the history.
+  claim every method {
+    if is_filed(old @history.entries, old @notices) { is_filed(@history.entries, @notices) }
   }
   // None edits or removes a notice that has been issued.
   claim every method {
@@ -141,6 +145,12 @@ pub fn Policy.issue(edit self, draft: Draft) -> ignorable Notice {
   previewed = @preview(draft) else fail NotReady {}
   if not previewed.is_ready() { fail NotReady {} }
   proof past_stays_paid(previewed.notice, @history, previewed.replay.history)
+  prove if is_filed(@history.entries, @notices) {
+    is_filed(previewed.replay.history.entries, @notices + [previewed.notice])
+  } by {
+    prove charges_none_after_it(previewed.notice)
+    stays_filed(@notices, previewed.notice, @history, previewed.replay.history, draft.rulings)
+  }
 
   @history = previewed.replay.history
   @notices.push(previewed.notice)
