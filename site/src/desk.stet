@@ -4,7 +4,7 @@ import storage
 import time { Date }
 import ./rules/folder { Folder }
 import ./rules/notice { Notice }
-import ./rules/policy { Draft, Policy }
+import ./rules/policy { Draft, NotReady, Policy }
 import ./rules/replay { Ruling }
 import ./rules/stretches { compare }
 import ./rules/terms { Change, Terms }
@@ -36,12 +36,12 @@ pub fn has_open_conflict(amendment: Int) -> Bool {
 
 pub fn open(number: Str) { @chosen.set(number) }
 
-fn change_folder<E>(make_change: pure fn(edit Folder) fails E) fails E {
+// This is none if the open folder has gone, because another tab has just started over.
+fn change_folder<R: Owned, E>(make_change: pure fn(edit Folder) -> R fails E) -> ignorable R? fails E {
   number = copy @policy.number
   @store.change(saved => {
-    for edit it in saved.folders {
-      if it.policy.number == number { make_change(edit it) }
-    }
+    at = try saved.folders.find_where(it => it.policy.number == number)
+    some(make_change(edit saved.folders[at]))
   })
 }
 
@@ -59,7 +59,22 @@ pub fn rule(position: Int, ruling: Ruling) {
   change_folder(it => it.draft.rulings[position] = ruling)
 }
 
-pub fn issue(reviewed: Notice) { change_folder(it => it.issue(reviewed)) }
+pub data NotSaved {}
+
+// A notice only counts as issued once it has been saved.
+pub fn issue(reviewed: Notice) {
+  unissued = change_folder(it => {
+    was = copy it
+    it.issue(reviewed)
+    was
+  }) else fail NotReady {}
+
+  if @store.has_failed {
+    // The slot keeps a change that it couldn't save, and would save it along with the next one.
+    change_folder(it => it = unissued)
+    fail NotSaved {}
+  }
+}
 
 // Opens a folder for a policy that has no amendments yet.
 pub fn add_policy(holder: Str, start: Date, opening: Terms) {

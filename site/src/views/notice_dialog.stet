@@ -5,7 +5,7 @@ import widgets/dialog
 import widgets/toasts
 import ../desk
 import ../rules/notice { Notice }
-import ../rules/policy { Policy }
+import ../rules/policy { NotReady, Policy }
 import ../rules/replay { Review }
 import ../wording
 import ./phrases { PhraseLines }
@@ -19,9 +19,14 @@ var shown: Shown? = none
 pub fn show(notice: Notice) { @shown = Shown { policy: desk.policy, notice } }
 
 fn issue(notice: Notice) {
-  desk.issue(notice) catch _ {
+  desk.issue(notice) catch e {
+    why = match e {
+      NotReady(_) => "the form was changed in another tab"
+      desk.NotSaved(_) => "this browser couldn’t save the notice"
+    }
+
     @shown = none
-    toasts.show("Nothing was issued, because the form was changed in another tab.", kind: :error)
+    toasts.show("Nothing was issued, because {why}.", kind: :error)
     return
   }
 

@@ -85,3 +85,53 @@ test "what's issued is what was read, even if another tab has changed the form" 
   expect first.is_visible("Nothing was issued, because the form was changed in another tab.")
   expect first.count(css("#on-file li")) == 3
 }
+
+const not_saved = "Nothing was issued, because this browser couldn’t save the notice."
+
+test "a notice that can't be saved isn't issued, until there's room for it" {
+  tab = reviewing_the_trade()
+  saved = tab.stored(:local, "desk")
+  tab.set_storage_full(true)
+  tab.click("Issue the notice")
+  expect tab.is_visible(not_saved)
+  expect not tab.is_visible("Print") and tab.count(css("#on-file li")) == 3
+  expect tab.stored(:local, "desk") == saved
+
+  // The form is as it was, with its decision.
+  tab.set_storage_full(false)
+  tab.click("Review the notice")
+  tab.click("Issue the notice")
+  expect tab.is_visible("Print") and tab.is_visible("Extra premium: $168.84")
+  tab.reload()
+  expect tab.count(css("#on-file li")) == 4
+}
+
+test "a notice that was refused isn't saved along with a later change" {
+  tab = reviewing_the_trade()
+  tab.set_storage_full(true)
+  tab.click("Issue the notice")
+  tab.set_storage_full(false)
+  tab.type("Reason", "Try again tomorrow")
+  tab.reload()
+  expect (tab.value("Reason"), tab.count(css("#on-file li"))) == ("Try again tomorrow", 3)
+}
+
+test "a tab that has fallen behind with its saves doesn't issue over another tab's notice" {
+  behind = reviewing_the_trade()
+  behind.click("Back to the form")
+  behind.set_storage_full(true)
+  behind.type("Reason", "This was never saved")
+  behind.set_storage_full(false)
+
+  other = open_tab("/")
+  other.click("Review the notice")
+  other.click("Issue the notice")
+  saved = other.stored(:local, "desk")
+
+  behind.click("Review the notice")
+  behind.click("Issue the notice")
+  expect behind.is_visible(not_saved)
+  expect behind.stored(:local, "desk") == saved
+  behind.reload()
+  expect behind.has_text(css("#on-file li"), "Traded in the Civic")
+}
