@@ -18,6 +18,7 @@ import ./wording
 
 // Nobody's work is erased unless they've agreed to that.
 claim before desk.start_over() { dialog.confirm returned true }
+claim never uses Storage.set except [desk.change_saved, desk.start_over, desk.open]
 
 view Page() {
   <header class="masthead">
@@ -96,9 +97,12 @@ view Workspace() {
     </div>
     <div class="effects">
       if desk.is_unreadable {
-        <p class="alert warning" role="alert">
-          "What this browser had saved can’t be read, so these are the samples."
-        </p>
+        <div class="alert warning" role="alert">
+          <div>
+            <p>"What this browser had saved can’t be read, so these are the samples."</p>
+            <p>"It’s left as it is, so nothing can be saved or issued. Start over erases it."</p>
+          </div>
+        </div>
       }
       <Timeline/>
       if desk.preview is some(it) {

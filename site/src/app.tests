@@ -1,4 +1,4 @@
-import test_tabs { css, open_tab, role }
+import test_tabs { BrowserTab, css, open_tab, role }
 
 with test_tabs
 
@@ -19,6 +19,63 @@ test "damaged storage is reported, and the samples are shown" {
   tab.store(:local, "desk", `{"folders":[]}`)
   tab.reload()
   expect tab.is_visible("What this browser had saved can’t be read, so these are the samples.")
+}
+
+const warning = "What this browser had saved can’t be read, so these are the samples."
+
+fn issue_the_trade(tab: BrowserTab) {
+  tab.click(css(".choices .phrase > span", text: "Withdraw this change"))
+  tab.click("Review the notice")
+  tab.click("Issue the notice")
+}
+
+test "what can't be read is left as it is, and the warning stays" {
+  tab = open_tab("/")
+  issue_the_trade(tab)
+  sound = tab.stored(:local, "desk") else ""
+  from_a_later_page = sound.replace(`"stet_version":2`, `"stet_version":99`)
+  tab.store(:local, "desk", from_a_later_page)
+  tab.reload()
+
+  tab.type("Reason", "A new car")
+  expect tab.value("Reason") == "A new car"
+  issue_the_trade(tab)
+  expect tab.is_visible("Nothing was issued, because this browser couldn’t save the notice.")
+  expect tab.count(css("#on-file li")) == 3
+
+  tab.click("New policy")
+  for field in ["Name", "Street", "Make and model", "Plate"] { tab.type(field, "X") }
+  tab.click("Open the policy")
+  expect tab.count(role(:tab)) == 4
+  expect tab.is_visible(warning) and tab.stored(:local, "desk") == from_a_later_page
+
+  // Once it can be read again, the notice is still on file.
+  tab.store(:local, "desk", sound)
+  expect not tab.is_visible(warning)
+  expect (tab.count(role(:tab)), tab.count(css("#on-file li"))) == (3, 4)
+}
+
+test "a tab that's already open doesn't save over what it can't read" {
+  tab = open_tab("/")
+  tab.type("Reason", "A new car")
+  tab.store(:local, "desk", "damaged")
+  tab.type("Reason", "Another car")
+  expect tab.is_visible(warning) and tab.stored(:local, "desk") == "damaged"
+}
+
+test "starting over is the way past what can't be read" {
+  tab = open_tab("/")
+  tab.store(:local, "desk", "damaged")
+  tab.click("Start over")
+  tab.click("Cancel")
+  expect tab.is_visible(warning) and tab.stored(:local, "desk") == "damaged"
+
+  tab.click("Start over")
+  tab.click("Erase")
+  expect not tab.is_visible(warning)
+  issue_the_trade(tab)
+  tab.reload()
+  expect tab.count(css("#on-file li")) == 4
 }
 
 test "a save that fails is reported" {

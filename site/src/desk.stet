@@ -13,13 +13,19 @@ import ./samples
 data Saved { folders: List<Folder> } where not @folders.is_empty()
 Saved is Json { is_saved = true }
 
-live store = storage.slot("desk", Saved { folders: samples.folders })
+const store_key = "desk"
+
+live store = storage.slot(store_key, Saved { folders: samples.folders })
+
+// What can't be read may hold issued notices, which another version of the page could still read.
+// So nothing is saved over it, and meanwhile any work on the samples is only kept here.
+var unsaved = Saved { folders: samples.folders }
 
 // Each tab has its own open folder.
 live chosen = storage.slot("open-policy", "", area: :session)
 
 pub live is_unreadable = @store.is_unreadable
-pub live folders = @store.value.folders
+pub live folders = if @is_unreadable { @unsaved.folders } else { @store.value.folders }
 pub live folder = @folders.first_where(it => it.policy.number == @chosen.value) else @folders[0]
 pub live policy = @folder.policy
 pub live draft = @folder.draft
@@ -36,10 +42,14 @@ pub fn has_open_conflict(amendment: Int) -> Bool {
 
 pub fn open(number: Str) { @chosen.set(number) }
 
+fn change_saved<R: Owned, E>(make_change: pure fn(edit Saved) -> R fails E) -> R fails E {
+  if @is_unreadable { make_change(edit @unsaved) } else { @store.change(make_change) }
+}
+
 // This is none if the open folder has gone, because another tab has just started over.
 fn change_folder<R: Owned, E>(make_change: pure fn(edit Folder) -> R fails E) -> ignorable R? fails E {
   number = copy @policy.number
-  @store.change(saved => {
+  change_saved(saved => {
     at = try saved.folders.find_where(it => it.policy.number == number)
     some(make_change(edit saved.folders[at]))
   })
@@ -63,6 +73,8 @@ pub data NotSaved {}
 
 // A notice only counts as issued once it has been saved.
 pub fn issue(reviewed: Notice) {
+  if @is_unreadable { fail NotSaved {} }
+
   unissued = change_folder(it => {
     was = copy it
     it.issue(reviewed)
@@ -78,7 +90,7 @@ pub fn issue(reviewed: Notice) {
 
 // Opens a folder for a policy that has no amendments yet.
 pub fn add_policy(holder: Str, start: Date, opening: Terms) {
-  number = @store.change(saved => {
+  number = change_saved(saved => {
     next = "AU-{samples.first_number + saved.folders.size}"
     added = Policy.open(next, holder, start, opening) else panic("the dialog checks the start date")
     saved.folders.push(Folder(added))
@@ -89,6 +101,9 @@ pub fn add_policy(holder: Str, start: Date, opening: Terms) {
 }
 
 pub fn start_over() {
+  // The slot already stands in the samples for what it can't read, so setting them saves nothing.
+  if @is_unreadable { _ = Storage.set(:local, store_key, none) }
   @store.set(Saved { folders: samples.folders })
+  @unsaved = Saved { folders: samples.folders }
   open("")
 }
