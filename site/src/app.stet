@@ -4,6 +4,7 @@ import widgets/tabs
 import widgets/toasts
 import widgets/tooltips
 import ./desk
+import ./printer { BrowserPrinter, Printer }
 import ./views/change_form { ChangeForm, RequestNote }
 import ./views/later { LaterAmendments }
 import ./views/new_policy { NewPolicyDialog }
@@ -15,6 +16,8 @@ import ./views/summary { Summary }
 import ./views/terms_editor { TermsEditor }
 import ./views/timeline { Timeline }
 import ./wording
+
+with Printer = BrowserPrinter {}
 
 // Nobody's work is erased unless they've agreed to that.
 claim before desk.start_over() { dialog.confirm returned true }

@@ -72,7 +72,9 @@ footer {
 }
 
 @media print {
+  .notice { width: min(46rem, 100%) }
   footer { display: none }
-  .letter { padding: .75rem .25rem 0 }
+  /* The tables stick out a little on each side of the text. */
+  .letter { padding: .75rem .75rem 0 }
   h3 { break-after: avoid }
 }

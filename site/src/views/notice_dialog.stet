@@ -4,6 +4,7 @@ import locale
 import widgets/dialog
 import widgets/toasts
 import ../desk
+import ../printer { Printer }
 import ../rules/notice { Notice }
 import ../rules/policy { NotReady, Policy }
 import ../rules/replay { Review }
@@ -47,7 +48,7 @@ pub view NoticeDialog() {
           on.click={
             // The second half of a double click mustn't print what the first half issued.
             if event.click_count > 1 { return }
-            if is_issued { Window.print() } else { issue(it.notice) }
+            if is_issued { Printer.print() } else { issue(it.notice) }
           }
         >
           if is_issued { <Icon name={icons.printer}/> "Print" } else { "Issue the notice" }

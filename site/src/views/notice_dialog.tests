@@ -1,4 +1,5 @@
 import test_tabs { BrowserTab, css, open_tab }
+import ../printer { Printer }
 
 with test_tabs
 
@@ -134,4 +135,45 @@ test "a tab that has fallen behind with its saves doesn't issue over another tab
   expect behind.stored(:local, "desk") == saved
   behind.reload()
   expect behind.has_text(css("#on-file li"), "Traded in the Civic")
+}
+
+data FakePrinter {}
+
+FakePrinter is Printer {
+  fn print(self) {}
+}
+
+test "Print is for an issued notice, and a double click on Issue doesn't press it"
+    with Printer = FakePrinter {} {
+  tab = reviewing_the_trade()
+  expect not tab.is_visible("Print")
+  tab.double_click("Issue the notice")
+  expect Printer.print.calls.size == 0
+  tab.click("Print")
+  expect Printer.print.calls.size == 1
+  tab.double_click("Print")
+  expect Printer.print.calls.size == 2
+}
+
+test "a printout has the whole notice, with its stamp, and nothing else" {
+  set_time_limit(120s)
+  tab = reviewing_the_trade()
+  is_issued = each(false, true)
+  if is_issued { tab.click("Issue the notice") }
+  on_screen = tab.texts(css(".letter"))
+  around_it = css(".masthead, main, .notice button")
+  expect not tab.texts(around_it).is_empty()
+
+  // A4 is about this wide inside its margins.
+  tab.resize(700, 500)
+  tab.set_printing(true)
+  expect tab.texts(around_it).is_empty()
+  expect tab.texts(css(".letter")) == on_screen
+  expect tab.texts(css(".stamp")) == [if is_issued { "Issued" } else { "Draft" }]
+
+  // It's longer than the sheet, and nothing is left behind a scroll bar.
+  (sheet, letter) = (tab.bounding_box(css(".notice")), tab.bounding_box(css(".letter")))
+  expect letter.height > 500.0 and sheet.height >= letter.height
+  expect not tab.overflows_horizontally(css("html"))
+  expect not tab.overflows_horizontally(css(".letter"))
 }
