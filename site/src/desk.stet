@@ -47,7 +47,8 @@ fn change_saved<R: Owned, E>(make_change: pure fn(edit Saved) -> R fails E) -> R
 }
 
 // This is none if the open folder has gone, because another tab has just started over.
-fn change_folder<R: Owned, E>(make_change: pure fn(edit Folder) -> R fails E) -> ignorable R? fails E {
+fn change_folder<R: Owned, E>(make_change: pure fn(edit Folder) -> R fails E) -> ignorable R?
+    fails E {
   number = copy @policy.number
   change_saved(saved => {
     at = try saved.folders.find_where(it => it.policy.number == number)

@@ -1,5 +1,6 @@
 import ./fixtures { ann, bo, civic, cy, farm, fiat, flat, home, opening, rav }
-import ./terms { Car, Change }
+import ./model { plain }
+import ./terms { Address, Car, Change, Driver }
 
 test "a yearly rate multiplies the vehicle's factors, and adds each driver" {
   expect yearly_rate(opening) == 600_00 + 40_00
@@ -9,6 +10,20 @@ test "a yearly rate multiplies the vehicle's factors, and adds each driver" {
   expect yearly_rate(Terms(fiat, :collision, cy, farm)) == 780_39 + 60_00
   expect yearly_rate(Terms(Car { ..civic, body: :pickup }, :liability, ann, home)) == 720_00
   expect yearly_rate(Terms(Car { ..civic, body: :sports }, :liability, ann, home)) == 1140_00
+}
+
+test "every body, cover, age and area is rated as the model rates it" {
+  for body in Body.all {
+    for cover in Cover.all {
+      for age in Age.all {
+        for area in Area.all {
+          terms =
+            Terms(Car { ..civic, body }, cover, Driver { ..ann, age }, Address { ..home, area })
+          expect yearly_rate(terms) == plain(terms).rate()
+        }
+      }
+    }
+  }
 }
 
 test "a driver's age only raises the rate of the vehicles that they mainly drive" {

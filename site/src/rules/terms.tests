@@ -1,4 +1,6 @@
-import ./fixtures { ann, bo, civic, driven, farm, fiat, flat, home, kia, opening, rav }
+import ./fixtures { ann, bo, civic, cy, driven, farm, fiat, flat, home, kia, opening, rav }
+import ./model { plain }
+import ./rates { yearly_rate }
 
 // Ann drives the Civic, and Bo the Fiat.
 const family = Terms {
@@ -102,4 +104,51 @@ test "no vehicle is left without a driver" {
 test "a move starts from the address on the policy, or changes nothing" {
   expect problem_of(:move(farm, flat)) == some(:other_address(home))
   expect after(:move(farm, flat)) == family
+}
+
+// Every change that can be made of a few cars, people and addresses, whether it fits or not.
+fn every_change() -> List<Change> {
+  cars = [civic, Car { ..civic, model: "CIVIC" }, kia, fiat, rav]
+  people = [ann, bo, cy]
+  var changes: List<Change> = [:move(home, flat), :move(flat, farm), :move(flat, home)]
+  for driver in people {
+    changes.extend([Change.add_driver(driver), Change.remove_driver(driver.name, none)])
+    for heir in people { changes.push(:remove_driver(driver.name, heir.name)) }
+  }
+
+  for car in cars {
+    changes.push(:remove_vehicle(car))
+    for from in Cover.all {
+      for to in Cover.all { changes.push(:set_cover(car, from, to)) }
+    }
+
+    for driver in people {
+      changes.push(:add_vehicle(driven(car, driver)))
+      for from in people { changes.push(:set_driver(car, from.name, driver.name)) }
+      for outgoing in cars {
+        changes.push(:replace_vehicle(outgoing, driven(car, driver)))
+      }
+    }
+  }
+
+  changes
+}
+
+test "a change fits just when the model says so, and leaves its terms and its rate" (
+  picks: [u8; 6],
+) {
+  set_time_limit(120s)
+  changes = every_change()
+  var terms = copy family
+  for pick in picks {
+    for change in changes {
+      expected = plain(terms).after(change)
+      expect change.fits(terms) == (expected is not none)
+      expect plain(change.applied_to(terms)) == (expected else plain(terms))
+    }
+
+    fitting = changes.filter(it => it.fits(terms))
+    terms = fitting[Int(pick) % fitting.size].applied_to(terms)
+    expect yearly_rate(terms) == plain(terms).rate()
+  }
 }

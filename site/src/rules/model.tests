@@ -1,0 +1,99 @@
+// A slow, plain model of a policy, written from README.md and the sheet of rates. It shares the
+// program's types and calls none of its functions, so that one slip can't be in both.
+import ./terms { Address, Car, Change, Driver, Terms, Vehicle }
+
+pub data PlainTerms { vehicles: List<Vehicle>, drivers: List<Driver>, address: Address }
+
+pub fn plain(terms: Terms) -> PlainTerms {
+  PlainTerms { vehicles: terms.vehicles, drivers: terms.drivers, address: terms.address }
+}
+
+fn is_same_car(a: Car, b: Car) -> Bool {
+  a.plate == b.plate and a.model.lower_ascii() == b.model.lower_ascii()
+}
+
+fn PlainTerms.find(self, car: Car) -> Size? { @vehicles.find_where(it => is_same_car(it.car, car)) }
+
+fn PlainTerms.is_sound(self) -> Bool {
+  names = Set.of(@drivers.map(it => it.name))
+  not @vehicles.is_empty()
+    and @vehicles.all(it => names.has(it.driver))
+    and names.size == @drivers.size
+    and Set.of(@vehicles.map(it => it.car.plate)).size == @vehicles.size
+}
+
+// This is none if the change doesn't find what it was written for, or leaves unsound terms.
+pub fn PlainTerms.after(self, change: Change) -> PlainTerms? {
+  var next = copy self
+  match change {
+    :add_vehicle(vehicle) => next.vehicles.push(vehicle)
+    :remove_vehicle(car) => _ = next.vehicles.remove(try @find(car))
+    :replace_vehicle(outgoing, incoming) => {
+      if is_same_car(outgoing, incoming.car) { return none }
+      next.vehicles[try @find(outgoing)] = incoming
+    }
+    :set_cover(car, from, to) => {
+      at = try @find(car)
+      if @vehicles[at].cover != from { return none }
+      next.vehicles[at].cover = to
+    }
+    :set_driver(car, from, to) => {
+      at = try @find(car)
+      if @vehicles[at].driver != from { return none }
+      next.vehicles[at].driver = to
+    }
+    :add_driver(driver) => next.drivers.push(driver)
+    :remove_driver(name, successor) => {
+      _ = next.drivers.remove(try @drivers.find_where(it => it.name == name))
+      for edit vehicle in next.vehicles {
+        if vehicle.driver == name { vehicle.driver = try successor }
+      }
+    }
+    :move(from, to) => {
+      if @address != from { return none }
+      next.address = to
+    }
+  }
+
+  if next.is_sound() { next } else { none }
+}
+
+// The yearly rate in cents.
+pub fn PlainTerms.rate(self) -> Int {
+  area = match @address.area {
+    :rural => 90
+    :suburb => 100
+    :city => 130
+  }
+
+  var cents = 0
+  for driver in @drivers {
+    (fee, age) = match driver.age {
+      :young => (180_00, 160)
+      :adult => (40_00, 100)
+      :senior => (60_00, 115)
+    }
+
+    cents += fee
+    for vehicle in @vehicles {
+      if vehicle.driver != driver.name { continue }
+      body = match vehicle.car.body {
+        :compact => 520_00
+        :sedan => 600_00
+        :suv => 740_00
+        :pickup => 680_00
+        :sports => 1100_00
+      }
+
+      cover = match vehicle.cover {
+        :liability => 100
+        :collision => 145
+        :full => 180
+      }
+
+      cents += body * cover * area * age / (100 * 100 * 100)
+    }
+  }
+
+  cents
+}
