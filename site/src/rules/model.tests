@@ -1,5 +1,6 @@
 // A slow, plain model of a policy, written from README.md and the sheet of rates. It shares the
 // program's types and calls none of its functions, so that one slip can't be in both.
+import ./history { Decision }
 import ./terms { Address, Car, Change, Driver, Terms, Vehicle }
 
 pub data PlainTerms { vehicles: List<Vehicle>, drivers: List<Driver>, address: Address }
@@ -96,4 +97,80 @@ pub fn PlainTerms.rate(self) -> Int {
   }
 
   cents
+}
+
+// `change` is none once it has been withdrawn.
+pub data Line { amendment: Int, day: Int, change: Change? }
+pub data PlainPolicy { length: Int, opening: PlainTerms, lines: List<Line> = [] }
+
+// Each day's terms.
+pub fn PlainPolicy.days(self) -> List<PlainTerms> {
+  var terms = copy @opening, days = List<PlainTerms>()
+  for day in 0..@length {
+    for line in @lines {
+      if line.day == day { terms = line.made_to(terms) else panic("a line on file doesn't fit") }
+    }
+
+    days.push(terms)
+  }
+
+  days
+}
+
+fn Line.made_to(self, terms: PlainTerms) -> PlainTerms? { terms.after(@change else return terms) }
+
+// Each day's price.
+pub fn PlainPolicy.prices(self) -> List<Int> {
+  var prices = List<Int>()
+  for day, terms in @days() {
+    rate = terms.rate()
+    prices.push(rate * (day + 1) / @length - rate * day / @length)
+  }
+
+  prices
+}
+
+// What each amendment adds to the premium of those before it, in order of effect.
+pub fn PlainPolicy.charges(self) -> List<(Int?, Int)> {
+  var paid = PlainPolicy { ..self, lines: [] }.prices().sum()
+  var charges: List<(Int?, Int)> = [(none, paid)]
+  for i, line in @lines {
+    if @lines.get(i + 1)?.amendment == line.amendment { continue }
+    premium = PlainPolicy { ..self, lines: @lines[..i + 1] }.prices().sum()
+    charges.push((line.amendment, premium - paid))
+    paid = premium
+  }
+
+  charges
+}
+
+// Slots the amendment in, and returns whether each later line was raised. `decisions` has what to
+// do about those that were, by their old positions.
+pub fn PlainPolicy.amend(
+  edit self,
+  day: Int,
+  changes: [Change],
+  decisions: Map<Int, Decision>,
+) -> List<Bool> {
+  on_file = copy @lines
+  amendment = (on_file.map(it => it.amendment).max() else 0) + 1
+  @lines.retain(it => it.day <= day)
+  for change in changes { @lines.push(Line { amendment, day, change }) }
+
+  var terms = copy @days()[day], raised = List<Bool>()
+  for position, line in on_file {
+    if line.day <= day { continue }
+    var replayed = copy line
+    is_raised = line.made_to(terms) is none
+    if is_raised {
+      decision = decisions.get(position) else panic("a conflict wasn't raised")
+      replayed.change = if decision is :rewrite(other) { other } else { none }
+    }
+
+    terms = replayed.made_to(terms) else panic("a rewrite doesn't fit")
+    @lines.push(replayed)
+    raised.push(is_raised)
+  }
+
+  raised
 }

@@ -1,10 +1,10 @@
-// Issues generated amendments in any order of dates, and checks each notice against a plain model
-// that goes through the year a day at a time.
+// Issues generated amendments in any order of dates, and checks each notice against model.tests,
+// which goes through the year a day at a time.
 import json
-import ./fixtures { ann, bo, civic, cy, farm, fiat, flat, home, new_policy, opening, rav }
-import ./history { Entry }
+import ./fixtures { ann, bo, civic, cy, date, farm, fiat, flat, home, new_policy, opening, rav }
+import ./folder { Folder }
+import ./model { PlainPolicy, plain }
 import ./policy { Draft, Policy }
-import ./rates { yearly_rate }
 import ./replay { Conflict, Ruling }
 import ./terms { Car, Cover, Terms, Vehicle }
 
@@ -45,10 +45,10 @@ fn change_for(wish: Wish, terms: Terms) -> Change {
   }
 }
 
-fn Day.number(self) -> Int { [0, 1, 100, 200, 300, 364][Int(self)] }
+fn Day.number(self, length: Int = 365) -> Int { [0, 1, 100, 200, 300, length - 1][Int(self)] }
 
 fn settled_draft(policy: Policy, round: Round) -> Draft {
-  day = round.day.number()
+  day = round.day.number(length: policy.history.length)
   var draft = Draft { effective: policy.date_of(day) }, terms = copy policy.history.terms_on(day)
   for wish in round.wishes {
     change = change_for(wish, terms)
@@ -72,54 +72,62 @@ fn first_open(policy: Policy, draft: Draft) -> (Int, Conflict)? {
   (replayed.first_later + at, try replayed.later[at].conflict)
 }
 
-fn model_days(entries: [Entry]) -> List<Terms> {
-  var terms = copy opening, days = List<Terms>()
-  for day in 0..365 {
-    for entry in entries {
-      if entry.day == day { terms = entry.applied_to(terms) }
-    }
-
-    days.push(terms)
-  }
-
-  days
-}
-
-fn model_premium(days: [Terms]) -> Int {
-  var total = 0
-  for day, terms in days {
-    total += yearly_rate(terms) * (day + 1) / 365 - yearly_rate(terms) * day / 365
-  }
-
-  total
+// February 29 is missing, in the middle, on the first day and on the last.
+table Year      | start: Str   | length: Int {
+  common        | "2026-01-01" | 365
+  leap          | "2028-01-01" | 366
+  from_leap_day | "2028-02-29" | 366
+  to_leap_day   | "2027-03-01" | 366
 }
 
 test "each notice agrees with the model, and the notices add up to the premium" (
+  year: Year,
   rounds: [Round; 4],
 ) {
   set_time_limit(120s)
-  var policy = new_policy(), billed = 640_00
+  var policy =
+    Policy.open("P-1", "Ann", date(year.start), opening) else panic("it's in the calendar")
+  var model = PlainPolicy { length: year.length, opening: plain(opening) }, billed = 640_00
   for round in rounds {
     draft = settled_draft(policy, round)
     if draft.changes.is_empty() { continue }
 
-    before = model_days(policy.history.entries)
+    day = round.day.number(length: year.length)
+    before = copy model
+    decisions = Map.of(draft.rulings.keys(), at => (at, draft.rulings[at].decision))
+    raised = model.amend(day, draft.changes, decisions)
     notice = policy.issue(draft)
-    after = model_days(policy.history.entries)
     billed += notice.adjustment()
 
-    expect after[..notice.day] == before[..notice.day]
-    expect notice.stretches.flat_map(it => List.filled(it.until - it.from, it.now)) == after
-    expect notice.adjustment() == model_premium(after) - model_premium(before)
-    expect billed == model_premium(after)
+    expect notice.day == day
+    expect notice.later.map(it => it.conflict is not none) == raised
+
+    (old_days, new_days) = (before.days(), model.days())
+    expect new_days[..day] == old_days[..day]
+    expect notice.stretches.flat_map(it => List.filled(it.until - it.from, plain(it.was)))
+      == old_days
+    expect notice.stretches.flat_map(it => List.filled(it.until - it.from, plain(it.now)))
+      == new_days
+
+    (old_prices, new_prices) = (before.prices(), model.prices())
+    for it in notice.stretches {
+      expect it.old_price == old_prices[it.from..it.until].sum()
+      expect it.new_price == new_prices[it.from..it.until].sum()
+    }
+
+    expect notice.adjustment() == new_prices.sum() - old_prices.sum()
+    expect billed == new_prices.sum()
 
     // The charges reach the same totals by another road, and no earlier one is disturbed.
+    expect notice.charges.filter_map(it => some((it.amendment, try it.was))) == before.charges()
+    expect notice.charges.map(it => (it.amendment, it.now)) == model.charges()
     expect notice.charges.sum(it => it.was else 0) == notice.old_total
     expect notice.charges.sum(it => it.now) == notice.new_total
     expect notice.charges.all(it => it.day > notice.day or it.was is none or it.was == it.now)
   }
 
   expect json.try_decode<Policy>(json.encode(policy)) == policy
+  expect json.try_decode<Folder>(json.encode(Folder(policy))) == Folder(policy)
 }
 
 test "keeping the plate raises the same conflicts as a new plate, and costs the same" (

@@ -73,3 +73,18 @@ test "a year that has February 29 has 366 days" {
   )
   expect lengths == [some(365), some(366), some(366), none]
 }
+
+test "a policy ends the day before its date comes round, whichever day it starts on" {
+  // 2028 is a leap year, and 2100 isn't.
+  starts =
+    date("2026-12-31").through(date("2029-01-01")) + date("2099-02-27").through(date("2100-03-02"))
+  for start in starts {
+    policy = Policy.open("P-1", "Ann", start, opening) else panic("it's in the calendar")
+    length = policy.history.length
+    next_start = Date.of(start.year + 1, start.month, start.day) else date("{start.year + 1}-03-01")
+    last = next_start.plus_days(-1)
+    expect policy.date_of(0) == start and policy.date_of(length - 1) == last
+    expect [start.plus_days(-1), some(start), last, some(next_start)].map(it => policy.day_of(it))
+      == [none, some(0), some(length - 1), none]
+  }
+}
