@@ -108,7 +108,9 @@ pub fn PlainPolicy.days(self) -> List<PlainTerms> {
   var terms = copy @opening, days = List<PlainTerms>()
   for day in 0..@length {
     for line in @lines {
-      if line.day == day { terms = line.made_to(terms) else panic("a line on file doesn't fit") }
+      if line.day == day {
+        terms = line.made_to(terms) else panic("a line on file doesn't fit")
+      }
     }
 
     days.push(terms)

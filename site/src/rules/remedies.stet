@@ -11,8 +11,17 @@ pub fn remedies(change: Change, terms: Terms) -> List<Decision> {
     if decision is :rewrite(other) { other.fits(terms) }
   }
 
+  // No rewrite does something that the customer never asked for.
+  claim every decision in result {
+    if decision is :rewrite(other) { keeps_the_aim(change, other) }
+  }
+
   var offered = List<Decision>()
   for guess in guesses(change, terms) {
+    invariant every it in offered {
+      if it is :rewrite(other) { keeps_the_aim(change, other) }
+    }
+
     if guess.fits(terms) and guess.applied_to(terms) != terms { offered.push(:rewrite(guess)) }
   }
 
@@ -20,7 +29,29 @@ pub fn remedies(change: Change, terms: Terms) -> List<Decision> {
   offered
 }
 
+// A rewrite may pick another vehicle to act on, or another main driver. It never brings in another
+// vehicle, sets another cover, removes another driver or moves somewhere else.
+spec fn keeps_the_aim(change: Change, rewrite: Change) -> Bool {
+  match (change, rewrite) {
+    (:add_vehicle(wanted) | :replace_vehicle(_, wanted), :add_vehicle(got))
+      | (:replace_vehicle(_, wanted), :replace_vehicle(_, got)) =>
+        got.car == wanted.car and got.cover == wanted.cover
+    (:add_vehicle(wanted) | :replace_vehicle(_, wanted), :set_cover(car, _, to)) =>
+      car.is_same_as(wanted.car) and to == wanted.cover
+    (:add_vehicle(wanted) | :replace_vehicle(_, wanted), :set_driver(car, _, to)) =>
+      car.is_same_as(wanted.car) and to == wanted.driver
+    (:replace_vehicle(outgoing, _), :remove_vehicle(car)) => car == outgoing
+    (:remove_vehicle(_), :remove_vehicle(_)) | (:set_driver(_, _, _), :set_driver(_, _, _)) => true
+    (:set_cover(_, _, wanted), :set_cover(_, _, to)) => to == wanted
+    (:remove_driver(wanted, _), :remove_driver(name, _)) => name == wanted
+    (:move(_, wanted), :move(_, to)) => to == wanted
+    else => false
+  }
+}
+
 fn guesses(change: Change, terms: Terms) -> List<Change> {
+  claim every guess in result { keeps_the_aim(change, guess) }
+
   match change {
     :add_vehicle(vehicle) if terms.has_car(vehicle.car) => updates_to(vehicle, terms)
     :add_vehicle(vehicle) => with_a_driver(vehicle, terms).map(it => :add_vehicle(it))

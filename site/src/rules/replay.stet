@@ -176,9 +176,16 @@ pub data Group { amendment: Int, day: Int, position: Int, reviews: List<Review> 
 pub fn Replay.groups(self) -> List<Group> {
   claim result.flat_map(group => group.reviews) == @later
 
+  // A ruling is filed under the position that's shown here, so it has to be its own entry's.
+  claim every group in result { is_in_place(group, self) }
+
   var groups = List<Group>()
   for i, it in @later {
     invariant groups.flat_map(group => group.reviews) == @later[..i]
+    invariant every group in groups { is_in_place(group, self) }
+    invariant if groups.last() is some(last) {
+      last.position + last.reviews.size == @first_later + i
+    }
 
     if groups.last()?.amendment == it.entry.amendment {
       groups[groups.size - 1].reviews.push(it)
@@ -194,4 +201,11 @@ pub fn Replay.groups(self) -> List<Group> {
   }
 
   groups
+}
+
+spec fn is_in_place(group: Group, replayed: Replay) -> Bool {
+  every i, it in group.reviews {
+    it.entry.amendment == group.amendment
+      and replayed.later.get(group.position + i - replayed.first_later) == it
+  }
 }
