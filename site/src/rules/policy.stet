@@ -6,8 +6,8 @@ import ./filing { charges_none_after_it, is_filed, stays_filed }
 import ./history { History }
 import ./notice { Notice }
 import ./promises {
-  drops_nothing, is_in_order, is_priced_right, keeps_days_before, keeps_vehicles_apart,
-  keeps_what_fits, leaves_the_past_paid, makes_its_changes, past_stays_paid,
+  charges_add_up, drops_nothing, is_in_order, is_priced_right, keeps_days_before,
+  keeps_vehicles_apart, keeps_what_fits, leaves_the_past_paid, makes_its_changes, past_stays_paid,
 }
 import ./rates { YearLength }
 import ./replay { Proposal, Replay, Ruling, replay }
@@ -92,12 +92,14 @@ pub fn Policy.preview(self, draft: Draft) -> Preview? {
       and it.is_ready() == is_in_order(it.notice, @history, it.replay.history, draft.rulings)
   }
 
+  claim if result is some(it) { charges_add_up(it.notice) }
   claim if result is some(it) { keeps_what_fits(it.notice, @history, it.replay.history) }
 
   day = try @day_of(draft.effective)
   amendment = @notices.size + 1
   replayed =
     replay(@history, Proposal { amendment, day, changes: draft.changes, rulings: draft.rulings })
+  prove charges.keeps_each_amendment(@history, replayed.history)
   notice = Notice {
     amendment,
     day,
@@ -140,6 +142,7 @@ pub fn Policy.issue(edit self, draft: Draft) -> ignorable Notice {
   claim if succeeds { keeps_vehicles_apart(@history) }
   claim if succeeds { is_priced_right(result, before, @history) }
   claim if succeeds { result.adjustment() == @history.premium() - before.premium() }
+  claim if succeeds { charges_add_up(result) }
   claim if succeeds { leaves_the_past_paid(result, before) }
 
   previewed = @preview(draft) else fail NotReady {}

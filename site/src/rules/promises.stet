@@ -24,6 +24,12 @@ pub spec fn is_priced_right(notice: Notice, before: History, after: History) -> 
       == notice.new_total - notice.old_total
 }
 
+// The table of charges comes to the same two totals as the stretches.
+pub spec fn charges_add_up(notice: Notice) -> Bool {
+  notice.charges.sum(it => it.was else 0) == notice.old_total
+    and notice.charges.sum(it => it.now) == notice.new_total
+}
+
 // Each of the notice's own changes is in force from its day, just as it was entered.
 pub spec fn makes_its_changes(notice: Notice, before: History, after: History) -> Bool {
   every i, written in notice.changes {
