@@ -3,19 +3,26 @@
 import unicode
 import ./terms { Address, Car, Driver, Terms }
 
-pub fn tidy(typed: Str) -> Text { unicode.trim(typed).words().list().join(" ") }
+pub fn tidy(typed: Str) -> Text { unicode.words(typed).join(" ") }
 
 pub fn car(typed: Car) -> Car {
-  plate = unicode.upper(tidy(typed.plate)).replace(" ", "").replace("-", "")
+  var plate = ""
+  for c in unicode.upper(tidy(typed.plate)).chars {
+    if c != ' ' and not is_dash(c) { plate.push_char(c) }
+  }
+
   Car { ..typed, plate, model: tidy(typed.model) }
 }
+
+// Text that's pasted from a document may have any kind of dash, or a minus sign.
+fn is_dash(c: Char) -> Bool { unicode.category(c) is :dash_punctuation or c == '−' }
 
 // A name that any of these terms have is spelled as they spell it.
 pub fn driver(typed: Driver, known: [Terms]) -> Driver {
   name = tidy(typed.name)
   namesake = known
     .flat_map(terms => terms.drivers)
-    .first_where(it => unicode.name_key(it.name) == unicode.name_key(name))
+    .first_where(it => unicode.name_key(tidy(it.name)) == unicode.name_key(name))
   Driver { ..typed, name: namesake?.name else name }
 }
 
