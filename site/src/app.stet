@@ -5,6 +5,8 @@ import widgets/toasts
 import widgets/tooltips
 import ./desk
 import ./printer { BrowserPrinter, Printer }
+import ./rules/folder { Folder }
+import ./rules/policy { Policy }
 import ./views/change_form { ChangeForm, RequestNote }
 import ./views/later { LaterAmendments }
 import ./views/new_policy { NewPolicyDialog }
@@ -21,6 +23,11 @@ with Printer = BrowserPrinter {}
 
 // Nobody's work is erased unless they've agreed to that.
 claim before desk.start_over() { dialog.confirm returned true }
+
+// No handler saves without asking whether what's there can be read, or issues a notice without
+// asking whether it was reviewed and saved.
+claim never uses Policy.issue except [Folder.issue]
+claim never uses Folder.issue except [desk.issue]
 claim never uses Storage.set except [desk.change_saved, desk.start_over, desk.open]
 
 view Page() {
