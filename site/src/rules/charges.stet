@@ -109,6 +109,8 @@ proof fn runs_on_from_any_day(history: History, version: Int) {
   claim running_on(history, version, from) == running_on(history, version, until)
 
   spec rate = yearly_rate(history.versions[version])
+
+  // Each of these days has this version's terms, so their prices add up to one stretch's.
   prove every day in from..until { history.count_by(day) == version }
   prove every end in from..=until {
     history.cost_until(end)

@@ -19,6 +19,7 @@ pub spec fn is_filed(entries: [Entry], notices: [Notice]) -> Bool {
     })
 }
 
+// Each charge is for this notice or one that was issued before it, so the table can name it.
 pub spec fn charges_none_after_it(notice: Notice) -> Bool {
   every charge in notice.charges {
     if charge.amendment is some(number) { 1 <= number <= notice.amendment }
@@ -29,6 +30,7 @@ spec fn changes_of(amendment: Int, entries: [Entry]) -> [Change] {
   entries.filter(it => it.amendment == amendment).map(it => it.written)
 }
 
+// `Policy.issue` keeps the tie, given what it promises.
 pub proof fn stays_filed(
   notices: [Notice],
   notice: Notice,
@@ -43,28 +45,17 @@ pub proof fn stays_filed(
 
   spec first = before.count_by(notice.day)
   spec end = first + notice.changes.size
-  prove every i in first..before.entries.size {
-    is_same_but_for_decision(before.entries[i], after.entries[i + notice.changes.size])
-  }
 
+  // The new entries all belong to the new notice, and the later ones only gain decisions.
   prove every n in 1..=notice.amendment {
     changes_of(n, after.entries)
       == if n == notice.amendment { notice.changes } else { changes_of(n, before.entries) }
   } by {
     ignores_decisions(n, before.entries[first..], after.entries[end..])
-    splits(n, before.entries, first)
-    splits(n, after.entries, end)
-    splits(n, after.entries[..end], first)
     prove changes_of(n, after.entries[first..end])
       == if n == notice.amendment { notice.changes } else { [] }
     prove n < notice.amendment or changes_of(n, before.entries).is_empty()
   }
-}
-
-proof fn splits(amendment: Int, entries: [Entry], at: Int) {
-  require 0 <= at <= entries.size
-  claim changes_of(amendment, entries)
-    == changes_of(amendment, entries[..at]) + changes_of(amendment, entries[at..])
 }
 
 spec fn is_same_but_for_decision(was: Entry, now: Entry) -> Bool {

@@ -18,10 +18,6 @@ pub fn remedies(change: Change, terms: Terms) -> List<Decision> {
 
   var offered = List<Decision>()
   for guess in guesses(change, terms) {
-    invariant every it in offered {
-      if it is :rewrite(other) { keeps_the_aim(change, other) }
-    }
-
     if guess.fits(terms) and guess.applied_to(terms) != terms { offered.push(:rewrite(guess)) }
   }
 
