@@ -16,29 +16,50 @@ There's no server. Policies, notices and half-filled forms are kept in the brows
 
 ## The rules that it keeps
 
-These are **proved** of every notice that's issued. [promises.stet](site/src/rules/promises.stet) states the main ones, which are claimed by `Policy.issue`, the only way to amend a policy. The proofs cover calls that return, so they say nothing of a sum that's too large for 64 bits, which would panic.
+These are **proved** of every notice that's issued. [promises.stet](site/src/rules/promises.stet) states the main ones, which are claimed by `Policy.issue`, the only way to amend a policy.
 
 - **Every day has exactly one set of terms.** A notice's stretches cover the year with no gap and no overlap, and each day has its stretch's terms. Those always have a vehicle, list no plate or name twice, and list every vehicle's main driver.
 - **Days before the effective date never change,** in their terms or in their price. No stretch that ends before that date is charged again, and no refund takes the premium below what those days cost.
-- **A later amendment is never silently dropped.** Each of its changes stays in the history and is in the notice's record. It's either as it was, or has the decision that the administrator made. A change that still fits is always kept, and nothing is issued while a conflict is open.
-- **A change that's written for one vehicle never takes effect on another,** unless the administrator rewrote it, and then the notice's record has that decision. Each change in force finds the vehicle that it names on the policy, and leaves every other as it was. Telling whether two vehicles are the same is only tested, and a policy that was saved when only plates were compared is an exception, described below.
-- **The adjustment is the new total premium minus the old one, to the cent.** The adjustment is added up from the stretches, and the totals from each day's price. Cutting a stretch in two never moves a cent, and each is priced within a cent of its exact share of the yearly rate.
+- **A later amendment is never silently dropped.** Each of its changes stays in the history and is in the notice's record. One that still fits is kept as it was, whatever decisions are left on the form. Any other is raised, and has the decision that the administrator made. Nothing is issued while a conflict is open.
+- **A rewrite is one that was on offer.** Every offer fits, and keeps the change's aim. It may act on another vehicle, name another main driver or make only part of the change. It never brings in another vehicle, sets another cover, removes another driver or moves somewhere else.
+- **A form that's in order is accepted.** A decision settles its conflict just when it's on offer and was made about that problem. `Policy.issue` asks only for a date in the year, at least one change, changes that fit and conflicts that are settled.
+- **A change that's written for one vehicle never takes effect on another,** unless the administrator rewrote it, and then the notice's record has that decision. Each such change in force finds the vehicle that it names on the policy, and leaves every other as it was. A policy that was saved when only plates were compared is an exception, described below.
+- **The adjustment is the new total premium minus the old one, to the cent.** The adjustment is added up from the stretches, and the totals from each day's price. The table of charges comes to the same two totals. Cutting a stretch in two never moves a cent, and each is priced within a cent of its exact share of the yearly rate.
 - **The amendment's own changes go into the history as they were entered.**
+- **Amending a policy leaves the rest of it alone:** its number, its holder, its year, its opening terms and its earlier notices.
+- **The notices match the history.** They're numbered from 1, and the history has just the changes that they list, each on its notice's day. So every change and every charge has a notice to be named by. [filing.stet](site/src/rules/filing.stet) states this, and every `Folder` claims it.
 
-One more is **checked on every call**: the notice that's issued is the one that was reviewed. If another tab has changed the form, nothing is issued.
+It's also proved that Start over asks first, and the compiler checks that every handler issues and saves by way of the checks below.
+
+**Where the proofs stop.** They take as given when a change fits, what it does, whether two vehicles are the same, the yearly rate, and which day a date is. Those are tested. They cover calls that return, so they say nothing of a sum that's too large for 64 bits, which would panic. And they end at the notice's record, before it's saved or drawn.
+
+These are **checked as the page runs**:
+
+- The notice that's issued is the one that was reviewed. If another tab has changed the form, nothing is issued.
+- A notice is only issued if it was saved, and nothing is saved over what can't be read. See [Saving](#saving).
+- What's saved is only read if each change in force fits where it stands, and the notices match the history. A saved notice's figures aren't worked out again.
 
 These are **only tested**:
 
-- What each kind of change does to the terms, when it counts as not fitting, and which rewrites are offered. It's proved that every rewrite on offer fits.
+- When a change fits, what it does to the terms, and the yearly rate. Generated tests check those against [a model](site/src/rules/model.tests) that calls none of the program's functions.
+- Each amendment's own line in the table of charges. A generated test issues amendments in any order of dates, in years of 365 and 366 days, and checks each notice's conflicts, terms, stretches and charges against that model.
+- Which problem a conflict is said to have, and that the rewrites on offer include the useful ones.
+- Whether two vehicles are the same, and the tidying of typed names and plates.
 - That keeping a plate costs what a new plate would, given the same decisions. A generated test backdates both replacements into the same history.
 - That a policy which was saved when only plates were compared keeps its terms. A generated test checks that against a model of that rule, and a page test opens a real save.
-- The yearly rate for a set of terms, and the length of a policy's year.
-- The table of charges. A generated test issues amendments in any order of dates, checks each notice against a day-by-day model, and checks that the charges come to the same totals.
-- All that the page draws and says, the tidying of typed names and plates, and saving. Page tests read back the figures and measure the timeline.
+- The length of a policy's year and which day a date is, for every first day in 2027 and 2028, and around 2100.
+- All that the page draws and says, and saving. Page tests read back the figures, measure the timeline, and try storage that's full, damaged or shared by two tabs.
+- Printing. Tests check that the button prints, and that the print styles show the whole notice and nothing else at the width of A4. None checks where the sheets break.
+
+## Saving
+
+- If the browser can't save a notice, as when its storage is full, nothing is issued and the form stays as it was. So a browser that allows no storage can't issue one.
+- If what's saved can't be read, it's left as it is, and a warning stays up. The samples can be tried meanwhile, but nothing is saved or issued. Start over erases it.
+- **The limits** are the browser's. One that's killed can lose its last minute of saves, even a notice. If two tabs save within a few milliseconds, one of the changes may be lost.
 
 ## Vehicles and their plates
 
-- Two vehicles are the same only if both the plate and the make and model match. Case and extra spaces in the make and model are ignored, and so are case, spaces and dashes in the plate.
+- Two vehicles are the same only if both the plate and the make and model match. Case and extra spaces in the make and model are ignored, and so are case, spaces and dashes in the plate. A plate that an earlier version saved with a no-break space or a long dash keeps it.
 - Two vehicles never share a plate on the same day.
 - A replacement may keep the outgoing vehicle's plate. If the make and model match too, Replace refuses it, and says to tell the two apart, as by the year: "2024 Honda Civic".
 - **The limit of this rule** is that the page only knows what's typed. If a vehicle is removed, and one is added with the same plate, make and model, they count as one, and later changes carry over with nothing raised. If the same vehicle is typed another way, such as "Civic" for "Honda Civic", it counts as another.
@@ -53,12 +74,12 @@ These are **only tested**:
 - A later change conflicts if its vehicle or driver has gone or is already there, or if it would leave the policy with no vehicle, or a vehicle with no driver. It also conflicts if it finds another cover, main driver or address than it was written for, since it would otherwise overwrite the backdated change unseen.
 - A decision is asked for again if the form changes so that it no longer answers the conflict. Once it's issued, a rewritten change is replayed as rewritten, and a withdrawn one stays withdrawn.
 - An issued notice is never edited. A mistake is put right by another amendment.
-- A driver is known by their name, ignoring case, and keeps one age band while they're listed.
+- A driver is known by their name, ignoring case and extra spaces, and keeps one age band while they're listed.
 - Odd cents are spread over the year, so two stretches of the same length and rate can differ by a cent.
 
 ## The code
 
-- site/src/rules/ has the rules, with no vars or views. Read terms, history, replay, stretches and policy, in that order. upgrade.stet reads the policies that were saved when only plates were compared.
+- site/src/rules/ has the rules, with no vars or views. Read terms, history, replay, stretches, policy and folder, in that order. upgrade.stet reads the policies that were saved when only plates were compared.
 - site/src/desk.stet has the page's state, wording.stet its sentences, and samples.stet the sample policies.
 - site/src/views/ has the parts of the page, most with their own styles and tests.
 
