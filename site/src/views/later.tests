@@ -57,3 +57,28 @@ test "a date after the last amendment has nothing to replay" {
   expect tab.is_visible("There are none after this date, so nothing needs replaying.")
   expect badges(tab).is_empty()
 }
+
+test "a driver's removal is raised if it would hand over a vehicle that it wasn't written for" {
+  tab = open_tab("/")
+  tab.click("Take back: Replace the Honda Civic with the Toyota RAV4")
+  tab.type("Effective date", "2026-09-01")
+  tab.click("Remove Daniel Alvarez")
+  expect tab.is_visible("Someone has to take over the Ford Ranger.")
+  tab.type("New main driver", "Leo Alvarez")
+  tab.click(css("dialog .primary"))
+  for button in ["Review the notice", "Issue the notice", "Close"] { tab.click(button) }
+
+  tab.type("Effective date", "2026-05-12")
+  tab.type("Main driver of 7KLM204", "Daniel Alvarez")
+  expect badges(tab) == ["No conflict", "No conflict", "Needs a decision"]
+  expect tab.texts(css(".choices small")) == [
+    "Maria Alvarez takes over their vehicles",
+    "Leo Alvarez takes over their vehicles",
+    "It stays on the record, but has no effect",
+  ]
+
+  // Leo is under 25, which adds $842.40 a year to the Civic for 122 days.
+  tab.click(css(".choices small", text: "Leo Alvarez takes over their vehicles"))
+  expect tab.texts(css(".summary dd")) == ["$1,887.19", "$2,168.76", "$281.57"]
+  expect tab.is_enabled("Review the notice")
+}
