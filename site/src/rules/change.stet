@@ -92,6 +92,23 @@ pub spec fn Change.keeps_to_its_vehicle(self, before: Terms, after: Terms) -> Bo
   }
 }
 
+// A change is written for the vehicle that it names, and a driver's removal for those that they
+// drove in the terms that it found.
+pub spec fn Change.is_written_for(self, vehicle: Car, found: Terms) -> Bool {
+  match self {
+    :remove_vehicle(car) | :replace_vehicle(car, _) | :set_cover(car, _, _) | :set_driver(car, _, _) => vehicle.is_same_as(car)
+    :remove_driver(name, _) => found.vehicles.any(it => it.driver == name and it.car.is_same_as(vehicle))
+    :add_vehicle(_) | :add_driver(_) | :move(_, _) => false
+  }
+}
+
+// Every vehicle that the change wasn't written for is left as it was.
+pub spec fn Change.spares_the_rest(self, found: Terms, before: Terms, after: Terms) -> Bool {
+  opaque
+
+  every it in before.vehicles { @is_written_for(it.car, found) or after.vehicles.has(it) }
+}
+
 // Returns the terms after the change. One that doesn't fit leaves them as they are.
 pub fn Change.applied_to(self, terms: Terms) -> Terms {
   claim if @fits(terms) { @keeps_to_its_vehicle(terms, result) }

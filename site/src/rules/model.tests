@@ -121,6 +121,12 @@ pub fn PlainPolicy.days(self) -> List<PlainTerms> {
 
 fn Line.made_to(self, terms: PlainTerms) -> PlainTerms? { terms.after(@change else return terms) }
 
+// The cars that the line takes off these terms, or lists in another way.
+fn Line.alters(self, terms: PlainTerms) -> List<Car> {
+  next = @made_to(terms) else panic("only a line that fits is asked")
+  terms.vehicles.filter(it => not next.vehicles.has(it)).map(it => it.car)
+}
+
 // Each day's price.
 pub fn PlainPolicy.prices(self) -> List<Int> {
   var prices = List<Int>()
@@ -155,6 +161,7 @@ pub fn PlainPolicy.amend(
   decisions: Map<Int, Decision>,
 ) -> List<Bool> {
   on_file = copy @lines
+  var found = copy @days()[day]
   amendment = (on_file.map(it => it.amendment).max() else 0) + 1
   @lines.retain(it => it.day <= day)
   for change in changes { @lines.push(Line { amendment, day, change }) }
@@ -163,7 +170,10 @@ pub fn PlainPolicy.amend(
   for position, line in on_file {
     if line.day <= day { continue }
     var replayed = copy line
+    meant = line.alters(found)
+    found = line.made_to(found) else panic("a line on file doesn't fit")
     is_raised = line.made_to(terms) is none
+      or line.alters(terms).any(car => not meant.any(it => is_same_car(it, car)))
     if is_raised {
       decision = decisions.get(position) else panic("a conflict wasn't raised")
       replayed.change = if decision is :rewrite(other) { other } else { none }

@@ -6,7 +6,7 @@ import ./filing { charges_none_after_it, is_filed, stays_filed }
 import ./history { History }
 import ./notice { Notice }
 import ./promises {
-  charges_add_up, drops_nothing, is_in_order, is_priced_right, keeps_days_before,
+  alters_nothing_unseen, charges_add_up, drops_nothing, is_in_order, is_priced_right, keeps_days_before,
   keeps_vehicles_apart, keeps_what_fits, leaves_the_past_paid, makes_its_changes, past_stays_paid,
 }
 import ./rates { YearLength }
@@ -140,6 +140,7 @@ pub fn Policy.issue(edit self, draft: Draft) -> ignorable Notice {
   claim if succeeds { drops_nothing(result, before, @history, draft.rulings) }
   claim if succeeds { keeps_what_fits(result, before, @history) }
   claim if succeeds { keeps_vehicles_apart(@history) }
+  claim if succeeds { alters_nothing_unseen(result, before, @history) }
   claim if succeeds { is_priced_right(result, before, @history) }
   claim if succeeds { result.adjustment() == @history.premium() - before.premium() }
   claim if succeeds { charges_add_up(result) }

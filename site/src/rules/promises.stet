@@ -110,6 +110,17 @@ pub spec fn keeps_vehicles_apart(history: History) -> Bool {
   }
 }
 
+// A later change that isn't raised alters no vehicle but those that it was written for.
+pub spec fn alters_nothing_unseen(notice: Notice, before: History, after: History) -> Bool {
+  first = before.count_by(notice.day)
+  every i, listed in notice.later {
+    at = first + notice.changes.size + i
+    if listed.conflict is none and listed.entry.effect() is some(change) {
+      change.spares_the_rest(before.versions[first + i], after.versions[at], after.versions[at + 1])
+    }
+  }
+}
+
 // Nobody is billed again for days before the effective date, or gets back what they paid for them.
 pub spec fn leaves_the_past_paid(notice: Notice, before: History) -> Bool {
   (every it in notice.stretches { it.until > notice.day or it.new_price == it.old_price })
