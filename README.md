@@ -23,7 +23,7 @@ These are **proved** of every notice that's issued. [promises.stet](site/src/rul
 - **A later amendment is never silently dropped.** Each of its changes stays in the history and is in the notice's record. One that still fits is kept as it was, whatever decisions are left on the form. Any other is raised, and has the decision that the administrator made. Nothing is issued while a conflict is open.
 - **A rewrite is one that was on offer.** Every offer fits, and keeps the change's aim. It may act on another vehicle, name another main driver or make only part of the change. It never brings in another vehicle, sets another cover, removes another driver or moves somewhere else.
 - **A form that's in order is accepted.** A decision settles its conflict just when it's on offer and was made about that problem. `Policy.issue` asks only for a date in the year, at least one change, changes that fit and conflicts that are settled.
-- **A change that's written for one vehicle never takes effect on another,** unless the administrator rewrote it, and then the notice's record has that decision. Each such change in force finds the vehicle that it names on the policy, and leaves every other as it was. A policy that was saved when only plates were compared is an exception, described below.
+- **A change that's written for one vehicle never takes effect on another,** unless the administrator rewrote it, and then the notice's record has that decision. Each such change in force finds the vehicle that it names on the policy, and leaves every other as it was. A driver's removal that isn't raised hands over only vehicles that it handed over before. A policy that was saved when only plates were compared is an exception, described below.
 - **The adjustment is the new total premium minus the old one, to the cent.** The adjustment is added up from the stretches, and the totals from each day's price. The table of charges comes to the same two totals. Cutting a stretch in two never moves a cent, and each is priced within a cent of its exact share of the yearly rate.
 - **The amendment's own changes go into the history as they were entered.**
 - **Amending a policy leaves the rest of it alone:** its number, its holder, its year, its opening terms and its earlier notices.
@@ -71,7 +71,7 @@ These are **only tested**:
 
 - A policy runs for one year. Any day in it can be the effective date, whatever today is.
 - An amendment goes after any that's on file for the same day.
-- A later change conflicts if its vehicle or driver has gone or is already there, or if it would leave the policy with no vehicle, or a vehicle with no driver. It also conflicts if it finds another cover, main driver or address than it was written for, since it would otherwise overwrite the backdated change unseen.
+- A later change conflicts if its vehicle or driver has gone or is already there, or if it would leave the policy with no vehicle, or a vehicle with no driver. It also conflicts if it finds another cover, main driver or address than it was written for, since it would otherwise overwrite the backdated change unseen. So does a driver's removal, if they have become the main driver of another vehicle.
 - A decision is asked for again if the form changes so that it no longer answers the conflict. Once it's issued, a rewritten change is replayed as rewritten, and a withdrawn one stays withdrawn.
 - An issued notice is never edited. A mistake is put right by another amendment.
 - A driver is known by their name, ignoring case and extra spaces, and keeps one age band while they're listed.

@@ -77,6 +77,24 @@ fn departure_problem(name: Text, successor: Text?, terms: Terms) -> Problem? {
 
 pub fn Change.fits(self, terms: Terms) -> Bool { @problem(terms) is none }
 
+// The problem with replaying a change, given the terms that it `found` on file, if it's on file. A
+// driver's removal doesn't name the vehicles that it hands over, so only those terms can tell
+// whether the driver has gained one since.
+pub fn Change.problem_on_replay(self, found: read Terms?, terms: Terms) -> Problem? {
+  claim if result is none { @fits(terms) }
+  claim if found is none { result == @problem(terms) }
+  claim if result is none and found is some(on_file) {
+    @spares_the_rest(on_file, terms, @applied_to(terms))
+  }
+
+  if @problem(terms) is some(problem) { return problem }
+  :remove_driver(name, _) = self else return none
+  on_file = try found
+  gained =
+    try terms.vehicles.first_where(it => it.driver == name and not on_file.drives(name, it.car))
+  :still_drives(name, gained.car)
+}
+
 // The vehicle that the change names is on the policy, and every other one is left as it was.
 pub spec fn Change.keeps_to_its_vehicle(self, before: Terms, after: Terms) -> Bool {
   opaque
@@ -96,8 +114,12 @@ pub spec fn Change.keeps_to_its_vehicle(self, before: Terms, after: Terms) -> Bo
 // drove in the terms that it found.
 pub spec fn Change.is_written_for(self, vehicle: Car, found: Terms) -> Bool {
   match self {
-    :remove_vehicle(car) | :replace_vehicle(car, _) | :set_cover(car, _, _) | :set_driver(car, _, _) => vehicle.is_same_as(car)
-    :remove_driver(name, _) => found.vehicles.any(it => it.driver == name and it.car.is_same_as(vehicle))
+    :remove_vehicle(car)
+      | :replace_vehicle(car, _)
+      | :set_cover(car, _, _)
+      | :set_driver(car, _, _) => vehicle.is_same_as(car)
+    :remove_driver(name, _) =>
+      found.vehicles.any(it => it.driver == name and it.car.is_same_as(vehicle))
     :add_vehicle(_) | :add_driver(_) | :move(_, _) => false
   }
 }

@@ -21,6 +21,12 @@ pub fn Entry.effect(self) -> Change? {
 
 pub fn Entry.fits(self, terms: Terms) -> Bool { (@effect() else return true).fits(terms) }
 
+// It fits, and would do no more than it did to the terms that it `found` on file.
+pub spec fn Entry.still_fits(self, found: read Terms?, terms: Terms) -> Bool {
+  change = @effect() else return true
+  change.problem_on_replay(found, terms) is none
+}
+
 pub fn Entry.applied_to(self, terms: Terms) -> Terms {
   (@effect() else return terms).applied_to(terms)
 }

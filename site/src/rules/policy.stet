@@ -6,8 +6,9 @@ import ./filing { charges_none_after_it, is_filed, stays_filed }
 import ./history { History }
 import ./notice { Notice }
 import ./promises {
-  alters_nothing_unseen, charges_add_up, drops_nothing, is_in_order, is_priced_right, keeps_days_before,
-  keeps_vehicles_apart, keeps_what_fits, leaves_the_past_paid, makes_its_changes, past_stays_paid,
+  alters_nothing_unseen, charges_add_up, drops_nothing, is_in_order, is_priced_right,
+  keeps_days_before, keeps_vehicles_apart, keeps_what_fits, leaves_the_past_paid, makes_its_changes,
+  past_stays_paid,
 }
 import ./rates { YearLength }
 import ./replay { Proposal, Replay, Ruling, replay }
@@ -90,6 +91,10 @@ pub fn Policy.preview(self, draft: Draft) -> Preview? {
   claim if result is some(it) {
     it.notice.changes == draft.changes
       and it.is_ready() == is_in_order(it.notice, @history, it.replay.history, draft.rulings)
+  }
+
+  claim if result is some(it) {
+    alters_nothing_unseen(it.notice, @history, it.replay.history)
   }
 
   claim if result is some(it) { charges_add_up(it.notice) }

@@ -2,7 +2,7 @@
 // `Policy.issue` claims each of these, and the lemmas are the steps that its proof needs.
 import ./history { Entry, History }
 import ./notice { Notice }
-import ./replay { Review, Ruling, is_raised_truly, needs_a_ruling }
+import ./replay { Review, Ruling, alters_only_its_own, is_raised_truly, needs_a_ruling }
 import ./stretches { is_true_to, tiles }
 
 // The days before this one keep their terms and their price.
@@ -76,10 +76,11 @@ pub spec fn keeps_what_fits(notice: Notice, before: History, after: History) -> 
   every i, listed in notice.later {
     was = before.entries[first + i]
     at = first + notice.changes.size + i
-    if was.fits(after.versions[at]) {
+    if was.still_fits(before.versions[first + i], after.versions[at]) {
       listed.conflict is none and after.entries[at] == was
     } else {
-      listed.conflict is not none and is_raised_truly(listed, after.versions[at])
+      listed.conflict is not none
+        and is_raised_truly(listed, before.versions[first + i], after.versions[at])
     }
   }
 }
@@ -96,7 +97,8 @@ pub spec fn is_in_order(
   not notice.changes.is_empty()
     and (every i, change in notice.changes { change.fits(after.versions[first + i]) })
     and every i in first..before.entries.size {
-      not needs_a_ruling(before.entries[i], after.versions[i + notice.changes.size], rulings.get(i))
+      terms = after.versions[i + notice.changes.size]
+      not needs_a_ruling(before.entries[i], before.versions[i], terms, rulings.get(i))
     }
 }
 
@@ -115,9 +117,12 @@ pub spec fn alters_nothing_unseen(notice: Notice, before: History, after: Histor
   first = before.count_by(notice.day)
   every i, listed in notice.later {
     at = first + notice.changes.size + i
-    if listed.conflict is none and listed.entry.effect() is some(change) {
-      change.spares_the_rest(before.versions[first + i], after.versions[at], after.versions[at + 1])
-    }
+    alters_only_its_own(
+      listed,
+      before.versions[first + i],
+      after.versions[at],
+      after.versions[at + 1],
+    )
   }
 }
 

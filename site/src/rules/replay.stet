@@ -38,14 +38,15 @@ pub fn Replay.is_settled(self) -> Bool {
   @own.all(it => it.conflict is none) and @later.all(it => not it.is_open())
 }
 
-fn review(entry: Entry, terms: Terms, ruling: Ruling?) -> Review {
+fn review(entry: Entry, found: read Terms?, terms: Terms, ruling: Ruling?) -> Review {
   claim result.entry == entry and result.outcome().fits(terms)
-  claim (result.conflict is none) == entry.fits(terms)
-  claim is_ruled_by(result, ruling) and is_raised_truly(result, terms)
-  claim result.is_open() == needs_a_ruling(entry, terms, ruling)
+  claim (result.conflict is none) == entry.still_fits(found, terms)
+  claim is_ruled_by(result, ruling) and is_raised_truly(result, found, terms)
+  claim alters_only_its_own(result, found, terms, result.outcome().applied_to(terms))
+  claim result.is_open() == needs_a_ruling(entry, found, terms, ruling)
 
   change = entry.effect() else return Review { entry, conflict: none }
-  problem = change.problem(terms) else return Review { entry, conflict: none }
+  problem = change.problem_on_replay(found, terms) else return Review { entry, conflict: none }
   choices = remedies(change, terms)
 
   // The form may have changed since the ruling was made, and then it may no longer hold.
@@ -66,28 +67,53 @@ pub spec fn is_ruled_by(review: Review, ruling: Ruling?) -> Bool {
 
 // A conflict names the change in force, what that runs into, and the choices that are on offer.
 // Any decision is one of those.
-pub spec fn is_raised_truly(review: Review, terms: Terms) -> Bool {
+pub spec fn is_raised_truly(review: Review, found: read Terms?, terms: Terms) -> Bool {
   opaque
 
   conflict = review.conflict else return true
   review.entry.effect() == conflict.change
-    and conflict.change.problem(terms) == conflict.problem
+    and conflict.change.problem_on_replay(found, terms) == conflict.problem
     and conflict.choices == remedies(conflict.change, terms)
     and if conflict.decision is some(decision) { conflict.choices.has(decision) }
 }
 
+// A change on file that isn't raised alters no vehicle but those that it was written for.
+pub spec fn alters_only_its_own(
+  review: Review,
+  found: read Terms?,
+  before: Terms,
+  after: Terms,
+) -> Bool {
+  opaque
+
+  change = review.entry.effect() else return true
+  on_file = found else return true
+  review.conflict is not none or change.spares_the_rest(on_file, before, after)
+}
+
 // The entry doesn't fit, and no ruling both names its problem and picks one of its choices.
-pub spec fn needs_a_ruling(entry: Entry, terms: Terms, ruling: Ruling?) -> Bool {
+pub spec fn needs_a_ruling(
+  entry: Entry,
+  found: read Terms?,
+  terms: Terms,
+  ruling: Ruling?,
+) -> Bool {
   opaque
 
   change = entry.effect() else return false
-  problem = change.problem(terms) else return false
+  problem = change.problem_on_replay(found, terms) else return false
   made = ruling else return true
   made.problem != problem or not remedies(change, terms).has(made.decision)
 }
 
-// Reviews each entry in turn, and appends its outcome.
-fn play(edit history: History, entries: [Entry], rulings: fn(Int) -> Ruling?) -> List<Review> {
+// Reviews each entry in turn, and appends its outcome. If the entries are on file, `found` has the
+// terms that each found there.
+fn play(
+  edit history: History,
+  entries: [Entry],
+  found: [Terms],
+  rulings: fn(Int) -> Ruling?,
+) -> List<Review> {
   proved require every entry in entries {
     0 <= entry.day < history.length and every it in history.entries { it.day <= entry.day }
   }
@@ -100,17 +126,29 @@ fn play(edit history: History, entries: [Entry], rulings: fn(Int) -> Ruling?) ->
   claim result.size == entries.size
   claim every i, it in result { it.entry == entries[i] and is_ruled_by(it, rulings(i)) }
   claim every i, it in result {
-    (it.conflict is none) == it.entry.fits(history.versions[start + i])
+    (it.conflict is none) == it.entry.still_fits(found.get(i), history.versions[start + i])
   }
 
-  claim every i, it in result { is_raised_truly(it, history.versions[start + i]) }
   claim every i, it in result {
-    it.is_open() == needs_a_ruling(it.entry, history.versions[start + i], rulings(i))
+    is_raised_truly(it, found.get(i), history.versions[start + i])
+  }
+
+  claim every i, it in result {
+    it.is_open() == needs_a_ruling(it.entry, found.get(i), history.versions[start + i], rulings(i))
+  }
+
+  claim every i, it in result {
+    alters_only_its_own(
+      it,
+      found.get(i),
+      history.versions[start + i],
+      history.versions[start + i + 1],
+    )
   }
 
   var reviews = List<Review>()
   for i, entry in entries {
-    reviewed = review(entry, history.latest(), rulings(i))
+    reviewed = review(entry, found.get(i), history.latest(), rulings(i))
     history.append(reviewed.outcome())
     reviews.push(reviewed)
   }
@@ -143,12 +181,22 @@ pub fn replay(on_file: History, proposal: Proposal) -> Replay {
 
   // A later entry is raised just when it no longer makes sense, and only a ruling settles it.
   claim every i, it in result.later {
-    (it.conflict is none) == it.entry.fits(after.versions[first + proposal.changes.size + i])
+    terms = after.versions[first + proposal.changes.size + i]
+    (it.conflict is none) == it.entry.still_fits(on_file.versions[first + i], terms)
   }
 
   claim every i, it in result.later { is_ruled_by(it, proposal.rulings.get(first + i)) }
   claim every i, it in result.later {
-    is_raised_truly(it, after.versions[first + proposal.changes.size + i])
+    is_raised_truly(
+      it,
+      on_file.versions[first + i],
+      after.versions[first + proposal.changes.size + i],
+    )
+  }
+
+  claim every i, it in result.later {
+    at = first + proposal.changes.size + i
+    alters_only_its_own(it, on_file.versions[first + i], after.versions[at], after.versions[at + 1])
   }
 
   // Nothing else stands in the way: a change that fits isn't raised, and a valid ruling settles one
@@ -159,14 +207,23 @@ pub fn replay(on_file: History, proposal: Proposal) -> Replay {
 
   claim every i, it in result.later {
     terms = after.versions[first + proposal.changes.size + i]
-    it.is_open() == needs_a_ruling(it.entry, terms, proposal.rulings.get(first + i))
+    it.is_open() == needs_a_ruling(
+      it.entry,
+      on_file.versions[first + i],
+      terms,
+      proposal.rulings.get(first + i),
+    )
   }
 
   first_later = on_file.count_by(proposal.day)
   var history = on_file.through(proposal.day)
-  own = play(edit history, proposal.entries(), _ => none)
-  later =
-    play(edit history, on_file.entries[first_later..], i => proposal.rulings.get(first_later + i))
+  own = play(edit history, proposal.entries(), [], _ => none)
+  later = play(
+    edit history,
+    on_file.entries[first_later..],
+    on_file.versions[first_later..],
+    i => proposal.rulings.get(first_later + i),
+  )
   Replay { history, own, later, first_later }
 }
 

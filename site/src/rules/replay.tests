@@ -57,6 +57,24 @@ test "a conflict opens again if its ruling no longer answers it" {
   expect replay(on_file, ruled(other_problem, :withdraw)).later[0].is_open()
 }
 
+test "a driver's removal is raised if they've gained a vehicle, and kept if they've lost one" {
+  bo_leaves = history_of([
+    (50, :add_driver(bo)),
+    (50, :add_vehicle(driven(fiat, bo))),
+    (200, :remove_driver("Bo", "Ann")),
+  ])
+  cases: List<(Change, Problem?)> = [
+    (:set_driver(civic, "Ann", "Bo"), :still_drives("Bo", civic)),
+    (:replace_vehicle(fiat, driven(rav, bo)), :still_drives("Bo", rav)),
+    (:set_cover(fiat, :liability, :full), none),
+    (:set_driver(fiat, "Bo", "Ann"), none),
+    (:remove_vehicle(fiat), none),
+  ]
+  for (change, problem) in cases {
+    expect problems(replay(bo_leaves, Proposal { ..swap, changes: [change] }).later) == [problem]
+  }
+}
+
 test "an amendment for the same day goes after the one on file" {
   replayed = replay(on_file, Proposal { ..swap, day: 250, changes: [:move(flat, farm)] })
   expect replayed.later.is_empty() and replayed.is_settled()

@@ -86,4 +86,8 @@ pub fn Terms.is_plate_taken(self, plate: Text, outgoing: Car?) -> Bool {
   outgoing?.plate != plate and @car_with_plate(plate) is not none
 }
 
+fn Terms.drives(self, name: Str, car: Car) -> Bool {
+  @vehicles.any(vehicle => vehicle.driver == name and vehicle.car.is_same_as(car))
+}
+
 pub fn Terms.has_driver(self, name: Str) -> Bool { @drivers.any(driver => driver.name == name) }
