@@ -82,3 +82,25 @@ test "a driver's removal is raised if it would hand over a vehicle that it wasn'
   expect tab.texts(css(".summary dd")) == ["$1,887.19", "$2,168.76", "$281.57"]
   expect tab.is_enabled("Review the notice")
 }
+
+test "a conflict and the notice say which of two Civics a later change was for" {
+  tab = open_tab("/")
+  tab.click("Take back: Replace the Honda Civic with the Toyota RAV4")
+  tab.click("Replace 7KLM204")
+  tab.type("Make and model", "Honda Civic")
+  tab.type("Plate", "5NEW123")
+  tab.click(css("dialog .primary"))
+  expect tab.has_text(css(".clash p"), "The Honda Civic with the plate 7KLM204 isn’t on the policy")
+
+  choose(tab, "Withdraw this change")
+  tab.click("Review the notice")
+  expect tab.has_text(css(".letter .later"), "Put the Honda Civic on full cover (7KLM204")
+}
+
+test "a conflict shows the age that withdrawing a later change would lose" {
+  tab = open_tab("/")
+  tab.click("Add a driver")
+  tab.type("Name", "Leo Alvarez")
+  tab.click("Add")
+  expect tab.has_text(css(".clash p"), "Add Leo Alvarez as a driver (Under 25)")
+}
