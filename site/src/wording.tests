@@ -1,5 +1,6 @@
 import messages
 import ./rules/fixtures { bo, civic, driven, flat, home, new_policy, rav }
+import ./rules/terms { Car }
 
 with Intl = messages.English {}
 
@@ -29,4 +30,28 @@ test "a change says where it comes from and where it goes" {
     "Remove Bo as a driver: Ann takes over their vehicles",
     "Move to 2 Dock Rd: City · from 1 Elm St",
   ]
+}
+
+test "a change or a problem never reads the same for two cars of one model" {
+  sentences = [civic, Car { ..civic, plate: "CIV2" }].flat_map(car => {
+    changes: List<Change> = [
+      :add_vehicle(driven(car, bo)),
+      :remove_vehicle(car),
+      :replace_vehicle(car, driven(rav, bo)),
+      :replace_vehicle(rav, driven(car, bo)),
+      :set_cover(car, :liability, :full),
+      :set_driver(car, "Ann", "Bo"),
+    ]
+    problems: List<Problem> = [
+      :car_missing(car),
+      :car_listed(car),
+      :last_car(car),
+      :other_cover(car, :full),
+      :other_driver(car, "Bo"),
+      :still_drives("Bo", car),
+    ]
+    changes.map(in_full) + problems.map(problem)
+  })
+
+  expect sentences.filter(sentence => sentences.count(it => it == sentence) > 1) == []
 }

@@ -104,3 +104,30 @@ test "a conflict shows the age that withdrawing a later change would lose" {
   tab.click("Add")
   expect tab.has_text(css(".clash p"), "Add Leo Alvarez as a driver (Under 25)")
 }
+
+test "each later change says all that its own notice did, on the form and on the new notice" {
+  set_time_limit(120s)
+  tab = open_tab("/")
+  tab.click(each("Maria Alvarez", "Tom Okafor", "Ruth Lindqvist"))
+  if tab.value("Effective date") == "" { tab.click("Fill in the form from this call") }
+
+  // Each sample's call goes before its last two notices.
+  last = tab.count(css("#on-file li"))
+  var wanted = List<Text>()
+  for number in last - 1..=last {
+    tab.click("Read notice {number}")
+    wanted.append(tab.texts(css(".own .phrase > *")))
+    tab.click("Close")
+  }
+
+  on_the_form = tab.texts(css(".kept, .clash p")).join(" ")
+  for position in 0..5 {
+    withdraw = css("#conflict-{position} label:last-child")
+    if tab.count(withdraw) > 0 { tab.click(withdraw) }
+  }
+
+  tab.click("Review the notice")
+  on_the_notice = tab.texts(css(".later .change")).join(" ")
+  expect wanted.size >= 6
+  expect wanted.filter(it => not on_the_form.contains(it) or not on_the_notice.contains(it)) == []
+}

@@ -42,3 +42,13 @@ test "the months, the pins and the locked days share one scale" {
   expect tab.bounding_box(css(".bar:last-child .same")).height == 74.0
   expect tab.bounding_box(css(".bar:last-child .refund")).height == 15.0
 }
+
+test "two cars of one model have their plates beside their lanes" {
+  tab = open_tab("/")
+  tab.click("Add a vehicle")
+  tab.type("Make and model", "Honda Civic")
+  tab.type("Plate", "5NEW123")
+  tab.click("Add")
+  expect tab.texts(css(".lane .name"))[..4]
+    == ["Honda Civic 7KLM204", "Ford Ranger", "Toyota RAV4", "Honda Civic 5NEW123"]
+}
