@@ -55,12 +55,11 @@ fn tom_on_june_20() -> BrowserTab {
   tab
 }
 
-const civic_has_gone =
-  "Put the Honda Civic on full cover. The Honda Civic isn’t on the policy on that day."
+const civic_has_gone = "Put the Honda Civic on full cover (7KLM204 · was on liability). The Honda Civic with the plate 7KLM204 isn’t on the policy on that day."
 
 const yaris_has_gone: List<Text> = [
-  "Put the Toyota Yaris on full cover. The Toyota Yaris isn’t on the policy on that day.",
-  "Remove the Toyota Yaris. The Toyota Yaris isn’t on the policy on that day.",
+  "Put the Toyota Yaris on full cover (6BNC142 · was on liability). The Toyota Yaris with the plate 6BNC142 isn’t on the policy on that day.",
+  "Remove the Toyota Yaris (6BNC142). The Toyota Yaris with the plate 6BNC142 isn’t on the policy on that day.",
 ]
 
 // Maria's RAV4 has taken the Civic's place and its plate.
@@ -84,7 +83,7 @@ fn settle_the_rav4(tab: BrowserTab) {
   tab.click("Read notice 4")
   expect tab.texts(css(".later .badge")) == ["Kept", "Rewritten", "Kept"]
   expect tab.texts(css(".why")) == [
-    "The Honda Civic isn’t on the policy on that day. Instead: Put the Toyota RAV4 on full cover (7KLM204 · was on liability).",
+    "The Honda Civic with the plate 7KLM204 isn’t on the policy on that day. Instead: Put the Toyota RAV4 on full cover (7KLM204 · was on liability).",
   ]
 }
 
@@ -155,9 +154,12 @@ test "a policy's only car can be replaced by one with its plate" {
   expect tab.value("Cover") == "full"
   enter(tab, "Kia Niro", "2VLV860", "SUV", "Ruth Lindqvist")
   expect raised(tab) == [
-    "Make Erik Lindqvist the Volvo S60’s main driver. The Volvo S60 isn’t on the policy on that day.",
+    "Make Erik Lindqvist the Volvo S60’s main driver (2VLV860 · was Ruth Lindqvist). The Volvo S60 with the plate 2VLV860 isn’t on the policy on that day.",
   ]
-  expect tab.texts(css(".kept")) == ["Add Erik Lindqvist as a driver", "Move to 3 Linden Court"]
+  expect tab.texts(css(".kept")) == [
+    "Add Erik Lindqvist as a driver (Under 25)",
+    "Move to 3 Linden Court (Suburb · from 51 Canal Street)",
+  ]
   choose(tab, "Make Erik Lindqvist the Kia Niro’s main driver")
   expect figures(tab) == ["$1,919.41", "$2,252.39", "Extra premium", "$332.98"]
   choose(tab, "Withdraw this change")
@@ -169,14 +171,16 @@ test "each later change to a replaced car needs a decision of its own" {
   tab.click("Replace 6BNC142")
   enter(tab, "Honda Fit", "6BNC142", "Compact", "Ada Okafor")
   expect raised(tab) == yaris_has_gone
-  expect tab.texts(css(".kept"))
-    == ["Add the Mazda MX-5 for Ada Okafor", "Put the Mazda MX-5 on full cover"]
+  expect tab.texts(css(".kept")) == [
+    "Add the Mazda MX-5 for Ada Okafor (8ZMX005 · Sports car · Collision · Ada Okafor)",
+    "Put the Mazda MX-5 on full cover (8ZMX005 · was on collision)",
+  ]
   choose(tab, "Put the Honda Fit on full cover")
   expect not tab.is_visible("Review the notice")
   choose(tab, "Remove the Honda Fit")
   expect figures(tab) == ["$3,567.50", "$3,567.50", "Nothing to pay", "$0.00"]
   for change in ["Put the Toyota Yaris on full cover", "Remove the Toyota Yaris"] {
-    tab.click(css(".clash[aria-label='{change}'] label:last-child"))
+    tab.click(css(".clash[aria-label^='{change}'] label:last-child"))
   }
 
   expect figures(tab) == ["$3,567.50", "$3,727.98", "Extra premium", "$160.48"]
@@ -195,7 +199,8 @@ test "a notice that let a new car inherit a change still stands, and can be amen
   expect tab.texts(css("#on-file header b")) == ["$1,892.12"]
   tab.click("Read notice 4")
   expect tab.is_visible("Extra premium: $168.84")
-  expect tab.texts(css(".later .change"))[1] == "Put the Honda Civic on full cover"
+  expect tab.texts(css(".later .change"))[1]
+    == "Put the Honda Civic on full cover (7KLM204 · was on liability)"
   expect tab.texts(css(".later .badge")) == ["Kept", "Kept", "Kept"]
   tab.click("Close")
 

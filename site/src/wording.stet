@@ -4,7 +4,7 @@ import ./rules/history { Decision }
 import ./rules/notice { Notice }
 import ./rules/policy { Policy }
 import ./rules/rates { Cents }
-import ./rules/terms { Change, Problem, Vehicle }
+import ./rules/terms { Car, Change, Problem, Vehicle }
 
 pub fn money(cents: Cents) -> Text {
   "{if cents < 0 { "−" } else { "" }}{locale.money_minor(cents.abs(), "USD")}"
@@ -71,16 +71,19 @@ fn particulars(vehicle: Vehicle) -> Text {
   "{vehicle.car.plate} · {vehicle.car.body.label} · {vehicle.cover.label} · {vehicle.driver}"
 }
 
+// A household can have two cars of one model, at once or one after the other.
+fn which(car: Car) -> Text { "{car.model} with the plate {car.plate}" }
+
 pub fn problem(it: Problem) -> Text {
   match it {
-    :car_missing(car) => "The {car.model} isn’t on the policy on that day."
+    :car_missing(car) => "The {which(car)} isn’t on the policy on that day."
     :car_listed(car) => "A vehicle with the plate {car.plate} is already on the policy."
-    :last_car(car) => "The {car.model} is the only vehicle left on the policy."
-    :other_cover(car, cover) => "By then the {car.model} is on {cover.label.lower_ascii()}."
-    :other_driver(car, name) => "By then the {car.model}’s main driver is {name}."
+    :last_car(car) => "The {which(car)} is the only vehicle left on the policy."
+    :other_cover(car, cover) => "By then the {which(car)} is on {cover.label.lower_ascii()}."
+    :other_driver(car, name) => "By then {name} is the main driver of the {which(car)}."
     :driver_missing(name) => "{name} isn’t on the policy on that day."
     :driver_listed(name) => "{name} is already on the policy."
-    :still_drives(name, car) => "{name} is the {car.model}’s main driver on that day."
+    :still_drives(name, car) => "On that day {name} is the main driver of the {which(car)}."
     :other_address(address) =>
       "By then the address is {address.street} ({address.area.label.lower_ascii()})."
     :same_car(car) => "That’s the same plate, make and model as the {car.model}. Tell the two apart in the make and model, as by the year."

@@ -50,17 +50,17 @@ view Amendment(group: Group) {
 
 view Kept(entry: Entry) {
   if entry.effect() is some(change) {
-    <p class="kept"><Icon name={icons.check} class="success"/>{wording.change(change).title}</p>
+    <p class="kept"><Icon name={icons.check} class="success"/>{wording.in_full(change)}</p>
   } else {
     <p class="kept muted">
       <Icon name={icons.minus}/>
-      "{wording.change(entry.written).title} (withdrawn by an earlier notice)"
+      "{wording.in_full(entry.written)}, withdrawn by an earlier notice"
     </p>
   }
 }
 
 view Choices(position: Int, conflict: Conflict) {
-  live title = wording.change(conflict.change).title
+  live title = wording.in_full(conflict.change)
 
   <div
     id="conflict-{position}"

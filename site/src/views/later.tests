@@ -10,9 +10,13 @@ test "July's upgrade of the Civic is raised, and the other later changes are kep
   expect tab.texts(css("#later h4"))
     == ["Leo has passed his driving test", "The family has moved into town"]
   expect badges(tab) == ["Needs a decision", "No conflict"]
-  expect tab.texts(css(".kept")) == ["Add Leo Alvarez as a driver", "Move to 220 Harbor Street"]
-  expect tab.texts(css(".clash p"))
-    == ["Put the Honda Civic on full cover. The Honda Civic isn’t on the policy on that day."]
+  expect tab.texts(css(".kept")) == [
+    "Add Leo Alvarez as a driver (Under 25)",
+    "Move to 220 Harbor Street (City · from 14 Alder Lane)",
+  ]
+  expect tab.texts(css(".clash p")) == [
+    "Put the Honda Civic on full cover (7KLM204 · was on liability). The Honda Civic with the plate 7KLM204 isn’t on the policy on that day.",
+  ]
   expect tab.texts(css(".choices .phrase > span")) == [
     "Put the Toyota RAV4 on full cover",
     "Put the Ford Ranger on full cover",
@@ -38,7 +42,8 @@ test "a change that was to be withdrawn is kept if its conflict goes away" {
   choose(tab, "Withdraw this change")
   tab.click("Take back: Replace the Honda Civic with the Toyota RAV4")
   expect badges(tab) == ["No conflict", "No conflict"]
-  expect tab.texts(css(".kept")).has("Put the Honda Civic on full cover")
+  expect tab.texts(css(".kept"))
+    .has("Put the Honda Civic on full cover (7KLM204 · was on liability)")
 }
 
 test "settling one conflict can clear another that followed from it" {
@@ -48,7 +53,8 @@ test "settling one conflict can clear another that followed from it" {
   expect tab.count(css(".clash.open")) == 3
   choose(tab, "Add the Mazda MX-5 for Tom Okafor")
   expect tab.count(css(".clash.open")) == 1
-  expect tab.texts(css(".kept")) == ["Put the Mazda MX-5 on full cover"]
+  expect tab.texts(css(".kept"))
+    == ["Put the Mazda MX-5 on full cover (8ZMX005 · was on collision)"]
 }
 
 test "a date after the last amendment has nothing to replay" {

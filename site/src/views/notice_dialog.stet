@@ -109,7 +109,7 @@ view Fate(policy: Policy, review: Review) {
   <li>
     <span class="muted">{wording.short_day(policy, review.entry.day)}</span>
     <div>
-      <p class="change">{wording.change(@change).title}</p>
+      <p class="change">{wording.in_full(@change)}</p>
       if review.conflict is some(conflict) {
         <p class="why">
           {wording.problem(conflict.problem)}

@@ -23,13 +23,13 @@ test "the notice has the extra premium, and says what became of each later chang
   )
   expect tab.texts(css(".own .phrase > span")) == ["Replace the Honda Civic with the Toyota RAV4"]
   expect tab.texts(css(".later .change")) == [
-    "Add Leo Alvarez as a driver",
-    "Put the Honda Civic on full cover",
-    "Move to 220 Harbor Street",
+    "Add Leo Alvarez as a driver (Under 25)",
+    "Put the Honda Civic on full cover (7KLM204 · was on liability)",
+    "Move to 220 Harbor Street (City · from 14 Alder Lane)",
   ]
   expect tab.texts(css(".later .badge")) == ["Kept", "Rewritten", "Kept"]
   expect tab.texts(css(".why")) == [
-    "The Honda Civic isn’t on the policy on that day. Instead: Put the Toyota RAV4 on full cover (9TRV551 · was on liability).",
+    "The Honda Civic with the plate 7KLM204 isn’t on the policy on that day. Instead: Put the Toyota RAV4 on full cover (9TRV551 · was on liability).",
   ]
 
   expect tab.texts(css(".letter .difference")) == [
@@ -65,8 +65,9 @@ test "a withdrawn change is on the notice, and stays withdrawn in the next repla
   tab.click("Close")
 
   tab.type("Effective date", "2026-04-01")
-  expect tab.texts(css(".kept"))
-    .has("Put the Honda Civic on full cover (withdrawn by an earlier notice)")
+  expect tab.texts(css(".kept")).has(
+    "Put the Honda Civic on full cover (7KLM204 · was on liability), withdrawn by an earlier notice"
+  )
 }
 
 test "two tabs can't both issue the same amendment" {

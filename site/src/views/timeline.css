@@ -14,6 +14,7 @@
   font-size: .82rem;
 
   span { overflow: hidden; color: var(--foreground); text-overflow: ellipsis; white-space: nowrap }
+  small { flex: none; max-width: 50%; overflow: hidden; font-size: .68rem; text-overflow: ellipsis }
 }
 
 .months span {

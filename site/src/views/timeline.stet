@@ -39,7 +39,10 @@ pub view Timeline() {
       <Months/>
       <Pins/>
       <Rates/>
-      for lane in lanes.lanes(desk.stretches) key lane.name { <LaneRow lane={lane}/> }
+      all = lanes.lanes(desk.stretches)
+      for lane in all key lane.name {
+        <LaneRow lane={lane} has_namesake={all.count(it => it.name.title == lane.name.title) > 1}/>
+      }
       if @effective is some(day) {
         <div class="overlay"><div class="past" style.width="{share(day)}%"></div></div>
       }
@@ -146,11 +149,12 @@ pub fn icon_of(subject: Subject) -> icons.Drawing {
   }
 }
 
-view LaneRow(lane: Lane) {
+view LaneRow(lane: Lane, has_namesake: Bool) {
   <div class="line lane">
     <span class="name" data-tip="{lane.name.title} {lane.name.tag}">
       <Icon name={icon_of(lane.name.subject)}/>
       <span>{lane.name.title}</span>
+      if has_namesake { <small>{lane.name.tag}</small> }
     </span>
     <div class="track">
       for span in lane.spans key span.from {
