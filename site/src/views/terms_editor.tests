@@ -110,3 +110,36 @@ test "a vehicle is added with the body, the cover and the driver that were chose
   expect changes(tab) == ["Add the Kia Soul for Daniel Alvarez"]
   expect tab.texts(css(".changes small")) == ["5ABC123 · SUV · Collision · Daniel Alvarez"]
 }
+
+fn add_driver(tab: BrowserTab, name: Str) {
+  tab.click("Add a driver")
+  tab.type("Name", name)
+  tab.click("Add")
+}
+
+test "a driver who was entered twice on one form can't be listed twice afterward" {
+  tab = blank_form()
+  add_driver(tab, "sam reyes")
+  tab.type("Main driver of 7KLM204", "sam reyes")
+  tab.click("Remove sam reyes")
+  tab.click(css("dialog .primary"))
+  add_driver(tab, "Sam Reyes")
+  for button in ["Review the notice", "Issue the notice", "Close"] { tab.click(button) }
+
+  tab.type("Effective date", "2026-10-01")
+  add_driver(tab, "Sam Reyes")
+  expect tab.texts(role(:alert)) == ["sam reyes is already on the policy."]
+}
+
+test "a plate or a name that's pasted with an invisible mark is still known" {
+  tab = blank_form()
+  tab.click("Add a vehicle")
+  tab.type("Make and model", "Honda Civic")
+  tab.paste("Plate", "7KLM204\u{200e}")
+  tab.click("Add")
+  expect tab.texts(role(:alert)) == ["A vehicle with the plate 7KLM204 is already on the policy."]
+  tab.click("Cancel")
+
+  add_driver(tab, "\u{202a}Leo Alvarez\u{202c}")
+  expect tab.texts(css(".pins .pin.conflict")) == ["2"]
+}
