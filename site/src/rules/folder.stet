@@ -4,7 +4,7 @@ import ./drafting
 import ./filing { is_filed }
 import ./notice { Notice }
 import ./policy { Draft, NotReady, Policy }
-import ./terms { Change }
+import ./terms { Change, Terms }
 
 // What a customer has asked for, and the form as it would be filled in from that.
 pub data Request { message: Text, draft: Draft }
@@ -29,6 +29,12 @@ pub fn Folder.new(policy: Policy, draft: Draft = Draft {}, request: Request? = n
 pub fn Folder.add_change(edit self, change: Change) {
   day = @policy.day_of(@draft.effective) else return
   @draft.changes = drafting.with_change(@policy.history.terms_on(day), @draft.changes, change)
+}
+
+// The terms in which to look up the spelling of what's typed on the form.
+pub fn Folder.known_terms(self) -> List<Terms> {
+  previewed = @policy.preview(@draft) else return @policy.history.versions
+  @policy.history.versions + [previewed.replay.history.terms_on(previewed.notice.day)]
 }
 
 // Issues the draft, unless its notice is no longer the one that the administrator read. Another

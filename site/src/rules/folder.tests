@@ -1,5 +1,8 @@
 import json
-import ./fixtures { bo, cy, date, flat, home, new_policy }
+import ./fixtures { bo, civic, cy, date, flat, home, new_policy }
+import ./replay { Ruling }
+import ./spelling
+import ./terms { Driver }
 
 // Amendments 1 and 2 add a driver each on February 1, and 3 is backdated to before them.
 fn amended() -> Folder {
@@ -27,4 +30,55 @@ test "a saved folder isn't read if its notices and its history disagree" {
   )
   expect saved.contains(sound)
   expect json.try_decode<Folder>(saved.replace(sound, damaged)) is none
+}
+
+type Pick = Int where 0 <= it <= 2
+type Step = add(spelled: Pick) | hand_over | remove | issue(next_day: Pick)
+
+// Issues the form if it can be, withdrawing whatever it raises.
+fn issue_by_withdrawing(edit folder: Folder) {
+  while folder.policy.preview(folder.draft) is some(previewed) {
+    later = previewed.replay.later
+    at = later.find_where(it => it.is_open()) else {
+      if previewed.is_ready() { folder.issue(previewed.notice) }
+      return
+    }
+
+    conflict = later[at].conflict else panic("it's open")
+    folder.draft.rulings[previewed.replay.first_later + at] = Ruling {
+      problem: conflict.problem,
+      decision: :withdraw,
+    }
+  }
+}
+
+test "a driver has one spelling all year, whatever is typed and in whatever order" (
+  steps: [Step; 12],
+) {
+  set_time_limit(120s)
+  var folder = Folder(new_policy(), draft: Draft { effective: date("2026-06-01") })
+  for step in steps {
+    previewed = folder.policy.preview(folder.draft) else panic("the day is in the year")
+    terms = previewed.replay.history.terms_on(previewed.notice.day)
+    newest = terms.drivers[terms.drivers.size - 1].name
+    change: Change = match step {
+      :add(spelled) => {
+        typed = Driver { name: ["Bo Li", "bo li", "BO  LI"][spelled], age: :adult }
+        :add_driver(spelling.driver(typed, folder.known_terms()))
+      }
+      :hand_over => :set_driver(civic, "Ann", newest)
+      :remove => :remove_driver(newest, "Ann")
+      :issue(next_day) => {
+        issue_by_withdrawing(edit folder)
+        folder.draft.effective = folder.policy.date_of(100 * next_day)
+        continue
+      }
+    }
+
+    if change.fits(terms) { folder.add_change(change) }
+  }
+
+  issue_by_withdrawing(edit folder)
+  names = Set.of(folder.policy.history.versions.flat_map(it => it.drivers).map(it => it.name))
+  expect names.size <= 2
 }

@@ -42,7 +42,7 @@ pub view VehicleDialog(terms: Terms, outgoing: Vehicle?, on.close) {
 pub view DriverDialog(terms: Terms, on.close) {
   var typed = fields.blank_driver
 
-  live driver = spelling.driver(@typed, desk.policy.history.versions + [terms])
+  live driver = spelling.driver(@typed, desk.folder.known_terms())
 
   <FormDialog
     title="Add a driver"
