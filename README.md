@@ -59,7 +59,7 @@ These are **only tested**:
 
 ## Vehicles and their plates
 
-- Two vehicles are the same only if both the plate and the make and model match. Case and extra spaces in the make and model are ignored, and so are case, spaces and dashes in the plate. A plate that an earlier version saved with a no-break space or a long dash keeps it.
+- Two vehicles are the same only if both the plate and the make and model match. Case and extra spaces in the make and model are ignored, and so are case, spaces and dashes in the plate. Invisible characters are ignored in both.
 - Two vehicles never share a plate on the same day.
 - A replacement may keep the outgoing vehicle's plate. If the make and model match too, Replace refuses it, and says to tell the two apart, as by the year: "2024 Honda Civic".
 - **The limit of this rule** is that the page only knows what's typed. If a vehicle is removed, and one is added with the same plate, make and model, they count as one, and later changes carry over with nothing raised. If the same vehicle is typed another way, such as "Civic" for "Honda Civic", it counts as another.
@@ -74,7 +74,7 @@ These are **only tested**:
 - A later change conflicts if its vehicle or driver has gone or is already there, or if it would leave the policy with no vehicle, or a vehicle with no driver. It also conflicts if it finds another cover, main driver or address than it was written for, since it would otherwise overwrite the backdated change unseen. So does a driver's removal, if they have become the main driver of another vehicle.
 - A decision is asked for again if the form changes so that it no longer answers the conflict. Once it's issued, a rewritten change is replayed as rewritten, and a withdrawn one stays withdrawn.
 - An issued notice is never edited. A mistake is put right by another amendment.
-- A driver is known by their name, ignoring case and extra spaces, and keeps one age band while they're listed.
+- A driver is known by their name, ignoring case, extra spaces, invisible characters and the kind of hyphen or apostrophe. They keep one spelling all year, and one age band while they're listed.
 - Odd cents are spread over the year, so two stretches of the same length and rate can differ by a cent.
 
 ## The code

@@ -31,10 +31,14 @@ pub fn Folder.add_change(edit self, change: Change) {
   @draft.changes = drafting.with_change(@policy.history.terms_on(day), @draft.changes, change)
 }
 
-// The terms in which to look up the spelling of what's typed on the form.
+// The terms in which to look up the spelling of what's typed on the form, including those between
+// the form's own changes. An older save may spell a name two ways, so those that the next change
+// would meet come first.
 pub fn Folder.known_terms(self) -> List<Terms> {
   previewed = @policy.preview(@draft) else return @policy.history.versions
-  @policy.history.versions + [previewed.replay.history.terms_on(previewed.notice.day)]
+  history = previewed.replay.history
+  at = history.count_by(previewed.notice.day)
+  history.versions[at..] + history.versions[..at] + @policy.history.versions
 }
 
 // Issues the draft, unless its notice is no longer the one that the administrator read. Another

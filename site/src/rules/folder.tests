@@ -32,6 +32,21 @@ test "a saved folder isn't read if its notices and its history disagree" {
   expect json.try_decode<Folder>(saved.replace(sound, damaged)) is none
 }
 
+test "a name that an older save spells two ways is spelled as it's listed" {
+  var policy = new_policy()
+  policy.issue(Draft {
+    effective: date("2026-02-01"),
+    changes: [
+      :add_driver(Driver { ..bo, name: "bo" }),
+      :remove_driver("bo", none),
+      :add_driver(bo),
+    ],
+  })
+
+  folder = Folder(policy, draft: Draft { effective: date("2026-06-01") })
+  expect spelling.driver(Driver { ..bo, name: "BO" }, folder.known_terms()) == bo
+}
+
 type Pick = Int where 0 <= it <= 2
 type Step = add(spelled: Pick) | hand_over | remove | issue(next_day: Pick)
 

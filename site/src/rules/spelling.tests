@@ -53,3 +53,13 @@ test "text that reads the same is the same plate or name, whichever keyboard typ
     for name in names { expect driver(Driver { ..ann, name }, [known]).name == saved }
   }
 }
+
+test "a plate that an earlier version saved untidied is still found" {
+  saved = Car { ..civic, plate: "CIV\u{a0}–1" }
+  expect car(civic, known: [Terms(saved, :liability, ann, home)]) == saved
+}
+
+test "a name keeps the invisible characters that its script needs" {
+  name = "علی\u{200c}رضا"
+  expect driver(Driver { ..ann, name }, [opening]).name == name
+}

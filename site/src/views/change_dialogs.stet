@@ -15,7 +15,8 @@ pub view VehicleDialog(terms: Terms, outgoing: Vehicle?, on.close) {
   var cover: Cover = outgoing?.cover else :liability
   var driver = outgoing?.driver else terms.vehicles[0].driver
 
-  live incoming = Vehicle { car: spelling.car(@car), cover: @cover, driver: @driver }
+  live known = desk.folder.known_terms()
+  live incoming = Vehicle { car: spelling.car(@car, known: @known), cover: @cover, driver: @driver }
   live change: Change = if outgoing is some(it) {
     :replace_vehicle(it.car, @incoming)
   } else {
@@ -42,7 +43,8 @@ pub view VehicleDialog(terms: Terms, outgoing: Vehicle?, on.close) {
 pub view DriverDialog(terms: Terms, on.close) {
   var typed = fields.blank_driver
 
-  live driver = spelling.driver(@typed, desk.folder.known_terms())
+  live known = desk.folder.known_terms()
+  live driver = spelling.driver(@typed, @known)
 
   <FormDialog
     title="Add a driver"
