@@ -63,6 +63,17 @@ test "a tab that's already open doesn't save over what it can't read" {
   expect tab.is_visible(warning) and tab.stored(:local, "desk") == "damaged"
 }
 
+test "nor does a tab that was frozen, and missed the write" {
+  tab = open_tab("/")
+  tab.click(css(".choices .phrase > span", text: "Withdraw this change"))
+  is_issuing = each(false, true)
+  if is_issuing { tab.click("Review the notice") }
+  tab.store(:local, "desk", "damaged", is_heard: false)
+  if is_issuing { tab.click("Issue the notice") } else { tab.type("Reason", "Another car") }
+  expect tab.stored(:local, "desk") == "damaged"
+  expect tab.is_visible(warning) and tab.count(css("#on-file li")) == 3
+}
+
 test "starting over is the way past what can't be read" {
   tab = open_tab("/")
   tab.store(:local, "desk", "damaged")
