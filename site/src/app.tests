@@ -96,6 +96,19 @@ test "a save that fails is reported" {
   expect tab.has_text(role(:alert), "couldn't be saved")
 }
 
+test "the form keeps what couldn't be saved, and saves it once there's room" {
+  tab = open_tab("/")
+  tab.type("Reported on", "2026-09-15")
+  tab.set_storage_full(true)
+  tab.type("Reason", "A new car, which she bought in May")
+  tab.type("Effective date", "2026-05-01")
+  tab.set_storage_full(false)
+  tab.type("Reported on", "2026-09-16")
+  tab.reload()
+  expect ["Reason", "Effective date", "Reported on"].map(field => tab.value(field))
+    == ["A new car, which she bought in May", "2026-05-01", "2026-09-16"]
+}
+
 test "a phone has room for a long name, and for the figures" {
   set_time_limit(120s)
   tab = open_tab("/")

@@ -42,8 +42,14 @@ pub fn has_open_conflict(amendment: Int) -> Bool {
 
 pub fn open(number: Str) { @chosen.set(number) }
 
+// A tab that was frozen may have missed another's save, so this looks again.
+fn may_save() -> Bool {
+  @store.read_again()
+  not @is_unreadable
+}
+
 fn change_saved<R: Owned, E>(make_change: pure fn(edit Saved) -> R fails E) -> R fails E {
-  if @is_unreadable { make_change(edit @unsaved) } else { @store.change(make_change) }
+  if may_save() { @store.change(make_change) } else { make_change(edit @unsaved) }
 }
 
 // This is none if the open folder has gone, because another tab has just started over.
@@ -74,7 +80,7 @@ pub data NotSaved {}
 
 // A notice only counts as issued once it has been saved.
 pub fn issue(reviewed: Notice) {
-  if @is_unreadable { fail NotSaved {} }
+  if not may_save() { fail NotSaved {} }
 
   unissued = change_folder(it => {
     was = copy it
