@@ -10,7 +10,7 @@ A customer calls in September to say that she replaced her car in May, but her p
 There's no server. Policies, notices and half-filled forms are kept in the browser, until you press Start over. The page is written in Stet, whose pages are experimental, and it has only been tried in Chromium.
 
     stet run --watch    # serves it at http://127.0.0.1:8080, and needs Node 22.15 or later
-    stet test           # runs the tests, some of them in Chromium
+    stet test           # runs the tests, some of them in Chromium, and with --scripts the crash test
     stet prove          # proves the claims
     stet release        # writes the site to site/dist
 
@@ -48,14 +48,16 @@ These are **only tested**:
 - That keeping a plate costs what a new plate would, given the same decisions. A generated test backdates both replacements into the same history.
 - That a policy which was saved when only plates were compared keeps its terms. A generated test checks that against a model of that rule, and a page test opens a real save.
 - The length of a policy's year and which day a date is, for every first day in 2027 and 2028, and around 2100.
-- All that the page draws and says, and saving. Page tests read back the figures, measure the timeline, and try storage that's full, damaged or shared by two tabs.
+- All that the page draws and says, and saving. Page tests read back the figures, measure the timeline, and try storage that's full, damaged or shared by two tabs. [A script](test/crash.mjs) kills the browser just after a notice is issued.
 - Printing. Tests check that the button prints, and that the print styles show the whole notice and nothing else at the width of A4. None checks where the sheets break.
 
 ## Saving
 
 - If the browser can't save a notice, as when its storage is full, nothing is issued and the form stays as it was. So a browser that allows no storage can't issue one.
 - If what's saved can't be read, it's left as it is, and a warning stays up. The samples can be tried meanwhile, but nothing is saved or issued. Start over erases it.
-- **The limits** are the browser's. One that's killed can lose its last minute of saves, even a notice. If two tabs save within a few milliseconds, one of the changes may be lost.
+- What's saved outlasts a crash of the browser, apart from its last moment.
+- A save from an earlier version of the page is moved to that safer storage as the page opens, and the earlier version then no longer sees it. If there's no room for a copy, it's used where it is, and a crash can lose its last minute.
+- If two tabs save within a few milliseconds, one of the changes may be lost, even a notice.
 
 ## Vehicles and their plates
 

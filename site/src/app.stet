@@ -28,7 +28,13 @@ claim before desk.start_over() { dialog.confirm returned true }
 // asking whether it was reviewed and saved.
 claim never uses Policy.issue except [Folder.issue]
 claim never uses Folder.issue except [desk.issue]
-claim never uses Storage.set except [desk.change_saved, desk.start_over, desk.open]
+
+claim never uses Storage.set except [
+  desk.change_saved,
+  desk.start_over,
+  desk.open,
+  desk.lasting_area,
+]
 
 view Page() {
   <header class="masthead">

@@ -1,4 +1,4 @@
-import test_tabs { BrowserTab, css, open_tab, role }
+import test_tabs { BrowserTab, css, open_blank_tab, open_tab, role }
 
 with test_tabs
 
@@ -16,7 +16,7 @@ test "each policy shows its own notices, and stays open after a reload" {
 
 test "damaged storage is reported, and the samples are shown" {
   tab = open_tab("/")
-  tab.store(:local, "desk", `{"folders":[]}`)
+  tab.store(:unsent, "desk", `{"folders":[]}`)
   tab.reload()
   expect tab.is_visible("What this browser had saved can’t be read, so these are the samples.")
 }
@@ -32,9 +32,9 @@ fn issue_the_trade(tab: BrowserTab) {
 test "what can't be read is left as it is, and the warning stays" {
   tab = open_tab("/")
   issue_the_trade(tab)
-  sound = tab.stored(:local, "desk") else ""
+  sound = tab.stored(:unsent, "desk") else ""
   from_a_later_page = sound.replace(`"stet_version":2`, `"stet_version":99`)
-  tab.store(:local, "desk", from_a_later_page)
+  tab.store(:unsent, "desk", from_a_later_page)
   tab.reload()
 
   tab.type("Reason", "A new car")
@@ -47,10 +47,10 @@ test "what can't be read is left as it is, and the warning stays" {
   for field in ["Name", "Street", "Make and model", "Plate"] { tab.type(field, "X") }
   tab.click("Open the policy")
   expect tab.count(role(:tab)) == 4
-  expect tab.is_visible(warning) and tab.stored(:local, "desk") == from_a_later_page
+  expect tab.is_visible(warning) and tab.stored(:unsent, "desk") == from_a_later_page
 
   // Once it can be read again, the notice is still on file.
-  tab.store(:local, "desk", sound)
+  tab.store(:unsent, "desk", sound)
   expect not tab.is_visible(warning)
   expect (tab.count(role(:tab)), tab.count(css("#on-file li"))) == (3, 4)
 }
@@ -58,9 +58,9 @@ test "what can't be read is left as it is, and the warning stays" {
 test "a tab that's already open doesn't save over what it can't read" {
   tab = open_tab("/")
   tab.type("Reason", "A new car")
-  tab.store(:local, "desk", "damaged")
+  tab.store(:unsent, "desk", "damaged")
   tab.type("Reason", "Another car")
-  expect tab.is_visible(warning) and tab.stored(:local, "desk") == "damaged"
+  expect tab.is_visible(warning) and tab.stored(:unsent, "desk") == "damaged"
 }
 
 test "nor does a tab that was frozen, and missed the write" {
@@ -68,18 +68,18 @@ test "nor does a tab that was frozen, and missed the write" {
   tab.click(css(".choices .phrase > span", text: "Withdraw this change"))
   is_issuing = each(false, true)
   if is_issuing { tab.click("Review the notice") }
-  tab.store(:local, "desk", "damaged", is_heard: false)
+  tab.store(:unsent, "desk", "damaged", is_heard: false)
   if is_issuing { tab.click("Issue the notice") } else { tab.type("Reason", "Another car") }
-  expect tab.stored(:local, "desk") == "damaged"
+  expect tab.stored(:unsent, "desk") == "damaged"
   expect tab.is_visible(warning) and tab.count(css("#on-file li")) == 3
 }
 
 test "starting over is the way past what can't be read" {
   tab = open_tab("/")
-  tab.store(:local, "desk", "damaged")
+  tab.store(:unsent, "desk", "damaged")
   tab.click("Start over")
   tab.click("Cancel")
-  expect tab.is_visible(warning) and tab.stored(:local, "desk") == "damaged"
+  expect tab.is_visible(warning) and tab.stored(:unsent, "desk") == "damaged"
 
   tab.click("Start over")
   tab.click("Erase")
@@ -87,6 +87,47 @@ test "starting over is the way past what can't be read" {
   issue_the_trade(tab)
   tab.reload()
   expect tab.count(css("#on-file li")) == 4
+}
+
+// Opens a browser in which an earlier version of the page has saved this.
+fn open_after_earlier_version(saved: Str, is_full: Bool = false) -> BrowserTab {
+  tab = open_blank_tab(browser: "earlier")
+  tab.store(:local, "desk", saved)
+  tab.set_storage_full(is_full)
+  tab.visit("/")
+  tab
+}
+
+fn save_with_the_trade() -> Text {
+  tab = open_tab("/")
+  issue_the_trade(tab)
+  tab.stored(:unsent, "desk") else panic("an issued notice is saved")
+}
+
+test "an earlier version's save is moved as it is, and only once" {
+  saved = save_with_the_trade()
+  tab = open_after_earlier_version(saved)
+  expect tab.count(css("#on-file li")) == 4
+  expect tab.stored(:unsent, "desk") == saved and tab.stored(:local, "desk") is none
+
+  // A tab that still runs the earlier version may save there again.
+  tab.store(:local, "desk", "the samples")
+  tab.reload()
+  expect tab.stored(:unsent, "desk") == saved
+}
+
+test "an earlier version's save isn't lost if storage is full" {
+  tab = open_after_earlier_version(save_with_the_trade(), is_full: true)
+  expect tab.count(css("#on-file li")) == 4
+  tab.set_storage_full(false)
+  tab.reload()
+  expect tab.count(css("#on-file li")) == 4
+}
+
+test "an earlier version's save is kept even if it can't be read" {
+  tab = open_after_earlier_version("damaged")
+  tab.type("Reason", "A new car")
+  expect tab.is_visible(warning) and tab.stored(:unsent, "desk") == "damaged"
 }
 
 test "a save that fails is reported" {

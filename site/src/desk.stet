@@ -1,5 +1,6 @@
 // The page's state: the folders, which are saved in the browser, and the one that's open.
 import json { Json }
+import page
 import storage
 import time { Date }
 import ./rules/folder { Folder }
@@ -15,7 +16,18 @@ Saved is Json { is_saved = true }
 
 const store_key = "desk"
 
-live store = storage.slot(store_key, Saved { folders: samples.folders })
+var store_area = lasting_area()
+live store = storage.slot(store_key, Saved { folders: samples.folders }, area: @store_area)
+
+// Only :unsent outlasts a crash. Earlier versions of the page saved in :local, so that's moved
+// over as it is, even if it can't be read. If there's no room for a copy, it's used where it is.
+fn lasting_area() -> page.StorageArea {
+  if Storage.get(:unsent, store_key) is not none { return :unsent }
+  earlier = Storage.get(:local, store_key) else return :unsent
+  if not Storage.set(:unsent, store_key, earlier) { return :local }
+  _ = Storage.set(:local, store_key, none)
+  :unsent
+}
 
 // What can't be read may hold issued notices, which another version of the page could still read.
 // So nothing is saved over it, and meanwhile any work on the samples is only kept here.
@@ -109,7 +121,7 @@ pub fn add_policy(holder: Str, start: Date, opening: Terms) {
 
 pub fn start_over() {
   // The slot already stands in the samples for what it can't read, so setting them saves nothing.
-  if @is_unreadable { _ = Storage.set(:local, store_key, none) }
+  if @is_unreadable { _ = Storage.set(@store_area, store_key, none) }
   @store.set(Saved { folders: samples.folders })
   @unsaved = Saved { folders: samples.folders }
   open("")

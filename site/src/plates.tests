@@ -1,5 +1,5 @@
 // A plate that moves from one vehicle to another, from the form through to the notice.
-import test_tabs { BrowserTab, css, open_tab, role }
+import test_tabs { BrowserTab, css, open_blank_tab, open_tab, role }
 
 with test_tabs
 
@@ -191,9 +191,9 @@ test "each later change to a replaced car needs a decision of its own" {
 const saved_by_plate_alone: [u8] = embed "golden/plate_alone.json"
 
 test "a notice that let a new car inherit a change still stands, and can be amended" {
-  tab = open_tab("/")
+  tab = open_blank_tab()
   tab.store(:local, "desk", saved_by_plate_alone.utf8_lossy())
-  tab.reload()
+  tab.visit("/")
   expect tab.count(role(:alert)) == 0
   expect tab.texts(css("#on-file li .number")) == ["+$587.83", "+$307.40", "+$188.05", "+$168.84"]
   expect tab.texts(css("#on-file header b")) == ["$1,892.12"]

@@ -92,12 +92,12 @@ const not_saved = "Nothing was issued, because this browser couldn’t save the 
 
 test "a notice that can't be saved isn't issued, until there's room for it" {
   tab = reviewing_the_trade()
-  saved = tab.stored(:local, "desk")
+  saved = tab.stored(:unsent, "desk")
   tab.set_storage_full(true)
   tab.click("Issue the notice")
   expect tab.is_visible(not_saved)
   expect not tab.is_visible("Print") and tab.count(css("#on-file li")) == 3
-  expect tab.stored(:local, "desk") == saved
+  expect tab.stored(:unsent, "desk") == saved
 
   // The form is as it was, with its decision.
   tab.set_storage_full(false)
@@ -128,12 +128,12 @@ test "a tab that has fallen behind with its saves doesn't issue over another tab
   other = open_tab("/")
   other.click("Review the notice")
   other.click("Issue the notice")
-  saved = other.stored(:local, "desk")
+  saved = other.stored(:unsent, "desk")
 
   behind.click("Review the notice")
   behind.click("Issue the notice")
   expect behind.is_visible(not_saved)
-  expect behind.stored(:local, "desk") == saved
+  expect behind.stored(:unsent, "desk") == saved
   behind.reload()
   expect behind.has_text(css("#on-file li"), "Traded in the Civic")
 }
