@@ -7,12 +7,23 @@ A customer calls in September to say that she replaced her car in May, but her p
 3. Settle each conflict, by rewriting the later change or withdrawing it.
 4. Check the price, by stretch of days and by charge. Then review the notice, issue it and print it.
 
-There's no server. Policies, notices and half-filled forms are kept in the browser, until you press Start over. The page is written in Stet, whose pages are experimental, and it has only been tried in Chromium.
+There's no server. Policies, notices and half-filled forms are kept in the browser, until you press Start over. What's typed in a dialog is only kept once you accept it. The page is written in Stet, whose pages are experimental, and it has only been tried in Chromium.
 
     stet run --watch    # serves it at http://127.0.0.1:8080, and needs Node 22.15 or later
     stet test           # runs the tests, some of them in Chromium, and with --scripts the crash test
     stet prove          # proves the claims
     stet release        # writes the site to site/dist
+
+## Questions for the owner
+
+The brief doesn't settle these. Each says what the page does today, and then the alternative.
+
+1. **Should a later replacement be raised if the outgoing vehicle's cover or driver has changed?** If the Ranger is put on full cover from May, and September replaced it with a Kia on liability, the Kia stays on liability with no conflict. Raising it would offer to carry the cover over.
+2. **Should one conflict take several rewrites?** If the new car is added before the later change that brought it in as a replacement, you can give it that change's cover, or its driver, or remove the old car, but only one. The rest takes another notice, and until then both cars may be charged.
+3. **Should a withdrawn change be offered again once it fits?** If a mistaken trade-in withdrew July's full cover, reversing the trade-in leaves that withdrawn, and the notice says so. It has to be entered again.
+4. **Should a driver's age or a vehicle's body be editable?** Today they have to be removed and added again, and the only driver or vehicle needs a stand-in meanwhile. If a later change lists a driver at another age than a backdated one, it can only be withdrawn.
+5. **Should a vehicle have a VIN?** Without one, a car that's removed and a new one with its plate, make and model count as one, as [described below](#vehicles-and-their-plates).
+6. **Is one desk's worth of storage enough?** The browser allows about 5 MB, which is some 80 policies with four vehicles and ten amendments each. Then nothing can be issued, and the only way to make room is Start over. One damaged policy also makes them all unreadable, and two tabs that save within milliseconds can lose a notice. The alternative is to save each policy by itself, with a way to export or delete one.
 
 ## The rules that it keeps
 
@@ -29,9 +40,9 @@ These are **proved** of every notice that's issued. [promises.stet](site/src/rul
 - **Amending a policy leaves the rest of it alone:** its number, its holder, its year, its opening terms and its earlier notices.
 - **The notices match the history.** They're numbered from 1, and the history has just the changes that they list, each on its notice's day. So every change and every charge has a notice to be named by. [filing.stet](site/src/rules/filing.stet) states this, and every `Folder` claims it.
 
-It's also proved that Start over asks first, and the compiler checks that every handler issues and saves by way of the checks below.
+It's also proved that Start over asks first, and the compiler checks that every handler issues and saves by way of the checks below. The exceptions are Start over and the move of an earlier version's save.
 
-**Where the proofs stop.** They take as given when a change fits, what it does, whether two vehicles are the same, the yearly rate, and which day a date is. Those are tested. They cover calls that return, so they say nothing of a sum that's too large for 64 bits, which would panic. And they end at the notice's record, before it's saved or drawn.
+**Where the proofs stop.** They take as given when a change fits, what it does, whether two vehicles are the same, the yearly rate, and which day a date is. They compare plates and names letter for letter, once those have been tidied. All of that is tested. They cover calls that return, so they say nothing of a sum that's too large for 64 bits, which would panic. And they end at the notice's record, before it's saved or drawn.
 
 These are **checked as the page runs**:
 
@@ -73,7 +84,7 @@ These are **only tested**:
 
 - A policy runs for one year. Any day in it can be the effective date, whatever today is.
 - An amendment goes after any that's on file for the same day.
-- A later change conflicts if its vehicle or driver has gone or is already there, or if it would leave the policy with no vehicle, or a vehicle with no driver. It also conflicts if it finds another cover, main driver or address than it was written for, since it would otherwise overwrite the backdated change unseen. So does a driver's removal, if they have become the main driver of another vehicle.
+- A later change conflicts if its vehicle or driver has gone or is already there, or if it would leave the policy with no vehicle, or a vehicle with no driver. A change of cover, of main driver or of address also conflicts if it finds another than it was written for, since it would otherwise overwrite the backdated change unseen. So does a driver's removal, if they have become the main driver of another vehicle.
 - A decision is asked for again if the form changes so that it no longer answers the conflict. Once it's issued, a rewritten change is replayed as rewritten, and a withdrawn one stays withdrawn.
 - An issued notice is never edited. A mistake is put right by another amendment.
 - A driver is known by their name, ignoring case, extra spaces, invisible characters and the kind of hyphen or apostrophe. They keep one spelling all year, and one age band while they're listed.
