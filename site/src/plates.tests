@@ -1,39 +1,8 @@
 // A plate that moves from one vehicle to another, from the form through to the notice.
 import test_tabs { BrowserTab, css, open_blank_tab, open_tab, role }
+import ./page_steps { choices, choose, enter, figures, issue, raised, spans }
 
 with test_tabs
-
-fn choose(tab: BrowserTab, title: Str) { tab.click(css(".choices .phrase > span", text: title)) }
-fn choices(tab: BrowserTab) -> List<Text> { tab.texts(css(".choices .phrase > span")) }
-fn raised(tab: BrowserTab) -> List<Text> { tab.texts(css(".clash p")) }
-
-// What the timeline says of each span in this vehicle's lane.
-fn spans(tab: BrowserTab, model: Str) -> List<Text> {
-  lane = ".name[data-tip^='{model}'] + .track"
-  List.filled_by(tab.count(css("{lane} .span")), i => {
-    tab.attribute(css("{lane} .span:nth-child({i + 1})"), "aria-label") else ""
-  })
-}
-
-// The old premium, the new one, and the adjustment with its label.
-fn figures(tab: BrowserTab) -> List<Text> {
-  tab.texts(css(".summary > dl > :not(.adjustment) dd, .summary .adjustment > *"))
-}
-
-// Fills in the vehicle's dialog, and sends it.
-fn enter(tab: BrowserTab, model: Str, plate: Str, body: Str, driver: Str) {
-  tab.type("Make and model", model)
-  tab.type("Plate", plate)
-  tab.type("Body", body)
-  tab.type("Main driver", driver)
-  tab.click(css("dialog .primary"))
-}
-
-fn issue(tab: BrowserTab) {
-  tab.click("Review the notice")
-  tab.click("Issue the notice")
-  tab.click("Close")
-}
 
 fn maria_on_may_12() -> BrowserTab {
   tab = open_tab("/")
