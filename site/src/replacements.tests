@@ -1,11 +1,83 @@
 // Amendments that are backdated to before September's replacement of Maria's Ranger with a Kia.
 import test_tabs { BrowserTab, css, open_tab, role }
-import ./page_steps { figures, issue }
+import ./page_steps { choices, choose, enter, figures, issue, raised }
 
 with test_tabs
 
 fn premium(tab: BrowserTab) -> List<Text> { tab.texts(css("#on-file header b")) }
 fn marks(tab: BrowserTab) -> List<Text> { tab.texts(css(".later .badge")) }
+fn badges(tab: BrowserTab) -> List<Text> { tab.texts(css("#later .badge")) }
+fn adjustment(tab: BrowserTab) -> Text { figures(tab)[2..].join(": ") }
+
+// The adjustment with each choice in turn, when there's just one conflict.
+fn each_adjustment(tab: BrowserTab) -> List<Text> {
+  choices(tab).map(title => {
+    choose(tab, title)
+    adjustment(tab)
+  })
+}
+
+fn enter_the_kia(tab: BrowserTab, button: Str, cover: Str, driver: Str) {
+  tab.click(button)
+  tab.type("Cover", cover)
+  enter(tab, "Kia Niro", "5KIA300", "SUV", driver)
+}
+
+// Issues September's amendment, and opens the form on May 12.
+fn after_september(cover: Str, driver: Str, button: Str = "Replace 4PRT918") -> BrowserTab {
+  tab = open_tab("/")
+  tab.click("Clear the form")
+  tab.click("Clear")
+  tab.type("Effective date", "2026-09-01")
+  enter_the_kia(tab, button, cover, driver)
+  issue(tab)
+  tab.type("Effective date", "2026-05-12")
+  tab
+}
+
+fn ranger_on_full_cover() -> BrowserTab {
+  tab = after_september("Liability", "Daniel Alvarez")
+  expect premium(tab) == ["$1,749.35"]
+  tab.type("Cover of 4PRT918", "Full cover")
+  tab
+}
+
+const carry_full_cover = "Carry full cover over to the Kia Niro"
+const keep_as_written = "Keep the replacement as written"
+const withdraw = "Withdraw this change"
+
+const cover_differs = "By then the Ford Ranger with the plate 4PRT918 is on full cover, but as written the Kia Niro with the plate 5KIA300 is on liability."
+
+test "a later replacement that would end a backdated cover needs a decision" {
+  tab = ranger_on_full_cover()
+  expect badges(tab) == ["No conflict", "No conflict", "Needs a decision"]
+  expect raised(tab) == [
+    "Replace the Ford Ranger with the Kia Niro (4PRT918 → 5KIA300 · SUV · Liability · Daniel Alvarez). {cover_differs}",
+  ]
+  expect tab.count(css(".choices :checked")) == 0 and not tab.is_visible("Review the notice")
+  expect choices(tab) == [carry_full_cover, keep_as_written, withdraw]
+  expect each_adjustment(tab)
+    == ["Extra premium: $427.74", "Extra premium: $170.51", "Extra premium: $380.81"]
+}
+
+test "a backdated cover and main driver can be carried over together, or each alone" {
+  tab = ranger_on_full_cover()
+  tab.type("Effective date", "2026-08-01")
+  tab.type("Main driver of 4PRT918", "Leo Alvarez")
+  expect tab.has_text(
+    css(".clash p"),
+    "By then the Ford Ranger with the plate 4PRT918 is on full cover and has Leo Alvarez as its main driver, but as written the Kia Niro with the plate 5KIA300 is on liability and has Daniel Alvarez as its main driver.",
+  )
+  expect choices(tab) == [
+    "Carry full cover and Leo Alvarez over to the Kia Niro",
+    carry_full_cover,
+    "Carry Leo Alvarez over to the Kia Niro",
+    keep_as_written,
+    withdraw,
+  ]
+  expect each_adjustment(tab)
+    == ["$721.49", "$374.22", "$309.91", "$116.99", "$646.41"].map(it => "Extra premium: {it}")
+}
 
 // Maria's folder, as it was saved by the page that never raised a replacement for its cover, and
 // offered only one part of one. Each of the two amendments is there on the form, and as issued.
