@@ -131,6 +131,22 @@ pub spec fn Change.spares_the_rest(self, found: Terms, before: Terms, after: Ter
   every it in before.vehicles { @is_written_for(it.car, found) or after.vehicles.has(it) }
 }
 
+// If it's a replacement, the outgoing vehicle's cover is either the one that it `found` on file or
+// the new vehicle's, and so is its main driver. So it ends neither of them that was backdated.
+pub spec fn Change.ends_nothing_backdated(self, found: Terms, before: Terms) -> Bool {
+  opaque
+
+  :replace_vehicle(outgoing, incoming) = self else return true
+  every now in before.vehicles {
+    every filed in found.vehicles {
+      if now.car.is_same_as(outgoing) and filed.car.is_same_as(outgoing) {
+        (now.cover == filed.cover or now.cover == incoming.cover)
+          and (now.driver == filed.driver or now.driver == incoming.driver)
+      }
+    }
+  }
+}
+
 // Returns the terms after the change. One that doesn't fit leaves them as they are.
 pub fn Change.applied_to(self, terms: Terms) -> Terms {
   claim if @fits(terms) { @keeps_to_its_vehicle(terms, result) }

@@ -127,6 +127,14 @@ fn Line.alters(self, terms: PlainTerms) -> List<Car> {
   terms.vehicles.filter(it => not next.vehicles.has(it)).map(it => it.car)
 }
 
+// The line replaces a car whose cover or main driver is neither as it's `on_file` nor the new car's.
+fn Line.ends_something(self, on_file: PlainTerms, terms: PlainTerms) -> Bool {
+  some(:replace_vehicle(outgoing, new)) = @change else return false
+  was = on_file.vehicles[on_file.find(outgoing) else panic("a line on file doesn't fit")]
+  now = terms.vehicles[terms.find(outgoing) else panic("only a line that fits is asked")]
+  not [was.cover, new.cover].has(now.cover) or not [was.driver, new.driver].has(now.driver)
+}
+
 // Each day's price.
 pub fn PlainPolicy.prices(self) -> List<Int> {
   var prices = List<Int>()
@@ -171,9 +179,10 @@ pub fn PlainPolicy.amend(
     if line.day <= day { continue }
     var replayed = copy line
     meant = line.alters(found)
-    found = line.made_to(found) else panic("a line on file doesn't fit")
     is_raised = line.made_to(terms) is none
       or line.alters(terms).any(car => not meant.any(it => is_same_car(it, car)))
+      or line.ends_something(found, terms)
+    found = line.made_to(found) else panic("a line on file doesn't fit")
     if is_raised {
       decision = decisions.get(position) else panic("a conflict wasn't raised")
       replayed.change = if decision is :rewrite(other) { other } else { none }

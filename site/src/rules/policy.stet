@@ -6,7 +6,7 @@ import ./filing { charges_none_after_it, is_filed, stays_filed }
 import ./history { History }
 import ./notice { Notice }
 import ./promises {
-  alters_nothing_unseen, charges_add_up, drops_nothing, is_in_order, is_priced_right,
+  alters_nothing_unseen, charges_add_up, drops_nothing, ends_nothing_unseen, is_in_order, is_priced_right,
   keeps_days_before, keeps_vehicles_apart, keeps_what_fits, leaves_the_past_paid, makes_its_changes,
   past_stays_paid,
 }
@@ -146,6 +146,7 @@ pub fn Policy.issue(edit self, draft: Draft) -> ignorable Notice {
   claim if succeeds { keeps_what_fits(result, before, @history) }
   claim if succeeds { keeps_vehicles_apart(@history) }
   claim if succeeds { alters_nothing_unseen(result, before, @history) }
+  claim if succeeds { ends_nothing_unseen(result, before, @history) }
   claim if succeeds { is_priced_right(result, before, @history) }
   claim if succeeds { result.adjustment() == @history.premium() - before.premium() }
   claim if succeeds { charges_add_up(result) }

@@ -126,6 +126,17 @@ pub spec fn alters_nothing_unseen(notice: Notice, before: History, after: Histor
   }
 }
 
+// A later replacement only ends a backdated cover or main driver by the administrator's decision.
+pub spec fn ends_nothing_unseen(notice: Notice, before: History, after: History) -> Bool {
+  first = before.count_by(notice.day)
+  every i, listed in notice.later {
+    at = first + notice.changes.size + i
+    if before.entries[first + i].effect() is some(change) and listed.conflict?.decision is none {
+      change.ends_nothing_backdated(before.versions[first + i], after.versions[at])
+    }
+  }
+}
+
 // Nobody is billed again for days before the effective date, or gets back what they paid for them.
 pub spec fn leaves_the_past_paid(notice: Notice, before: History) -> Bool {
   (every it in notice.stretches { it.until > notice.day or it.new_price == it.old_price })
