@@ -62,6 +62,12 @@ These are **only tested**:
 - All that the page draws and says, and saving. Page tests read back the figures, measure the timeline, and try storage that's full, damaged or shared by two tabs. [A script](test/crash.mjs) kills the browser just after a notice is issued.
 - Printing. Tests check that the button prints, and that the print styles show the whole notice and nothing else at the width of A4. None checks where the sheets break.
 
+## A later replacement
+
+- **It's raised if it would end a backdated cover or main driver.** That's when the outgoing vehicle's cover, just before it, differs both from what's on file there and from the new vehicle's. The same goes for the main driver, and the conflict names each difference.
+- You can carry either or both over to the new vehicle, keep the replacement as written, or withdraw it. The notice marks those Rewritten, Confirmed and Withdrawn. Keeping it as written also keeps whatever an earlier notice rewrote in it, and it's only raised again by the same rule.
+- A replacement that's raised for another reason isn't offered a carry-over. A removal and an addition don't count as a replacement, even on one notice.
+
 ## Saving
 
 - If the browser can't save a notice, as when its storage is full, nothing is issued and the form stays as it was. So a browser that allows no storage can't issue one.

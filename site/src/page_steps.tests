@@ -1,7 +1,10 @@
 // What the page tests of whole amendments do on the page, and read from it.
 import test_tabs { BrowserTab, css }
 
-pub fn choose(tab: BrowserTab, title: Str) { tab.click(css(".choices .phrase > span", text: title)) }
+pub fn choose(tab: BrowserTab, title: Str) {
+  tab.click(css(".choices .phrase > span", text: title))
+}
+
 pub fn choices(tab: BrowserTab) -> List<Text> { tab.texts(css(".choices .phrase > span")) }
 pub fn raised(tab: BrowserTab) -> List<Text> { tab.texts(css(".clash p")) }
 

@@ -1,6 +1,6 @@
 // Amendments that are backdated to before September's replacement of Maria's Ranger with a Kia.
 import test_tabs { BrowserTab, css, open_tab, role }
-import ./page_steps { choices, choose, enter, figures, issue, raised }
+import ./page_steps { choices, choose, enter, figures, issue, raised, spans }
 
 with test_tabs
 
@@ -79,6 +79,51 @@ test "a backdated cover and main driver can be carried over together, or each al
     == ["$721.49", "$374.22", "$309.91", "$116.99", "$646.41"].map(it => "Extra premium: {it}")
 }
 
+test "the notice marks a carry-over as rewritten, and the new vehicle has the cover" {
+  tab = ranger_on_full_cover()
+  choose(tab, carry_full_cover)
+  issue(tab)
+  tab.reload()
+  expect spans(tab, "Kia Niro") == ["Sep 1 – Dec 31: Full cover · Daniel Alvarez"]
+  tab.click("Read notice 5")
+  expect marks(tab) == ["Kept", "Kept", "Kept", "Rewritten"]
+  expect tab.texts(css(".why")) == [
+    "{cover_differs} Instead: Replace the Ford Ranger with the Kia Niro (4PRT918 → 5KIA300 · SUV · Full cover · Daniel Alvarez).",
+  ]
+}
+
+test "a replacement that's confirmed is only raised again by another difference" {
+  tab = ranger_on_full_cover()
+  choose(tab, keep_as_written)
+  issue(tab)
+  tab.reload()
+  tab.click("Read notice 5")
+  expect marks(tab) == ["Kept", "Kept", "Kept", "Confirmed"]
+  expect tab.texts(css(".why")) == [cover_differs]
+  tab.click("Close")
+
+  tab.type("Effective date", "2026-04-01")
+  tab.click("Add a driver")
+  tab.type("Name", "Rosa Alvarez")
+  tab.type("Age", "70 or over")
+  tab.click("Add")
+  expect raised(tab).is_empty() and adjustment(tab) == "Extra premium: $45.21"
+
+  tab.click("Clear the form")
+  tab.click("Clear")
+  tab.type("Effective date", "2026-06-01")
+  tab.type("Cover of 4PRT918", "Collision")
+  choose(tab, "Carry collision over to the Kia Niro")
+  expect adjustment(tab) == "Extra premium: $83.13"
+}
+
+test "a replacement isn't raised if the new vehicle has the backdated cover already" {
+  tab = after_september("Full cover", "Daniel Alvarez")
+  tab.type("Cover of 4PRT918", "Full cover")
+  expect badges(tab) == ["No conflict", "No conflict", "No conflict"]
+  expect figures(tab) == ["$2,006.58", "$2,177.09", "Extra premium", "$170.51"]
+}
+
 // Maria's folder, as it was saved by the page that never raised a replacement for its cover, and
 // offered only one part of one. Each of the two amendments is there on the form, and as issued.
 const cover_ended_form: [u8] = embed "golden/cover_ended_form.json"
@@ -116,10 +161,13 @@ test "a saved notice that made only one part of a replacement still stands" {
   expect tab.is_visible("Extra premium: $180.14")
 }
 
-test "a saved form that backdates a cover still has its change" {
+test "a saved form that backdates a cover still has its change, and now needs a decision" {
   tab = open_saved(cover_ended_form)
   expect premium(tab) == ["$1,749.35"] and tab.value("Effective date") == "2026-05-12"
   expect tab.texts(css(".changes .phrase > span")) == ["Put the Ford Ranger on full cover"]
+  expect not tab.is_visible("Review the notice")
+  choose(tab, keep_as_written)
+  expect adjustment(tab) == "Extra premium: $170.51"
 }
 
 test "a saved form that chose one part still has that decision" {

@@ -1,10 +1,10 @@
 // How the page puts changes, problems, dates and money into words.
 import locale
-import ./rules/history { Decision }
 import ./rules/notice { Notice }
 import ./rules/policy { Policy }
 import ./rules/rates { Cents }
-import ./rules/terms { Car, Change, Problem, Vehicle }
+import ./rules/remedies { Decision }
+import ./rules/terms { Car, Change, Cover, Lapse, Problem, Vehicle }
 
 pub fn money(cents: Cents) -> Text {
   "{if cents < 0 { "−" } else { "" }}{locale.money_minor(cents.abs(), "USD")}"
@@ -87,16 +87,45 @@ pub fn problem(it: Problem) -> Text {
     :other_address(address) =>
       "By then the address is {address.street} ({address.area.label.lower_ascii()})."
     :same_car(car) => "That’s the same plate, make and model as the {car.model}. Tell the two apart in the make and model, as by the year."
+    :lapse(lapse) => "By then the {which(lapse.outgoing)} {listing(lapse.cover, lapse.driver)}, but as written the {which(lapse.incoming.car)} {as_written(lapse)}."
   }
 }
 
-pub fn decision(it: Decision) -> Phrase {
+// What the new vehicle has in place of whatever would end.
+fn as_written(lapse: Lapse) -> Text {
+  listing(lapse.cover.map(_ => lapse.incoming.cover), lapse.driver.map(_ => lapse.incoming.driver))
+}
+
+fn listing(cover: Cover?, driver: Text?) -> Text {
+  var clauses = List<Text>()
+  if cover is some(it) { clauses.push("is on {it.label.lower_ascii()}") }
+  if driver is some(name) { clauses.push("has {name} as its main driver") }
+  clauses.join(" and ")
+}
+
+pub fn decision(it: Decision, answered: Problem) -> Phrase {
   match it {
+    :rewrite(:replace_vehicle(_, got)) if answered is :lapse(lapse) =>
+      carry_over(lapse.incoming, got)
     :rewrite(other) => change(other)
+    :confirm => Phrase {
+      title: "Keep the replacement as written",
+      detail: "Nothing is carried over",
+    }
     :withdraw => Phrase {
       title: "Withdraw this change",
       detail: "It stays on the record, but has no effect",
     }
+  }
+}
+
+fn carry_over(written: Vehicle, got: Vehicle) -> Phrase {
+  var carried = List<Text>()
+  if got.cover != written.cover { carried.push(got.cover.label.lower_ascii()) }
+  if got.driver != written.driver { carried.push(got.driver) }
+  Phrase {
+    title: "Carry {carried.join(" and ")} over to the {got.car.model}",
+    detail: particulars(got),
   }
 }
 

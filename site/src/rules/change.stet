@@ -25,6 +25,10 @@ pub type Problem =
   | still_drives(Text, Car)
   | other_address(Address)
   | same_car(Car)
+  | lapse(Lapse)
+
+// The backdated cover and main driver that a replacement would end. Each is none if it wouldn't.
+pub data Lapse { outgoing: Car, incoming: Vehicle, cover: Cover?, driver: Text? }
 
 pub Change is Json
 pub Problem is Json
@@ -78,21 +82,40 @@ fn departure_problem(name: Text, successor: Text?, terms: Terms) -> Problem? {
 pub fn Change.fits(self, terms: Terms) -> Bool { @problem(terms) is none }
 
 // The problem with replaying a change, given the terms that it `found` on file, if it's on file. A
-// driver's removal doesn't name the vehicles that it hands over, so only those terms can tell
-// whether the driver has gained one since.
+// driver's removal doesn't name the vehicles that it hands over, nor a replacement the cover and
+// the main driver that it ends, so only those terms can tell whether they have changed since.
 pub fn Change.problem_on_replay(self, found: read Terms?, terms: Terms) -> Problem? {
   claim if result is none { @fits(terms) }
-  claim if found is none { result == @problem(terms) }
+  claim if found is none or not @fits(terms) { result == @problem(terms) }
   claim if result is none and found is some(on_file) {
     @spares_the_rest(on_file, terms, @applied_to(terms))
   }
 
+  // A replacement that fits is raised just when it would end something that was backdated.
+  claim if found is some(on_file) and @fits(terms) {
+    (result is some(:lapse(_))) == not @ends_nothing_backdated(on_file, terms)
+  }
+
   if @problem(terms) is some(problem) { return problem }
-  :remove_driver(name, _) = self else return none
   on_file = try found
-  gained =
-    try terms.vehicles.first_where(it => it.driver == name and not on_file.drives(name, it.car))
-  :still_drives(name, gained.car)
+  match self {
+    :remove_driver(name, _) => {
+      gained =
+        try terms.vehicles.first_where(it => it.driver == name and not on_file.drives(name, it.car))
+      :still_drives(name, gained.car)
+    }
+    :replace_vehicle(outgoing, incoming) => :lapse(try lapse(outgoing, incoming, on_file, terms))
+    else => none
+  }
+}
+
+fn lapse(outgoing: Car, incoming: Vehicle, on_file: Terms, terms: Terms) -> Lapse? {
+  filed = on_file.vehicles[try on_file.position_of(outgoing)]
+  now = terms.vehicles[try terms.position_of(outgoing)]
+  var ended = Lapse { outgoing, incoming, cover: none, driver: none }
+  if now.cover != filed.cover and now.cover != incoming.cover { ended.cover = now.cover }
+  if now.driver != filed.driver and now.driver != incoming.driver { ended.driver = now.driver }
+  if ended.cover is none and ended.driver is none { none } else { ended }
 }
 
 // The vehicle that the change names is on the policy, and every other one is left as it was.

@@ -3,12 +3,12 @@ import json { Json }
 import ./rates { Cents, YearLength, prorate, yearly_rate }
 import ./terms { Change, Terms }
 
-// What the administrator did with a change that no longer made sense.
-pub type Decision = rewrite(Change) | withdraw
+// How the administrator altered a change that no longer made sense.
+pub type Revision = rewrite(Change) | withdraw
 
 // One change of one amendment. Days are counted from the policy's first, which is 0. An entry
 // keeps the change as it was written, even once that's been rewritten or withdrawn.
-pub data Entry { amendment: Int, day: Int, written: Change, decision: Decision? = none }
+pub data Entry { amendment: Int, day: Int, written: Change, decision: Revision? = none }
 
 // The change that's in force, or none if it has been withdrawn.
 pub fn Entry.effect(self) -> Change? {

@@ -1,6 +1,6 @@
 // A slow, plain model of a policy, written from README.md and the sheet of rates. It shares the
 // program's types and calls none of its functions, so that one slip can't be in both.
-import ./history { Decision }
+import ./remedies { Decision }
 import ./terms { Address, Car, Change, Driver, Terms, Vehicle }
 
 pub data PlainTerms { vehicles: List<Vehicle>, drivers: List<Driver>, address: Address }
@@ -127,7 +127,8 @@ fn Line.alters(self, terms: PlainTerms) -> List<Car> {
   terms.vehicles.filter(it => not next.vehicles.has(it)).map(it => it.car)
 }
 
-// The line replaces a car whose cover or main driver is neither as it's `on_file` nor the new car's.
+// The line replaces a car whose cover or main driver is neither as it's `on_file` nor the new
+// car's.
 fn Line.ends_something(self, on_file: PlainTerms, terms: PlainTerms) -> Bool {
   some(:replace_vehicle(outgoing, new)) = @change else return false
   was = on_file.vehicles[on_file.find(outgoing) else panic("a line on file doesn't fit")]
@@ -185,7 +186,11 @@ pub fn PlainPolicy.amend(
     found = line.made_to(found) else panic("a line on file doesn't fit")
     if is_raised {
       decision = decisions.get(position) else panic("a conflict wasn't raised")
-      replayed.change = if decision is :rewrite(other) { other } else { none }
+      replayed.change = match decision {
+        :rewrite(other) => other
+        :confirm => line.change
+        :withdraw => none
+      }
     }
 
     terms = replayed.made_to(terms) else panic("a rewrite doesn't fit")

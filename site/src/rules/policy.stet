@@ -6,9 +6,9 @@ import ./filing { charges_none_after_it, is_filed, stays_filed }
 import ./history { History }
 import ./notice { Notice }
 import ./promises {
-  alters_nothing_unseen, charges_add_up, drops_nothing, ends_nothing_unseen, is_in_order, is_priced_right,
-  keeps_days_before, keeps_vehicles_apart, keeps_what_fits, leaves_the_past_paid, makes_its_changes,
-  past_stays_paid,
+  alters_nothing_unseen, charges_add_up, drops_nothing, ends_nothing_unseen, is_in_order,
+  is_priced_right, keeps_days_before, keeps_vehicles_apart, keeps_what_fits, leaves_the_past_paid,
+  makes_its_changes, past_stays_paid,
 }
 import ./rates { YearLength }
 import ./replay { Proposal, Replay, Ruling, replay }

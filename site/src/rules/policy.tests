@@ -1,5 +1,5 @@
 import ./fixtures { ann, bo, civic, date, driven, flat, home, new_policy, opening, rav }
-import ./history { Decision }
+import ./remedies { Decision }
 
 // From October 20, which leaves a fifth of the year, the Civic has full cover.
 fn upgraded() -> Policy {

@@ -59,14 +59,16 @@ pub spec fn drops_nothing(
     }
 }
 
-// The notice lists the entry. It's as it was, or else the administrator ruled on it, and then both
-// the entry and the notice have that decision.
+// The notice lists the entry. It's as it was, or else the administrator ruled on it, and then the
+// notice has that decision and the entry is as they decided.
 spec fn is_accounted_for(was: Entry, now: Entry, listed: Review, ruling: Ruling?) -> Bool {
   conflict = listed.conflict else return listed.entry == was and now == was
   made = ruling else return false
-  listed.entry == was
-    and conflict.decision == made.decision
-    and now == Entry { ..was, decision: made.decision }
+  listed.entry == was and conflict.decision == made.decision and match made.decision {
+    :rewrite(change) => now == Entry { ..was, decision: :rewrite(change) }
+    :confirm => now == was
+    :withdraw => now == Entry { ..was, decision: :withdraw }
+  }
 }
 
 // A later change that still fits when its turn comes is kept, whatever rulings the form has. Any

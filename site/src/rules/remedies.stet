@@ -1,19 +1,31 @@
 // The ways to settle a change that no longer makes sense.
-import ./history { Decision }
-import ./terms { Car, Change, Terms, Vehicle }
+import ./terms { Car, Change, Lapse, Terms, Vehicle }
 
-// The decisions on offer, with withdrawing the change last. The helpers below only guess at what
-// was meant, and the guesses that don't fit are dropped here.
-pub fn remedies(change: Change, terms: Terms) -> List<Decision> {
+// What the administrator does about a conflict. A change that's confirmed stays as it stands.
+pub type Decision = rewrite(Change) | confirm | withdraw
+
+// The decisions on offer, with withdrawing the change last. `found` has the terms that the change
+// found on file. The helpers below only guess at what was meant, and the guesses that don't fit are
+// dropped here.
+pub fn remedies(change: Change, found: read Terms?, terms: Terms) -> List<Decision> {
+  spec is_lapse = change.problem_on_replay(found, terms) is some(:lapse(_))
+
   // There's always a way out, and no way out is itself a conflict.
   claim result.has(:withdraw)
+  claim result.has(:confirm) == is_lapse and if is_lapse { change.fits(terms) }
   claim every decision in result {
     if decision is :rewrite(other) { other.fits(terms) }
   }
 
   // No rewrite does something that the customer never asked for.
   claim every decision in result {
-    if decision is :rewrite(other) { keeps_the_aim(change, other) }
+    if decision is :rewrite(other) {
+      if is_lapse { only_carries_over(change, other, terms) } else { keeps_the_aim(change, other) }
+    }
+  }
+
+  if change.problem_on_replay(found, terms) is some(:lapse(lapse)) {
+    return carry_overs(lapse) + [Decision.confirm, Decision.withdraw]
   }
 
   var offered = List<Decision>()
@@ -25,8 +37,37 @@ pub fn remedies(change: Change, terms: Terms) -> List<Decision> {
   offered
 }
 
-// A rewrite may pick another vehicle to act on, or another main driver. It never brings in another
-// vehicle, sets another cover, removes another driver or moves somewhere else.
+// It's the same replacement, but the new vehicle may have the outgoing one's cover or main driver.
+spec fn only_carries_over(change: Change, rewrite: Change, terms: Terms) -> Bool {
+  (:replace_vehicle(outgoing, wanted), :replace_vehicle(car, got)) =
+    (change, rewrite) else return false
+  car == outgoing and got.car == wanted.car and any it in terms.vehicles {
+    it.car.is_same_as(outgoing)
+      and (got.cover == wanted.cover or got.cover == it.cover)
+      and (got.driver == wanted.driver or got.driver == it.driver)
+  }
+}
+
+fn carry_overs(lapse: Lapse) -> List<Decision> {
+  Lapse { outgoing, incoming, .. } = lapse
+  var offered = List<Decision>()
+  if lapse.cover is some(cover) and lapse.driver is some(driver) {
+    offered.push(:rewrite(:replace_vehicle(outgoing, Vehicle { ..incoming, cover, driver })))
+  }
+
+  if lapse.cover is some(cover) {
+    offered.push(:rewrite(:replace_vehicle(outgoing, Vehicle { ..incoming, cover })))
+  }
+
+  if lapse.driver is some(driver) {
+    offered.push(:rewrite(:replace_vehicle(outgoing, Vehicle { ..incoming, driver })))
+  }
+
+  offered
+}
+
+// Any other rewrite may pick another vehicle to act on, or another main driver. It never brings in
+// another vehicle, sets another cover, removes another driver or moves somewhere else.
 spec fn keeps_the_aim(change: Change, rewrite: Change) -> Bool {
   match (change, rewrite) {
     (:add_vehicle(wanted) | :replace_vehicle(_, wanted), :add_vehicle(got))

@@ -5,7 +5,8 @@ const family =
   Change.add_vehicle(driven(fiat, bo)).applied_to(Change.add_driver(bo).applied_to(opening))
 
 fn rewrites(change: Change, terms: Terms = family) -> List<Change> {
-  remedies(change, terms).filter_map(it => if it is :rewrite(other) { some(other) } else { none })
+  remedies(change, none, terms)
+    .filter_map(it => if it is :rewrite(other) { some(other) } else { none })
 }
 
 test "a change to a car that has gone can be made to another" {
@@ -59,8 +60,8 @@ test "a car that came earlier can still get the later amendment's cover and driv
 }
 
 test "a change that has already happened, or can't, can only be withdrawn" {
-  expect remedies(:add_driver(bo), family) == [:withdraw]
-  expect remedies(:move(farm, home), family) == [:withdraw]
-  expect remedies(:remove_driver("Cy", none), family) == [:withdraw]
-  expect remedies(:remove_vehicle(civic), opening) == [:withdraw]
+  expect remedies(:add_driver(bo), none, family) == [:withdraw]
+  expect remedies(:move(farm, home), none, family) == [:withdraw]
+  expect remedies(:remove_driver("Cy", none), none, family) == [:withdraw]
+  expect remedies(:remove_vehicle(civic), none, opening) == [:withdraw]
 }

@@ -1,7 +1,7 @@
 // Slots an amendment into a history, and replays the later ones on top of it.
 import json { Json }
-import ./history { Decision, Entry, History }
-import ./remedies { remedies }
+import ./history { Entry, History }
+import ./remedies { Decision, remedies }
 import ./terms { Change, Problem, Terms }
 
 // The administrator's answer to a conflict, with the problem that they were looking at.
@@ -31,7 +31,11 @@ pub fn Review.is_open(self) -> Bool { @conflict is some(conflict) and conflict.d
 // that the rest of the year can still be shown. Such a history can't be issued.
 pub fn Review.outcome(self) -> Entry {
   conflict = @conflict else return @entry
-  Entry { ..@entry, decision: conflict.decision else :withdraw }
+  match conflict.decision {
+    some(:rewrite(change)) => Entry { ..@entry, decision: :rewrite(change) }
+    some(:confirm) => @entry
+    some(:withdraw) | none => Entry { ..@entry, decision: :withdraw }
+  }
 }
 
 pub fn Replay.is_settled(self) -> Bool {
@@ -47,7 +51,7 @@ fn review(entry: Entry, found: read Terms?, terms: Terms, ruling: Ruling?) -> Re
 
   change = entry.effect() else return Review { entry, conflict: none }
   problem = change.problem_on_replay(found, terms) else return Review { entry, conflict: none }
-  choices = remedies(change, terms)
+  choices = remedies(change, found, terms)
 
   // The form may have changed since the ruling was made, and then it may no longer hold.
   var decision: Decision? = none
@@ -73,7 +77,7 @@ pub spec fn is_raised_truly(review: Review, found: read Terms?, terms: Terms) ->
   conflict = review.conflict else return true
   review.entry.effect() == conflict.change
     and conflict.change.problem_on_replay(found, terms) == conflict.problem
-    and conflict.choices == remedies(conflict.change, terms)
+    and conflict.choices == remedies(conflict.change, found, terms)
     and if conflict.decision is some(decision) { conflict.choices.has(decision) }
 }
 
@@ -103,7 +107,7 @@ pub spec fn needs_a_ruling(
   change = entry.effect() else return false
   problem = change.problem_on_replay(found, terms) else return false
   made = ruling else return true
-  made.problem != problem or not remedies(change, terms).has(made.decision)
+  made.problem != problem or not remedies(change, found, terms).has(made.decision)
 }
 
 // Reviews each entry in turn, and appends its outcome. If the entries are on file, `found` has the

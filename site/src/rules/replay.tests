@@ -1,4 +1,5 @@
 import ./fixtures { ann, bo, civic, driven, farm, fiat, flat, history_of, home, rav }
+import ./terms { Cover, Lapse, Vehicle }
 
 // Bo joins on day 50, the Civic gets full cover on day 200, and they move on day 250.
 const on_file = history_of([
@@ -86,4 +87,58 @@ test "the proposal's own changes have to make sense on its day" {
     replay(on_file, Proposal { ..swap, day: 49, changes: [:set_driver(civic, "Ann", "Bo")] })
   expect problems(replayed.own) == [some(:driver_missing("Bo"))]
   expect not replayed.is_settled()
+}
+
+// The RAV4 takes the Civic's place on day 200, and the Fiat takes the RAV4's on day 300.
+const two_trades = history_of([
+  (50, :add_driver(bo)),
+  (200, :replace_vehicle(civic, driven(rav, ann))),
+  (300, :replace_vehicle(rav, driven(fiat, ann))),
+])
+
+const upgrade = Proposal { ..swap, changes: [:set_cover(civic, :liability, :full)] }
+
+fn rav_on(cover: Cover) -> Decision {
+  :rewrite(:replace_vehicle(civic, Vehicle { car: rav, cover, driver: "Ann" }))
+}
+
+// Replays the proposal with this decision on its first conflict.
+fn decided(history: History, proposal: Proposal, decision: Decision) -> Replay {
+  replayed = replay(history, proposal)
+  at = replayed.later.find_where(it => it.is_open()) else panic("nothing was raised")
+  conflict = replayed.later[at].conflict else panic("it's open")
+  var answered = copy proposal
+  answered.rulings[replayed.first_later + at] = Ruling { problem: conflict.problem, decision }
+  replay(history, answered)
+}
+
+test "a cover that's carried over is raised again at the next replacement" {
+  lapse = Lapse { outgoing: rav, incoming: driven(fiat, ann), cover: :full, driver: none }
+  expect problems(decided(two_trades, upgrade, rav_on(:full)).later)[1] == some(:lapse(lapse))
+  expect decided(two_trades, upgrade, :confirm).is_settled()
+}
+
+test "confirming a replacement keeps what an earlier notice carried over" {
+  carried = decided(two_trades, upgrade, rav_on(:full)).history
+  handover = Proposal { amendment: 5, day: 150, changes: [:set_driver(civic, "Ann", "Bo")] }
+  expect decided(carried, handover, :confirm).history.terms_on(200).vehicles
+    == [Vehicle { car: rav, cover: :full, driver: "Ann" }]
+}
+
+test "only what was backdated is offered, though the main drivers differ too" {
+  for_bo = history_of([(50, :add_driver(bo)), (200, :replace_vehicle(civic, driven(rav, bo)))])
+  carried = Change.replace_vehicle(civic, Vehicle { car: rav, cover: :full, driver: "Bo" })
+  expect replay(for_bo, upgrade).later[0].conflict?.choices
+    == some([:rewrite(carried), :confirm, :withdraw])
+}
+
+test "a replacement that's raised for another reason can't be carried over or confirmed" {
+  ann_leaves = Proposal {
+    ..upgrade,
+    changes: upgrade.changes + [Change.remove_driver("Ann", "Bo")],
+  }
+
+  conflict = replay(two_trades, ann_leaves).later[0].conflict else panic("Ann has gone")
+  expect conflict.problem == :driver_missing("Ann")
+  expect conflict.choices == [:rewrite(:replace_vehicle(civic, driven(rav, bo))), :withdraw]
 }

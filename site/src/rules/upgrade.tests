@@ -1,6 +1,6 @@
 import json { Json }
 import ./fixtures { ann, bo, civic, driven, fiat, kia, opening }
-import ./history { Decision, Entry, SavedHistory }
+import ./history { Entry, Revision, SavedHistory }
 import ./policy { Policy }
 import ./terms { Change, Cover, Terms, Vehicle }
 
@@ -60,7 +60,7 @@ test "a history that was saved when only plates were compared keeps its terms" (
   var vehicles = copy start.vehicles, expected = List<List<Vehicle>>(), entries = List<Entry>()
   for day, step in steps {
     if by_plate_alone(edit vehicles, step) is some(change) {
-      decision: Decision? = if is_rewritten { :rewrite(change) } else { none }
+      decision: Revision? = if is_rewritten { :rewrite(change) } else { none }
       entries.push(Entry { amendment: day + 1, day, written: change, decision })
     }
 

@@ -81,7 +81,7 @@ view Choices(position: Int, conflict: Conflict) {
             checked={conflict.decision == decision}
             on.change={desk.rule(position, Ruling { problem: conflict.problem, decision })}
           />
-          <PhraseLines phrase={wording.decision(decision)}/>
+          <PhraseLines phrase={wording.decision(decision, conflict.problem)}/>
         </label>
       }
     </div>

@@ -119,6 +119,7 @@ view Fate(policy: Policy, review: Review) {
     </div>
     match review.conflict?.decision {
       some(:rewrite(_)) => <span class="badge primary">"Rewritten"</span>
+      some(:confirm) => <span class="badge primary">"Confirmed"</span>
       some(:withdraw) => <span class="badge danger">"Withdrawn"</span>
       none => if review.entry.effect() is none {
         <span class="badge">"Withdrawn earlier"</span>
