@@ -124,6 +124,45 @@ test "a replacement isn't raised if the new vehicle has the backdated cover alre
   expect figures(tab) == ["$2,006.58", "$2,177.09", "Extra premium", "$170.51"]
 }
 
+// September brings in the Kia on full cover for Leo, but it came in May, on liability for Daniel.
+fn kia_came_in_may(september: Str = "Replace 4PRT918", may: Str = "Add a vehicle") -> BrowserTab {
+  tab = after_september("Full cover", "Leo Alvarez", button: september)
+  enter_the_kia(tab, may, "Liability", "Daniel Alvarez")
+  tab
+}
+
+const full_cover = "Put the Kia Niro on full cover"
+const leo_drives = "Make Leo Alvarez the Kia Niro’s main driver"
+const ranger_goes = "Remove the Ford Ranger"
+const both_parts = "Put the Kia Niro on full cover and make Leo Alvarez the Kia Niro’s main driver"
+const all_three = "Put the Kia Niro on full cover, make Leo Alvarez the Kia Niro’s main driver and remove the Ford Ranger"
+
+test "a replacement whose new vehicle came earlier can be made in all three of its parts" {
+  tab = kia_came_in_may()
+  expect choices(tab) == [all_three, full_cover, leo_drives, ranger_goes, withdraw]
+  expect tab.count(css(".choices :checked")) == 0 and not tab.is_visible("Review the notice")
+  choose(tab, full_cover)
+  expect adjustment(tab) == "Extra premium: $180.14"
+  choose(tab, ranger_goes)
+  expect adjustment(tab) == "Refund: $372.57"
+  choose(tab, all_three)
+  expect figures(tab) == ["$2,353.85", "$2,585.78", "Extra premium", "$231.93"]
+}
+
+test "a replacement that came earlier has two parts left" {
+  tab = kia_came_in_may(may: "Replace 4PRT918")
+  expect choices(tab) == [both_parts, full_cover, leo_drives, withdraw]
+  choose(tab, both_parts)
+  expect adjustment(tab) == "Extra premium: $18.80"
+}
+
+test "so has an addition" {
+  tab = kia_came_in_may(september: "Add a vehicle")
+  expect choices(tab) == [both_parts, full_cover, leo_drives, withdraw]
+  choose(tab, both_parts)
+  expect figures(tab) == ["$2,649.33", "$2,881.26", "Extra premium", "$231.93"]
+}
+
 // Maria's folder, as it was saved by the page that never raised a replacement for its cover, and
 // offered only one part of one. Each of the two amendments is there on the form, and as issued.
 const cover_ended_form: [u8] = embed "golden/cover_ended_form.json"
