@@ -1,4 +1,4 @@
-import ./fixtures { ann, bo, civic, driven, farm, fiat, flat, history_of, home, rav }
+import ./fixtures { ann, bo, civic, cy, driven, farm, fiat, flat, history_of, home, rav }
 import ./terms { Cover, Lapse, Vehicle }
 
 // Bo joins on day 50, the Civic gets full cover on day 200, and they move on day 250.
@@ -141,4 +141,43 @@ test "a replacement that's raised for another reason can't be carried over or co
   conflict = replay(two_trades, ann_leaves).later[0].conflict else panic("Ann has gone")
   expect conflict.problem == :driver_missing("Ann")
   expect conflict.choices == [:rewrite(:replace_vehicle(civic, driven(rav, bo))), :withdraw]
+}
+
+// On day 200 the RAV4 comes in as `wanted`, beside the Civic or in its place.
+fn rav_arrives(wanted: Vehicle, is_replacement: Bool) -> History {
+  history_of([
+    (50, :add_driver(bo)),
+    (50, :add_driver(cy)),
+    (50, :add_vehicle(driven(fiat, cy))),
+    (200, if is_replacement { :replace_vehicle(civic, wanted) } else { :add_vehicle(wanted) }),
+  ])
+}
+
+test "however a vehicle came earlier, the first choice does all that the later change meant" {
+  is_replacement = each(false, true)
+  wanted = Vehicle { car: rav, cover: each(Cover.liability, Cover.full), driver: "Bo" }
+  early = Vehicle { car: rav, cover: each(Cover.collision, Cover.full), driver: each("Ann", "Bo") }
+  (civic_left, bo_left) = (each(false, true), each(false, true))
+
+  var changes: List<Change> = [:add_vehicle(early)]
+  if civic_left { changes.push(:remove_vehicle(civic)) }
+  if bo_left { changes.push(:remove_driver("Bo", "Ann")) }
+  history = rav_arrives(wanted, is_replacement)
+  proposal = Proposal { amendment: 5, day: 120, changes }
+  conflict = replay(history, proposal).later[0].conflict else panic("the RAV4 is there already")
+
+  var meant: List<Vehicle> = [
+    driven(fiat, cy),
+    Vehicle { ..wanted, driver: if bo_left { "Ann" } else { "Bo" } },
+  ]
+  if not is_replacement and not civic_left { meant.insert(0, driven(civic, ann)) }
+  expect decided(history, proposal, conflict.choices[0]).history.terms_on(200).vehicles == meant
+
+  // Each part that's left is offered alone too, and withdrawing comes last.
+  parts = [
+    early.cover != wanted.cover,
+    early.driver != wanted.driver and not bo_left,
+    is_replacement and not civic_left,
+  ].count(is_left => is_left)
+  expect conflict.choices.size == [1, 2, 4, 5][parts] and conflict.choices.last() == some(:withdraw)
 }
