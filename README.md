@@ -67,6 +67,8 @@ These are **only tested**:
 - **It's raised if it would end a backdated cover or main driver.** That's when the outgoing vehicle's cover, just before it, differs both from what's on file there and from the new vehicle's. The same goes for the main driver, and the conflict names each difference.
 - You can carry either or both over to the new vehicle, keep the replacement as written, or withdraw it. The notice marks those Rewritten, Confirmed and Withdrawn. Keeping it as written also keeps whatever an earlier notice rewrote in it, and it's only raised again by the same rule.
 - A replacement that's raised for another reason isn't offered a carry-over. A removal and an addition don't count as a replacement, even on one notice.
+- **If its new vehicle is already on the policy, up to three parts remain:** the cover, the main driver, and removing the outgoing vehicle. A later addition has the first two. A part is left out if it's already so, or if its driver isn't listed. If two or more remain, the first choice does them all, and each is offered alone too.
+- The form and the notice name every part, and their cost stays on that later amendment's line. Once issued, each part is replayed as a change of its own, so a decision on one leaves the others in force.
 
 ## Saving
 

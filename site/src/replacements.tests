@@ -163,6 +163,57 @@ test "so has an addition" {
   expect figures(tab) == ["$2,649.33", "$2,881.26", "Extra premium", "$231.93"]
 }
 
+test "the notice names every part, and charges them to September's amendment" {
+  tab = kia_came_in_may()
+  choose(tab, all_three)
+  expect tab.texts(css(".choices small"))[0]
+    == "5KIA300 · was on liability; 5KIA300 · was Daniel Alvarez; 4PRT918"
+  expect spans(tab, "Ford Ranger") == ["Mar 9 – Aug 31: Liability · Daniel Alvarez"]
+  expect spans(tab, "Kia Niro") == [
+    "May 12 – Aug 31: Not covered → Liability · Daniel Alvarez",
+    "Sep 1 – Dec 31: Full cover · Leo Alvarez",
+  ]
+
+  // The parts add $2,770.56 − $962.00 − $884.00 a year, for 122 days.
+  september = "#charges tbody tr:nth-child(6)"
+  expect tab.texts(css("{september} .phrase > span, {september} td:not(:first-child)"))
+    == ["4. Replace the Ford Ranger with the Kia Niro", "$630.57", "$309.03", "−$321.54"]
+  expect tab.count(css("#charges tbody tr")) == 7
+
+  issue(tab)
+  tab.reload()
+  tab.click("Read notice 5")
+  expect marks(tab) == ["Kept", "Kept", "Kept", "Rewritten"]
+  expect tab.texts(css(".why")) == [
+    "A vehicle with the plate 5KIA300 is already on the policy. Instead: {full_cover} (5KIA300 · was on liability). {leo_drives} (5KIA300 · was Daniel Alvarez). {ranger_goes} (4PRT918).",
+  ]
+}
+
+test "once it's issued each part is replayed by itself, and a decision on one leaves the others" {
+  tab = kia_came_in_may()
+  choose(tab, all_three)
+  issue(tab)
+  tab.reload()
+  tab.type("Effective date", "2026-06-01")
+  tab.type("Cover of 5KIA300", "Collision")
+  expect raised(tab) == [
+    "{full_cover} (5KIA300 · was on liability). By then the Kia Niro with the plate 5KIA300 is on collision.",
+  ]
+  others = ["{leo_drives} (5KIA300 · was Daniel Alvarez)", "{ranger_goes} (4PRT918)"]
+  expect tab.texts(css(".kept"))[3..] == others
+  expect choices(tab) == [full_cover, withdraw]
+  expect each_adjustment(tab) == ["Extra premium: $86.14", "Refund: $93.92"]
+
+  issue(tab)
+  tab.reload()
+  tab.type("Effective date", "2026-08-31")
+  expect tab.texts(css(".kept"))[0]
+    == "{full_cover} (5KIA300 · was on liability), withdrawn by an earlier notice"
+  expect tab.texts(css(".kept"))[1..] == others
+  tab.click("Read notice 6")
+  expect marks(tab)[3..] == ["Withdrawn", "Kept", "Kept"]
+}
+
 // Maria's folder, as it was saved by the page that never raised a replacement for its cover, and
 // offered only one part of one. Each of the two amendments is there on the form, and as issued.
 const cover_ended_form: [u8] = embed "golden/cover_ended_form.json"

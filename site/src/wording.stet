@@ -3,7 +3,7 @@ import locale
 import ./rules/notice { Notice }
 import ./rules/policy { Policy }
 import ./rules/rates { Cents }
-import ./rules/remedies { Decision }
+import ./rules/remedies { Decision, Parts }
 import ./rules/terms { Car, Change, Cover, Lapse, Problem, Vehicle }
 
 pub fn money(cents: Cents) -> Text {
@@ -108,6 +108,7 @@ pub fn decision(it: Decision, answered: Problem) -> Phrase {
     :rewrite(:replace_vehicle(_, got)) if answered is :lapse(lapse) =>
       carry_over(lapse.incoming, got)
     :rewrite(other) => change(other)
+    :split(parts) => all_of(parts)
     :confirm => Phrase {
       title: "Keep the replacement as written",
       detail: "Nothing is carried over",
@@ -117,6 +118,19 @@ pub fn decision(it: Decision, answered: Problem) -> Phrase {
       detail: "It stays on the record, but has no effect",
     }
   }
+}
+
+// Each part's title begins with a verb, so they can be run together.
+fn all_of(parts: Parts) -> Phrase {
+  phrases = parts.map(change)
+  var title = copy phrases[0].title
+  for i in 1..phrases.size {
+    next = phrases[i].title
+    title.add(if i == phrases.size - 1 { " and " } else { ", " })
+    title.add("{next[..1].lower_ascii()}{next[1..]}")
+  }
+
+  Phrase { title, detail: phrases.map(it => it.detail).join("; ") }
 }
 
 fn carry_over(written: Vehicle, got: Vehicle) -> Phrase {

@@ -27,7 +27,7 @@ pub spec fn charges_none_after_it(notice: Notice) -> Bool {
 }
 
 spec fn changes_of(amendment: Int, entries: [Entry]) -> [Change] {
-  entries.filter(it => it.amendment == amendment).map(it => it.written)
+  entries.filter(it => it.amendment == amendment).filter_map(it => it.as_entered())
 }
 
 // `Policy.issue` keeps the tie, given what it promises.

@@ -6,9 +6,33 @@ import ./terms { Change, Terms }
 // How the administrator altered a change that no longer made sense.
 pub type Revision = rewrite(Change) | withdraw
 
-// One change of one amendment. Days are counted from the policy's first, which is 0. An entry
-// keeps the change as it was written, even once that's been rewritten or withdrawn.
-pub data Entry { amendment: Int, day: Int, written: Change, decision: Revision? = none }
+// A change that's split gives way to an entry for each part. The first keeps the `whole` on record.
+pub type Part = first(whole: Change) | further
+
+// One change of one amendment, or one part of a change. Days are counted from the policy's first,
+// which is 0. An entry keeps what was written, even once that's been rewritten or withdrawn.
+pub data Entry {
+  amendment: Int,
+  day: Int,
+  written: Change,
+  decision: Revision? = none,
+  part: Part? = none,
+}
+
+// The change that the entry's own notice lists. Of a change's parts, only the first has that.
+pub fn Entry.as_entered(self) -> Change? {
+  match @part {
+    none => @written
+    some(:first(whole)) => whole
+    some(:further) => none
+  }
+}
+
+// The entry for one of the parts that this one is split into.
+pub fn Entry.split_off(self, change: Change, is_first: Bool) -> Entry {
+  part: Part = if is_first and @as_entered() is some(whole) { :first(whole) } else { :further }
+  Entry { amendment: @amendment, day: @day, written: change, part }
+}
 
 // The change that's in force, or none if it has been withdrawn.
 pub fn Entry.effect(self) -> Change? {

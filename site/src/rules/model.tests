@@ -178,7 +178,7 @@ pub fn PlainPolicy.amend(
   var terms = copy @days()[day], raised = List<Bool>()
   for position, line in on_file {
     if line.day <= day { continue }
-    var replayed = copy line
+    var made: List<Change?> = [line.change]
     meant = line.alters(found)
     is_raised = line.made_to(terms) is none
       or line.alters(terms).any(car => not meant.any(it => is_same_car(it, car)))
@@ -186,15 +186,20 @@ pub fn PlainPolicy.amend(
     found = line.made_to(found) else panic("a line on file doesn't fit")
     if is_raised {
       decision = decisions.get(position) else panic("a conflict wasn't raised")
-      replayed.change = match decision {
-        :rewrite(other) => other
-        :confirm => line.change
-        :withdraw => none
+      made = match decision {
+        :rewrite(other) => [some(other)]
+        :split(parts) => parts.map(it => some(it))
+        :confirm => [line.change]
+        :withdraw => [none]
       }
     }
 
-    terms = replayed.made_to(terms) else panic("a rewrite doesn't fit")
-    @lines.push(replayed)
+    for change in made {
+      replayed = Line { ..line, change }
+      terms = replayed.made_to(terms) else panic("a rewrite doesn't fit")
+      @lines.push(replayed)
+    }
+
     raised.push(is_raised)
   }
 

@@ -2,7 +2,9 @@
 // `Policy.issue` claims each of these, and the lemmas are the steps that its proof needs.
 import ./history { Entry, History }
 import ./notice { Notice }
-import ./replay { Review, Ruling, alters_only_its_own, is_raised_truly, needs_a_ruling }
+import ./replay {
+  Review, Ruling, alters_only_its_own, entries_before, is_raised_truly, needs_a_ruling,
+}
 import ./stretches { is_true_to, tiles }
 
 // The days before this one keep their terms and their price.
@@ -38,6 +40,12 @@ pub spec fn makes_its_changes(notice: Notice, before: History, after: History) -
   }
 }
 
+// Where the notice's later change at `i` is in the new history. Each part of a change that's split
+// has a place of its own.
+pub spec fn place_of(i: Int, notice: Notice, before: History) -> Int {
+  before.count_by(notice.day) + notice.changes.size + entries_before(notice.later, i)
+}
+
 // The entries up to the effective date are untouched, and each later one is accounted for.
 pub spec fn drops_nothing(
   notice: Notice,
@@ -47,27 +55,34 @@ pub spec fn drops_nothing(
 ) -> Bool {
   first = before.count_by(notice.day)
   after.entries[..first] == before.entries[..first]
-    and after.entries.size == before.entries.size + notice.changes.size
+    and after.entries.size == place_of(notice.later.size, notice, before)
     and notice.later.size == before.entries.size - first
     and every i, listed in notice.later {
-      is_accounted_for(
-        before.entries[first + i],
-        after.entries[first + notice.changes.size + i],
-        listed,
-        rulings.get(first + i),
-      )
+      at = place_of(i, notice, before)
+      listed.entry == before.entries[first + i]
+        and is_accounted_for(
+          listed,
+          after.entries[at..at + listed.entry_count()],
+          rulings.get(first + i),
+        )
     }
 }
 
-// The notice lists the entry. It's as it was, or else the administrator ruled on it, and then the
-// notice has that decision and the entry is as they decided.
-spec fn is_accounted_for(was: Entry, now: Entry, listed: Review, ruling: Ruling?) -> Bool {
-  conflict = listed.conflict else return listed.entry == was and now == was
+// The entry that's listed is `now` as it was, or else the administrator ruled on it, and then the
+// notice has that decision and the history has just what they decided.
+spec fn is_accounted_for(listed: Review, now: [Entry], ruling: Ruling?) -> Bool {
+  was = listed.entry
+  conflict = listed.conflict else return now == [was]
   made = ruling else return false
-  listed.entry == was and conflict.decision == made.decision and match made.decision {
-    :rewrite(change) => now == Entry { ..was, decision: :rewrite(change) }
-    :confirm => now == was
-    :withdraw => now == Entry { ..was, decision: :withdraw }
+  conflict.decision == made.decision and match made.decision {
+    :rewrite(change) => now == [Entry { ..was, decision: :rewrite(change) }]
+    :split(parts) => now.size == parts.size and every n, it in now {
+      (it.amendment, it.day) == (was.amendment, was.day)
+        and it.effect() == parts[n]
+        and it.as_entered() == if n == 0 { was.as_entered() } else { none }
+    }
+    :confirm => now == [was]
+    :withdraw => now == [Entry { ..was, decision: :withdraw }]
   }
 }
 
@@ -77,7 +92,7 @@ pub spec fn keeps_what_fits(notice: Notice, before: History, after: History) -> 
   first = before.count_by(notice.day)
   every i, listed in notice.later {
     was = before.entries[first + i]
-    at = first + notice.changes.size + i
+    at = place_of(i, notice, before)
     if was.still_fits(before.versions[first + i], after.versions[at]) {
       listed.conflict is none and after.entries[at] == was
     } else {
@@ -99,7 +114,7 @@ pub spec fn is_in_order(
   not notice.changes.is_empty()
     and (every i, change in notice.changes { change.fits(after.versions[first + i]) })
     and every i in first..before.entries.size {
-      terms = after.versions[i + notice.changes.size]
+      terms = after.versions[place_of(i - first, notice, before)]
       not needs_a_ruling(before.entries[i], before.versions[i], terms, rulings.get(i))
     }
 }
@@ -118,7 +133,7 @@ pub spec fn keeps_vehicles_apart(history: History) -> Bool {
 pub spec fn alters_nothing_unseen(notice: Notice, before: History, after: History) -> Bool {
   first = before.count_by(notice.day)
   every i, listed in notice.later {
-    at = first + notice.changes.size + i
+    at = place_of(i, notice, before)
     alters_only_its_own(
       listed,
       before.versions[first + i],
@@ -132,7 +147,7 @@ pub spec fn alters_nothing_unseen(notice: Notice, before: History, after: Histor
 pub spec fn ends_nothing_unseen(notice: Notice, before: History, after: History) -> Bool {
   first = before.count_by(notice.day)
   every i, listed in notice.later {
-    at = first + notice.changes.size + i
+    at = place_of(i, notice, before)
     if before.entries[first + i].effect() is some(change) and listed.conflict?.decision is none {
       change.ends_nothing_backdated(before.versions[first + i], after.versions[at])
     }

@@ -1,8 +1,11 @@
 // The ways to settle a change that no longer makes sense.
 import ./terms { Car, Change, Lapse, Terms, Vehicle }
 
-// What the administrator does about a conflict. A change that's confirmed stays as it stands.
-pub type Decision = rewrite(Change) | confirm | withdraw
+pub type Parts = List<Change> where it.size >= 2
+
+// What the administrator does about a conflict. A change that's split is made as all of these
+// parts, and one that's confirmed stays as it stands.
+pub type Decision = rewrite(Change) | split(Parts) | confirm | withdraw
 
 // The decisions on offer, with withdrawing the change last. `found` has the terms that the change
 // found on file. The helpers below only guess at what was meant, and the guesses that don't fit are
@@ -17,6 +20,10 @@ pub fn remedies(change: Change, found: read Terms?, terms: Terms) -> List<Decisi
     if decision is :rewrite(other) { other.fits(terms) }
   }
 
+  claim every decision in result {
+    if decision is :split(parts) { fit_in_turn(parts, terms) }
+  }
+
   // No rewrite does something that the customer never asked for.
   claim every decision in result {
     if decision is :rewrite(other) {
@@ -24,17 +31,58 @@ pub fn remedies(change: Change, found: read Terms?, terms: Terms) -> List<Decisi
     }
   }
 
+  // A split leaves out no part, and comes first whenever there are several.
+  spec left = parts_left(change, terms)
+  claim every decision in result {
+    if decision is :split(parts) { parts == left }
+  }
+
+  claim if left.size >= 2 { result[0] is :split(_) }
+
   if change.problem_on_replay(found, terms) is some(:lapse(lapse)) {
     return carry_overs(lapse) + [Decision.confirm, Decision.withdraw]
   }
 
   var offered = List<Decision>()
+  if Parts.of(parts_left(change, terms)) is some(parts) { offered.push(:split(parts)) }
   for guess in guesses(change, terms) {
     if guess.fits(terms) and guess.applied_to(terms) != terms { offered.push(:rewrite(guess)) }
   }
 
   offered.push(:withdraw)
   offered
+}
+
+pub spec fn fit_in_turn(changes: [Change], terms: Terms) -> Bool {
+  first = changes.first() else return true
+  first.fits(terms) and fit_in_turn(changes[1..], first.applied_to(terms))
+}
+
+// What's left to do of an addition or a replacement whose new car is on the policy already.
+fn parts_left(change: Change, terms: Terms) -> List<Change> {
+  claim fit_in_turn(result, terms)
+  claim every part in result { keeps_the_aim(change, part) }
+
+  wanted = match change {
+    :add_vehicle(vehicle) | :replace_vehicle(_, vehicle) => vehicle
+    else => return []
+  }
+
+  listed = terms.vehicles[terms.position_of(wanted.car) else return []]
+  var parts = List<Change>()
+  if listed.cover != wanted.cover {
+    parts.push(:set_cover(listed.car, listed.cover, wanted.cover))
+  }
+
+  if listed.driver != wanted.driver and terms.has_driver(wanted.driver) {
+    parts.push(:set_driver(listed.car, listed.driver, wanted.driver))
+  }
+
+  if change is :replace_vehicle(outgoing, _) and Change.remove_vehicle(outgoing).fits(terms) {
+    parts.push(:remove_vehicle(outgoing))
+  }
+
+  parts
 }
 
 // It's the same replacement, but the new vehicle may have the outgoing one's cover or main driver.
@@ -90,7 +138,8 @@ fn guesses(change: Change, terms: Terms) -> List<Change> {
   claim every guess in result { keeps_the_aim(change, guess) }
 
   match change {
-    :add_vehicle(vehicle) if terms.has_car(vehicle.car) => updates_to(vehicle, terms)
+    :add_vehicle(vehicle) | :replace_vehicle(_, vehicle) if terms.has_car(vehicle.car) =>
+      parts_left(change, terms)
     :add_vehicle(vehicle) => with_a_driver(vehicle, terms).map(it => :add_vehicle(it))
     :remove_vehicle(car) => like(car, terms).map(it => :remove_vehicle(it.car))
     :replace_vehicle(outgoing, incoming) => replacements(outgoing, incoming, terms)
@@ -120,19 +169,7 @@ fn handovers(vehicle: Vehicle, to: Text, terms: Terms) -> List<Change> {
   stand_ins(to, terms).map(name => :set_driver(vehicle.car, vehicle.driver, name))
 }
 
-// The car is on the policy already, but perhaps not as the later amendment wanted it.
-fn updates_to(wanted: Vehicle, terms: Terms) -> List<Change> {
-  like(wanted.car, terms).flat_map(it => [
-    Change.set_cover(it.car, it.cover, wanted.cover),
-    Change.set_driver(it.car, it.driver, wanted.driver),
-  ])
-}
-
 fn replacements(outgoing: Car, incoming: Vehicle, terms: Terms) -> List<Change> {
-  if terms.has_car(incoming.car) {
-    return updates_to(incoming, terms) + [Change.remove_vehicle(outgoing)]
-  }
-
   var found = List<Change>()
   for vehicle in with_a_driver(incoming, terms) {
     for other in like(outgoing, terms) { found.push(:replace_vehicle(other.car, vehicle)) }

@@ -1,7 +1,7 @@
 // Slots an amendment into a history, and replays the later ones on top of it.
 import json { Json }
 import ./history { Entry, History }
-import ./remedies { Decision, remedies }
+import ./remedies { Decision, fit_in_turn, remedies }
 import ./terms { Change, Problem, Terms }
 
 // The administrator's answer to a conflict, with the problem that they were looking at.
@@ -27,14 +27,45 @@ pub data Replay { history: History, own: List<Review>, later: List<Review>, firs
 
 pub fn Review.is_open(self) -> Bool { @conflict is some(conflict) and conflict.decision is none }
 
-// The entry as it goes into the new history. An open conflict is left without effect for now, so
-// that the rest of the year can still be shown. Such a history can't be issued.
-pub fn Review.outcome(self) -> Entry {
+// How many entries take this one's place in the new history.
+pub fn Review.entry_count(self) -> Size {
+  claim result >= 1
+
+  if @conflict?.decision is some(:split(parts)) { parts.size } else { 1 }
+}
+
+// The nth of those entries. An open conflict is left without effect for now, so that the rest of
+// the year can still be shown. Such a history can't be issued.
+pub fn Review.outcome(self, n: Int) -> Entry {
+  proved require 0 <= n < @entry_count()
+  claim (result.amendment, result.day) == (@entry.amendment, @entry.day)
+
   conflict = @conflict else return @entry
   match conflict.decision {
     some(:rewrite(change)) => Entry { ..@entry, decision: :rewrite(change) }
+    some(:split(parts)) => @entry.split_off(parts[n], n == 0)
     some(:confirm) => @entry
     some(:withdraw) | none => Entry { ..@entry, decision: :withdraw }
+  }
+}
+
+// How many entries the reviews before the one at `i` leave in the new history.
+pub spec fn entries_before(reviews: [Review], i: Int) -> Int {
+  reviews[..i].sum(it => it.entry_count())
+}
+
+// The review's outcome is in these entries, from `at` on.
+pub spec fn Review.is_recorded(self, entries: [Entry], at: Int) -> Bool {
+  0 <= at
+    and at + @entry_count() <= entries.size
+    and every n in 0..@entry_count() { entries[at + n] == @outcome(n) }
+}
+
+spec fn Review.fits(self, terms: Terms) -> Bool {
+  if @conflict?.decision is some(:split(parts)) {
+    fit_in_turn(parts, terms)
+  } else {
+    @outcome(0).fits(terms)
   }
 }
 
@@ -43,11 +74,8 @@ pub fn Replay.is_settled(self) -> Bool {
 }
 
 fn review(entry: Entry, found: read Terms?, terms: Terms, ruling: Ruling?) -> Review {
-  claim result.entry == entry and result.outcome().fits(terms)
-  claim (result.conflict is none) == entry.still_fits(found, terms)
-  claim is_ruled_by(result, ruling) and is_raised_truly(result, found, terms)
-  claim alters_only_its_own(result, found, terms, result.outcome().applied_to(terms))
-  claim result.is_open() == needs_a_ruling(entry, found, terms, ruling)
+  claim result.entry == entry and result.fits(terms)
+  claim is_fair(result, found, terms, ruling)
 
   change = entry.effect() else return Review { entry, conflict: none }
   problem = change.problem_on_replay(found, terms) else return Review { entry, conflict: none }
@@ -60,6 +88,18 @@ fn review(entry: Entry, found: read Terms?, terms: Terms, ruling: Ruling?) -> Re
   }
 
   Review { entry, conflict: Conflict { change, problem, choices, decision } }
+}
+
+// An entry is raised just when it no longer makes sense, and settled just when it has a valid
+// ruling.
+pub spec fn is_fair(review: Review, found: read Terms?, terms: Terms, ruling: Ruling?) -> Bool {
+  opaque
+
+  (review.conflict is none) == review.entry.still_fits(found, terms)
+    and is_ruled_by(review, ruling)
+    and is_raised_truly(review, found, terms)
+    and alters_only_its_own(review, found, terms, review.entry.applied_to(terms))
+    and review.is_open() == needs_a_ruling(review.entry, found, terms, ruling)
 }
 
 // A conflict only has a decision if the administrator made that one, about that very problem.
@@ -110,6 +150,20 @@ pub spec fn needs_a_ruling(
   made.problem != problem or not remedies(change, found, terms).has(made.decision)
 }
 
+fn record(edit history: History, review: Review) {
+  proved require 0 <= review.entry.day < history.length and review.fits(history.latest())
+  proved require every it in history.entries { it.day <= review.entry.day }
+  spec start = old history.entries.size
+  claim history.length == old history.length
+  claim history.entries.size == start + review.entry_count()
+  claim history.entries[..start] == old history.entries
+  claim history.versions[..start + 1] == old history.versions
+  claim review.is_recorded(history.entries, start)
+  claim every it in history.entries { it.day <= review.entry.day }
+
+  for n in 0..review.entry_count() { history.append(review.outcome(n)) }
+}
+
 // Reviews each entry in turn, and appends its outcome. If the entries are on file, `found` has the
 // terms that each found there.
 fn play(
@@ -126,34 +180,20 @@ fn play(
   spec start = old history.entries.size
   claim history.length == old history.length
   claim history.versions[..start + 1] == old history.versions
-  claim history.entries == old history.entries + result.map(it => it.outcome())
+  claim history.entries[..start] == old history.entries
+  claim history.entries.size == start + entries_before(result, result.size)
   claim result.size == entries.size
-  claim every i, it in result { it.entry == entries[i] and is_ruled_by(it, rulings(i)) }
   claim every i, it in result {
-    (it.conflict is none) == it.entry.still_fits(found.get(i), history.versions[start + i])
-  }
-
-  claim every i, it in result {
-    is_raised_truly(it, found.get(i), history.versions[start + i])
-  }
-
-  claim every i, it in result {
-    it.is_open() == needs_a_ruling(it.entry, found.get(i), history.versions[start + i], rulings(i))
-  }
-
-  claim every i, it in result {
-    alters_only_its_own(
-      it,
-      found.get(i),
-      history.versions[start + i],
-      history.versions[start + i + 1],
-    )
+    at = start + entries_before(result, i)
+    it.entry == entries[i]
+      and it.is_recorded(history.entries, at)
+      and is_fair(it, found.get(i), history.versions[at], rulings(i))
   }
 
   var reviews = List<Review>()
   for i, entry in entries {
     reviewed = review(entry, found.get(i), history.latest(), rulings(i))
-    history.append(reviewed.outcome())
+    record(edit history, reviewed)
     reviews.push(reviewed)
   }
 
@@ -175,48 +215,29 @@ pub fn replay(on_file: History, proposal: Proposal) -> Replay {
   claim every day in 0..proposal.day { after.terms_on(day) == on_file.terms_on(day) }
   claim after.versions[0] == on_file.versions[0]
 
-  // The new history has the earlier entries, the proposal's, and then every later one.
-  claim after.entries
-    == on_file.entries[..first]
-      + result.own.map(it => it.outcome())
-      + result.later.map(it => it.outcome())
-  claim result.own.map(it => it.entry) == proposal.entries()
-  claim result.later.map(it => it.entry) == on_file.entries[first..]
-
-  // A later entry is raised just when it no longer makes sense, and only a ruling settles it.
-  claim every i, it in result.later {
-    terms = after.versions[first + proposal.changes.size + i]
-    (it.conflict is none) == it.entry.still_fits(on_file.versions[first + i], terms)
-  }
-
-  claim every i, it in result.later { is_ruled_by(it, proposal.rulings.get(first + i)) }
-  claim every i, it in result.later {
-    is_raised_truly(
-      it,
-      on_file.versions[first + i],
-      after.versions[first + proposal.changes.size + i],
-    )
-  }
-
-  claim every i, it in result.later {
-    at = first + proposal.changes.size + i
-    alters_only_its_own(it, on_file.versions[first + i], after.versions[at], after.versions[at + 1])
-  }
-
-  // Nothing else stands in the way: a change that fits isn't raised, and a valid ruling settles one
-  // that doesn't.
+  // The new history has the earlier entries, the proposal's, and then every later one's outcome.
+  spec end = first + proposal.changes.size
+  claim after.entries[..first] == on_file.entries[..first]
+  claim after.entries.size == end + entries_before(result.later, result.later.size)
+  claim result.own.size == proposal.changes.size
   claim every i, it in result.own {
-    (it.conflict is none) == it.entry.fits(after.versions[first + i])
+    it.entry
+        == Entry { amendment: proposal.amendment, day: proposal.day, written: proposal.changes[i] }
+      and after.entries[first + i] == it.outcome(0)
+      and (it.conflict is none) == it.entry.fits(after.versions[first + i])
   }
 
+  claim result.later.size == on_file.entries.size - first
   claim every i, it in result.later {
-    terms = after.versions[first + proposal.changes.size + i]
-    it.is_open() == needs_a_ruling(
-      it.entry,
-      on_file.versions[first + i],
-      terms,
-      proposal.rulings.get(first + i),
-    )
+    at = end + entries_before(result.later, i)
+    it.entry == on_file.entries[first + i]
+      and it.is_recorded(after.entries, at)
+      and is_fair(
+        it,
+        on_file.versions[first + i],
+        after.versions[at],
+        proposal.rulings.get(first + i),
+      )
   }
 
   first_later = on_file.count_by(proposal.day)

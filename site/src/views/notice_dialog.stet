@@ -114,11 +114,14 @@ view Fate(policy: Policy, review: Review) {
         <p class="why">
           {wording.problem(conflict.problem)}
           if conflict.decision is some(:rewrite(other)) { " Instead: {wording.in_full(other)}." }
+          if conflict.decision is some(:split(parts)) {
+            " Instead: {parts.map(wording.in_full).join(". ")}."
+          }
         </p>
       }
     </div>
     match review.conflict?.decision {
-      some(:rewrite(_)) => <span class="badge primary">"Rewritten"</span>
+      some(:rewrite(_) | :split(_)) => <span class="badge primary">"Rewritten"</span>
       some(:confirm) => <span class="badge primary">"Confirmed"</span>
       some(:withdraw) => <span class="badge danger">"Withdrawn"</span>
       none => if review.entry.effect() is none {
