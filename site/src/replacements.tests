@@ -214,6 +214,16 @@ test "once it's issued each part is replayed by itself, and a decision on one le
   expect marks(tab)[3..] == ["Withdrawn", "Kept", "Kept"]
 }
 
+test "a decision is asked for again if the form leaves a part that it wasn't made about" {
+  tab = kia_came_in_may(may: "Replace 4PRT918")
+  tab.type("Cover of 5KIA300", "Full cover")
+  expect choices(tab) == [leo_drives, withdraw]
+  choose(tab, leo_drives)
+  tab.reload()
+  tab.type("Cover of 5KIA300", "Liability")
+  expect tab.count(css(".choices :checked")) == 0 and not tab.is_visible("Review the notice")
+}
+
 // Maria's folder, as it was saved by the page that never raised a replacement for its cover, and
 // offered only one part of one. Each of the two amendments is there on the form, and as issued.
 const cover_ended_form: [u8] = embed "golden/cover_ended_form.json"
