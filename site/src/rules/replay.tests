@@ -102,14 +102,18 @@ fn rav_on(cover: Cover) -> Decision {
   :rewrite(:replace_vehicle(civic, Vehicle { car: rav, cover, driver: "Ann" }))
 }
 
-// Replays the proposal with this decision on its first conflict.
-fn decided(history: History, proposal: Proposal, decision: Decision) -> Replay {
+// The proposal with this decision on its first open conflict.
+fn deciding(history: History, proposal: Proposal, decision: Decision) -> Proposal {
   replayed = replay(history, proposal)
   at = replayed.later.find_where(it => it.is_open()) else panic("nothing was raised")
   conflict = replayed.later[at].conflict else panic("it's open")
   var answered = copy proposal
   answered.rulings[replayed.first_later + at] = Ruling { problem: conflict.problem, decision }
-  replay(history, answered)
+  answered
+}
+
+fn decided(history: History, proposal: Proposal, decision: Decision) -> Replay {
+  replay(history, deciding(history, proposal, decision))
 }
 
 test "a cover that's carried over is raised again at the next replacement" {
@@ -180,4 +184,25 @@ test "however a vehicle came earlier, the first choice does all that the later c
     is_replacement and not civic_left,
   ].count(is_left => is_left)
   expect conflict.choices.size == [1, 2, 4, 5][parts] and conflict.choices.last() == some(:withdraw)
+}
+
+// Backdates the RAV4 so that these parts are left of its replacing the Civic, on full cover for Bo.
+fn leaving(parts: [Bool; 3], lower_cover: Cover) -> Proposal {
+  cover = if parts[0] { lower_cover } else { Cover.full }
+  early = Vehicle { car: rav, cover, driver: if parts[1] { "Ann" } else { "Bo" } }
+  change: Change = if parts[2] { :add_vehicle(early) } else { :replace_vehicle(civic, early) }
+  Proposal { amendment: 5, day: 120, changes: [change] }
+}
+
+test "a decision outlasts a change to the form just if it's on offer, and no part is new" {
+  history = rav_arrives(Vehicle { car: rav, cover: :full, driver: "Bo" }, true)
+  seen = [each(false, true), each(false, true), each(false, true)]
+  left = [each(false, true), each(false, true), each(false, true)]
+  (was, now) = (leaving(seen, :liability), leaving(left, each(Cover.liability, Cover.collision)))
+  has_new_part = [0, 1, 2].any(i => left[i] and not seen[i])
+  for decision in replay(history, was).later[0].conflict?.choices else panic("it's raised") {
+    changed = Proposal { ..now, rulings: deciding(history, was, decision).rulings }
+    conflict = replay(history, changed).later[0].conflict else panic("it's raised")
+    expect (conflict.decision == decision) == (conflict.choices.has(decision) and not has_new_part)
+  }
 }
