@@ -69,6 +69,7 @@ These are **only tested**:
 - A replacement that's raised for another reason isn't offered a carry-over. A removal and an addition don't count as a replacement, even on one notice.
 - **If its new vehicle is already on the policy, up to three parts remain:** the cover, the main driver, and removing the outgoing vehicle. A later addition has the first two. A part is left out if it's already so, or if its driver isn't listed. If two or more remain, the first choice does them all, and each is offered alone too.
 - The form and the notice name every part, and their cost stays on that later amendment's line. Once issued, each part is replayed as a change of its own, so a decision on one leaves the others in force.
+- A decision is asked for again if the form changes so that another part remains. One that was made in an earlier version of the page stands for as long as it's on offer.
 
 ## Saving
 

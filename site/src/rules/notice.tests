@@ -59,7 +59,7 @@ fn settled_draft(policy: Policy, round: Round) -> Draft {
 
   while first_open(policy, draft) is some((position, conflict)) {
     decision = conflict.choices[round.choice % conflict.choices.size]
-    draft.rulings[position] = Ruling { problem: conflict.problem, decision }
+    draft.rulings[position] = conflict.ruling(decision)
   }
 
   draft

@@ -1,11 +1,12 @@
 // Slots an amendment into a history, and replays the later ones on top of it.
 import json { Json }
 import ./history { Entry, History }
-import ./remedies { Decision, fit_in_turn, remedies }
+import ./remedies { Decision, fit_in_turn, has_new_part, remedies }
 import ./terms { Change, Problem, Terms }
 
-// The administrator's answer to a conflict, with the problem that they were looking at.
-pub data Ruling { problem: Problem, decision: Decision }
+// The administrator's answer to a conflict, with the problem and the choices that they were looking
+// at. A form that an earlier version of the page saved doesn't have those choices.
+pub data Ruling { problem: Problem, decision: Decision, choices: List<Decision>? = none }
 pub Ruling is Json
 
 // An amendment that hasn't been issued. Its rulings are keyed by their entries' positions in the
@@ -24,6 +25,10 @@ pub data Review { entry: Entry, conflict: Conflict? }
 // `own` has a review of each of the proposal's changes, and `later` one of each entry after its
 // day. The first of those is at `first_later` in the history on file.
 pub data Replay { history: History, own: List<Review>, later: List<Review>, first_later: Size }
+
+pub fn Conflict.ruling(self, decision: Decision) -> Ruling {
+  Ruling { problem: @problem, decision, choices: @choices }
+}
 
 pub fn Review.is_open(self) -> Bool { @conflict is some(conflict) and conflict.decision is none }
 
@@ -84,7 +89,8 @@ fn review(entry: Entry, found: read Terms?, terms: Terms, ruling: Ruling?) -> Re
   // The form may have changed since the ruling was made, and then it may no longer hold.
   var decision: Decision? = none
   if ruling is some(it) and it.problem == problem and choices.has(it.decision) {
-    decision = it.decision
+    is_stale = it.choices is some(seen) and has_new_part(change, terms, seen)
+    if not is_stale { decision = it.decision }
   }
 
   Review { entry, conflict: Conflict { change, problem, choices, decision } }
@@ -135,7 +141,8 @@ pub spec fn alters_only_its_own(
   review.conflict is not none or change.spares_the_rest(on_file, before, after)
 }
 
-// The entry doesn't fit, and no ruling both names its problem and picks one of its choices.
+// The entry doesn't fit, and no ruling names its problem, knew of each part that's left and picks
+// one of its choices.
 pub spec fn needs_a_ruling(
   entry: Entry,
   found: read Terms?,
@@ -147,6 +154,7 @@ pub spec fn needs_a_ruling(
   change = entry.effect() else return false
   problem = change.problem_on_replay(found, terms) else return false
   made = ruling else return true
+  if made.choices is some(seen) and has_new_part(change, terms, seen) { return true }
   made.problem != problem or not remedies(change, found, terms).has(made.decision)
 }
 

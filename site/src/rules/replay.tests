@@ -108,7 +108,7 @@ fn deciding(history: History, proposal: Proposal, decision: Decision) -> Proposa
   at = replayed.later.find_where(it => it.is_open()) else panic("nothing was raised")
   conflict = replayed.later[at].conflict else panic("it's open")
   var answered = copy proposal
-  answered.rulings[replayed.first_later + at] = Ruling { problem: conflict.problem, decision }
+  answered.rulings[replayed.first_later + at] = conflict.ruling(decision)
   answered
 }
 

@@ -79,7 +79,7 @@ view Choices(position: Int, conflict: Conflict) {
             name="ruling-{position}"
             id="ruling-{position}-{i}"
             checked={conflict.decision == decision}
-            on.change={desk.rule(position, Ruling { problem: conflict.problem, decision })}
+            on.change={desk.rule(position, conflict.ruling(decision))}
           />
           <PhraseLines phrase={wording.decision(decision, conflict.problem)}/>
         </label>
