@@ -170,9 +170,20 @@ pub spec fn Change.ends_nothing_backdated(self, found: Terms, before: Terms) -> 
   }
 }
 
+// Making this change can't stop the other from fitting.
+pub spec fn Change.leaves_room_for(self, other: Change) -> Bool {
+  (self, other) is (:set_cover(_, _, _), :set_driver(_, _, _) | :remove_vehicle(_))
+    | (:set_driver(_, _, _), :remove_vehicle(_))
+}
+
 // Returns the terms after the change. One that doesn't fit leaves them as they are.
 pub fn Change.applied_to(self, terms: Terms) -> Terms {
   claim if @fits(terms) { @keeps_to_its_vehicle(terms, result) }
+  claim every other: Change {
+    if @leaves_room_for(other) and other.fits(terms) {
+      if other.fits(result) returns fits { fits }
+    }
+  }
 
   if not @fits(terms) { return terms }
 

@@ -1,7 +1,7 @@
 // What ties a policy's notices to its history. The views rely on it to find an entry's notice.
 import ./history { Entry, History }
 import ./notice { Notice }
-import ./promises { drops_nothing, makes_its_changes }
+import ./promises { drops_nothing, makes_its_changes, place_of }
 import ./replay { Ruling }
 import ./terms { Change }
 
@@ -46,26 +46,97 @@ pub proof fn stays_filed(
   spec first = before.count_by(notice.day)
   spec end = first + notice.changes.size
 
-  // The new entries all belong to the new notice, and the later ones only gain decisions.
+  // The new entries all belong to the new notice, and the later ones only gain decisions or parts.
+  keeps_the_order(notice.later.size, notices, notice, before, after, rulings)
   prove every n in 1..=notice.amendment {
     changes_of(n, after.entries)
       == if n == notice.amendment { notice.changes } else { changes_of(n, before.entries) }
   } by {
-    ignores_decisions(n, before.entries[first..], after.entries[end..])
+    keeps_the_changes(n, notice.later.size, notice, before, after, rulings)
     prove changes_of(n, after.entries[first..end])
       == if n == notice.amendment { notice.changes } else { [] }
     prove n < notice.amendment or changes_of(n, before.entries).is_empty()
   }
 }
 
-spec fn is_same_but_for_decision(was: Entry, now: Entry) -> Bool {
-  (was.amendment, was.day, was.written) == (now.amendment, now.day, now.written)
+// The entries in a later one's place have its amendment and its day, and list its change once.
+proof fn takes_its_place(
+  i: Int,
+  notice: Notice,
+  before: History,
+  after: History,
+  rulings: Map<Int, Ruling>,
+) {
+  require drops_nothing(notice, before, after, rulings) and 0 <= i < notice.later.size
+
+  spec was = before.entries[before.count_by(notice.day) + i]
+  spec from = place_of(i, notice, before)
+  spec until = place_of(i + 1, notice, before)
+  claim place_of(0, notice, before) <= from < until <= after.entries.size
+  claim every at in from..until {
+    now = after.entries[at]
+    (now.amendment, now.day) == (was.amendment, was.day)
+      and now.as_entered() == if at == from { was.as_entered() } else { none }
+  }
 }
 
-proof fn ignores_decisions(amendment: Int, was: [Entry], now: [Entry]) {
-  require was.size == now.size
-    and every i in 0..was.size { is_same_but_for_decision(was[i], now[i]) }
-  claim changes_of(amendment, was) == changes_of(amendment, now)
+// This and the next lemma go by induction on the `count` of later entries.
+proof fn keeps_the_changes(
+  amendment: Int,
+  count: Int,
+  notice: Notice,
+  before: History,
+  after: History,
+  rulings: Map<Int, Ruling>,
+) {
+  require drops_nothing(notice, before, after, rulings) and 0 <= count <= notice.later.size
 
-  if was.size > 0 { ignores_decisions(amendment, was[1..], now[1..]) }
+  spec first = before.count_by(notice.day)
+  spec start = place_of(0, notice, before)
+  spec until = place_of(count, notice, before)
+  claim start <= until <= after.entries.size
+  claim changes_of(amendment, after.entries[start..until])
+    == changes_of(amendment, before.entries[first..first + count])
+
+  if count > 0 {
+    keeps_the_changes(amendment, count - 1, notice, before, after, rulings)
+    takes_its_place(count - 1, notice, before, after, rulings)
+    spec from = place_of(count - 1, notice, before)
+    prove changes_of(amendment, after.entries[from + 1..until]).is_empty()
+    prove changes_of(amendment, after.entries[start..until])
+      == changes_of(amendment, after.entries[start..from + 1])
+  }
+}
+
+proof fn keeps_the_order(
+  count: Int,
+  notices: [Notice],
+  notice: Notice,
+  before: History,
+  after: History,
+  rulings: Map<Int, Ruling>,
+) {
+  require is_filed(before.entries, notices)
+  require drops_nothing(notice, before, after, rulings) and 0 <= count <= notice.later.size
+
+  spec start = place_of(0, notice, before)
+  spec until = place_of(count, notice, before)
+  claim start <= until <= after.entries.size
+  claim every at in start..until {
+    now = after.entries[at]
+    now.day > notice.day
+      and 1 <= now.amendment <= notices.size
+      and notices[now.amendment - 1].day == now.day
+  }
+
+  claim every at in start + 1..until {
+    after.entries[at - 1].day != after.entries[at].day
+      or after.entries[at - 1].amendment <= after.entries[at].amendment
+  }
+
+  if count > 0 {
+    keeps_the_order(count - 1, notices, notice, before, after, rulings)
+    takes_its_place(count - 1, notice, before, after, rulings)
+    if count > 1 { takes_its_place(count - 2, notice, before, after, rulings) }
+  }
 }

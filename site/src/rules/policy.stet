@@ -6,7 +6,7 @@ import ./filing { charges_none_after_it, is_filed, stays_filed }
 import ./history { History }
 import ./notice { Notice }
 import ./promises {
-  alters_nothing_unseen, charges_add_up, drops_nothing, ends_nothing_unseen, is_in_order,
+  accounts_for, is_accounted_for, place_of, alters_nothing_unseen, charges_add_up, drops_nothing, ends_nothing_unseen, is_in_order,
   is_priced_right, keeps_days_before, keeps_vehicles_apart, keeps_what_fits, leaves_the_past_paid,
   makes_its_changes, past_stays_paid,
 }
@@ -118,6 +118,17 @@ pub fn Policy.preview(self, draft: Draft) -> Preview? {
     new_total: replayed.history.premium(),
   }
 
+  spec first = replayed.first_later
+  spec after = replayed.history
+  prove every i, it in notice.later {
+    it.is_open() or is_accounted_for(it, after.entries, place_of(i, notice, @history), draft.rulings.get(first + i))
+  } by { accounts_for(it, after.entries, place_of(i, notice, @history), draft.rulings.get(first + i)) }
+  prove every i, change in draft.changes {
+    (replayed.own[i].conflict is none) == change.fits(after.versions[first + i])
+  }
+
+  prove replayed.own.all(it => it.conflict is none)
+    == every i, change in draft.changes { change.fits(after.versions[first + i]) }
   Preview { replay: replayed, notice }
 }
 

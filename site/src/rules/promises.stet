@@ -3,9 +3,10 @@
 import ./history { Entry, History }
 import ./notice { Notice }
 import ./replay {
-  Review, Ruling, alters_only_its_own, entries_before, is_raised_truly, needs_a_ruling,
+  Review, Ruling, alters_only_its_own, entries_before, is_raised_truly, is_ruled_by, needs_a_ruling,
 }
 import ./stretches { is_true_to, tiles }
+import ./terms { Change }
 
 // The days before this one keep their terms and their price.
 pub spec fn keeps_days_before(day: Int, before: History, after: History) -> Bool {
@@ -58,32 +59,37 @@ pub spec fn drops_nothing(
     and after.entries.size == place_of(notice.later.size, notice, before)
     and notice.later.size == before.entries.size - first
     and every i, listed in notice.later {
-      at = place_of(i, notice, before)
       listed.entry == before.entries[first + i]
         and is_accounted_for(
           listed,
-          after.entries[at..at + listed.entry_count()],
+          after.entries,
+          place_of(i, notice, before),
           rulings.get(first + i),
         )
     }
 }
 
-// The entry that's listed is `now` as it was, or else the administrator ruled on it, and then the
-// notice has that decision and the history has just what they decided.
-spec fn is_accounted_for(listed: Review, now: [Entry], ruling: Ruling?) -> Bool {
+// The entry that's listed is at `at` as it was, or else the administrator ruled on it, and then the
+// notice has that decision and the entries have just what they decided.
+pub spec fn is_accounted_for(listed: Review, entries: [Entry], at: Int, ruling: Ruling?) -> Bool {
+  opaque
+
   was = listed.entry
-  conflict = listed.conflict else return now == [was]
+  conflict = listed.conflict else return entries[at] == was
   made = ruling else return false
   conflict.decision == made.decision and match made.decision {
-    :rewrite(change) => now == [Entry { ..was, decision: :rewrite(change) }]
-    :split(parts) => now.size == parts.size and every n, it in now {
-      (it.amendment, it.day) == (was.amendment, was.day)
-        and it.effect() == parts[n]
-        and it.as_entered() == if n == 0 { was.as_entered() } else { none }
-    }
-    :confirm => now == [was]
-    :withdraw => now == [Entry { ..was, decision: :withdraw }]
+    :rewrite(change) => entries[at] == Entry { ..was, decision: :rewrite(change) }
+    :split(parts) => every n, part in parts { is_part_of(was, entries[at + n], part, n == 0) }
+    :confirm => entries[at] == was
+    :withdraw => entries[at] == Entry { ..was, decision: :withdraw }
   }
+}
+
+// The part is in force for the same amendment and day, and the first keeps the whole on record.
+spec fn is_part_of(was: Entry, now: Entry, part: Change, is_first: Bool) -> Bool {
+  (now.amendment, now.day) == (was.amendment, was.day)
+    and now.effect() == part
+    and now.as_entered() == if is_first { was.as_entered() } else { none }
 }
 
 // A later change that still fits when its turn comes is kept, whatever rulings the form has. Any
@@ -113,9 +119,10 @@ pub spec fn is_in_order(
   first = before.count_by(notice.day)
   not notice.changes.is_empty()
     and (every i, change in notice.changes { change.fits(after.versions[first + i]) })
-    and every i in first..before.entries.size {
-      terms = after.versions[place_of(i - first, notice, before)]
-      not needs_a_ruling(before.entries[i], before.versions[i], terms, rulings.get(i))
+    and notice.later.size == before.entries.size - first
+    and every i, _ in notice.later {
+      terms = after.versions[place_of(i, notice, before)]
+      not needs_a_ruling(before.entries[first + i], before.versions[first + i], terms, rulings.get(first + i))
     }
 }
 
@@ -158,6 +165,11 @@ pub spec fn ends_nothing_unseen(notice: Notice, before: History, after: History)
 pub spec fn leaves_the_past_paid(notice: Notice, before: History) -> Bool {
   (every it in notice.stretches { it.until > notice.day or it.new_price == it.old_price })
     and notice.new_total >= before.cost_until(notice.day)
+}
+
+pub proof fn accounts_for(listed: Review, entries: [Entry], at: Int, ruling: Ruling?) {
+  require listed.is_recorded(entries, at) and is_ruled_by(listed, ruling)
+  claim listed.is_open() or is_accounted_for(listed, entries, at, ruling)
 }
 
 pub proof fn past_stays_paid(notice: Notice, before: History, after: History) {

@@ -53,9 +53,11 @@ pub fn remedies(change: Change, found: read Terms?, terms: Terms) -> List<Decisi
   offered
 }
 
-pub spec fn fit_in_turn(changes: [Change], terms: Terms) -> Bool {
-  first = changes.first() else return true
-  first.fits(terms) and fit_in_turn(changes[1..], first.applied_to(terms))
+// Each of these fits, and will still fit once those before it have been made.
+pub spec fn fit_in_turn(parts: [Change], terms: Terms) -> Bool {
+  every n, part in parts {
+    part.fits(terms) and every k in 0..n { parts[k].leaves_room_for(part) }
+  }
 }
 
 // What's left to do of an addition or a replacement whose new car is on the policy already.
@@ -74,15 +76,14 @@ fn parts_left(change: Change, terms: Terms) -> List<Change> {
     parts.push(:set_cover(listed.car, listed.cover, wanted.cover))
   }
 
-  if listed.driver != wanted.driver and terms.has_driver(wanted.driver) {
+  if listed.driver != wanted.driver {
     parts.push(:set_driver(listed.car, listed.driver, wanted.driver))
   }
 
-  if change is :replace_vehicle(outgoing, _) and Change.remove_vehicle(outgoing).fits(terms) {
-    parts.push(:remove_vehicle(outgoing))
-  }
+  if change is :replace_vehicle(outgoing, _) { parts.push(:remove_vehicle(outgoing)) }
 
-  parts
+  // The driver may not be listed, and the outgoing car may have gone.
+  parts.filter(part => part.fits(terms))
 }
 
 // Some part of the change is left to do that wasn't among the choices that were `seen`.

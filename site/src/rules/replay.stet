@@ -1,7 +1,7 @@
 // Slots an amendment into a history, and replays the later ones on top of it.
 import json { Json }
 import ./history { Entry, History }
-import ./remedies { Decision, fit_in_turn, has_new_part, remedies }
+import ./remedies { Decision, has_new_part, remedies }
 import ./terms { Change, Problem, Terms }
 
 // The administrator's answer to a conflict, with the problem and the choices that they were looking
@@ -63,15 +63,8 @@ pub spec fn entries_before(reviews: [Review], i: Int) -> Int {
 pub spec fn Review.is_recorded(self, entries: [Entry], at: Int) -> Bool {
   0 <= at
     and at + @entry_count() <= entries.size
-    and every n in 0..@entry_count() { entries[at + n] == @outcome(n) }
-}
-
-spec fn Review.fits(self, terms: Terms) -> Bool {
-  if @conflict?.decision is some(:split(parts)) {
-    fit_in_turn(parts, terms)
-  } else {
-    @outcome(0).fits(terms)
-  }
+    and entries[at] == @outcome(0)
+    and every n in 1..@entry_count() { entries[at + n] == @outcome(n) }
 }
 
 pub fn Replay.is_settled(self) -> Bool {
@@ -79,8 +72,9 @@ pub fn Replay.is_settled(self) -> Bool {
 }
 
 fn review(entry: Entry, found: read Terms?, terms: Terms, ruling: Ruling?) -> Review {
-  claim result.entry == entry and result.fits(terms)
+  claim result.entry == entry and result.outcome(0).fits(terms)
   claim is_fair(result, found, terms, ruling)
+  claim alters_only_its_own(result, found, terms, result.outcome(0).applied_to(terms))
 
   change = entry.effect() else return Review { entry, conflict: none }
   problem = change.problem_on_replay(found, terms) else return Review { entry, conflict: none }
@@ -99,12 +93,9 @@ fn review(entry: Entry, found: read Terms?, terms: Terms, ruling: Ruling?) -> Re
 // An entry is raised just when it no longer makes sense, and settled just when it has a valid
 // ruling.
 pub spec fn is_fair(review: Review, found: read Terms?, terms: Terms, ruling: Ruling?) -> Bool {
-  opaque
-
   (review.conflict is none) == review.entry.still_fits(found, terms)
     and is_ruled_by(review, ruling)
     and is_raised_truly(review, found, terms)
-    and alters_only_its_own(review, found, terms, review.entry.applied_to(terms))
     and review.is_open() == needs_a_ruling(review.entry, found, terms, ruling)
 }
 
@@ -112,7 +103,7 @@ pub spec fn is_fair(review: Review, found: read Terms?, terms: Terms, ruling: Ru
 pub spec fn is_ruled_by(review: Review, ruling: Ruling?) -> Bool {
   conflict = review.conflict else return true
   decision = conflict.decision else return true
-  ruling == Ruling { problem: conflict.problem, decision }
+  ruling is some(made) and made.problem == conflict.problem and made.decision == decision
 }
 
 // A conflict names the change in force, what that runs into, and the choices that are on offer.
@@ -158,22 +149,38 @@ pub spec fn needs_a_ruling(
   made.problem != problem or not remedies(change, found, terms).has(made.decision)
 }
 
-fn record(edit history: History, review: Review) {
-  proved require 0 <= review.entry.day < history.length and review.fits(history.latest())
-  proved require every it in history.entries { it.day <= review.entry.day }
-  spec start = old history.entries.size
+// Reviews the entry, and appends its outcome.
+fn play_one(edit history: History, entry: Entry, found: read Terms?, ruling: Ruling?) -> Review {
+  proved require 0 <= entry.day < history.length
+    and every it in history.entries { it.day <= entry.day }
+  spec at = old history.entries.size
   claim history.length == old history.length
-  claim history.entries.size == start + review.entry_count()
-  claim history.entries[..start] == old history.entries
-  claim history.versions[..start + 1] == old history.versions
-  claim review.is_recorded(history.entries, start)
-  claim every it in history.entries { it.day <= review.entry.day }
+  claim history.entries.size == at + result.entry_count()
+  claim history.entries[..at] == old history.entries
+  claim history.versions[..at + 1] == old history.versions
+  claim result.entry == entry and result.is_recorded(history.entries, at)
+  claim every it in history.entries[at..] { (it.amendment, it.day) == (entry.amendment, entry.day) }
+  claim is_fair(result, found, history.versions[at], ruling)
+  claim alters_only_its_own(result, found, history.versions[at], history.versions[at + 1])
 
-  for n in 0..review.entry_count() { history.append(review.outcome(n)) }
+  reviewed = review(entry, found, history.latest(), ruling)
+  history.append(reviewed.outcome(0))
+  spec after_first = history.latest()
+  for n in 1..reviewed.entry_count() {
+    invariant history.entries.size == at + n and history.versions[at + 1] == after_first
+    invariant every k in 0..n { history.entries[at + k] == reviewed.outcome(k) }
+
+    // `fit_in_turn` rules this out, but a proof only knows that `fits` returns once it has run.
+    part = reviewed.outcome(n)
+    if not part.fits(history.latest()) { panic("a change's parts fit in turn") }
+    history.append(part)
+  }
+
+  reviewed
 }
 
-// Reviews each entry in turn, and appends its outcome. If the entries are on file, `found` has the
-// terms that each found there.
+// Plays each entry in turn. If the entries are on file, `found` has the terms that each found
+// there.
 fn play(
   edit history: History,
   entries: [Entry],
@@ -190,19 +197,45 @@ fn play(
   claim history.versions[..start + 1] == old history.versions
   claim history.entries[..start] == old history.entries
   claim history.entries.size == start + entries_before(result, result.size)
+  claim every now in history.entries[start..] {
+    entries.any(was => (was.amendment, was.day) == (now.amendment, now.day))
+  }
+
   claim result.size == entries.size
   claim every i, it in result {
     at = start + entries_before(result, i)
     it.entry == entries[i]
       and it.is_recorded(history.entries, at)
       and is_fair(it, found.get(i), history.versions[at], rulings(i))
+      and alters_only_its_own(it, found.get(i), history.versions[at], history.versions[at + 1])
   }
 
   var reviews = List<Review>()
   for i, entry in entries {
-    reviewed = review(entry, found.get(i), history.latest(), rulings(i))
-    record(edit history, reviewed)
+    invariant reviews.size == i and history.entries.size == start + entries_before(reviews, i)
+    invariant every k, it in reviews { it.entry == entries[k] }
+    invariant every k, it in reviews {
+      0 <= entries_before(reviews, k)
+        and start + entries_before(reviews, k) + it.entry_count() <= history.entries.size
+    }
+
+    invariant every k, it in reviews {
+      it.is_recorded(history.entries, start + entries_before(reviews, k))
+    }
+
+    invariant every k, it in reviews {
+      is_fair(it, found.get(k), history.versions[start + entries_before(reviews, k)], rulings(k))
+    }
+
+    invariant every k, it in reviews {
+      at = start + entries_before(reviews, k)
+      alters_only_its_own(it, found.get(k), history.versions[at], history.versions[at + 1])
+    }
+
+    reviewed = play_one(edit history, entry, found.get(i), rulings(i))
+    spec earlier = reviews
     reviews.push(reviewed)
+    prove every k in 0..=i { entries_before(reviews, k) == entries_before(earlier, k) }
   }
 
   reviews
@@ -227,6 +260,11 @@ pub fn replay(on_file: History, proposal: Proposal) -> Replay {
   spec end = first + proposal.changes.size
   claim after.entries[..first] == on_file.entries[..first]
   claim after.entries.size == end + entries_before(result.later, result.later.size)
+  claim every now in after.entries {
+    now.amendment == proposal.amendment
+      or on_file.entries.any(was => was.amendment == now.amendment)
+  }
+
   claim result.own.size == proposal.changes.size
   claim every i, it in result.own {
     it.entry
@@ -246,11 +284,19 @@ pub fn replay(on_file: History, proposal: Proposal) -> Replay {
         after.versions[at],
         proposal.rulings.get(first + i),
       )
+      and alters_only_its_own(
+        it,
+        on_file.versions[first + i],
+        after.versions[at],
+        after.versions[at + 1],
+      )
   }
 
   first_later = on_file.count_by(proposal.day)
   var history = on_file.through(proposal.day)
   own = play(edit history, proposal.entries(), [], _ => none)
+  prove every it in own { it.entry_count() == 1 }
+  prove every i in 0..=own.size { entries_before(own, i) == i }
   later = play(
     edit history,
     on_file.entries[first_later..],

@@ -2,7 +2,7 @@
 import icons { Icon }
 import ../desk
 import ../rules/history { Entry }
-import ../rules/replay { Conflict, Group, Replay, Ruling }
+import ../rules/replay { Conflict, Group, Replay }
 import ../wording
 import ./phrases { PhraseLines }
 
