@@ -4,7 +4,7 @@ A customer calls in September to say that she replaced her car in May, but her p
 
 1. Choose one of the three sample policies, or open a new one.
 2. Enter the effective date, or drag it along the timeline. Then change the vehicles, the drivers or the address. A sample's form can also be filled in from the customer's call.
-3. Settle each conflict, by rewriting the later change or withdrawing it.
+3. Settle each conflict, by rewriting the later change or withdrawing it. A replacement that would end a backdated cover or main driver can also be confirmed.
 4. Check the price, by stretch of days and by charge. Then review the notice, issue it and print it.
 
 There's no server. Policies, notices and half-filled forms are kept in the browser, until you press Start over. What's typed in a dialog is only kept once you accept it. The page is written in Stet, whose pages are experimental, and it has only been tried in Chromium.
@@ -14,16 +14,12 @@ There's no server. Policies, notices and half-filled forms are kept in the brows
     stet prove          # proves the claims
     stet release        # writes the site to site/dist
 
-## Questions for the owner
+## Limits
 
-The brief doesn't settle these. Each says what the page does today, and then the alternative.
-
-1. **Should a later replacement be raised if the outgoing vehicle's cover or driver has changed?** If the Ranger is put on full cover from May, and September replaced it with a Kia on liability, the Kia stays on liability with no conflict. Raising it would offer to carry the cover over.
-2. **Should one conflict take several rewrites?** If the new car is added before the later change that brought it in as a replacement, you can give it that change's cover, or its driver, or remove the old car, but only one. The rest takes another notice, and until then both cars may be charged.
-3. **Should a withdrawn change be offered again once it fits?** If a mistaken trade-in withdrew July's full cover, reversing the trade-in leaves that withdrawn, and the notice says so. It has to be entered again.
-4. **Should a driver's age or a vehicle's body be editable?** Today they have to be removed and added again, and the only driver or vehicle needs a stand-in meanwhile. If a later change lists a driver at another age than a backdated one, it can only be withdrawn.
-5. **Should a vehicle have a VIN?** Without one, a car that's removed and a new one with its plate, make and model count as one, as [described below](#vehicles-and-their-plates).
-6. **Is one desk's worth of storage enough?** The browser allows about 5 MB, which is some 80 policies with four vehicles and ten amendments each. Then nothing can be issued, and the only way to make room is Start over. One damaged policy also makes them all unreadable, and two tabs that save within milliseconds can lose a notice. The alternative is to save each policy by itself, with a way to export or delete one.
+- A withdrawn change stays withdrawn, even if the mistake behind that is reversed. It has to be entered again.
+- A driver's age and a vehicle's body can't be edited. They have to be removed and added again, and the only driver or vehicle needs a stand-in meanwhile. If a later change lists a driver at another age than a backdated one, it can only be withdrawn.
+- There's no VIN, so a car that's removed and a new one with its plate, make and model count as one, as [described below](#vehicles-and-their-plates).
+- All policies share one save, with no way to export or delete one. The browser allows about 5 MB, which is some 80 policies with four vehicles and ten amendments each. Then nothing can be issued, and the only way to make room is Start over. One damaged policy makes them all unreadable, and two tabs that save within milliseconds can lose a notice.
 
 ## The rules that it keeps
 
@@ -32,8 +28,10 @@ These are **proved** of every notice that's issued. [promises.stet](site/src/rul
 - **Every day has exactly one set of terms.** A notice's stretches cover the year with no gap and no overlap, and each day has its stretch's terms. Those always have a vehicle, list no plate or name twice, and list every vehicle's main driver.
 - **Days before the effective date never change,** in their terms or in their price. No stretch that ends before that date is charged again, and no refund takes the premium below what those days cost.
 - **A later amendment is never silently dropped.** Each of its changes stays in the history and is in the notice's record. One that still fits is kept as it was, whatever decisions are left on the form. Any other is raised, and has the decision that the administrator made. Nothing is issued while a conflict is open.
-- **A rewrite is one that was on offer.** Every offer fits, and keeps the change's aim. It may act on another vehicle, name another main driver or make only part of the change. It never brings in another vehicle, sets another cover, removes another driver or moves somewhere else.
-- **A form that's in order is accepted.** A decision settles its conflict just when it's on offer and was made about that problem. `Policy.issue` asks only for a date in the year, at least one change, changes that fit and conflicts that are settled.
+- **A later replacement never ends a backdated cover or main driver without the administrator's decision.** One that's otherwise in order is raised whenever the outgoing vehicle's cover or main driver differs both from what's on file there and from the new vehicle's. Only then can it be confirmed, which leaves it just as it stood.
+- **A change that's made in several parts keeps each of them.** Every part of that choice is in the notice's record, and is in force for the same amendment and day. From then on it's a later change like any other. Finding the parts that remain is only tested.
+- **A rewrite is one that was on offer.** Every offer fits, and keeps the change's aim. It may act on another vehicle, name another main driver or make only part of the change. It never brings in another vehicle, sets another cover, removes another driver or moves somewhere else. The one exception is a carry-over, which is the same replacement with the outgoing vehicle's cover, main driver or both.
+- **A form that's in order is accepted.** A decision settles its conflict just when it's on offer, it was made about that problem, and no new part of the change has been found since. `Policy.issue` asks only for a date in the year, at least one change, changes that fit and conflicts that are settled.
 - **A change that's written for one vehicle never takes effect on another,** unless the administrator rewrote it, and then the notice's record has that decision. Each such change in force finds the vehicle that it names on the policy, and leaves every other as it was. A driver's removal that isn't raised hands over only vehicles that it handed over before. A policy that was saved when only plates were compared is an exception, described below.
 - **The adjustment is the new total premium minus the old one, to the cent.** The adjustment is added up from the stretches, and the totals from each day's price. The table of charges comes to the same two totals. Cutting a stretch in two never moves a cent, and each is priced within a cent of its exact share of the yearly rate.
 - **The amendment's own changes go into the history as they were entered.**
@@ -48,13 +46,16 @@ These are **checked as the page runs**:
 
 - The notice that's issued is the one that was reviewed. If another tab has changed the form, nothing is issued.
 - A notice is only issued if it was saved, and nothing is saved over what can't be read. See [Saving](#saving).
+- Each part of a change still fits once those before it have been made.
 - What's saved is only read if each change in force fits where it stands, and the notices match the history. A saved notice's figures aren't worked out again.
 
 These are **only tested**:
 
 - When a change fits, what it does to the terms, and the yearly rate. Generated tests check those against [a model](site/src/rules/model.tests) that calls none of the program's functions.
 - Each amendment's own line in the table of charges. A generated test issues amendments in any order of dates, in years of 365 and 366 days, and checks each notice's conflicts, terms, stretches and charges against that model.
-- Which problem a conflict is said to have, and that the rewrites on offer include the useful ones.
+- Which problem a conflict is said to have, and that the rewrites on offer include the useful ones, such as each carry-over.
+- Which parts of an addition or a replacement remain, and whether one is new since a decision was made. Tests try every mix of the three.
+- That policies and forms which were saved before carry-overs and parts still open as they were. Page tests open four real saves.
 - Whether two vehicles are the same, and the tidying of typed names and plates.
 - That keeping a plate costs what a new plate would, given the same decisions. A generated test backdates both replacements into the same history.
 - That a policy which was saved when only plates were compared keeps its terms. A generated test checks that against a model of that rule, and a page test opens a real save.
@@ -77,6 +78,7 @@ These are **only tested**:
 - If what's saved can't be read, it's left as it is, and a warning stays up. The samples can be tried meanwhile, but nothing is saved or issued. Start over erases it.
 - What's saved outlasts a crash of the browser, apart from its last moment.
 - A save from an earlier version of the page is moved to that safer storage as the page opens, and the earlier version then no longer sees it. If there's no room for a copy, it's used where it is, and a crash can lose its last minute.
+- An earlier version of the page can't read a save that has a carry-over, a confirmation or a choice of several parts in it. It warns, and leaves the save as it is.
 - If two tabs save within a few milliseconds, one of the changes may be lost, even a notice.
 
 ## Vehicles and their plates
