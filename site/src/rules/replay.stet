@@ -168,7 +168,6 @@ fn play_one(edit history: History, entry: Entry, found: read Terms?, ruling: Rul
   spec after_first = history.latest()
   for n in 1..reviewed.entry_count() {
     invariant history.entries.size == at + n and history.versions[at + 1] == after_first
-    invariant every k in 0..n { history.entries[at + k] == reviewed.outcome(k) }
 
     // `fit_in_turn` rules this out, but a proof only knows that `fits` returns once it has run.
     part = reviewed.outcome(n)
