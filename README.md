@@ -6,6 +6,7 @@ A customer calls in September to say that she replaced her car in May, but her p
 2. Enter the effective date, or drag it along the timeline. Then change the vehicles, the drivers or the address. A sample's form can also be filled in from the customer's call.
 3. Settle each conflict, by rewriting the later change or withdrawing it. A replacement that would end a backdated cover or main driver can also be confirmed.
 4. Check the price, by stretch of days and by charge. Then review the notice, issue it and print it.
+5. If a notice turns out to be wrong, correct or reverse it from the list on file.
 
 There's no server. Policies, notices and half-filled forms are kept in the browser, until you press Start over. What's typed in a dialog is only kept once you accept it. The page is written in Stet, whose pages are experimental, and it has only been tried in Chromium.
 
@@ -16,7 +17,7 @@ There's no server. Policies, notices and half-filled forms are kept in the brows
 
 ## Limits
 
-- A withdrawn change stays withdrawn, even if the mistake behind that is reversed. It has to be entered again.
+- A withdrawn change only comes back if you correct or reverse the notice behind that, and only if it's replayed then. An opposite amendment doesn't offer it.
 - A driver's age and a vehicle's body can't be edited. They have to be removed and added again, and the only driver or vehicle needs a stand-in meanwhile. If a later change lists a driver at another age than a backdated one, it can only be withdrawn.
 - There's no VIN, so a car that's removed and a new one with its plate, make and model count as one, as [described below](#vehicles-and-their-plates).
 - All policies share one save, with no way to export or delete one. The browser allows about 5 MB, which is some 80 policies with four vehicles and ten amendments each. Then nothing can be issued, and the only way to make room is Start over. One damaged policy makes them all unreadable, and two tabs that save within milliseconds can lose a notice.
@@ -72,6 +73,24 @@ These are **only tested**:
 - The form and the notice name every part, and their cost stays on that later amendment's line. Once issued, each part is replayed as a change of its own, so a decision on one leaves the others in force.
 - A decision is asked for again if the form changes so that another part remains. One that was made in an earlier version of the page stands for as long as it's on offer.
 
+## Putting a notice right
+
+- **Each notice offers Correct and Reverse,** unless it's a reversal or has been put right already. Both ask before replacing a form that has changes, or that's putting a notice right.
+- Correct fills the form with the amendment's date, its reason and its changes now in force. It can't be issued until the date or the changes differ, and the same changes in another order don't count.
+- Reverse takes the amendment off and puts nothing in its place. A correction with no changes left is a reversal, whatever date is on the form, and a reversal that's given a change is a correction.
+- **The old amendment's changes have no effect on any day,** and are never offered again. Reversing a correction doesn't bring back the amendment that it replaced.
+- A correction on the same date keeps the old amendment's place among that day's. On another date it goes last on that day. The notice is effective from the earlier of the two dates, and every amendment after either place is replayed.
+- If a correction's replacement gives the new vehicle another cover or main driver than the outgoing one has by then, the form says so, without blocking it.
+- The new notice names the old one, and lists what's taken off and what's put in. The old amendment's charge goes to $0.00, and after that it's in neither the table of charges nor the timeline. The old notice reads as it was issued, and the list on file says which notice put it right.
+
+### Restoring a later change
+
+- **A later change is raised if the old notice rewrote, split or withdrew it, and it would now fit as it stood before.** The same goes for any notice that the old one corrected, however far back, and then it's the first of those decisions that counts. It isn't raised for that if it already stands that way.
+- The first choice restores it. The usual choices follow, or if it wouldn't otherwise be raised, one choice to leave it as it stands. The notice marks those Restored and Left as it stood. A decision is asked for again if the form changes so that restoring comes on offer.
+- A split change comes back whole, in place of all its parts. That's asked at its first part, and the others wait for the answer. With any other answer they're replayed one by one. A part that one of those notices rewrote or withdrew can be restored by itself, if the whole isn't.
+- To be offered, a change only has to fit, as one on the form does. So a replacement can be restored even though that ends a backdated cover or main driver.
+- Only a change that's replayed is offered. If a correction moved an amendment past a change and left that as it stood, reversing the correction doesn't offer it again, since days before the effective date never change.
+
 ## Saving
 
 - If the browser can't save a notice, as when its storage is full, nothing is issued and the form stays as it was. So a browser that allows no storage can't issue one.
@@ -94,10 +113,10 @@ These are **only tested**:
 ## Where the brief was silent
 
 - A policy runs for one year. Any day in it can be the effective date, whatever today is.
-- An amendment goes after any that's on file for the same day.
+- A new amendment goes after any that's on file for the same day.
 - A later change conflicts if its vehicle or driver has gone or is already there, or if it would leave the policy with no vehicle, or a vehicle with no driver. A change of cover, of main driver or of address also conflicts if it finds another than it was written for, since it would otherwise overwrite the backdated change unseen. So does a driver's removal, if they have become the main driver of another vehicle.
-- A decision is asked for again if the form changes so that it no longer answers the conflict. Once it's issued, a rewritten change is replayed as rewritten, and a withdrawn one stays withdrawn.
-- An issued notice is never edited. A mistake is put right by another amendment.
+- A decision is asked for again if the form changes so that it no longer answers the conflict. Once it's issued, a rewritten change is replayed as rewritten, and a withdrawn one stays withdrawn, unless it's restored.
+- An issued notice is never edited. A mistake is put right by another notice.
 - A driver is known by their name, ignoring case, extra spaces, invisible characters and the kind of hyphen or apostrophe. They keep one spelling all year, and one age band while they're listed.
 - Odd cents are spread over the year, so two stretches of the same length and rate can differ by a cent.
 
