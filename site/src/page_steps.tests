@@ -1,5 +1,5 @@
 // What the page tests of whole amendments do on the page, and read from it.
-import test_tabs { BrowserTab, css }
+import test_tabs { BrowserTab, css, open_tab, role }
 
 pub fn choose(tab: BrowserTab, title: Str) {
   tab.click(css(".choices .phrase > span", text: title))
@@ -34,4 +34,43 @@ pub fn issue(tab: BrowserTab) {
   tab.click("Review the notice")
   tab.click("Issue the notice")
   tab.click("Close")
+}
+
+pub fn premium(tab: BrowserTab) -> List<Text> { tab.texts(css("#on-file header b")) }
+pub fn marks(tab: BrowserTab) -> List<Text> { tab.texts(css(".later .badge")) }
+pub fn badges(tab: BrowserTab) -> List<Text> { tab.texts(css("#later .badge")) }
+pub fn adjustment(tab: BrowserTab) -> Text { figures(tab)[2..].join(": ") }
+
+// The adjustment with each choice in turn, when there's just one conflict.
+pub fn each_adjustment(tab: BrowserTab) -> List<Text> {
+  choices(tab).map(title => {
+    choose(tab, title)
+    adjustment(tab)
+  })
+}
+
+pub fn enter_the_kia(tab: BrowserTab, button: Str, cover: Str, driver: Str) {
+  tab.click(button)
+  tab.type("Cover", cover)
+  enter(tab, "Kia Niro", "5KIA300", "SUV", driver)
+}
+
+// Issues September's amendment to Maria's policy, and opens the form on May 12.
+pub fn after_september(cover: Str, driver: Str, button: Str = "Replace 4PRT918") -> BrowserTab {
+  tab = open_tab("/")
+  tab.click("Clear the form")
+  tab.click("Clear")
+  tab.type("Effective date", "2026-09-01")
+  enter_the_kia(tab, button, cover, driver)
+  issue(tab)
+  tab.type("Effective date", "2026-05-12")
+  tab
+}
+
+pub fn open_saved(saved: [u8]) -> BrowserTab {
+  tab = open_tab("/")
+  tab.store(:unsent, "desk", saved.utf8_lossy())
+  tab.reload()
+  expect tab.count(role(:alert)) == 0
+  tab
 }

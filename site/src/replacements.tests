@@ -1,39 +1,11 @@
 // Amendments that are backdated to before September's replacement of Maria's Ranger with a Kia.
-import test_tabs { BrowserTab, css, open_tab, role }
-import ./page_steps { choices, choose, enter, figures, issue, raised, spans }
+import test_tabs { BrowserTab, css }
+import ./page_steps {
+  adjustment, after_september, badges, choices, choose, each_adjustment, enter_the_kia, figures,
+  issue, marks, open_saved, premium, raised, spans,
+}
 
 with test_tabs
-
-fn premium(tab: BrowserTab) -> List<Text> { tab.texts(css("#on-file header b")) }
-fn marks(tab: BrowserTab) -> List<Text> { tab.texts(css(".later .badge")) }
-fn badges(tab: BrowserTab) -> List<Text> { tab.texts(css("#later .badge")) }
-fn adjustment(tab: BrowserTab) -> Text { figures(tab)[2..].join(": ") }
-
-// The adjustment with each choice in turn, when there's just one conflict.
-fn each_adjustment(tab: BrowserTab) -> List<Text> {
-  choices(tab).map(title => {
-    choose(tab, title)
-    adjustment(tab)
-  })
-}
-
-fn enter_the_kia(tab: BrowserTab, button: Str, cover: Str, driver: Str) {
-  tab.click(button)
-  tab.type("Cover", cover)
-  enter(tab, "Kia Niro", "5KIA300", "SUV", driver)
-}
-
-// Issues September's amendment, and opens the form on May 12.
-fn after_september(cover: Str, driver: Str, button: Str = "Replace 4PRT918") -> BrowserTab {
-  tab = open_tab("/")
-  tab.click("Clear the form")
-  tab.click("Clear")
-  tab.type("Effective date", "2026-09-01")
-  enter_the_kia(tab, button, cover, driver)
-  issue(tab)
-  tab.type("Effective date", "2026-05-12")
-  tab
-}
 
 fn ranger_on_full_cover() -> BrowserTab {
   tab = after_september("Liability", "Daniel Alvarez")
@@ -230,14 +202,6 @@ const cover_ended_form: [u8] = embed "golden/cover_ended_form.json"
 const cover_ended_issued: [u8] = embed "golden/cover_ended_issued.json"
 const one_part_form: [u8] = embed "golden/one_part_form.json"
 const one_part_issued: [u8] = embed "golden/one_part_issued.json"
-
-fn open_saved(saved: [u8]) -> BrowserTab {
-  tab = open_tab("/")
-  tab.store(:unsent, "desk", saved.utf8_lossy())
-  tab.reload()
-  expect tab.count(role(:alert)) == 0
-  tab
-}
 
 test "a saved notice that let a backdated cover end unseen still stands" {
   tab = open_saved(cover_ended_issued)
