@@ -2,6 +2,7 @@
 // costs more on an SUV than it did on the sedan that it replaced.
 import json { Json }
 import ./history { History }
+import ./places { places_for }
 import ./rates { Cents, prorate, yearly_rate }
 
 // `amendment` is none for the opening premium, and `was` is none for an amendment that's new.
@@ -10,16 +11,18 @@ pub Charge is Json
 
 pub fn Charge.difference(self) -> Cents { @now - (@was else 0) }
 
-// The opening premium, and then each amendment's charge, in order of effect.
+// The opening premium, and then each amendment's charge, in order of effect. One that has been
+// taken off keeps its place, and comes to nothing.
 pub fn compare(before: History, after: History) -> List<Charge> {
   claim every charge in result {
-    if charge.amendment is some(number) { after.entries.any(it => it.amendment == number) }
+    if charge.amendment is some(number) {
+      after.entries.any(it => it.amendment == number)
+        or before.entries.any(it => it.amendment == number)
+    }
   }
 
   claim result.sum(it => it.now) == after.cost_until(after.length)
-  claim if keeps_each_amendment(before, after) {
-    result.sum(it => it.was else 0) == before.cost_until(before.length)
-  }
+  claim result.sum(it => it.was else 0) == before.cost_until(before.length)
 
   var old_charges = by_amendment(before)
   var charges: List<Charge> = [
@@ -37,21 +40,25 @@ pub fn compare(before: History, after: History) -> List<Charge> {
       == after.cost_until(after.length)
     invariant charges.sum(it => it.was else 0) + old_charges.values().sum()
       == before.cost_until(before.length)
-    invariant if keeps_each_amendment(before, after) {
-      every key, _ in old_charges { _rest.has(key) }
-    }
 
     charges.push(Charge { amendment, day, was: old_charges.swap_remove((amendment, day)), now })
   }
 
-  prove if keeps_each_amendment(before, after) { old_charges.is_empty() }
-  charges
-}
+  for (amendment, day), was in old_charges {
+    invariant charges.sum(it => it.now) == after.cost_until(after.length)
+    invariant charges.sum(it => it.was else 0) + _rest.entry_list().sum(it => it.value)
+      == before.cost_until(before.length)
 
-pub spec fn keeps_each_amendment(before: History, after: History) -> Bool {
-  every was in before.entries {
-    after.entries.any(now => (now.amendment, now.day) == (was.amendment, was.day))
+    ahead = before.entries[..places_for(before, day, amendment).off_from]
+    at = charges.count(
+      line => line.amendment is none
+        or line.day < day
+        or ahead.any(it => it.amendment == line.amendment)
+    )
+    charges.insert(at, Charge { amendment, day, was, now: 0 })
   }
+
+  charges
 }
 
 // An amendment is charged for what it adds to the price of the rest of the year. The keys are the

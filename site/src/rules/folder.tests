@@ -60,7 +60,7 @@ fn issue_by_withdrawing(edit folder: Folder) {
     }
 
     conflict = later[at].conflict else panic("it's open")
-    folder.draft.rulings[previewed.replay.first_later + at] = Ruling {
+    folder.draft.rulings[previewed.replay.places.position(at)] = Ruling {
       problem: conflict.problem,
       decision: :withdraw,
     }

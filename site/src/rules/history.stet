@@ -91,9 +91,10 @@ pub fn History.count_by(self, day: Int) -> Size {
 
 pub fn History.terms_on(self, day: Int) -> read Terms { @versions[@count_by(day)] }
 
-// The history without the entries that take effect after this day.
-pub fn History.through(self, day: Int) -> History {
-  count = @count_by(day)
+// The history with only this many of its entries.
+pub fn History.truncated(self, count: Int) -> History {
+  require 0 <= count <= @entries.size
+
   History { length: @length, entries: @entries[..count], versions: @versions[..count + 1] }
 }
 

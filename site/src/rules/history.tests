@@ -6,7 +6,7 @@ test "a change takes effect on its own day, and the last of a day's changes wins
     history_of([(100, :move(home, flat)), (200, :move(flat, farm)), (200, :move(farm, home))])
   expect [0, 99, 100, 199, 200, 364].map(day => history.terms_on(day).address)
     == [home, home, flat, flat, home, home]
-  expect history.through(199) == history_of([(100, :move(home, flat))])
+  expect history.truncated(1) == history_of([(100, :move(home, flat))])
 }
 
 test "an entry that was rewritten or withdrawn takes effect as it was decided" {

@@ -69,7 +69,7 @@ fn settled_draft(policy: Policy, round: Round) -> Draft {
 fn first_open(policy: Policy, draft: Draft) -> (Int, Conflict)? {
   replayed = (policy.preview(draft) else panic("the day is in the year")).replay
   at = try replayed.later.find_where(it => it.is_open())
-  (replayed.first_later + at, try replayed.later[at].conflict)
+  (replayed.places.position(at), try replayed.later[at].conflict)
 }
 
 // February 29 is missing, in the middle, on the first day and on the last.

@@ -6,9 +6,9 @@ import ./filing { charges_none_after_it, is_filed, stays_filed }
 import ./history { History }
 import ./notice { Notice }
 import ./promises {
-  accounts_for, is_accounted_for, place_of, alters_nothing_unseen, charges_add_up, drops_nothing, ends_nothing_unseen, is_in_order,
-  is_priced_right, keeps_days_before, keeps_vehicles_apart, keeps_what_fits, leaves_the_past_paid,
-  makes_its_changes, past_stays_paid,
+  accounts_for, is_accounted_for, place_of, alters_nothing_unseen, charges_add_up, drops_nothing,
+  ends_nothing_unseen, is_in_order, is_priced_right, keeps_days_before, keeps_vehicles_apart,
+  keeps_what_fits, leaves_the_past_paid, makes_its_changes, past_stays_paid,
 }
 import ./rates { YearLength }
 import ./replay { Proposal, Replay, Ruling, replay }
@@ -104,7 +104,6 @@ pub fn Policy.preview(self, draft: Draft) -> Preview? {
   amendment = @notices.size + 1
   replayed =
     replay(@history, Proposal { amendment, day, changes: draft.changes, rulings: draft.rulings })
-  prove charges.keeps_each_amendment(@history, replayed.history)
   notice = Notice {
     amendment,
     day,
@@ -118,11 +117,20 @@ pub fn Policy.preview(self, draft: Draft) -> Preview? {
     new_total: replayed.history.premium(),
   }
 
-  spec first = replayed.first_later
+  spec first = replayed.places.first()
   spec after = replayed.history
   prove every i, it in notice.later {
-    it.is_open() or is_accounted_for(it, after.entries, place_of(i, notice, @history), draft.rulings.get(first + i))
-  } by { accounts_for(it, after.entries, place_of(i, notice, @history), draft.rulings.get(first + i)) }
+    it.is_open()
+      or is_accounted_for(
+        it,
+        after.entries,
+        place_of(i, notice, @history),
+        draft.rulings.get(first + i),
+      )
+  } by {
+    accounts_for(it, after.entries, place_of(i, notice, @history), draft.rulings.get(first + i))
+  }
+
   prove every i, change in draft.changes {
     (replayed.own[i].conflict is none) == change.fits(after.versions[first + i])
   }

@@ -122,7 +122,12 @@ pub spec fn is_in_order(
     and notice.later.size == before.entries.size - first
     and every i, _ in notice.later {
       terms = after.versions[place_of(i, notice, before)]
-      not needs_a_ruling(before.entries[first + i], before.versions[first + i], terms, rulings.get(first + i))
+      not needs_a_ruling(
+        before.entries[first + i],
+        before.versions[first + i],
+        terms,
+        rulings.get(first + i),
+      )
     }
 }
 

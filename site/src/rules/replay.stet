@@ -1,6 +1,7 @@
 // Slots an amendment into a history, and replays the later ones on top of it.
 import json { Json }
 import ./history { Entry, History }
+import ./places { Places, places_for }
 import ./remedies { Decision, has_new_part, remedies }
 import ./terms { Change, Problem, Terms }
 
@@ -9,22 +10,32 @@ import ./terms { Change, Problem, Terms }
 pub data Ruling { problem: Problem, decision: Decision, choices: List<Decision>? = none }
 pub Ruling is Json
 
-// An amendment that hasn't been issued. Its rulings are keyed by their entries' positions in the
-// history on file.
+// An amendment that hasn't been issued, and the one on file that it `undoes`, if any. Its rulings
+// are keyed by their entries' positions in the history on file.
 pub data Proposal {
   amendment: Int,
   day: Int,
   changes: List<Change>,
   rulings: Map<Int, Ruling> = Map(),
+  undoes: Int? = none,
 }
+
+// An entry that's to be played. If it's on file, `found` has the terms that it found there.
+pub data Turn { entry: Entry, found: Terms? = none, ruling: Ruling? = none }
 
 // A conflict is open until it has a decision.
 pub data Conflict { change: Change, problem: Problem, choices: List<Decision>, decision: Decision? }
 pub data Review { entry: Entry, conflict: Conflict? }
 
-// `own` has a review of each of the proposal's changes, and `later` one of each entry after its
-// day. The first of those is at `first_later` in the history on file.
-pub data Replay { history: History, own: List<Review>, later: List<Review>, first_later: Size }
+// `own` has a review of each of the proposal's changes, the first of which is at `first_own` in the
+// new history. `later` has one of each entry that was replayed.
+pub data Replay {
+  history: History,
+  own: List<Review>,
+  later: List<Review>,
+  places: Places,
+  first_own: Size,
+}
 
 pub fn Conflict.ruling(self, decision: Decision) -> Ruling {
   Ruling { problem: @problem, decision, choices: @choices }
@@ -71,11 +82,12 @@ pub fn Replay.is_settled(self) -> Bool {
   @own.all(it => it.conflict is none) and @later.all(it => not it.is_open())
 }
 
-fn review(entry: Entry, found: read Terms?, terms: Terms, ruling: Ruling?) -> Review {
-  claim result.entry == entry and result.outcome(0).fits(terms)
-  claim is_fair(result, found, terms, ruling)
-  claim alters_only_its_own(result, found, terms, result.outcome(0).applied_to(terms))
+fn review(turn: Turn, terms: Terms) -> Review {
+  claim result.entry == turn.entry and result.outcome(0).fits(terms)
+  claim is_fair(result, turn, terms)
+  claim alters_only_its_own(result, turn.found, terms, result.outcome(0).applied_to(terms))
 
+  Turn { entry, found, ruling } = turn
   change = entry.effect() else return Review { entry, conflict: none }
   problem = change.problem_on_replay(found, terms) else return Review { entry, conflict: none }
   choices = remedies(change, found, terms)
@@ -92,11 +104,11 @@ fn review(entry: Entry, found: read Terms?, terms: Terms, ruling: Ruling?) -> Re
 
 // An entry is raised just when it no longer makes sense, and settled just when it has a valid
 // ruling.
-pub spec fn is_fair(review: Review, found: read Terms?, terms: Terms, ruling: Ruling?) -> Bool {
-  (review.conflict is none) == review.entry.still_fits(found, terms)
-    and is_ruled_by(review, ruling)
-    and is_raised_truly(review, found, terms)
-    and review.is_open() == needs_a_ruling(review.entry, found, terms, ruling)
+pub spec fn is_fair(review: Review, turn: Turn, terms: Terms) -> Bool {
+  (review.conflict is none) == review.entry.still_fits(turn.found, terms)
+    and is_ruled_by(review, turn.ruling)
+    and is_raised_truly(review, turn.found, terms)
+    and review.is_open() == needs_a_ruling(review.entry, turn.found, terms, turn.ruling)
 }
 
 // A conflict only has a decision if the administrator made that one, about that very problem.
@@ -150,20 +162,23 @@ pub spec fn needs_a_ruling(
 }
 
 // Reviews the entry, and appends its outcome.
-fn play_one(edit history: History, entry: Entry, found: read Terms?, ruling: Ruling?) -> Review {
-  proved require 0 <= entry.day < history.length
-    and every it in history.entries { it.day <= entry.day }
+fn play_one(edit history: History, turn: Turn) -> Review {
+  proved require 0 <= turn.entry.day < history.length
+    and every it in history.entries { it.day <= turn.entry.day }
   spec at = old history.entries.size
   claim history.length == old history.length
   claim history.entries.size == at + result.entry_count()
   claim history.entries[..at] == old history.entries
   claim history.versions[..at + 1] == old history.versions
-  claim result.entry == entry and result.is_recorded(history.entries, at)
-  claim every it in history.entries[at..] { (it.amendment, it.day) == (entry.amendment, entry.day) }
-  claim is_fair(result, found, history.versions[at], ruling)
-  claim alters_only_its_own(result, found, history.versions[at], history.versions[at + 1])
+  claim result.entry == turn.entry and result.is_recorded(history.entries, at)
+  claim every it in history.entries[at..] {
+    (it.amendment, it.day) == (turn.entry.amendment, turn.entry.day)
+  }
 
-  reviewed = review(entry, found, history.latest(), ruling)
+  claim is_fair(result, turn, history.versions[at])
+  claim alters_only_its_own(result, turn.found, history.versions[at], history.versions[at + 1])
+
+  reviewed = review(turn, history.latest())
   history.append(reviewed.outcome(0))
   spec after_first = history.latest()
   for n in 1..reviewed.entry_count() {
@@ -178,60 +193,43 @@ fn play_one(edit history: History, entry: Entry, found: read Terms?, ruling: Rul
   reviewed
 }
 
-// Plays each entry in turn. If the entries are on file, `found` has the terms that each found
-// there.
-fn play(
-  edit history: History,
-  entries: [Entry],
-  found: [Terms],
-  rulings: fn(Int) -> Ruling?,
-) -> List<Review> {
-  proved require every entry in entries {
-    0 <= entry.day < history.length and every it in history.entries { it.day <= entry.day }
+// The review is of this turn, and its outcome is in the history from `at` on.
+pub spec fn is_played(review: Review, turn: Turn, history: History, at: Int) -> Bool {
+  review.entry == turn.entry
+    and review.is_recorded(history.entries, at)
+    and is_fair(review, turn, history.versions[at])
+    and alters_only_its_own(review, turn.found, history.versions[at], history.versions[at + 1])
+}
+
+fn play(edit history: History, turns: [Turn]) -> List<Review> {
+  proved require every turn in turns {
+    0 <= turn.entry.day < history.length
+      and every it in history.entries { it.day <= turn.entry.day }
   }
 
-  proved require every i in 1..entries.size { entries[i - 1].day <= entries[i].day }
+  proved require every i in 1..turns.size { turns[i - 1].entry.day <= turns[i].entry.day }
   spec start = old history.entries.size
   claim history.length == old history.length
   claim history.versions[..start + 1] == old history.versions
   claim history.entries[..start] == old history.entries
   claim history.entries.size == start + entries_before(result, result.size)
   claim every now in history.entries[start..] {
-    entries.any(was => (was.amendment, was.day) == (now.amendment, now.day))
+    turns.any(was => (was.entry.amendment, was.entry.day) == (now.amendment, now.day))
   }
 
-  claim result.size == entries.size
+  claim result.size == turns.size
   claim every i, it in result {
-    at = start + entries_before(result, i)
-    it.entry == entries[i]
-      and it.is_recorded(history.entries, at)
-      and is_fair(it, found.get(i), history.versions[at], rulings(i))
-      and alters_only_its_own(it, found.get(i), history.versions[at], history.versions[at + 1])
+    is_played(it, turns[i], history, start + entries_before(result, i))
   }
 
   var reviews = List<Review>()
-  for i, entry in entries {
+  for i, turn in turns {
     invariant reviews.size == i and history.entries.size == start + entries_before(reviews, i)
-    invariant every k, it in reviews { it.entry == entries[k] }
     invariant every k, it in reviews {
-      0 <= entries_before(reviews, k)
-        and start + entries_before(reviews, k) + it.entry_count() <= history.entries.size
+      is_played(it, turns[k], history, start + entries_before(reviews, k))
     }
 
-    invariant every k, it in reviews {
-      it.is_recorded(history.entries, start + entries_before(reviews, k))
-    }
-
-    invariant every k, it in reviews {
-      is_fair(it, found.get(k), history.versions[start + entries_before(reviews, k)], rulings(k))
-    }
-
-    invariant every k, it in reviews {
-      at = start + entries_before(reviews, k)
-      alters_only_its_own(it, found.get(k), history.versions[at], history.versions[at + 1])
-    }
-
-    reviewed = play_one(edit history, entry, found.get(i), rulings(i))
+    reviewed = play_one(edit history, turn)
     spec earlier = reviews
     reviews.push(reviewed)
     prove every k in 0..=i { entries_before(reviews, k) == entries_before(earlier, k) }
@@ -244,92 +242,86 @@ pub fn Proposal.entries(self) -> List<Entry> {
   @changes.map(written => Entry { amendment: @amendment, day: @day, written })
 }
 
-// The proposal goes after any amendment that's on file for the same day.
+pub fn Proposal.turn_at(self, position: Int, on_file: History) -> Turn {
+  Turn {
+    entry: on_file.entries[position],
+    found: on_file.versions[position],
+    ruling: @rulings.get(position),
+  }
+}
+
+// Takes off the amendment that the proposal undoes, puts the proposal in its own place, and replays
+// all that's after either.
 pub fn replay(on_file: History, proposal: Proposal) -> Replay {
   require 0 <= proposal.day < on_file.length
   spec after = result.history
-  spec first = result.first_later
-  claim after.length == on_file.length and first == on_file.count_by(proposal.day)
+  spec first = result.places.first()
+  spec passed = result.places.passed()
+  claim after.length == on_file.length
+  claim result.places == places_for(on_file, proposal.day, proposal.undoes)
 
-  // The days before the effective date keep their terms.
-  claim every day in 0..proposal.day { after.terms_on(day) == on_file.terms_on(day) }
-  claim after.versions[0] == on_file.versions[0]
-
-  // The new history has the earlier entries, the proposal's, and then every later one's outcome.
-  spec end = first + proposal.changes.size
+  // The new history has the earlier entries, and then every later one's outcome, with the
+  // proposal's entries among those.
   claim after.entries[..first] == on_file.entries[..first]
-  claim after.entries.size == end + entries_before(result.later, result.later.size)
-  claim every now in after.entries {
-    now.amendment == proposal.amendment
-      or on_file.entries.any(was => was.amendment == now.amendment)
+  claim after.versions[..first + 1] == on_file.versions[..first + 1]
+  claim after.entries.size
+    == first + proposal.changes.size + entries_before(result.later, result.later.size)
+  claim every now in after.entries[first..] {
+    (now.amendment, now.day) == (proposal.amendment, proposal.day)
+      or on_file.entries[first..].any(was => (was.amendment, was.day) == (now.amendment, now.day))
   }
 
+  claim result.first_own == first + entries_before(result.later, passed)
   claim result.own.size == proposal.changes.size
   claim every i, it in result.own {
     it.entry
         == Entry { amendment: proposal.amendment, day: proposal.day, written: proposal.changes[i] }
-      and after.entries[first + i] == it.outcome(0)
-      and (it.conflict is none) == it.entry.fits(after.versions[first + i])
+      and after.entries[result.first_own + i] == it.outcome(0)
+      and (it.conflict is none) == it.entry.fits(after.versions[result.first_own + i])
   }
 
-  claim result.later.size == on_file.entries.size - first
+  claim result.later.size == result.places.later_count()
   claim every i, it in result.later {
-    at = end + entries_before(result.later, i)
-    it.entry == on_file.entries[first + i]
-      and it.is_recorded(after.entries, at)
-      and is_fair(
-        it,
-        on_file.versions[first + i],
-        after.versions[at],
-        proposal.rulings.get(first + i),
-      )
-      and alters_only_its_own(
-        it,
-        on_file.versions[first + i],
-        after.versions[at],
-        after.versions[at + 1],
-      )
+    at = first
+      + entries_before(result.later, i)
+      + if i < passed { 0 } else { proposal.changes.size }
+    is_played(it, proposal.turn_at(result.places.position(i), on_file), after, at)
   }
 
-  first_later = on_file.count_by(proposal.day)
-  var history = on_file.through(proposal.day)
-  own = play(edit history, proposal.entries(), [], _ => none)
+  places = places_for(on_file, proposal.day, proposal.undoes)
+  turns = List.filled_by(places.later_count(), i => proposal.turn_at(places.position(i), on_file))
+  var history = on_file.truncated(places.first())
+  ahead = play(edit history, turns[..places.passed()])
+  first_own = history.entries.size
+  own = play(edit history, proposal.entries().map(entry => Turn { entry }))
   prove every it in own { it.entry_count() == 1 }
   prove every i in 0..=own.size { entries_before(own, i) == i }
-  later = play(
-    edit history,
-    on_file.entries[first_later..],
-    on_file.versions[first_later..],
-    i => proposal.rulings.get(first_later + i),
-  )
-  Replay { history, own, later, first_later }
+  behind = play(edit history, turns[places.passed()..])
+  Replay { history, own, later: ahead + behind, places, first_own }
 }
 
-// A later amendment's reviews. The first is of the entry at `position` in the history on file.
-pub data Group { amendment: Int, day: Int, position: Int, reviews: List<Review> }
+// A later amendment's reviews. The first is at `start` among the replay's later ones.
+pub data Group { amendment: Int, day: Int, start: Int, reviews: List<Review> }
 
 pub fn Replay.groups(self) -> List<Group> {
   claim result.flat_map(group => group.reviews) == @later
 
-  // A ruling is filed under the position that's shown here, so it has to be its own entry's.
+  // A ruling's position is worked out from `start`, so that has to lead to its own entry.
   claim every group in result { is_in_place(group, self) }
 
   var groups = List<Group>()
   for i, it in @later {
     invariant groups.flat_map(group => group.reviews) == @later[..i]
     invariant every group in groups { is_in_place(group, self) }
-    invariant if groups.last() is some(last) {
-      last.position + last.reviews.size == @first_later + i
-    }
+    invariant if groups.last() is some(last) { last.start + last.reviews.size == i }
 
     if groups.last()?.amendment == it.entry.amendment {
       groups[groups.size - 1].reviews.push(it)
     } else {
-      position = @first_later + i
       groups.push(Group {
         amendment: it.entry.amendment,
         day: it.entry.day,
-        position,
+        start: i,
         reviews: [it],
       })
     }
@@ -340,7 +332,6 @@ pub fn Replay.groups(self) -> List<Group> {
 
 spec fn is_in_place(group: Group, replayed: Replay) -> Bool {
   every i, it in group.reviews {
-    it.entry.amendment == group.amendment
-      and replayed.later.get(group.position + i - replayed.first_later) == it
+    it.entry.amendment == group.amendment and replayed.later.get(group.start + i) == it
   }
 }

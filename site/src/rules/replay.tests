@@ -108,7 +108,7 @@ fn deciding(history: History, proposal: Proposal, decision: Decision) -> Proposa
   at = replayed.later.find_where(it => it.is_open()) else panic("nothing was raised")
   conflict = replayed.later[at].conflict else panic("it's open")
   var answered = copy proposal
-  answered.rulings[replayed.first_later + at] = conflict.ruling(decision)
+  answered.rulings[replayed.places.position(at)] = conflict.ruling(decision)
   answered
 }
 
@@ -205,4 +205,44 @@ test "a decision outlasts a change to the form just if it's on offer, and no par
     conflict = replay(history, changed).later[0].conflict else panic("it's raised")
     expect (conflict.decision == decision) == (conflict.choices.has(decision) and not has_new_part)
   }
+}
+
+fn amendments(replayed: Replay) -> List<Int> { replayed.history.entries.map(it => it.amendment) }
+
+test "an amendment that's undone has no effect, and only those after it are replayed" {
+  replayed = replay(on_file, Proposal { amendment: 4, day: 200, changes: [], undoes: 2 })
+  expect amendments(replayed) == [1, 3] and replayed.later.map(it => it.entry.amendment) == [3]
+  expect replayed.history.terms_on(364).vehicles == [driven(civic, ann)]
+}
+
+test "a correction keeps its place on the same day, and goes last on any other" {
+  history = history_of([
+    (50, :add_driver(bo)),
+    (100, :add_driver(cy)),
+    (100, :move(home, flat)),
+    (100, :move(flat, farm)),
+    (150, :set_cover(civic, :liability, :full)),
+    (200, :add_vehicle(driven(fiat, ann))),
+  ])
+  cases: List<(Int, List<Int>, List<Int>)> = [
+    (49, [7, 1, 2, 4, 5, 6], [1, 2, 4, 5, 6]),
+    (50, [1, 7, 2, 4, 5, 6], [2, 4, 5, 6]),
+    (100, [1, 2, 7, 4, 5, 6], [4, 5, 6]),
+    (150, [1, 2, 4, 5, 7, 6], [4, 5, 6]),
+    (364, [1, 2, 4, 5, 6, 7], [4, 5, 6]),
+  ]
+  for (day, order, later) in cases {
+    changes: List<Change> = [:add_vehicle(driven(rav, ann))]
+    replayed = replay(history, Proposal { amendment: 7, day, changes, undoes: 3 })
+    expect amendments(replayed) == order and replayed.later.map(it => it.entry.amendment) == later
+    expect replayed.history.entries[replayed.first_own].amendment == 7
+  }
+}
+
+test "a correction has to fit the decisions on what it has moved past" {
+  swapped = replay(on_file, ruled(swap, cover_the_rav)).history
+  changes: List<Change> = [:set_cover(civic, :full, :collision)]
+  moved = Proposal { amendment: 5, day: 220, changes, undoes: 4 }
+  expect problems(decided(swapped, moved, :withdraw).own) == [some(:other_cover(civic, :liability))]
+  expect decided(swapped, moved, :rewrite(:set_cover(civic, :liability, :full))).is_settled()
 }

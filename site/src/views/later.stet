@@ -2,6 +2,7 @@
 import icons { Icon }
 import ../desk
 import ../rules/history { Entry }
+import ../rules/places { Places }
 import ../rules/replay { Conflict, Group, Replay }
 import ../wording
 import ./phrases { PhraseLines }
@@ -18,11 +19,13 @@ pub view LaterAmendments(replay: Replay) {
         }
       </p>
     </header>
-    for group in replay.groups() key group.amendment { <Amendment group={group}/> }
+    for group in replay.groups() key group.amendment {
+      <Amendment group={group} places={replay.places}/>
+    }
   </section>
 }
 
-view Amendment(group: Group) {
+view Amendment(group: Group, places: Places) {
   live is_open = desk.has_open_conflict(group.amendment)
 
   <article class="amendment">
@@ -40,7 +43,7 @@ view Amendment(group: Group) {
     </header>
     for i, review in group.reviews key i {
       if review.conflict is some(conflict) {
-        <Choices position={group.position + i} conflict={conflict}/>
+        <Choices position={places.position(group.start + i)} conflict={conflict}/>
       } else {
         <Kept entry={review.entry}/>
       }

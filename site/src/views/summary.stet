@@ -37,8 +37,8 @@ fn next_step() -> Str {
 fn go_to_conflict() {
   replay = desk.preview?.replay else return
   at = replay.later.find_where(it => it.is_open()) else return
-  Window.scroll_into_view("conflict-{replay.first_later + at}")
-  Window.focus("ruling-{replay.first_later + at}-0")
+  Window.scroll_into_view("conflict-{replay.places.position(at)}")
+  Window.focus("ruling-{replay.places.position(at)}-0")
 }
 
 view Sum(notice: Notice, is_provisional: Bool) {
