@@ -6,17 +6,42 @@ import ./replay { Ruling }
 import ./terms { Change }
 
 // Amendment number n has the nth notice. The history has just the changes that the notices list,
-// each on its notice's day, and those of one day are in the order that they were issued.
+// each on its notice's day, apart from those of the notices that have been put right.
 pub spec fn is_filed(entries: [Entry], notices: [Notice]) -> Bool {
-  (every i, notice in notices { notice.amendment == i + 1 and not notice.changes.is_empty() })
-    and (every entry in entries {
-      1 <= entry.amendment <= notices.size and notices[entry.amendment - 1].day == entry.day
+  (every i, notice in notices { notice.amendment == i + 1 and follows_on(notice, notices) })
+    and (every entry in entries { has_its_notice(entry, notices) })
+    and (every notice in notices {
+      is_undone(notice.amendment, notices) or changes_of(notice.amendment, entries) == notice.changes
     })
-    and (every notice in notices { changes_of(notice.amendment, entries) == notice.changes })
     and (every notice in notices { charges_none_after_it(notice) })
-    and (every i in 1..entries.size {
-      entries[i - 1].day != entries[i].day or entries[i - 1].amendment <= entries[i].amendment
+    and (every later in 0..entries.size {
+      every earlier in 0..later { are_in_order(entries[earlier], entries[later], notices) }
     })
+}
+
+// A notice either has a change, or undoes an earlier one, and then it has that one's day and rank.
+spec fn follows_on(notice: Notice, notices: [Notice]) -> Bool {
+  undone = notice.undone else return not notice.changes.is_empty()
+  if not (1 <= undone.amendment < notice.amendment) { return false }
+  was = notices[undone.amendment - 1]
+  (undone.day, undone.rank) == (was.day, was.rank()) and undone.rank <= undone.amendment
+}
+
+spec fn is_undone(amendment: Int, notices: [Notice]) -> Bool {
+  notices.any(it => it.undone?.amendment == amendment)
+}
+
+spec fn has_its_notice(entry: Entry, notices: [Notice]) -> Bool {
+  1 <= entry.amendment <= notices.size
+    and notices[entry.amendment - 1].day == entry.day
+    and not is_undone(entry.amendment, notices)
+}
+
+// The amendments of one day are in order of rank, so each one's entries are together.
+spec fn are_in_order(earlier: Entry, later: Entry, notices: [Notice]) -> Bool {
+  earlier.day != later.day
+    or earlier.amendment == later.amendment
+    or notices[earlier.amendment - 1].rank() < notices[later.amendment - 1].rank()
 }
 
 // Each charge is for this notice or one that was issued before it, so the table can name it.

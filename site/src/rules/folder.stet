@@ -27,8 +27,8 @@ pub fn Folder.new(policy: Policy, draft: Draft = Draft {}, request: Request? = n
 }
 
 pub fn Folder.add_change(edit self, change: Change) {
-  day = @policy.day_of(@draft.effective) else return
-  @draft.changes = drafting.with_change(@policy.history.terms_on(day), @draft.changes, change)
+  previewed = @policy.preview(@draft) else return
+  @draft.changes = drafting.with_change(previewed.terms_at(0), @draft.changes, change)
 }
 
 // The terms in which to look up the spelling of what's typed on the form, including those between
@@ -37,7 +37,7 @@ pub fn Folder.add_change(edit self, change: Change) {
 pub fn Folder.known_terms(self) -> List<Terms> {
   previewed = @policy.preview(@draft) else return @policy.history.versions
   history = previewed.replay.history
-  at = history.count_by(previewed.notice.day)
+  at = previewed.start + @draft.changes.size
   history.versions[at..] + history.versions[..at] + @policy.history.versions
 }
 
@@ -58,7 +58,7 @@ pub fn Folder.issue(edit self, reviewed: Notice) {
     == (old @policy.number, old @policy.holder, old @policy.start)
 
   // The rulings are for positions in the old history, so none may be left for the next amendment.
-  claim if succeeds { @draft.rulings.is_empty() }
+  claim if succeeds { @draft.rulings.is_empty() and @draft.undoes is none }
 
   var amended = copy @policy
   if amended.issue(@draft) != reviewed { fail NotReady {} }

@@ -32,6 +32,28 @@ test "a saved folder isn't read if its notices and its history disagree" {
   expect json.try_decode<Folder>(saved.replace(sound, damaged)) is none
 }
 
+test "a saved folder isn't read if a correction doesn't match the notice that it names" {
+  var policy = copy amended().policy
+  policy.issue(Draft {
+    effective: date("2026-02-01"),
+    changes: [:add_driver(Driver { ..bo, age: :adult })],
+    undoes: 1,
+  })
+
+  saved = json.encode(Folder(policy))
+  expect json.try_decode<Folder>(saved) == Folder(policy)
+
+  sound = `"undone":{"amendment":1,"day":31,"rank":1,`
+  damaged = each(
+    `"undone":{"amendment":2,"day":31,"rank":2,`,
+    `"undone":{"amendment":4,"day":31,"rank":1,`,
+    `"undone":{"amendment":1,"day":30,"rank":1,`,
+    `"undone":{"amendment":1,"day":31,"rank":0,`,
+  )
+  expect saved.contains(sound)
+  expect json.try_decode<Folder>(saved.replace(sound, damaged)) is none
+}
+
 test "a name that an older save spells two ways is spelled as it's listed" {
   var policy = new_policy()
   policy.issue(Draft {

@@ -4,11 +4,12 @@ import time { Date }
 import ./charges
 import ./filing { charges_none_after_it, is_filed, stays_filed }
 import ./history { History }
-import ./notice { Notice }
+import ./notice { Notice, Undone }
+import ./places { places_for }
 import ./promises {
-  accounts_for, is_accounted_for, place_of, alters_nothing_unseen, charges_add_up, drops_nothing,
-  ends_nothing_unseen, is_in_order, is_priced_right, keeps_days_before, keeps_vehicles_apart,
-  keeps_what_fits, leaves_the_past_paid, makes_its_changes, past_stays_paid,
+  takes_off_just_that, alters_nothing_unseen, charges_add_up, drops_nothing, ends_nothing_unseen,
+  is_in_order, is_priced_right, keeps_days_before, keeps_vehicles_apart, keeps_what_fits,
+  leaves_the_past_paid, makes_its_changes, past_stays_paid,
 }
 import ./rates { YearLength }
 import ./replay { Proposal, Replay, Ruling, replay }
@@ -17,19 +18,25 @@ import ./terms { Change, Terms }
 
 part upgrade
 
-// What's on the change form. `rulings` are as in a Proposal.
+// What's on the change form. `rulings` are as in a Proposal, and `undoes` is the number of the
+// notice that it puts right.
 pub data Draft {
   effective: Date? = none,
   reported: Date? = none,
   reason: Text = "",
   changes: List<Change> = [],
   rulings: Map<Int, Ruling> = Map(),
+  undoes: Int? = none,
 }
 
-// What issuing a draft would do. Its figures are provisional until it's ready.
-pub data Preview { replay: Replay, notice: Notice }
+// What issuing a draft would do. Its figures are provisional until it's ready. `day` is the date on
+// the form, and the form's changes begin at `start` in the new history.
+pub data Preview { replay: Replay, notice: Notice, day: Int, start: Size }
 
-pub fn Preview.is_ready(self) -> Bool { not @notice.changes.is_empty() and @replay.is_settled() }
+pub fn Preview.is_ready(self) -> Bool { @notice.is_worth_issuing() and @replay.is_settled() }
+
+// The terms that the form's change at `i` finds. One past the last, they're those that it leaves.
+pub fn Preview.terms_at(self, i: Int) -> read Terms { @replay.history.versions[@start + i] }
 
 pub data NotReady {}
 
@@ -80,8 +87,40 @@ pub fn Policy.day_of(self, date: Date?) -> Int? {
   if 0 <= day < @history.length { day } else { none }
 }
 
+// The notice that corrected or reversed this one.
+pub fn Policy.undone_by(self, amendment: Int) -> read Notice? {
+  @notices.first_where(it => it.undone?.amendment == amendment)
+}
+
+// What putting this notice right would take off. That's none for a reversal or a notice that has
+// been put right already, since neither has an entry in the history.
+pub fn Policy.to_undo(self, amendment: Int) -> Undone? {
+  rank = (try @notices.get(amendment - 1)).rank()
+  day = (try @history.entries.first_where(it => it.amendment == amendment)).day
+  places = places_for(@history, day, amendment)
+  changes = @history.entries[places.off_from..places.off_until].filter_map(it => it.effect())
+  Undone { amendment, day, rank, changes }
+}
+
+// The form with which a correction of this notice begins.
+pub fn Policy.correction(self, amendment: Int) -> Draft? {
+  undone = try @to_undo(amendment)
+  Draft {
+    effective: @date_of(undone.day),
+    reason: @notices[amendment - 1].reason,
+    changes: undone.changes,
+    undoes: amendment,
+  }
+}
+
+pub fn Policy.reversal(self, amendment: Int) -> Draft? {
+  Draft { effective: @date_of((try @to_undo(amendment)).day), undoes: amendment }
+}
+
 pub fn Policy.preview(self, draft: Draft) -> Preview? {
-  claim (result is none) == (@day_of(draft.effective) is none)
+  claim (result is none)
+    == (@day_of(draft.effective) is none
+      or (draft.undoes is some(number) and @to_undo(number) is none))
   claim if result is some(it) { is_priced_right(it.notice, @history, it.replay.history) }
   claim if result is some(it) and it.is_ready() {
     makes_its_changes(it.notice, @history, it.replay.history)
@@ -100,10 +139,20 @@ pub fn Policy.preview(self, draft: Draft) -> Preview? {
   claim if result is some(it) { charges_add_up(it.notice) }
   claim if result is some(it) { keeps_what_fits(it.notice, @history, it.replay.history) }
 
-  day = try @day_of(draft.effective)
+  form_day = try @day_of(draft.effective)
+  undone: Undone? = if draft.undoes is some(number) { try @to_undo(number) } else { none }
+
+  // With no changes left a correction is a reversal, whatever date is on the form.
+  day = if draft.changes.is_empty() and undone is some(it) { it.day } else { form_day }
   amendment = @notices.size + 1
-  replayed =
-    replay(@history, Proposal { amendment, day, changes: draft.changes, rulings: draft.rulings })
+  replayed = replay(@history, Proposal {
+    amendment,
+    day,
+    changes: draft.changes,
+    rulings: draft.rulings,
+    undoes: draft.undoes,
+  })
+
   notice = Notice {
     amendment,
     day,
@@ -115,29 +164,11 @@ pub fn Policy.preview(self, draft: Draft) -> Preview? {
     charges: charges.compare(@history, replayed.history),
     old_total: @history.premium(),
     new_total: replayed.history.premium(),
+    undone,
   }
 
-  spec first = replayed.places.first()
-  spec after = replayed.history
-  prove every i, it in notice.later {
-    it.is_open()
-      or is_accounted_for(
-        it,
-        after.entries,
-        place_of(i, notice, @history),
-        draft.rulings.get(first + i),
-      )
-  } by {
-    accounts_for(it, after.entries, place_of(i, notice, @history), draft.rulings.get(first + i))
-  }
-
-  prove every i, change in draft.changes {
-    (replayed.own[i].conflict is none) == change.fits(after.versions[first + i])
-  }
-
-  prove replayed.own.all(it => it.conflict is none)
-    == every i, change in draft.changes { change.fits(after.versions[first + i]) }
-  Preview { replay: replayed, notice }
+  start = if day == form_day { replayed.first_own } else { replayed.history.count_by(form_day) }
+  Preview { replay: replayed, notice, day: form_day, start }
 }
 
 pub fn Policy.issue(edit self, draft: Draft) -> ignorable Notice {
@@ -148,8 +179,17 @@ pub fn Policy.issue(edit self, draft: Draft) -> ignorable Notice {
     (old self).preview(draft) is some(it) and result == it.notice and @history == it.replay.history
   }
 
+  claim if succeeds { @notices == old @notices + [result] }
   claim if succeeds {
-    @notices == old @notices + [result] and @day_of(draft.effective) == result.day
+    if result.is_reversal() {
+      result.undone?.day == result.day
+    } else {
+      @day_of(draft.effective) == result.day
+    }
+  }
+
+  claim if succeeds {
+    result.undone?.amendment == draft.undoes and takes_off_just_that(result, before)
   }
 
   claim if succeeds {
@@ -160,7 +200,7 @@ pub fn Policy.issue(edit self, draft: Draft) -> ignorable Notice {
     result.reported == draft.reported and result.reason == draft.reason.trim()
   }
 
-  claim if succeeds { keeps_days_before(result.day, before, @history) }
+  claim if succeeds { keeps_days_before(result.effective_day(), before, @history) }
   claim if succeeds { drops_nothing(result, before, @history, draft.rulings) }
   claim if succeeds { keeps_what_fits(result, before, @history) }
   claim if succeeds { keeps_vehicles_apart(@history) }

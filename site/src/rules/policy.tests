@@ -1,4 +1,4 @@
-import ./fixtures { ann, bo, civic, date, driven, flat, home, new_policy, opening, rav }
+import ./fixtures { ann, bo, civic, cy, date, driven, flat, home, new_policy, opening, rav }
 import ./remedies { Decision }
 
 // From October 20, which leaves a fifth of the year, the Civic has full cover.
@@ -87,4 +87,81 @@ test "a policy ends the day before its date comes round, whichever day it starts
     expect [start.plus_days(-1), some(start), last, some(next_start)].map(it => policy.day_of(it))
       == [none, some(0), some(length - 1), none]
   }
+}
+
+fn correction(policy: Policy, amendment: Int) -> Draft {
+  policy.correction(amendment) else panic("it can be corrected")
+}
+
+fn reversal(policy: Policy, amendment: Int) -> Draft {
+  policy.reversal(amendment) else panic("it can be reversed")
+}
+
+test "a correction begins with the changes now in force, and has to alter those or the date" {
+  var policy = new_policy(), draft = copy swap
+  changes: List<Change> = [:set_cover(civic, :liability, :full), :add_driver(bo)]
+  policy.issue(Draft {
+    effective: date("2026-10-20"),
+    reported: date("2026-11-01"),
+    reason: "Winter",
+    changes,
+  })
+
+  rewritten = Change.set_cover(rav, :liability, :full)
+  draft.rulings[0] = Ruling { problem: :car_missing(civic), decision: :rewrite(rewritten) }
+  policy.issue(draft)
+
+  filled = correction(policy, 1)
+  expect filled == Draft {
+    effective: date("2026-10-20"),
+    reason: "Winter",
+    changes: [rewritten, :add_driver(bo)],
+    undoes: 1,
+  }
+
+  expect policy.issue(Draft { ..filled, reason: "Snow" }) fails NotReady {}
+  expect policy.issue(Draft { ..filled, changes: filled.changes.reversed() }) fails NotReady {}
+  expect policy.issue(
+    each(
+      Draft { ..filled, effective: date("2026-10-21") },
+      Draft { ..filled, changes: [rewritten] },
+      Draft { ..filled, changes: [rewritten, :add_driver(cy)] },
+    )
+  ) succeeds
+}
+
+test "a correction is effective from the earlier of its two dates" {
+  var policy = upgraded()
+  (moved_to, effective, cents) = each(("2026-03-15", 73, 288_00), ("2026-12-31", 292, 1_31 - 96_00))
+  notice = policy.issue(Draft { ..correction(policy, 1), effective: date(moved_to) })
+  expect (notice.amendment, notice.effective_day(), notice.adjustment()) == (2, effective, cents)
+  expect policy.notices[0] == upgraded().notices[0] and policy.undone_by(1) == notice
+}
+
+test "a correction with no changes left is a reversal, whatever its date" {
+  var policy = upgraded(), reversed = upgraded()
+  effective = date(each("2026-01-01", "2026-10-20", "2026-12-31"))
+  notice = policy.issue(Draft { ..correction(policy, 1), effective, changes: [] })
+  expect notice == reversed.issue(reversal(reversed, 1)) and notice.is_reversal()
+  expect (notice.effective_day(), notice.adjustment()) == (292, -96_00)
+}
+
+test "a notice is put right only once, and reversing a correction brings nothing back" {
+  var policy = upgraded()
+  again = reversal(policy, 1)
+  policy.issue(Draft { ..correction(policy, 1), effective: date("2026-03-15") })
+  expect policy.issue(again) fails NotReady {}
+  policy.issue(reversal(policy, 2))
+  expect policy.history == new_policy().history
+  for amendment in 0..=4 {
+    expect policy.correction(amendment) is none and policy.reversal(amendment) is none
+  }
+}
+
+test "an amendment can be reversed though all of it has been withdrawn" {
+  var policy = upgraded(), draft = copy swap
+  draft.rulings[0] = Ruling { problem: :car_missing(civic), decision: :withdraw }
+  policy.issue(draft)
+  notice = policy.issue(each(reversal(policy, 1), correction(policy, 1)))
+  expect notice.is_reversal() and notice.adjustment() == 0
 }

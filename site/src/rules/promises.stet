@@ -2,6 +2,7 @@
 // `Policy.issue` claims each of these, and the lemmas are the steps that its proof needs.
 import ./history { Entry, History }
 import ./notice { Notice }
+import ./places { Places, places_for }
 import ./replay {
   Review, Ruling, alters_only_its_own, entries_before, is_raised_truly, is_ruled_by, needs_a_ruling,
 }
@@ -33,39 +34,65 @@ pub spec fn charges_add_up(notice: Notice) -> Bool {
     and notice.charges.sum(it => it.now) == notice.new_total
 }
 
-// Each of the notice's own changes is in force from its day, just as it was entered.
-pub spec fn makes_its_changes(notice: Notice, before: History, after: History) -> Bool {
-  every i, written in notice.changes {
-    after.entries[before.count_by(notice.day) + i]
-      == Entry { amendment: notice.amendment, day: notice.day, written }
-  }
+// Where the notice's amendment goes, and what it takes off. `places_for` claims what those are.
+pub spec fn places_of(notice: Notice, before: History) -> Places {
+  places_for(before, notice.day, notice.undone?.amendment)
+}
+
+// Where the notice's later change at `i` was on file.
+pub spec fn position_of(i: Int, notice: Notice, before: History) -> Int {
+  places_of(notice, before).position(i)
+}
+
+// Where the notice's own changes begin in the new history.
+pub spec fn own_place(notice: Notice, before: History) -> Int {
+  places = places_of(notice, before)
+  places.first() + entries_before(notice.later, places.passed())
 }
 
 // Where the notice's later change at `i` is in the new history. Each part of a change that's split
 // has a place of its own.
 pub spec fn place_of(i: Int, notice: Notice, before: History) -> Int {
-  before.count_by(notice.day) + notice.changes.size + entries_before(notice.later, i)
+  places = places_of(notice, before)
+  own_count = if i < places.passed() { 0 } else { notice.changes.size }
+  places.first() + own_count + entries_before(notice.later, i)
 }
 
-// The entries up to the effective date are untouched, and each later one is accounted for.
+// Each of the notice's own changes is in force from its day, just as it was entered.
+pub spec fn makes_its_changes(notice: Notice, before: History, after: History) -> Bool {
+  every i, written in notice.changes {
+    after.entries[own_place(notice, before) + i]
+      == Entry { amendment: notice.amendment, day: notice.day, written }
+  }
+}
+
+// What's taken off belongs to the amendment that the notice names, and the notice lists it with its
+// date. An ordinary amendment takes off nothing.
+pub spec fn takes_off_just_that(notice: Notice, before: History) -> Bool {
+  places = places_of(notice, before)
+  taken_off = before.entries[places.off_from..places.off_until]
+  undone = notice.undone else return taken_off.is_empty()
+  not taken_off.is_empty()
+    and (every it in taken_off { (it.amendment, it.day) == (undone.amendment, undone.day) })
+    and undone.changes == taken_off.filter_map(it => it.effect())
+}
+
+// The entries before both places are untouched. Each of the rest is taken off or accounted for.
 pub spec fn drops_nothing(
   notice: Notice,
   before: History,
   after: History,
   rulings: Map<Int, Ruling>,
 ) -> Bool {
-  first = before.count_by(notice.day)
+  places = places_of(notice, before)
+  first = places.first()
   after.entries[..first] == before.entries[..first]
     and after.entries.size == place_of(notice.later.size, notice, before)
-    and notice.later.size == before.entries.size - first
+    and first + (places.off_until - places.off_from) + notice.later.size == before.entries.size
     and every i, listed in notice.later {
-      listed.entry == before.entries[first + i]
-        and is_accounted_for(
-          listed,
-          after.entries,
-          place_of(i, notice, before),
-          rulings.get(first + i),
-        )
+      position = position_of(i, notice, before)
+      listed.entry == before.entries[position]
+        and is_accounted_for(listed, after.entries, place_of(i, notice, before), rulings.get(position))
     }
 }
 
@@ -95,20 +122,20 @@ spec fn is_part_of(was: Entry, now: Entry, part: Change, is_first: Bool) -> Bool
 // A later change that still fits when its turn comes is kept, whatever rulings the form has. Any
 // other is raised for what's really wrong with it, and gets one of the decisions on offer.
 pub spec fn keeps_what_fits(notice: Notice, before: History, after: History) -> Bool {
-  first = before.count_by(notice.day)
   every i, listed in notice.later {
-    was = before.entries[first + i]
+    position = position_of(i, notice, before)
+    was = before.entries[position]
     at = place_of(i, notice, before)
-    if was.still_fits(before.versions[first + i], after.versions[at]) {
+    if was.still_fits(before.versions[position], after.versions[at]) {
       listed.conflict is none and after.entries[at] == was
     } else {
       listed.conflict is not none
-        and is_raised_truly(listed, before.versions[first + i], after.versions[at])
+        and is_raised_truly(listed, before.versions[position], after.versions[at])
     }
   }
 }
 
-// All that it takes to be issued: there's a change, each of the notice's own fits when its turn
+// All that it takes to be issued: it alters something, each of the notice's own fits when its turn
 // comes, and each later one either fits or has a valid ruling.
 pub spec fn is_in_order(
   notice: Notice,
@@ -116,18 +143,13 @@ pub spec fn is_in_order(
   after: History,
   rulings: Map<Int, Ruling>,
 ) -> Bool {
-  first = before.count_by(notice.day)
-  not notice.changes.is_empty()
-    and (every i, change in notice.changes { change.fits(after.versions[first + i]) })
-    and notice.later.size == before.entries.size - first
+  notice.is_worth_issuing()
+    and (every i, change in notice.changes { change.fits(after.versions[own_place(notice, before) + i]) })
+    and notice.later.size == places_of(notice, before).later_count()
     and every i, _ in notice.later {
+      position = position_of(i, notice, before)
       terms = after.versions[place_of(i, notice, before)]
-      not needs_a_ruling(
-        before.entries[first + i],
-        before.versions[first + i],
-        terms,
-        rulings.get(first + i),
-      )
+      not needs_a_ruling(before.entries[position], before.versions[position], terms, rulings.get(position))
     }
 }
 
@@ -143,12 +165,12 @@ pub spec fn keeps_vehicles_apart(history: History) -> Bool {
 
 // A later change that isn't raised alters no vehicle but those that it was written for.
 pub spec fn alters_nothing_unseen(notice: Notice, before: History, after: History) -> Bool {
-  first = before.count_by(notice.day)
   every i, listed in notice.later {
+    position = position_of(i, notice, before)
     at = place_of(i, notice, before)
     alters_only_its_own(
       listed,
-      before.versions[first + i],
+      before.versions[position],
       after.versions[at],
       after.versions[at + 1],
     )
@@ -157,19 +179,19 @@ pub spec fn alters_nothing_unseen(notice: Notice, before: History, after: Histor
 
 // A later replacement only ends a backdated cover or main driver by the administrator's decision.
 pub spec fn ends_nothing_unseen(notice: Notice, before: History, after: History) -> Bool {
-  first = before.count_by(notice.day)
   every i, listed in notice.later {
+    position = position_of(i, notice, before)
     at = place_of(i, notice, before)
-    if before.entries[first + i].effect() is some(change) and listed.conflict?.decision is none {
-      change.ends_nothing_backdated(before.versions[first + i], after.versions[at])
+    if before.entries[position].effect() is some(change) and listed.conflict?.decision is none {
+      change.ends_nothing_backdated(before.versions[position], after.versions[at])
     }
   }
 }
 
 // Nobody is billed again for days before the effective date, or gets back what they paid for them.
 pub spec fn leaves_the_past_paid(notice: Notice, before: History) -> Bool {
-  (every it in notice.stretches { it.until > notice.day or it.new_price == it.old_price })
-    and notice.new_total >= before.cost_until(notice.day)
+  (every it in notice.stretches { it.until > notice.effective_day() or it.new_price == it.old_price })
+    and notice.new_total >= before.cost_until(notice.effective_day())
 }
 
 pub proof fn accounts_for(listed: Review, entries: [Entry], at: Int, ruling: Ruling?) {
@@ -178,8 +200,8 @@ pub proof fn accounts_for(listed: Review, entries: [Entry], at: Int, ruling: Rul
 }
 
 pub proof fn past_stays_paid(notice: Notice, before: History, after: History) {
-  require 0 <= notice.day < before.length
-  require keeps_days_before(notice.day, before, after) and is_priced_right(notice, before, after)
+  require 0 <= notice.effective_day() < before.length
+  require keeps_days_before(notice.effective_day(), before, after) and is_priced_right(notice, before, after)
   claim leaves_the_past_paid(notice, before)
 
   prove every it in notice.stretches { it.from >= 0 }
@@ -187,9 +209,9 @@ pub proof fn past_stays_paid(notice: Notice, before: History, after: History) {
     it.was == before.terms_on(it.from) and it.now == after.terms_on(it.from)
   }
 
-  prove every it in notice.stretches { it.until > notice.day or it.was == it.now }
-  prove every end in 0..=notice.day { after.cost_until(end) == before.cost_until(end) }
-  prove every end in notice.day..=after.length {
-    after.cost_until(end) >= after.cost_until(notice.day)
+  prove every it in notice.stretches { it.until > notice.effective_day() or it.was == it.now }
+  prove every end in 0..=notice.effective_day() { after.cost_until(end) == before.cost_until(end) }
+  prove every end in notice.effective_day()..=after.length {
+    after.cost_until(end) >= after.cost_until(notice.effective_day())
   }
 }
