@@ -108,7 +108,7 @@ view Workspace() {
       if desk.folder.request is some(request) { <RequestNote request={request}/> }
       <ChangeForm/>
       if desk.preview is some(it) {
-        <TermsEditor day={it.notice.day} terms={it.replay.history.terms_on(it.notice.day)}/>
+        <TermsEditor day={it.day} terms={it.terms_at(it.notice.changes.size)}/>
       }
     </div>
     <div class="effects">

@@ -1,8 +1,32 @@
 // Correcting and reversing the notices on file.
-import test_tabs { css }
-import ./page_steps { adjustment, issue, marks, open_saved, premium }
+import test_tabs { BrowserTab, css, open_tab }
+import ./page_steps {
+  adjustment, after_september, choices, choose, figures, issue, marks, open_saved, premium, raised,
+}
 
 with test_tabs
+
+fn form(tab: BrowserTab) -> List<Text> {
+  tab.texts(css("#change-form h3, .changes .phrase > span"))
+}
+
+fn next_step(tab: BrowserTab) -> List<Text> { tab.texts(css(".summary p")) }
+
+fn offers(tab: BrowserTab, number: Int) -> List<Text> {
+  tab.texts(css("#on-file li:nth-child({number}) .actions > *"))
+}
+
+const cover_the_rav4 = "Put the Toyota RAV4 on full cover"
+const withdraw = "Withdraw this change"
+const the_swap = "Replace the Honda Civic with the Toyota RAV4"
+
+// Issues Maria's swap as notice 4, with this decision on July's full cover.
+fn after_the_swap(decision: Str) -> BrowserTab {
+  tab = open_tab("/")
+  choose(tab, decision)
+  issue(tab)
+  tab
+}
 
 // Maria's folder, as it was saved by the page that couldn't put a notice right. In the first,
 // notice 4 swaps the Civic for the RAV4 and withdraws July's full cover. In the second, notice 5
@@ -23,4 +47,115 @@ test "a saved form still has its decision on a part of a split" {
   expect tab.texts(css("#change-form h3")) == ["New amendment"]
   issue(tab)
   expect premium(tab) == ["$2,491.86"]
+}
+
+test "Correct fills the form, which says what it puts right until it's cleared" {
+  tab = after_the_swap(cover_the_rav4)
+  expect offers(tab, 2) == ["Correct", "Reverse", "Read"]
+  tab.click("Correct notice 2")
+  tab.reload()
+  expect form(tab) == ["Correcting notice 2", "Add Leo Alvarez as a driver", cover_the_rav4]
+  expect ["Effective date", "Reported on", "Reason"].map(it => tab.value(it))
+    == ["2026-07-15", "", "Leo has passed his driving test"]
+
+  tab.type("Reason", "Another reason isn't enough")
+  expect tab.is_disabled("Review the notice")
+  expect next_step(tab) == ["Alter the date or the changes to correct this notice."]
+  tab.type("Effective date", "")
+  expect form(tab)[0] == "Correcting notice 2"
+
+  tab.click("Clear the form")
+  tab.click("Clear")
+  expect form(tab) == ["New amendment"]
+}
+
+test "Correct and Reverse ask before they replace a form that has been begun" {
+  tab = open_tab("/")
+  (button, title) =
+    each(("Correct notice 3", "Correcting notice 3"), ("Reverse notice 3", "Reversing notice 3"))
+  tab.click(button)
+  tab.click("Cancel")
+  expect form(tab) == ["New amendment", the_swap]
+  tab.click(button)
+  tab.click("Replace")
+  expect form(tab)[0] == title and not tab.is_visible("Fill in the form from this call")
+  tab.click("Reverse notice 1")
+  expect tab.is_visible("Replace the form?")
+}
+
+test "a correction with no changes left is a reversal, and neither notice can then be put right" {
+  tab = after_the_swap(cover_the_rav4)
+  tab.click("Correct notice 3")
+  tab.type("Effective date", "2026-01-01")
+  tab.click("Take back: Move to 220 Harbor Street")
+  expect form(tab) == ["Reversing notice 3"] and adjustment(tab) == "Refund: $214.98"
+  expect tab.texts(css(".taken-off > *"))
+    == ["Its amendment of Aug 24, 2026 is taken off.", "Move to 220 Harbor Street"]
+  issue(tab)
+  expect form(tab) == ["New amendment"]
+  expect (offers(tab, 3), offers(tab, 5)) == (["Reversed by notice 5", "Read"], ["Read"])
+  expect tab.is_visible("Effective Aug 24, 2026 · Reverses notice 3")
+}
+
+test "a notice that another tab has put right meanwhile doesn't replace the form" {
+  (slow, quick) = (open_tab("/"), open_tab("/"))
+  slow.click("Correct notice 3")
+  quick.click("Reverse notice 3")
+  quick.click("Replace")
+  issue(quick)
+  slow.click("Replace")
+  expect form(slow) == ["New amendment"] and offers(slow, 3) == ["Reversed by notice 4", "Read"]
+}
+
+test "a correction has to fit its new date, and a reversal raises what relied on it" {
+  tab = open_tab("/")
+  tab.click("Tom Okafor")
+  tab.click("Correct notice 2")
+  tab.type("Effective date", "2026-02-15")
+  expect tab.has_text(css(".misfit"), "Ada Okafor isn’t on the policy on that day.")
+  expect not tab.is_visible("Review the notice")
+  expect next_step(tab) == ["One of your changes makes no sense on this date."]
+
+  tab.click("Clear the form")
+  tab.click("Clear")
+  tab.click("Reverse notice 1")
+  choose(tab, "Add the Mazda MX-5 for Tom Okafor")
+  expect choices(tab)
+    == ["Add the Mazda MX-5 for Tom Okafor", withdraw, "Put the Mazda MX-5 on full cover", withdraw]
+  tab.click(css(".clash[aria-label^='Put the Toyota Yaris'] label:last-child"))
+  expect tab.texts(css(".kept"))
+    == ["Put the Mazda MX-5 on full cover (8ZMX005 · was on collision)"]
+  expect figures(tab) == ["$3,944.98", "$2,262.25", "Refund", "$1,682.73"]
+}
+
+test "a correction on the same date stays ahead of that day's later amendment" {
+  tab = after_september("Liability", "Daniel Alvarez", button: "Add a vehicle")
+  tab.type("Effective date", "2026-09-01")
+  tab.type("Cover of 5KIA300", "Full cover")
+  issue(tab)
+  expect premium(tab) == ["$2,302.06"]
+
+  tab.click("Correct notice 4")
+  expect tab.value("Cover of 5KIA300") == "liability"
+  tab.type("Main driver of 5KIA300", "Leo Alvarez")
+  expect form(tab) == ["Correcting notice 4", "Add the Kia Niro for Leo Alvarez"]
+  expect raised(tab).is_empty() and adjustment(tab) == "Extra premium: $347.27"
+  issue(tab)
+  tab.reload()
+  expect offers(tab, 4) == ["Corrected by notice 6", "Read"]
+  tab.click("Read notice 6")
+  expect tab.texts(css(".later .change"))
+    == ["Put the Kia Niro on full cover (5KIA300 · was on liability)"]
+  expect marks(tab) == ["Kept"]
+}
+
+test "a reversed amendment's changes are never offered again" {
+  tab = after_the_swap(withdraw)
+  tab.click("Reverse notice 2")
+  expect adjustment(tab) == "Refund: $83.83"
+  issue(tab)
+  tab.click("Reverse notice 4")
+  expect raised(tab).is_empty()
+  expect tab.texts(css(".kept")) == ["Move to 220 Harbor Street (City · from 14 Alder Lane)"]
+  expect figures(tab) == ["$1,469.31", "$1,364.60", "Refund", "$104.71"]
 }

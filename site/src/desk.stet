@@ -80,6 +80,15 @@ pub fn set_reason(reason: Str) { change_folder(it => it.draft.reason = reason) }
 pub fn set_draft(draft: Draft) { change_folder(it => it.draft = draft) }
 pub fn add_change(change: Change) { change_folder(it => it.add_change(change)) }
 
+// Another tab may have put the notice right by now, and then the form is left as it is.
+pub fn begin_correction(amendment: Int) {
+  change_folder(it => if it.policy.correction(amendment) is some(draft) { it.draft = draft })
+}
+
+pub fn begin_reversal(amendment: Int) {
+  change_folder(it => if it.policy.reversal(amendment) is some(draft) { it.draft = draft })
+}
+
 pub fn take_back(position: Size) {
   change_folder(it => if position < it.draft.changes.size { _ = it.draft.changes.remove(position) })
 }

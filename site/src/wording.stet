@@ -143,13 +143,22 @@ fn carry_over(written: Vehicle, got: Vehicle) -> Phrase {
   }
 }
 
-// An amendment goes by its reason, or if it has none, by its first change.
+// An amendment goes by its reason, or if it has none, by its first change or what it reverses.
 pub fn heading(notice: Notice) -> Text {
-  if notice.reason.is_empty() and notice.changes.first() is some(first) {
-    return change(first).title
-  }
+  if not notice.reason.is_empty() { return notice.reason }
+  if notice.changes.first() is some(first) { return change(first).title }
+  undone = notice.undone else panic("a notice that has no changes is a reversal")
+  "Reversal of notice {undone.amendment}"
+}
 
-  notice.reason
+pub table Redress | under_way: Str | does: Str | done: Str {
+  correction | "Correcting" | "Corrects" | "Corrected"
+  reversal | "Reversing" | "Reverses" | "Reversed"
+}
+
+// How a notice is put right, given the changes that take its place.
+pub fn redress(changes: [Change]) -> Redress {
+  if changes.is_empty() { :reversal } else { :correction }
 }
 
 pub fn from_to(was: Str, now: Str) -> Text {

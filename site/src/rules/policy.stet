@@ -29,6 +29,9 @@ pub data Draft {
   undoes: Int? = none,
 }
 
+// It has something to put in, or a notice to put right.
+pub fn Draft.is_begun(self) -> Bool { not @changes.is_empty() or @undoes is not none }
+
 // What issuing a draft would do. Its figures are provisional until it's ready. `day` is the date on
 // the form, and the form's changes begin at `start` in the new history.
 pub data Preview { replay: Replay, notice: Notice, day: Int, start: Size }

@@ -12,6 +12,19 @@
   button { justify-self: start; margin-top: .3rem }
 }
 
+#change-form { outline: 0 }
+
+.taken-off {
+  display: grid;
+  padding: .5rem .75rem;
+  border-radius: var(--radius);
+  background: var(--secondary);
+  font-size: .92rem;
+  overflow-wrap: anywhere;
+
+  del { color: var(--muted-foreground) }
+}
+
 .changes {
   display: grid;
   gap: .4rem;

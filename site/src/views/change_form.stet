@@ -5,6 +5,7 @@ import time { Date }
 import widgets/dialog
 import ../desk
 import ../rules/folder { Request }
+import ../rules/notice { Undone }
 import ../rules/policy { Draft }
 import ../wording
 import ./phrases { PhraseLines }
@@ -16,7 +17,7 @@ pub view RequestNote(request: Request) {
       if request.draft.reported is some(date) { "The customer called on {locale.date(date)}" }
     </figcaption>
     <blockquote>"“{request.message}”"</blockquote>
-    if desk.draft.changes.is_empty() {
+    if not desk.draft.is_begun() {
       <button on.click={desk.set_draft(request.draft)}>"Fill in the form from this call"</button>
     }
   </figure>
@@ -37,13 +38,20 @@ pub view ChangeForm() {
     }
   }
 
-  <section class="panel" id="change-form">
+  <section class="panel" id="change-form" tabindex="-1">
     <header>
-      <h3>"New amendment"</h3>
+      <h3>
+        if desk.draft.undoes is some(number) {
+          "{wording.redress(desk.draft.changes).under_way} notice {number}"
+        } else {
+          "New amendment"
+        }
+      </h3>
       <button class="link" disabled={desk.draft == Draft {}} on.click={clear()}>
         "Clear the form"
       </button>
     </header>
+    if desk.preview?.notice.undone is some(undone) { <TakenOff undone={undone}/> }
     <div class="pair">
       <DateField
         label="Effective date"
@@ -59,6 +67,13 @@ pub view ChangeForm() {
     <label>"Reason" <input value={desk.draft.reason} on.input={desk.set_reason(value)}/></label>
     <Changes/>
   </section>
+}
+
+view TakenOff(undone: Undone) {
+  <div class="taken-off">
+    <p>"Its amendment of {wording.long_day(desk.policy, undone.day)} is taken off."</p>
+    for i, change in undone.changes key i { <del>{wording.change(change).title}</del> }
+  </div>
 }
 
 // The field has a var of its own, so that a date that's half typed isn't wiped.
@@ -79,6 +94,8 @@ view Changes() {
     <p class="muted">
       if desk.preview is none {
         "Start with the date on which the change really happened."
+      } else if desk.draft.undoes is not none {
+        "Nothing is put in its place, unless you make a change below."
       } else {
         "Now change the vehicles, the drivers or the address below."
       }

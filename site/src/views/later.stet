@@ -14,6 +14,8 @@ pub view LaterAmendments(replay: Replay) {
       <p>
         if replay.later.is_empty() {
           "There are none after this date, so nothing needs replaying."
+        } else if desk.draft.undoes is some(number) {
+          "Each is replayed without amendment {number}, in order."
         } else {
           "Each is replayed on top of the new one, in order."
         }

@@ -8,7 +8,7 @@ pub view Summary() {
   live conflicts = desk.open_conflicts.size
 
   <footer class="summary">
-    if desk.preview is some(it) and not it.notice.changes.is_empty() {
+    if desk.preview is some(it) and desk.draft.is_begun() {
       <Sum notice={it.notice} is_provisional={not it.is_ready()}/>
     }
     <p role="status">{next_step()}</p>
@@ -26,7 +26,11 @@ pub view Summary() {
 
 fn next_step() -> Str {
   preview = desk.preview else return "Choose an effective date within the policy’s year."
-  if preview.notice.changes.is_empty() { return "Change a vehicle, a driver or the address." }
+  if not desk.draft.is_begun() { return "Change a vehicle, a driver or the address." }
+  if preview.notice.alters_nothing() {
+    return "Alter the date or the changes to correct this notice."
+  }
+
   if preview.replay.own.any(it => it.conflict is not none) {
     return "One of your changes makes no sense on this date."
   }
