@@ -86,6 +86,7 @@ dialog h2 { font-size: 1.35rem }
   font-weight: 700;
 
   &.new { padding: 0 .5rem; background: var(--primary); color: var(--primary-foreground) }
+  &.undone { background: var(--card); color: var(--muted-foreground); outline: 1px dashed; text-decoration: line-through }
   &.conflict { background: var(--destructive-fill); color: var(--destructive-foreground) }
 }
 

@@ -2,6 +2,7 @@
 import test_tabs { BrowserTab, css, open_tab }
 import ./page_steps {
   adjustment, after_september, choices, choose, figures, issue, marks, open_saved, premium, raised,
+  spans,
 }
 
 with test_tabs
@@ -158,4 +159,85 @@ test "a reversed amendment's changes are never offered again" {
   expect raised(tab).is_empty()
   expect tab.texts(css(".kept")) == ["Move to 220 Harbor Street (City · from 14 Alder Lane)"]
   expect figures(tab) == ["$1,469.31", "$1,364.60", "Refund", "$104.71"]
+}
+
+fn charge(tab: BrowserTab, row: Int) -> List<Text> {
+  line = "#charges tbody tr:nth-child({row})"
+  tab.texts(css("{line} .phrase > *, {line} td:not(:first-child)"))
+}
+
+fn pins(tab: BrowserTab) -> List<Text> { tab.texts(css(".pins .pin:not(.undone)")) }
+
+fn swap_moved_to_april() -> BrowserTab {
+  tab = after_the_swap(cover_the_rav4)
+  expect premium(tab) == ["$1,892.12"]
+  tab.click("Correct notice 4")
+  expect tab.is_disabled("Review the notice")
+  tab.type("Effective date", "2026-04-20")
+  tab
+}
+
+test "the old amendment's charge goes to nothing, and the correction has a line of its own" {
+  tab = swap_moved_to_april()
+  expect raised(tab).is_empty() and adjustment(tab) == "Extra premium: $8.44"
+  expect charge(tab, 3) == ["This correction", "From Apr 20", "—", "$98.19", "+$98.19"]
+  expect charge(tab, 4)
+    == ["4. Traded in the Civic", "From May 12 · taken off", "$89.75", "$0.00", "−$89.75"]
+  expect tab.texts(css("#charges .line-locked .phrase > span"))
+    == ["Opening premium", "1. Daniel and his pickup join the policy"]
+}
+
+test "the timeline no longer shows the old amendment as in force" {
+  tab = swap_moved_to_april()
+  expect pins(tab) == ["1", "New", "2", "3"] and tab.texts(css(".pins .pin.undone")) == ["4"]
+  issue(tab)
+  expect tab.texts(css(".pins .pin")) == ["1", "5", "2", "3"]
+  expect spans(tab, "Honda Civic") == ["Jan 1 – Apr 19: Liability · Maria Alvarez"]
+  tab.click("Reverse notice 3")
+  expect pins(tab) == ["1", "5", "2"]
+  issue(tab)
+  expect tab.texts(css(".pins .pin")) == ["1", "5", "2"]
+}
+
+test "a correction's notice names the old one, and dates what's taken off and what's put in" {
+  tab = open_tab("/")
+  tab.click("Read notice 3")
+  as_issued = tab.texts(css(".letter"))
+  tab.click("Close")
+  tab.click("Correct notice 3")
+  tab.click("Replace")
+  tab.type("Effective date", "2026-10-01")
+  tab.type("Cover of 4PRT918", "Collision")
+  expect tab.texts(css("#stretches .line-open .phrase > span"))
+    == ["Aug 24 – Sep 30", "Oct 1 – Dec 31"]
+  issue(tab)
+  tab.reload()
+
+  tab.click("Read notice 4")
+  expect tab.texts(css(".facts div > *"))[4..]
+    == ["Effective", "Aug 24, 2026", "Corrects", "Notice 3"]
+  expect tab.texts(css(".letter h4, .letter li .phrase > span")) == [
+    "Taken off, from Aug 24, 2026",
+    "Move to 220 Harbor Street",
+    "Put in, from Oct 1, 2026",
+    "Move to 220 Harbor Street",
+    "Put the Ford Ranger on collision",
+  ]
+  tab.click("Close")
+  tab.click("Read notice 3")
+  expect tab.texts(css(".letter")) == as_issued
+}
+
+test "a reversal's notice says that nothing is put in" {
+  tab = after_the_swap(withdraw)
+  tab.click("Reverse notice 2")
+  issue(tab)
+  expect tab.is_visible("Effective Jul 15, 2026 · Reverses notice 2")
+  expect tab.has_text(css("#on-file li:last-child"), "Reversal of notice 2")
+  tab.click("Read notice 5")
+  expect tab.texts(css(".facts div > *"))[4..]
+    == ["Effective", "Jul 15, 2026", "Reverses", "Notice 2"]
+  expect tab.texts(css(".letter h4, .letter li .phrase > span"))
+    == ["Taken off, from Jul 15, 2026", "Add Leo Alvarez as a driver"]
+  expect tab.is_visible("Nothing is put in its place.") and tab.is_visible("Refund: $83.83")
 }

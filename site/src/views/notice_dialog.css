@@ -11,6 +11,7 @@
   > header { display: flex; align-items: center; justify-content: space-between; gap: 1rem }
   h2 { font-size: 1.8rem }
   h3 { margin-top: .8rem; font-size: 1.15rem }
+  h4 { color: var(--muted-foreground); font-size: .85rem }
   ul { display: grid; gap: .45rem; padding: 0; list-style: none }
   li { margin: 0 }
 }
@@ -76,5 +77,5 @@ footer {
   footer { display: none }
   /* The tables stick out a little on each side of the text. */
   .letter { padding: .75rem .75rem 0 }
-  h3 { break-after: avoid }
+  h3, h4 { break-after: avoid }
 }

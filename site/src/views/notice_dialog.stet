@@ -8,6 +8,7 @@ import ../printer { Printer }
 import ../rules/notice { Notice }
 import ../rules/policy { NotReady, Policy }
 import ../rules/replay { Review }
+import ../rules/terms { Change }
 import ../wording
 import ./phrases { PhraseLines }
 import ./price { ChargeTable, StretchTable }
@@ -71,7 +72,10 @@ view Letter(policy: Policy, notice: Notice, is_issued: Bool) {
     <dl class="facts">
       <div><dt>"Policyholder"</dt><dd>{policy.holder}</dd></div>
       <div><dt>"Policy"</dt><dd>{policy.number}</dd></div>
-      <div><dt>"Effective"</dt><dd>{wording.long_day(policy, notice.day)}</dd></div>
+      <div><dt>"Effective"</dt><dd>{wording.long_day(policy, notice.effective_day())}</dd></div>
+      if notice.undone is some(it) {
+        <div><dt>{wording.redress(notice.changes).does}</dt><dd>"Notice {it.amendment}"</dd></div>
+      }
       if notice.reported is some(date) {
         <div><dt>"Reported"</dt><dd>{locale.date(date)}</dd></div>
       }
@@ -85,11 +89,19 @@ view Letter(policy: Policy, notice: Notice, is_issued: Bool) {
     <h3>
       "What changes" if not notice.reason.is_empty() { ": {notice.reason}" }
     </h3>
-    <ul class="own">
-      for i, change in notice.changes key i {
-        <li><PhraseLines phrase={wording.change(change)}/></li>
+    if notice.undone is some(it) {
+      <h4>"Taken off, from {wording.long_day(policy, it.day)}"</h4>
+      if it.changes.is_empty() {
+        <p>"All of notice {it.amendment}’s changes had been withdrawn."</p>
       }
-    </ul>
+      <ChangeList class="undone" changes={it.changes}/>
+      if notice.is_reversal() {
+        <p>"Nothing is put in its place."</p>
+      } else {
+        <h4>"Put in, from {wording.long_day(policy, notice.day)}"</h4>
+      }
+    }
+    <ChangeList class="own" changes={notice.changes}/>
     if not notice.later.is_empty() {
       <h3>"Your later changes"</h3>
       <ul class="later">
@@ -101,6 +113,13 @@ view Letter(policy: Policy, notice: Notice, is_issued: Bool) {
     <h3>"What happens to each charge"</h3>
     <ChargeTable policy={policy} notice={notice}/>
   </article>
+}
+
+view ChangeList(changes: List<Change>, ...ul) {
+  if changes.is_empty() { return }
+  <ul ...>
+    for i, change in changes key i { <li><PhraseLines phrase={wording.change(change)}/></li> }
+  </ul>
 }
 
 view Fate(policy: Policy, review: Review) {

@@ -60,7 +60,7 @@ fn stretch_line(stretch: Stretch, policy: Policy, notice: Notice) -> Line {
   )
   Line {
     id: "{stretch.from}",
-    kind: if stretch.until <= notice.day { :locked } else { :open },
+    kind: if stretch.until <= notice.effective_day() { :locked } else { :open },
     subject: Phrase {
       title: wording.days(policy, stretch.from, stretch.until),
       detail: "{(stretch.until - stretch.from).with_noun("day", "days")} at {rate} a year",
@@ -74,14 +74,22 @@ fn stretch_line(stretch: Stretch, policy: Policy, notice: Notice) -> Line {
 fn charge_line(charge: Charge, policy: Policy, notice: Notice) -> Line {
   title = match charge.amendment {
     none => "Opening premium"
-    some(number) if number == notice.amendment => "This amendment"
+    some(number) if number == notice.amendment => if notice.undone is none {
+      "This amendment"
+    } else {
+      "This correction"
+    }
     some(number) => "{number}. {wording.heading(policy.notices[number - 1])}"
   }
 
+  // A day's amendments are only replayed from a correction's place on, so the date can't tell.
+  is_undone = notice.undone is some(it) and it.amendment == charge.amendment
+  is_replayed = notice.later.any(it => it.entry.amendment == charge.amendment)
+  from = "From {wording.short_day(policy, charge.day)}"
   Line {
     id: title,
-    kind: if charge.was is not none and charge.day <= notice.day { :locked } else { :open },
-    subject: Phrase { title, detail: "From {wording.short_day(policy, charge.day)}" },
+    kind: if charge.was is none or is_undone or is_replayed { :open } else { :locked },
+    subject: Phrase { title, detail: if is_undone { "{from} · taken off" } else { from } },
     was: charge.was,
     now: charge.now,
     difference: charge.difference(),

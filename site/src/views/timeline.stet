@@ -3,6 +3,7 @@ import icons { Icon }
 import locale
 import ../desk
 import ../rules/lanes { Lane, Span, Subject }
+import ../rules/notice { Notice }
 import ../rules/rates { yearly_rate }
 import ../rules/stretches { Stretch }
 import ../wording
@@ -17,7 +18,7 @@ const label_room = 10
 const bar_pixels = 90
 
 live length = desk.policy.history.length
-live effective = desk.preview?.notice.day
+live form_day = desk.preview?.day
 
 // The share of the year that these days take up, as a percentage.
 fn share(days: Int) -> F64 { F64(days) * 100.0 / F64(@length) }
@@ -43,7 +44,7 @@ pub view Timeline() {
       for lane in all key lane.name {
         <LaneRow lane={lane} has_namesake={all.count(it => it.name.title == lane.name.title) > 1}/>
       }
-      if @effective is some(day) {
+      if desk.preview?.notice.effective_day() is some(day) {
         <div class="overlay"><div class="past" style.width="{share(day)}%"></div></div>
       }
     </div>
@@ -72,14 +73,10 @@ data Pin { day: Int, text: Text, tip: Text, class: HtmlName }
 live pins = pins_in_order()
 
 fn pins_in_order() -> List<Pin> {
-  var all = desk.policy.notices.map(notice => Pin {
-    day: notice.day,
-    text: "{notice.amendment}",
-    tip: "{wording.short_day(desk.policy, notice.day)}: {wording.heading(notice)}",
-    class: if desk.has_open_conflict(notice.amendment) { "conflict" } else { "issued" },
-  })
-
-  if @effective is some(day) {
+  in_force = desk.policy.notices.filter(it => desk.policy.to_undo(it.amendment) is not none)
+  var all = in_force.map(issued_pin)
+  if desk.preview?.notice is some(notice) and not notice.is_reversal() {
+    day = notice.day
     all.push(Pin {
       day,
       text: "New",
@@ -89,6 +86,21 @@ fn pins_in_order() -> List<Pin> {
   }
 
   all.sorted_by(pin => pin.day)
+}
+
+fn issued_pin(notice: Notice) -> Pin {
+  (day, text) = (notice.day, "{notice.amendment}")
+  tip = "{wording.short_day(desk.policy, day)}: {wording.heading(notice)}"
+  if desk.draft.undoes == notice.amendment {
+    return Pin { day, text, tip: "{tip} (taken off)", class: "undone" }
+  }
+
+  Pin {
+    day,
+    text,
+    tip,
+    class: if desk.has_open_conflict(notice.amendment) { "conflict" } else { "issued" },
+  }
 }
 
 view Pins() {
@@ -183,12 +195,12 @@ view DateSlider() {
     <span class="name">"Drag the date"</span>
     <input
       type="range"
-      class.unset={@effective is none}
+      class.unset={@form_day is none}
       aria-label="Effective day"
-      aria-valuetext={@effective.map(day => wording.long_day(desk.policy, day)) else "Not chosen"}
+      aria-valuetext={@form_day.map(day => wording.long_day(desk.policy, day)) else "Not chosen"}
       min="0"
       max={@length - 1}
-      value={@effective else 0}
+      value={@form_day else 0}
       on.input={desk.set_effective(desk.policy.date_of(value))}
     />
   </div>
