@@ -1,8 +1,8 @@
 // Correcting and reversing the notices on file.
 import test_tabs { BrowserTab, css, open_tab }
 import ./page_steps {
-  adjustment, after_september, choices, choose, figures, issue, marks, open_saved, premium, raised,
-  spans,
+  adjustment, after_september, choices, choose, each_adjustment, enter, figures, issue, marks,
+  open_saved, premium, raised, spans,
 }
 
 with test_tabs
@@ -240,4 +240,90 @@ test "a reversal's notice says that nothing is put in" {
   expect tab.texts(css(".letter h4, .letter li .phrase > span"))
     == ["Taken off, from Jul 15, 2026", "Add Leo Alvarez as a driver"]
   expect tab.is_visible("Nothing is put in its place.") and tab.is_visible("Refund: $83.83")
+}
+
+const restore_the_cover = "Restore: Put the Honda Civic on full cover"
+const leave = "Leave it as it stands"
+
+test "reversing a saved notice offers the cover that it withdrew" {
+  tab = open_saved(cover_withdrawn)
+  tab.click("Read notice 4")
+  as_issued = tab.texts(css(".letter"))
+  tab.click("Close")
+
+  tab.click("Reverse notice 4")
+  grounds = "This was withdrawn. It would now fit as it stood before notice 4."
+  expect raised(tab)
+    == ["Put the Honda Civic on full cover (7KLM204 · was on liability). {grounds}"]
+  expect choices(tab) == [restore_the_cover, leave] and tab.count(css(".choices :checked")) == 0
+  expect next_step(tab) == ["A later change can be restored."]
+  expect each_adjustment(tab) == ["Extra premium: $170.14", "Refund: $104.70"]
+  choose(tab, restore_the_cover)
+  issue(tab)
+  tab.reload()
+  expect premium(tab) == ["$1,723.28"]
+  expect (offers(tab, 4), offers(tab, 5)) == (["Reversed by notice 5", "Read"], ["Read"])
+
+  tab.click("Read notice 5")
+  expect tab.texts(css(".facts dd"))[2..] == ["May 12, 2026", "Notice 4"]
+  expect marks(tab) == ["Kept", "Restored", "Kept"]
+  expect tab.texts(css(".why"))
+    == ["{grounds} Restored: Put the Honda Civic on full cover (7KLM204 · was on liability)."]
+  tab.click("Close")
+  tab.click("Read notice 4")
+  expect tab.texts(css(".letter")) == as_issued
+}
+
+test "a change that's left as it stood stays withdrawn" {
+  tab = after_the_swap(withdraw)
+  tab.click("Reverse notice 4")
+  choose(tab, leave)
+  issue(tab)
+  tab.type("Effective date", "2026-04-01")
+  expect raised(tab).is_empty() and premium(tab) == ["$1,448.44"]
+  tab.click("Read notice 5")
+  expect marks(tab) == ["Kept", "Left as it stood", "Kept"]
+}
+
+test "reversing a correction offers what the notice that it corrected had rewritten" {
+  tab = swap_moved_to_april()
+  issue(tab)
+  tab.reload()
+  tab.click("Reverse notice 5")
+  expect choices(tab) == [
+    restore_the_cover,
+    "Put the Honda Civic on full cover",
+    "Put the Ford Ranger on full cover",
+    withdraw,
+  ]
+  choose(tab, restore_the_cover)
+  expect figures(tab) == ["$1,900.56", "$1,723.28", "Refund", "$177.28"]
+}
+
+test "a decision is asked for again once restoring is on offer" {
+  tab = after_the_swap(cover_the_rav4)
+  tab.click("Correct notice 4")
+  tab.click("Replace 9TRV551")
+  enter(tab, "Kia Niro", "5KIA300", "SUV", "Maria Alvarez")
+  choose(tab, withdraw)
+  tab.type("Effective date", "2026-07-14")
+  expect tab.count(css(".choices :checked")) == 1
+  tab.type("Effective date", "2026-07-15")
+  expect choices(tab)[0] == restore_the_cover and tab.count(css(".choices :checked")) == 0
+}
+
+test "reversing a cover that was carried over offers the replacement as it was written" {
+  tab = after_september("Liability", "Daniel Alvarez")
+  tab.type("Cover of 4PRT918", "Full cover")
+  choose(tab, "Carry full cover over to the Kia Niro")
+  issue(tab)
+  expect premium(tab) == ["$2,177.09"]
+  tab.click("Reverse notice 5")
+  expect choices(tab) == [
+    "Restore: Replace the Ford Ranger with the Kia Niro",
+    "Carry liability over to the Kia Niro",
+    "Keep the replacement as written",
+    withdraw,
+  ]
+  expect each_adjustment(tab)[..3] == ["Refund: $427.74", "Refund: $427.74", "Refund: $170.51"]
 }

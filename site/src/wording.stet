@@ -1,9 +1,12 @@
 // How the page puts changes, problems, dates and money into words.
 import locale
+import ./rules/history { Entry }
 import ./rules/notice { Notice }
 import ./rules/policy { Policy }
 import ./rules/rates { Cents }
 import ./rules/remedies { Decision, Parts }
+import ./rules/replay { Conflict }
+import ./rules/restoring { Original }
 import ./rules/terms { Car, Change, Cover, Lapse, Problem, Vehicle }
 
 pub fn money(cents: Cents) -> Text {
@@ -103,9 +106,21 @@ fn listing(cover: Cover?, driver: Text?) -> Text {
   clauses.join(" and ")
 }
 
-pub fn decision(it: Decision, answered: Problem) -> Phrase {
+// Why a later change was raised.
+pub fn grounds(conflict: Conflict, entry: Entry) -> Text {
+  var sentences = List<Text>()
+  if entry.effect() is none { sentences.push("This was withdrawn.") }
+  if conflict.problem is some(it) { sentences.push(problem(it)) }
+  if conflict.choices.first() is some(:restore(original)) {
+    sentences.push("It would now fit as it stood before notice {original.notice}.")
+  }
+
+  sentences.join(" ")
+}
+
+pub fn decision(it: Decision, answered: Problem?) -> Phrase {
   match it {
-    :rewrite(:replace_vehicle(_, got)) if answered is :lapse(lapse) =>
+    :rewrite(:replace_vehicle(_, got)) if answered is some(:lapse(lapse)) =>
       carry_over(lapse.incoming, got)
     :rewrite(other) => change(other)
     :split(parts) => all_of(parts)
@@ -117,7 +132,14 @@ pub fn decision(it: Decision, answered: Problem) -> Phrase {
       title: "Withdraw this change",
       detail: "It stays on the record, but has no effect",
     }
+    :restore(original) => restoring(original)
+    :leave => Phrase { title: "Leave it as it stands", detail: "Nothing is restored" }
   }
+}
+
+fn restoring(original: Original) -> Phrase {
+  phrase = change(original.change)
+  Phrase { ..phrase, title: "Restore: {phrase.title}" }
 }
 
 // Each part's title begins with a verb, so they can be run together.

@@ -1,7 +1,8 @@
 // A policy's year: its opening terms, and each change that has been made since, in order of effect.
 import json { Json }
 import ./rates { Cents, YearLength, prorate, yearly_rate }
-import ./terms { Change, Terms }
+import ./restoring { Original }
+import ./terms { Change, Problem, Terms }
 
 // How the administrator altered a change that no longer made sense.
 pub type Revision = rewrite(Change) | withdraw
@@ -34,6 +35,13 @@ pub fn Entry.split_off(self, change: Change, is_first: Bool) -> Entry {
   Entry { amendment: @amendment, day: @day, written: change, part }
 }
 
+// The entry with this change in force again.
+pub fn Entry.restored(self, original: Original) -> Entry {
+  claim result.effect() == original.change and result.as_entered() == @as_entered()
+
+  Entry { ..self, decision: if original.change == @written { none } else { :rewrite(original.change) } }
+}
+
 // The change that's in force, or none if it has been withdrawn.
 pub fn Entry.effect(self) -> Change? {
   match @decision {
@@ -43,12 +51,14 @@ pub fn Entry.effect(self) -> Change? {
   }
 }
 
+// The change that's in force, or else the one that was withdrawn.
+pub fn Entry.as_shown(self) -> Change { @effect() else @written }
+
 pub fn Entry.fits(self, terms: Terms) -> Bool { (@effect() else return true).fits(terms) }
 
-// It fits, and would do no more than it did to the terms that it `found` on file.
-pub spec fn Entry.still_fits(self, found: read Terms?, terms: Terms) -> Bool {
-  change = @effect() else return true
-  change.problem_on_replay(found, terms) is none
+// This is none if it fits, and would do no more than it did to the terms that it `found` on file.
+pub fn Entry.problem_on_replay(self, found: read Terms?, terms: Terms) -> Problem? {
+  (try @effect()).problem_on_replay(found, terms)
 }
 
 pub fn Entry.applied_to(self, terms: Terms) -> Terms {

@@ -189,7 +189,8 @@ pub fn PlainPolicy.amend(
       made = match decision {
         :rewrite(other) => [some(other)]
         :split(parts) => parts.map(it => some(it))
-        :confirm => [line.change]
+        :restore(original) => [some(original.change)]
+        :confirm | :leave => [line.change]
         :withdraw => [none]
       }
     }

@@ -155,7 +155,7 @@ test "keeping the plate raises the same conflicts as a new plate, and costs the 
   while first_open(policy, drafts[0]) is some((position, kept)) {
     // A later car needs the plate too. Only the Jeep that kept it is in that car's way, so the
     // decisions can't be the same.
-    if kept.problem is :car_listed(car) and car.plate == old_plate.plate { return }
+    if kept.problem is some(:car_listed(car)) and car.plate == old_plate.plate { return }
 
     // The other draft gets the same ruling, which only counts if it has the same problem and
     // choice.

@@ -4,8 +4,9 @@ import ./history { Entry, History }
 import ./notice { Notice }
 import ./places { Places, places_for }
 import ./replay {
-  Review, Ruling, alters_only_its_own, entries_before, is_raised_truly, is_ruled_by, needs_a_ruling,
+  Review, Ruling, alters_only_its_own, entries_before, is_raised_truly, is_ruled_by, needs_a_ruling, turn_at,
 }
+import ./restoring { Originals }
 import ./stretches { is_true_to, tiles }
 import ./terms { Change }
 
@@ -107,7 +108,8 @@ pub spec fn is_accounted_for(listed: Review, entries: [Entry], at: Int, ruling: 
   conflict.decision == made.decision and match made.decision {
     :rewrite(change) => entries[at] == Entry { ..was, decision: :rewrite(change) }
     :split(parts) => every n, part in parts { is_part_of(was, entries[at + n], part, n == 0) }
-    :confirm => entries[at] == was
+    :restore(original) => is_restored(was, entries[at], original.change)
+    :confirm | :leave => entries[at] == was
     :withdraw => entries[at] == Entry { ..was, decision: :withdraw }
   }
 }
@@ -119,18 +121,23 @@ spec fn is_part_of(was: Entry, now: Entry, part: Change, is_first: Bool) -> Bool
     and now.as_entered() == if is_first { was.as_entered() } else { none }
 }
 
-// A later change that still fits when its turn comes is kept, whatever rulings the form has. Any
-// other is raised for what's really wrong with it, and gets one of the decisions on offer.
-pub spec fn keeps_what_fits(notice: Notice, before: History, after: History) -> Bool {
+// The change is in force again, for the same amendment and day.
+spec fn is_restored(was: Entry, now: Entry, change: Change) -> Bool {
+  (now.amendment, now.day) == (was.amendment, was.day)
+    and now.effect() == change
+    and now.as_entered() == was.as_entered()
+}
+
+// A later change that still fits when its turn comes, and can't be restored, is kept whatever
+// rulings the form has. Any other is raised truly, and gets one of the decisions on offer.
+pub spec fn keeps_what_fits(notice: Notice, before: History, after: History, rulings: Map<Int, Ruling>, originals: Originals) -> Bool {
   every i, listed in notice.later {
-    position = position_of(i, notice, before)
-    was = before.entries[position]
+    turn = turn_at(position_of(i, notice, before), before, rulings, originals)
     at = place_of(i, notice, before)
-    if was.still_fits(before.versions[position], after.versions[at]) {
-      listed.conflict is none and after.entries[at] == was
+    if turn.is_undisturbed(after.versions[at]) {
+      listed.conflict is none and after.entries[at] == turn.entry
     } else {
-      listed.conflict is not none
-        and is_raised_truly(listed, before.versions[position], after.versions[at])
+      listed.conflict is not none and is_raised_truly(listed, turn, after.versions[at])
     }
   }
 }
@@ -142,14 +149,14 @@ pub spec fn is_in_order(
   before: History,
   after: History,
   rulings: Map<Int, Ruling>,
+  originals: Originals,
 ) -> Bool {
   notice.is_worth_issuing()
     and (every i, change in notice.changes { change.fits(after.versions[own_place(notice, before) + i]) })
     and notice.later.size == places_of(notice, before).later_count()
     and every i, _ in notice.later {
-      position = position_of(i, notice, before)
-      terms = after.versions[place_of(i, notice, before)]
-      not needs_a_ruling(before.entries[position], before.versions[position], terms, rulings.get(position))
+      turn = turn_at(position_of(i, notice, before), before, rulings, originals)
+      not needs_a_ruling(turn, after.versions[place_of(i, notice, before)])
     }
 }
 

@@ -1,11 +1,12 @@
 // The ways to settle a change that no longer makes sense.
+import ./restoring { Original }
 import ./terms { Car, Change, Lapse, Terms, Vehicle }
 
 pub type Parts = List<Change> where it.size >= 2
 
 // What the administrator does about a conflict. A change that's split is made as all of these
-// parts, and one that's confirmed stays as it stands.
-pub type Decision = rewrite(Change) | split(Parts) | confirm | withdraw
+// parts, and one that's confirmed or left stays as it stands.
+pub type Decision = rewrite(Change) | split(Parts) | confirm | withdraw | restore(Original) | leave
 
 // The decisions on offer, with withdrawing the change last. `found` has the terms that the change
 // found on file. The helpers below only guess at what was meant, and the guesses that don't fit are

@@ -3,11 +3,12 @@ import json { Json }
 import ./history { Entry, History }
 import ./places { Places, places_for }
 import ./remedies { Decision, has_new_part, remedies }
+import ./restoring { Original, Originals }
 import ./terms { Change, Problem, Terms }
 
 // The administrator's answer to a conflict, with the problem and the choices that they were looking
 // at. A form that an earlier version of the page saved doesn't have those choices.
-pub data Ruling { problem: Problem, decision: Decision, choices: List<Decision>? = none }
+pub data Ruling { problem: Problem?, decision: Decision, choices: List<Decision>? = none }
 pub Ruling is Json
 
 // An amendment that hasn't been issued, and the one on file that it `undoes`, if any. Its rulings
@@ -18,13 +19,26 @@ pub data Proposal {
   changes: List<Change>,
   rulings: Map<Int, Ruling> = Map(),
   undoes: Int? = none,
+  originals: Originals = Map(),
 }
 
 // An entry that's to be played. If it's on file, `found` has the terms that it found there.
-pub data Turn { entry: Entry, found: Terms? = none, ruling: Ruling? = none }
+pub data Turn {
+  entry: Entry,
+  found: Terms? = none,
+  ruling: Ruling? = none,
+  originals: List<Original> = [],
+}
 
-// A conflict is open until it has a decision.
-pub data Conflict { change: Change, problem: Problem, choices: List<Decision>, decision: Decision? }
+// A conflict is open until it has a decision. It has no problem if the change was only raised
+// because it can be restored.
+pub data Conflict {
+  change: Change,
+  problem: Problem?,
+  choices: List<Decision>,
+  decision: Decision?,
+}
+
 pub data Review { entry: Entry, conflict: Conflict? }
 
 // `own` has a review of each of the proposal's changes, the first of which is at `first_own` in the
@@ -60,7 +74,8 @@ pub fn Review.outcome(self, n: Int) -> Entry {
   match conflict.decision {
     some(:rewrite(change)) => Entry { ..@entry, decision: :rewrite(change) }
     some(:split(parts)) => @entry.split_off(parts[n], n == 0)
-    some(:confirm) => @entry
+    some(:restore(original)) => @entry.restored(original)
+    some(:confirm | :leave) => @entry
     some(:withdraw) | none => Entry { ..@entry, decision: :withdraw }
   }
 }
@@ -82,33 +97,79 @@ pub fn Replay.is_settled(self) -> Bool {
   @own.all(it => it.conflict is none) and @later.all(it => not it.is_open())
 }
 
+// The decisions on offer for an entry, of which there are none unless it has to be raised.
+pub fn Turn.choices(self, terms: Terms) -> List<Decision> {
+  spec problem = @entry.problem_on_replay(@found, terms)
+  claim result.is_empty() == (problem is none and not @originals.any(it => it.change.fits(terms)))
+
+  // Each original that fits is on offer, and no other.
+  claim every original: Original {
+    result.has(:restore(original)) == (@originals.has(original) and original.change.fits(terms))
+  }
+
+  claim if @originals.any(it => it.change.fits(terms)) { result[0] is :restore(_) }
+
+  // Only a change that can't stay unquestioned is rewritten, split, confirmed or withdrawn.
+  claim every decision in result {
+    match decision {
+      :restore(_) => true
+      :leave => problem is none
+      else => problem is not none
+        and @entry.effect() is some(change)
+        and remedies(change, @found, terms).has(decision)
+    }
+  }
+
+  var offered = @originals.filter(it => it.change.fits(terms)).map(it => Decision.restore(it))
+  if @entry.effect() is some(change) and change.problem_on_replay(@found, terms) is not none {
+    offered.append(remedies(change, @found, terms))
+  } else if not offered.is_empty() {
+    offered.push(:leave)
+  }
+
+  offered
+}
+
+// The form may have changed since the ruling was made, so that there's more to think about: a part
+// that's left to do, or a way to restore the change.
+fn Turn.has_news(self, terms: Terms, seen: [Decision]) -> Bool {
+  if @choices(terms).any(it => it is :restore(_) and not seen.has(it)) { return true }
+  change = @entry.effect() else return false
+  change.problem_on_replay(@found, terms) is not none and has_new_part(change, terms, seen)
+}
+
 fn review(turn: Turn, terms: Terms) -> Review {
   claim result.entry == turn.entry and result.outcome(0).fits(terms)
   claim is_fair(result, turn, terms)
   claim alters_only_its_own(result, turn.found, terms, result.outcome(0).applied_to(terms))
 
-  Turn { entry, found, ruling } = turn
-  change = entry.effect() else return Review { entry, conflict: none }
-  problem = change.problem_on_replay(found, terms) else return Review { entry, conflict: none }
-  choices = remedies(change, found, terms)
+  entry = turn.entry
+  choices = turn.choices(terms)
+  if choices.is_empty() { return Review { entry, conflict: none } }
+  problem = entry.problem_on_replay(turn.found, terms)
 
-  // The form may have changed since the ruling was made, and then it may no longer hold.
   var decision: Decision? = none
-  if ruling is some(it) and it.problem == problem and choices.has(it.decision) {
-    is_stale = it.choices is some(seen) and has_new_part(change, terms, seen)
+  if turn.ruling is some(it) and it.problem == problem and choices.has(it.decision) {
+    is_stale = it.choices is some(seen) and turn.has_news(terms, seen)
     if not is_stale { decision = it.decision }
   }
 
-  Review { entry, conflict: Conflict { change, problem, choices, decision } }
+  Review { entry, conflict: Conflict { change: entry.as_shown(), problem, choices, decision } }
 }
 
-// An entry is raised just when it no longer makes sense, and settled just when it has a valid
-// ruling.
+// It still fits, and there's no way to restore it.
+pub spec fn Turn.is_undisturbed(self, terms: Terms) -> Bool {
+  @entry.problem_on_replay(@found, terms) is none
+    and not @originals.any(it => it.change.fits(terms))
+}
+
+// An entry is raised just when it no longer makes sense or can be restored, and settled just when
+// it has a valid ruling.
 pub spec fn is_fair(review: Review, turn: Turn, terms: Terms) -> Bool {
-  (review.conflict is none) == review.entry.still_fits(turn.found, terms)
+  (review.conflict is none) == turn.is_undisturbed(terms)
     and is_ruled_by(review, turn.ruling)
-    and is_raised_truly(review, turn.found, terms)
-    and review.is_open() == needs_a_ruling(review.entry, turn.found, terms, turn.ruling)
+    and is_raised_truly(review, turn, terms)
+    and review.is_open() == needs_a_ruling(turn, terms)
 }
 
 // A conflict only has a decision if the administrator made that one, about that very problem.
@@ -120,13 +181,13 @@ pub spec fn is_ruled_by(review: Review, ruling: Ruling?) -> Bool {
 
 // A conflict names the change in force, what that runs into, and the choices that are on offer.
 // Any decision is one of those.
-pub spec fn is_raised_truly(review: Review, found: read Terms?, terms: Terms) -> Bool {
+pub spec fn is_raised_truly(review: Review, turn: Turn, terms: Terms) -> Bool {
   opaque
 
   conflict = review.conflict else return true
-  review.entry.effect() == conflict.change
-    and conflict.change.problem_on_replay(found, terms) == conflict.problem
-    and conflict.choices == remedies(conflict.change, found, terms)
+  conflict.change == turn.entry.as_shown()
+    and conflict.problem == turn.entry.problem_on_replay(turn.found, terms)
+    and conflict.choices == turn.choices(terms)
     and if conflict.decision is some(decision) { conflict.choices.has(decision) }
 }
 
@@ -144,21 +205,16 @@ pub spec fn alters_only_its_own(
   review.conflict is not none or change.spares_the_rest(on_file, before, after)
 }
 
-// The entry doesn't fit, and no ruling names its problem, knew of each part that's left and picks
-// one of its choices.
-pub spec fn needs_a_ruling(
-  entry: Entry,
-  found: read Terms?,
-  terms: Terms,
-  ruling: Ruling?,
-) -> Bool {
+// The entry has to be raised, and no ruling names its problem, knew of all that's on offer now and
+// picks one of its choices.
+pub spec fn needs_a_ruling(turn: Turn, terms: Terms) -> Bool {
   opaque
 
-  change = entry.effect() else return false
-  problem = change.problem_on_replay(found, terms) else return false
-  made = ruling else return true
-  if made.choices is some(seen) and has_new_part(change, terms, seen) { return true }
-  made.problem != problem or not remedies(change, found, terms).has(made.decision)
+  if turn.is_undisturbed(terms) { return false }
+  made = turn.ruling else return true
+  if made.choices is some(seen) and turn.has_news(terms, seen) { return true }
+  made.problem != turn.entry.problem_on_replay(turn.found, terms)
+    or not turn.choices(terms).has(made.decision)
 }
 
 // Reviews the entry, and appends its outcome.
@@ -242,11 +298,17 @@ pub fn Proposal.entries(self) -> List<Entry> {
   @changes.map(written => Entry { amendment: @amendment, day: @day, written })
 }
 
-pub fn Proposal.turn_at(self, position: Int, on_file: History) -> Turn {
+pub fn turn_at(
+  position: Int,
+  on_file: History,
+  rulings: Map<Int, Ruling>,
+  originals: Originals,
+) -> Turn {
   Turn {
     entry: on_file.entries[position],
     found: on_file.versions[position],
-    ruling: @rulings.get(position),
+    ruling: rulings.get(position),
+    originals: originals.get(position) else [],
   }
 }
 
@@ -285,11 +347,19 @@ pub fn replay(on_file: History, proposal: Proposal) -> Replay {
     at = first
       + entries_before(result.later, i)
       + if i < passed { 0 } else { proposal.changes.size }
-    is_played(it, proposal.turn_at(result.places.position(i), on_file), after, at)
+    is_played(
+      it,
+      turn_at(result.places.position(i), on_file, proposal.rulings, proposal.originals),
+      after,
+      at,
+    )
   }
 
   places = places_for(on_file, proposal.day, proposal.undoes)
-  turns = List.filled_by(places.later_count(), i => proposal.turn_at(places.position(i), on_file))
+  turns = List.filled_by(
+    places.later_count(),
+    i => turn_at(places.position(i), on_file, proposal.rulings, proposal.originals),
+  )
   var history = on_file.truncated(places.first())
   ahead = play(edit history, turns[..places.passed()])
   first_own = history.entries.size

@@ -103,14 +103,14 @@ view Changes() {
   }
   <ul class="changes" aria-label="Changes in this amendment" tabindex="-1">
     for i, change in desk.draft.changes key i {
-      conflict = desk.preview?.replay.own.get(i)?.conflict
+      problem = desk.preview?.replay.own.get(i)?.conflict?.problem
       phrase = wording.change(change)
-      <li class.misfit={conflict is not none}>
+      <li class.misfit={problem is not none}>
         <div>
           <PhraseLines phrase={phrase}/>
-          if conflict is some(it) {
+          if problem is some(it) {
             <p class="danger" role="alert">
-              "{wording.problem(it.problem)} Change the date, or take this back."
+              "{wording.problem(it)} Change the date, or take this back."
             </p>
           }
         </div>

@@ -45,7 +45,11 @@ view Amendment(group: Group, places: Places) {
     </header>
     for i, review in group.reviews key i {
       if review.conflict is some(conflict) {
-        <Choices position={places.position(group.start + i)} conflict={conflict}/>
+        <Choices
+          position={places.position(group.start + i)}
+          entry={review.entry}
+          conflict={conflict}
+        />
       } else {
         <Kept entry={review.entry}/>
       }
@@ -64,7 +68,7 @@ view Kept(entry: Entry) {
   }
 }
 
-view Choices(position: Int, conflict: Conflict) {
+view Choices(position: Int, entry: Entry, conflict: Conflict) {
   live title = wording.in_full(conflict.change)
 
   <div
@@ -75,7 +79,7 @@ view Choices(position: Int, conflict: Conflict) {
     aria-label={@title}
   >
     <Icon name={if conflict.decision is none { icons.triangle_alert } else { icons.check }}/>
-    <p><b>"{@title}."</b> " {wording.problem(conflict.problem)}"</p>
+    <p><b>"{@title}."</b> " {wording.grounds(conflict, entry)}"</p>
     <div class="choices">
       for i, decision in conflict.choices key i {
         <label>

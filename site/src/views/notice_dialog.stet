@@ -123,16 +123,15 @@ view ChangeList(changes: List<Change>, ...ul) {
 }
 
 view Fate(policy: Policy, review: Review) {
-  live change = review.entry.effect() else review.entry.written
-
   <li>
     <span class="muted">{wording.short_day(policy, review.entry.day)}</span>
     <div>
-      <p class="change">{wording.in_full(@change)}</p>
+      <p class="change">{wording.in_full(review.entry.as_shown())}</p>
       if review.conflict is some(conflict) {
         <p class="why">
-          {wording.problem(conflict.problem)}
+          {wording.grounds(conflict, review.entry)}
           if conflict.decision is some(:rewrite(other)) { " Instead: {wording.in_full(other)}." }
+          if conflict.decision is some(:restore(it)) { " Restored: {wording.in_full(it.change)}." }
           if conflict.decision is some(:split(parts)) {
             " Instead: {parts.map(wording.in_full).join(". ")}."
           }
@@ -142,6 +141,8 @@ view Fate(policy: Policy, review: Review) {
     match review.conflict?.decision {
       some(:rewrite(_) | :split(_)) => <span class="badge primary">"Rewritten"</span>
       some(:confirm) => <span class="badge primary">"Confirmed"</span>
+      some(:restore(_)) => <span class="badge primary">"Restored"</span>
+      some(:leave) => <span class="badge">"Left as it stood"</span>
       some(:withdraw) => <span class="badge danger">"Withdrawn"</span>
       none => if review.entry.effect() is none {
         <span class="badge">"Withdrawn earlier"</span>

@@ -35,7 +35,12 @@ fn next_step() -> Str {
     return "One of your changes makes no sense on this date."
   }
 
-  if preview.is_ready() { "Ready to issue." } else { "A later change no longer makes sense." }
+  if preview.is_ready() { return "Ready to issue." }
+  if desk.open_conflicts.any(it => it.conflict?.problem is not none) {
+    "A later change no longer makes sense."
+  } else {
+    "A later change can be restored."
+  }
 }
 
 fn go_to_conflict() {
