@@ -1,8 +1,8 @@
 // Correcting and reversing the notices on file.
 import test_tabs { BrowserTab, css, open_tab }
 import ./page_steps {
-  adjustment, after_september, choices, choose, each_adjustment, enter, figures, issue, marks,
-  open_saved, premium, raised, spans,
+  adjustment, after_september, choices, choose, each_adjustment, enter, enter_the_kia, figures,
+  issue, marks, open_saved, premium, raised, spans,
 }
 
 with test_tabs
@@ -326,4 +326,87 @@ test "reversing a cover that was carried over offers the replacement as it was w
     withdraw,
   ]
   expect each_adjustment(tab)[..3] == ["Refund: $427.74", "Refund: $427.74", "Refund: $170.51"]
+}
+
+const restore_september = "Restore: Replace the Ford Ranger with the Kia Niro"
+
+const september =
+  "Replace the Ford Ranger with the Kia Niro (4PRT918 → 5KIA300 · SUV · Full cover · Leo Alvarez)"
+
+const kia_covered = "Put the Kia Niro on full cover (5KIA300 · was on liability)"
+const leo_drives = "Make Leo Alvarez the Kia Niro’s main driver (5KIA300 · was Daniel Alvarez)"
+const ranger_goes = "Remove the Ford Ranger (4PRT918)"
+
+// Notice 5 adds the Kia from May, and makes September's replacement in all three of its parts.
+fn after_the_split() -> BrowserTab {
+  tab = after_september("Full cover", "Leo Alvarez")
+  expect premium(tab) == ["$2,353.85"]
+  enter_the_kia(tab, "Add a vehicle", "Liability", "Daniel Alvarez")
+  tab.click(css(".choices label:first-child"))
+  issue(tab)
+  expect premium(tab) == ["$2,585.78"]
+  tab
+}
+
+test "a split change comes back whole, by one decision" {
+  tab = after_the_split()
+  tab.click("Reverse notice 5")
+  expect raised(tab) == [
+    "{kia_covered}. The Kia Niro with the plate 5KIA300 isn’t on the policy on that day. It’s part of a change that would now fit whole, as it stood before notice 5.",
+  ]
+  expect choices(tab) == [restore_september, "Put the Ford Ranger on full cover", withdraw]
+  expect tab.texts(css(".kept"))[3..]
+    == [leo_drives, ranger_goes].map(it => "{it}, a further part of the same change")
+  choose(tab, restore_september)
+  expect adjustment(tab) == "Refund: $231.93"
+  issue(tab)
+  tab.reload()
+
+  tab.type("Effective date", "2026-08-31")
+  expect tab.texts(css(".kept")) == [september]
+  tab.click("Read notice 6")
+  expect marks(tab) == ["Kept", "Kept", "Kept", "Restored"]
+  expect tab.texts(css(".later li:last-child p")) == [
+    september,
+    "It’s whole again, as it stood before notice 5. In place of: {kia_covered}. {leo_drives}. {ranger_goes}.",
+  ]
+}
+
+test "if the whole isn't restored, each part is replayed by itself" {
+  tab = after_the_split()
+  tab.click("Reverse notice 5")
+  choose(tab, withdraw)
+  expect raised(tab).size == 2 and raised(tab)[1].starts_with(leo_drives)
+  expect tab.texts(css(".kept"))[3..] == [ranger_goes]
+  tab.click(css(".clash.open label:last-child"))
+  issue(tab)
+  tab.click("Read notice 6")
+  expect marks(tab)[3..] == ["Withdrawn", "Withdrawn", "Kept"]
+}
+
+test "a saved split comes back whole, though another notice has withdrawn a part" {
+  tab = open_saved(split_and_form)
+  issue(tab)
+  tab.click("Reverse notice 5")
+  tab.click(css(".clash[aria-label^='Put the Kia Niro on collision'] label:last-child"))
+  expect choices(tab)[choices(tab).size - 2..] == [restore_september, leave]
+  choose(tab, restore_september)
+  issue(tab)
+  expect premium(tab) == ["$2,353.85"]
+
+  // The part that notice 6 withdrew has gone with the rest, so there's nothing left to restore.
+  tab.click("Reverse notice 6")
+  expect raised(tab).is_empty() and adjustment(tab) == "Nothing to pay: $0.00"
+}
+
+test "a part is restored by itself, and the others stay as they are" {
+  tab = open_saved(split_and_form)
+  issue(tab)
+  tab.click("Reverse notice 6")
+  expect choices(tab) == ["Restore: Put the Kia Niro on full cover", leave]
+  choose(tab, "Restore: Put the Kia Niro on full cover")
+  issue(tab)
+  tab.type("Effective date", "2026-08-31")
+  expect tab.texts(css(".kept")) == [kia_covered, leo_drives, ranger_goes]
+  expect premium(tab) == ["$2,585.78"]
 }

@@ -112,7 +112,13 @@ pub fn grounds(conflict: Conflict, entry: Entry) -> Text {
   if entry.effect() is none { sentences.push("This was withdrawn.") }
   if conflict.problem is some(it) { sentences.push(problem(it)) }
   if conflict.choices.first() is some(:restore(original)) {
-    sentences.push("It would now fit as it stood before notice {original.notice}.")
+    fits = if original.is_whole {
+      "It’s part of a change that would now fit whole,"
+    } else {
+      "It would now fit"
+    }
+
+    sentences.push("{fits} as it stood before notice {original.notice}.")
   }
 
   sentences.join(" ")
@@ -139,7 +145,14 @@ pub fn decision(it: Decision, answered: Problem?) -> Phrase {
 
 fn restoring(original: Original) -> Phrase {
   phrase = change(original.change)
-  Phrase { ..phrase, title: "Restore: {phrase.title}" }
+  Phrase {
+    title: "Restore: {phrase.title}",
+    detail: if original.is_whole {
+      "{phrase.detail} · in place of all its parts"
+    } else {
+      phrase.detail
+    },
+  }
 }
 
 // Each part's title begins with a verb, so they can be run together.
@@ -173,9 +186,9 @@ pub fn heading(notice: Notice) -> Text {
   "Reversal of notice {undone.amendment}"
 }
 
-pub table Redress | under_way: Str | does: Str | done: Str {
-  correction | "Correcting" | "Corrects" | "Corrected"
-  reversal | "Reversing" | "Reverses" | "Reversed"
+pub table Redress | under_way: Str | does: Str  | done: Str {
+  correction      | "Correcting"   | "Corrects" | "Corrected"
+  reversal        | "Reversing"    | "Reverses" | "Reversed"
 }
 
 // How a notice is put right, given the changes that take its place.
@@ -190,4 +203,9 @@ pub fn from_to(was: Str, now: Str) -> Text {
 pub fn in_full(it: Change) -> Text {
   phrase = change(it)
   if phrase.detail.is_empty() { phrase.title } else { "{phrase.title} ({phrase.detail})" }
+}
+
+pub fn standing(entry: Entry) -> Text {
+  shown = in_full(entry.as_shown())
+  if entry.effect() is none { "{shown}, withdrawn by an earlier notice" } else { shown }
 }

@@ -11,7 +11,8 @@ pub spec fn is_filed(entries: [Entry], notices: [Notice]) -> Bool {
   (every i, notice in notices { notice.amendment == i + 1 and follows_on(notice, notices) })
     and (every entry in entries { has_its_notice(entry, notices) })
     and (every notice in notices {
-      is_undone(notice.amendment, notices) or changes_of(notice.amendment, entries) == notice.changes
+      is_undone(notice.amendment, notices)
+        or changes_of(notice.amendment, entries) == notice.changes
     })
     and (every notice in notices { charges_none_after_it(notice) })
     and (every later in 0..entries.size {

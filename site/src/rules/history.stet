@@ -35,11 +35,17 @@ pub fn Entry.split_off(self, change: Change, is_first: Bool) -> Entry {
   Entry { amendment: @amendment, day: @day, written: change, part }
 }
 
-// The entry with this change in force again.
+// The entry with the original change in force again.
 pub fn Entry.restored(self, original: Original) -> Entry {
   claim result.effect() == original.change and result.as_entered() == @as_entered()
 
-  Entry { ..self, decision: if original.change == @written { none } else { :rewrite(original.change) } }
+  var entry = copy self
+  if original.is_whole and @part is some(:first(whole)) {
+    entry = Entry { amendment: @amendment, day: @day, written: whole }
+  }
+
+  entry.decision = if original.change == entry.written { none } else { :rewrite(original.change) }
+  entry
 }
 
 // The change that's in force, or none if it has been withdrawn.

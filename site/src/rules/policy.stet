@@ -121,7 +121,9 @@ pub fn Policy.reversal(self, amendment: Int) -> Draft? {
   Draft { effective: @date_of((try @to_undo(amendment)).day), undoes: amendment }
 }
 
-fn Policy.originals(self, draft: Draft) -> Originals { restoring.originals(@history, @notices, draft.undoes) }
+fn Policy.originals(self, draft: Draft) -> Originals {
+  restoring.originals(@history, @notices, draft.undoes)
+}
 
 pub fn Policy.preview(self, draft: Draft) -> Preview? {
   claim (result is none)
@@ -135,7 +137,8 @@ pub fn Policy.preview(self, draft: Draft) -> Preview? {
 
   claim if result is some(it) {
     it.notice.changes == draft.changes
-      and it.is_ready() == is_in_order(it.notice, @history, it.replay.history, draft.rulings, @originals(draft))
+      and it.is_ready()
+        == is_in_order(it.notice, @history, it.replay.history, draft.rulings, @originals(draft))
   }
 
   claim if result is some(it) {
@@ -143,7 +146,9 @@ pub fn Policy.preview(self, draft: Draft) -> Preview? {
   }
 
   claim if result is some(it) { charges_add_up(it.notice) }
-  claim if result is some(it) { keeps_what_fits(it.notice, @history, it.replay.history, draft.rulings, @originals(draft)) }
+  claim if result is some(it) {
+    keeps_what_fits(it.notice, @history, it.replay.history, draft.rulings, @originals(draft))
+  }
 
   form_day = try @day_of(draft.effective)
   undone: Undone? = if draft.undoes is some(number) { try @to_undo(number) } else { none }
@@ -156,7 +161,8 @@ pub fn Policy.preview(self, draft: Draft) -> Preview? {
     day,
     changes: draft.changes,
     rulings: draft.rulings,
-    undoes: draft.undoes, originals: @originals(draft),
+    undoes: draft.undoes,
+    originals: @originals(draft),
   })
 
   notice = Notice {
@@ -208,7 +214,10 @@ pub fn Policy.issue(edit self, draft: Draft) -> ignorable Notice {
 
   claim if succeeds { keeps_days_before(result.effective_day(), before, @history) }
   claim if succeeds { drops_nothing(result, before, @history, draft.rulings) }
-  claim if succeeds { keeps_what_fits(result, before, @history, draft.rulings, (old self).originals(draft)) }
+  claim if succeeds {
+    keeps_what_fits(result, before, @history, draft.rulings, (old self).originals(draft))
+  }
+
   claim if succeeds { keeps_vehicles_apart(@history) }
   claim if succeeds { alters_nothing_unseen(result, before, @history) }
   claim if succeeds { ends_nothing_unseen(result, before, @history) }

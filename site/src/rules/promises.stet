@@ -4,7 +4,8 @@ import ./history { Entry, History }
 import ./notice { Notice }
 import ./places { Places, places_for }
 import ./replay {
-  Review, Ruling, alters_only_its_own, entries_before, is_raised_truly, is_ruled_by, needs_a_ruling, turn_at,
+  Review, Ruling, absorbs_only_parts, alters_only_its_own, entries_before, is_raised_truly,
+  is_ruled_by, needs_a_ruling, turn_at,
 }
 import ./restoring { Originals }
 import ./stretches { is_true_to, tiles }
@@ -90,19 +91,30 @@ pub spec fn drops_nothing(
   after.entries[..first] == before.entries[..first]
     and after.entries.size == place_of(notice.later.size, notice, before)
     and first + (places.off_until - places.off_from) + notice.later.size == before.entries.size
+    and absorbs_only_parts(notice.later)
     and every i, listed in notice.later {
       position = position_of(i, notice, before)
       listed.entry == before.entries[position]
-        and is_accounted_for(listed, after.entries, place_of(i, notice, before), rulings.get(position))
+        and is_accounted_for(
+          listed,
+          after.entries,
+          place_of(i, notice, before),
+          rulings.get(position),
+        )
     }
 }
 
 // The entry that's listed is at `at` as it was, or else the administrator ruled on it, and then the
-// notice has that decision and the entries have just what they decided.
+// notice has that decision and the entries have just what they decided. An absorbed part has no
+// entry, since the whole has come back.
 pub spec fn is_accounted_for(listed: Review, entries: [Entry], at: Int, ruling: Ruling?) -> Bool {
   opaque
 
   was = listed.entry
+  if listed.is_absorbed {
+    return was.part is some(:further) and listed.conflict is none
+  }
+
   conflict = listed.conflict else return entries[at] == was
   made = ruling else return false
   conflict.decision == made.decision and match made.decision {
@@ -130,15 +142,22 @@ spec fn is_restored(was: Entry, now: Entry, change: Change) -> Bool {
 
 // A later change that still fits when its turn comes, and can't be restored, is kept whatever
 // rulings the form has. Any other is raised truly, and gets one of the decisions on offer.
-pub spec fn keeps_what_fits(notice: Notice, before: History, after: History, rulings: Map<Int, Ruling>, originals: Originals) -> Bool {
+pub spec fn keeps_what_fits(
+  notice: Notice,
+  before: History,
+  after: History,
+  rulings: Map<Int, Ruling>,
+  originals: Originals,
+) -> Bool {
   every i, listed in notice.later {
     turn = turn_at(position_of(i, notice, before), before, rulings, originals)
     at = place_of(i, notice, before)
-    if turn.is_undisturbed(after.versions[at]) {
-      listed.conflict is none and after.entries[at] == turn.entry
-    } else {
-      listed.conflict is not none and is_raised_truly(listed, turn, after.versions[at])
-    }
+    listed.is_absorbed
+      or if turn.is_undisturbed(after.versions[at]) {
+        listed.conflict is none and after.entries[at] == turn.entry
+      } else {
+        listed.conflict is not none and is_raised_truly(listed, turn, after.versions[at])
+      }
   }
 }
 
@@ -152,11 +171,13 @@ pub spec fn is_in_order(
   originals: Originals,
 ) -> Bool {
   notice.is_worth_issuing()
-    and (every i, change in notice.changes { change.fits(after.versions[own_place(notice, before) + i]) })
+    and (every i, change in notice.changes {
+      change.fits(after.versions[own_place(notice, before) + i])
+    })
     and notice.later.size == places_of(notice, before).later_count()
-    and every i, _ in notice.later {
+    and every i, listed in notice.later {
       turn = turn_at(position_of(i, notice, before), before, rulings, originals)
-      not needs_a_ruling(turn, after.versions[place_of(i, notice, before)])
+      listed.is_absorbed or not needs_a_ruling(turn, after.versions[place_of(i, notice, before)])
     }
 }
 
@@ -175,12 +196,13 @@ pub spec fn alters_nothing_unseen(notice: Notice, before: History, after: Histor
   every i, listed in notice.later {
     position = position_of(i, notice, before)
     at = place_of(i, notice, before)
-    alters_only_its_own(
-      listed,
-      before.versions[position],
-      after.versions[at],
-      after.versions[at + 1],
-    )
+    listed.is_absorbed
+      or alters_only_its_own(
+        listed,
+        before.versions[position],
+        after.versions[at],
+        after.versions[at + 1],
+      )
   }
 }
 
@@ -189,7 +211,9 @@ pub spec fn ends_nothing_unseen(notice: Notice, before: History, after: History)
   every i, listed in notice.later {
     position = position_of(i, notice, before)
     at = place_of(i, notice, before)
-    if before.entries[position].effect() is some(change) and listed.conflict?.decision is none {
+    if before.entries[position].effect() is some(change)
+        and listed.conflict?.decision is none
+        and not listed.is_absorbed {
       change.ends_nothing_backdated(before.versions[position], after.versions[at])
     }
   }
@@ -197,8 +221,9 @@ pub spec fn ends_nothing_unseen(notice: Notice, before: History, after: History)
 
 // Nobody is billed again for days before the effective date, or gets back what they paid for them.
 pub spec fn leaves_the_past_paid(notice: Notice, before: History) -> Bool {
-  (every it in notice.stretches { it.until > notice.effective_day() or it.new_price == it.old_price })
-    and notice.new_total >= before.cost_until(notice.effective_day())
+  (every it in notice.stretches {
+    it.until > notice.effective_day() or it.new_price == it.old_price
+  }) and notice.new_total >= before.cost_until(notice.effective_day())
 }
 
 pub proof fn accounts_for(listed: Review, entries: [Entry], at: Int, ruling: Ruling?) {
@@ -208,7 +233,8 @@ pub proof fn accounts_for(listed: Review, entries: [Entry], at: Int, ruling: Rul
 
 pub proof fn past_stays_paid(notice: Notice, before: History, after: History) {
   require 0 <= notice.effective_day() < before.length
-  require keeps_days_before(notice.effective_day(), before, after) and is_priced_right(notice, before, after)
+  require keeps_days_before(notice.effective_day(), before, after)
+    and is_priced_right(notice, before, after)
   claim leaves_the_past_paid(notice, before)
 
   prove every it in notice.stretches { it.from >= 0 }

@@ -8,6 +8,10 @@ pub type Parts = List<Change> where it.size >= 2
 // parts, and one that's confirmed or left stays as it stands.
 pub type Decision = rewrite(Change) | split(Parts) | confirm | withdraw | restore(Original) | leave
 
+pub fn Decision.restores_the_whole(self) -> Bool {
+  self is :restore(original) and original.is_whole
+}
+
 // The decisions on offer, with withdrawing the change last. `found` has the terms that the change
 // found on file. The helpers below only guess at what was meant, and the guesses that don't fit are
 // dropped here.

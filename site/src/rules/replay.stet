@@ -39,7 +39,9 @@ pub data Conflict {
   decision: Decision?,
 }
 
-pub data Review { entry: Entry, conflict: Conflict? }
+// A part of a split change is absorbed if the whole is restored in its place, and for as long as
+// that's undecided.
+pub data Review { entry: Entry, conflict: Conflict?, is_absorbed: Bool = false }
 
 // `own` has a review of each of the proposal's changes, the first of which is at `first_own` in the
 // new history. `later` has one of each entry that was replayed.
@@ -57,10 +59,26 @@ pub fn Conflict.ruling(self, decision: Decision) -> Ruling {
 
 pub fn Review.is_open(self) -> Bool { @conflict is some(conflict) and conflict.decision is none }
 
+// The entry that comes next is a further part of the same change, which may be coming back whole.
+pub fn Review.absorbs(self, next: Entry) -> Bool {
+  next.part is some(:further)
+    and (next.amendment, next.day) == (@entry.amendment, @entry.day)
+    and (@is_absorbed or @conflict is some(it) and it.may_restore_the_whole())
+}
+
+fn Conflict.may_restore_the_whole(self) -> Bool {
+  if @decision is some(made) {
+    made.restores_the_whole()
+  } else {
+    @choices.any(it => it.restores_the_whole())
+  }
+}
+
 // How many entries take this one's place in the new history.
 pub fn Review.entry_count(self) -> Size {
-  claim result >= 1
+  claim (result == 0) == @is_absorbed
 
+  if @is_absorbed { return 0 }
   if @conflict?.decision is some(:split(parts)) { parts.size } else { 1 }
 }
 
@@ -89,7 +107,7 @@ pub spec fn entries_before(reviews: [Review], i: Int) -> Int {
 pub spec fn Review.is_recorded(self, entries: [Entry], at: Int) -> Bool {
   0 <= at
     and at + @entry_count() <= entries.size
-    and entries[at] == @outcome(0)
+    and (@is_absorbed or entries[at] == @outcome(0))
     and every n in 1..@entry_count() { entries[at + n] == @outcome(n) }
 }
 
@@ -139,7 +157,7 @@ fn Turn.has_news(self, terms: Terms, seen: [Decision]) -> Bool {
 }
 
 fn review(turn: Turn, terms: Terms) -> Review {
-  claim result.entry == turn.entry and result.outcome(0).fits(terms)
+  claim result.entry == turn.entry and not result.is_absorbed and result.outcome(0).fits(terms)
   claim is_fair(result, turn, terms)
   claim alters_only_its_own(result, turn.found, terms, result.outcome(0).applied_to(terms))
 
@@ -226,7 +244,9 @@ fn play_one(edit history: History, turn: Turn) -> Review {
   claim history.entries.size == at + result.entry_count()
   claim history.entries[..at] == old history.entries
   claim history.versions[..at + 1] == old history.versions
-  claim result.entry == turn.entry and result.is_recorded(history.entries, at)
+  claim result.entry == turn.entry
+    and not result.is_absorbed
+    and result.is_recorded(history.entries, at)
   claim every it in history.entries[at..] {
     (it.amendment, it.day) == (turn.entry.amendment, turn.entry.day)
   }
@@ -253,8 +273,19 @@ fn play_one(edit history: History, turn: Turn) -> Review {
 pub spec fn is_played(review: Review, turn: Turn, history: History, at: Int) -> Bool {
   review.entry == turn.entry
     and review.is_recorded(history.entries, at)
-    and is_fair(review, turn, history.versions[at])
-    and alters_only_its_own(review, turn.found, history.versions[at], history.versions[at + 1])
+    and if review.is_absorbed {
+      review.conflict is none
+    } else {
+      is_fair(review, turn, history.versions[at])
+        and alters_only_its_own(review, turn.found, history.versions[at], history.versions[at + 1])
+    }
+}
+
+// The further parts of a change that's coming back whole are absorbed, and nothing else is.
+pub spec fn absorbs_only_parts(reviews: [Review]) -> Bool {
+  every i, it in reviews {
+    it.is_absorbed == (i > 0 and reviews[i - 1].absorbs(it.entry))
+  }
 }
 
 fn play(edit history: History, turns: [Turn]) -> List<Review> {
@@ -273,7 +304,7 @@ fn play(edit history: History, turns: [Turn]) -> List<Review> {
     turns.any(was => (was.entry.amendment, was.entry.day) == (now.amendment, now.day))
   }
 
-  claim result.size == turns.size
+  claim result.size == turns.size and absorbs_only_parts(result)
   claim every i, it in result {
     is_played(it, turns[i], history, start + entries_before(result, i))
   }
@@ -285,7 +316,12 @@ fn play(edit history: History, turns: [Turn]) -> List<Review> {
       is_played(it, turns[k], history, start + entries_before(reviews, k))
     }
 
-    reviewed = play_one(edit history, turn)
+    reviewed = if reviews.last() is some(last) and last.absorbs(turn.entry) {
+      Review { entry: turn.entry, conflict: none, is_absorbed: true }
+    } else {
+      play_one(edit history, turn)
+    }
+
     spec earlier = reviews
     reviews.push(reviewed)
     prove every k in 0..=i { entries_before(reviews, k) == entries_before(earlier, k) }
@@ -342,7 +378,7 @@ pub fn replay(on_file: History, proposal: Proposal) -> Replay {
       and (it.conflict is none) == it.entry.fits(after.versions[result.first_own + i])
   }
 
-  claim result.later.size == result.places.later_count()
+  claim result.later.size == result.places.later_count() and absorbs_only_parts(result.later)
   claim every i, it in result.later {
     at = first
       + entries_before(result.later, i)

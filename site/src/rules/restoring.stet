@@ -4,8 +4,9 @@ import ./history { Entry, History }
 import ./notice { Notice }
 import ./terms { Change }
 
-// A change as it stood before this notice rewrote or withdrew it.
-pub data Original { notice: Int, change: Change }
+// A change as it stood before this notice rewrote, split or withdrew it. If it's in parts now, the
+// `is_whole` change would take the place of them all.
+pub data Original { notice: Int, change: Change, is_whole: Bool = false }
 
 // The ways in which entries on file could be restored, by the entries' positions.
 pub type Originals = Map<Int, List<Original>>
@@ -20,7 +21,11 @@ fn identities(entries: [Entry]) -> List<Identity> {
   for entry in entries {
     edit nth = counts.get_or_insert(entry.amendment, 0)
     if entry.as_entered() is not none { nth += 1 }
-    found.push(Identity { amendment: entry.amendment, nth, part: entry.part.map(_ => entry.written) })
+    found.push(Identity {
+      amendment: entry.amendment,
+      nth,
+      part: entry.part.map(_ => entry.written),
+    })
   }
 
   found
@@ -46,7 +51,8 @@ fn before_decisions(notices: [Notice], undone: Int?) -> Map<Identity, Original> 
   stood
 }
 
-// A change is left out if it already stands as it did.
+// A change is left out if it already stands as it did. One that's in parts is listed under the
+// first.
 pub fn originals(on_file: History, notices: [Notice], undone: Int?) -> Originals {
   // An ordinary amendment restores nothing.
   claim if undone is none { result.is_empty() }
@@ -55,7 +61,13 @@ pub fn originals(on_file: History, notices: [Notice], undone: Int?) -> Originals
   if undone is none { return found }
   stood = before_decisions(notices, undone)
   for position, identity in identities(on_file.entries) {
-    if stood.get(identity) is some(original) and original.change != on_file.entries[position].effect() {
+    entry = on_file.entries[position]
+    if entry.part is some(:first(_))
+        and stood.get(Identity { ..identity, part: none }) is some(whole) {
+      found[position] = [Original { ..whole, is_whole: true }]
+    }
+
+    if stood.get(identity) is some(original) and original.change != entry.effect() {
       found.get_or_insert(position, []).push(original)
     }
   }

@@ -50,6 +50,11 @@ view Amendment(group: Group, places: Places) {
           entry={review.entry}
           conflict={conflict}
         />
+      } else if review.is_absorbed {
+        <p class="kept muted">
+          <Icon name={icons.corner_left_up}/>
+          "{wording.in_full(review.entry.as_shown())}, a further part of the same change"
+        </p>
       } else {
         <Kept entry={review.entry}/>
       }
@@ -63,7 +68,7 @@ view Kept(entry: Entry) {
   } else {
     <p class="kept muted">
       <Icon name={icons.minus}/>
-      "{wording.in_full(entry.written)}, withdrawn by an earlier notice"
+      {wording.standing(entry)}
     </p>
   }
 }

@@ -8,6 +8,7 @@ import ../printer { Printer }
 import ../rules/notice { Notice }
 import ../rules/policy { NotReady, Policy }
 import ../rules/replay { Review }
+import ../rules/restoring { Original }
 import ../rules/terms { Change }
 import ../wording
 import ./phrases { PhraseLines }
@@ -105,7 +106,13 @@ view Letter(policy: Policy, notice: Notice, is_issued: Bool) {
     if not notice.later.is_empty() {
       <h3>"Your later changes"</h3>
       <ul class="later">
-        for i, review in notice.later key i { <Fate policy={policy} review={review}/> }
+        for i, review in notice.later key i {
+          if review.conflict?.decision is some(:restore(original)) and original.is_whole {
+            <RestoredWhole policy={policy} original={original} reviews={notice.later[i..]}/>
+          } else if not review.is_absorbed {
+            <Fate policy={policy} review={review}/>
+          }
+        }
       </ul>
     }
     <h3>"How it’s priced"</h3>
@@ -120,6 +127,23 @@ view ChangeList(changes: List<Change>, ...ul) {
   <ul ...>
     for i, change in changes key i { <li><PhraseLines phrase={wording.change(change)}/></li> }
   </ul>
+}
+
+// The reviews begin with the change's first part, and those that it absorbed come next.
+view RestoredWhole(policy: Policy, original: Original, reviews: List<Review>) {
+  live further = reviews[1..].find_where(it => not it.is_absorbed) else reviews.size - 1
+  live parts = reviews[..@further + 1].map(it => wording.standing(it.entry))
+
+  <li>
+    <span class="muted">{wording.short_day(policy, reviews[0].entry.day)}</span>
+    <div>
+      <p class="change">{wording.in_full(original.change)}</p>
+      <p class="why">
+        "It’s whole again, as it stood before notice {original.notice}. In place of: {@parts.join(". ")}."
+      </p>
+    </div>
+    <span class="badge primary">"Restored"</span>
+  </li>
 }
 
 view Fate(policy: Policy, review: Review) {

@@ -29,7 +29,9 @@ view Row(notice: Notice) {
       {wording.heading(notice)}
       <small>
         "Effective {wording.long_day(desk.policy, notice.effective_day())}"
-        if notice.undone is some(it) { " · {wording.redress(notice.changes).does} notice {it.amendment}" }
+        if notice.undone is some(it) {
+          " · {wording.redress(notice.changes).does} notice {it.amendment}"
+        }
       </small>
     </div>
     <span class="number">{wording.signed_money(notice.adjustment())}</span>
@@ -37,14 +39,26 @@ view Row(notice: Notice) {
       if desk.policy.undone_by(@number) is some(it) {
         <span class="badge">"{wording.redress(it.changes).done} by notice {it.amendment}"</span>
       } else if not notice.is_reversal() {
-        <button class="small ghost" aria-label="Correct notice {@number}" on.click={put_right(@number, :correction)}>
+        <button
+          class="small ghost"
+          aria-label="Correct notice {@number}"
+          on.click={put_right(@number, :correction)}
+        >
           "Correct"
         </button>
-        <button class="small ghost" aria-label="Reverse notice {@number}" on.click={put_right(@number, :reversal)}>
+        <button
+          class="small ghost"
+          aria-label="Reverse notice {@number}"
+          on.click={put_right(@number, :reversal)}
+        >
           "Reverse"
         </button>
       }
-      <button class="small" aria-label="Read notice {@number}" on.click={notice_dialog.show(notice)}>
+      <button
+        class="small"
+        aria-label="Read notice {@number}"
+        on.click={notice_dialog.show(notice)}
+      >
         "Read"
       </button>
     </div>
