@@ -410,3 +410,33 @@ test "a part is restored by itself, and the others stay as they are" {
   expect tab.texts(css(".kept")) == [kia_covered, leo_drives, ranger_goes]
   expect premium(tab) == ["$2,585.78"]
 }
+
+fn cautions(tab: BrowserTab) -> List<Text> { tab.texts(css(".changes .warning")) }
+
+test "the form says if a correction's replacement would end the outgoing vehicle's cover" {
+  tab = after_the_swap(cover_the_rav4)
+  tab.click("Correct notice 4")
+  tab.type("Effective date", "2026-08-01")
+  expect choices(tab)[0] == restore_the_cover
+  choose(tab, restore_the_cover)
+  expect cautions(tab) == [
+    "By then the Honda Civic with the plate 7KLM204 is on full cover, but as written the Toyota RAV4 with the plate 9TRV551 is on liability.",
+  ]
+  expect adjustment(tab) == "Refund: $347.68"
+  tab.click("Review the notice")
+  expect tab.texts(css(".facts dd"))[2..] == ["May 12, 2026", "Notice 4"]
+  tab.click("Back to the form")
+
+  tab.type("Cover of 9TRV551", "Full cover")
+  expect cautions(tab).is_empty() and adjustment(tab) == "Refund: $36.27"
+  tab.type("Main driver of 9TRV551", "Leo Alvarez")
+  expect cautions(tab) == [
+    "By then the Honda Civic with the plate 7KLM204 has Maria Alvarez as its main driver, but as written the Toyota RAV4 with the plate 9TRV551 has Leo Alvarez as its main driver.",
+  ]
+}
+
+test "it doesn't say so of an ordinary amendment" {
+  tab = open_tab("/")
+  tab.type("Cover of 9TRV551", "Collision")
+  expect cautions(tab).is_empty()
+}

@@ -109,6 +109,16 @@ pub fn Change.problem_on_replay(self, found: read Terms?, terms: Terms) -> Probl
   }
 }
 
+// If it's a replacement, the outgoing vehicle's cover and main driver that the new one doesn't get.
+pub fn Change.would_end(self, terms: Terms) -> Lapse? {
+  :replace_vehicle(outgoing, incoming) = self else return none
+  now = terms.vehicles[try terms.position_of(outgoing)]
+  var ended = Lapse { outgoing, incoming, cover: none, driver: none }
+  if now.cover != incoming.cover { ended.cover = now.cover }
+  if now.driver != incoming.driver { ended.driver = now.driver }
+  if ended.cover is none and ended.driver is none { none } else { ended }
+}
+
 fn lapse(outgoing: Car, incoming: Vehicle, on_file: Terms, terms: Terms) -> Lapse? {
   filed = on_file.vehicles[try on_file.position_of(outgoing)]
   now = terms.vehicles[try terms.position_of(outgoing)]

@@ -112,6 +112,10 @@ view Changes() {
             <p class="danger" role="alert">
               "{wording.problem(it)} Change the date, or take this back."
             </p>
+          } else if desk.draft.undoes is not none
+              and desk.preview is some(preview)
+              and change.would_end(preview.terms_at(i)) is some(lapse) {
+            <p class="warning" role="status">{wording.problem(:lapse(lapse))}</p>
           }
         </div>
         <button
