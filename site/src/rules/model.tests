@@ -99,9 +99,20 @@ pub fn PlainTerms.rate(self) -> Int {
   cents
 }
 
+// A change keeps the name that it's given as it's entered, and a part adds what it was written as.
+pub data Name { amendment: Int, nth: Int, part: Change? = none }
+
 // `change` is none once it has been withdrawn.
-pub data Line { amendment: Int, day: Int, change: Change? }
-pub data PlainPolicy { length: Int, opening: PlainTerms, lines: List<Line> = [] }
+pub data Line { amendment: Int, day: Int, name: Name, change: Change? }
+
+// For each notice, `disturbed` has how the changes stood that it, or one that it corrected, has
+// rewritten, split or withdrawn.
+pub data PlainPolicy {
+  length: Int,
+  opening: PlainTerms,
+  lines: List<Line> = [],
+  disturbed: List<Map<Name, Change>> = [],
+}
 
 // Each day's terms.
 pub fn PlainPolicy.days(self) -> List<PlainTerms> {
@@ -161,48 +172,86 @@ pub fn PlainPolicy.charges(self) -> List<(Int?, Int)> {
   charges
 }
 
-// Slots the amendment in, and returns whether each later line was raised. `decisions` has what to
-// do about those that were, by their old positions.
+// Whether a later line was raised, and the changes that it could be restored to.
+pub data Fate { is_raised: Bool, restorable: List<Change> }
+
+fn PlainPolicy.push(edit self, edit terms: PlainTerms, line: Line) {
+  terms = line.made_to(terms) else panic("a line that's put on file doesn't fit")
+  @lines.push(line)
+}
+
+// Takes off the amendment that's `undone`, slots the new one in, and returns each later line's
+// fate. `decisions` has what to do about those that were raised, by their old positions.
 pub fn PlainPolicy.amend(
   edit self,
   day: Int,
   changes: [Change],
   decisions: Map<Int, Decision>,
-) -> List<Bool> {
-  on_file = copy @lines
-  var found = copy @days()[day]
-  amendment = (on_file.map(it => it.amendment).max() else 0) + 1
-  @lines.retain(it => it.day <= day)
-  for change in changes { @lines.push(Line { amendment, day, change }) }
+  undone: Int?,
+) -> List<Fate> {
+  on_file = replace(edit @lines, [])
+  amendment = @disturbed.size + 1
+  inherited: Map<Name, Change> = if undone is some(number) { @disturbed[number - 1] } else { Map() }
+  old_place = on_file.find_where(it => it.amendment == undone)
+  place = on_file.find_where(it => it.day > day or (it.day == day and it.amendment == undone)) else on_file.size
 
-  var terms = copy @days()[day], raised = List<Bool>()
-  for position, line in on_file {
-    if line.day <= day { continue }
-    var made: List<Change?> = [line.change]
-    meant = line.alters(found)
-    is_raised = line.made_to(terms) is none
-      or line.alters(terms).any(car => not meant.any(it => is_same_car(it, car)))
-      or line.ends_something(found, terms)
-    found = line.made_to(found) else panic("a line on file doesn't fit")
-    if is_raised {
-      decision = decisions.get(position) else panic("a conflict wasn't raised")
-      made = match decision {
-        :rewrite(other) => [some(other)]
-        :split(parts) => parts.map(it => some(it))
-        :restore(original) => [some(original.change)]
-        :confirm | :leave => [line.change]
-        :withdraw => [none]
+  var terms = copy @opening, next_found = copy @opening, fates = List<Fate>()
+  var disturbed = copy inherited, made_whole: Name? = none
+  for position in 0..=on_file.size {
+    if position == place {
+      for nth, change in changes {
+        @push(edit terms, Line { amendment, day, name: Name { amendment, nth }, change })
       }
     }
 
-    for change in made {
-      replayed = Line { ..line, change }
-      terms = replayed.made_to(terms) else panic("a rewrite doesn't fit")
-      @lines.push(replayed)
+    line = on_file.get(position) else break
+    found = copy next_found
+    next_found = line.made_to(found) else panic("a line on file doesn't fit")
+    whole = Name { ..line.name, part: none }
+    if line.amendment == undone { continue }
+    if position < place and position < (old_place else place) {
+      @push(edit terms, line)
+      continue
     }
 
-    raised.push(is_raised)
+    if whole == made_whole {
+      fates.push(Fate { is_raised: false, restorable: [] })
+      continue
+    }
+
+    // The whole is asked about at the first of its parts.
+    var names: List<Name> = [line.name]
+    if line.name != whole and not on_file[..position].any(it => Name { ..it.name, part: none } == whole) {
+      names.insert(0, whole)
+    }
+
+    names.retain(name => inherited.get(name) is some(was) and terms.after(was) is not none and (name, some(was)) != (line.name, line.change))
+    meant = line.alters(found)
+    is_raised = not names.is_empty()
+      or line.made_to(terms) is none
+      or line.alters(terms).any(car => not meant.any(it => is_same_car(it, car)))
+      or line.ends_something(found, terms)
+    fates.push(Fate { is_raised, restorable: names.map(name => inherited[name]) })
+
+    decision: Decision = if is_raised { decisions.get(position) else panic("a conflict wasn't raised") } else { :leave }
+    made: List<Line> = match decision {
+      :rewrite(other) => [Line { ..line, change: other }]
+      :split(parts) => parts.map(it => Line { ..line, name: Name { ..whole, part: it }, change: it })
+      :confirm | :leave => [line]
+      :withdraw => [Line { ..line, change: none }]
+      :restore(original) => {
+        name = if original.is_whole { whole } else { line.name }
+        if name != line.name { made_whole = name }
+        [Line { ..line, name, change: inherited[name] }]
+      }
+    }
+
+    for it in made { @push(edit terms, it) }
+    if decision is :rewrite(_) | :split(_) | :withdraw and line.change is some(was) {
+      _ = disturbed.get_or_insert(line.name, was)
+    }
   }
 
-  raised
+  @disturbed.push(disturbed)
+  fates
 }

@@ -3,9 +3,10 @@
 import json
 import ./fixtures { ann, bo, civic, cy, date, farm, fiat, flat, home, new_policy, opening, rav }
 import ./folder { Folder }
-import ./model { PlainPolicy, plain }
+import ./model { Fate, PlainPolicy, plain }
 import ./policy { Draft, Policy }
-import ./replay { Conflict, Ruling }
+import ./remedies { Decision }
+import ./replay { Conflict, Review, Ruling }
 import ./terms { Car, Cover, Terms, Vehicle }
 
 type Pick = Int where 0 <= it <= 2
@@ -57,12 +58,55 @@ fn settled_draft(policy: Policy, round: Round) -> Draft {
     draft.changes.push(change)
   }
 
+  settle(edit draft, policy, it => it.choices[round.choice % it.choices.size])
+  draft
+}
+
+fn settle(edit draft: Draft, policy: Policy, decide: fn(Conflict) -> Decision) {
   while first_open(policy, draft) is some((position, conflict)) {
-    decision = conflict.choices[round.choice % conflict.choices.size]
-    draft.rulings[position] = conflict.ruling(decision)
+    draft.rulings[position] = conflict.ruling(decide(conflict))
+  }
+}
+
+// A correction may move the amendment to the round's day, make the round's wishes, or do both.
+type Redo = reversed | moved | altered | moved_and_altered
+
+// If it has a `redo`, it puts right one of the latest three notices that still can be.
+data Step { round: Round, redo: Redo?, target: Pick }
+
+fn draft_for(policy: Policy, step: Step) -> Draft {
+  standing = policy.notices.filter_map(it => policy.correction(it.amendment)).reversed()
+  redo = step.redo else return settled_draft(policy, step.round)
+  if standing.is_empty() { return settled_draft(policy, step.round) }
+
+  var draft = copy standing[step.target % standing.size]
+  if redo is :reversed { draft.changes.clear() }
+  if redo is :moved | :moved_and_altered {
+    draft.effective = policy.date_of(step.round.day.number(length: policy.history.length))
   }
 
-  draft
+  if redo is :altered | :moved_and_altered {
+    previewed = policy.preview(draft) else panic("the day is in the year")
+    draft.changes.extend(
+      step.round.wishes.map(it => change_for(it, previewed.terms_at(draft.changes.size)))
+    )
+  }
+
+  // Which of its own changes fit depends on the decisions on those that it has moved past.
+  loop {
+    settle(edit draft, policy, it => it.choices[step.round.choice % it.choices.size])
+    own = (policy.preview(draft) else panic("the day is in the year")).replay.own
+    _ = draft.changes.remove(own.find_where(it => it.conflict is not none) else return draft)
+  }
+}
+
+fn is_ready(policy: Policy, draft: Draft) -> Bool { policy.preview(draft)?.is_ready() == true }
+
+fn fate(review: Review) -> Fate {
+  choices = review.conflict?.choices else []
+  restorable =
+    choices.filter_map(it => if it is :restore(original) { some(original.change) } else { none })
+  Fate { is_raised: review.conflict is not none, restorable }
 }
 
 // The first conflict that has no decision, with its entry's position.
@@ -85,25 +129,53 @@ test "each notice agrees with the model, and the notices add up to the premium" 
   rounds: [Round; 4],
 ) {
   set_time_limit(120s)
+  check_against_the_model(year, rounds.map(round => Step { round, redo: none, target: 0 }))
+}
+
+test "so does each correction and reversal" (year: Year, rounds: [Round; 4], steps: [Step; 5]) {
+  set_time_limit(240s)
+  check_against_the_model(year, rounds.map(round => Step { round, redo: none, target: 0 }) + steps)
+}
+
+fn check_against_the_model(year: Year, steps: [Step]) {
   var policy =
     Policy.open("P-1", "Ann", date(year.start), opening) else panic("it's in the calendar")
   var model = PlainPolicy { length: year.length, opening: plain(opening) }, billed = 640_00
-  for round in rounds {
-    draft = settled_draft(policy, round)
-    if draft.changes.is_empty() { continue }
+  for step in steps {
+    draft = draft_for(policy, step)
+    undone = model.lines.filter(it => it.amendment == draft.undoes)
+    (old_day, in_force) = (undone.first()?.day, undone.filter_map(it => it.change))
+    moves = old_day is not none
+      and step.redo is some(:moved | :moved_and_altered)
+      and not draft.changes.is_empty()
+    day = if not moves and old_day is some(it) {
+      it
+    } else {
+      step.round.day.number(length: year.length)
+    }
 
-    day = round.day.number(length: year.length)
+    is_empty = draft.changes.is_empty()
+    if (is_empty and old_day is none)
+        or (not is_empty and day == old_day and draft.changes == in_force) {
+      expect not is_ready(policy, draft)
+      continue
+    }
+
+    effective = min(day, old_day else day)
     before = copy model
     decisions = Map.of(draft.rulings.keys(), at => (at, draft.rulings[at].decision))
-    raised = model.amend(day, draft.changes, decisions)
+    fates = model.amend(day, draft.changes, decisions, draft.undoes)
     notice = policy.issue(draft)
     billed += notice.adjustment()
 
-    expect notice.day == day
-    expect notice.later.map(it => it.conflict is not none) == raised
+    expect (notice.day, notice.effective_day()) == (day, effective)
+    expect (notice.undone?.changes else []) == in_force
+    expect notice.later.map(fate) == fates
+    expect policy.history.entries.map(it => (it.amendment, it.day, it.effect()))
+      == model.lines.map(it => (it.amendment, it.day, it.change))
 
     (old_days, new_days) = (before.days(), model.days())
-    expect new_days[..day] == old_days[..day]
+    expect new_days[..effective] == old_days[..effective]
     expect notice.stretches.flat_map(it => List.filled(it.until - it.from, plain(it.was)))
       == old_days
     expect notice.stretches.flat_map(it => List.filled(it.until - it.from, plain(it.now)))
@@ -120,14 +192,46 @@ test "each notice agrees with the model, and the notices add up to the premium" 
 
     // The charges reach the same totals by another road, and no earlier one is disturbed.
     expect notice.charges.filter_map(it => some((it.amendment, try it.was))) == before.charges()
-    expect notice.charges.map(it => (it.amendment, it.now)) == model.charges()
+    standing = notice.charges.filter(it => draft.undoes is none or it.amendment != draft.undoes)
+    expect standing.map(it => (it.amendment, it.now)) == model.charges()
     expect notice.charges.sum(it => it.was else 0) == notice.old_total
     expect notice.charges.sum(it => it.now) == notice.new_total
-    expect notice.charges.all(it => it.day > notice.day or it.was is none or it.was == it.now)
+    replayed_from = if old_day is none { day + 1 } else { effective }
+    expect notice.charges.all(it => it.day >= replayed_from or it.was is none or it.was == it.now)
   }
 
   expect json.try_decode<Policy>(json.encode(policy)) == policy
   expect json.try_decode<Folder>(json.encode(Folder(policy))) == Folder(policy)
+}
+
+// The decision that leaves a later change as it was before the latest notice.
+fn as_before(conflict: Conflict) -> Decision {
+  conflict.choices.first_where(it => it is :restore(_))
+    else conflict.choices.first_where(it => it == :confirm or it == :rewrite(conflict.change))
+    else panic("no choice leaves the change as it was")
+}
+
+test "the latest amendment can be reversed to the same terms, for just the opposite amount" (
+  rounds: [Round; 4],
+  steps: [Step; 2],
+  latest: Round,
+) {
+  set_time_limit(240s)
+  var policy = new_policy()
+  for step in rounds.map(round => Step { round, redo: none, target: 0 }) + steps {
+    draft = draft_for(policy, step)
+    if is_ready(policy, draft) { policy.issue(draft) }
+  }
+
+  before = copy policy.history
+  mistake = settled_draft(policy, latest)
+  if mistake.changes.is_empty() { return }
+  issued = policy.issue(mistake)
+  var reversal =
+    policy.reversal(issued.amendment) else panic("the latest amendment can be reversed")
+  settle(edit reversal, policy, as_before)
+  expect policy.issue(reversal).adjustment() == -issued.adjustment()
+  for day in 0..365 { expect policy.history.terms_on(day) == before.terms_on(day) }
 }
 
 test "keeping the plate raises the same conflicts as a new plate, and costs the same" (
