@@ -1,6 +1,6 @@
 // A plate that moves from one vehicle to another, from the form through to the notice.
 import test_tabs { BrowserTab, css, open_blank_tab, open_tab, role }
-import ./page_steps { choices, choose, enter, figures, issue, raised, spans }
+import ./page_steps { choices, choose, enter, figures, issue, open_saved, raised, spans }
 
 with test_tabs
 
@@ -184,4 +184,14 @@ test "a notice that let a new car inherit a change still stands, and can be amen
   issue(tab)
   tab.reload()
   expect tab.texts(css("#on-file header b")) == ["$1,553.14"]
+}
+
+test "such a notice can be reversed too" {
+  tab = open_saved(saved_by_plate_alone)
+  tab.click("Reverse notice 4")
+  choose(tab, "Put the Honda Civic on full cover")
+  expect figures(tab) == ["$1,892.12", "$1,723.28", "Refund", "$168.84"]
+  issue(tab)
+  tab.reload()
+  expect tab.is_visible("Reversed by notice 5")
 }

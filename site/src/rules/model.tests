@@ -193,7 +193,8 @@ pub fn PlainPolicy.amend(
   amendment = @disturbed.size + 1
   inherited: Map<Name, Change> = if undone is some(number) { @disturbed[number - 1] } else { Map() }
   old_place = on_file.find_where(it => it.amendment == undone)
-  place = on_file.find_where(it => it.day > day or (it.day == day and it.amendment == undone)) else on_file.size
+  place = on_file.find_where(it => it.day > day or (it.day == day and it.amendment == undone))
+    else on_file.size
 
   var terms = copy @opening, next_found = copy @opening, fates = List<Fate>()
   var disturbed = copy inherited, made_whole: Name? = none
@@ -221,11 +222,16 @@ pub fn PlainPolicy.amend(
 
     // The whole is asked about at the first of its parts.
     var names: List<Name> = [line.name]
-    if line.name != whole and not on_file[..position].any(it => Name { ..it.name, part: none } == whole) {
+    if line.name != whole
+        and not on_file[..position].any(it => Name { ..it.name, part: none } == whole) {
       names.insert(0, whole)
     }
 
-    names.retain(name => inherited.get(name) is some(was) and terms.after(was) is not none and (name, some(was)) != (line.name, line.change))
+    names.retain(
+      name => inherited.get(name) is some(was)
+        and terms.after(was) is not none
+        and (name, some(was)) != (line.name, line.change)
+    )
     meant = line.alters(found)
     is_raised = not names.is_empty()
       or line.made_to(terms) is none
@@ -233,10 +239,16 @@ pub fn PlainPolicy.amend(
       or line.ends_something(found, terms)
     fates.push(Fate { is_raised, restorable: names.map(name => inherited[name]) })
 
-    decision: Decision = if is_raised { decisions.get(position) else panic("a conflict wasn't raised") } else { :leave }
+    decision: Decision = if is_raised {
+      decisions.get(position) else panic("a conflict wasn't raised")
+    } else {
+      :leave
+    }
+
     made: List<Line> = match decision {
       :rewrite(other) => [Line { ..line, change: other }]
-      :split(parts) => parts.map(it => Line { ..line, name: Name { ..whole, part: it }, change: it })
+      :split(parts) =>
+        parts.map(it => Line { ..line, name: Name { ..whole, part: it }, change: it })
       :confirm | :leave => [line]
       :withdraw => [Line { ..line, change: none }]
       :restore(original) => {

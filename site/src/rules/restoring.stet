@@ -2,6 +2,7 @@
 // goes by the notices' own records, so it also works for those that earlier versions issued.
 import ./history { Entry, History }
 import ./notice { Notice }
+import ./policy { later_as_charged }
 import ./terms { Change }
 
 // A change as it stood before this notice rewrote, split or withdrew it. If it's in parts now, the
@@ -39,7 +40,7 @@ fn before_decisions(notices: [Notice], undone: Int?) -> Map<Identity, Original> 
     if notice.amendment != next { continue }
     next = notice.undone?.amendment
 
-    entries = notice.later.map(it => it.entry)
+    entries = later_as_charged(notice)
     for i, identity in identities(entries) {
       if notice.later[i].conflict?.decision is some(:rewrite(_) | :split(_) | :withdraw)
           and entries[i].effect() is some(change) {

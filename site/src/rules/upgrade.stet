@@ -33,6 +33,23 @@ fn as_charged(saved: SavedHistory) -> History? {
   history
 }
 
+// The later entries that a notice lists, as they're read now. One from version 1 may list a change
+// that was being made to another car than it names.
+pub fn later_as_charged(notice: Notice) -> List<Entry> {
+  var entries = notice.later.map(it => it.entry)
+  if notice.undone is not none { return entries }
+
+  stretch = notice.stretches.first_where(it => notice.day < it.until)
+    else panic("a notice's stretches cover the year")
+  var terms = copy stretch.was
+  for edit entry in entries {
+    entry = by_plate(entry, terms)
+    terms = entry.applied_to(terms)
+  }
+
+  entries
+}
+
 fn by_plate(entry: Entry, terms: Terms) -> Entry {
   change = entry.effect() else return entry
   if change.fits(terms) { return entry }

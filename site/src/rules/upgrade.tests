@@ -1,7 +1,9 @@
 import json { Json }
-import ./fixtures { ann, bo, civic, driven, fiat, kia, opening }
+import ./fixtures { ann, bo, civic, date, driven, fiat, kia, new_policy, opening, rav }
 import ./history { Entry, Revision, SavedHistory }
-import ./policy { Policy }
+import ./policy { Draft, Policy }
+import ./replay { Ruling }
+import ./restoring { Original }
 import ./terms { Change, Cover, Terms, Vehicle }
 
 type Pick = Int where 0 <= it <= 2
@@ -76,4 +78,34 @@ test "a history that was saved when only plates were compared keeps its terms" (
 test "a policy in version 1 isn't read if it made no sense even by plate" {
   entry = Entry { amendment: 1, day: 0, written: :set_cover(fiat, :liability, :full) }
   expect json.decode<Kept>(in_version_1(opening, [entry])) fails json.Error { path: "policy", .. }
+}
+
+test "a change that was made to another car with its plate is restored for that car" {
+  var policy = new_policy()
+  cover_the_kia = Change.set_cover(kia, :liability, :full)
+  policy.issue(Draft {
+    effective: date("2026-07-01"),
+    changes: [:set_cover(civic, :liability, :full)],
+  })
+
+  var draft = Draft {
+    effective: date("2026-02-01"),
+    changes: [:replace_vehicle(civic, driven(kia, ann))],
+  }
+
+  draft.rulings[0] = Ruling { problem: :car_missing(civic), decision: :rewrite(cover_the_kia) }
+  policy.issue(draft)
+  draft = Draft {
+    effective: date("2026-04-01"),
+    changes: [:replace_vehicle(kia, driven(rav, ann))],
+  }
+
+  draft.rulings[1] = Ruling { problem: :car_missing(kia), decision: :withdraw }
+  policy.issue(draft)
+
+  // Version 1 wouldn't have rewritten July's cover, so notice 3 would list it for the Civic.
+  var notices = copy policy.notices
+  notices[2].later[0].entry.decision = none
+  expect restoring.originals(policy.history, notices, 3).values()
+    == [[Original { notice: 3, change: cover_the_kia }]]
 }
