@@ -1,8 +1,11 @@
 // What ties a policy's notices to its history. The views rely on it to find an entry's notice.
 import ./history { Entry, History }
 import ./notice { Notice }
-import ./promises { drops_nothing, makes_its_changes, place_of }
-import ./replay { Ruling }
+import ./promises {
+  drops_nothing, makes_its_changes, own_place, place_of, places_of, position_of,
+  takes_off_just_that,
+}
+import ./replay { Ruling, entries_before }
 import ./terms { Change }
 
 // Amendment number n has the nth notice. The history has just the changes that the notices list,
@@ -15,13 +18,13 @@ pub spec fn is_filed(entries: [Entry], notices: [Notice]) -> Bool {
         or changes_of(notice.amendment, entries) == notice.changes
     })
     and (every notice in notices { charges_none_after_it(notice) })
-    and (every later in 0..entries.size {
-      every earlier in 0..later { are_in_order(entries[earlier], entries[later], notices) }
+    and (every i, later in entries {
+      every earlier in entries[..i] { are_in_order(earlier, later, notices) }
     })
 }
 
 // A notice either has a change, or undoes an earlier one, and then it has that one's day and rank.
-spec fn follows_on(notice: Notice, notices: [Notice]) -> Bool {
+pub spec fn follows_on(notice: Notice, notices: [Notice]) -> Bool {
   undone = notice.undone else return not notice.changes.is_empty()
   if not (1 <= undone.amendment < notice.amendment) { return false }
   was = notices[undone.amendment - 1]
@@ -56,6 +59,23 @@ spec fn changes_of(amendment: Int, entries: [Entry]) -> [Change] {
   entries.filter(it => it.amendment == amendment).filter_map(it => it.as_entered())
 }
 
+// The notice is the next for this history, and did to it what `Policy.issue` promises.
+pub spec fn is_next(
+  notice: Notice,
+  notices: [Notice],
+  before: History,
+  after: History,
+  rulings: Map<Int, Ruling>,
+) -> Bool {
+  is_filed(before.entries, notices)
+    and notice.amendment == notices.size + 1
+    and follows_on(notice, notices)
+    and charges_none_after_it(notice)
+    and takes_off_just_that(notice, before)
+    and makes_its_changes(notice, before, after)
+    and drops_nothing(notice, before, after, rulings)
+}
+
 // `Policy.issue` keeps the tie, given what it promises.
 pub proof fn stays_filed(
   notices: [Notice],
@@ -64,24 +84,19 @@ pub proof fn stays_filed(
   after: History,
   rulings: Map<Int, Ruling>,
 ) {
-  require is_filed(before.entries, notices) and notice.amendment == notices.size + 1
-  require not notice.changes.is_empty() and charges_none_after_it(notice)
-  require makes_its_changes(notice, before, after) and drops_nothing(notice, before, after, rulings)
+  require is_next(notice, notices, before, after, rulings)
   claim is_filed(after.entries, notices + [notice])
 
-  spec first = before.count_by(notice.day)
-  spec end = first + notice.changes.size
-
-  // The new entries all belong to the new notice, and the later ones only gain decisions or parts.
+  spec all = notices + [notice]
   keeps_the_order(notice.later.size, notices, notice, before, after, rulings)
-  prove every n in 1..=notice.amendment {
-    changes_of(n, after.entries)
-      == if n == notice.amendment { notice.changes } else { changes_of(n, before.entries) }
+  prove every i, it in all { it.amendment == i + 1 and follows_on(it, all) }
+  prove every it in all {
+    is_undone(it.amendment, all) or changes_of(it.amendment, after.entries) == it.changes
   } by {
-    keeps_the_changes(n, notice.later.size, notice, before, after, rulings)
-    prove changes_of(n, after.entries[first..end])
-      == if n == notice.amendment { notice.changes } else { [] }
-    prove n < notice.amendment or changes_of(n, before.entries).is_empty()
+    if not is_undone(it.amendment, all) {
+      keeps_the_changes(it.amendment, notice.later.size, notice, before, after, rulings)
+      prove it.amendment < notice.amendment or changes_of(it.amendment, before.entries).is_empty()
+    }
   }
 }
 
@@ -95,10 +110,18 @@ proof fn takes_its_place(
 ) {
   require drops_nothing(notice, before, after, rulings) and 0 <= i < notice.later.size
 
-  spec was = before.entries[before.count_by(notice.day) + i]
+  spec was = before.entries[position_of(i, notice, before)]
   spec from = place_of(i, notice, before)
-  spec until = place_of(i + 1, notice, before)
-  claim place_of(0, notice, before) <= from < until <= after.entries.size
+  spec until = from + notice.later[i].entry_count()
+  claim 0 <= from <= until <= place_of(i + 1, notice, before) <= after.entries.size
+  claim if i + 1 == places_of(notice, before).passed() {
+    own_place(notice, before) == until
+      and place_of(i + 1, notice, before) == until + notice.changes.size
+  } else {
+    place_of(i + 1, notice, before) == until
+  }
+
+  claim from < until or was.as_entered() is none
   claim every at in from..until {
     now = after.entries[at]
     (now.amendment, now.day) == (was.amendment, was.day)
@@ -106,7 +129,7 @@ proof fn takes_its_place(
   }
 }
 
-// This and the next lemma go by induction on the `count` of later entries.
+// This and `keeps_the_order` go by induction on the `count` of later entries.
 proof fn keeps_the_changes(
   amendment: Int,
   count: Int,
@@ -116,22 +139,86 @@ proof fn keeps_the_changes(
   rulings: Map<Int, Ruling>,
 ) {
   require drops_nothing(notice, before, after, rulings) and 0 <= count <= notice.later.size
+  require makes_its_changes(notice, before, after) and notice.undone?.amendment != amendment
+  require amendment != notice.amendment or every it in before.entries { it.amendment != amendment }
 
-  spec first = before.count_by(notice.day)
-  spec start = place_of(0, notice, before)
+  spec places = places_of(notice, before)
   spec until = place_of(count, notice, before)
-  claim start <= until <= after.entries.size
-  claim changes_of(amendment, after.entries[start..until])
-    == changes_of(amendment, before.entries[first..first + count])
+  spec has_its_own = amendment == notice.amendment and count >= places.passed()
+  claim 0 <= until <= after.entries.size
+  claim changes_of(amendment, after.entries[..until])
+    == if has_its_own {
+      notice.changes
+    } else {
+      changes_of(amendment, before.entries[..position_of(count, notice, before)])
+    }
 
+  spec own = own_place(notice, before)
+  prove changes_of(amendment, after.entries[own..own + notice.changes.size])
+    == if amendment == notice.amendment { notice.changes } else { [] }
+  prove changes_of(amendment, before.entries[places.off_from..places.off_until]).is_empty()
   if count > 0 {
     keeps_the_changes(amendment, count - 1, notice, before, after, rulings)
     takes_its_place(count - 1, notice, before, after, rulings)
     spec from = place_of(count - 1, notice, before)
-    prove changes_of(amendment, after.entries[from + 1..until]).is_empty()
-    prove changes_of(amendment, after.entries[start..until])
-      == changes_of(amendment, after.entries[start..from + 1])
+    spec end = from + notice.later[count - 1].entry_count()
+    spec position = position_of(count - 1, notice, before)
+    prove from == end or changes_of(amendment, after.entries[from + 1..end]).is_empty()
+    prove changes_of(amendment, after.entries[from..end])
+      == changes_of(amendment, before.entries[position..position + 1])
+    prove changes_of(amendment, before.entries[..position_of(count, notice, before)])
+      == changes_of(amendment, before.entries[..position + 1])
+    prove changes_of(amendment, before.entries[..position + 1])
+      == changes_of(amendment, before.entries[..position])
+        + changes_of(amendment, before.entries[position..position + 1])
+    prove changes_of(amendment, after.entries[..until])
+      == changes_of(amendment, after.entries[..from])
+        + changes_of(amendment, after.entries[from..end])
+        + changes_of(amendment, after.entries[end..until])
+    prove amendment != notice.amendment
+      or changes_of(amendment, before.entries[..position + 1]).is_empty()
+    prove changes_of(amendment, after.entries[end..until])
+        == if amendment == notice.amendment and count == places.passed() {
+          notice.changes
+        } else {
+          []
+        } by {
+      cases count == places.passed()
+    }
+  } else {
+    spec first = places.first()
+    prove changes_of(amendment, before.entries[..position_of(0, notice, before)])
+        == changes_of(amendment, before.entries[..first]) by {
+      cases first < places.off_from
+    }
+
+    prove amendment != notice.amendment or changes_of(amendment, before.entries[..first]).is_empty()
+    prove changes_of(amendment, after.entries[..until])
+      == changes_of(amendment, after.entries[..first])
+        + changes_of(amendment, after.entries[first..until])
+    prove if places.passed() == 0 {
+      own == first and until == own + notice.changes.size
+    } else {
+      until == first
+    }
   }
+}
+
+// Every entry that isn't taken off still has its notice, and is in order with the new amendment.
+proof fn makes_room(position: Int, notices: [Notice], notice: Notice, before: History) {
+  spec places = places_of(notice, before)
+
+  require is_filed(before.entries, notices) and notice.amendment == notices.size + 1
+  require follows_on(notice, notices) and takes_off_just_that(notice, before)
+  require 0 <= position < places.off_from or places.off_until <= position < before.entries.size
+
+  spec was = before.entries[position]
+  spec rank = notices[was.amendment - 1].rank()
+  claim has_its_notice(was, notices + [notice])
+  claim was.day != notice.day
+    or if position < places.own { rank < notice.rank() } else { notice.rank() < rank }
+
+  prove was.amendment != notice.undone?.amendment
 }
 
 proof fn keeps_the_order(
@@ -142,27 +229,48 @@ proof fn keeps_the_order(
   after: History,
   rulings: Map<Int, Ruling>,
 ) {
-  require is_filed(before.entries, notices)
-  require drops_nothing(notice, before, after, rulings) and 0 <= count <= notice.later.size
+  require is_next(notice, notices, before, after, rulings) and 0 <= count <= notice.later.size
 
-  spec start = place_of(0, notice, before)
+  spec all = notices + [notice]
+  spec places = places_of(notice, before)
   spec until = place_of(count, notice, before)
-  claim start <= until <= after.entries.size
-  claim every at in start..until {
-    now = after.entries[at]
-    now.day > notice.day
-      and 1 <= now.amendment <= notices.size
-      and notices[now.amendment - 1].day == now.day
+  claim 0 <= until <= after.entries.size
+  claim every at in 0..until { has_its_notice(after.entries[at], all) }
+  claim every later in 0..until {
+    every earlier in 0..later {
+      are_in_order(after.entries[earlier], after.entries[later], all)
+    }
   }
 
-  claim every at in start + 1..until {
-    after.entries[at - 1].day != after.entries[at].day
-      or after.entries[at - 1].amendment <= after.entries[at].amendment
+  // They're also in order with all that's still to come.
+  claim every at in 0..until {
+    every i in count..notice.later.size {
+      are_in_order(after.entries[at], before.entries[position_of(i, notice, before)], all)
+    }
+  }
+
+  claim count >= places.passed() or every at in 0..until {
+    now = after.entries[at]
+    now.day != notice.day or all[now.amendment - 1].rank() < notice.rank()
+  }
+
+  prove every position, was in before.entries {
+    places.off_from <= position < places.off_until
+      or (has_its_notice(was, all)
+        and (was.day != notice.day
+          or if position < places.own {
+            all[was.amendment - 1].rank() < notice.rank()
+          } else {
+            notice.rank() < all[was.amendment - 1].rank()
+          }))
+  } by {
+    if not (places.off_from <= position < places.off_until) {
+      makes_room(position, notices, notice, before)
+    }
   }
 
   if count > 0 {
     keeps_the_order(count - 1, notices, notice, before, after, rulings)
     takes_its_place(count - 1, notice, before, after, rulings)
-    if count > 1 { takes_its_place(count - 2, notice, before, after, rulings) }
   }
 }

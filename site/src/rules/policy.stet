@@ -2,14 +2,15 @@
 import json { Json }
 import time { Date }
 import ./charges
-import ./filing { charges_none_after_it, is_filed, stays_filed }
+import ./filing { charges_none_after_it, follows_on, is_filed, stays_filed }
 import ./history { History }
 import ./notice { Notice, Undone }
 import ./places { places_for }
 import ./promises {
   takes_off_just_that, alters_nothing_unseen, charges_add_up, drops_nothing, ends_nothing_unseen,
   is_in_order, is_priced_right, keeps_days_before, keeps_vehicles_apart, keeps_what_fits,
-  leaves_the_past_paid, makes_its_changes, past_stays_paid,
+  leaves_the_past_paid, makes_its_changes, past_stays_paid, own_place, fits_its_place,
+  replays_fairly, settles_everything, spares_the_past,
 }
 import ./rates { YearLength }
 import ./replay { Proposal, Replay, Ruling, replay }
@@ -129,25 +130,38 @@ pub fn Policy.preview(self, draft: Draft) -> Preview? {
   claim (result is none)
     == (@day_of(draft.effective) is none
       or (draft.undoes is some(number) and @to_undo(number) is none))
-  claim if result is some(it) { is_priced_right(it.notice, @history, it.replay.history) }
-  claim if result is some(it) and it.is_ready() {
-    makes_its_changes(it.notice, @history, it.replay.history)
-      and drops_nothing(it.notice, @history, it.replay.history, draft.rulings)
+  claim if result is some(it) {
+    (notice, after) = (it.notice, it.replay.history)
+    notice.amendment == @notices.size + 1
+      and (notice.changes, notice.reported) == (draft.changes, draft.reported)
+      and notice.reason == draft.reason.trim()
+      and notice.undone?.amendment == draft.undoes
+      and (if notice.is_reversal() { notice.undone?.day } else { @day_of(draft.effective) })
+        == notice.day
+      and 0 <= notice.effective_day() < @history.length
+      and after.versions[0] == @history.versions[0]
   }
 
   claim if result is some(it) {
-    it.notice.changes == draft.changes
-      and it.is_ready()
-        == is_in_order(it.notice, @history, it.replay.history, draft.rulings, @originals(draft))
+    (notice, after) = (it.notice, it.replay.history)
+    takes_off_just_that(notice, @history)
+      and keeps_days_before(notice.effective_day(), @history, after)
+      and is_priced_right(notice, @history, after)
+      and charges_add_up(notice)
+      and keeps_what_fits(notice, @history, after, draft.rulings, @originals(draft))
+      and alters_nothing_unseen(notice, @history, after)
+      and it.is_ready() == is_in_order(notice, @history, after, draft.rulings, @originals(draft))
   }
 
-  claim if result is some(it) {
-    alters_nothing_unseen(it.notice, @history, it.replay.history)
+  claim if result is some(it) and it.replay.is_settled() {
+    (notice, after) = (it.notice, it.replay.history)
+    makes_its_changes(notice, @history, after)
+      and drops_nothing(notice, @history, after, draft.rulings)
+      and ends_nothing_unseen(notice, @history, after)
   }
 
-  claim if result is some(it) { charges_add_up(it.notice) }
-  claim if result is some(it) {
-    keeps_what_fits(it.notice, @history, it.replay.history, draft.rulings, @originals(draft))
+  claim if result is some(it) and is_filed(@history.entries, @notices) {
+    charges_none_after_it(it.notice) and (follows_on(it.notice, @notices) or not draft.is_begun())
   }
 
   form_day = try @day_of(draft.effective)
@@ -156,15 +170,16 @@ pub fn Policy.preview(self, draft: Draft) -> Preview? {
   // With no changes left a correction is a reversal, whatever date is on the form.
   day = if draft.changes.is_empty() and undone is some(it) { it.day } else { form_day }
   amendment = @notices.size + 1
-  replayed = replay(@history, Proposal {
+  proposal = Proposal {
     amendment,
     day,
     changes: draft.changes,
     rulings: draft.rulings,
     undoes: draft.undoes,
     originals: @originals(draft),
-  })
+  }
 
+  replayed = replay(@history, proposal)
   notice = Notice {
     amendment,
     day,
@@ -177,6 +192,38 @@ pub fn Policy.preview(self, draft: Draft) -> Preview? {
     old_total: @history.premium(),
     new_total: replayed.history.premium(),
     undone,
+  }
+
+  prove if is_filed(@history.entries, @notices) { charges_none_after_it(notice) } by {
+    prove every it in @history.entries { 1 <= it.amendment <= amendment }
+    prove every it in replayed.history.entries { 1 <= it.amendment <= amendment }
+  }
+
+  prove takes_off_just_that(notice, @history)
+  proof spares_the_past(notice, replayed, @history, proposal)
+  proof replays_fairly(notice, replayed, @history, proposal)
+  prove identical(proposal.originals, @originals(draft))
+  prove keeps_what_fits(notice, @history, replayed.history, draft.rulings, @originals(draft))
+  prove every i, change in draft.changes {
+    (replayed.own[i].conflict is none)
+      == change.fits(replayed.history.versions[replayed.first_own + i])
+  }
+
+  prove replayed.own.all(it => it.conflict is none) == every i, change in draft.changes {
+    change.fits(replayed.history.versions[replayed.first_own + i])
+  }
+
+  prove own_place(notice, @history) == replayed.first_own
+  prove replayed.own.all(it => it.conflict is none)
+    == fits_its_place(notice, @history, replayed.history)
+  prove (notice.is_worth_issuing() and replayed.is_settled())
+    == is_in_order(notice, @history, replayed.history, draft.rulings, @originals(draft))
+  prove if replayed.is_settled() {
+    makes_its_changes(notice, @history, replayed.history)
+      and drops_nothing(notice, @history, replayed.history, draft.rulings)
+      and ends_nothing_unseen(notice, @history, replayed.history)
+  } by {
+    settles_everything(notice, replayed, @history, proposal)
   }
 
   start = if day == form_day { replayed.first_own } else { replayed.history.count_by(form_day) }
@@ -228,11 +275,20 @@ pub fn Policy.issue(edit self, draft: Draft) -> ignorable Notice {
 
   previewed = @preview(draft) else fail NotReady {}
   if not previewed.is_ready() { fail NotReady {} }
+  spec after = previewed.replay.history
+  prove previewed.replay.is_settled() and draft.is_begun()
+  prove makes_its_changes(previewed.notice, @history, after)
+  prove drops_nothing(previewed.notice, @history, after, draft.rulings)
+  prove keeps_what_fits(previewed.notice, @history, after, draft.rulings, @originals(draft))
+  prove alters_nothing_unseen(previewed.notice, @history, after)
+  prove ends_nothing_unseen(previewed.notice, @history, after)
+  prove previewed.notice.adjustment()
+    == previewed.notice.stretches.sum(it => it.new_price - it.old_price)
+  prove previewed.notice.adjustment() == previewed.notice.new_total - previewed.notice.old_total
   proof past_stays_paid(previewed.notice, @history, previewed.replay.history)
   prove if is_filed(@history.entries, @notices) {
     is_filed(previewed.replay.history.entries, @notices + [previewed.notice])
   } by {
-    prove charges_none_after_it(previewed.notice)
     stays_filed(@notices, previewed.notice, @history, previewed.replay.history, draft.rulings)
   }
 

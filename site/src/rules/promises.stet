@@ -4,8 +4,8 @@ import ./history { Entry, History }
 import ./notice { Notice }
 import ./places { Places, places_for }
 import ./replay {
-  Review, Ruling, absorbs_only_parts, alters_only_its_own, entries_before, is_raised_truly,
-  is_ruled_by, needs_a_ruling, turn_at,
+  Proposal, Replay, Review, Ruling, Turn, is_replay_of, is_played, absorbs_only_parts,
+  alters_only_its_own, entries_before, is_raised_truly, is_ruled_by, needs_a_ruling, turn_at,
 }
 import ./restoring { Originals }
 import ./stretches { is_true_to, tiles }
@@ -62,6 +62,8 @@ pub spec fn place_of(i: Int, notice: Notice, before: History) -> Int {
 
 // Each of the notice's own changes is in force from its day, just as it was entered.
 pub spec fn makes_its_changes(notice: Notice, before: History, after: History) -> Bool {
+  opaque
+
   every i, written in notice.changes {
     after.entries[own_place(notice, before) + i]
       == Entry { amendment: notice.amendment, day: notice.day, written }
@@ -86,6 +88,8 @@ pub spec fn drops_nothing(
   after: History,
   rulings: Map<Int, Ruling>,
 ) -> Bool {
+  opaque
+
   places = places_of(notice, before)
   first = places.first()
   after.entries[..first] == before.entries[..first]
@@ -111,9 +115,7 @@ pub spec fn is_accounted_for(listed: Review, entries: [Entry], at: Int, ruling: 
   opaque
 
   was = listed.entry
-  if listed.is_absorbed {
-    return was.part is some(:further) and listed.conflict is none
-  }
+  if listed.is_absorbed { return listed.conflict is none }
 
   conflict = listed.conflict else return entries[at] == was
   made = ruling else return false
@@ -149,15 +151,21 @@ pub spec fn keeps_what_fits(
   rulings: Map<Int, Ruling>,
   originals: Originals,
 ) -> Bool {
+  opaque
+
   every i, listed in notice.later {
     turn = turn_at(position_of(i, notice, before), before, rulings, originals)
-    at = place_of(i, notice, before)
-    listed.is_absorbed
-      or if turn.is_undisturbed(after.versions[at]) {
-        listed.conflict is none and after.entries[at] == turn.entry
-      } else {
-        listed.conflict is not none and is_raised_truly(listed, turn, after.versions[at])
-      }
+    listed.is_absorbed or is_kept_or_raised(listed, turn, after, place_of(i, notice, before))
+  }
+}
+
+spec fn is_kept_or_raised(listed: Review, turn: Turn, after: History, at: Int) -> Bool {
+  opaque
+
+  if turn.is_undisturbed(after.versions[at]) {
+    listed.conflict is none and after.entries[at] == turn.entry
+  } else {
+    listed.conflict is not none and is_raised_truly(listed, turn, after.versions[at])
   }
 }
 
@@ -171,14 +179,28 @@ pub spec fn is_in_order(
   originals: Originals,
 ) -> Bool {
   notice.is_worth_issuing()
-    and (every i, change in notice.changes {
-      change.fits(after.versions[own_place(notice, before) + i])
-    })
+    and fits_its_place(notice, before, after)
     and notice.later.size == places_of(notice, before).later_count()
-    and every i, listed in notice.later {
-      turn = turn_at(position_of(i, notice, before), before, rulings, originals)
-      listed.is_absorbed or not needs_a_ruling(turn, after.versions[place_of(i, notice, before)])
-    }
+    and has_each_ruling(notice, before, after, rulings, originals)
+}
+
+pub spec fn fits_its_place(notice: Notice, before: History, after: History) -> Bool {
+  every i, change in notice.changes { change.fits(after.versions[own_place(notice, before) + i]) }
+}
+
+spec fn has_each_ruling(
+  notice: Notice,
+  before: History,
+  after: History,
+  rulings: Map<Int, Ruling>,
+  originals: Originals,
+) -> Bool {
+  opaque
+
+  every i, listed in notice.later {
+    turn = turn_at(position_of(i, notice, before), before, rulings, originals)
+    listed.is_absorbed or not needs_a_ruling(turn, after.versions[place_of(i, notice, before)])
+  }
 }
 
 // No change in force takes effect on another vehicle than the one that it names. It only names
@@ -193,6 +215,8 @@ pub spec fn keeps_vehicles_apart(history: History) -> Bool {
 
 // A later change that isn't raised alters no vehicle but those that it was written for.
 pub spec fn alters_nothing_unseen(notice: Notice, before: History, after: History) -> Bool {
+  opaque
+
   every i, listed in notice.later {
     position = position_of(i, notice, before)
     at = place_of(i, notice, before)
@@ -208,6 +232,8 @@ pub spec fn alters_nothing_unseen(notice: Notice, before: History, after: Histor
 
 // A later replacement only ends a backdated cover or main driver by the administrator's decision.
 pub spec fn ends_nothing_unseen(notice: Notice, before: History, after: History) -> Bool {
+  opaque
+
   every i, listed in notice.later {
     position = position_of(i, notice, before)
     at = place_of(i, notice, before)
@@ -226,8 +252,113 @@ pub spec fn leaves_the_past_paid(notice: Notice, before: History) -> Bool {
   }) and notice.new_total >= before.cost_until(notice.effective_day())
 }
 
-pub proof fn accounts_for(listed: Review, entries: [Entry], at: Int, ruling: Ruling?) {
-  require listed.is_recorded(entries, at) and is_ruled_by(listed, ruling)
+// The notice is the record of this replay.
+pub spec fn records(notice: Notice, replayed: Replay, before: History, proposal: Proposal) -> Bool {
+  is_replay_of(replayed, before, proposal)
+    and (notice.amendment, notice.day, notice.undone?.amendment)
+      == (proposal.amendment, proposal.day, proposal.undoes)
+    and notice.changes == proposal.changes
+    and notice.later == replayed.later
+}
+
+pub proof fn replays_fairly(notice: Notice, replayed: Replay, before: History, proposal: Proposal) {
+  require records(notice, replayed, before, proposal)
+
+  spec after = replayed.history
+  claim keeps_what_fits(notice, before, after, proposal.rulings, proposal.originals)
+  claim alters_nothing_unseen(notice, before, after)
+  claim replayed.later.all(it => not it.is_open())
+    == has_each_ruling(notice, before, after, proposal.rulings, proposal.originals)
+
+  prove every i, listed in notice.later {
+    turn = turn_at(position_of(i, notice, before), before, proposal.rulings, proposal.originals)
+    is_played(listed, turn, after, place_of(i, notice, before))
+  }
+
+  prove every i, listed in notice.later {
+    turn = turn_at(position_of(i, notice, before), before, proposal.rulings, proposal.originals)
+    listed.is_absorbed or is_kept_or_raised(listed, turn, after, place_of(i, notice, before))
+  } by {
+    spec turn =
+      turn_at(position_of(i, notice, before), before, proposal.rulings, proposal.originals)
+    keeps_or_raises(listed, turn, after, place_of(i, notice, before))
+  }
+
+  prove every i, listed in notice.later {
+    turn = turn_at(position_of(i, notice, before), before, proposal.rulings, proposal.originals)
+    listed.is_open()
+      == (not listed.is_absorbed
+        and needs_a_ruling(turn, after.versions[place_of(i, notice, before)]))
+  }
+
+  prove every i, listed in notice.later {
+    at = place_of(i, notice, before)
+    found = before.versions[position_of(i, notice, before)]
+    listed.is_absorbed
+      or alters_only_its_own(listed, found, after.versions[at], after.versions[at + 1])
+  }
+}
+
+pub proof fn settles_everything(
+  notice: Notice,
+  replayed: Replay,
+  before: History,
+  proposal: Proposal,
+) {
+  require records(notice, replayed, before, proposal) and replayed.is_settled()
+
+  spec after = replayed.history
+  claim makes_its_changes(notice, before, after)
+  claim drops_nothing(notice, before, after, proposal.rulings)
+  claim ends_nothing_unseen(notice, before, after)
+
+  prove every i, it in notice.later {
+    is_accounted_for(
+      it,
+      after.entries,
+      place_of(i, notice, before),
+      proposal.rulings.get(position_of(i, notice, before)),
+    )
+  } by {
+    accounts_for(
+      it,
+      after.entries,
+      place_of(i, notice, before),
+      proposal.rulings.get(position_of(i, notice, before)),
+    )
+  }
+}
+
+pub proof fn spares_the_past(
+  notice: Notice,
+  replayed: Replay,
+  before: History,
+  proposal: Proposal,
+) {
+  require records(notice, replayed, before, proposal) and takes_off_just_that(notice, before)
+
+  spec after = replayed.history
+  claim keeps_days_before(notice.effective_day(), before, after)
+
+  spec first = replayed.places.first()
+  prove every it in before.entries[first..] { it.day >= notice.effective_day() }
+  prove every it in after.entries[first..] { it.day >= notice.effective_day() }
+  prove every day in 0..notice.effective_day() {
+    after.count_by(day) <= first and before.count_by(day) <= first
+  }
+
+  prove every day in 0..notice.effective_day() { after.count_by(day) == before.count_by(day) }
+  prove every day in 0..notice.effective_day() { after.terms_on(day) == before.terms_on(day) }
+}
+
+proof fn keeps_or_raises(listed: Review, turn: Turn, after: History, at: Int) {
+  require is_played(listed, turn, after, at)
+  claim listed.is_absorbed or is_kept_or_raised(listed, turn, after, at)
+}
+
+proof fn accounts_for(listed: Review, entries: [Entry], at: Int, ruling: Ruling?) {
+  require listed.is_recorded(entries, at)
+  require if listed.is_absorbed { listed.conflict is none } else { is_ruled_by(listed, ruling) }
   claim listed.is_open() or is_accounted_for(listed, entries, at, ruling)
 }
 

@@ -20,6 +20,7 @@ pub fn remedies(change: Change, found: read Terms?, terms: Terms) -> List<Decisi
 
   // There's always a way out, and no way out is itself a conflict.
   claim result.has(:withdraw)
+  claim every decision in result { decision is not :restore(_) | :leave }
   claim result.has(:confirm) == is_lapse and if is_lapse { change.fits(terms) }
   claim every decision in result {
     if decision is :rewrite(other) { other.fits(terms) }

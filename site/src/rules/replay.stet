@@ -334,7 +334,9 @@ pub fn Proposal.entries(self) -> List<Entry> {
   @changes.map(written => Entry { amendment: @amendment, day: @day, written })
 }
 
-pub fn turn_at(
+// The entry at this position on file, with the terms that it found there and all that the form has
+// for it.
+pub spec fn turn_at(
   position: Int,
   on_file: History,
   rulings: Map<Int, Ruling>,
@@ -348,62 +350,110 @@ pub fn turn_at(
   }
 }
 
+// The new history has the earlier entries, and then every later one's outcome, with the proposal's
+// entries among those.
+pub spec fn is_replay_of(replayed: Replay, on_file: History, proposal: Proposal) -> Bool {
+  Replay { history: after, own, later, places, first_own } = replayed
+  first = places.first()
+  after.length == on_file.length
+    and places == places_for(on_file, proposal.day, proposal.undoes)
+    and later.size == places.later_count()
+    and first_own == first + entries_before(later, places.passed())
+    and after.entries.size == first + proposal.changes.size + entries_before(later, later.size)
+    and first <= first_own
+    and first_own + proposal.changes.size <= after.entries.size
+    and after.entries[..first] == on_file.entries[..first]
+    and after.versions[..first + 1] == on_file.versions[..first + 1]
+    and (every now in after.entries[first..] {
+      (now.amendment, now.day) == (proposal.amendment, proposal.day)
+        or on_file.entries[first..].any(was => (was.amendment, was.day) == (now.amendment, now.day))
+    })
+    and own.size == proposal.changes.size
+    and (every i, it in own {
+      it.entry == Entry {
+        amendment: proposal.amendment,
+        day: proposal.day,
+        written: proposal.changes[i],
+      }
+        and (it.conflict is none) == proposal.changes[i].fits(after.versions[first_own + i])
+        and (it.conflict is not none or after.entries[first_own + i] == it.entry)
+    })
+    and absorbs_only_parts(later)
+    and every i, it in later {
+      own_count = if i < places.passed() { 0 } else { proposal.changes.size }
+      turn = turn_at(places.position(i), on_file, proposal.rulings, proposal.originals)
+      is_played(it, turn, after, first + own_count + entries_before(later, i))
+    }
+}
+
 // Takes off the amendment that the proposal undoes, puts the proposal in its own place, and replays
 // all that's after either.
 pub fn replay(on_file: History, proposal: Proposal) -> Replay {
   require 0 <= proposal.day < on_file.length
-  spec after = result.history
-  spec first = result.places.first()
-  spec passed = result.places.passed()
-  claim after.length == on_file.length
-  claim result.places == places_for(on_file, proposal.day, proposal.undoes)
-
-  // The new history has the earlier entries, and then every later one's outcome, with the
-  // proposal's entries among those.
-  claim after.entries[..first] == on_file.entries[..first]
-  claim after.versions[..first + 1] == on_file.versions[..first + 1]
-  claim after.entries.size
-    == first + proposal.changes.size + entries_before(result.later, result.later.size)
-  claim every now in after.entries[first..] {
-    (now.amendment, now.day) == (proposal.amendment, proposal.day)
-      or on_file.entries[first..].any(was => (was.amendment, was.day) == (now.amendment, now.day))
-  }
-
-  claim result.first_own == first + entries_before(result.later, passed)
-  claim result.own.size == proposal.changes.size
-  claim every i, it in result.own {
-    it.entry
-        == Entry { amendment: proposal.amendment, day: proposal.day, written: proposal.changes[i] }
-      and after.entries[result.first_own + i] == it.outcome(0)
-      and (it.conflict is none) == it.entry.fits(after.versions[result.first_own + i])
-  }
-
-  claim result.later.size == result.places.later_count() and absorbs_only_parts(result.later)
-  claim every i, it in result.later {
-    at = first
-      + entries_before(result.later, i)
-      + if i < passed { 0 } else { proposal.changes.size }
-    is_played(
-      it,
-      turn_at(result.places.position(i), on_file, proposal.rulings, proposal.originals),
-      after,
-      at,
-    )
-  }
+  claim is_replay_of(result, on_file, proposal)
 
   places = places_for(on_file, proposal.day, proposal.undoes)
-  turns = List.filled_by(
-    places.later_count(),
-    i => turn_at(places.position(i), on_file, proposal.rulings, proposal.originals),
-  )
+  turns = List.filled_by(places.later_count(), i => {
+    position = places.position(i)
+    Turn {
+      entry: on_file.entries[position],
+      found: on_file.versions[position],
+      ruling: proposal.rulings.get(position),
+      originals: proposal.originals.get(position) else [],
+    }
+  })
+
   var history = on_file.truncated(places.first())
   ahead = play(edit history, turns[..places.passed()])
+  spec with_ahead = history
   first_own = history.entries.size
   own = play(edit history, proposal.entries().map(entry => Turn { entry }))
-  prove every it in own { it.entry_count() == 1 }
+  spec with_own = history
+  prove every it in own { not it.is_absorbed and it.entry_count() == 1 }
   prove every i in 0..=own.size { entries_before(own, i) == i }
   behind = play(edit history, turns[places.passed()..])
+  spec later = ahead + behind
+
+  prove every i in 0..=ahead.size { entries_before(later, i) == entries_before(ahead, i) }
+  prove every i in 0..=behind.size {
+    entries_before(later, ahead.size + i)
+      == entries_before(ahead, ahead.size) + entries_before(behind, i)
+  }
+
+  prove every i, it in ahead {
+    is_played(it, turns[i], history, places.first() + entries_before(later, i))
+  } by {
+    stays_played(it, turns[i], with_ahead, history, places.first() + entries_before(ahead, i))
+  }
+
+  prove every i in ahead.size..later.size {
+    is_played(later[i], turns[i], history, places.first() + own.size + entries_before(later, i))
+  } by {
+    prove is_played(
+      behind[i - ahead.size],
+      turns[i],
+      history,
+      with_own.entries.size + entries_before(behind, i - ahead.size),
+    )
+    prove entries_before(later, i)
+      == entries_before(ahead, ahead.size) + entries_before(behind, i - ahead.size)
+  }
+
+  prove every i, it in later {
+    own_count = if i < places.passed() { 0 } else { proposal.changes.size }
+    turn = turn_at(places.position(i), on_file, proposal.rulings, proposal.originals)
+    is_played(it, turn, history, places.first() + own_count + entries_before(later, i))
+  }
+
   Replay { history, own, later: ahead + behind, places, first_own }
+}
+
+// Appending to a history doesn't disturb what has been played.
+proof fn stays_played(review: Review, turn: Turn, was: History, now: History, at: Int) {
+  require is_played(review, turn, was, at) and was.entries.size <= now.entries.size
+  require now.entries[..was.entries.size] == was.entries
+    and now.versions[..was.versions.size] == was.versions
+  claim is_played(review, turn, now, at)
 }
 
 // A later amendment's reviews. The first is at `start` among the replay's later ones.
