@@ -89,13 +89,11 @@ pub proof fn stays_filed(
 
   spec all = notices + [notice]
   keeps_the_order(notice.later.size, notices, notice, before, after, rulings)
-  prove every i, it in all { it.amendment == i + 1 and follows_on(it, all) }
   prove every it in all {
     is_undone(it.amendment, all) or changes_of(it.amendment, after.entries) == it.changes
   } by {
     if not is_undone(it.amendment, all) {
       keeps_the_changes(it.amendment, notice.later.size, notice, before, after, rulings)
-      prove it.amendment < notice.amendment or changes_of(it.amendment, before.entries).is_empty()
     }
   }
 }
@@ -168,39 +166,16 @@ proof fn keeps_the_changes(
       == changes_of(amendment, before.entries[position..position + 1])
     prove changes_of(amendment, before.entries[..position_of(count, notice, before)])
       == changes_of(amendment, before.entries[..position + 1])
-    prove changes_of(amendment, before.entries[..position + 1])
-      == changes_of(amendment, before.entries[..position])
-        + changes_of(amendment, before.entries[position..position + 1])
     prove changes_of(amendment, after.entries[..until])
       == changes_of(amendment, after.entries[..from])
         + changes_of(amendment, after.entries[from..end])
         + changes_of(amendment, after.entries[end..until])
     prove amendment != notice.amendment
       or changes_of(amendment, before.entries[..position + 1]).is_empty()
-    prove changes_of(amendment, after.entries[end..until])
-        == if amendment == notice.amendment and count == places.passed() {
-          notice.changes
-        } else {
-          []
-        } by {
-      cases count == places.passed()
-    }
   } else {
     spec first = places.first()
     prove changes_of(amendment, before.entries[..position_of(0, notice, before)])
-        == changes_of(amendment, before.entries[..first]) by {
-      cases first < places.off_from
-    }
-
-    prove amendment != notice.amendment or changes_of(amendment, before.entries[..first]).is_empty()
-    prove changes_of(amendment, after.entries[..until])
-      == changes_of(amendment, after.entries[..first])
-        + changes_of(amendment, after.entries[first..until])
-    prove if places.passed() == 0 {
-      own == first and until == own + notice.changes.size
-    } else {
-      until == first
-    }
+      == changes_of(amendment, before.entries[..first])
   }
 }
 

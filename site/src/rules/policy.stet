@@ -282,9 +282,6 @@ pub fn Policy.issue(edit self, draft: Draft) -> ignorable Notice {
   prove keeps_what_fits(previewed.notice, @history, after, draft.rulings, @originals(draft))
   prove alters_nothing_unseen(previewed.notice, @history, after)
   prove ends_nothing_unseen(previewed.notice, @history, after)
-  prove previewed.notice.adjustment()
-    == previewed.notice.stretches.sum(it => it.new_price - it.old_price)
-  prove previewed.notice.adjustment() == previewed.notice.new_total - previewed.notice.old_total
   proof past_stays_paid(previewed.notice, @history, previewed.replay.history)
   prove if is_filed(@history.entries, @notices) {
     is_filed(previewed.replay.history.entries, @notices + [previewed.notice])

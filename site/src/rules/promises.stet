@@ -348,7 +348,6 @@ pub proof fn spares_the_past(
   }
 
   prove every day in 0..notice.effective_day() { after.count_by(day) == before.count_by(day) }
-  prove every day in 0..notice.effective_day() { after.terms_on(day) == before.terms_on(day) }
 }
 
 proof fn keeps_or_raises(listed: Review, turn: Turn, after: History, at: Int) {

@@ -322,9 +322,7 @@ fn play(edit history: History, turns: [Turn]) -> List<Review> {
       play_one(edit history, turn)
     }
 
-    spec earlier = reviews
     reviews.push(reviewed)
-    prove every k in 0..=i { entries_before(reviews, k) == entries_before(earlier, k) }
   }
 
   reviews
