@@ -440,3 +440,12 @@ test "it doesn't say so of an ordinary amendment" {
   tab.type("Cover of 9TRV551", "Collision")
   expect cautions(tab).is_empty()
 }
+
+test "a phone has room for the list on file, with all that it says of a correction" {
+  set_time_limit(120s)
+  tab = swap_moved_to_april()
+  issue(tab)
+  tab.resize(360, 740)
+  expect not tab.overflows_horizontally(css("html"))
+  expect not tab.overflows_horizontally(css("#on-file li:last-child small"))
+}
