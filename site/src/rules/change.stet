@@ -27,7 +27,7 @@ pub type Problem =
   | same_car(Car)
   | lapse(Lapse)
 
-// The backdated cover and main driver that a replacement would end. Each is none if it wouldn't.
+// The cover and main driver that a replacement would end. Each is none if it wouldn't.
 pub data Lapse { outgoing: Car, incoming: Vehicle, cover: Cover?, driver: Text? }
 
 pub Change is Json
@@ -104,7 +104,7 @@ pub fn Change.problem_on_replay(self, found: read Terms?, terms: Terms) -> Probl
         try terms.vehicles.first_where(it => it.driver == name and not on_file.drives(name, it.car))
       :still_drives(name, gained.car)
     }
-    :replace_vehicle(outgoing, incoming) => :lapse(try lapse(outgoing, incoming, on_file, terms))
+    :replace_vehicle(_, _) => :lapse(try only_backdated(try @would_end(terms), on_file))
     else => none
   }
 }
@@ -119,12 +119,11 @@ pub fn Change.would_end(self, terms: Terms) -> Lapse? {
   if ended.cover is none and ended.driver is none { none } else { ended }
 }
 
-fn lapse(outgoing: Car, incoming: Vehicle, on_file: Terms, terms: Terms) -> Lapse? {
-  filed = on_file.vehicles[try on_file.position_of(outgoing)]
-  now = terms.vehicles[try terms.position_of(outgoing)]
-  var ended = Lapse { outgoing, incoming, cover: none, driver: none }
-  if now.cover != filed.cover and now.cover != incoming.cover { ended.cover = now.cover }
-  if now.driver != filed.driver and now.driver != incoming.driver { ended.driver = now.driver }
+// Leaves out what the outgoing vehicle already has on file.
+fn only_backdated(take ended: Lapse, on_file: Terms) -> Lapse? {
+  filed = on_file.vehicles[try on_file.position_of(ended.outgoing)]
+  if ended.cover == filed.cover { ended.cover = none }
+  if ended.driver == filed.driver { ended.driver = none }
   if ended.cover is none and ended.driver is none { none } else { ended }
 }
 

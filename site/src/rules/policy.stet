@@ -275,6 +275,8 @@ pub fn Policy.issue(edit self, draft: Draft) -> ignorable Notice {
 
   previewed = @preview(draft) else fail NotReady {}
   if not previewed.is_ready() { fail NotReady {} }
+
+  // These repeat what `preview` claims, so that the prover doesn't go looking in its body.
   spec after = previewed.replay.history
   prove previewed.replay.is_settled() and draft.is_begun()
   prove makes_its_changes(previewed.notice, @history, after)
