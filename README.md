@@ -27,17 +27,19 @@ There's no server. Policies, notices and half-filled forms are kept in the brows
 These are **proved** of every notice that's issued. [promises.stet](site/src/rules/promises.stet) states the main ones, which are claimed by `Policy.issue`, the only way to amend a policy.
 
 - **Every day has exactly one set of terms.** A notice's stretches cover the year with no gap and no overlap, and each day has its stretch's terms. Those always have a vehicle, list no plate or name twice, and list every vehicle's main driver.
-- **Days before the effective date never change,** in their terms or in their price. No stretch that ends before that date is charged again, and no refund takes the premium below what those days cost.
-- **A later amendment is never silently dropped.** Each of its changes stays in the history and is in the notice's record. One that still fits is kept as it was, whatever decisions are left on the form. Any other is raised, and has the decision that the administrator made. Nothing is issued while a conflict is open.
-- **A later replacement never ends a backdated cover or main driver without the administrator's decision.** One that's otherwise in order is raised whenever the outgoing vehicle's cover or main driver differs both from what's on file there and from the new vehicle's. Only then can it be confirmed, which leaves it just as it stood.
+- **Days before the effective date never change,** in their terms or in their price. For a correction that's the earlier of its two dates. No stretch that ends before that date is charged again, and no refund takes the premium below what those days cost.
+- **A later amendment is never silently dropped.** Each of its changes stays in the history and is in the notice's record. One that still fits and can't be restored is kept as it was, whatever decisions are left on the form. Any other is raised, and has the decision that the administrator made. Nothing is issued while a conflict is open. A split's further parts leave the history just when the administrator restores the whole at the part before them.
+- **Only the amendment that's named is taken off.** All of its changes leave the history for good, and the notice's record lists those that were in force, with their date. Every change after either place is replayed. A correction on the same date keeps the old amendment's place, and any other amendment goes last on its day.
+- **Nothing is restored unless the administrator chose that,** and an ordinary amendment never offers it. Each earlier form of a change that was found is offered just if it fits, and restoring is then the first choice. Finding how a change stood before is only tested.
+- **A later replacement never ends a backdated cover or main driver without the administrator's decision.** One that's otherwise in order is raised whenever the outgoing vehicle's cover or main driver differs both from what's on file there and from the new vehicle's. Only then can it be confirmed, which leaves it just as it stood. Restoring a replacement counts as a decision.
 - **A change that's made in several parts keeps each of them.** Every part of that choice is in the notice's record, and is in force for the same amendment and day. From then on it's a later change like any other. Finding the parts that remain is only tested.
 - **A rewrite is one that was on offer.** Every offer fits, and keeps the change's aim. It may act on another vehicle, name another main driver or make only part of the change. It never brings in another vehicle, sets another cover, removes another driver or moves somewhere else. The one exception is a carry-over, which is the same replacement with the outgoing vehicle's cover, main driver or both.
-- **A form that's in order is accepted.** A decision settles its conflict just when it's on offer, it was made about that problem, and no new part of the change has been found since. `Policy.issue` asks only for a date in the year, at least one change, changes that fit and conflicts that are settled.
-- **A change that's written for one vehicle never takes effect on another,** unless the administrator rewrote it, and then the notice's record has that decision. Each such change in force finds the vehicle that it names on the policy, and leaves every other as it was. A driver's removal that isn't raised hands over only vehicles that it handed over before. A policy that was saved when only plates were compared is an exception, described below.
+- **A form that's in order is accepted.** A decision settles its conflict just when it's on offer, it was made about that problem, and no new part of the change or way to restore it has been found since. `Policy.issue` asks only for a date in the year, changes that fit and conflicts that are settled. An ordinary amendment also needs a change. A correction or a reversal needs an amendment that's still in the history, and a correction has to alter it. Whether it does is only tested.
+- **A change that's written for one vehicle never takes effect on another,** unless the administrator rewrote or restored it, and then the notice's record has that decision. Each such change in force finds the vehicle that it names on the policy, and leaves every other as it was. A driver's removal that isn't raised hands over only vehicles that it handed over before. A policy that was saved when only plates were compared is an exception, described below.
 - **The adjustment is the new total premium minus the old one, to the cent.** The adjustment is added up from the stretches, and the totals from each day's price. The table of charges comes to the same two totals. Cutting a stretch in two never moves a cent, and each is priced within a cent of its exact share of the yearly rate.
 - **The amendment's own changes go into the history as they were entered.**
 - **Amending a policy leaves the rest of it alone:** its number, its holder, its year, its opening terms and its earlier notices.
-- **The notices match the history.** They're numbered from 1, and the history has just the changes that they list, each on its notice's day. So every change and every charge has a notice to be named by. [filing.stet](site/src/rules/filing.stet) states this, and every `Folder` claims it.
+- **The notices match the history.** They're numbered from 1, and the history has just the changes that they list, each on its notice's day, apart from those of the notices that have been put right. So every change and every charge has a notice to be named by. [filing.stet](site/src/rules/filing.stet) states this, and every `Folder` claims it.
 
 It's also proved that Start over asks first, and the compiler checks that every handler issues and saves by way of the checks below. The exceptions are Start over and the move of an earlier version's save.
 
@@ -52,14 +54,17 @@ These are **checked as the page runs**:
 
 These are **only tested**:
 
+- **That the latest notice, if it's an ordinary amendment, can be reversed to the same terms on every day, for just the opposite amount.** A generated test does that after other amendments, corrections and reversals.
+- Which changes can be restored, and to what. A generated test checks corrections, reversals and chains of them against the model, which remembers each decision where the program works it out from the notices.
+- What Correct puts on the form, that a correction has to alter something, and what the form says of a correction's replacement.
 - When a change fits, what it does to the terms, and the yearly rate. Generated tests check those against [a model](site/src/rules/model.tests) that calls none of the program's functions.
 - Each amendment's own line in the table of charges. A generated test issues amendments in any order of dates, in years of 365 and 366 days, and checks each notice's conflicts, terms, stretches and charges against that model.
 - Which problem a conflict is said to have, and that the rewrites on offer include the useful ones, such as each carry-over.
 - Which parts of an addition or a replacement remain, and whether one is new since a decision was made. Tests try every mix of the three.
-- That policies and forms which were saved before carry-overs and parts still open as they were. Page tests open four real saves.
+- That policies and forms which earlier versions saved still open as they were, and that their notices can be put right. Page tests open six real saves, and reverse notices in two of them.
 - Whether two vehicles are the same, and the tidying of typed names and plates.
 - That keeping a plate costs what a new plate would, given the same decisions. A generated test backdates both replacements into the same history.
-- That a policy which was saved when only plates were compared keeps its terms. A generated test checks that against a model of that rule, and a page test opens a real save.
+- That a policy which was saved when only plates were compared keeps its terms. A generated test checks that against a model of that rule, and page tests open a real save and reverse its notice.
 - The length of a policy's year and which day a date is, for every first day in 2027 and 2028, and around 2100.
 - All that the page draws and says, and saving. Page tests read back the figures, measure the timeline, and try storage that's full, damaged or shared by two tabs. [A script](test/crash.mjs) kills the browser just after a notice is issued.
 - Printing. Tests check that the button prints, and that the print styles show the whole notice and nothing else at the width of A4. None checks where the sheets break.
@@ -87,7 +92,7 @@ These are **only tested**:
 
 - **A later change is raised if the old notice rewrote, split or withdrew it, and it would now fit as it stood before.** The same goes for any notice that the old one corrected, however far back, and then it's the first of those decisions that counts. It isn't raised for that if it already stands that way.
 - The first choice restores it. The usual choices follow, or if it wouldn't otherwise be raised, one choice to leave it as it stands. The notice marks those Restored and Left as it stood. A decision is asked for again if the form changes so that restoring comes on offer.
-- A split change comes back whole, in place of all its parts. That's asked at its first part, and the others wait for the answer. With any other answer they're replayed one by one. A part that one of those notices rewrote or withdrew can be restored by itself, if the whole isn't.
+- A split change comes back whole, in place of all its parts. That's asked at its first part, and the others wait for the answer. With any other answer they're replayed one by one. A part that one of those notices rewrote or withdrew can also be restored by itself.
 - To be offered, a change only has to fit, as one on the form does. So a replacement can be restored even though that ends a backdated cover or main driver.
 - Only a change that's replayed is offered. If a correction moved an amendment past a change and left that as it stood, reversing the correction doesn't offer it again, since days before the effective date never change.
 
@@ -97,7 +102,7 @@ These are **only tested**:
 - If what's saved can't be read, it's left as it is, and a warning stays up. The samples can be tried meanwhile, but nothing is saved or issued. Start over erases it.
 - What's saved outlasts a crash of the browser, apart from its last moment.
 - A save from an earlier version of the page is moved to that safer storage as the page opens, and the earlier version then no longer sees it. If there's no room for a copy, it's used where it is, and a crash can lose its last minute.
-- An earlier version of the page can't read a save that has a carry-over, a confirmation or a choice of several parts in it. It warns, and leaves the save as it is.
+- An earlier version of the page can't read a save that has a correction, a reversal, a carry-over, a confirmation or a choice of several parts in it. It warns, and leaves the save as it is. But it may take a half-filled correction for a new amendment, so clear those before going back to one.
 - If two tabs save within a few milliseconds, one of the changes may be lost, even a notice.
 
 ## Vehicles and their plates
@@ -122,8 +127,8 @@ These are **only tested**:
 
 ## The code
 
-- site/src/rules/ has the rules, with no vars or views. Read terms, history, replay, stretches, policy and folder, in that order. upgrade.stet reads the policies that were saved when only plates were compared.
+- site/src/rules/ has the rules, with no vars or views. Read terms, history, places, replay, restoring, stretches, policy and folder, in that order. upgrade.stet reads the policies that were saved when only plates were compared.
 - site/src/desk.stet has the page's state, wording.stet its sentences, and samples.stet the sample policies.
 - site/src/views/ has the parts of the page, most with their own styles and tests.
 
-The page uses Stet's look, data table, dialogs, tabs, toasts, tooltips and icons. It leaves out the combobox, since no list has more than a few options; extra/diff_view, which compares texts and not spans of days; and extra/undo, since each change on the form can be taken back by itself and a notice is final.
+The page uses Stet's look, data table, dialogs, tabs, toasts, tooltips and icons. It leaves out the combobox, since no list has more than a few options; extra/diff_view, which compares texts and not spans of days; and extra/undo, since each change on the form can be taken back by itself and a notice is only put right by another.

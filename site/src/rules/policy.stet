@@ -122,6 +122,7 @@ pub fn Policy.reversal(self, amendment: Int) -> Draft? {
   Draft { effective: @date_of((try @to_undo(amendment)).day), undoes: amendment }
 }
 
+// How the changes on file stood before the notice that the draft puts right.
 fn Policy.originals(self, draft: Draft) -> Originals {
   restoring.originals(@history, @notices, draft.undoes)
 }
