@@ -28,9 +28,9 @@ These are **proved** of every notice that's issued. [promises.stet](site/src/rul
 
 - **Every day has exactly one set of terms.** A notice's stretches cover the year with no gap and no overlap, and each day has its stretch's terms. Those always have a vehicle, list no plate or name twice, and list every vehicle's main driver.
 - **Days before the effective date never change,** in their terms or in their price. For a correction that's the earlier of its two dates. No stretch that ends before that date is charged again, and no refund takes the premium below what those days cost.
-- **A later amendment is never silently dropped.** Each of its changes stays in the history and is in the notice's record. One that still fits and can't be restored is kept as it was, whatever decisions are left on the form. Any other is raised, and has the decision that the administrator made. Nothing is issued while a conflict is open. A split's further parts leave the history just when the administrator restores the whole at the part before them.
+- **A later amendment is never silently dropped.** Each of its changes stays in the history and is in the notice's record. One that still fits and can't be restored is kept as it was, whatever decisions are left on the form. Any other is raised, and has the decision that the administrator made. Nothing is issued while a conflict is open. A split's parts only leave the history when the administrator restores the whole in their place.
 - **Only the amendment that's named is taken off.** All of its changes leave the history for good, and the notice's record lists those that were in force, with their date. Every change after either place is replayed. A correction on the same date keeps the old amendment's place, and any other amendment goes last on its day.
-- **Nothing is restored unless the administrator chose that,** and an ordinary amendment never offers it. Each earlier form of a change that was found is offered just if it fits, and restoring is then the first choice. Finding how a change stood before is only tested.
+- **Nothing is restored unless the administrator chose that,** and an ordinary amendment never offers it. Given how a change stood before, restoring that is offered just if it fits, and is then the first choice. Finding how it stood is only tested.
 - **A later replacement never ends a backdated cover or main driver without the administrator's decision.** One that's otherwise in order is raised whenever the outgoing vehicle's cover or main driver differs both from what's on file there and from the new vehicle's. Only then can it be confirmed, which leaves it just as it stood. Restoring a replacement counts as a decision.
 - **A change that's made in several parts keeps each of them.** Every part of that choice is in the notice's record, and is in force for the same amendment and day. From then on it's a later change like any other. Finding the parts that remain is only tested.
 - **A rewrite is one that was on offer.** Every offer fits, and keeps the change's aim. It may act on another vehicle, name another main driver or make only part of the change. It never brings in another vehicle, sets another cover, removes another driver or moves somewhere else. The one exception is a carry-over, which is the same replacement with the outgoing vehicle's cover, main driver or both.

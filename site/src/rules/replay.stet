@@ -441,6 +441,20 @@ pub fn replay(on_file: History, proposal: Proposal) -> Replay {
     own_count = if i < places.passed() { 0 } else { proposal.changes.size }
     turn = turn_at(places.position(i), on_file, proposal.rulings, proposal.originals)
     is_played(it, turn, history, places.first() + own_count + entries_before(later, i))
+  } by {
+    spec own_count = if i < places.passed() { 0 } else { proposal.changes.size }
+    prove identical(
+      turns[i],
+      turn_at(places.position(i), on_file, proposal.rulings, proposal.originals),
+    )
+    prove is_played(
+      it,
+      turns[i],
+      history,
+      places.first() + own_count + entries_before(later, i),
+    ) by {
+      cases i < ahead.size
+    }
   }
 
   Replay { history, own, later: ahead + behind, places, first_own }
