@@ -18,7 +18,8 @@ There's no server. Policies, notices and half-filled forms are kept in the brows
 ## Limits
 
 - A withdrawn change only comes back if you correct or reverse the notice behind that, and only if it's replayed then. An opposite amendment doesn't offer it.
-- A driver's age and a vehicle's body can't be edited. They have to be removed and added again, and the only driver or vehicle needs a stand-in meanwhile. If a later change lists a driver at another age than a backdated one, it can only be withdrawn.
+- A vehicle's body can't be edited. It has to be removed and added again, and the only vehicle needs a stand-in meanwhile.
+- If a later change adds a driver in another age band than a backdated one did, it can only be withdrawn. The band can then be changed by another amendment.
 - There's no VIN, so a car that's removed and a new one with its plate, make and model count as one, as [described below](#vehicles-and-their-plates).
 - All policies share one save, with no way to export or delete one. The browser allows about 5 MB, which is some 80 policies with four vehicles and ten amendments each. Then nothing can be issued, and the only way to make room is Start over. One damaged policy makes them all unreadable, and two tabs that save within milliseconds can lose a notice.
 
@@ -69,6 +70,14 @@ These are **only tested**:
 - All that the page draws and says, and saving. Page tests read back the figures, measure the timeline, and try storage that's full, damaged or shared by two tabs. [A script](test/crash.mjs) kills the browser just after a notice is issued.
 - Printing. Tests check that the button prints, and that the print styles show the whole notice and nothing else at the width of A4. None checks where the sheets break.
 
+## A driver's age band
+
+- **Each driver under "Terms from" has a choice of the three bands,** even the only driver. The new band holds from the effective date until the year ends, or a later change sets another. It sets that driver's fee, and the rate of each vehicle whose main driver they are.
+- The form and the notice show one change, with the name, the new band and the old. The timeline shows each band on its own days.
+- Picking again on the same form leaves one change, or none if it's back to the old band. For a driver who's added on that form, it alters the addition. That's so even while a change on the form doesn't fit its date.
+- A later change of band is raised if its driver has gone, or is in another band than it was written for. It can be withdrawn, or made from the band that they're in by then, if that isn't the new one already. It's never offered for another driver.
+- A later removal and addition of the driver aren't raised for a backdated band. From then on they're in the band that the addition gives.
+
 ## A later replacement
 
 - **It's raised if it would end a backdated cover or main driver.** That's when the outgoing vehicle's cover, just before it, differs both from what's on file there and from the new vehicle's. The same goes for the main driver, and the conflict names each difference.
@@ -93,7 +102,8 @@ These are **only tested**:
 - **A later change is raised if the old notice rewrote, split or withdrew it, and it would now fit as it stood before.** The same goes for any notice that the old one corrected, however far back, and then it's the first of those decisions that counts. It isn't raised for that if it already stands that way.
 - The first choice restores it. The usual choices follow, or if it wouldn't otherwise be raised, one choice to leave it as it stands. The notice marks those Restored and Left as it stood. A decision is asked for again if the form changes so that restoring comes on offer.
 - A split change comes back whole, in place of all its parts. That's asked at its first part, and the others wait for the answer. With any other answer they're replayed one by one. A part that one of those notices rewrote or withdrew can also be restored by itself.
-- To be offered, a change only has to fit, as one on the form does. So a replacement can be restored even though that ends a backdated cover or main driver.
+- To be offered, a change only has to fit, as one on the form does. So a replacement can be restored even though that ends a backdated cover or main driver. The choice says so whenever the new vehicle would get another cover or main driver than the outgoing one has by then, backdated or not.
+- On a notice, a line that's marked Restored leads with the change that came back. Beneath it is what that replaces, if anything was in force. That goes for notices on file too.
 - Only a change that's replayed is offered. If a correction moved an amendment past a change and left that as it stood, reversing the correction doesn't offer it again, since days before the effective date never change.
 
 ## Saving
@@ -102,7 +112,7 @@ These are **only tested**:
 - If what's saved can't be read, it's left as it is, and a warning stays up. The samples can be tried meanwhile, but nothing is saved or issued. Start over erases it.
 - What's saved outlasts a crash of the browser, apart from its last moment.
 - A save from an earlier version of the page is moved to that safer storage as the page opens, and the earlier version then no longer sees it. If there's no room for a copy, it's used where it is, and a crash can lose its last minute.
-- An earlier version of the page can't read a save that has a correction, a reversal, a carry-over, a confirmation or a choice of several parts in it. It warns, and leaves the save as it is. But it may take a half-filled correction for a new amendment, so clear those before going back to one.
+- An earlier version of the page can't read a save that has a correction, a reversal, a carry-over, a confirmation, a choice of several parts or a change of age band in it. It warns, and leaves the save as it is. But it may take a half-filled correction for a new amendment, so clear those before going back to one.
 - If two tabs save within a few milliseconds, one of the changes may be lost, even a notice.
 
 ## Vehicles and their plates
@@ -119,10 +129,10 @@ These are **only tested**:
 
 - A policy runs for one year. Any day in it can be the effective date, whatever today is.
 - A new amendment goes after any that's on file for the same day.
-- A later change conflicts if its vehicle or driver has gone or is already there, or if it would leave the policy with no vehicle, or a vehicle with no driver. A change of cover, of main driver or of address also conflicts if it finds another than it was written for, since it would otherwise overwrite the backdated change unseen. So does a driver's removal, if they have become the main driver of another vehicle.
+- A later change conflicts if its vehicle or driver has gone or is already there, or if it would leave the policy with no vehicle, or a vehicle with no driver. A change of cover, of main driver, of age band or of address also conflicts if it finds another than it was written for, since it would otherwise overwrite the backdated change unseen. So does a driver's removal, if they have become the main driver of another vehicle.
 - A decision is asked for again if the form changes so that it no longer answers the conflict. Once it's issued, a rewritten change is replayed as rewritten, and a withdrawn one stays withdrawn, unless it's restored.
 - An issued notice is never edited. A mistake is put right by another notice.
-- A driver is known by their name, ignoring case, extra spaces, invisible characters and the kind of hyphen or apostrophe. They keep one spelling all year, and one age band while they're listed.
+- A driver is known by their name, ignoring case, extra spaces, invisible characters and the kind of hyphen or apostrophe. They keep one spelling all year.
 - Odd cents are spread over the year, so two stretches of the same length and rate can differ by a cent.
 
 ## The code
