@@ -50,6 +50,17 @@ test "a saved form still has its decision on a part of a split" {
   expect premium(tab) == ["$2,491.86"]
 }
 
+// Her folder as it was saved before a band could be changed. Notice 5 restores July's full cover,
+// and the form restores September's replacement, which ends the Ranger's full cover.
+const restored_and_form: [u8] = embed "golden/restored_and_form.json"
+
+test "a saved correction still has its decision to restore a replacement" {
+  tab = open_saved(restored_and_form)
+  expect figures(tab) == ["$1,998.25", "$1,773.80", "Refund", "$224.45"]
+  issue(tab)
+  expect premium(tab) == ["$1,773.80"]
+}
+
 test "Correct fills the form, which says what it puts right until it's cleared" {
   tab = after_the_swap(cover_the_rav4)
   expect offers(tab, 2) == ["Correct", "Reverse", "Read"]
