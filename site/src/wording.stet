@@ -65,6 +65,8 @@ pub fn change(it: Change) -> Phrase {
     :remove_driver(name, some(heir)) =>
       ("Remove {name} as a driver", "{heir} takes over their vehicles")
     :move(from, to) => ("Move to {to.street}", "{to.area.label} · from {from.street}")
+    :set_age(name, from, to) =>
+      ("Put {name} in the {to.label.lower_ascii()} age band", "Was {from.label.lower_ascii()}")
   }
 
   Phrase { title, detail }
@@ -84,6 +86,7 @@ pub fn problem(it: Problem) -> Text {
     :last_car(car) => "The {which(car)} is the only vehicle left on the policy."
     :other_cover(car, cover) => "By then the {which(car)} is on {cover.label.lower_ascii()}."
     :other_driver(car, name) => "By then {name} is the main driver of the {which(car)}."
+    :other_age(name, age) => "By then {name} is in the {age.label.lower_ascii()} age band."
     :driver_missing(name) => "{name} isn’t on the policy on that day."
     :driver_listed(name) => "{name} is already on the policy."
     :still_drives(name, car) => "On that day {name} is the main driver of the {which(car)}."

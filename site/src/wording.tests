@@ -22,6 +22,7 @@ test "a change says where it comes from and where it goes" {
     :set_driver(civic, "Ann", "Bo"),
     :remove_driver("Bo", "Ann"),
     :move(home, flat),
+    :set_age("Bo", :young, :senior),
   ]
   expect changes.map(it => "{change(it).title}: {change(it).detail}") == [
     "Replace the Civic with the RAV4: CIV1 → RAV4 · SUV · Liability · Bo",
@@ -29,6 +30,7 @@ test "a change says where it comes from and where it goes" {
     "Make Bo the Civic’s main driver: CIV1 · was Ann",
     "Remove Bo as a driver: Ann takes over their vehicles",
     "Move to 2 Dock Rd: City · from 1 Elm St",
+    "Put Bo in the 70 or over age band: Was under 25",
   ]
 }
 

@@ -12,6 +12,7 @@ pub type Change =
   | add_driver(Driver)
   | remove_driver(name: Text, successor: Text?)  // The successor takes over their vehicles.
   | move(from: Address, to: Address)
+  | set_age(name: Text, from: Age, to: Age)
 
 // Why a change makes no sense. Each case holds what the change ran into.
 pub type Problem =
@@ -26,6 +27,7 @@ pub type Problem =
   | other_address(Address)
   | same_car(Car)
   | lapse(Lapse)
+  | other_age(Text, Age)
 
 // The cover and main driver that a replacement would end. Each is none if it wouldn't.
 pub data Lapse { outgoing: Car, incoming: Vehicle, cover: Cover?, driver: Text? }
@@ -54,6 +56,10 @@ pub fn Change.problem(self, terms: Terms) -> Problem? {
     :add_driver(_) => none
     :remove_driver(name, successor) => departure_problem(name, successor, terms)
     :move(from, _) => if from == terms.address { none } else { :other_address(terms.address) }
+    :set_age(name, from, _) => {
+      found = terms.age_of(name) else return :driver_missing(name)
+      if found == from { none } else { :other_age(name, found) }
+    }
   }
 }
 
@@ -138,7 +144,7 @@ pub spec fn Change.keeps_to_its_vehicle(self, before: Terms, after: Terms) -> Bo
       | :set_driver(car, _, _) => before.vehicles.any(it => it.car.is_same_as(car))
         and every it in before.vehicles { it.car.is_same_as(car) or after.vehicles.has(it) }
     :add_vehicle(_) => every it in before.vehicles { after.vehicles.has(it) }
-    :add_driver(_) | :remove_driver(_, _) | :move(_, _) => true
+    :add_driver(_) | :remove_driver(_, _) | :move(_, _) | :set_age(_, _, _) => true
   }
 }
 
@@ -152,7 +158,7 @@ pub spec fn Change.is_written_for(self, vehicle: Car, found: Terms) -> Bool {
       | :set_driver(car, _, _) => vehicle.is_same_as(car)
     :remove_driver(name, _) =>
       found.vehicles.any(it => it.driver == name and it.car.is_same_as(vehicle))
-    :add_vehicle(_) | :add_driver(_) | :move(_, _) => false
+    :add_vehicle(_) | :add_driver(_) | :move(_, _) | :set_age(_, _, _) => false
   }
 }
 
@@ -179,6 +185,15 @@ pub spec fn Change.ends_nothing_backdated(self, found: Terms, before: Terms) -> 
   }
 }
 
+// The vehicles, the address and every other driver are as they were, and nobody has come or gone.
+spec fn alters_only_the_age_of(name: Text, before: Terms, after: Terms) -> Bool {
+  (after.vehicles, after.address) == (before.vehicles, before.address)
+    and after.drivers.size == before.drivers.size
+    and every i, was in before.drivers {
+      after.drivers[i].name == was.name and (was.name == name or after.drivers[i] == was)
+    }
+}
+
 // Making this change can't stop the other from fitting.
 pub spec fn Change.leaves_room_for(self, other: Change) -> Bool {
   (self, other) is (:set_cover(_, _, _), :set_driver(_, _, _) | :remove_vehicle(_))
@@ -188,6 +203,11 @@ pub spec fn Change.leaves_room_for(self, other: Change) -> Bool {
 // Returns the terms after the change. One that doesn't fit leaves them as they are.
 pub fn Change.applied_to(self, terms: Terms) -> Terms {
   claim if @fits(terms) { @keeps_to_its_vehicle(terms, result) }
+  claim if self is :set_age(name, _, to) {
+    alters_only_the_age_of(name, terms, result)
+      and if @fits(terms) { result.drivers.has(Driver { name, age: to }) }
+  }
+
   claim every other: Change {
     if @leaves_room_for(other) and other.fits(terms) {
       if other.fits(result) returns fits { fits }
@@ -211,6 +231,8 @@ pub fn Change.applied_to(self, terms: Terms) -> Terms {
       }
     }
     :move(_, to) => address = to
+    :set_age(name, _, age) =>
+      drivers = drivers.map(it => if it.name == name { Driver { name, age } } else { it })
   }
 
   Terms { vehicles, drivers, address }

@@ -54,6 +54,7 @@ pub fn PlainTerms.after(self, change: Change) -> PlainTerms? {
       if @address != from { return none }
       next.address = to
     }
+    :set_age(name, from, to) => next.drivers[try @drivers.find(Driver { name, age: from })].age = to
   }
 
   if next.is_sound() { next } else { none }

@@ -7,7 +7,7 @@ import ./model { Fate, PlainPolicy, plain }
 import ./policy { Draft, Policy }
 import ./remedies { Decision }
 import ./replay { Conflict, Review, Ruling }
-import ./terms { Car, Cover, Terms, Vehicle }
+import ./terms { Age, Car, Cover, Terms, Vehicle }
 
 type Pick = Int where 0 <= it <= 2
 
@@ -20,6 +20,7 @@ type Kind =
   | add_driver
   | drop_driver
   | move
+  | age
 
 type Day = first | second | spring | summer | autumn | last
 
@@ -43,6 +44,10 @@ fn change_for(wish: Wish, terms: Terms) -> Change {
     :add_driver => :add_driver([bo, cy, ann][wish.subject])
     :drop_driver => :remove_driver([ann, bo, cy][wish.subject].name, driver)
     :move => :move(terms.address, [flat, farm, home][wish.subject])
+    :age => {
+      person = terms.drivers[wish.object % terms.drivers.size]
+      :set_age(person.name, person.age, Age.all[wish.subject])
+    }
   }
 }
 
@@ -232,6 +237,33 @@ test "the latest amendment can be reversed to the same terms, for just the oppos
   settle(edit reversal, policy, as_before)
   expect policy.issue(reversal).adjustment() == -issued.adjustment()
   for day in 0..365 { expect policy.history.terms_on(day) == before.terms_on(day) }
+}
+
+test "a backdated band alters no vehicle and no other driver on any day, whatever is decided" (
+  rounds: [Round; 4],
+  latest: Round,
+) {
+  set_time_limit(120s)
+  var policy = new_policy()
+  for round in rounds {
+    draft = settled_draft(policy, round)
+    if not draft.changes.is_empty() { policy.issue(draft) }
+  }
+
+  before = copy policy.history
+  day = latest.day.number()
+  change = change_for(Wish { ..latest.wishes[0], kind: :age }, before.terms_on(day))
+  :set_age(name, _, age) = change else panic("that's what was wished for")
+  var draft = Draft { effective: policy.date_of(day), changes: [change] }
+  settle(edit draft, policy, it => it.choices[latest.choice % it.choices.size])
+  notice = policy.issue(draft)
+
+  expect policy.history.terms_on(day).age_of(name) == age
+  for it in notice.stretches {
+    expect (it.now.vehicles, it.now.address) == (it.was.vehicles, it.was.address)
+    expect it.now.drivers.filter(driver => driver.name != name)
+      == it.was.drivers.filter(driver => driver.name != name)
+  }
 }
 
 test "keeping the plate raises the same conflicts as a new plate, and costs the same" (

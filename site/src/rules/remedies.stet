@@ -134,7 +134,8 @@ fn carry_overs(lapse: Lapse) -> List<Decision> {
 }
 
 // Any other rewrite may pick another vehicle to act on, or another main driver. It never brings in
-// another vehicle, sets another cover, removes another driver or moves somewhere else.
+// another vehicle, sets another cover, removes another driver or moves somewhere else. Nor does it
+// set another age band, or another driver's.
 spec fn keeps_the_aim(change: Change, rewrite: Change) -> Bool {
   match (change, rewrite) {
     (:add_vehicle(wanted) | :replace_vehicle(_, wanted), :add_vehicle(got))
@@ -149,6 +150,7 @@ spec fn keeps_the_aim(change: Change, rewrite: Change) -> Bool {
     (:set_cover(_, _, wanted), :set_cover(_, _, to)) => to == wanted
     (:remove_driver(wanted, _), :remove_driver(name, _)) => name == wanted
     (:move(_, wanted), :move(_, to)) => to == wanted
+    (:set_age(driver, _, wanted), :set_age(name, _, to)) => name == driver and to == wanted
     else => false
   }
 }
@@ -167,6 +169,7 @@ fn guesses(change: Change, terms: Terms) -> List<Change> {
     :add_driver(_) => []
     :remove_driver(name, _) => terms.drivers.map(heir => :remove_driver(name, heir.name))
     :move(_, to) => [:move(terms.address, to)]
+    :set_age(name, _, to) => [:set_age(name, terms.age_of(name) else return [], to)]
   }
 }
 

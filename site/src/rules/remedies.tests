@@ -52,6 +52,12 @@ test "a change that finds something else in place can be made anyway" {
   expect rewrites(:set_cover(fiat, :full, :collision)) == [:set_cover(fiat, :liability, :collision)]
 }
 
+test "a change of band is only offered for its own driver, and if it still changes something" {
+  expect rewrites(:set_age("Bo", :adult, :senior)) == [:set_age("Bo", :young, :senior)]
+  expect remedies(:set_age("Bo", :adult, :young), none, family) == [:withdraw]
+  expect remedies(:set_age("Cy", :young, :senior), none, family) == [:withdraw]
+}
+
 test "a car that came earlier can still get the later amendment's cover and driver" {
   wanted = Vehicle { car: fiat, cover: :full, driver: "Ann" }
   updates: List<Change> = [:set_cover(fiat, :liability, :full), :set_driver(fiat, "Bo", "Ann")]

@@ -91,3 +91,5 @@ fn Terms.drives(self, name: Str, car: Car) -> Bool {
 }
 
 pub fn Terms.has_driver(self, name: Str) -> Bool { @drivers.any(driver => driver.name == name) }
+
+pub fn Terms.age_of(self, name: Str) -> Age? { @drivers.first_where(it => it.name == name)?.age }

@@ -40,6 +40,16 @@ test "a cover, a main driver or an address changes, and nothing else does" {
   expect after(:move(home, flat)) == Terms { ..family, address: flat }
 }
 
+test "an age band changes, and nothing else does" {
+  expect after(:set_age("Bo", :young, :adult))
+    == Terms { ..family, drivers: [ann, Driver { name: "Bo", age: :adult }] }
+}
+
+test "a change of band needs its driver, in the band that it was written for" {
+  expect problem_of(:set_age("Cy", :senior, :adult)) == some(:driver_missing("Cy"))
+  expect problem_of(:set_age("Bo", :adult, :senior)) == some(:other_age("Bo", :young))
+}
+
 test "a driver who leaves hands their vehicles on" {
   left = after(:remove_driver("Bo", "Ann"))
   expect left.drivers == [ann]
@@ -114,6 +124,9 @@ fn every_change() -> List<Change> {
   for driver in people {
     changes.extend([Change.add_driver(driver), Change.remove_driver(driver.name, none)])
     for heir in people { changes.push(:remove_driver(driver.name, heir.name)) }
+    for from in Age.all {
+      for to in Age.all { changes.push(:set_age(driver.name, from, to)) }
+    }
   }
 
   for car in cars {
