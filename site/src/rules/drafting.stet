@@ -1,6 +1,6 @@
 // Keeps a draft's list of changes short. Someone who tries collision and then settles on full
 // cover has made one change, and someone who puts it back has made none.
-import ./terms { Change, Terms, Vehicle }
+import ./terms { Age, Change, Driver, Terms, Vehicle }
 
 // The terms after all of these changes, or none if one of them doesn't fit.
 pub fn outcome(start: Terms, changes: [Change]) -> Terms? {
@@ -44,6 +44,32 @@ fn folded(earlier: Change, later: Change) -> List<Change>? {
     (:add_vehicle(vehicle), _) => some([:add_vehicle(try revised(vehicle, later))])
     (:replace_vehicle(outgoing, vehicle), _) =>
       some([:replace_vehicle(outgoing, try revised(vehicle, later))])
+    else => none
+  }
+}
+
+// Picks a driver's band, by altering the last change that gives them one, if there is such a
+// change. No other change depends on a band, so this works even while some don't fit the date.
+pub fn with_age(start: Terms, changes: [Change], name: Text, from: Age, to: Age) -> List<Change> {
+  var picked = changes + [Change.set_age(name, from, to)], terms = copy start
+  for at, earlier in changes {
+    if repicked(earlier, terms, name, to) is some(instead) {
+      picked = changes[..at] + instead + changes[at + 1..]
+    }
+
+    terms = earlier.applied_to(terms)
+  }
+
+  picked
+}
+
+// What the earlier change comes to, given the terms that it `found`. That's none unless it gives
+// this driver a band.
+fn repicked(earlier: Change, found: Terms, name: Text, age: Age) -> List<Change>? {
+  match (earlier, found.age_of(name)) {
+    (:add_driver(driver), none) if driver.name == name => some([:add_driver(Driver { name, age })])
+    (:set_age(whose, _, _), some(was)) if whose == name =>
+      unless(was == age, :set_age(name, was, age))
     else => none
   }
 }

@@ -51,6 +51,10 @@ pub view CoverOptions() {
   for cover in Cover.all { <option value={cover.name}>{cover.label}</option> }
 }
 
+pub view AgeOptions() {
+  for age in Age.all { <option value={age.name}>{age.label}</option> }
+}
+
 pub view DriverOptions(drivers: [Driver]) {
   for driver in drivers key driver.name { <option value={driver.name}>{driver.name}</option> }
 }
@@ -58,12 +62,7 @@ pub view DriverOptions(drivers: [Driver]) {
 pub view DriverFields(edit driver: Driver) {
   <div class="pair">
     <label>"Name" <input autocomplete="off" value={edit @driver.name}/></label>
-    <label>
-      "Age"
-      <select value={edit @driver.age}>
-        for age in Age.all { <option value={age.name}>{age.label}</option> }
-      </select>
-    </label>
+    <label>"Age" <select value={edit @driver.age}><AgeOptions/></select></label>
   </div>
 }
 

@@ -13,3 +13,4 @@
 .vehicle { display: grid; gap: .35rem; margin-bottom: .3rem }
 .item { display: flex; align-items: center; gap: .3rem }
 .item :global(.phrase) { flex: 1 }
+.item select { flex: none; width: auto }

@@ -4,7 +4,7 @@ import ../desk
 import ../rules/terms { Driver, Terms, Vehicle }
 import ../wording { Phrase }
 import ./change_dialogs { AddressDialog, DriverDialog, SuccessorDialog, VehicleDialog }
-import ./fields { CoverOptions, DriverOptions }
+import ./fields { AgeOptions, CoverOptions, DriverOptions }
 import ./phrases { PhraseLines }
 
 type Question = vehicle(outgoing: Vehicle?) | driver | successor(name: Text) | address
@@ -29,7 +29,16 @@ pub view TermsEditor(day: Int, terms: Terms) {
     <Heading title="Drivers" button="Add a driver" on.press={@question = :driver}/>
     for driver in terms.drivers key driver.name {
       <div class="item">
-        <PhraseLines phrase={Phrase { title: driver.name, detail: driver.age.label }}/>
+        <PhraseLines phrase={Phrase { title: driver.name, detail: "" }}/>
+        <select
+          aria-label="Age band of {driver.name}"
+          value={driver.age}
+          on.change={
+            if value != driver.age { desk.add_change(:set_age(driver.name, driver.age, value)) }
+          }
+        >
+          <AgeOptions/>
+        </select>
         if terms.drivers.size > 1 {
           <RemoveButton what={driver.name} on.press={remove(driver)}/>
         }
