@@ -255,6 +255,13 @@ test "a reversal's notice says that nothing is put in" {
 
 const restore_the_cover = "Restore: Put the Honda Civic on full cover"
 const leave = "Leave it as it stands"
+const civic_covered = "Put the Honda Civic on full cover (7KLM204 · was on liability)"
+
+// The open notice's line that's marked Restored, and what's said beneath it.
+fn restored_line(tab: BrowserTab) -> List<Text> {
+  at = marks(tab).find("Restored") else panic("nothing is marked Restored")
+  tab.texts(css(".later li:nth-child({at + 1}) p"))
+}
 
 test "reversing a saved notice offers the cover that it withdrew" {
   tab = open_saved(cover_withdrawn)
@@ -278,11 +285,28 @@ test "reversing a saved notice offers the cover that it withdrew" {
   tab.click("Read notice 5")
   expect tab.texts(css(".facts dd"))[2..] == ["May 12, 2026", "Notice 4"]
   expect marks(tab) == ["Kept", "Restored", "Kept"]
-  expect tab.texts(css(".why"))
-    == ["{grounds} Restored: Put the Honda Civic on full cover (7KLM204 · was on liability)."]
+  expect restored_line(tab)
+    == [civic_covered, "This was withdrawn. It’s back as it stood before notice 4."]
   tab.click("Close")
   tab.click("Read notice 4")
   expect tab.texts(css(".letter")) == as_issued
+}
+
+test "a notice leads with the restored change and then what it replaces, even one on file" {
+  tab = after_the_swap(cover_the_rav4)
+  tab.click("Correct notice 4")
+  tab.type("Effective date", "2026-08-01")
+  choose(tab, restore_the_cover)
+  tab.click("Review the notice")
+  line: List<Text> = [
+    civic_covered,
+    "It’s back as it stood before notice 4. In place of: {cover_the_rav4} (9TRV551 · was on liability).",
+  ]
+  expect restored_line(tab) == line and tab.is_visible("Refund: $347.68")
+
+  saved = open_saved(restored_and_form)
+  saved.click("Read notice 5")
+  expect restored_line(saved) == line and saved.is_visible("Refund: $347.68")
 }
 
 test "a change that's left as it stood stays withdrawn" {
@@ -404,6 +428,12 @@ test "a saved split comes back whole, though another notice has withdrawn a part
   choose(tab, restore_september)
   issue(tab)
   expect premium(tab) == ["$2,353.85"]
+  tab.click("Read notice 7")
+  expect restored_line(tab) == [
+    september,
+    "It’s whole again, as it stood before notice 5. In place of: {leo_drives}. {ranger_goes}. Withdrawn earlier: {kia_covered}.",
+  ]
+  tab.click("Close")
 
   // The part that notice 6 withdrew has gone with the rest, so there's nothing left to restore.
   tab.click("Reverse notice 6")

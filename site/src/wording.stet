@@ -158,6 +158,19 @@ fn restoring(original: Original) -> Phrase {
   }
 }
 
+// What a notice says beneath a restored change, given its entry or those of all its parts.
+pub fn restoration(original: Original, replaced: [Entry]) -> Text {
+  back = if original.is_whole { "whole again," } else { "back" }
+  var said = "It’s {back} as it stood before notice {original.notice}."
+  in_force = replaced.filter_map(it => it.effect()).map(in_full)
+  if in_force.is_empty() { return "This was withdrawn. {said}" }
+
+  said.add(" In place of: {in_force.join(". ")}.")
+  withdrawn = replaced.filter(it => it.effect() is none).map(it => in_full(it.written))
+  if not withdrawn.is_empty() { said.add(" Withdrawn earlier: {withdrawn.join(". ")}.") }
+  said
+}
+
 // Each part's title begins with a verb, so they can be run together.
 fn all_of(parts: Parts) -> Phrase {
   phrases = parts.map(change)

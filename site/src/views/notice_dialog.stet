@@ -107,8 +107,8 @@ view Letter(policy: Policy, notice: Notice, is_issued: Bool) {
       <h3>"Your later changes"</h3>
       <ul class="later">
         for i, review in notice.later key i {
-          if review.conflict?.decision is some(:restore(original)) and original.is_whole {
-            <RestoredWhole policy={policy} original={original} reviews={notice.later[i..]}/>
+          if review.conflict?.decision is some(:restore(original)) {
+            <Restored policy={policy} original={original} reviews={notice.later[i..]}/>
           } else if not review.is_absorbed {
             <Fate policy={policy} review={review}/>
           }
@@ -129,18 +129,17 @@ view ChangeList(changes: List<Change>, ...ul) {
   </ul>
 }
 
-// The reviews begin with the change's first part, and those that it absorbed come next.
-view RestoredWhole(policy: Policy, original: Original, reviews: List<Review>) {
+// The reviews begin with the restored change's own. If it was in parts, those that it absorbed come
+// next.
+view Restored(policy: Policy, original: Original, reviews: List<Review>) {
   live further = reviews[1..].find_where(it => not it.is_absorbed) else reviews.size - 1
-  live parts = reviews[..@further + 1].map(it => wording.standing(it.entry))
+  live replaced = reviews[..@further + 1].map(it => it.entry)
 
   <li>
     <span class="muted">{wording.short_day(policy, reviews[0].entry.day)}</span>
     <div>
       <p class="change">{wording.in_full(original.change)}</p>
-      <p class="why">
-        "It’s whole again, as it stood before notice {original.notice}. In place of: {@parts.join(". ")}."
-      </p>
+      <p class="why">{wording.restoration(original, @replaced)}</p>
     </div>
     <span class="badge primary">"Restored"</span>
   </li>
@@ -155,7 +154,6 @@ view Fate(policy: Policy, review: Review) {
         <p class="why">
           {wording.grounds(conflict, review.entry)}
           if conflict.decision is some(:rewrite(other)) { " Instead: {wording.in_full(other)}." }
-          if conflict.decision is some(:restore(it)) { " Restored: {wording.in_full(it.change)}." }
           if conflict.decision is some(:split(parts)) {
             " Instead: {parts.map(wording.in_full).join(". ")}."
           }
@@ -165,7 +163,7 @@ view Fate(policy: Policy, review: Review) {
     match review.conflict?.decision {
       some(:rewrite(_) | :split(_)) => <span class="badge primary">"Rewritten"</span>
       some(:confirm) => <span class="badge primary">"Confirmed"</span>
-      some(:restore(_)) => <span class="badge primary">"Restored"</span>
+      some(:restore(_)) => {}  // `Restored` draws those.
       some(:leave) => <span class="badge">"Left as it stood"</span>
       some(:withdraw) => <span class="badge danger">"Withdrawn"</span>
       none => if review.entry.effect() is none {
