@@ -347,11 +347,17 @@ test "a decision is asked for again once restoring is on offer" {
   expect choices(tab)[0] == restore_the_cover and tab.count(css(".choices :checked")) == 0
 }
 
-test "reversing a cover that was carried over offers the replacement as it was written" {
+// Notice 5 puts the Ranger on full cover from May, and carries that over to September's Kia.
+fn after_the_carry_over() -> BrowserTab {
   tab = after_september("Liability", "Daniel Alvarez")
   tab.type("Cover of 4PRT918", "Full cover")
   choose(tab, "Carry full cover over to the Kia Niro")
   issue(tab)
+  tab
+}
+
+test "reversing a cover that was carried over offers the replacement as it was written" {
+  tab = after_the_carry_over()
   expect premium(tab) == ["$2,177.09"]
   tab.click("Reverse notice 5")
   expect choices(tab) == [
@@ -480,6 +486,50 @@ test "it doesn't say so of an ordinary amendment" {
   tab = open_tab("/")
   tab.type("Cover of 9TRV551", "Collision")
   expect cautions(tab).is_empty()
+}
+
+// The warnings on the first choice, which has to be the only one that has any.
+fn warnings(tab: BrowserTab) -> List<Text> {
+  expect tab.count(css(".choices label:not(:first-child) .warning")) == 0
+  tab.texts(css(".choices .warning"))
+}
+
+const by_then = "By then the Ford Ranger with the plate 4PRT918"
+const but_the_kia = "but the Kia Niro with the plate 5KIA300"
+const cover_would_end = "{by_then} is on full cover, {but_the_kia} would be on liability."
+
+test "the choice that restores a replacement says what that would end" {
+  tab = after_the_carry_over()
+  tab.click("Correct notice 5")
+  tab.type("Effective date", "2026-04-20")
+  expect choices(tab) == [restore_september, leave] and warnings(tab) == [cover_would_end]
+  expect each_adjustment(tab) == ["Refund: $224.44", "Extra premium: $32.79"]
+
+  choose(tab, restore_september)
+  expect warnings(tab) == [cover_would_end]
+  tab.type("Main driver of 4PRT918", "Maria Alvarez")
+  expect warnings(tab) == [
+    "{by_then} is on full cover and has Maria Alvarez as its main driver, {but_the_kia} would be on liability and would have Daniel Alvarez as its main driver.",
+  ]
+}
+
+test "it has no warning if nothing would end by the replacement's turn" {
+  tab = after_the_carry_over()
+  tab.click("Reverse notice 5")
+  expect choices(tab)[0] == restore_september and warnings(tab).is_empty()
+}
+
+test "it warns of a change that comes back whole too, though nothing was backdated" {
+  tab = after_the_split()
+  tab.click("Reverse notice 5")
+  expect warnings(tab) == [
+    "{by_then} is on liability and has Daniel Alvarez as its main driver, {but_the_kia} would be on full cover and would have Leo Alvarez as its main driver.",
+  ]
+}
+
+test "a saved form has the warning, and keeps its decision" {
+  tab = open_saved(restored_and_form)
+  expect warnings(tab) == [cover_would_end] and next_step(tab) == ["Ready to issue."]
 }
 
 test "a phone has room for the list on file, with all that it says of a correction" {

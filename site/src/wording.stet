@@ -93,19 +93,35 @@ pub fn problem(it: Problem) -> Text {
     :other_address(address) =>
       "By then the address is {address.street} ({address.area.label.lower_ascii()})."
     :same_car(car) => "That’s the same plate, make and model as the {car.model}. Tell the two apart in the make and model, as by the year."
-    :lapse(lapse) => "By then the {which(lapse.outgoing)} {listing(lapse.cover, lapse.driver)}, but as written the {which(lapse.incoming.car)} {as_written(lapse)}."
+    :lapse(lapse) =>
+      "{by_then(lapse)}, but as written the {which(lapse.incoming.car)} {instead(lapse, :actual)}."
   }
 }
 
-// What the new vehicle has in place of whatever would end.
-fn as_written(lapse: Lapse) -> Text {
-  listing(lapse.cover.map(_ => lapse.incoming.cover), lapse.driver.map(_ => lapse.incoming.driver))
+// The warning on a choice that restores a replacement.
+pub fn if_restored(lapse: Lapse) -> Text {
+  "{by_then(lapse)}, but the {which(lapse.incoming.car)} {instead(lapse, :supposed)}."
 }
 
-fn listing(cover: Cover?, driver: Text?) -> Text {
+table Mood | be: Str    | have: Str {
+  actual   | "is"       | "has"
+  supposed | "would be" | "would have"
+}
+
+fn by_then(lapse: Lapse) -> Text {
+  "By then the {which(lapse.outgoing)} {listing(lapse.cover, lapse.driver, :actual)}"
+}
+
+// What the new vehicle has in place of whatever would end.
+fn instead(lapse: Lapse, mood: Mood) -> Text {
+  incoming = lapse.incoming
+  listing(lapse.cover.map(_ => incoming.cover), lapse.driver.map(_ => incoming.driver), mood)
+}
+
+fn listing(cover: Cover?, driver: Text?, mood: Mood) -> Text {
   var clauses = List<Text>()
-  if cover is some(it) { clauses.push("is on {it.label.lower_ascii()}") }
-  if driver is some(name) { clauses.push("has {name} as its main driver") }
+  if cover is some(it) { clauses.push("{mood.be} on {it.label.lower_ascii()}") }
+  if driver is some(name) { clauses.push("{mood.have} {name} as its main driver") }
   clauses.join(" and ")
 }
 

@@ -173,8 +173,15 @@ pub fn PlainPolicy.charges(self) -> List<(Int?, Int)> {
   charges
 }
 
-// Whether a later line was raised, and the changes that it could be restored to.
-pub data Fate { is_raised: Bool, restorable: List<Change> }
+// The change replaces a car with one that has another cover or main driver.
+fn PlainTerms.calls_for_a_warning(self, change: Change) -> Bool {
+  :replace_vehicle(outgoing, new) = change else return false
+  @vehicles.any(it => is_same_car(it.car, outgoing) and Vehicle { ..it, car: new.car } != new)
+}
+
+// Whether a later line was raised, the changes that it could be restored to, and those of them that
+// come with a warning.
+pub data Fate { is_raised: Bool, restorable: List<Change>, warned: List<Change> }
 
 fn PlainPolicy.push(edit self, edit terms: PlainTerms, line: Line) {
   terms = line.made_to(terms) else panic("a line that's put on file doesn't fit")
@@ -217,7 +224,7 @@ pub fn PlainPolicy.amend(
     }
 
     if whole == made_whole {
-      fates.push(Fate { is_raised: false, restorable: [] })
+      fates.push(Fate { is_raised: false, restorable: [], warned: [] })
       continue
     }
 
@@ -238,7 +245,9 @@ pub fn PlainPolicy.amend(
       or line.made_to(terms) is none
       or line.alters(terms).any(car => not meant.any(it => is_same_car(it, car)))
       or line.ends_something(found, terms)
-    fates.push(Fate { is_raised, restorable: names.map(name => inherited[name]) })
+    restorable = names.map(name => inherited[name])
+    warned = restorable.filter(it => terms.calls_for_a_warning(it))
+    fates.push(Fate { is_raised, restorable, warned })
 
     decision: Decision = if is_raised {
       decisions.get(position) else panic("a conflict wasn't raised")

@@ -6,7 +6,7 @@ import ./folder { Folder }
 import ./model { Fate, PlainPolicy, plain }
 import ./policy { Draft, Policy }
 import ./remedies { Decision }
-import ./replay { Conflict, Review, Ruling }
+import ./replay { Conflict, Replay, Ruling }
 import ./terms { Age, Car, Cover, Terms, Vehicle }
 
 type Pick = Int where 0 <= it <= 2
@@ -107,11 +107,13 @@ fn draft_for(policy: Policy, step: Step) -> Draft {
 
 fn is_ready(policy: Policy, draft: Draft) -> Bool { policy.preview(draft)?.is_ready() == true }
 
-fn fate(review: Review) -> Fate {
+fn fate(replayed: Replay, i: Int) -> Fate {
+  review = replayed.later[i]
   choices = review.conflict?.choices else []
   restorable =
     choices.filter_map(it => if it is :restore(original) { some(original.change) } else { none })
-  Fate { is_raised: review.conflict is not none, restorable }
+  warned = restorable.filter(it => it.would_end(replayed.terms_met_by(i)) is not none)
+  Fate { is_raised: review.conflict is not none, restorable, warned }
 }
 
 // The first conflict that has no decision, with its entry's position.
@@ -170,12 +172,14 @@ fn check_against_the_model(year: Year, steps: [Step]) {
     before = copy model
     decisions = Map.of(draft.rulings.keys(), at => (at, draft.rulings[at].decision))
     fates = model.amend(day, draft.changes, decisions, draft.undoes)
+    replayed = (policy.preview(draft) else panic("the day is in the year")).replay
     notice = policy.issue(draft)
     billed += notice.adjustment()
 
     expect (notice.day, notice.effective_day()) == (day, effective)
     expect (notice.undone?.changes else []) == in_force
-    expect notice.later.map(fate) == fates
+    expect notice.later == replayed.later
+    expect List.filled_by(notice.later.size, i => fate(replayed, i)) == fates
     expect policy.history.entries.map(it => (it.amendment, it.day, it.effect()))
       == model.lines.map(it => (it.amendment, it.day, it.change))
 

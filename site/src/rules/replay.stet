@@ -115,6 +115,12 @@ pub fn Replay.is_settled(self) -> Bool {
   @own.all(it => it.conflict is none) and @later.all(it => not it.is_open())
 }
 
+// The terms that the later entry at `i` meets when its turn comes.
+pub fn Replay.terms_met_by(self, i: Int) -> read Terms {
+  own_count = if i < @places.passed() { 0 } else { @own.size }
+  @history.versions[@places.first() + own_count + @later[..i].sum(it => it.entry_count())]
+}
+
 // The decisions on offer for an entry, of which there are none unless it has to be raised.
 pub fn Turn.choices(self, terms: Terms) -> List<Decision> {
   spec problem = @entry.problem_on_replay(@found, terms)

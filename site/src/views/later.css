@@ -50,4 +50,5 @@
   label:hover { border-color: var(--input) }
   label:has(:checked) { border-color: var(--ring); box-shadow: 0 0 0 1px var(--ring) }
   input { flex: none; margin-top: .15rem }
+  .warning { display: block; margin-top: .25rem; color: var(--warning); font-size: .82rem }
 }

@@ -2,8 +2,8 @@
 import icons { Icon }
 import ../desk
 import ../rules/history { Entry }
-import ../rules/places { Places }
 import ../rules/replay { Conflict, Group, Replay }
+import ../rules/terms { Terms }
 import ../wording
 import ./phrases { PhraseLines }
 
@@ -22,12 +22,12 @@ pub view LaterAmendments(replay: Replay) {
       </p>
     </header>
     for group in replay.groups() key group.amendment {
-      <Amendment group={group} places={replay.places}/>
+      <Amendment group={group} replay={replay}/>
     }
   </section>
 }
 
-view Amendment(group: Group, places: Places) {
+view Amendment(group: Group, replay: Replay) {
   live is_open = desk.has_open_conflict(group.amendment)
 
   <article class="amendment">
@@ -46,9 +46,10 @@ view Amendment(group: Group, places: Places) {
     for i, review in group.reviews key i {
       if review.conflict is some(conflict) {
         <Choices
-          position={places.position(group.start + i)}
+          position={replay.places.position(group.start + i)}
           entry={review.entry}
           conflict={conflict}
+          terms={replay.terms_met_by(group.start + i)}
         />
       } else if review.is_absorbed {
         <p class="kept muted">
@@ -73,7 +74,7 @@ view Kept(entry: Entry) {
   }
 }
 
-view Choices(position: Int, entry: Entry, conflict: Conflict) {
+view Choices(position: Int, entry: Entry, conflict: Conflict, terms: Terms) {
   live title = wording.in_full(conflict.change)
 
   <div
@@ -95,7 +96,12 @@ view Choices(position: Int, entry: Entry, conflict: Conflict) {
             checked={conflict.decision == decision}
             on.change={desk.rule(position, conflict.ruling(decision))}
           />
-          <PhraseLines phrase={wording.decision(decision, conflict.problem)}/>
+          <span>
+            <PhraseLines phrase={wording.decision(decision, conflict.problem)}/>
+            if decision is :restore(original) and original.change.would_end(terms) is some(lapse) {
+              <small class="warning">{wording.if_restored(lapse)}</small>
+            }
+          </span>
         </label>
       }
     </div>
