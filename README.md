@@ -3,7 +3,7 @@
 A customer calls in September to say that she replaced her car in May, but her policy was also changed in July. This page slots her amendment in where it belongs, replays the later ones on top, raises those that no longer make sense, and ends in one change notice with the extra premium or the refund. The customers and the rates are made up.
 
 1. Choose one of the three sample policies, or open a new one.
-2. Enter the effective date, or drag it along the timeline. Then change the vehicles, the drivers or the address. A sample's form can also be filled in from the customer's call.
+2. Enter the effective date, or drag it along the timeline. Then change the vehicles, the drivers, their age bands or the address. A sample's form can also be filled in from the customer's call.
 3. Settle each conflict, by rewriting the later change or withdrawing it. A replacement that would end a backdated cover or main driver can also be confirmed.
 4. Check the price, by stretch of days and by charge. Then review the notice, issue it and print it.
 5. If a notice turns out to be wrong, correct or reverse it from the list on file.
@@ -34,9 +34,10 @@ These are **proved** of every notice that's issued. [promises.stet](site/src/rul
 - **Nothing is restored unless the administrator chose that,** and an ordinary amendment never offers it. Given how a change stood before, restoring that is offered just if it fits, and is then the first choice. Finding how it stood is only tested.
 - **A later replacement never ends a backdated cover or main driver without the administrator's decision.** One that's otherwise in order is raised whenever the outgoing vehicle's cover or main driver differs both from what's on file there and from the new vehicle's. Only then can it be confirmed, which leaves it just as it stood. Restoring a replacement counts as a decision.
 - **A change that's made in several parts keeps each of them.** Every part of that choice is in the notice's record, and is in force for the same amendment and day. From then on it's a later change like any other. Finding the parts that remain is only tested.
-- **A rewrite is one that was on offer.** Every offer fits, and keeps the change's aim. It may act on another vehicle, name another main driver or make only part of the change. It never brings in another vehicle, sets another cover, removes another driver or moves somewhere else. The one exception is a carry-over, which is the same replacement with the outgoing vehicle's cover, main driver or both.
+- **A rewrite is one that was on offer.** Every offer fits, and keeps the change's aim. It may act on another vehicle, name another main driver or make only part of the change. It never brings in another vehicle, sets another cover, removes another driver or moves somewhere else, and a change of age band keeps its driver and its new band. The one exception is a carry-over, which is the same replacement with the outgoing vehicle's cover, main driver or both.
 - **A form that's in order is accepted.** A decision settles its conflict just when it's on offer, it was made about that problem, and no new part of the change or way to restore it has been found since. `Policy.issue` asks only for a date in the year, changes that fit and conflicts that are settled. An ordinary amendment also needs a change. A correction or a reversal needs an amendment that's still in the history, and a correction has to alter it. Whether it does is only tested.
 - **A change that's written for one vehicle never takes effect on another,** unless the administrator rewrote or restored it, and then the notice's record has that decision. Each such change in force finds the vehicle that it names on the policy, and leaves every other as it was. A driver's removal that isn't raised hands over only vehicles that it handed over before. A policy that was saved when only plates were compared is an exception, described below.
+- **A change of age band alters no other driver, and no vehicle's cover or main driver.** It gives the driver that it names their new band, and leaves the address alone too. That's proved of each such change in force. Turning the bands that are picked into the form's changes is only tested.
 - **The adjustment is the new total premium minus the old one, to the cent.** The adjustment is added up from the stretches, and the totals from each day's price. The table of charges comes to the same two totals. Cutting a stretch in two never moves a cent, and each is priced within a cent of its exact share of the yearly rate.
 - **The amendment's own changes go into the history as they were entered.**
 - **Amending a policy leaves the rest of it alone:** its number, its holder, its year, its opening terms and its earlier notices.
@@ -57,12 +58,14 @@ These are **only tested**:
 
 - **That the latest notice, if it's an ordinary amendment, can be reversed to the same terms on every day, for just the opposite amount.** A generated test does that after other amendments, corrections and reversals.
 - Which changes can be restored, and to what. A generated test checks corrections, reversals and chains of them against the model, which remembers each decision where the program works it out from the notices.
+- The warning on a choice that restores a replacement. The same generated test checks which choices call for one, and page tests read it.
+- That picking a band again leaves one change or none, and that a backdated band leaves every vehicle and every other driver as they were on each later day. Generated tests check both.
 - What Correct puts on the form, that a correction has to alter something, and what the form says of a correction's replacement.
 - When a change fits, what it does to the terms, and the yearly rate. Generated tests check those against [a model](site/src/rules/model.tests) that calls none of the program's functions.
 - Each amendment's own line in the table of charges. A generated test issues amendments in any order of dates, in years of 365 and 366 days, and checks each notice's conflicts, terms, stretches and charges against that model.
 - Which problem a conflict is said to have, and that the rewrites on offer include the useful ones, such as each carry-over.
 - Which parts of an addition or a replacement remain, and whether one is new since a decision was made. Tests try every mix of the three.
-- That policies and forms which earlier versions saved still open as they were, and that their notices can be put right. Page tests open six real saves, and reverse notices in two of them.
+- That policies and forms which earlier versions saved still open as they were, and that their notices can be put right. Page tests open seven real saves, and reverse notices in two of them.
 - Whether two vehicles are the same, and the tidying of typed names and plates.
 - That keeping a plate costs what a new plate would, given the same decisions. A generated test backdates both replacements into the same history.
 - That a policy which was saved when only plates were compared keeps its terms. A generated test checks that against a model of that rule, and page tests open a real save and reverse its notice.
