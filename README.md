@@ -25,27 +25,34 @@ There's no server. Policies, notices and half-filled forms are kept in the brows
 
 ## The rules that it keeps
 
-These are **proved** of every notice that's issued. [promises.stet](site/src/rules/promises.stet) states the main ones, which are claimed by `Policy.issue`, the only way to amend a policy.
+These are **proved** of every notice that this version issues. [promises.stet](site/src/rules/promises.stet) states the main ones, which are claimed by `Policy.issue`, the only way to amend a policy.
 
-- **Every day has exactly one set of terms.** A notice's stretches cover the year with no gap and no overlap, and each day has its stretch's terms. Those always have a vehicle, list no plate or name twice, and list every vehicle's main driver.
+An amendment is made of *changes*, and a policy's *history* is its changes in order of date. A change *fits* if it can be made to the terms that it finds. A later change that's *raised* is shown as a conflict, for the administrator to decide.
+
+- **Every day has exactly one set of terms.** A notice's stretches cover the year with no gap and no overlap, and each day has its stretch's terms. Those always have a vehicle, list every vehicle's main driver, and list no plate or name twice in the same spelling.
 - **Days before the effective date never change,** in their terms or in their price. For a correction that's the earlier of its two dates. No stretch that ends before that date is charged again, and no refund takes the premium below what those days cost.
-- **A later amendment is never silently dropped.** Each of its changes stays in the history and is in the notice's record. One that still fits and can't be restored is kept as it was, whatever decisions are left on the form. Any other is raised, and has the decision that the administrator made. Nothing is issued while a conflict is open. A split's parts only leave the history when the administrator restores the whole in their place.
-- **Only the amendment that's named is taken off.** All of its changes leave the history for good, and the notice's record lists those that were in force, with their date. Every change after either place is replayed. A correction on the same date keeps the old amendment's place, and any other amendment goes last on its day.
-- **Nothing is restored unless the administrator chose that,** and an ordinary amendment never offers it. Given how a change stood before, restoring that is offered just if it fits, and is then the first choice. Finding how it stood is only tested.
-- **A later replacement never ends a backdated cover or main driver without the administrator's decision.** One that's otherwise in order is raised whenever the outgoing vehicle's cover or main driver differs both from what's on file there and from the new vehicle's. Only then can it be confirmed, which leaves it just as it stood. Restoring a replacement counts as a decision.
-- **A change that's made in several parts keeps each of them.** Every part of that choice is in the notice's record, and is in force for the same amendment and day. From then on it's a later change like any other. Finding the parts that remain is only tested.
-- **A rewrite is one that was on offer.** Every offer fits, and keeps the change's aim. It may act on another vehicle, name another main driver or make only part of the change. It never brings in another vehicle, sets another cover, removes another driver or moves somewhere else, and a change of age band keeps its driver and its new band. The one exception is a carry-over, which is the same replacement with the outgoing vehicle's cover, main driver or both.
-- **A form that's in order is accepted.** A decision settles its conflict just when it's on offer, it was made about that problem, and no new part of the change or way to restore it has been found since. `Policy.issue` asks only for a date in the year, changes that fit and conflicts that are settled. An ordinary amendment also needs a change. A correction or a reversal needs an amendment that's still in the history, and a correction has to alter it. Whether it does is only tested.
-- **A change that's written for one vehicle never takes effect on another,** unless the administrator rewrote or restored it, and then the notice's record has that decision. Each such change in force finds the vehicle that it names on the policy, and leaves every other as it was. A driver's removal that isn't raised hands over only vehicles that it handed over before. A policy that was saved when only plates were compared is an exception, described below.
-- **A change of age band alters no other driver, and no vehicle's cover or main driver.** It gives the driver that it names their new band, and leaves the address alone too. That's proved of each such change in force. Turning the bands that are picked into the form's changes is only tested.
-- **The adjustment is the new total premium minus the old one, to the cent.** The adjustment is added up from the stretches, and the totals from each day's price. The table of charges comes to the same two totals. Cutting a stretch in two never moves a cent, and each is priced within a cent of its exact share of the yearly rate.
-- **The amendment's own changes go into the history as they were entered.**
+- **The adjustment is the new total premium minus the old one, to the cent.** The stretches and the table of charges both add up to those totals. Cutting a stretch in two never moves a cent, and each is priced within a cent of its exact share of the yearly rate.
+- **The amendment's own changes go into the history just as the form lists them.**
+- **A later amendment is never silently dropped.** The notice records each of its changes. One that conflicts or can be restored is raised, and gets the decision that the administrator made. Any other is kept as it was. Nothing is issued while a conflict is open. Even a withdrawn change stays in the history, until its own notice is corrected or reversed.
+- **A correction or a reversal takes off only the amendment that it names.** The notice lists the changes that were in force, with their date. Those that had been withdrawn go for good too, and aren't listed. Every change after the old place or the new one is replayed. A correction on the same date keeps the old amendment's place, and any other amendment goes last on its day.
+- **Nothing is restored unless the administrator chose that,** and an ordinary amendment never offers it. Once the page has found how a change stood before, it offers that as the first choice if it fits, and otherwise not at all. Finding how it stood is only tested.
+- **A later replacement never ends a backdated cover or main driver without being raised.** If nothing else is wrong with it, it's raised for that very reason, and only then can it be kept as written. If it's raised for another reason, such as a driver who has gone, a rewrite can end them with no warning. Restoring it can end them too, and that choice's warning is only tested.
+- **A change that's made in several parts keeps each of them.** The notice records every part, and each is in force for the same amendment and day. From then on each is a later change like any other, unless the administrator restores the whole in their place. Finding the parts that remain is only tested.
+- **A rewrite is one that was on offer, and every offer fits and keeps the change's aim.** It may act on another vehicle, name another main driver or make only part of the change. It never brings in another vehicle, sets another cover, removes another driver, moves somewhere else, or sets another band or another driver's. The one exception is a carry-over, which gives a replacement's new vehicle the outgoing one's cover, main driver or both.
+- **A change that's written for one vehicle never takes effect on another,** unless the administrator rewrote or restored it, and then the notice records that decision. A later removal of a driver hands over only the vehicles that it did before, unless it's raised. A policy that was saved when only plates were compared is an exception, [described below](#vehicles-and-their-plates).
+- **A change of age band alters no other driver, and no vehicle's cover or main driver.** It gives the driver that it names their new band, and leaves the address alone too. That the band lasts on later days is only tested, and so is turning the bands that are picked into the form's changes.
+- **A form that's in order is accepted.** It needs only a date in the year, changes that fit, conflicts that are settled, and something to alter. A decision settles its conflict if it's on offer, it was made about that problem, and no new part or way to restore the change has come up since. Which notices can be put right, and whether a correction alters anything, are only tested.
 - **Amending a policy leaves the rest of it alone:** its number, its holder, its year, its opening terms and its earlier notices.
-- **The notices match the history.** They're numbered from 1, and the history has just the changes that they list, each on its notice's day, apart from those of the notices that have been put right. So every change and every charge has a notice to be named by. [filing.stet](site/src/rules/filing.stet) states this, and every `Folder` claims it.
+- **The notices match the history.** They're numbered from 1, and the history has just the changes that they list, each on its notice's day, apart from those of the notices that have been put right. [filing.stet](site/src/rules/filing.stet) states this, and every `Folder` claims it.
 
 It's also proved that Start over asks first, and the compiler checks that every handler issues and saves by way of the checks below. The exceptions are Start over and the move of an earlier version's save.
 
-**Where the proofs stop.** They take as given when a change fits, what it does, whether two vehicles are the same, the yearly rate, and which day a date is. They compare plates and names letter for letter, once those have been tidied. All of that is tested. They cover calls that return, so they say nothing of a sum that's too large for 64 bits, which would panic. And they end at the notice's record, before it's saved or drawn.
+**Where the proofs stop.**
+
+- They take as given when a change fits, what it does, whether two vehicles are the same, the yearly rate, and which day a date is. All of that is only tested.
+- They compare plates and names letter for letter, so they don't rule out one driver being listed and charged twice under two spellings. Bringing what's typed to one spelling is only tested, and [REVIEWS.md](REVIEWS.md) has a case that it misses.
+- They say nothing of a sum that's too large for 64 bits, which would panic.
+- They end at the notice's record, before it's saved or drawn.
 
 These are **checked as the page runs**:
 
@@ -65,7 +72,7 @@ These are **only tested**:
 - Each amendment's own line in the table of charges. A generated test issues amendments in any order of dates, in years of 365 and 366 days, and checks each notice's conflicts, terms, stretches and charges against that model.
 - Which problem a conflict is said to have, and that the rewrites on offer include the useful ones, such as each carry-over.
 - Which parts of an addition or a replacement remain, and whether one is new since a decision was made. Tests try every mix of the three.
-- That policies and forms which earlier versions saved still open as they were, and that their notices can be put right. Page tests open seven real saves, and reverse notices in two of them.
+- That policies and forms which earlier versions saved still open as they were, and that their notices can be put right. Page tests open eight real saves, and reverse notices in two of them.
 - Whether two vehicles are the same, and the tidying of typed names and plates.
 - That keeping a plate costs what a new plate would, given the same decisions. A generated test backdates both replacements into the same history.
 - That a policy which was saved when only plates were compared keeps its terms. A generated test checks that against a model of that rule, and page tests open a real save and reverse its notice.
