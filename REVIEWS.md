@@ -51,3 +51,49 @@ README.md names or allows each of these, but they could hurt a customer or the d
 4. **Two cars with one plate, make and model count as one.** Remove the Civic from May 12 and add a compact "honda civic" with its plate, and July's cover goes to the new car with nothing raised.
 5. **Two tabs can both show Issued, and one notice be lost.** That happened in all of eight tries on different policies, with the clicks scripted for the same millisecond. It's unlikely by hand.
 6. **Start over is the only way out of full or damaged storage, and erases every policy.** One wrong word in Ruth's record made Maria's issued notice unreadable too, and there's no export. The page did warn in both cases.
+
+## 2027-01-09, at e6b254a
+
+I looked where the review above didn't, and found two more bugs. The first comes of ordinary use, and the second is rare. The code is the same, so that review's findings stand too. All dates are in 2026, and each case starts from Start over.
+
+### What I tried
+
+All of it was on the built page, in Chromium.
+
+- About 13,000 random steps on Tom's and Ruth's samples and a new policy, with shared plates and odd text such as `__proto__`, markup, Arabic and emoji. They issued some 1,700 notices. Both tables always added up, each pick took effect, notices read the same later, and a second tab that was loaded afresh showed the same page. Nothing panicked.
+- The order of changes within a later amendment, and decisions that outlive the form that they were made on.
+- Killing the browser after a notice, after Start over, twice running, and just after an earlier version's save was moved. Nothing was lost.
+- A 4.9 MB save of 64 policies, where a keystroke took about 0.1 s and issuing 0.2 s.
+- Double clicks in ten sizes of window, printing long words in dark mode, four other browser languages, and policies that start in 1582 and 9998.
+
+### Bugs
+
+**1. A backdated removal can force a sold car back onto the policy.** On Maria's sample, clear the form, and then:
+
+1. From September 1, remove the Civic, and then add a Kia Niro (5KIA300, SUV) on liability for Maria. Issue notice 4.
+2. From June 1, remove the Ranger.
+
+*The right answer:* a refund of $471.35. September's amendment still makes sense, since the policy has the Civic until August 31 and the Kia from September 1. README.md has a change conflict if it would leave the policy with no vehicle, but no day is without one here. The page gives that answer, with nothing raised, if step 1 adds the Kia first.
+
+*What it did:* it said that the Civic "is the only vehicle left on the policy", and **the only choice was to withdraw its removal**. The notice refunded $2.06, and keeps the Civic on full cover until December 31, which is $469.29 too much. It takes a further amendment to get that back. Correcting notice 4 to the other order beforehand is refused, as altering nothing.
+
+Reversing notice 1 in place of step 2 meets the same conflict. So does a step 1 that removes the Civic and adds it again, which is README.md's way to change a vehicle's body.
+
+**2. An issued notice can be lost without warning, once a large old save has been erased.** It needs an earlier version's save that's too large to be moved, which is over half of the browser's 5 MB. I made one of 3 MB by repeating the policy in golden/cover_ended_issued.json, and put it in localStorage under `desk`.
+
+1. Open the page, and press Start over.
+2. Open the page in a second tab, and do nothing there.
+3. In the first tab, issue Maria's swap, withdrawing July's cover. Then reload it.
+
+*The right answer:* four notices on file, and a premium of $1,553.14. README.md says that a notice is only issued if it was saved. It allows for a loss in a crash, or when two tabs save within milliseconds, and these steps were a second or more apart.
+
+*What it did:* notice 4 was stamped Issued. After the reload there were three notices, and the premium was $1,723.28.
+
+### For the owner to decide
+
+1. **An old decision settles a conflict even when a better choice has come up.** README.md only asks again for a new problem, part or way to restore. Should any new choice count?
+   - On Maria's cleared form, remove the Civic from May 12, and withdraw July's cover. Then add the RAV4 (SUV) on liability. "Put the Toyota RAV4 on full cover" is now on offer, but the page says Settled and Ready to issue. It refunds $170.14, where that choice costs an extra $168.84.
+   - The decision even outlives taking back every change. Withdraw July's cover for her swap, take the swap back, and replace the Civic with a Kia from June 20. The cover is withdrawn without being asked about again.
+2. **A later addition of a vehicle can leave it with the wrong body,** as the review above found of a driver's band. On Tom's sample, add the Mazda MX-5 (8ZMX005) from July 1, on collision for Ada, and leave Body at Sedan, where it starts. August's addition of it as a sports car can only be withdrawn. The conflict doesn't point out that the bodies differ, and the timeline shows none. He's refunded $494.90 for having the car longer, where a sports car costs an extra $279.67.
+3. **A correction can't mend the capitals in a name,** since a driver keeps one spelling all year. Issue the addition of "nina alvarez", correct that notice, take her back and add "Nina Alvarez". The form puts her back in lower case, and can't be issued.
+4. **A double click on Correct can change the effective date.** Issue Maria's swap with the cover moved to the RAV4, and double-click Correct on notice 4 in a window of 820 by 1,100. The page scrolls, and the second click lands on the slider, which moves May 12 to September 21. I saw it at that size alone, and the form does show the new date.
