@@ -33,7 +33,7 @@ claim never uses Storage.set except [
   desk.change_saved,
   desk.start_over,
   desk.open,
-  desk.lasting_area,
+  desk.move_earlier_save,
 ]
 
 view Page() {

@@ -16,17 +16,30 @@ Saved is Json { is_saved = true }
 
 const store_key = "desk"
 
-var store_area = lasting_area()
-live store = storage.slot(store_key, Saved { folders: samples.folders }, area: @store_area)
+// Only :unsent outlasts a crash. Earlier versions of the page saved in :local, and if there's no
+// room for a copy, that's used where it is. Another tab may move it at any time, and a slot stays
+// in its area, so there's a slot for each.
+var is_unmoved = not move_earlier_save()
+live lasting = storage.slot(store_key, Saved { folders: samples.folders }, area: :unsent)
+live unmoved = storage.slot(store_key, Saved { folders: samples.folders }, area: :local)
+live other_tabs = storage.watch(store_key, on.outside_change: look_again())
 
-// Only :unsent outlasts a crash. Earlier versions of the page saved in :local, so that's moved
-// over as it is, even if it can't be read. If there's no room for a copy, it's used where it is.
-fn lasting_area() -> page.StorageArea {
-  if Storage.get(:unsent, store_key) is not none { return :unsent }
-  earlier = Storage.get(:local, store_key) else return :unsent
-  if not Storage.set(:unsent, store_key, earlier) { return :local }
+fn has_unmoved_save() -> Bool {
+  not Storage.keys(:unsent).has(store_key) and Storage.keys(:local).has(store_key)
+}
+
+// It's moved as it is, even if it can't be read. This is false if there's no room.
+fn move_earlier_save() -> Bool {
+  if not has_unmoved_save() { return true }
+  earlier = Storage.get(:local, store_key) else return true
+  if not Storage.set(:unsent, store_key, earlier) { return false }
   _ = Storage.set(:local, store_key, none)
-  :unsent
+  true
+}
+
+fn look_again() {
+  @is_unmoved = has_unmoved_save()
+  if @is_unmoved { @unmoved.read_again() } else { @lasting.read_again() }
 }
 
 // What can't be read may hold issued notices, which another version of the page could still read.
@@ -36,8 +49,10 @@ var unsaved = Saved { folders: samples.folders }
 // Each tab has its own open folder.
 live chosen = storage.slot("open-policy", "", area: :session)
 
-pub live is_unreadable = @store.is_unreadable
-pub live folders = if @is_unreadable { @unsaved.folders } else { @store.value.folders }
+live stored = if @is_unmoved { @unmoved.value } else { @lasting.value }
+live has_failed = if @is_unmoved { @unmoved.has_failed } else { @lasting.has_failed }
+pub live is_unreadable = if @is_unmoved { @unmoved.is_unreadable } else { @lasting.is_unreadable }
+pub live folders = if @is_unreadable { @unsaved.folders } else { @stored.folders }
 pub live folder = @folders.first_where(it => it.policy.number == @chosen.value) else @folders[0]
 pub live policy = @folder.policy
 pub live draft = @folder.draft
@@ -54,14 +69,15 @@ pub fn has_open_conflict(amendment: Int) -> Bool {
 
 pub fn open(number: Str) { @chosen.set(number) }
 
-// A tab that was frozen may have missed another's save, so this looks again.
+// A tab that was frozen may have missed another's save or move, so this looks again.
 fn may_save() -> Bool {
-  @store.read_again()
+  look_again()
   not @is_unreadable
 }
 
 fn change_saved<R: Owned, E>(make_change: pure fn(edit Saved) -> R fails E) -> R fails E {
-  if may_save() { @store.change(make_change) } else { make_change(edit @unsaved) }
+  if not may_save() { return make_change(edit @unsaved) }
+  if @is_unmoved { @unmoved.change(make_change) } else { @lasting.change(make_change) }
 }
 
 // This is none if the open folder has gone, because another tab has just started over.
@@ -109,7 +125,7 @@ pub fn issue(reviewed: Notice) {
     was
   }) else fail NotReady {}
 
-  if @store.has_failed {
+  if @has_failed {
     // The slot keeps a change that it couldn't save, and would save it along with the next one.
     change_folder(it => it = unissued)
     fail NotSaved {}
@@ -129,9 +145,12 @@ pub fn add_policy(holder: Str, start: Date, opening: Terms) {
 }
 
 pub fn start_over() {
+  _ = Storage.set(:local, store_key, none)
+  look_again()
+
   // The slot already stands in the samples for what it can't read, so setting them saves nothing.
-  if @is_unreadable { _ = Storage.set(@store_area, store_key, none) }
-  @store.set(Saved { folders: samples.folders })
+  if @is_unreadable { _ = Storage.set(:unsent, store_key, none) }
+  @lasting.set(Saved { folders: samples.folders })
   @unsaved = Saved { folders: samples.folders }
   open("")
 }

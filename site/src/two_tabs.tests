@@ -31,8 +31,7 @@ test "a notice outlasts a second tab, once a save that was too large to move has
 }
 
 type Earlier = nothing | moved | stuck
-type Which = Int where 0 <= it <= 1
-type Step = load(Which) | start_over(Which) | type_in(Which) | issue(Which) | fill_up | make_room
+type Step = type_in | start_over | issue | issue_when_full
 
 // Tries to issue a notice with this reason, and returns whether it was stamped Issued.
 fn try_to_issue(tab: BrowserTab, reason: Str) -> Bool {
@@ -48,44 +47,68 @@ fn try_to_issue(tab: BrowserTab, reason: Str) -> Bool {
   true
 }
 
-test "whatever two tabs do, each notice that was stamped Issued since Start over is on file" (
-  earlier: Earlier,
-  steps: [Step; 7],
-) {
-  set_time_limit(240s)
-  tabs = [open_blank_tab(), open_blank_tab()]
-  if earlier != :nothing { tabs[0].store(:local, "desk", earlier_save.utf8_lossy()) }
-  tabs[0].set_storage_full(earlier == :stuck)
-  tabs[0].visit("/")
-  tabs[0].set_storage_full(false)
-
-  var is_loaded = [true, false], is_full = false, stamped = List<Text>()
-  for i, step in steps[..] + [Step.make_room, Step.issue(0)] {
-    match step {
-      :load(which) => {
-        tabs[which].visit("/")
-        is_loaded[which] = true
-      }
-      :start_over(which) if is_loaded[which] => {
-        start_over(tabs[which])
-        stamped.clear()
-      }
-      :type_in(which) if is_loaded[which] => tabs[which].type("Reason", "Draft {i}")
-      :issue(which) if is_loaded[which] => {
-        is_stamped = try_to_issue(tabs[which], "Step {i}")
-        expect is_stamped or is_full
-        if is_stamped { stamped.push("Step {i}") }
-      }
-      :fill_up | :make_room => {
-        is_full = step == :fill_up
-        for tab in tabs { tab.set_storage_full(is_full) }
-      }
-      else => {}
+// `stamped` has the reasons of the notices that were stamped Issued since Start over.
+fn take_step(tab: BrowserTab, step: Step, reason: Text, edit stamped: List<Text>) {
+  match step {
+    :type_in => tab.type("Reason", reason)
+    :start_over => {
+      start_over(tab)
+      stamped.clear()
+    }
+    :issue | :issue_when_full => {
+      tab.set_storage_full(step == :issue_when_full)
+      is_stamped = try_to_issue(tab, reason)
+      tab.set_storage_full(false)
+      expect is_stamped == (step == :issue)
+      if is_stamped { stamped.push(reason) }
     }
   }
+}
 
-  for tab in tabs {
-    tab.visit("/")
+test "whatever two tabs do, each notice that was stamped Issued since Start over is on file" {
+  set_time_limit(240s)
+  (earlier, before, meanwhile) = (each(Earlier.all), each(Step.all), each(Step.all))
+  first = open_blank_tab()
+  if earlier != :nothing { first.store(:local, "desk", earlier_save.utf8_lossy()) }
+  first.set_storage_full(earlier == :stuck)
+  first.visit("/")
+  first.set_storage_full(false)
+
+  var stamped = List<Text>()
+  take_step(first, before, "Before", edit stamped)
+  second = open_tab("/")
+  take_step(second, meanwhile, "Meanwhile", edit stamped)
+
+  // A tab that couldn't save won't save over what another has saved since, until it's reloaded.
+  is_behind = before == :issue_when_full and meanwhile != :issue_when_full
+  if try_to_issue(first, "After") { stamped.push("After") } else { expect is_behind }
+  for tab in [first, second] {
+    tab.reload()
     expect stamped.filter(reason => not tab.has_text(css("#on-file"), reason)) == []
   }
+}
+
+test "a tab follows a save that another has moved, even if it was frozen and missed that" {
+  saved = earlier_save.utf8_lossy()
+  tab = open_blank_tab()
+  tab.store(:local, "desk", saved)
+  tab.set_storage_full(true)
+  tab.visit("/")
+  tab.set_storage_full(false)
+
+  is_heard = each(true, false)
+  tab.store(:unsent, "desk", saved, is_heard: is_heard)
+  tab.store(:local, "desk", none, is_heard: is_heard)
+  expect notices(tab) == 5 and try_to_issue(tab, "Nina")
+  tab.reload()
+  expect notices(tab) == 6 and tab.stored(:local, "desk") is none
+}
+
+test "Start over also erases what an earlier version saved after the move" {
+  tab = open_tab("/")
+  tab.store(:unsent, "desk", "damaged")
+  tab.store(:local, "desk", earlier_save.utf8_lossy())
+  start_over(tab)
+  tab.reload()
+  expect notices(tab) == 3
 }
