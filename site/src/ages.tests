@@ -1,23 +1,13 @@
 // Changing a driver's age band.
-import test_tabs { BrowserTab, css, open_tab }
+import test_tabs { BrowserTab, css }
 import ./page_steps {
-  adjustment, badges, choices, choose, figures, issue, marks, premium, raised, spans,
+  adjustment, badges, blank_form, choices, choose, figures, issue, marks, premium, raised, spans,
 }
 
 with test_tabs
 
 fn changes(tab: BrowserTab) -> List<Text> { tab.texts(css(".changes .phrase > *")) }
 fn pick(tab: BrowserTab, name: Str, band: Str) { tab.type("Age band of {name}", band) }
-
-// This holder's sample, with only a date on the form.
-fn blank_form(holder: Str, date: Str) -> BrowserTab {
-  tab = open_tab("/")
-  tab.click("Clear the form")
-  tab.click("Clear")
-  tab.click(holder)
-  tab.type("Effective date", date)
-  tab
-}
 
 const ada_turns_25: List<Text> = ["Put Ada Okafor in the 25 to 69 age band", "Was under 25"]
 

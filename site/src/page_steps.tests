@@ -55,12 +55,19 @@ pub fn enter_the_kia(tab: BrowserTab, button: Str, cover: Str, driver: Str) {
   enter(tab, "Kia Niro", "5KIA300", "SUV", driver)
 }
 
-// Issues September's amendment to Maria's policy, and opens the form on May 12.
-pub fn after_september(cover: Str, driver: Str, button: Str = "Replace 4PRT918") -> BrowserTab {
+// This holder's sample, with only a date on the form.
+pub fn blank_form(holder: Str, date: Str) -> BrowserTab {
   tab = open_tab("/")
   tab.click("Clear the form")
   tab.click("Clear")
-  tab.type("Effective date", "2026-09-01")
+  tab.click(holder)
+  tab.type("Effective date", date)
+  tab
+}
+
+// Issues September's amendment to Maria's policy, and opens the form on May 12.
+pub fn after_september(cover: Str, driver: Str, button: Str = "Replace 4PRT918") -> BrowserTab {
+  tab = blank_form("Maria Alvarez", "2026-09-01")
   enter_the_kia(tab, button, cover, driver)
   issue(tab)
   tab.type("Effective date", "2026-05-12")
