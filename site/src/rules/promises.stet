@@ -5,7 +5,8 @@ import ./notice { Notice }
 import ./places { Places, places_for }
 import ./replay {
   Proposal, Replay, Review, Ruling, Turn, is_replay_of, is_played, absorbs_only_parts,
-  alters_only_its_own, entries_before, is_raised_truly, is_ruled_by, needs_a_ruling, turn_at,
+  alters_only_its_own, entries_before, is_raised_truly, is_ruled_by, knew_each_choice,
+  needs_a_ruling, turn_at,
 }
 import ./restoring { Originals }
 import ./stretches { is_true_to, tiles }
@@ -108,9 +109,9 @@ pub spec fn drops_nothing(
     }
 }
 
-// The entry that's listed is at `at` as it was, or else the administrator ruled on it, and then the
-// notice has that decision and the entries have just what they decided. An absorbed part has no
-// entry, since the whole has come back.
+// The entry that's listed is at `at` as it was, or else the administrator ruled on it, knowing each
+// choice, and then the notice has that decision and the entries have just what they decided. An
+// absorbed part has no entry, since the whole has come back.
 pub spec fn is_accounted_for(listed: Review, entries: [Entry], at: Int, ruling: Ruling?) -> Bool {
   opaque
 
@@ -119,7 +120,7 @@ pub spec fn is_accounted_for(listed: Review, entries: [Entry], at: Int, ruling: 
 
   conflict = listed.conflict else return entries[at] == was
   made = ruling else return false
-  conflict.decision == made.decision and match made.decision {
+  conflict.decision == made.decision and knew_each_choice(made, conflict) and match made.decision {
     :rewrite(change) => entries[at] == Entry { ..was, decision: :rewrite(change) }
     :split(parts) => every n, part in parts { is_part_of(was, entries[at + n], part, n == 0) }
     :restore(original) => is_restored(was, entries[at], original.change)

@@ -196,11 +196,21 @@ pub spec fn is_fair(review: Review, turn: Turn, terms: Terms) -> Bool {
     and review.is_open() == needs_a_ruling(turn, terms)
 }
 
-// A conflict only has a decision if the administrator made that one, about that very problem.
+// A conflict only has a decision if the administrator made that one, about that very problem, and
+// with each of its choices before them.
 pub spec fn is_ruled_by(review: Review, ruling: Ruling?) -> Bool {
   conflict = review.conflict else return true
   decision = conflict.decision else return true
-  ruling is some(made) and made.problem == conflict.problem and made.decision == decision
+  made = ruling else return false
+  made.problem == conflict.problem
+    and made.decision == decision
+    and knew_each_choice(made, conflict)
+}
+
+// A ruling that was saved without its choices is taken to have known them.
+pub spec fn knew_each_choice(made: Ruling, conflict: Conflict) -> Bool {
+  seen = made.choices else return true
+  every choice in conflict.choices { seen.has(choice) }
 }
 
 // A conflict names the change in force, what that runs into, and the choices that are on offer.
