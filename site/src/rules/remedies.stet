@@ -92,18 +92,6 @@ fn parts_left(change: Change, terms: Terms) -> List<Change> {
   parts.filter(part => part.fits(terms))
 }
 
-// Some part of the change is left to do that wasn't among the choices that were `seen`.
-pub fn has_new_part(change: Change, terms: Terms, seen: [Decision]) -> Bool {
-  parts_left(change, terms).any(part => not seen.any(it => it.is_offer_of(part)))
-}
-
-fn Decision.is_offer_of(self, part: Change) -> Bool {
-  :rewrite(offer) = self else return false
-  (offer, part) is (:set_cover(_, _, _), :set_cover(_, _, _))
-    | (:set_driver(_, _, _), :set_driver(_, _, _))
-    | (:remove_vehicle(_), :remove_vehicle(_))
-}
-
 // It's the same replacement, but the new vehicle may have the outgoing one's cover or main driver.
 spec fn only_carries_over(change: Change, rewrite: Change, terms: Terms) -> Bool {
   (:replace_vehicle(outgoing, wanted), :replace_vehicle(car, got)) =

@@ -2,7 +2,7 @@
 import json { Json }
 import ./history { Entry, History }
 import ./places { Places, places_for }
-import ./remedies { Decision, has_new_part, remedies }
+import ./remedies { Decision, remedies }
 import ./restoring { Original, Originals }
 import ./terms { Change, Problem, Terms }
 
@@ -154,14 +154,6 @@ pub fn Turn.choices(self, terms: Terms) -> List<Decision> {
   offered
 }
 
-// The form may have changed since the ruling was made, so that there's more to think about: a part
-// that's left to do, or a way to restore the change.
-fn Turn.has_news(self, terms: Terms, seen: [Decision]) -> Bool {
-  if @choices(terms).any(it => it is :restore(_) and not seen.has(it)) { return true }
-  change = @entry.effect() else return false
-  change.problem_on_replay(@found, terms) is not none and has_new_part(change, terms, seen)
-}
-
 fn review(turn: Turn, terms: Terms) -> Review {
   claim result.entry == turn.entry and not result.is_absorbed and result.outcome(0).fits(terms)
   claim is_fair(result, turn, terms)
@@ -174,7 +166,8 @@ fn review(turn: Turn, terms: Terms) -> Review {
 
   var decision: Decision? = none
   if turn.ruling is some(it) and it.problem == problem and choices.has(it.decision) {
-    is_stale = it.choices is some(seen) and turn.has_news(terms, seen)
+    // The form may have changed since, so that there's more to think about.
+    is_stale = it.choices is some(seen) and choices.any(choice => not seen.has(choice))
     if not is_stale { decision = it.decision }
   }
 
@@ -246,7 +239,7 @@ pub spec fn needs_a_ruling(turn: Turn, terms: Terms) -> Bool {
 
   if turn.is_undisturbed(terms) { return false }
   made = turn.ruling else return true
-  if made.choices is some(seen) and turn.has_news(terms, seen) { return true }
+  if made.choices is some(seen) and turn.choices(terms).any(it => not seen.has(it)) { return true }
   made.problem != turn.entry.problem_on_replay(turn.found, terms)
     or not turn.choices(terms).has(made.decision)
 }

@@ -194,16 +194,22 @@ fn leaving(parts: [Bool; 3], lower_cover: Cover) -> Proposal {
   Proposal { amendment: 5, day: 120, changes: [change] }
 }
 
-test "a decision outlasts a change to the form just if it's on offer, and no part is new" {
+test "a decision outlasts a change to the form just if it's on offer, and no choice is new" {
   history = rav_arrives(Vehicle { car: rav, cover: :full, driver: "Bo" }, true)
   seen = [each(false, true), each(false, true), each(false, true)]
   left = [each(false, true), each(false, true), each(false, true)]
-  (was, now) = (leaving(seen, :liability), leaving(left, each(Cover.liability, Cover.collision)))
-  has_new_part = [0, 1, 2].any(i => left[i] and not seen[i])
+  lower_cover = each(Cover.liability, Cover.collision)
+  (was, now) = (leaving(seen, :liability), leaving(left, lower_cover))
+
+  // That's a new part, a change from another cover, or another set of parts to make together.
+  has_new_choice = [0, 1, 2].any(i => left[i] and not seen[i])
+    or (left[0] and lower_cover != :liability)
+    or (left.count(is_left => is_left) >= 2 and left != seen)
   for decision in replay(history, was).later[0].conflict?.choices else panic("it's raised") {
     changed = Proposal { ..now, rulings: deciding(history, was, decision).rulings }
     conflict = replay(history, changed).later[0].conflict else panic("it's raised")
-    expect (conflict.decision == decision) == (conflict.choices.has(decision) and not has_new_part)
+    expect (conflict.decision == decision)
+      == (conflict.choices.has(decision) and not has_new_choice)
   }
 }
 
