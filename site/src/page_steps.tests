@@ -30,6 +30,13 @@ pub fn enter(tab: BrowserTab, model: Str, plate: Str, body: Str, driver: Str) {
   tab.click(css("dialog .primary"))
 }
 
+pub fn add_driver(tab: BrowserTab, name: Str, band: Str) {
+  tab.click("Add a driver")
+  tab.type("Name", name)
+  tab.type("Age", band)
+  tab.click("Add")
+}
+
 pub fn issue(tab: BrowserTab) {
   tab.click("Review the notice")
   tab.click("Issue the notice")
