@@ -1,6 +1,7 @@
 import messages
-import ./rules/fixtures { bo, civic, driven, flat, home, new_policy, rav }
-import ./rules/terms { Car }
+import ./rules/fixtures { ann, bo, civic, driven, fiat, flat, history_of, home, new_policy, rav }
+import ./rules/replay { Proposal, replay }
+import ./rules/terms { Age, Body, Car, Driver }
 
 with Intl = messages.English {}
 
@@ -56,4 +57,50 @@ test "a change or a problem never reads the same for two cars of one model" {
   })
 
   expect sentences.filter(sentence => sentences.count(it => it == sentence) > 1) == []
+}
+
+// Why the later change is raised, in lower case, once the other has been backdated.
+fn why_raised(later: Change, backdated: Change) -> Text {
+  on_file = history_of([(200, later)])
+  review = replay(on_file, Proposal { amendment: 2, day: 100, changes: [backdated] }).later[0]
+  grounds(review.conflict else panic("it's raised"), review.entry).lower_ascii()
+}
+
+fn arrival(car: Car, is_replacement: Bool) -> Change {
+  if is_replacement {
+    :replace_vehicle(civic, driven(car, ann))
+  } else {
+    :add_vehicle(driven(car, ann))
+  }
+}
+
+// If they differ, it names what was written and then what goes on being charged, and otherwise
+// neither.
+fn names_both(why: Str, written: Str, listed: Str) -> Bool {
+  (_, after) = why.cut_text(written.lower_ascii())
+  if written == listed { return after is none and not why.contains("charged") }
+  after is some(rest)
+    and rest.contains(listed.lower_ascii())
+    and rest.contains("go on being charged")
+}
+
+test "however a vehicle came earlier, its later arrival's conflict names any other body" {
+  (written, listed) = (each(Body.all), each(Body.all))
+  later = arrival(Car { ..rav, body: written }, each(false, true))
+  backdated = arrival(Car { ..rav, model: each("RAV4", "rav4"), body: listed }, each(false, true))
+  expect names_both(why_raised(later, backdated), written.label, listed.label)
+}
+
+test "another car's body is no concern, though it has the plate" {
+  why = why_raised(arrival(rav, false), arrival(Car { ..fiat, plate: rav.plate }, false))
+  expect why == "a vehicle with the plate rav4 is already on the policy."
+}
+
+test "a driver's later addition names any other band" {
+  (written, listed) = (each(Age.all), each(Age.all))
+  why = why_raised(
+    :add_driver(Driver { ..bo, age: written }),
+    :add_driver(Driver { ..bo, age: listed }),
+  )
+  expect names_both(why, written.label, listed.label)
 }
