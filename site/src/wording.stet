@@ -7,7 +7,7 @@ import ./rules/rates { Cents }
 import ./rules/remedies { Decision, Parts }
 import ./rules/replay { Conflict }
 import ./rules/restoring { Original }
-import ./rules/terms { Car, Change, Cover, Lapse, Problem, Vehicle }
+import ./rules/terms { Body, Car, Change, Cover, Lapse, Mismatch, Problem, Vehicle }
 
 pub fn money(cents: Cents) -> Text {
   "{if cents < 0 { "−" } else { "" }}{locale.money_minor(cents.abs(), "USD")}"
@@ -125,11 +125,27 @@ fn listing(cover: Cover?, driver: Text?, mood: Mood) -> Text {
   clauses.join(" and ")
 }
 
+table a_body(body: Body) -> Str {
+  :compact => "a compact"
+  :sedan   => "a sedan"
+  :suv     => "an SUV"
+  :pickup  => "a pickup"
+  :sports  => "a sports car"
+}
+
+fn mismatch(it: Mismatch) -> Text {
+  match it {
+    :body(listed, written) => "This change adds {a_body(written)}, but the {listed.model} is on the policy as {a_body(listed.body)} and will go on being charged as one."
+    :age(listed, written) => "This change adds them in the {written.label.lower_ascii()} age band, but they’re on the policy in the {listed.label.lower_ascii()} band and will go on being charged in that one."
+  }
+}
+
 // Why a later change was raised.
 pub fn grounds(conflict: Conflict, entry: Entry) -> Text {
   var sentences = List<Text>()
   if entry.effect() is none { sentences.push("This was withdrawn.") }
   if conflict.problem is some(it) { sentences.push(problem(it)) }
+  if conflict.mismatch is some(it) { sentences.push(mismatch(it)) }
   if conflict.choices.first() is some(:restore(original)) {
     fits = if original.is_whole {
       "It’s part of a change that would now fit whole,"

@@ -32,6 +32,9 @@ pub type Problem =
 // The cover and main driver that a replacement would end. Each is none if it wouldn't.
 pub data Lapse { outgoing: Car, incoming: Vehicle, cover: Cover?, driver: Text? }
 
+// What a change brings in is `listed` already, with another body or band than it's `written` with.
+pub type Mismatch = body(listed: Car, written: Body) | age(listed: Age, written: Age)
+
 pub Change is Json
 pub Problem is Json
 
@@ -131,6 +134,20 @@ fn only_backdated(take ended: Lapse, on_file: Terms) -> Lapse? {
   if ended.cover == filed.cover { ended.cover = none }
   if ended.driver == filed.driver { ended.driver = none }
   if ended.cover is none and ended.driver is none { none } else { ended }
+}
+
+pub fn Change.mismatch(self, terms: Terms) -> Mismatch? {
+  match self {
+    :add_vehicle(vehicle) | :replace_vehicle(_, vehicle) => {
+      listed = terms.vehicles[try terms.position_of(vehicle.car)].car
+      if listed.body == vehicle.car.body { none } else { :body(listed, vehicle.car.body) }
+    }
+    :add_driver(driver) => {
+      listed = try terms.age_of(driver.name)
+      if listed == driver.age { none } else { :age(listed, driver.age) }
+    }
+    else => none
+  }
 }
 
 // The vehicle that the change names is on the policy, and every other one is left as it was.

@@ -4,7 +4,7 @@ import ./history { Entry, History }
 import ./places { Places, places_for }
 import ./remedies { Decision, remedies }
 import ./restoring { Original, Originals }
-import ./terms { Change, Problem, Terms }
+import ./terms { Change, Mismatch, Problem, Terms }
 
 // The administrator's answer to a conflict, with the problem and the choices that they were looking
 // at. A form that an earlier version of the page saved doesn't have those choices.
@@ -31,12 +31,13 @@ pub data Turn {
 }
 
 // A conflict is open until it has a decision. It has no problem if the change was only raised
-// because it can be restored.
+// because it can be restored. One that an earlier version of the page issued has no `mismatch`.
 pub data Conflict {
   change: Change,
   problem: Problem?,
   choices: List<Decision>,
   decision: Decision?,
+  mismatch: Mismatch? = none,
 }
 
 // A part of a split change is absorbed if the whole is restored in its place, and for as long as
@@ -171,7 +172,9 @@ fn review(turn: Turn, terms: Terms) -> Review {
     if not is_stale { decision = it.decision }
   }
 
-  Review { entry, conflict: Conflict { change: entry.as_shown(), problem, choices, decision } }
+  mismatch = entry.effect()?.mismatch(terms)
+  conflict = Conflict { change: entry.as_shown(), problem, choices, decision, mismatch }
+  Review { entry, conflict }
 }
 
 // It still fits, and there's no way to restore it.
