@@ -2,6 +2,7 @@
 import json { Json }
 import ./rates { Cents, YearLength, prorate, yearly_rate }
 import ./restoring { Original }
+import ./spelling
 import ./terms { Change, Problem, Terms }
 
 // How the administrator altered a change that no longer made sense.
@@ -69,6 +70,12 @@ pub fn Entry.problem_on_replay(self, found: read Terms?, terms: Terms) -> Proble
 
 pub fn Entry.applied_to(self, terms: Terms) -> Terms {
   (@effect() else return terms).applied_to(terms)
+}
+
+// It adds no driver whom these terms have already, in whatever spelling.
+pub spec fn Entry.adds_no_namesake(self, terms: Terms) -> Bool {
+  some(:add_driver(driver)) = @effect() else return true
+  every it in terms.drivers { not spelling.is_same_name(it.name, driver.name) }
 }
 
 // `versions[i]` has the terms after the first `i` entries.

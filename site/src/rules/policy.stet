@@ -7,10 +7,10 @@ import ./history { History }
 import ./notice { Notice, Undone }
 import ./places { places_for }
 import ./promises {
-  takes_off_just_that, alters_nothing_unseen, charges_add_up, drops_nothing, ends_nothing_unseen,
-  is_in_order, is_priced_right, keeps_days_before, keeps_vehicles_apart, keeps_what_fits,
-  leaves_the_past_paid, makes_its_changes, past_stays_paid, own_place, fits_its_place,
-  replays_fairly, settles_everything, spares_the_past,
+  takes_off_just_that, adds_nobody_twice, alters_nothing_unseen, charges_add_up, drops_nothing,
+  ends_nothing_unseen, is_in_order, is_priced_right, keeps_days_before, keeps_vehicles_apart,
+  keeps_what_fits, leaves_the_past_paid, makes_its_changes, past_stays_paid, own_place,
+  fits_its_place, replays_fairly, settles_everything, spares_the_past,
 }
 import ./rates { YearLength }
 import ./replay { Proposal, Replay, Ruling, replay }
@@ -151,6 +151,7 @@ pub fn Policy.preview(self, draft: Draft) -> Preview? {
       and charges_add_up(notice)
       and keeps_what_fits(notice, @history, after, draft.rulings, @originals(draft))
       and alters_nothing_unseen(notice, @history, after)
+      and adds_nobody_twice(notice, @history, after)
       and it.is_ready() == is_in_order(notice, @history, after, draft.rulings, @originals(draft))
   }
 
@@ -267,6 +268,7 @@ pub fn Policy.issue(edit self, draft: Draft) -> ignorable Notice {
   }
 
   claim if succeeds { keeps_vehicles_apart(@history) }
+  claim if succeeds { adds_nobody_twice(result, before, @history) }
   claim if succeeds { alters_nothing_unseen(result, before, @history) }
   claim if succeeds { ends_nothing_unseen(result, before, @history) }
   claim if succeeds { is_priced_right(result, before, @history) }

@@ -214,6 +214,15 @@ pub spec fn keeps_vehicles_apart(history: History) -> Bool {
   }
 }
 
+// No change that the notice makes, keeps or restores adds a driver who's there already.
+pub spec fn adds_nobody_twice(notice: Notice, before: History, after: History) -> Bool {
+  opaque
+
+  every at in places_of(notice, before).first()..after.entries.size {
+    after.entries[at].adds_no_namesake(after.versions[at])
+  }
+}
+
 // A later change that isn't raised alters no vehicle but those that it was written for.
 pub spec fn alters_nothing_unseen(notice: Notice, before: History, after: History) -> Bool {
   opaque

@@ -157,7 +157,7 @@ pub fn Turn.choices(self, terms: Terms) -> List<Decision> {
 
 fn review(turn: Turn, terms: Terms) -> Review {
   claim result.entry == turn.entry and not result.is_absorbed and result.outcome(0).fits(terms)
-  claim is_fair(result, turn, terms)
+  claim is_fair(result, turn, terms) and result.outcome(0).adds_no_namesake(terms)
   claim alters_only_its_own(result, turn.found, terms, result.outcome(0).applied_to(terms))
 
   entry = turn.entry

@@ -48,10 +48,11 @@ fn name_key(name: Str) -> Text {
   unicode.name_key(plain)
 }
 
+pub fn is_same_name(name: Str, other: Str) -> Bool { name_key(name) == name_key(other) }
+
 // A name that any of these terms have is spelled as the first of them spells it.
 pub fn driver(typed: Driver, known: [Terms]) -> Driver {
-  key = name_key(typed.name)
-  namesake = known.flat_map(terms => terms.drivers).first_where(it => name_key(it.name) == key)
+  namesake = known.flat_map(it => it.drivers).first_where(it => is_same_name(it.name, typed.name))
   Driver { ..typed, name: namesake?.name else tidy(typed.name) }
 }
 
