@@ -39,6 +39,16 @@ pub Change is Json
 pub Problem is Json
 
 pub fn Change.problem(self, terms: Terms) -> Problem? {
+  if self is :add_driver(driver) and terms.namesake(driver.name) is not none {
+    return :driver_listed(driver.name)
+  }
+
+  @obstacle(terms)
+}
+
+// Why it can't be made at all. That compares names letter for letter, since an earlier version of
+// the page could list one driver in two spellings, and what it issued has to stand.
+fn Change.obstacle(self, terms: Terms) -> Problem? {
   match self {
     :add_vehicle(vehicle) => arrival_problem(vehicle, none, terms)
     :remove_vehicle(car) if not terms.has_car(car) => :car_missing(car)
@@ -89,6 +99,7 @@ fn departure_problem(name: Text, successor: Text?, terms: Terms) -> Problem? {
 }
 
 pub fn Change.fits(self, terms: Terms) -> Bool { @problem(terms) is none }
+pub fn Change.is_possible(self, terms: Terms) -> Bool { @obstacle(terms) is none }
 
 // The problem with replaying a change, given the terms that it `found` on file, if it's on file. A
 // driver's removal doesn't name the vehicles that it hands over, nor a replacement the cover and
@@ -143,7 +154,7 @@ pub fn Change.mismatch(self, terms: Terms) -> Mismatch? {
       if listed.body == vehicle.car.body { none } else { :body(listed, vehicle.car.body) }
     }
     :add_driver(driver) => {
-      listed = try terms.age_of(driver.name)
+      listed = (try terms.namesake(driver.name)).age
       if listed == driver.age { none } else { :age(listed, driver.age) }
     }
     else => none
@@ -217,9 +228,9 @@ pub spec fn Change.leaves_room_for(self, other: Change) -> Bool {
     | (:set_driver(_, _, _), :remove_vehicle(_))
 }
 
-// Returns the terms after the change. One that doesn't fit leaves them as they are.
+// Returns the terms after the change. One that isn't possible leaves them as they are.
 pub fn Change.applied_to(self, terms: Terms) -> Terms {
-  claim if @fits(terms) { @keeps_to_its_vehicle(terms, result) }
+  claim if @is_possible(terms) { @keeps_to_its_vehicle(terms, result) }
   claim if self is :set_age(name, _, to) {
     alters_only_the_age_of(name, terms, result)
       and if @fits(terms) { result.drivers.has(Driver { name, age: to }) }
@@ -231,7 +242,7 @@ pub fn Change.applied_to(self, terms: Terms) -> Terms {
     }
   }
 
-  if not @fits(terms) { return terms }
+  if not @is_possible(terms) { return terms }
 
   var vehicles = copy terms.vehicles, drivers = copy terms.drivers, address = copy terms.address
   match self {
@@ -256,7 +267,7 @@ pub fn Change.applied_to(self, terms: Terms) -> Terms {
 }
 
 fn position(car: Car, terms: Terms) -> Size {
-  terms.position_of(car) else panic("a change that fits names a car on the policy")
+  terms.position_of(car) else panic("a change that's possible names a car on the policy")
 }
 
 fn handed(vehicle: Vehicle, from: Text, to: Text) -> Vehicle {

@@ -36,13 +36,20 @@ pub fn Folder.add_change(edit self, change: Change) {
 }
 
 // The terms in which to look up the spelling of what's typed on the form, including those between
-// the form's own changes. An older save may spell a name two ways, so those that the next change
-// would meet come first.
+// the form's own changes, and those that a withdrawn change would leave if it came back. An older
+// save may spell a name two ways, so those that the next change would meet come first.
 pub fn Folder.known_terms(self) -> List<Terms> {
   previewed = @policy.preview(@draft) else return @policy.history.versions
   history = previewed.replay.history
   at = previewed.start + @draft.changes.size
-  history.versions[at..] + history.versions[..at] + @policy.history.versions
+  var known = history.versions[at..] + history.versions[..at] + @policy.history.versions
+  for i, entry in @policy.history.entries {
+    if entry.effect() is none {
+      known.push(entry.written.applied_to(@policy.history.versions[i]))
+    }
+  }
+
+  known
 }
 
 // Issues the draft, unless its notice is no longer the one that the administrator read. Another

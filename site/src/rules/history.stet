@@ -61,7 +61,9 @@ pub fn Entry.effect(self) -> Change? {
 // The change that's in force, or else the one that was withdrawn.
 pub fn Entry.as_shown(self) -> Change { @effect() else @written }
 
-pub fn Entry.fits(self, terms: Terms) -> Bool { (@effect() else return true).fits(terms) }
+pub fn Entry.is_possible(self, terms: Terms) -> Bool {
+  (@effect() else return true).is_possible(terms)
+}
 
 // This is none if it fits, and would do no more than it did to the terms that it `found` on file.
 pub fn Entry.problem_on_replay(self, found: read Terms?, terms: Terms) -> Problem? {
@@ -87,9 +89,9 @@ pub type History {
   claim @versions.size == @entries.size + 1
   claim every entry in @entries { 0 <= entry.day < @length }
   claim every i in 1..@entries.size { @entries[i - 1].day <= @entries[i].day }
-  // Every change in force makes sense where it stands, and takes effect.
+  // Every change in force is possible where it stands, and takes effect.
   claim every i, entry in @entries {
-    entry.fits(@versions[i]) and @versions[i + 1] == entry.applied_to(@versions[i])
+    entry.is_possible(@versions[i]) and @versions[i + 1] == entry.applied_to(@versions[i])
   }
   // None takes effect on another vehicle than the one that it names.
   claim every i, entry in @entries {
@@ -122,7 +124,9 @@ pub fn History.truncated(self, count: Int) -> History {
 }
 
 pub fn History.accepts(self, entry: Entry) -> Bool {
-  0 <= entry.day < @length and @count_by(entry.day) == @entries.size and entry.fits(@latest())
+  0 <= entry.day < @length
+    and @count_by(entry.day) == @entries.size
+    and entry.is_possible(@latest())
 }
 
 pub fn History.append(edit self, entry: Entry) {

@@ -11,7 +11,7 @@ test "a change takes effect on its own day, and the last of a day's changes wins
 
 test "an entry that was rewritten or withdrawn takes effect as it was decided" {
   entry = Entry { amendment: 1, day: 0, written: :move(farm, flat) }
-  expect not entry.fits(opening)
+  expect not entry.is_possible(opening)
   expect Entry { ..entry, decision: :rewrite(:move(home, flat)) }.applied_to(opening).address
     == flat
   expect Entry { ..entry, written: :move(home, flat), decision: :withdraw }.applied_to(opening)

@@ -19,7 +19,7 @@ fn PlainTerms.is_sound(self) -> Bool {
   names = Set.of(@drivers.map(it => it.name))
   not @vehicles.is_empty()
     and @vehicles.all(it => names.has(it.driver))
-    and names.size == @drivers.size
+    and Set.of(@drivers.map(it => it.name.lower_ascii())).size == @drivers.size
     and Set.of(@vehicles.map(it => it.car.plate)).size == @vehicles.size
 }
 

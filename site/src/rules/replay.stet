@@ -156,7 +156,7 @@ pub fn Turn.choices(self, terms: Terms) -> List<Decision> {
 }
 
 fn review(turn: Turn, terms: Terms) -> Review {
-  claim result.entry == turn.entry and not result.is_absorbed and result.outcome(0).fits(terms)
+  claim result.entry == turn.entry and not result.is_absorbed and result.outcome(0).is_possible(terms)
   claim is_fair(result, turn, terms) and result.outcome(0).adds_no_namesake(terms)
   claim alters_only_its_own(result, turn.found, terms, result.outcome(0).applied_to(terms))
 
@@ -274,7 +274,7 @@ fn play_one(edit history: History, turn: Turn) -> Review {
 
     // `fit_in_turn` rules this out, but a proof only knows that `fits` returns once it has run.
     part = reviewed.outcome(n)
-    if not part.fits(history.latest()) { panic("a change's parts fit in turn") }
+    if not part.is_possible(history.latest()) { panic("a change's parts fit in turn") }
     history.append(part)
   }
 

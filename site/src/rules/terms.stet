@@ -1,6 +1,7 @@
 // What a policy covers on one day: its vehicles, its drivers and its address.
 import json { Json }
 import unicode
+import ./spelling
 
 part change
 
@@ -91,5 +92,10 @@ fn Terms.drives(self, name: Str, car: Car) -> Bool {
 }
 
 pub fn Terms.has_driver(self, name: Str) -> Bool { @drivers.any(driver => driver.name == name) }
+
+// The driver who has this name, in whatever spelling.
+fn Terms.namesake(self, name: Str) -> Driver? {
+  @drivers.first_where(it => spelling.is_same_name(it.name, name))
+}
 
 pub fn Terms.age_of(self, name: Str) -> Age? { @drivers.first_where(it => it.name == name)?.age }

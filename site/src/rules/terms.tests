@@ -103,6 +103,12 @@ test "nothing is listed twice, and the last vehicle stays" {
   expect Change.remove_vehicle(civic).problem(opening) == some(:last_car(civic))
 }
 
+test "a driver isn't added in another spelling, and the conflict has the band that they're in" {
+  added = Change.add_driver(Driver { name: each("bo", " BO", "B\u{ad}o"), age: :senior })
+  expect problem_of(added) is some(:driver_listed(_))
+  expect added.mismatch(family) == some(:age(:young, :senior))
+}
+
 test "no vehicle is left without a driver" {
   expect problem_of(:remove_driver("Bo", none)) == some(:still_drives("Bo", fiat))
   expect problem_of(:remove_driver("Bo", "Bo")) == some(:still_drives("Bo", fiat))

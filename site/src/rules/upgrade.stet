@@ -52,7 +52,7 @@ pub fn later_as_charged(notice: Notice) -> List<Entry> {
 
 fn by_plate(entry: Entry, terms: Terms) -> Entry {
   change = entry.effect() else return entry
-  if change.fits(terms) { return entry }
+  if change.is_possible(terms) { return entry }
 
   made: Change = match change {
     :remove_vehicle(car) => :remove_vehicle(plate_holder(car, terms))
