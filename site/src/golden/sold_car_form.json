@@ -1,0 +1,1 @@
+{"folders":[{"policy":{"stet_version":2,"number":"AU-1041","holder":"Maria Alvarez","start":"2026-01-01","history":{"length":365,"opening":{"vehicles":[{"car":{"plate":"7KLM204","model":"Honda Civic","body":"sedan"},"cover":"liability","driver":"Maria Alvarez"}],"drivers":[{"name":"Maria Alvarez","age":"adult"}],"address":{"street":"14 Alder Lane","area":"suburb"}},"entries":[{"amendment":1,"day":67,"written":{"add_driver":{"name":"Daniel Alvarez","age":"adult"}}},{"amendment":1,"day":67,"written":{"add_vehicle":{"car":{"plate":"4PRT918","model":"Ford Ranger","body":"pickup"},"cover":"liability","driver":"Daniel Alvarez"}}},{"amendment":2,"day":195,"written":{"add_driver":{"name":"Leo Alvarez","age":"young"}}},{"amendment":2,"day":195,"written":{"set_cover":[{"plate":"7KLM204","model":"Honda Civic","body":"sedan"},"liability","full"]}},{"amendment":3,"day":235,"written":{"move":[{"street":"14 Alder Lane","area":"suburb"},{"street":"220 Harbor Street","area":"city"}]}},{"amendment":4,"day":243,"written":{"remove_vehicle":{"plate":"7KLM204","model":"Honda Civic","body":"sedan"}}},{"amendment":4,"day":243,"written":{"add_vehicle":{"car":{"plate":"5KIA300","model":"Kia Niro","body":"suv"},"cover":"liability","driver":"Maria Alvarez"}}}]},"notices":[{"amendment":1,"day":67,"reported":"2026-03-09","reason":"Daniel and his pickup join the policy","changes":[{"add_driver":{"name":"Daniel Alvarez","age":"adult"}},{"add_vehicle":{"car":{"plate":"4PRT918","model":"Ford Ranger","body":"pickup"},"cover":"liability","driver":"Daniel Alvarez"}}],"later":[],"stretches":[{"from":0,"until":67,"was":{"vehicles":[{"car":{"plate":"7KLM204","model":"Honda Civic","body":"sedan"},"cover":"liability","driver":"Maria Alvarez"}],"drivers":[{"name":"Maria Alvarez","age":"adult"}],"address":{"street":"14 Alder Lane","area":"suburb"}},"now":{"vehicles":[{"car":{"plate":"7KLM204","model":"Honda Civic","body":"sedan"},"cover":"liability","driver":"Maria Alvarez"}],"drivers":[{"name":"Maria Alvarez","age":"adult"}],"address":{"street":"14 Alder Lane","area":"suburb"}},"old_price":11747,"new_price":11747},{"from":67,"until":365,"was":{"vehicles":[{"car":{"plate":"7KLM204","model":"Honda Civic","body":"sedan"},"cover":"liability","driver":"Maria Alvarez"}],"drivers":[{"name":"Maria Alvarez","age":"adult"}],"address":{"street":"14 Alder Lane","area":"suburb"}},"now":{"vehicles":[{"car":{"plate":"7KLM204","model":"Honda Civic","body":"sedan"},"cover":"liability","driver":"Maria Alvarez"},{"car":{"plate":"4PRT918","model":"Ford Ranger","body":"pickup"},"cover":"liability","driver":"Daniel Alvarez"}],"drivers":[{"name":"Maria Alvarez","age":"adult"},{"name":"Daniel Alvarez","age":"adult"}],"address":{"street":"14 Alder Lane","area":"suburb"}},"old_price":52253,"new_price":111036}],"charges":[{"day":0,"was":64000,"now":64000},{"amendment":1,"day":67,"now":58783}],"old_total":64000,"new_total":122783},{"amendment":2,"day":195,"reported":"2026-07-15","reason":"Leo has passed his driving test","changes":[{"add_driver":{"name":"Leo Alvarez","age":"young"}},{"set_cover":[{"plate":"7KLM204","model":"Honda Civic","body":"sedan"},"liability","full"]}],"later":[],"stretches":[{"from":0,"until":67,"was":{"vehicles":[{"car":{"plate":"7KLM204","model":"Honda Civic","body":"sedan"},"cover":"liability","driver":"Maria Alvarez"}],"drivers":[{"name":"Maria Alvarez","age":"adult"}],"address":{"street":"14 Alder Lane","area":"suburb"}},"now":{"vehicles":[{"car":{"plate":"7KLM204","model":"Honda Civic","body":"sedan"},"cover":"liability","driver":"Maria Alvarez"}],"drivers":[{"name":"Maria Alvarez","age":"adult"}],"address":{"street":"14 Alder Lane","area":"suburb"}},"old_price":11747,"new_price":11747},{"from":67,"until":195,"was":{"vehicles":[{"car":{"plate":"7KLM204","model":"Honda Civic","body":"sedan"},"cover":"liability","driver":"Maria Alvarez"},{"car":{"plate":"4PRT918","model":"Ford Ranger","body":"pickup"},"cover":"liability","driver":"Daniel Alvarez"}],"drivers":[{"name":"Maria Alvarez","age":"adult"},{"name":"Daniel Alvarez","age":"adult"}],"address":{"street":"14 Alder Lane","area":"suburb"}},"now":{"vehicles":[{"car":{"plate":"7KLM204","model":"Honda Civic","body":"sedan"},"cover":"liability","driver":"Maria Alvarez"},{"car":{"plate":"4PRT918","model":"Ford Ranger","body":"pickup"},"cover":"liability","driver":"Daniel Alvarez"}],"drivers":[{"name":"Maria Alvarez","age":"adult"},{"name":"Daniel Alvarez","age":"adult"}],"address":{"street":"14 Alder Lane","area":"suburb"}},"old_price":47693,"new_price":47693},{"from":195,"until":365,"was":{"vehicles":[{"car":{"plate":"7KLM204","model":"Honda Civic","body":"sedan"},"cover":"liability","driver":"Maria Alvarez"},{"car":{"plate":"4PRT918","model":"Ford Ranger","body":"pickup"},"cover":"liability","driver":"Daniel Alvarez"}],"drivers":[{"name":"Maria Alvarez","age":"adult"},{"name":"Daniel Alvarez","age":"adult"}],"address":{"street":"14 Alder Lane","area":"suburb"}},"now":{"vehicles":[{"car":{"plate":"7KLM204","model":"Honda Civic","body":"sedan"},"cover":"full","driver":"Maria Alvarez"},{"car":{"plate":"4PRT918","model":"Ford Ranger","body":"pickup"},"cover":"liability","driver":"Daniel Alvarez"}],"drivers":[{"name":"Maria Alvarez","age":"adult"},{"name":"Daniel Alvarez","age":"adult"},{"name":"Leo Alvarez","age":"young"}],"address":{"street":"14 Alder Lane","area":"suburb"}},"old_price":63343,"new_price":94083}],"charges":[{"day":0,"was":64000,"now":64000},{"amendment":1,"day":67,"was":58783,"now":58783},{"amendment":2,"day":195,"now":30740}],"old_total":122783,"new_total":153523},{"amendment":3,"day":235,"reported":"2026-08-24","reason":"The family has moved into town","changes":[{"move":[{"street":"14 Alder Lane","area":"suburb"},{"street":"220 Harbor Street","area":"city"}]}],"later":[],"stretches":[{"from":0,"until":67,"was":{"vehicles":[{"car":{"plate":"7KLM204","model":"Honda Civic","body":"sedan"},"cover":"liability","driver":"Maria Alvarez"}],"drivers":[{"name":"Maria Alvarez","age":"adult"}],"address":{"street":"14 Alder Lane","area":"suburb"}},"now":{"vehicles":[{"car":{"plate":"7KLM204","model":"Honda Civic","body":"sedan"},"cover":"liability","driver":"Maria Alvarez"}],"drivers":[{"name":"Maria Alvarez","age":"adult"}],"address":{"street":"14 Alder Lane","area":"suburb"}},"old_price":11747,"new_price":11747},{"from":67,"until":195,"was":{"vehicles":[{"car":{"plate":"7KLM204","model":"Honda Civic","body":"sedan"},"cover":"liability","driver":"Maria Alvarez"},{"car":{"plate":"4PRT918","model":"Ford Ranger","body":"pickup"},"cover":"liability","driver":"Daniel Alvarez"}],"drivers":[{"name":"Maria Alvarez","age":"adult"},{"name":"Daniel Alvarez","age":"adult"}],"address":{"street":"14 Alder Lane","area":"suburb"}},"now":{"vehicles":[{"car":{"plate":"7KLM204","model":"Honda Civic","body":"sedan"},"cover":"liability","driver":"Maria Alvarez"},{"car":{"plate":"4PRT918","model":"Ford Ranger","body":"pickup"},"cover":"liability","driver":"Daniel Alvarez"}],"drivers":[{"name":"Maria Alvarez","age":"adult"},{"name":"Daniel Alvarez","age":"adult"}],"address":{"street":"14 Alder Lane","area":"suburb"}},"old_price":47693,"new_price":47693},{"from":195,"until":235,"was":{"vehicles":[{"car":{"plate":"7KLM204","model":"Honda Civic","body":"sedan"},"cover":"full","driver":"Maria Alvarez"},{"car":{"plate":"4PRT918","model":"Ford Ranger","body":"pickup"},"cover":"liability","driver":"Daniel Alvarez"}],"drivers":[{"name":"Maria Alvarez","age":"adult"},{"name":"Daniel Alvarez","age":"adult"},{"name":"Leo Alvarez","age":"young"}],"address":{"street":"14 Alder Lane","area":"suburb"}},"now":{"vehicles":[{"car":{"plate":"7KLM204","model":"Honda Civic","body":"sedan"},"cover":"full","driver":"Maria Alvarez"},{"car":{"plate":"4PRT918","model":"Ford Ranger","body":"pickup"},"cover":"liability","driver":"Daniel Alvarez"}],"drivers":[{"name":"Maria Alvarez","age":"adult"},{"name":"Daniel Alvarez","age":"adult"},{"name":"Leo Alvarez","age":"young"}],"address":{"street":"14 Alder Lane","area":"suburb"}},"old_price":22137,"new_price":22137},{"from":235,"until":365,"was":{"vehicles":[{"car":{"plate":"7KLM204","model":"Honda Civic","body":"sedan"},"cover":"full","driver":"Maria Alvarez"},{"car":{"plate":"4PRT918","model":"Ford Ranger","body":"pickup"},"cover":"liability","driver":"Daniel Alvarez"}],"drivers":[{"name":"Maria Alvarez","age":"adult"},{"name":"Daniel Alvarez","age":"adult"},{"name":"Leo Alvarez","age":"young"}],"address":{"street":"14 Alder Lane","area":"suburb"}},"now":{"vehicles":[{"car":{"plate":"7KLM204","model":"Honda Civic","body":"sedan"},"cover":"full","driver":"Maria Alvarez"},{"car":{"plate":"4PRT918","model":"Ford Ranger","body":"pickup"},"cover":"liability","driver":"Daniel Alvarez"}],"drivers":[{"name":"Maria Alvarez","age":"adult"},{"name":"Daniel Alvarez","age":"adult"},{"name":"Leo Alvarez","age":"young"}],"address":{"street":"220 Harbor Street","area":"city"}},"old_price":71946,"new_price":90751}],"charges":[{"day":0,"was":64000,"now":64000},{"amendment":1,"day":67,"was":58783,"now":58783},{"amendment":2,"day":195,"was":30740,"now":30740},{"amendment":3,"day":235,"now":18805}],"old_total":153523,"new_total":172328},{"amendment":4,"day":243,"reason":"","changes":[{"remove_vehicle":{"plate":"7KLM204","model":"Honda Civic","body":"sedan"}},{"add_vehicle":{"car":{"plate":"5KIA300","model":"Kia Niro","body":"suv"},"cover":"liability","driver":"Maria Alvarez"}}],"later":[],"stretches":[{"from":0,"until":67,"was":{"vehicles":[{"car":{"plate":"7KLM204","model":"Honda Civic","body":"sedan"},"cover":"liability","driver":"Maria Alvarez"}],"drivers":[{"name":"Maria Alvarez","age":"adult"}],"address":{"street":"14 Alder Lane","area":"suburb"}},"now":{"vehicles":[{"car":{"plate":"7KLM204","model":"Honda Civic","body":"sedan"},"cover":"liability","driver":"Maria Alvarez"}],"drivers":[{"name":"Maria Alvarez","age":"adult"}],"address":{"street":"14 Alder Lane","area":"suburb"}},"old_price":11747,"new_price":11747},{"from":67,"until":195,"was":{"vehicles":[{"car":{"plate":"7KLM204","model":"Honda Civic","body":"sedan"},"cover":"liability","driver":"Maria Alvarez"},{"car":{"plate":"4PRT918","model":"Ford Ranger","body":"pickup"},"cover":"liability","driver":"Daniel Alvarez"}],"drivers":[{"name":"Maria Alvarez","age":"adult"},{"name":"Daniel Alvarez","age":"adult"}],"address":{"street":"14 Alder Lane","area":"suburb"}},"now":{"vehicles":[{"car":{"plate":"7KLM204","model":"Honda Civic","body":"sedan"},"cover":"liability","driver":"Maria Alvarez"},{"car":{"plate":"4PRT918","model":"Ford Ranger","body":"pickup"},"cover":"liability","driver":"Daniel Alvarez"}],"drivers":[{"name":"Maria Alvarez","age":"adult"},{"name":"Daniel Alvarez","age":"adult"}],"address":{"street":"14 Alder Lane","area":"suburb"}},"old_price":47693,"new_price":47693},{"from":195,"until":235,"was":{"vehicles":[{"car":{"plate":"7KLM204","model":"Honda Civic","body":"sedan"},"cover":"full","driver":"Maria Alvarez"},{"car":{"plate":"4PRT918","model":"Ford Ranger","body":"pickup"},"cover":"liability","driver":"Daniel Alvarez"}],"drivers":[{"name":"Maria Alvarez","age":"adult"},{"name":"Daniel Alvarez","age":"adult"},{"name":"Leo Alvarez","age":"young"}],"address":{"street":"14 Alder Lane","area":"suburb"}},"now":{"vehicles":[{"car":{"plate":"7KLM204","model":"Honda Civic","body":"sedan"},"cover":"full","driver":"Maria Alvarez"},{"car":{"plate":"4PRT918","model":"Ford Ranger","body":"pickup"},"cover":"liability","driver":"Daniel Alvarez"}],"drivers":[{"name":"Maria Alvarez","age":"adult"},{"name":"Daniel Alvarez","age":"adult"},{"name":"Leo Alvarez","age":"young"}],"address":{"street":"14 Alder Lane","area":"suburb"}},"old_price":22137,"new_price":22137},{"from":235,"until":243,"was":{"vehicles":[{"car":{"plate":"7KLM204","model":"Honda Civic","body":"sedan"},"cover":"full","driver":"Maria Alvarez"},{"car":{"plate":"4PRT918","model":"Ford Ranger","body":"pickup"},"cover":"liability","driver":"Daniel Alvarez"}],"drivers":[{"name":"Maria Alvarez","age":"adult"},{"name":"Daniel Alvarez","age":"adult"},{"name":"Leo Alvarez","age":"young"}],"address":{"street":"220 Harbor Street","area":"city"}},"now":{"vehicles":[{"car":{"plate":"7KLM204","model":"Honda Civic","body":"sedan"},"cover":"full","driver":"Maria Alvarez"},{"car":{"plate":"4PRT918","model":"Ford Ranger","body":"pickup"},"cover":"liability","driver":"Daniel Alvarez"}],"drivers":[{"name":"Maria Alvarez","age":"adult"},{"name":"Daniel Alvarez","age":"adult"},{"name":"Leo Alvarez","age":"young"}],"address":{"street":"220 Harbor Street","area":"city"}},"old_price":5584,"new_price":5584},{"from":243,"until":365,"was":{"vehicles":[{"car":{"plate":"7KLM204","model":"Honda Civic","body":"sedan"},"cover":"full","driver":"Maria Alvarez"},{"car":{"plate":"4PRT918","model":"Ford Ranger","body":"pickup"},"cover":"liability","driver":"Daniel Alvarez"}],"drivers":[{"name":"Maria Alvarez","age":"adult"},{"name":"Daniel Alvarez","age":"adult"},{"name":"Leo Alvarez","age":"young"}],"address":{"street":"220 Harbor Street","area":"city"}},"now":{"vehicles":[{"car":{"plate":"4PRT918","model":"Ford Ranger","body":"pickup"},"cover":"liability","driver":"Daniel Alvarez"},{"car":{"plate":"5KIA300","model":"Kia Niro","body":"suv"},"cover":"liability","driver":"Maria Alvarez"}],"drivers":[{"name":"Maria Alvarez","age":"adult"},{"name":"Daniel Alvarez","age":"adult"},{"name":"Leo Alvarez","age":"young"}],"address":{"street":"220 Harbor Street","area":"city"}},"old_price":85167,"new_price":70393}],"charges":[{"day":0,"was":64000,"now":64000},{"amendment":1,"day":67,"was":58783,"now":58783},{"amendment":2,"day":195,"was":30740,"now":30740},{"amendment":3,"day":235,"was":18805,"now":18805},{"amendment":4,"day":243,"now":-14774}],"old_total":172328,"new_total":157554}]},"draft":{"effective":"2026-06-01","reason":"","changes":[{"remove_vehicle":{"plate":"4PRT918","model":"Ford Ranger","body":"pickup"}}],"rulings":[[5,{"problem":{"last_car":{"plate":"7KLM204","model":"Honda Civic","body":"sedan"}},"decision":"withdraw","choices":["withdraw"]}]]}}]}

@@ -1,0 +1,149 @@
+// A later amendment removes what's now the only vehicle, and goes on to add another.
+import test_tabs { BrowserTab, css }
+import ./page_steps {
+  adjustment, blank_form, choices, choose, enter, issue, marks, open_saved, premium, raised, spans,
+}
+
+with test_tabs
+
+data Newcomer { model: Text, plate: Text, body: Text, cover: Text = "Liability" }
+
+const kia = Newcomer { model: "Kia Niro", plate: "5KIA300", body: "SUV" }
+const kia_with_the_plate = Newcomer { ..kia, plate: "7KLM204" }
+
+const civic_again = Newcomer {
+  model: "Honda Civic",
+  plate: "7KLM204",
+  body: "Compact",
+  cover: "Full cover",
+}
+
+// Notice 4 removes the Civic from September 1, and then adds this vehicle.
+fn after_the_sale(new: Newcomer, driver: Str = "Maria Alvarez") -> BrowserTab {
+  tab = blank_form("Maria Alvarez", "2026-09-01")
+  tab.click("Remove 7KLM204")
+  tab.click("Add a vehicle")
+  tab.type("Cover", new.cover)
+  enter(tab, new.model, new.plate, new.body, driver)
+  issue(tab)
+  tab
+}
+
+fn remove_the_ranger(tab: BrowserTab) {
+  tab.type("Effective date", "2026-06-01")
+  tab.click("Remove 4PRT918")
+}
+
+test "the removal is kept, and both notices can be put right" {
+  set_time_limit(120s)
+  tab = after_the_sale(kia)
+  expect premium(tab) == ["$1,575.54"]
+  remove_the_ranger(tab)
+  expect raised(tab).is_empty() and adjustment(tab) == "Refund: $471.35"
+  issue(tab)
+  tab.reload()
+  expect premium(tab) == ["$1,104.19"]
+  expect spans(tab, "Honda Civic")
+    == ["Jan 1 – Jul 14: Liability · Maria Alvarez", "Jul 15 – Aug 31: Full cover · Maria Alvarez"]
+  expect spans(tab, "Kia Niro") == ["Sep 1 – Dec 31: Liability · Maria Alvarez"]
+  tab.click("Read notice 5")
+  expect marks(tab) == ["Kept", "Kept", "Kept", "Kept", "Kept"]
+  tab.click("Close")
+
+  tab.click("Reverse notice 5")
+  expect raised(tab).is_empty() and adjustment(tab) == "Extra premium: $471.35"
+  tab.click("Correct notice 4")
+  tab.click("Replace")
+  tab.type("Effective date", "2026-09-15")
+  expect tab.count(css(".misfit")) == 0 and adjustment(tab) == "Extra premium: $16.95"
+  issue(tab)
+  tab.reload()
+  expect premium(tab) == ["$1,121.14"]
+}
+
+test "a reversal keeps it too" {
+  tab = after_the_sale(kia)
+  tab.click("Reverse notice 1")
+  expect raised(tab).is_empty() and adjustment(tab) == "Refund: $660.49"
+}
+
+test "it's kept though the plate, or the car itself, is the same" {
+  (new, was, refund) =
+    each((kia_with_the_plate, "$1,575.54", "$471.35"), (civic_again, "$1,660.70", "$471.34"))
+  tab = after_the_sale(new)
+  expect premium(tab) == [was]
+  remove_the_ranger(tab)
+  expect raised(tab).is_empty() and adjustment(tab) == "Refund: {refund}"
+}
+
+const for_maria = "Add the Kia Niro for Maria Alvarez"
+const civic_goes = "Remove the Honda Civic (7KLM204)"
+
+fn withdraw(tab: BrowserTab, title: Str) {
+  tab.click(css(".clash[aria-label^='{title}'] label:last-child"))
+}
+
+test "if the addition is raised, the removal waits for that decision" {
+  set_time_limit(120s)
+  tab = after_the_sale(each(kia, kia_with_the_plate), driver: "Daniel Alvarez")
+  remove_the_ranger(tab)
+  tab.click("Remove Daniel Alvarez")
+  expect raised(tab).size == 1
+  expect raised(tab)[0].ends_with("Daniel Alvarez isn’t on the policy on that day.")
+  expect tab.is_visible("{civic_goes}, if a vehicle is added below")
+  tab.click("Settle 1 conflict")
+  expect tab.is_focused(css(".choices label:first-child input"))
+
+  // Either decision can take the other's place.
+  for _ in 0..2 {
+    choose(tab, for_maria)
+    expect tab.texts(css(".kept")).has(civic_goes) and adjustment(tab) == "Refund: $494.79"
+    withdraw(tab, "Add the Kia")
+    expect raised(tab).size == 2
+      and raised(tab)[0].ends_with("the only vehicle left on the policy.")
+  }
+
+  expect tab.is_visible("Settle 1 conflict")
+  withdraw(tab, "Remove the Honda")
+  expect adjustment(tab) == "Refund: $347.05"
+  issue(tab)
+  tab.reload()
+  tab.click("Read notice 5")
+  expect marks(tab)[3..] == ["Withdrawn", "Withdrawn"]
+}
+
+test "a correction can't leave the removal by itself" {
+  tab = after_the_sale(kia)
+  remove_the_ranger(tab)
+  issue(tab)
+  tab.click("Correct notice 4")
+  tab.click("Take back: {for_maria}")
+  expect tab.has_text(css(".misfit"), "is the only vehicle left on the policy.")
+  expect tab.is_disabled("Review the notice")
+}
+
+// Maria's folder, as it was saved by the page that raised the Civic's removal. The decision to
+// withdraw that is there on the form, and as issued.
+const sold_car_form: [u8] = embed "golden/sold_car_form.json"
+const sold_car_issued: [u8] = embed "golden/sold_car_issued.json"
+
+test "a saved form no longer withdraws the removal" {
+  tab = open_saved(sold_car_form)
+  expect raised(tab).is_empty() and adjustment(tab) == "Refund: $471.35"
+}
+
+test "a saved notice that withdrew it stands, and correcting that offers it back" {
+  tab = open_saved(sold_car_issued)
+  expect premium(tab) == ["$1,573.48"]
+  tab.click("Read notice 5")
+  expect tab.is_visible("Refund: $2.06") and marks(tab)[3..] == ["Withdrawn", "Kept"]
+  tab.click("Close")
+
+  // The Ranger's extra day costs $1.86.
+  tab.click("Correct notice 5")
+  tab.type("Effective date", "2026-06-02")
+  expect choices(tab) == ["Restore: Remove the Honda Civic", "Leave it as it stands"]
+  choose(tab, "Restore: Remove the Honda Civic")
+  issue(tab)
+  expect premium(tab) == ["$1,106.05"]
+}
