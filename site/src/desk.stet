@@ -16,12 +16,14 @@ Saved is Json { is_saved = true }
 
 const store_key = "desk"
 
+live fresh = Saved { folders: samples.folders() }
+
 // Only :unsent outlasts a crash. Earlier versions of the page saved in :local, and if there's no
 // room for a copy, that's used where it is. Another tab may move it at any time, and a slot stays
 // in its area, so there's a slot for each.
 var is_unmoved = not move_earlier_save()
-live lasting = storage.slot(store_key, Saved { folders: samples.folders }, area: :unsent)
-live unmoved = storage.slot(store_key, Saved { folders: samples.folders }, area: :local)
+live lasting = storage.slot(store_key, @fresh, area: :unsent)
+live unmoved = storage.slot(store_key, @fresh, area: :local)
 live other_tabs = storage.watch(store_key, on.outside_change: look_again())
 
 fn has_unmoved_save() -> Bool {
@@ -44,7 +46,7 @@ fn look_again() {
 
 // What can't be read may hold issued notices, which another version of the page could still read.
 // So nothing is saved over it, and meanwhile any work on the samples is only kept here.
-var unsaved = Saved { folders: samples.folders }
+var unsaved = @fresh
 
 // Each tab has its own open folder.
 live chosen = storage.slot("open-policy", "", area: :session)
@@ -61,7 +63,11 @@ pub live preview = @policy.preview(@draft)
 // Until the form has a date, the year is shown as it is on file.
 pub live stretches = @preview?.notice.stretches else compare(@policy.history, @policy.history)
 
-pub live open_conflicts = (@preview?.replay.later else []).filter(it => it.is_open())
+pub live open_conflicts = if @preview is some(it) {
+  it.replay.to_settle().map(i => it.replay.later[i])
+} else {
+  []
+}
 
 pub fn has_open_conflict(amendment: Int) -> Bool {
   @open_conflicts.any(it => it.entry.amendment == amendment)
@@ -150,7 +156,7 @@ pub fn start_over() {
 
   // The slot already stands in the samples for what it can't read, so setting them saves nothing.
   if @is_unreadable { _ = Storage.set(:unsent, store_key, none) }
-  @lasting.set(Saved { folders: samples.folders })
-  @unsaved = Saved { folders: samples.folders }
+  @lasting.set(@fresh)
+  @unsaved = @fresh
   open("")
 }

@@ -1,4 +1,5 @@
 // Three made-up policies, each with a request that has come in late.
+import json
 import time { Date }
 import ./rules/folder { Folder, Request }
 import ./rules/policy { Draft, Policy }
@@ -7,7 +8,15 @@ import ./rules/terms { Address, Car, Change, Driver, Terms, Vehicle }
 // Policies are numbered in order from this one.
 pub const first_number = 1041
 
-pub const folders: List<Folder> = [traded_car(), daughter_left(), earlier_move()]
+// They're issued as the page is built. They're kept as text, since the prover has to work out a
+// constant Folder for itself, and it can't compare two spellings of a name.
+const encoded: Text = json.encode(issued())
+
+fn issued() -> List<Folder> { [traded_car(), daughter_left(), earlier_move()] }
+
+pub fn folders() -> List<Folder> {
+  json.try_decode<List<Folder>>(encoded) else panic("the samples read back")
+}
 
 // The first visit opens on this one, so its form is already filled in.
 fn traded_car() -> Folder {

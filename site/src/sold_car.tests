@@ -90,7 +90,7 @@ test "if the addition is raised, the removal waits for that decision" {
   tab.click("Remove Daniel Alvarez")
   expect raised(tab).size == 1
   expect raised(tab)[0].ends_with("Daniel Alvarez isn’t on the policy on that day.")
-  expect tab.is_visible("{civic_goes}, if a vehicle is added below")
+  expect tab.is_visible("{civic_goes}, which waits for the decision below")
   tab.click("Settle 1 conflict")
   expect tab.is_focused(css(".choices label:first-child input"))
 
@@ -146,4 +146,11 @@ test "a saved notice that withdrew it stands, and correcting that offers it back
   choose(tab, "Restore: Remove the Honda Civic")
   issue(tab)
   expect premium(tab) == ["$1,106.05"]
+}
+
+test "a save is no larger for being written again" {
+  tab = open_saved(sold_car_issued)
+  tab.type("Reason", "X")
+  tab.type("Reason", "")
+  expect (tab.stored(:unsent, "desk") else panic("it's saved")).size < sold_car_issued.size
 }

@@ -38,12 +38,16 @@ pub type Mismatch = body(listed: Car, written: Body) | age(listed: Age, written:
 pub Change is Json
 pub Problem is Json
 
-pub fn Change.problem(self, terms: Terms) -> Problem? {
-  if self is :add_driver(driver) and terms.namesake(driver.name) is not none {
-    return :driver_listed(driver.name)
-  }
+// A change `is_followed` if its amendment goes on to add a vehicle. Only then may it leave none.
+pub fn Change.problem(self, terms: Terms, is_followed: Bool = false) -> Problem? {
+  claim if result is none { @is_sound_on(terms) }
 
-  @obstacle(terms)
+  match self {
+    :add_driver(driver) if terms.namesake(driver.name) is not none => :driver_listed(driver.name)
+    :remove_vehicle(car) if terms.vehicles.size == 1 and terms.has_car(car) and not is_followed =>
+      :last_car(car)
+    else => @obstacle(terms)
+  }
 }
 
 // Why it can't be made at all. That compares names letter for letter, since an earlier version of
@@ -51,8 +55,7 @@ pub fn Change.problem(self, terms: Terms) -> Problem? {
 fn Change.obstacle(self, terms: Terms) -> Problem? {
   match self {
     :add_vehicle(vehicle) => arrival_problem(vehicle, none, terms)
-    :remove_vehicle(car) if not terms.has_car(car) => :car_missing(car)
-    :remove_vehicle(car) => if terms.vehicles.size == 1 { :last_car(car) } else { none }
+    :remove_vehicle(car) => if terms.has_car(car) { none } else { :car_missing(car) }
     :replace_vehicle(outgoing, incoming) => replacement_problem(outgoing, incoming, terms)
     :set_cover(car, from, _) => {
       at = terms.position_of(car) else return :car_missing(car)
@@ -98,25 +101,36 @@ fn departure_problem(name: Text, successor: Text?, terms: Terms) -> Problem? {
   if terms.has_driver(heir) { none } else { :driver_missing(heir) }
 }
 
-pub fn Change.fits(self, terms: Terms) -> Bool { @problem(terms) is none }
+pub fn Change.fits(self, terms: Terms, is_followed: Bool = false) -> Bool {
+  claim if result { @is_sound_on(terms) }
+
+  @problem(terms, is_followed: is_followed) is none
+}
+
 pub fn Change.is_possible(self, terms: Terms) -> Bool { @obstacle(terms) is none }
 
 // The problem with replaying a change, given the terms that it `found` on file, if it's on file. A
 // driver's removal doesn't name the vehicles that it hands over, nor a replacement the cover and
 // the main driver that it ends, so only those terms can tell whether they have changed since.
-pub fn Change.problem_on_replay(self, found: read Terms?, terms: Terms) -> Problem? {
-  claim if result is none { @fits(terms) }
-  claim if found is none or not @fits(terms) { result == @problem(terms) }
+pub fn Change.problem_on_replay(
+  self,
+  found: read Terms?,
+  terms: Terms,
+  is_followed: Bool,
+) -> Problem? {
+  spec fits = @fits(terms, is_followed: is_followed)
+  claim if result is none { fits and @is_sound_on(terms) }
+  claim if found is none or not fits { result == @problem(terms, is_followed: is_followed) }
   claim if result is none and found is some(on_file) {
     @spares_the_rest(on_file, terms, @applied_to(terms))
   }
 
   // A replacement that fits is raised just when it would end something that was backdated.
-  claim if found is some(on_file) and @fits(terms) {
+  claim if found is some(on_file) and fits {
     (result is some(:lapse(_))) == not @ends_nothing_backdated(on_file, terms)
   }
 
-  if @problem(terms) is some(problem) { return problem }
+  if @problem(terms, is_followed: is_followed) is some(problem) { return problem }
   on_file = try found
   match self {
     :remove_driver(name, _) => {
@@ -159,6 +173,17 @@ pub fn Change.mismatch(self, terms: Terms) -> Mismatch? {
     }
     else => none
   }
+}
+
+// It adds no driver whom these terms have already, in whatever spelling.
+pub spec fn Change.adds_no_namesake(self, terms: Terms) -> Bool {
+  :add_driver(driver) = self else return true
+  every it in terms.drivers { not spelling.is_same_name(it.name, driver.name) }
+}
+
+// What a history needs of any change that's put into it now.
+pub spec fn Change.is_sound_on(self, terms: Terms) -> Bool {
+  @is_possible(terms) and @adds_no_namesake(terms)
 }
 
 // The vehicle that the change names is on the policy, and every other one is left as it was.
@@ -231,6 +256,7 @@ pub spec fn Change.leaves_room_for(self, other: Change) -> Bool {
 // Returns the terms after the change. One that isn't possible leaves them as they are.
 pub fn Change.applied_to(self, terms: Terms) -> Terms {
   claim if @is_possible(terms) { @keeps_to_its_vehicle(terms, result) }
+  claim if @fits(terms) and terms.has_a_vehicle() { result.has_a_vehicle() }
   claim if self is :set_age(name, _, to) {
     alters_only_the_age_of(name, terms, result)
       and if @fits(terms) { result.drivers.has(Driver { name, age: to }) }

@@ -2,15 +2,15 @@
 // cover has made one change, and someone who puts it back has made none.
 import ./terms { Age, Change, Driver, Terms, Vehicle }
 
-// The terms after all of these changes, or none if one of them doesn't fit.
+// The terms after all of these changes, or none if one of them doesn't fit or no vehicle is left.
 pub fn outcome(start: Terms, changes: [Change]) -> Terms? {
   var terms = copy start
   for change in changes {
-    if not change.fits(terms) { return none }
+    if not change.fits(terms, is_followed: true) { return none }
     terms = change.applied_to(terms)
   }
 
-  terms
+  if terms.has_a_vehicle() { terms } else { none }
 }
 
 // Adds a change to the list, or folds it into an earlier one where that has the same outcome.

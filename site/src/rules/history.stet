@@ -2,7 +2,6 @@
 import json { Json }
 import ./rates { Cents, YearLength, prorate, yearly_rate }
 import ./restoring { Original }
-import ./spelling
 import ./terms { Change, Problem, Terms }
 
 // How the administrator altered a change that no longer made sense.
@@ -49,6 +48,10 @@ pub fn Entry.restored(self, original: Original) -> Entry {
   entry
 }
 
+pub fn Entry.shares_amendment(self, other: Entry) -> Bool {
+  (@amendment, @day) == (other.amendment, other.day)
+}
+
 // The change that's in force, or none if it has been withdrawn.
 pub fn Entry.effect(self) -> Change? {
   match @decision {
@@ -66,18 +69,22 @@ pub fn Entry.is_possible(self, terms: Terms) -> Bool {
 }
 
 // This is none if it fits, and would do no more than it did to the terms that it `found` on file.
-pub fn Entry.problem_on_replay(self, found: read Terms?, terms: Terms) -> Problem? {
-  (try @effect()).problem_on_replay(found, terms)
+pub fn Entry.problem_on_replay(
+  self,
+  found: read Terms?,
+  terms: Terms,
+  is_followed: Bool,
+) -> Problem? {
+  (try @effect()).problem_on_replay(found, terms, is_followed)
 }
 
 pub fn Entry.applied_to(self, terms: Terms) -> Terms {
   (@effect() else return terms).applied_to(terms)
 }
 
-// It adds no driver whom these terms have already, in whatever spelling.
 pub spec fn Entry.adds_no_namesake(self, terms: Terms) -> Bool {
-  some(:add_driver(driver)) = @effect() else return true
-  every it in terms.drivers { not spelling.is_same_name(it.name, driver.name) }
+  change = @effect() else return true
+  change.adds_no_namesake(terms)
 }
 
 // `versions[i]` has the terms after the first `i` entries.
@@ -92,6 +99,10 @@ pub type History {
   // Every change in force is possible where it stands, and takes effect.
   claim every i, entry in @entries {
     entry.is_possible(@versions[i]) and @versions[i + 1] == entry.applied_to(@versions[i])
+  }
+  // Every amendment finds a vehicle, though it may be without one between two of its changes.
+  claim every i, entry in @entries {
+    @versions[i].has_a_vehicle() or (i > 0 and entry.shares_amendment(@entries[i - 1]))
   }
   // None takes effect on another vehicle than the one that it names.
   claim every i, entry in @entries {
@@ -127,6 +138,8 @@ pub fn History.accepts(self, entry: Entry) -> Bool {
   0 <= entry.day < @length
     and @count_by(entry.day) == @entries.size
     and entry.is_possible(@latest())
+    and (@latest().has_a_vehicle()
+      or @entries.last() is some(last) and entry.shares_amendment(last))
 }
 
 pub fn History.append(edit self, entry: Entry) {

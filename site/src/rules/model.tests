@@ -17,13 +17,13 @@ fn PlainTerms.find(self, car: Car) -> Size? { @vehicles.find_where(it => is_same
 
 fn PlainTerms.is_sound(self) -> Bool {
   names = Set.of(@drivers.map(it => it.name))
-  not @vehicles.is_empty()
-    and @vehicles.all(it => names.has(it.driver))
+  @vehicles.all(it => names.has(it.driver))
     and Set.of(@drivers.map(it => it.name.lower_ascii())).size == @drivers.size
     and Set.of(@vehicles.map(it => it.car.plate)).size == @vehicles.size
 }
 
-// This is none if the change doesn't find what it was written for, or leaves unsound terms.
+// This is none if the change doesn't find what it was written for, or leaves unsound terms. They
+// may have no vehicle, since that's only asked of a day.
 pub fn PlainTerms.after(self, change: Change) -> PlainTerms? {
   var next = copy self
   match change {
@@ -125,6 +125,7 @@ pub fn PlainPolicy.days(self) -> List<PlainTerms> {
       }
     }
 
+    if terms.vehicles.is_empty() { panic("a day has no vehicle") }
     days.push(terms)
   }
 
@@ -188,13 +189,76 @@ fn PlainPolicy.push(edit self, edit terms: PlainTerms, line: Line) {
   @lines.push(line)
 }
 
+// The change can be made, and doesn't take the last vehicle unless one is still to come.
+fn PlainTerms.allows(self, change: Change, is_to_come: Bool) -> Bool {
+  next = @after(change) else return false
+  is_to_come or @vehicles.is_empty() or not next.vehicles.is_empty()
+}
+
+// The names under which the line at this position could come back as it was. The whole is asked
+// about at the first of its parts.
+fn restorable_names(
+  on_file: [Line],
+  position: Int,
+  inherited: Map<Name, Change>,
+  terms: PlainTerms,
+  is_to_come: Bool,
+) -> List<Name> {
+  line = on_file[position]
+  whole = Name { ..line.name, part: none }
+  var names: List<Name> = [line.name]
+  if line.name != whole
+      and not on_file[..position].any(it => Name { ..it.name, part: none } == whole) {
+    names.insert(0, whole)
+  }
+
+  names.filter(
+    name => inherited.get(name) is some(was)
+      and terms.allows(was, is_to_come)
+      and (name, some(was)) != (line.name, line.change)
+  )
+}
+
+// Goes through the rest of this line's amendment as if it had left no vehicle. Returns whether one
+// is added, and the terms that the lines meet until then, by their positions.
+fn without_a_vehicle(
+  on_file: [Line],
+  position: Int,
+  inherited: Map<Name, Change>,
+  decisions: Map<Int, Decision>,
+  before: PlainTerms,
+) -> (Bool, Map<Int, PlainTerms>) {
+  var terms = PlainTerms { ..before, vehicles: [] }, met = Map<Int, PlainTerms>()
+  for at in position + 1..on_file.size {
+    line = on_file[at]
+    if line.amendment != on_file[position].amendment { break }
+    met[at] = terms
+    is_raised = line.made_to(terms) is none
+      or not restorable_names(on_file, at, inherited, terms, false).is_empty()
+    made: Change? = match decisions.get(at) {
+      _ if not is_raised => line.change
+      some(:leave) => line.change
+      some(:rewrite(other)) => other
+      some(:restore(original)) => original.change
+      else => none
+    }
+
+    terms = terms.after(made else continue) else continue
+    if not terms.vehicles.is_empty() { return (true, met) }
+  }
+
+  (false, met)
+}
+
 // Takes off the amendment that's `undone`, slots the new one in, and returns each later line's
-// fate. `decisions` has what to do about those that were raised, by their old positions.
+// fate. `decisions` has what to do about those that were raised, by their old positions, and
+// `declined` the positions of those that were offered back in vain.
 pub fn PlainPolicy.amend(
   edit self,
   day: Int,
   changes: [Change],
   decisions: Map<Int, Decision>,
+  declined: [Int],
   undone: Int?,
 ) -> List<Fate> {
   on_file = replace(edit @lines, [])
@@ -206,6 +270,7 @@ pub fn PlainPolicy.amend(
 
   var terms = copy @opening, next_found = copy @opening, fates = List<Fate>()
   var disturbed = copy inherited, made_whole: Name? = none
+  var supposed = Map<Int, PlainTerms>()
   for position in 0..=on_file.size {
     if position == place {
       for nth, change in changes {
@@ -228,21 +293,31 @@ pub fn PlainPolicy.amend(
       continue
     }
 
-    // The whole is asked about at the first of its parts.
-    var names: List<Name> = [line.name]
-    if line.name != whole
-        and not on_file[..position].any(it => Name { ..it.name, part: none } == whole) {
-      names.insert(0, whole)
+    (is_added, met) = without_a_vehicle(on_file, position, inherited, decisions, terms)
+    is_to_come = is_added and not supposed.has(position)
+    fits = line.change is none or line.change is some(it) and terms.allows(it, is_to_come)
+    var names = restorable_names(on_file, position, inherited, terms, is_to_come)
+
+    // While a removal is held back, an addition can come back as if that had been made.
+    if supposed.get(position) is some(vacant) and (line.change is none or not fits) {
+      additions = restorable_names(on_file, position, inherited, vacant, false)
+      if additions.any(name => inherited[name] is :add_vehicle(_))
+          or line.change is some(:add_vehicle(_) | :replace_vehicle(_, _)) {
+        names = additions
+      }
     }
 
-    names.retain(
-      name => inherited.get(name) is some(was)
-        and terms.after(was) is not none
-        and (name, some(was)) != (line.name, line.change)
-    )
+    is_restored = not names.is_empty() and decisions.get(position) is some(:restore(_))
+    var wanted = List<Change>()
+    if line.change is some(change) and not is_restored { wanted.push(change) }
+    if inherited.get(line.name) is some(was) and not declined.has(position) { wanted.push(was) }
+    if wanted.any(it => terms.allows(it, true) and not terms.allows(it, is_to_come)) {
+      for at, vacant in met { _ = supposed.get_or_insert(at, vacant) }
+    }
+
     meant = line.alters(found)
     is_raised = not names.is_empty()
-      or line.made_to(terms) is none
+      or not fits
       or line.alters(terms).any(car => not meant.any(it => is_same_car(it, car)))
       or line.ends_something(found, terms)
     restorable = names.map(name => inherited[name])

@@ -116,10 +116,10 @@ fn fate(replayed: Replay, i: Int) -> Fate {
   Fate { is_raised: review.conflict is not none, restorable, warned }
 }
 
-// The first conflict that has no decision, with its entry's position.
+// The first conflict that the page asks about, with its entry's position.
 fn first_open(policy: Policy, draft: Draft) -> (Int, Conflict)? {
   replayed = (policy.preview(draft) else panic("the day is in the year")).replay
-  at = try replayed.later.find_where(it => it.is_open())
+  at = try replayed.to_settle().first()
   (replayed.places.position(at), try replayed.later[at].conflict)
 }
 
@@ -142,6 +142,38 @@ test "each notice agrees with the model, and the notices add up to the premium" 
 test "so does each correction and reversal" (year: Year, rounds: [Round; 4], steps: [Step; 5]) {
   set_time_limit(240s)
   check_against_the_model(year, rounds.map(round => Step { round, redo: none, target: 0 }) + steps)
+}
+
+fn wishing(day: Day, kinds: [Kind; 3], round: Round) -> Step {
+  var wishes = copy round.wishes
+  for i, kind in kinds { wishes[i].kind = kind }
+  Step { round: Round { ..round, day, wishes }, redo: none, target: 0 }
+}
+
+// A second vehicle comes, and in the autumn one is sold and then another bought. A backdated
+// removal may then leave the sold one by itself.
+fn sale(rounds: [Round; 3], between: Kind, also: Kind) -> List<Step> {
+  var start = wishing(:first, [:add_driver, :add_car, :cover], rounds[0])
+  start.round.wishes[1] = Wish { kind: :add_car, subject: 0, object: 1, plate: none }
+  [
+    start,
+    wishing(:autumn, [:remove_car, between, :add_car], rounds[1]),
+    wishing(:spring, [:remove_car, also, :drop_driver], rounds[2]),
+  ]
+}
+
+test "so does an amendment that takes off what's now the only vehicle" (
+  rounds: [Round; 3],
+  between: Kind,
+  also: Kind,
+  steps: [Step; 3],
+) {
+  set_time_limit(240s)
+  check_against_the_model(:common, sale(rounds, between, also) + steps)
+}
+
+fn declines_to_restore(ruling: Ruling) -> Bool {
+  ruling.decision is not :restore(_) and (ruling.choices else []).any(it => it is :restore(_))
 }
 
 fn check_against_the_model(year: Year, steps: [Step]) {
@@ -171,7 +203,8 @@ fn check_against_the_model(year: Year, steps: [Step]) {
     effective = min(day, old_day else day)
     before = copy model
     decisions = Map.of(draft.rulings.keys(), at => (at, draft.rulings[at].decision))
-    fates = model.amend(day, draft.changes, decisions, draft.undoes)
+    declined = draft.rulings.keys().filter(at => declines_to_restore(draft.rulings[at]))
+    fates = model.amend(day, draft.changes, decisions, declined, draft.undoes)
     replayed = (policy.preview(draft) else panic("the day is in the year")).replay
     notice = policy.issue(draft)
     billed += notice.adjustment()
@@ -226,8 +259,22 @@ test "the latest amendment can be reversed to the same terms, for just the oppos
   latest: Round,
 ) {
   set_time_limit(240s)
+  check_the_reversal(rounds.map(round => Step { round, redo: none, target: 0 }) + steps, latest)
+}
+
+test "so it can after an amendment that takes off the only vehicle" (
+  rounds: [Round; 3],
+  between: Kind,
+  also: Kind,
+  latest: Round,
+) {
+  set_time_limit(240s)
+  check_the_reversal(sale(rounds, between, also), latest)
+}
+
+fn check_the_reversal(steps: [Step], latest: Round) {
   var policy = new_policy()
-  for step in rounds.map(round => Step { round, redo: none, target: 0 }) + steps {
+  for step in steps {
     draft = draft_for(policy, step)
     if is_ready(policy, draft) { policy.issue(draft) }
   }

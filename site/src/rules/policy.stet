@@ -8,9 +8,9 @@ import ./notice { Notice, Undone }
 import ./places { places_for }
 import ./promises {
   takes_off_just_that, adds_nobody_twice, alters_nothing_unseen, charges_add_up, drops_nothing,
-  ends_nothing_unseen, is_in_order, is_priced_right, keeps_days_before, keeps_vehicles_apart,
-  keeps_what_fits, leaves_the_past_paid, makes_its_changes, past_stays_paid, own_place,
-  fits_its_place, replays_fairly, settles_everything, spares_the_past,
+  ends_nothing_unseen, is_always_insuring, is_in_order, is_priced_right, keeps_days_before,
+  keeps_vehicles_apart, keeps_what_fits, leaves_the_past_paid, makes_its_changes, past_stays_paid,
+  own_place, fits_its_place, replays_fairly, settles_everything, spares_the_past,
 }
 import ./rates { YearLength }
 import ./replay { Proposal, Replay, Ruling, replay }
@@ -52,6 +52,8 @@ pub type Policy {
   pub readonly history: History,
   pub readonly notices: List<Notice>,
 }
+  // The year ends with a vehicle, and so does each amendment, by what `History` claims.
+  claim @history.latest().has_a_vehicle()
   // No method changes whose policy it is, its year or the terms that it opened with.
   claim every method {
     (@number, @holder, @start) == (old @number, old @holder, old @start)
@@ -74,6 +76,8 @@ pub Policy is Json {
 
 // A policy runs for a year, so this is none if it starts in the calendar's last.
 pub fn Policy.open(number: Str, holder: Str, start: Date, opening: Terms) -> Policy? {
+  require opening.has_a_vehicle()
+
   anniversary = try start.plus_months(12)
 
   // February 29 has its anniversary on the 28th, which is still part of that policy's year.
@@ -141,6 +145,7 @@ pub fn Policy.preview(self, draft: Draft) -> Preview? {
         == notice.day
       and 0 <= notice.effective_day() < @history.length
       and after.versions[0] == @history.versions[0]
+      and after.latest().has_a_vehicle()
   }
 
   claim if result is some(it) {
@@ -152,7 +157,8 @@ pub fn Policy.preview(self, draft: Draft) -> Preview? {
       and keeps_what_fits(notice, @history, after, draft.rulings, @originals(draft))
       and alters_nothing_unseen(notice, @history, after)
       and adds_nobody_twice(notice, @history, after)
-      and it.is_ready() == is_in_order(notice, @history, after, draft.rulings, @originals(draft))
+      and it.is_ready()
+        == is_in_order(notice, it.replay.own, @history, after, draft.rulings, @originals(draft))
   }
 
   claim if result is some(it) and it.replay.is_settled() {
@@ -207,19 +213,30 @@ pub fn Policy.preview(self, draft: Draft) -> Preview? {
   prove identical(proposal.originals, @originals(draft))
   prove keeps_what_fits(notice, @history, replayed.history, draft.rulings, @originals(draft))
   prove every i, change in draft.changes {
-    (replayed.own[i].conflict is none)
-      == change.fits(replayed.history.versions[replayed.first_own + i])
+    (replayed.own[i].conflict is none) == change.fits(
+      replayed.history.versions[replayed.first_own + i],
+      is_followed: replayed.own[i].outlook.is_followed,
+    )
   }
 
   prove replayed.own.all(it => it.conflict is none) == every i, change in draft.changes {
-    change.fits(replayed.history.versions[replayed.first_own + i])
+    change.fits(
+      replayed.history.versions[replayed.first_own + i],
+      is_followed: replayed.own[i].outlook.is_followed,
+    )
   }
 
   prove own_place(notice, @history) == replayed.first_own
   prove replayed.own.all(it => it.conflict is none)
-    == fits_its_place(notice, @history, replayed.history)
-  prove (notice.is_worth_issuing() and replayed.is_settled())
-    == is_in_order(notice, @history, replayed.history, draft.rulings, @originals(draft))
+    == fits_its_place(notice, replayed.own, @history, replayed.history)
+  prove (notice.is_worth_issuing() and replayed.is_settled()) == is_in_order(
+    notice,
+    replayed.own,
+    @history,
+    replayed.history,
+    draft.rulings,
+    @originals(draft),
+  )
   prove if replayed.is_settled() {
     makes_its_changes(notice, @history, replayed.history)
       and drops_nothing(notice, @history, replayed.history, draft.rulings)
@@ -267,6 +284,7 @@ pub fn Policy.issue(edit self, draft: Draft) -> ignorable Notice {
     keeps_what_fits(result, before, @history, draft.rulings, (old self).originals(draft))
   }
 
+  claim is_always_insuring(@history)
   claim if succeeds { keeps_vehicles_apart(@history) }
   claim if succeeds { adds_nobody_twice(result, before, @history) }
   claim if succeeds { alters_nothing_unseen(result, before, @history) }
@@ -285,6 +303,7 @@ pub fn Policy.issue(edit self, draft: Draft) -> ignorable Notice {
   prove makes_its_changes(previewed.notice, @history, after)
   prove drops_nothing(previewed.notice, @history, after, draft.rulings)
   prove keeps_what_fits(previewed.notice, @history, after, draft.rulings, @originals(draft))
+  prove adds_nobody_twice(previewed.notice, @history, after)
   prove alters_nothing_unseen(previewed.notice, @history, after)
   prove ends_nothing_unseen(previewed.notice, @history, after)
   proof past_stays_paid(previewed.notice, @history, previewed.replay.history)

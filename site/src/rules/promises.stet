@@ -20,6 +20,11 @@ pub spec fn keeps_days_before(day: Int, before: History, after: History) -> Bool
   }
 }
 
+// No day is without a vehicle.
+pub spec fn is_always_insuring(history: History) -> Bool {
+  every day in 0..history.length { history.terms_on(day).has_a_vehicle() }
+}
+
 // Every day is in just one of the notice's stretches, at its own terms and price, and the
 // stretches' differences add up to the new total premium minus the old one.
 pub spec fn is_priced_right(notice: Notice, before: History, after: History) -> Bool {
@@ -163,7 +168,9 @@ pub spec fn keeps_what_fits(
 spec fn is_kept_or_raised(listed: Review, turn: Turn, after: History, at: Int) -> Bool {
   opaque
 
-  if turn.is_undisturbed(after.versions[at]) {
+  // Only a new vehicle that's left out for now is judged on other terms than those that it meets.
+  if listed.outlook.supposed is not none and not listed.is_stranded(after.versions[at]) { return false }
+  if turn.is_undisturbed(after.versions[at], listed.outlook) {
     listed.conflict is none and after.entries[at] == turn.entry
   } else {
     listed.conflict is not none and is_raised_truly(listed, turn, after.versions[at])
@@ -174,19 +181,25 @@ spec fn is_kept_or_raised(listed: Review, turn: Turn, after: History, at: Int) -
 // comes, and each later one either fits or has a valid ruling.
 pub spec fn is_in_order(
   notice: Notice,
+  own: [Review],
   before: History,
   after: History,
   rulings: Map<Int, Ruling>,
   originals: Originals,
 ) -> Bool {
   notice.is_worth_issuing()
-    and fits_its_place(notice, before, after)
+    and fits_its_place(notice, own, before, after)
     and notice.later.size == places_of(notice, before).later_count()
     and has_each_ruling(notice, before, after, rulings, originals)
 }
 
-pub spec fn fits_its_place(notice: Notice, before: History, after: History) -> Bool {
-  every i, change in notice.changes { change.fits(after.versions[own_place(notice, before) + i]) }
+pub spec fn fits_its_place(notice: Notice, own: [Review], before: History, after: History) -> Bool {
+  every i, change in notice.changes {
+    change.fits(
+      after.versions[own_place(notice, before) + i],
+      is_followed: own[i].outlook.is_followed,
+    )
+  }
 }
 
 spec fn has_each_ruling(
@@ -200,7 +213,8 @@ spec fn has_each_ruling(
 
   every i, listed in notice.later {
     turn = turn_at(position_of(i, notice, before), before, rulings, originals)
-    listed.is_absorbed or not needs_a_ruling(turn, after.versions[place_of(i, notice, before)])
+    listed.is_absorbed
+      or not needs_a_ruling(turn, after.versions[place_of(i, notice, before)], listed.outlook)
   }
 }
 
@@ -298,7 +312,7 @@ pub proof fn replays_fairly(notice: Notice, replayed: Replay, before: History, p
     turn = turn_at(position_of(i, notice, before), before, proposal.rulings, proposal.originals)
     listed.is_open()
       == (not listed.is_absorbed
-        and needs_a_ruling(turn, after.versions[place_of(i, notice, before)]))
+        and needs_a_ruling(turn, after.versions[place_of(i, notice, before)], listed.outlook))
   }
 
   prove every i, listed in notice.later {

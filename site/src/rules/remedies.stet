@@ -12,18 +12,30 @@ pub fn Decision.restores_the_whole(self) -> Bool {
   self is :restore(original) and original.is_whole
 }
 
+pub fn Decision.adds_a_vehicle(self) -> Bool {
+  self is :rewrite(:add_vehicle(_)) | :restore(Original { change: :add_vehicle(_), .. })
+}
+
 // The decisions on offer, with withdrawing the change last. `found` has the terms that the change
 // found on file. The helpers below only guess at what was meant, and the guesses that don't fit are
 // dropped here.
-pub fn remedies(change: Change, found: read Terms?, terms: Terms) -> List<Decision> {
-  spec is_lapse = change.problem_on_replay(found, terms) is some(:lapse(_))
+pub fn remedies(
+  change: Change,
+  found: read Terms?,
+  terms: Terms,
+  is_followed: Bool = false,
+) -> List<Decision> {
+  spec is_lapse = change.problem_on_replay(found, terms, is_followed) is some(:lapse(_))
 
   // There's always a way out, and no way out is itself a conflict.
   claim result.has(:withdraw)
   claim every decision in result { decision is not :restore(_) | :leave }
-  claim result.has(:confirm) == is_lapse and if is_lapse { change.fits(terms) }
+  claim result.has(:confirm) == is_lapse
+    and if is_lapse { change.fits(terms) and change.is_sound_on(terms) }
   claim every decision in result {
-    if decision is :rewrite(other) { other.fits(terms) }
+    if decision is :rewrite(other) {
+      other.fits(terms, is_followed: is_followed) and other.is_sound_on(terms)
+    }
   }
 
   claim every decision in result {
@@ -43,16 +55,24 @@ pub fn remedies(change: Change, found: read Terms?, terms: Terms) -> List<Decisi
     if decision is :split(parts) { parts == left }
   }
 
+  claim every decision in result {
+    if decision is :split(parts) {
+      every part in parts { part.is_sound_on(terms) }
+    }
+  }
+
   claim if left.size >= 2 { result[0] is :split(_) }
 
-  if change.problem_on_replay(found, terms) is some(:lapse(lapse)) {
+  if change.problem_on_replay(found, terms, is_followed) is some(:lapse(lapse)) {
     return carry_overs(lapse) + [Decision.confirm, Decision.withdraw]
   }
 
   var offered = List<Decision>()
   if Parts.of(parts_left(change, terms)) is some(parts) { offered.push(:split(parts)) }
   for guess in guesses(change, terms) {
-    if guess.fits(terms) and guess.applied_to(terms) != terms { offered.push(:rewrite(guess)) }
+    if guess.fits(terms, is_followed: is_followed) and guess.applied_to(terms) != terms {
+      offered.push(:rewrite(guess))
+    }
   }
 
   offered.push(:withdraw)
@@ -69,6 +89,7 @@ pub spec fn fit_in_turn(parts: [Change], terms: Terms) -> Bool {
 // What's left to do of an addition or a replacement whose new car is on the policy already.
 fn parts_left(change: Change, terms: Terms) -> List<Change> {
   claim fit_in_turn(result, terms)
+  claim every part in result { part.is_sound_on(terms) }
   claim every part in result { keeps_the_aim(change, part) }
 
   wanted = match change {

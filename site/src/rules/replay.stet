@@ -5,6 +5,7 @@ import ./places { Places, places_for }
 import ./remedies { Decision, remedies }
 import ./restoring { Original, Originals }
 import ./terms { Change, Mismatch, Problem, Terms }
+import ./vacancy { Outlook, gets_a_vehicle, look_ahead }
 
 // The administrator's answer to a conflict, with the problem and the choices that they were looking
 // at. A form that an earlier version of the page saved doesn't have those choices.
@@ -42,7 +43,15 @@ pub data Conflict {
 
 // A part of a split change is absorbed if the whole is restored in its place, and for as long as
 // that's undecided.
-pub data Review { entry: Entry, conflict: Conflict?, is_absorbed: Bool = false }
+pub data Review {
+  entry: Entry,
+  conflict: Conflict?,
+  is_absorbed: Bool = false,
+  outlook: Outlook = Outlook {},
+}
+
+// A save that has nearly filled the browser's storage mustn't grow just by being written again.
+pub Review is Json { omits_defaults = true }
 
 // `own` has a review of each of the proposal's changes, the first of which is at `first_own` in the
 // new history. `later` has one of each entry that was replayed.
@@ -59,6 +68,12 @@ pub fn Conflict.ruling(self, decision: Decision) -> Ruling {
 }
 
 pub fn Review.is_open(self) -> Bool { @conflict is some(conflict) and conflict.decision is none }
+
+fn Review.may_be_restored(self) -> Bool { @conflict?.choices.first() is some(:restore(_)) }
+
+fn Review.may_add_a_vehicle(self) -> Bool {
+  @conflict is some(conflict) and conflict.choices.any(it => it.adds_a_vehicle())
+}
 
 // The entry that comes next is a further part of the same change, which may be coming back whole.
 pub fn Review.absorbs(self, next: Entry) -> Bool {
@@ -116,6 +131,22 @@ pub fn Replay.is_settled(self) -> Bool {
   @own.all(it => it.conflict is none) and @later.all(it => not it.is_open())
 }
 
+// The later entry at `i` is a removal that's held back, or is of that vehicle's driver, so it may
+// fit after all. It waits while its amendment may yet add a vehicle, or restore a driver for one.
+pub fn Replay.is_waiting(self, i: Int) -> Bool {
+  asked = @later[i]
+  if not asked.is_open() or asked.may_be_restored() { return false }
+  from = if asked.conflict?.problem is some(:still_drives(_, _)) { 0 } else { i }
+  rest = @later[i + 1..].filter(it => it.entry.shares_amendment(asked.entry) and it.is_open())
+  @later[from..i + 1].any(it => it.entry.shares_amendment(asked.entry) and it.outlook.is_held_back)
+    and rest.any(it => it.may_add_a_vehicle() or it.may_be_restored())
+}
+
+// Where among the later entries are the conflicts that the administrator has to settle now.
+pub fn Replay.to_settle(self) -> List<Int> {
+  List.filled_by(@later.size, i => i).filter(i => @later[i].is_open() and not @is_waiting(i))
+}
+
 // The terms that the later entry at `i` meets when its turn comes.
 pub fn Replay.terms_met_by(self, i: Int) -> read Terms {
   own_count = if i < @places.passed() { 0 } else { @own.size }
@@ -123,16 +154,34 @@ pub fn Replay.terms_met_by(self, i: Int) -> read Terms {
 }
 
 // The decisions on offer for an entry, of which there are none unless it has to be raised.
-pub fn Turn.choices(self, terms: Terms) -> List<Decision> {
-  spec problem = @entry.problem_on_replay(@found, terms)
-  claim result.is_empty() == (problem is none and not @originals.any(it => it.change.fits(terms)))
+pub fn Turn.choices(self, terms: Terms, is_followed: Bool) -> List<Decision> {
+  spec problem = @entry.problem_on_replay(@found, terms, is_followed)
+  claim result.is_empty()
+    == (problem is none
+      and not @originals.any(it => it.change.fits(terms, is_followed: is_followed)))
 
   // Each original that fits is on offer, and no other.
   claim every original: Original {
-    result.has(:restore(original)) == (@originals.has(original) and original.change.fits(terms))
+    result.has(:restore(original))
+      == (@originals.has(original) and original.change.fits(terms, is_followed: is_followed))
   }
 
-  claim if @originals.any(it => it.change.fits(terms)) { result[0] is :restore(_) }
+  // Whatever is decided can go into the history.
+  spec may_stay = if @entry.effect() is some(change) { change.is_sound_on(terms) } else { true }
+  claim if result.is_empty() { may_stay }
+  claim every decision in result {
+    match decision {
+      :restore(original) => original.change.is_sound_on(terms)
+      :rewrite(other) => other.is_sound_on(terms)
+      :split(parts) => parts[0].is_sound_on(terms)
+      :confirm | :leave => may_stay
+      :withdraw => true
+    }
+  }
+
+  claim if @originals.any(it => it.change.fits(terms, is_followed: is_followed)) {
+    result[0] is :restore(_)
+  }
 
   // Only a change that can't stay unquestioned is rewritten, split, confirmed or withdrawn.
   claim every decision in result {
@@ -141,13 +190,16 @@ pub fn Turn.choices(self, terms: Terms) -> List<Decision> {
       :leave => problem is none
       else => problem is not none
         and @entry.effect() is some(change)
-        and remedies(change, @found, terms).has(decision)
+        and remedies(change, @found, terms, is_followed: is_followed).has(decision)
     }
   }
 
-  var offered = @originals.filter(it => it.change.fits(terms)).map(it => Decision.restore(it))
-  if @entry.effect() is some(change) and change.problem_on_replay(@found, terms) is not none {
-    offered.append(remedies(change, @found, terms))
+  var offered = @originals
+    .filter(it => it.change.fits(terms, is_followed: is_followed))
+    .map(it => Decision.restore(it))
+  if @entry.effect() is some(change)
+      and change.problem_on_replay(@found, terms, is_followed) is not none {
+    offered.append(remedies(change, @found, terms, is_followed: is_followed))
   } else if not offered.is_empty() {
     offered.push(:leave)
   }
@@ -155,15 +207,49 @@ pub fn Turn.choices(self, terms: Terms) -> List<Decision> {
   offered
 }
 
-fn review(turn: Turn, terms: Terms) -> Review {
-  claim result.entry == turn.entry and not result.is_absorbed and result.outcome(0).is_possible(terms)
-  claim is_fair(result, turn, terms) and result.outcome(0).adds_no_namesake(terms)
-  claim alters_only_its_own(result, turn.found, terms, result.outcome(0).applied_to(terms))
+// The review is on the terms that the entry is supposed to meet if it's stranded, and else on these.
+pub fn review(turn: Turn, terms: Terms, outlook: Outlook) -> Review {
+  spec made = result.outcome(0)
+  claim result.entry == turn.entry and not result.is_absorbed and made.is_possible(terms)
+  claim is_fair(result, turn, terms) and made.adds_no_namesake(terms)
+  claim alters_only_its_own(result, turn.found, terms, made.applied_to(terms))
+
+  // Only a removal that's followed leaves no vehicle, and only a change that finds one is split.
+  claim if terms.has_a_vehicle() and not made.applied_to(terms).has_a_vehicle() {
+    outlook.is_followed and made.applied_to(terms) == terms.without_vehicles()
+  }
+
+  claim if result.entry_count() > 1 {
+    terms.has_a_vehicle() and made.applied_to(terms).has_a_vehicle()
+  }
+
+  if outlook.supposed is some(vacant) {
+    without = review_on(turn, vacant, Outlook { supposed: vacant })
+    if without.is_stranded(terms) { return without }
+  }
+
+  review_on(turn, terms, Outlook { ..outlook, supposed: none })
+}
+
+// It could add a vehicle, but it has no effect, and it couldn't have stayed in force on these
+// terms.
+pub fn Review.is_stranded(self, terms: Terms) -> Bool {
+  (@may_add_a_vehicle() or @entry.effect() is some(:add_vehicle(_) | :replace_vehicle(_, _)))
+    and not @is_absorbed
+    and @outcome(0).effect() is none
+    and not (@entry.effect() is some(change) and change.fits(terms))
+}
+
+fn review_on(turn: Turn, terms: Terms, outlook: Outlook) -> Review {
+  claim result.entry == turn.entry and not result.is_absorbed and result.outlook == outlook
+  claim if result.outcome(0).effect() is some(change) {
+    change.fits(terms, is_followed: outlook.is_followed) and change.is_sound_on(terms)
+  }
 
   entry = turn.entry
-  choices = turn.choices(terms)
-  if choices.is_empty() { return Review { entry, conflict: none } }
-  problem = entry.problem_on_replay(turn.found, terms)
+  choices = turn.choices(terms, outlook.is_followed)
+  if choices.is_empty() { return Review { entry, conflict: none, outlook } }
+  problem = entry.problem_on_replay(turn.found, terms, outlook.is_followed)
 
   var decision: Decision? = none
   if turn.ruling is some(it) and it.problem == problem and choices.has(it.decision) {
@@ -174,22 +260,27 @@ fn review(turn: Turn, terms: Terms) -> Review {
 
   mismatch = entry.effect()?.mismatch(terms)
   conflict = Conflict { change: entry.as_shown(), problem, choices, decision, mismatch }
-  Review { entry, conflict }
+  Review { entry, conflict, outlook }
 }
 
 // It still fits, and there's no way to restore it.
-pub spec fn Turn.is_undisturbed(self, terms: Terms) -> Bool {
-  @entry.problem_on_replay(@found, terms) is none
-    and not @originals.any(it => it.change.fits(terms))
+pub spec fn Turn.is_undisturbed(self, terms: Terms, outlook: Outlook) -> Bool {
+  (met, is_followed) = (outlook.supposed else terms, outlook.is_followed)
+  @entry.problem_on_replay(@found, met, is_followed) is none
+    and not @originals.any(it => it.change.fits(met, is_followed: is_followed))
 }
 
 // An entry is raised just when it no longer makes sense or can be restored, and settled just when
 // it has a valid ruling.
 pub spec fn is_fair(review: Review, turn: Turn, terms: Terms) -> Bool {
-  (review.conflict is none) == turn.is_undisturbed(terms)
+  opaque
+
+  (review.conflict is none) == turn.is_undisturbed(terms, review.outlook)
+    and (review.outlook.supposed is none
+      or (review.is_stranded(terms) and not review.outlook.is_followed))
     and is_ruled_by(review, turn.ruling)
     and is_raised_truly(review, turn, terms)
-    and review.is_open() == needs_a_ruling(turn, terms)
+    and review.is_open() == needs_a_ruling(turn, terms, review.outlook)
 }
 
 // A conflict only has a decision if the administrator made that one, about that very problem, and
@@ -215,9 +306,10 @@ pub spec fn is_raised_truly(review: Review, turn: Turn, terms: Terms) -> Bool {
   opaque
 
   conflict = review.conflict else return true
+  (met, is_followed) = (review.outlook.supposed else terms, review.outlook.is_followed)
   conflict.change == turn.entry.as_shown()
-    and conflict.problem == turn.entry.problem_on_replay(turn.found, terms)
-    and conflict.choices == turn.choices(terms)
+    and conflict.problem == turn.entry.problem_on_replay(turn.found, met, is_followed)
+    and conflict.choices == turn.choices(met, is_followed)
     and if conflict.decision is some(decision) { conflict.choices.has(decision) }
 }
 
@@ -237,20 +329,24 @@ pub spec fn alters_only_its_own(
 
 // The entry has to be raised, and no ruling names its problem, knew of all that's on offer now and
 // picks one of its choices.
-pub spec fn needs_a_ruling(turn: Turn, terms: Terms) -> Bool {
+pub spec fn needs_a_ruling(turn: Turn, terms: Terms, outlook: Outlook) -> Bool {
   opaque
 
-  if turn.is_undisturbed(terms) { return false }
+  if turn.is_undisturbed(terms, outlook) { return false }
   made = turn.ruling else return true
-  if made.choices is some(seen) and turn.choices(terms).any(it => not seen.has(it)) { return true }
-  made.problem != turn.entry.problem_on_replay(turn.found, terms)
-    or not turn.choices(terms).has(made.decision)
+  (met, is_followed) = (outlook.supposed else terms, outlook.is_followed)
+  choices = turn.choices(met, is_followed)
+  if made.choices is some(seen) and choices.any(it => not seen.has(it)) { return true }
+  made.problem != turn.entry.problem_on_replay(turn.found, met, is_followed)
+    or not choices.has(made.decision)
 }
 
 // Reviews the entry, and appends its outcome.
-fn play_one(edit history: History, turn: Turn) -> Review {
+fn play_one(edit history: History, turn: Turn, outlook: Outlook) -> Review {
   proved require 0 <= turn.entry.day < history.length
     and every it in history.entries { it.day <= turn.entry.day }
+  proved require history.latest().has_a_vehicle()
+    or history.entries.last() is some(last) and turn.entry.shares_amendment(last)
   spec at = old history.entries.size
   claim history.length == old history.length
   claim history.entries.size == at + result.entry_count()
@@ -265,16 +361,32 @@ fn play_one(edit history: History, turn: Turn) -> Review {
 
   claim is_fair(result, turn, history.versions[at])
   claim alters_only_its_own(result, turn.found, history.versions[at], history.versions[at + 1])
+  claim every k in at..history.entries.size {
+    history.entries[k].adds_no_namesake(history.versions[k])
+  }
 
-  reviewed = review(turn, history.latest())
+  spec met = (old history).latest()
+  claim if not met.has_a_vehicle() {
+    history.latest() == review(turn, met, outlook).outcome(0).applied_to(met)
+  }
+
+  claim if met.has_a_vehicle() and not history.latest().has_a_vehicle() {
+    outlook.is_followed and history.latest() == met.without_vehicles()
+  }
+
+  reviewed = review(turn, history.latest(), outlook)
   history.append(reviewed.outcome(0))
   spec after_first = history.latest()
   for n in 1..reviewed.entry_count() {
     invariant history.entries.size == at + n and history.versions[at + 1] == after_first
+    invariant reviewed.entry_count() == 1 or history.latest().has_a_vehicle()
+    invariant every k in at..history.entries.size {
+      history.entries[k].adds_no_namesake(history.versions[k])
+    }
 
     // `fit_in_turn` rules this out, but a proof only knows that `fits` returns once it has run.
     part = reviewed.outcome(n)
-    if not part.is_possible(history.latest()) { panic("a change's parts fit in turn") }
+    if not part.written.fits(history.latest()) { panic("a change's parts fit in turn") }
     history.append(part)
   }
 
@@ -307,7 +419,13 @@ fn play(edit history: History, turns: [Turn]) -> List<Review> {
   }
 
   proved require every i in 1..turns.size { turns[i - 1].entry.day <= turns[i].entry.day }
+  proved require history.latest().has_a_vehicle()
   spec start = old history.entries.size
+  claim history.latest().has_a_vehicle()
+  claim every k in start..history.entries.size {
+    history.entries[k].adds_no_namesake(history.versions[k])
+  }
+
   claim history.length == old history.length
   claim history.versions[..start + 1] == old history.versions
   claim history.entries[..start] == old history.entries
@@ -321,17 +439,25 @@ fn play(edit history: History, turns: [Turn]) -> List<Review> {
     is_played(it, turns[i], history, start + entries_before(result, i))
   }
 
-  var reviews = List<Review>()
+  var reviews = List<Review>(), supposed = Map<Int, Terms>()
   for i, turn in turns {
     invariant reviews.size == i and history.entries.size == start + entries_before(reviews, i)
     invariant every k, it in reviews {
       is_played(it, turns[k], history, start + entries_before(reviews, k))
     }
 
+    invariant every k in start..history.entries.size {
+      history.entries[k].adds_no_namesake(history.versions[k])
+    }
+
+    invariant history.latest().has_a_vehicle()
+      or history.entries.last() is some(last)
+        and gets_a_vehicle(last.amendment, last.day, turns[i..], history.latest())
+
     reviewed = if reviews.last() is some(last) and last.absorbs(turn.entry) {
       Review { entry: turn.entry, conflict: none, is_absorbed: true }
     } else {
-      play_one(edit history, turn)
+      play_one(edit history, turn, look_ahead(turns, i, history.latest(), edit supposed))
     }
 
     reviews.push(reviewed)
@@ -385,7 +511,10 @@ pub spec fn is_replay_of(replayed: Replay, on_file: History, proposal: Proposal)
         day: proposal.day,
         written: proposal.changes[i],
       }
-        and (it.conflict is none) == proposal.changes[i].fits(after.versions[first_own + i])
+        and (it.conflict is none) == proposal.changes[i].fits(
+          after.versions[first_own + i],
+          is_followed: it.outlook.is_followed,
+        )
         and (it.conflict is not none or after.entries[first_own + i] == it.entry)
     })
     and absorbs_only_parts(later)
@@ -399,8 +528,12 @@ pub spec fn is_replay_of(replayed: Replay, on_file: History, proposal: Proposal)
 // Takes off the amendment that the proposal undoes, puts the proposal in its own place, and replays
 // all that's after either.
 pub fn replay(on_file: History, proposal: Proposal) -> Replay {
-  require 0 <= proposal.day < on_file.length
+  require 0 <= proposal.day < on_file.length and on_file.latest().has_a_vehicle()
   claim is_replay_of(result, on_file, proposal)
+  claim result.history.latest().has_a_vehicle()
+  claim every k in result.places.first()..result.history.entries.size {
+    result.history.entries[k].adds_no_namesake(result.history.versions[k])
+  }
 
   places = places_for(on_file, proposal.day, proposal.undoes)
   turns = List.filled_by(places.later_count(), i => {
@@ -421,6 +554,15 @@ pub fn replay(on_file: History, proposal: Proposal) -> Replay {
   spec with_own = history
   prove every it in own { not it.is_absorbed and it.entry_count() == 1 }
   prove every i in 0..=own.size { entries_before(own, i) == i }
+  prove every i, it in own {
+    (it.conflict is none) == proposal.changes[i].fits(
+      with_own.versions[first_own + i],
+      is_followed: it.outlook.is_followed,
+    )
+  } by {
+    raises_a_misfit(it, Turn { entry: it.entry }, with_own.versions[first_own + i])
+  }
+
   behind = play(edit history, turns[places.passed()..])
   spec later = ahead + behind
 
@@ -470,6 +612,16 @@ pub fn replay(on_file: History, proposal: Proposal) -> Replay {
   }
 
   Replay { history, own, later: ahead + behind, places, first_own }
+}
+
+// A change on the form is raised just when it doesn't fit.
+proof fn raises_a_misfit(review: Review, turn: Turn, terms: Terms) {
+  require review.entry == turn.entry
+    and turn.entry.decision is none
+    and is_fair(review, turn, terms)
+  require turn.found is none and turn.originals.is_empty()
+  claim (review.conflict is none)
+    == turn.entry.written.fits(terms, is_followed: review.outlook.is_followed)
 }
 
 // Appending to a history doesn't disturb what has been played.

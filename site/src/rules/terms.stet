@@ -1,4 +1,5 @@
-// What a policy covers on one day: its vehicles, its drivers and its address.
+// What a policy covers on one day, or partway through an amendment: its vehicles, its drivers and
+// its address.
 import json { Json }
 import unicode
 import ./spelling
@@ -51,8 +52,7 @@ pub type Terms {
   pub readonly drivers: List<Driver>,
   pub readonly address: Address,
 }
-  // There's always something to insure, and someone on the policy to drive it.
-  claim not @vehicles.is_empty()
+  // Each vehicle has someone on the policy to drive it.
   // allow(slow-guard): a household has only a few vehicles and drivers.
   claim every vehicle in @vehicles { @drivers.any(driver => driver.name == vehicle.driver) }
   // No two vehicles share a plate, and no two drivers a name, so nothing is charged twice.
@@ -70,6 +70,11 @@ pub Terms is Json
 pub fn Terms.new(car: Car, cover: Cover, driver: Driver, address: Address) -> Terms {
   Terms { vehicles: [Vehicle { car, cover, driver: driver.name }], drivers: [driver], address }
 }
+
+// Terms are only without one partway through an amendment, as `History` claims.
+pub fn Terms.has_a_vehicle(self) -> Bool { not @vehicles.is_empty() }
+
+pub fn Terms.without_vehicles(self) -> Terms { Terms { ..self, vehicles: [] } }
 
 pub fn Terms.position_of(self, car: Car) -> Size? {
   @vehicles.find_where(vehicle => vehicle.car.is_same_as(car))

@@ -162,7 +162,8 @@ test "a change fits just when the model says so, and leaves its terms and its ra
   for pick in picks {
     for change in changes {
       expected = plain(terms).after(change)
-      expect change.fits(terms) == (expected is not none)
+      expect change.fits(terms, is_followed: true) == (expected is not none)
+      expect change.fits(terms) == (expected is some(it) and not it.vehicles.is_empty())
       expect plain(change.applied_to(terms)) == (expected else plain(terms))
     }
 

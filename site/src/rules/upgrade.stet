@@ -30,7 +30,7 @@ fn as_charged(saved: SavedHistory) -> History? {
     history.append(entry)
   }
 
-  history
+  if history.latest().has_a_vehicle() { history } else { none }
 }
 
 // The later entries that a notice lists, as they're read now. One from version 1 may list a change

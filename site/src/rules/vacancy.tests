@@ -1,7 +1,8 @@
 // Amendments that take off the only vehicle.
-import ./fixtures { ann, bo, civic, driven, fiat, kia, new_policy, rav }
+import json
+import ./fixtures { ann, bo, civic, cy, driven, fiat, kia, new_policy, rav }
 import ./policy { Draft, Policy }
-import ./terms { Car, Change, Terms }
+import ./terms { Car, Change, Problem, Terms }
 
 type Pick = Int where 0 <= it <= 3
 type Wish = remove(Pick) | add(Pick, is_for_bo: Bool) | replace(Pick, Pick) | ann_leaves | bo_leaves
@@ -48,7 +49,7 @@ fn family() -> Policy {
 fn settled(policy: Policy, take draft: Draft, picks: [Pick]) -> Draft {
   for _ in 0..50 {
     replayed = (policy.preview(draft) else panic("the day is in the year")).replay
-    at = replayed.later.find_where(it => it.is_open()) else return draft
+    at = replayed.to_settle().first() else return draft
     conflict = replayed.later[at].conflict else panic("it's open")
     decision = conflict.choices[picks[at % picks.size] % conflict.choices.size]
     draft.rulings[replayed.places.position(at)] = conflict.ruling(decision)
@@ -78,4 +79,78 @@ test "a removal is only raised as the last if its amendment ends up adding no ve
       expect review.conflict?.problem is not some(:last_car(_))
     }
   }
+}
+
+// On day 200 the Civic is sold, and then these changes are made.
+fn after_the_sale(rest: List<Change>) -> Policy {
+  var policy = family()
+  sale = [Change.remove_vehicle(civic)] + rest
+  policy.issue(Draft { effective: policy.date_of(200), changes: sale })
+  policy
+}
+
+// It removes the Fiat from day 100, and then makes these changes.
+fn losing(policy: Policy, changes: List<Change>) -> Draft {
+  Draft { effective: policy.date_of(100), changes: [Change.remove_vehicle(fiat)] + changes }
+}
+
+// The problems that the page asks about.
+fn asked(policy: Policy, draft: Draft) -> List<Problem?> {
+  replayed = (policy.preview(draft) else panic("the day is in the year")).replay
+  replayed.to_settle().map(i => replayed.later[i].conflict?.problem)
+}
+
+test "another amendment's addition on the same day doesn't count" {
+  var policy = after_the_sale([])
+  policy.issue(Draft { effective: policy.date_of(200), changes: [:add_vehicle(driven(rav, ann))] })
+  expect asked(policy, losing(policy, [])) == [some(:last_car(civic))]
+}
+
+test "the sold car's driver can leave before the new one comes" {
+  var policy = after_the_sale([:remove_driver("Ann", none), :add_vehicle(driven(kia, bo))])
+  policy.issue(losing(policy, []))
+  terms = policy.history.terms_on(200)
+  expect (terms.vehicles, terms.drivers) == ([driven(kia, bo)], [bo])
+}
+
+test "if the new one's driver has gone, that's all that's asked until it's decided" {
+  policy =
+    after_the_sale([:add_driver(cy), :remove_driver("Ann", none), :add_vehicle(driven(kia, bo))])
+  draft = losing(policy, [:remove_driver("Bo", none)])
+  expect asked(policy, draft) == [some(:driver_missing("Bo"))]
+}
+
+test "no vehicle is added beside the sold one, though its driver has to stay too" {
+  var policy =
+    after_the_sale([:remove_driver("Ann", none), :replace_vehicle(fiat, driven(rav, bo))])
+  policy.issue(settled(policy, losing(policy, [:remove_driver("Bo", none)]), [0]))
+  expect policy.history.terms_on(200).vehicles == [driven(civic, ann)]
+}
+
+test "a removal of a car that has gone can be made to the only one, if another follows" {
+  var policy = after_the_sale([:add_vehicle(driven(rav, ann))])
+  policy.issue(settled(policy, losing(policy, [:replace_vehicle(civic, driven(kia, ann))]), [0]))
+  expect policy.history.terms_on(200).vehicles == [driven(rav, ann)]
+}
+
+test "a removal and an addition with the same plate are restored together" {
+  var policy = after_the_sale([:add_vehicle(driven(kia, bo))])
+  policy.issue(settled(policy, losing(policy, [:remove_driver("Bo", none)]), [1]))
+  expect policy.history.terms_on(200).vehicles == [driven(civic, ann)]
+
+  policy.issue(settled(policy, Draft { ..losing(policy, []), undoes: 3 }, [0]))
+  expect policy.history.terms_on(200).vehicles == [driven(kia, bo)]
+}
+
+test "a saved policy isn't read if one of its amendments leaves no vehicle" {
+  var policy = after_the_sale([:add_vehicle(driven(rav, ann))])
+  policy.issue(losing(policy, []))
+  saved = json.encode(policy)
+  expect json.try_decode<Policy>(saved) == policy
+
+  // The addition becomes another day's, or is withdrawn.
+  addition = `"day":200,"written":{"add_vehicle"`
+  damaged = each(addition.replace("200", "201"), `"decision":"withdraw",` + addition)
+  expect saved.contains(addition)
+  expect json.try_decode<Policy>(saved.replace(addition, damaged)) is none
 }

@@ -44,7 +44,12 @@ view Amendment(group: Group, replay: Replay) {
       }
     </header>
     for i, review in group.reviews key i {
-      if review.conflict is some(conflict) {
+      if replay.is_waiting(group.start + i) {
+        <p class="kept muted">
+          <Icon name={icons.corner_left_down}/>
+          "{wording.in_full(review.entry.as_shown())}, which waits for the decision below"
+        </p>
+      } else if review.conflict is some(conflict) {
         <Choices
           position={replay.places.position(group.start + i)}
           entry={review.entry}

@@ -45,7 +45,7 @@ fn next_step() -> Str {
 
 fn go_to_conflict() {
   replay = desk.preview?.replay else return
-  at = replay.later.find_where(it => it.is_open()) else return
+  at = replay.to_settle().first() else return
   Window.scroll_into_view("conflict-{replay.places.position(at)}")
   Window.focus("ruling-{replay.places.position(at)}-0")
 }
