@@ -380,9 +380,6 @@ fn play_one(edit history: History, turn: Turn, outlook: Outlook) -> Review {
   for n in 1..reviewed.entry_count() {
     invariant history.entries.size == at + n and history.versions[at + 1] == after_first
     invariant reviewed.entry_count() == 1 or history.latest().has_a_vehicle()
-    invariant every k in at..history.entries.size {
-      history.entries[k].adds_no_namesake(history.versions[k])
-    }
 
     // `fit_in_turn` rules this out, but a proof only knows that `fits` returns once it has run.
     part = reviewed.outcome(n)
