@@ -27,12 +27,12 @@ live unmoved = storage.slot(store_key, @fresh, area: :local)
 live other_tabs = storage.watch(store_key, on.outside_change: look_again())
 
 fn has_unmoved_save() -> Bool {
-  not Storage.keys(:unsent).has(store_key) and Storage.keys(:local).has(store_key)
+  Storage.get(:unsent, store_key) is none and Storage.get(:local, store_key) is not none
 }
 
 // It's moved as it is, even if it can't be read. This is false if there's no room.
 fn move_earlier_save() -> Bool {
-  if not has_unmoved_save() { return true }
+  if Storage.get(:unsent, store_key) is not none { return true }
   earlier = Storage.get(:local, store_key) else return true
   if not Storage.set(:unsent, store_key, earlier) { return false }
   _ = Storage.set(:local, store_key, none)

@@ -169,7 +169,10 @@ spec fn is_kept_or_raised(listed: Review, turn: Turn, after: History, at: Int) -
   opaque
 
   // Only a new vehicle that's left out for now is judged on other terms than those that it meets.
-  if listed.outlook.supposed is not none and not listed.is_stranded(after.versions[at]) { return false }
+  if listed.outlook.supposed is not none and not listed.is_stranded(after.versions[at]) {
+    return false
+  }
+
   if turn.is_undisturbed(after.versions[at], listed.outlook) {
     listed.conflict is none and after.entries[at] == turn.entry
   } else {

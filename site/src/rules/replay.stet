@@ -207,7 +207,8 @@ pub fn Turn.choices(self, terms: Terms, is_followed: Bool) -> List<Decision> {
   offered
 }
 
-// The review is on the terms that the entry is supposed to meet if it's stranded, and else on these.
+// The review is on the terms that the entry is supposed to meet if it's stranded, and else on
+// these.
 pub fn review(turn: Turn, terms: Terms, outlook: Outlook) -> Review {
   spec made = result.outcome(0)
   claim result.entry == turn.entry and not result.is_absorbed and made.is_possible(terms)
