@@ -1,6 +1,5 @@
 // The page's state: the folders, which are saved in the browser, and the one that's open.
 import json { Json }
-import page
 import storage
 import time { Date }
 import ./rules/folder { Folder }

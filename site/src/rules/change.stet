@@ -178,7 +178,7 @@ pub fn Change.mismatch(self, terms: Terms) -> Mismatch? {
 // It adds no driver whom these terms have already, in whatever spelling.
 pub spec fn Change.adds_no_namesake(self, terms: Terms) -> Bool {
   :add_driver(driver) = self else return true
-  every it in terms.drivers { not spelling.is_same_name(it.name, driver.name) }
+  every it in terms.drivers { spelling.name_key(it.name) != spelling.name_key(driver.name) }
 }
 
 // What a history needs of any change that's put into it now.

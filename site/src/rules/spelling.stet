@@ -39,7 +39,8 @@ pub fn car(typed: Car, known: [Terms] = []) -> Car {
   Car { ..typed, plate: holder?.car.plate else plate, model: tidy(visible(typed.model)) }
 }
 
-fn name_key(name: Str) -> Text {
+// Two spellings of one name have the same key.
+pub fn name_key(name: Str) -> Text {
   var plain = ""
   for c in tidy(visible(name)).chars {
     plain.push_char(if is_dash(c) { '-' } else if c == '’' { '\'' } else { c })
@@ -48,11 +49,10 @@ fn name_key(name: Str) -> Text {
   unicode.name_key(plain)
 }
 
-pub fn is_same_name(name: Str, other: Str) -> Bool { name_key(name) == name_key(other) }
-
 // A name that any of these terms have is spelled as the first of them spells it.
 pub fn driver(typed: Driver, known: [Terms]) -> Driver {
-  namesake = known.flat_map(it => it.drivers).first_where(it => is_same_name(it.name, typed.name))
+  key = name_key(typed.name)
+  namesake = known.flat_map(terms => terms.drivers).first_where(it => name_key(it.name) == key)
   Driver { ..typed, name: namesake?.name else tidy(typed.name) }
 }
 

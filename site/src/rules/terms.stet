@@ -100,7 +100,8 @@ pub fn Terms.has_driver(self, name: Str) -> Bool { @drivers.any(driver => driver
 
 // The driver who has this name, in whatever spelling.
 fn Terms.namesake(self, name: Str) -> Driver? {
-  @drivers.first_where(it => spelling.is_same_name(it.name, name))
+  key = spelling.name_key(name)
+  @drivers.first_where(it => spelling.name_key(it.name) == key)
 }
 
 pub fn Terms.age_of(self, name: Str) -> Age? { @drivers.first_where(it => it.name == name)?.age }
