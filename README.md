@@ -19,6 +19,7 @@ There's no server. Policies, notices and half-filled forms are kept in the brows
 
 - A withdrawn change only comes back if you correct or reverse the notice behind that, and only if it's replayed then. An opposite amendment doesn't offer it. So reversing every mistaken notice can still leave it withdrawn, as when it didn't fit yet, or was left as it stood, or its own notice was corrected meanwhile.
 - A cover or main driver can end with no word about it. That happens if a later replacement is rewritten for another reason, if a later swap was entered as an addition and a removal, or if a new amendment's replacement is moved to a date when the outgoing vehicle has another.
+- While a removal of the only vehicle is held back, a later replacement in that amendment isn't offered back in place of that vehicle. Its new vehicle can be added instead.
 - A vehicle's body can't be edited. It has to be removed and added again, and the only vehicle needs a stand-in meanwhile.
 - If a later change adds a driver who's there already, it can only be withdrawn, even if it has another age band. The band can then be changed by another amendment. Nor does any choice give a vehicle the body of its later addition.
 - A later removal and addition of a driver aren't raised for a backdated band, which ends there.
