@@ -1,7 +1,8 @@
 // Changing a driver's age band.
 import test_tabs { BrowserTab, css }
 import ./page_steps {
-  adjustment, badges, blank_form, choices, choose, figures, issue, marks, premium, raised, spans,
+  add_driver, adjustment, badges, blank_form, choices, choose, figures, issue, marks, premium,
+  raised, spans,
 }
 
 with test_tabs
@@ -117,4 +118,14 @@ test "a later band can only be withdrawn if its driver has gone" {
   tab.click("Remove Leo Alvarez")
   expect tab.has_text(css(".clash p"), "Leo Alvarez isn’t on the policy on that day.")
   expect choices(tab) == ["Withdraw this change"]
+}
+
+test "a band ends where a later amendment removes the driver and adds them again" {
+  tab = blank_form("Maria Alvarez", "2026-10-01")
+  tab.click("Remove Leo Alvarez")
+  add_driver(tab, "Leo Alvarez", "Under 25")
+  issue(tab)
+  tab.type("Effective date", "2026-09-01")
+  pick(tab, "Leo Alvarez", "25 to 69")
+  expect raised(tab).is_empty() and adjustment(tab) == "Refund: $11.51"
 }

@@ -172,6 +172,16 @@ test "a reversed amendment's changes are never offered again" {
   expect figures(tab) == ["$1,469.31", "$1,364.60", "Refund", "$104.71"]
 }
 
+test "nor is a withdrawn change, once its own notice has been corrected" {
+  tab = after_the_swap(withdraw)
+  tab.click("Correct notice 2")
+  tab.type("Effective date", "2026-07-16")
+  issue(tab)
+  expect premium(tab) == ["$1,552.65"]
+  tab.click("Reverse notice 4")
+  expect raised(tab).is_empty() and adjustment(tab) == "Refund: $104.70"
+}
+
 fn charge(tab: BrowserTab, row: Int) -> List<Text> {
   line = "#charges tbody tr:nth-child({row})"
   tab.texts(css("{line} .phrase > *, {line} td:not(:first-child)"))

@@ -1,8 +1,8 @@
 // Amendments that are backdated to before September's replacement of Maria's Ranger with a Kia.
 import test_tabs { BrowserTab, css }
 import ./page_steps {
-  adjustment, after_september, badges, choices, choose, each_adjustment, enter_the_kia, figures,
-  issue, marks, open_saved, premium, raised, spans,
+  adjustment, after_september, badges, blank_form, choices, choose, each_adjustment, enter_the_kia,
+  figures, issue, marks, open_saved, premium, raised, spans,
 }
 
 with test_tabs
@@ -94,6 +94,17 @@ test "a replacement isn't raised if the new vehicle has the backdated cover alre
   tab.type("Cover of 4PRT918", "Full cover")
   expect badges(tab) == ["No conflict", "No conflict", "No conflict"]
   expect figures(tab) == ["$2,006.58", "$2,177.09", "Extra premium", "$170.51"]
+}
+
+test "a removal and an addition aren't a replacement, even on one notice" {
+  tab = blank_form("Maria Alvarez", "2026-09-01")
+  tab.click("Remove 4PRT918")
+  enter_the_kia(tab, "Add a vehicle", "Liability", "Daniel Alvarez")
+  issue(tab)
+  expect premium(tab) == ["$1,749.35"]
+  tab.type("Effective date", "2026-05-12")
+  tab.type("Cover of 4PRT918", "Full cover")
+  expect raised(tab).is_empty() and adjustment(tab) == "Extra premium: $170.51"
 }
 
 // September brings in the Kia on full cover for Leo, but it came in May, on liability for Daniel.

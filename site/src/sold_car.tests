@@ -1,7 +1,8 @@
 // A later amendment removes what's now the only vehicle, and goes on to add another.
 import test_tabs { BrowserTab, css }
 import ./page_steps {
-  adjustment, blank_form, choices, choose, enter, issue, marks, open_saved, premium, raised, spans,
+  adjustment, blank_form, choices, choose, enter, enter_the_kia, issue, marks, open_saved, premium,
+  raised, spans,
 }
 
 with test_tabs
@@ -120,6 +121,50 @@ test "a correction can't leave the removal by itself" {
   tab.click("Take back: {for_maria}")
   expect tab.has_text(css(".misfit"), "is the only vehicle left on the policy.")
   expect tab.is_disabled("Review the notice")
+}
+
+// The form removes the Civic and then adds the Kia, and is moved to a day when she has no other.
+fn selling_in_february(driver: Str) -> BrowserTab {
+  tab = blank_form("Maria Alvarez", "2026-09-01")
+  tab.click("Remove 7KLM204")
+  enter_the_kia(tab, "Add a vehicle", "Liability", driver)
+  tab.type("Effective date", "2026-02-01")
+  tab
+}
+
+test "a new amendment can sell the only vehicle too" {
+  tab = selling_in_february("Maria Alvarez")
+  expect tab.count(css(".misfit")) == 0
+  expect raised(tab).size == 1 and raised(tab)[0].starts_with("Put the Honda Civic on full cover")
+  choose(tab, "Put the Kia Niro on full cover")
+  expect adjustment(tab) == "Extra premium: $207.20"
+  choose(tab, "Withdraw this change")
+  expect adjustment(tab) == "Refund: $131.78"
+}
+
+test "if its addition doesn't fit the date, nor does its removal" {
+  tab = selling_in_february("Daniel Alvarez")
+  expect tab.count(css(".misfit")) == 2 and tab.is_disabled("Review the notice")
+}
+
+test "a replacement that follows the removal can only add its vehicle, and is restored later" {
+  set_time_limit(120s)
+  tab = blank_form("Maria Alvarez", "2026-09-01")
+  tab.click("Remove 7KLM204")
+  enter_the_kia(tab, "Replace 4PRT918", "Liability", "Daniel Alvarez")
+  issue(tab)
+  expect premium(tab) == ["$1,280.06"]
+
+  remove_the_ranger(tab)
+  expect tab.is_visible("{civic_goes}, which waits for the decision below")
+  expect choices(tab) == ["Add the Kia Niro for Daniel Alvarez", "Withdraw this change"]
+  choose(tab, "Add the Kia Niro for Daniel Alvarez")
+  expect tab.texts(css(".kept")).has(civic_goes) and adjustment(tab) == "Refund: $175.87"
+  issue(tab)
+
+  tab.click("Reverse notice 5")
+  choose(tab, "Restore: Replace the Ford Ranger with the Kia Niro")
+  expect adjustment(tab) == "Extra premium: $175.87"
 }
 
 // Maria's folder, as it was saved by the page that raised the Civic's removal. The decision to
