@@ -2,12 +2,14 @@
 import test_tabs { BrowserTab, css }
 import ./page_steps {
   add_driver, adjustment, badges, blank_form, choices, choose, figures, issue, marks, premium,
-  raised, spans,
+  raised, spans, withdraw,
 }
 
 with test_tabs
 
-fn changes(tab: BrowserTab) -> List<Text> { tab.texts(css(".changes .phrase > *")) }
+// Each change on the form, as its title and then its detail.
+fn changes_in_full(tab: BrowserTab) -> List<Text> { tab.texts(css(".changes .phrase > *")) }
+
 fn pick(tab: BrowserTab, name: Str, band: Str) { tab.type("Age band of {name}", band) }
 
 const ada_turns_25: List<Text> = ["Put Ada Okafor in the 25 to 69 age band", "Was under 25"]
@@ -22,7 +24,7 @@ fn adas_birthday() -> BrowserTab {
 test "a birthday is one change, which reprices the driver's vehicles and keeps their covers" {
   tab = adas_birthday()
   tab.reload()
-  expect changes(tab) == ada_turns_25 and tab.value("Age band of Ada Okafor") == "adult"
+  expect changes_in_full(tab) == ada_turns_25 and tab.value("Age band of Ada Okafor") == "adult"
   expect figures(tab) == ["$3,944.98", "$3,251.72", "Refund", "$693.26"]
   expect tab.texts(css("#charges tbody tr:nth-child(4) td:not(:first-child)"))
     == ["—", "−$536.58", "−$536.58"]
@@ -48,7 +50,7 @@ test "its notice can be corrected, and the correction reversed" {
   tab.reload()
   tab.click("Correct notice 4")
   tab.type("Effective date", "2026-08-01")
-  expect changes(tab) == ada_turns_25 and adjustment(tab) == "Refund: $150.12"
+  expect changes_in_full(tab) == ada_turns_25 and adjustment(tab) == "Refund: $150.12"
   issue(tab)
   tab.click("Reverse notice 5")
   expect adjustment(tab) == "Extra premium: $843.38"
@@ -60,10 +62,10 @@ test "picking again leaves one change, or none if it's back to the old band" {
   tab = blank_form("Maria Alvarez", "2026-10-01")
   pick(tab, "Leo Alvarez", "70 or over")
   pick(tab, "Leo Alvarez", "25 to 69")
-  expect changes(tab) == ["Put Leo Alvarez in the 25 to 69 age band", "Was under 25"]
+  expect changes_in_full(tab) == ["Put Leo Alvarez in the 25 to 69 age band", "Was under 25"]
   expect adjustment(tab) == "Refund: $35.29"
   pick(tab, "Leo Alvarez", "Under 25")
-  expect changes(tab).is_empty()
+  expect changes_in_full(tab).is_empty()
 }
 
 test "a main driver's band raises none of the later changes" {
@@ -82,12 +84,9 @@ test "the only driver's band can be changed from the first day" {
 
 test "for a driver who's added on the form, it alters the addition" {
   tab = blank_form("Maria Alvarez", "2026-10-01")
-  tab.click("Add a driver")
-  tab.type("Name", "Nina Alvarez")
-  tab.type("Age", "25 to 69")
-  tab.click("Add")
+  add_driver(tab, "Nina Alvarez", band: "25 to 69")
   pick(tab, "Nina Alvarez", "Under 25")
-  expect changes(tab) == ["Add Nina Alvarez as a driver", "Under 25"]
+  expect changes_in_full(tab) == ["Add Nina Alvarez as a driver", "Under 25"]
   expect adjustment(tab) == "Extra premium: $45.37"
 }
 
@@ -98,7 +97,7 @@ test "a later band is raised if it finds another, and is restored when that's re
   pick(tab, "Ada Okafor", "70 or over")
   expect raised(tab)
     == ["{ada_turns_25[0]} (Was under 25). By then Ada Okafor is in the 70 or over age band."]
-  expect choices(tab) == [ada_turns_25[0], "Withdraw this change"]
+  expect choices(tab) == [ada_turns_25[0], withdraw]
   choose(tab, ada_turns_25[0])
   issue(tab)
   expect spans(tab, "Ada Okafor")
@@ -117,13 +116,13 @@ test "a later band can only be withdrawn if its driver has gone" {
   tab.type("Effective date", "2026-09-01")
   tab.click("Remove Leo Alvarez")
   expect tab.has_text(css(".clash p"), "Leo Alvarez isn’t on the policy on that day.")
-  expect choices(tab) == ["Withdraw this change"]
+  expect choices(tab) == [withdraw]
 }
 
 test "a band ends where a later amendment removes the driver and adds them again" {
   tab = blank_form("Maria Alvarez", "2026-10-01")
   tab.click("Remove Leo Alvarez")
-  add_driver(tab, "Leo Alvarez", "Under 25")
+  add_driver(tab, "Leo Alvarez", band: "Under 25")
   issue(tab)
   tab.type("Effective date", "2026-09-01")
   pick(tab, "Leo Alvarez", "25 to 69")

@@ -1,4 +1,7 @@
 import test_tabs { BrowserTab, css, open_blank_tab, open_tab, role }
+import ./page_steps {
+  add_driver, choose, notice_count, premium, start_over, try_to_issue, withdraw,
+}
 
 with test_tabs
 
@@ -11,7 +14,7 @@ test "each policy shows its own notices, and stays open after a reload" {
 
   // The rate goes from $1,674.60 to $2,486.40 for 195 days, and then to $1,968.00 for 133.
   expect tab.texts(css("#on-file li .number")) == ["+$433.71", "−$188.90"]
-  expect tab.texts(css("#on-file header b")) == ["$1,919.41"]
+  expect premium(tab) == ["$1,919.41"]
 }
 
 test "damaged storage is reported, and the samples are shown" {
@@ -24,9 +27,8 @@ test "damaged storage is reported, and the samples are shown" {
 const warning = "What this browser had saved can’t be read, so these are the samples."
 
 fn issue_the_trade(tab: BrowserTab) {
-  tab.click(css(".choices .phrase > span", text: "Withdraw this change"))
-  tab.click("Review the notice")
-  tab.click("Issue the notice")
+  choose(tab, withdraw)
+  try_to_issue(tab)
 }
 
 test "what can't be read is left as it is, and the warning stays" {
@@ -41,7 +43,7 @@ test "what can't be read is left as it is, and the warning stays" {
   expect tab.value("Reason") == "A new car"
   issue_the_trade(tab)
   expect tab.is_visible("Nothing was issued, because this browser couldn’t save the notice.")
-  expect tab.count(css("#on-file li")) == 3
+  expect notice_count(tab) == 3
 
   tab.click("New policy")
   for field in ["Name", "Street", "Make and model", "Plate"] { tab.type(field, "X") }
@@ -52,7 +54,7 @@ test "what can't be read is left as it is, and the warning stays" {
   // Once it can be read again, the notice is still on file.
   tab.store(:unsent, "desk", sound)
   expect not tab.is_visible(warning)
-  expect (tab.count(role(:tab)), tab.count(css("#on-file li"))) == (3, 4)
+  expect (tab.count(role(:tab)), notice_count(tab)) == (3, 4)
 }
 
 test "a tab that's already open doesn't save over what it can't read" {
@@ -65,13 +67,13 @@ test "a tab that's already open doesn't save over what it can't read" {
 
 test "nor does a tab that was frozen, and missed the write" {
   tab = open_tab("/")
-  tab.click(css(".choices .phrase > span", text: "Withdraw this change"))
+  choose(tab, withdraw)
   is_issuing = each(false, true)
   if is_issuing { tab.click("Review the notice") }
   tab.store(:unsent, "desk", "damaged", is_heard: false)
   if is_issuing { tab.click("Issue the notice") } else { tab.type("Reason", "Another car") }
   expect tab.stored(:unsent, "desk") == "damaged"
-  expect tab.is_visible(warning) and tab.count(css("#on-file li")) == 3
+  expect tab.is_visible(warning) and notice_count(tab) == 3
 }
 
 test "starting over is the way past what can't be read" {
@@ -81,12 +83,11 @@ test "starting over is the way past what can't be read" {
   tab.click("Cancel")
   expect tab.is_visible(warning) and tab.stored(:unsent, "desk") == "damaged"
 
-  tab.click("Start over")
-  tab.click("Erase")
+  start_over(tab)
   expect not tab.is_visible(warning)
   issue_the_trade(tab)
   tab.reload()
-  expect tab.count(css("#on-file li")) == 4
+  expect notice_count(tab) == 4
 }
 
 // Opens a browser in which an earlier version of the page has saved this.
@@ -107,7 +108,7 @@ fn save_with_the_trade() -> Text {
 test "an earlier version's save is moved as it is, and only once" {
   saved = save_with_the_trade()
   tab = open_after_earlier_version(saved)
-  expect tab.count(css("#on-file li")) == 4
+  expect notice_count(tab) == 4
   expect tab.stored(:unsent, "desk") == saved and tab.stored(:local, "desk") is none
 
   // A tab that still runs the earlier version may save there again.
@@ -118,10 +119,10 @@ test "an earlier version's save is moved as it is, and only once" {
 
 test "an earlier version's save isn't lost if storage is full" {
   tab = open_after_earlier_version(save_with_the_trade(), is_full: true)
-  expect tab.count(css("#on-file li")) == 4
+  expect notice_count(tab) == 4
   tab.set_storage_full(false)
   tab.reload()
-  expect tab.count(css("#on-file li")) == 4
+  expect notice_count(tab) == 4
 }
 
 test "an earlier version's save is kept even if it can't be read" {
@@ -154,9 +155,7 @@ test "a phone has room for a long name, and for the figures" {
   set_time_limit(120s)
   tab = open_tab("/")
   tab.resize(360, 740)
-  tab.click("Add a driver")
-  tab.type("Name", "Wolfeschlegelsteinhausenbergerdorff".repeat(2))
-  tab.click("Add")
+  add_driver(tab, "Wolfeschlegelsteinhausenbergerdorff".repeat(2))
   expect not tab.overflows_horizontally(css("html"))
   expect not tab.overflows_horizontally(css("#stretches .figures"))
 }

@@ -1,19 +1,12 @@
 // Each sample's call, from the form to the new premium. Maria's is the example in README.md.
-import test_tabs { BrowserTab, css, open_tab }
-import ./page_steps { choose, figures, issue, premium }
+import test_tabs { open_tab }
+import ./page_steps { choose, cover_the_rav4, figures, filled_in, issue, premium, withdraw_change }
 
 with test_tabs
 
-fn filled_in(holder: Str) -> BrowserTab {
-  tab = open_tab("/")
-  tab.click(holder)
-  tab.click("Fill in the form from this call")
-  tab
-}
-
 test "Maria's full cover moves to the car that she bought" {
   tab = open_tab("/")
-  choose(tab, "Put the Toyota RAV4 on full cover")
+  choose(tab, cover_the_rav4)
   expect figures(tab) == ["$1,723.28", "$1,892.12", "Extra premium", "$168.84"]
   issue(tab)
   expect premium(tab) == ["$1,892.12"]
@@ -22,7 +15,7 @@ test "Maria's full cover moves to the car that she bought" {
 test "Tom keeps the Mazda, and stops paying for Ada and her Yaris" {
   tab = filled_in("Tom Okafor")
   choose(tab, "Add the Mazda MX-5 for Tom Okafor")
-  tab.click(css(".clash[aria-label^='Put the Toyota Yaris'] label:last-child"))
+  withdraw_change(tab, "Put the Toyota Yaris")
   expect figures(tab) == ["$3,944.98", "$2,567.23", "Refund", "$1,377.75"]
   issue(tab)
   expect premium(tab) == ["$2,567.23"]
@@ -30,7 +23,7 @@ test "Tom keeps the Mazda, and stops paying for Ada and her Yaris" {
 
 test "Ruth's grandson is added once, and she moves on from the farm" {
   tab = filled_in("Ruth Lindqvist")
-  tab.click(css(".clash[aria-label^='Add Erik Lindqvist'] label:last-child"))
+  withdraw_change(tab, "Add Erik Lindqvist")
   choose(tab, "Move to 3 Linden Court")
   expect figures(tab) == ["$1,919.41", "$1,720.40", "Refund", "$199.01"]
   issue(tab)

@@ -1,8 +1,9 @@
 // Correcting and reversing the notices on file.
 import test_tabs { BrowserTab, css, open_tab }
 import ./page_steps {
-  adjustment, after_september, choices, choose, each_adjustment, enter, enter_the_kia, figures,
-  issue, marks, open_saved, premium, raised, spans,
+  adjustment, after_september, after_the_swap, choices, choose, clear_the_form, cover_the_rav4,
+  each_adjustment, enter, enter_the_kia, figures, issue, keep_as_written, leave, marks, open_saved,
+  premium, prompt, raised, spans, withdraw, withdraw_change,
 }
 
 with test_tabs
@@ -11,23 +12,11 @@ fn form(tab: BrowserTab) -> List<Text> {
   tab.texts(css("#change-form h3, .changes .phrase > span"))
 }
 
-fn next_step(tab: BrowserTab) -> List<Text> { tab.texts(css(".summary p")) }
-
 fn offers(tab: BrowserTab, number: Int) -> List<Text> {
   tab.texts(css("#on-file li:nth-child({number}) .actions > *"))
 }
 
-const cover_the_rav4 = "Put the Toyota RAV4 on full cover"
-const withdraw = "Withdraw this change"
 const the_swap = "Replace the Honda Civic with the Toyota RAV4"
-
-// Issues Maria's swap as notice 4, with this decision on July's full cover.
-fn after_the_swap(decision: Str) -> BrowserTab {
-  tab = open_tab("/")
-  choose(tab, decision)
-  issue(tab)
-  tab
-}
 
 // Maria's folder, as it was saved by the page that couldn't put a notice right. In the first,
 // notice 4 swaps the Civic for the RAV4 and withdraws July's full cover. In the second, notice 5
@@ -72,12 +61,11 @@ test "Correct fills the form, which says what it puts right until it's cleared" 
 
   tab.type("Reason", "Another reason isn't enough")
   expect tab.is_disabled("Review the notice")
-  expect next_step(tab) == ["Alter the date or the changes to correct this notice."]
+  expect prompt(tab) == ["Alter the date or the changes to correct this notice."]
   tab.type("Effective date", "")
   expect form(tab)[0] == "Correcting notice 2"
 
-  tab.click("Clear the form")
-  tab.click("Clear")
+  clear_the_form(tab)
   expect form(tab) == ["New amendment"]
 }
 
@@ -126,15 +114,14 @@ test "a correction has to fit its new date, and a reversal raises what relied on
   tab.type("Effective date", "2026-02-15")
   expect tab.has_text(css(".misfit"), "Ada Okafor isn’t on the policy on that day.")
   expect not tab.is_visible("Review the notice")
-  expect next_step(tab) == ["One of your changes makes no sense on this date."]
+  expect prompt(tab) == ["One of your changes makes no sense on this date."]
 
-  tab.click("Clear the form")
-  tab.click("Clear")
+  clear_the_form(tab)
   tab.click("Reverse notice 1")
   choose(tab, "Add the Mazda MX-5 for Tom Okafor")
   expect choices(tab)
     == ["Add the Mazda MX-5 for Tom Okafor", withdraw, "Put the Mazda MX-5 on full cover", withdraw]
-  tab.click(css(".clash[aria-label^='Put the Toyota Yaris'] label:last-child"))
+  withdraw_change(tab, "Put the Toyota Yaris")
   expect tab.texts(css(".kept"))
     == ["Put the Mazda MX-5 on full cover (8ZMX005 · was on collision)"]
   expect figures(tab) == ["$3,944.98", "$2,262.25", "Refund", "$1,682.73"]
@@ -264,7 +251,6 @@ test "a reversal's notice says that nothing is put in" {
 }
 
 const restore_the_cover = "Restore: Put the Honda Civic on full cover"
-const leave = "Leave it as it stands"
 const civic_covered = "Put the Honda Civic on full cover (7KLM204 · was on liability)"
 
 // The open notice's line that's marked Restored, and what's said beneath it.
@@ -284,7 +270,7 @@ test "reversing a saved notice offers the cover that it withdrew" {
   expect raised(tab)
     == ["Put the Honda Civic on full cover (7KLM204 · was on liability). {grounds}"]
   expect choices(tab) == [restore_the_cover, leave] and tab.count(css(".choices :checked")) == 0
-  expect next_step(tab) == ["A later change can be restored."]
+  expect prompt(tab) == ["A later change can be restored."]
   expect each_adjustment(tab) == ["Extra premium: $170.14", "Refund: $104.70"]
   choose(tab, restore_the_cover)
   issue(tab)
@@ -373,7 +359,7 @@ test "reversing a cover that was carried over offers the replacement as it was w
   expect choices(tab) == [
     "Restore: Replace the Ford Ranger with the Kia Niro",
     "Carry liability over to the Kia Niro",
-    "Keep the replacement as written",
+    keep_as_written,
     withdraw,
   ]
   expect each_adjustment(tab)[..3] == ["Refund: $427.74", "Refund: $427.74", "Refund: $170.51"]
@@ -439,7 +425,7 @@ test "a saved split comes back whole, though another notice has withdrawn a part
   tab = open_saved(split_and_form)
   issue(tab)
   tab.click("Reverse notice 5")
-  tab.click(css(".clash[aria-label^='Put the Kia Niro on collision'] label:last-child"))
+  withdraw_change(tab, "Put the Kia Niro on collision")
   expect choices(tab)[choices(tab).size - 2..] == [restore_september, leave]
   choose(tab, restore_september)
   issue(tab)
@@ -539,7 +525,7 @@ test "it warns of a change that comes back whole too, though nothing was backdat
 
 test "a saved form has the warning, and keeps its decision" {
   tab = open_saved(restored_and_form)
-  expect warnings(tab) == [cover_would_end] and next_step(tab) == ["Ready to issue."]
+  expect warnings(tab) == [cover_would_end] and prompt(tab) == ["Ready to issue."]
 }
 
 test "a phone has room for the list on file, with all that it says of a correction" {

@@ -1,10 +1,11 @@
 // How long a decision lasts while the form changes.
 import test_tabs { BrowserTab, css, open_tab }
-import ./page_steps { adjustment, badges, blank_form, choose, enter, enter_the_kia, open_saved }
+import ./page_steps {
+  adjustment, badges, blank_form, choose, cover_the_rav4, enter, enter_the_kia, open_saved,
+  withdraw,
+}
 
 with test_tabs
-
-const withdraw = "Withdraw this change"
 
 fn is_asked_again(tab: BrowserTab) -> Bool {
   badges(tab) == ["Needs a decision", "No conflict"] and tab.count(css(".choices :checked")) == 0
@@ -20,7 +21,7 @@ test "a withdrawn cover is asked about again once there's a new vehicle to move 
   tab.reload()
   expect is_asked_again(tab)
 
-  choose(tab, "Put the Toyota RAV4 on full cover")
+  choose(tab, cover_the_rav4)
   expect adjustment(tab) == "Extra premium: $168.84"
   choose(tab, withdraw)
   expect adjustment(tab) == "Refund: $170.14" and badges(tab) == ["Settled", "No conflict"]

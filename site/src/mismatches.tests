@@ -2,12 +2,11 @@
 import test_tabs { BrowserTab, css }
 import ./page_steps {
   add_driver, adjustment, after_september, blank_form, choices, choose, enter, issue, open_saved,
-  premium, raised,
+  premium, raised, withdraw,
 }
 
 with test_tabs
 
-const withdraw = "Withdraw this change"
 const august = "Add the Mazda MX-5 for Ada Okafor (8ZMX005 · Sports car · Collision · Ada Okafor)."
 const mazda_listed = "A vehicle with the plate 8ZMX005 is already on the policy."
 
@@ -46,10 +45,10 @@ test "it names no difference if there's none" {
 
 test "a driver's later addition names both bands" {
   tab = blank_form("Maria Alvarez", "2026-10-01")
-  add_driver(tab, "Nina Alvarez", "25 to 69")
+  add_driver(tab, "Nina Alvarez", band: "25 to 69")
   issue(tab)
   tab.type("Effective date", "2026-06-01")
-  add_driver(tab, "Nina Alvarez", "Under 25")
+  add_driver(tab, "Nina Alvarez", band: "Under 25")
   why = "Nina Alvarez is already on the policy. This change adds them in the 25 to 69 age band, but they’re on the policy in the under 25 band and will go on being charged in that one."
   expect raised(tab) == ["Add Nina Alvarez as a driver (25 to 69). {why}"]
   expect choices(tab) == [withdraw]

@@ -1,7 +1,8 @@
 // One driver, whose name has been typed in two ways.
-import test_tabs { css }
+import test_tabs
 import ./page_steps {
-  add_driver, adjustment, blank_form, choices, choose, issue, marks, open_saved, premium, raised,
+  add_driver, adjustment, blank_form, changes, choices, choose, issue, leave, marks, open_saved,
+  premium, raised, withdraw,
 }
 
 with test_tabs
@@ -9,17 +10,17 @@ with test_tabs
 test "a withdrawn addition isn't offered back while its driver is there, however they were typed" {
   set_time_limit(120s)
   tab = blank_form("Maria Alvarez", "2026-06-01")
-  add_driver(tab, "Leo Alvarez", "Under 25")
-  choose(tab, "Withdraw this change")
+  add_driver(tab, "Leo Alvarez", band: "Under 25")
+  choose(tab, withdraw)
   issue(tab)
   tab.click("Correct notice 4")
   tab.click("Take back: Add Leo Alvarez as a driver")
-  add_driver(tab, "Nina Alvarez", "Under 25")
-  choose(tab, "Leave it as it stands")
+  add_driver(tab, "Nina Alvarez", band: "Under 25")
+  choose(tab, leave)
   issue(tab)
   tab.type("Effective date", "2026-06-10")
-  add_driver(tab, "leo alvarez", "Under 25")
-  expect tab.texts(css(".changes .phrase > span")) == ["Add Leo Alvarez as a driver"]
+  add_driver(tab, "leo alvarez", band: "Under 25")
+  expect changes(tab) == ["Add Leo Alvarez as a driver"]
   issue(tab)
   expect premium(tab) == ["$1,846.07"]
 
@@ -49,5 +50,5 @@ test "a saved notice that listed him twice still stands, until the second additi
   tab.type("Effective date", "2026-07-01")
   expect raised(tab)
     == ["Add Leo Alvarez as a driver (Under 25). Leo Alvarez is already on the policy."]
-  expect choices(tab) == ["Withdraw this change"]
+  expect choices(tab) == [withdraw]
 }

@@ -1,16 +1,11 @@
 // A plate that moves from one vehicle to another, from the form through to the notice.
 import test_tabs { BrowserTab, css, open_blank_tab, open_tab, role }
-import ./page_steps { choices, choose, enter, figures, issue, open_saved, raised, spans }
+import ./page_steps {
+  badges, blank_form, choices, choose, cover_the_rav4, enter, figures, issue, marks, open_saved,
+  premium, raised, spans, withdraw, withdraw_change,
+}
 
 with test_tabs
-
-fn maria_on_may_12() -> BrowserTab {
-  tab = open_tab("/")
-  tab.click("Clear the form")
-  tab.click("Clear")
-  tab.type("Effective date", "2026-05-12")
-  tab
-}
 
 // Tom's Yaris is removed from November 1, and then the form is opened on June 20.
 fn tom_on_june_20() -> BrowserTab {
@@ -35,29 +30,25 @@ const yaris_has_gone: List<Text> = [
 fn settle_the_rav4(tab: BrowserTab) {
   expect raised(tab) == [civic_has_gone]
   expect not tab.is_visible("Review the notice")
-  expect choices(tab).sorted() == [
-    "Put the Ford Ranger on full cover",
-    "Put the Toyota RAV4 on full cover",
-    "Withdraw this change",
-  ]
+  expect choices(tab).sorted() == ["Put the Ford Ranger on full cover", cover_the_rav4, withdraw]
 
-  choose(tab, "Withdraw this change")
+  choose(tab, withdraw)
   expect figures(tab) == ["$1,723.28", "$1,553.14", "Refund", "$170.14"]
-  choose(tab, "Put the Toyota RAV4 on full cover")
+  choose(tab, cover_the_rav4)
   expect figures(tab) == ["$1,723.28", "$1,892.12", "Extra premium", "$168.84"]
   expect tab.is_visible("Review the notice")
 
   issue(tab)
   tab.reload()
   tab.click("Read notice 4")
-  expect tab.texts(css(".later .badge")) == ["Kept", "Rewritten", "Kept"]
+  expect marks(tab) == ["Kept", "Rewritten", "Kept"]
   expect tab.texts(css(".why")) == [
     "The Honda Civic with the plate 7KLM204 isn’t on the policy on that day. Instead: Put the Toyota RAV4 on full cover (7KLM204 · was on liability).",
   ]
 }
 
 test "a car that's added with a removed car's plate doesn't get that car's later cover" {
-  tab = maria_on_may_12()
+  tab = blank_form("Maria Alvarez", "2026-05-12")
   tab.click("Remove 7KLM204")
   tab.click("Add a vehicle")
   enter(tab, "Toyota RAV4", "7KLM204", "SUV", "Maria Alvarez")
@@ -73,11 +64,11 @@ test "a car that's added with a removed car's plate isn't removed later in its p
 }
 
 test "a car that's removed and added again is the same car, however it's spelled" {
-  tab = maria_on_may_12()
+  tab = blank_form("Maria Alvarez", "2026-05-12")
   tab.click("Remove 7KLM204")
   tab.click("Add a vehicle")
   enter(tab, "HONDA CIVIC", "7KLM204", "Sedan", "Maria Alvarez")
-  expect tab.texts(css("#later .badge")) == ["No conflict", "No conflict"]
+  expect badges(tab) == ["No conflict", "No conflict"]
   expect figures(tab) == ["$1,723.28", "$1,723.28", "Nothing to pay", "$0.00"]
   expect spans(tab, "Honda Civic")
     == ["Jan 1 – Jul 14: Liability · Maria Alvarez", "Jul 15 – Dec 31: Full cover · Maria Alvarez"]
@@ -85,7 +76,7 @@ test "a car that's removed and added again is the same car, however it's spelled
 }
 
 test "a replacement can keep the plate, and the old car's later cover is raised" {
-  tab = maria_on_may_12()
+  tab = blank_form("Maria Alvarez", "2026-05-12")
   tab.click("Replace 7KLM204")
   enter(tab, "Toyota RAV4", "7klm-204", "SUV", "Maria Alvarez")
   expect tab.texts(css(".vehicle .phrase > span")) == ["Toyota RAV4", "Ford Ranger"]
@@ -99,7 +90,7 @@ test "a replacement can keep the plate, and the old car's later cover is raised"
 }
 
 test "a replacement can't have another car's plate, or be the car that it replaces" {
-  tab = maria_on_may_12()
+  tab = blank_form("Maria Alvarez", "2026-05-12")
   tab.click("Replace 7KLM204")
   enter(tab, "Toyota RAV4", "4PRT918", "SUV", "Maria Alvarez")
   expect tab.texts(role(:alert)) == ["A vehicle with the plate 4PRT918 is already on the policy."]
@@ -131,7 +122,7 @@ test "a policy's only car can be replaced by one with its plate" {
   ]
   choose(tab, "Make Erik Lindqvist the Kia Niro’s main driver")
   expect figures(tab) == ["$1,919.41", "$2,252.39", "Extra premium", "$332.98"]
-  choose(tab, "Withdraw this change")
+  choose(tab, withdraw)
   expect figures(tab) == ["$1,919.41", "$1,901.61", "Refund", "$17.80"]
 }
 
@@ -149,7 +140,7 @@ test "each later change to a replaced car needs a decision of its own" {
   choose(tab, "Remove the Honda Fit")
   expect figures(tab) == ["$3,567.50", "$3,567.50", "Nothing to pay", "$0.00"]
   for change in ["Put the Toyota Yaris on full cover", "Remove the Toyota Yaris"] {
-    tab.click(css(".clash[aria-label^='{change}'] label:last-child"))
+    withdraw_change(tab, change)
   }
 
   expect figures(tab) == ["$3,567.50", "$3,727.98", "Extra premium", "$160.48"]
@@ -165,12 +156,12 @@ test "a notice that let a new car inherit a change still stands, and can be amen
   tab.visit("/")
   expect tab.count(role(:alert)) == 0
   expect tab.texts(css("#on-file li .number")) == ["+$587.83", "+$307.40", "+$188.05", "+$168.84"]
-  expect tab.texts(css("#on-file header b")) == ["$1,892.12"]
+  expect premium(tab) == ["$1,892.12"]
   tab.click("Read notice 4")
   expect tab.is_visible("Extra premium: $168.84")
   expect tab.texts(css(".later .change"))[1]
     == "Put the Honda Civic on full cover (7KLM204 · was on liability)"
-  expect tab.texts(css(".later .badge")) == ["Kept", "Kept", "Kept"]
+  expect marks(tab) == ["Kept", "Kept", "Kept"]
   tab.click("Close")
 
   tab.type("Effective date", "2026-07-14")
@@ -183,7 +174,7 @@ test "a notice that let a new car inherit a change still stands, and can be amen
   tab.type("Cover of 7KLM204", "Liability")
   issue(tab)
   tab.reload()
-  expect tab.texts(css("#on-file header b")) == ["$1,553.14"]
+  expect premium(tab) == ["$1,553.14"]
 }
 
 test "such a notice can be reversed too" {

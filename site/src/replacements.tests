@@ -1,8 +1,9 @@
 // Amendments that are backdated to before September's replacement of Maria's Ranger with a Kia.
 import test_tabs { BrowserTab, css }
 import ./page_steps {
-  adjustment, after_september, badges, blank_form, choices, choose, each_adjustment, enter_the_kia,
-  figures, issue, marks, open_saved, premium, raised, spans,
+  add_driver, adjustment, after_september, badges, blank_form, changes, choices, choose,
+  clear_the_form, each_adjustment, enter_the_kia, figures, issue, keep_as_written, marks,
+  notice_count, open_saved, premium, raised, spans, withdraw,
 }
 
 with test_tabs
@@ -15,8 +16,6 @@ fn ranger_on_full_cover() -> BrowserTab {
 }
 
 const carry_full_cover = "Carry full cover over to the Kia Niro"
-const keep_as_written = "Keep the replacement as written"
-const withdraw = "Withdraw this change"
 
 const cover_differs = "By then the Ford Ranger with the plate 4PRT918 is on full cover, but as written the Kia Niro with the plate 5KIA300 is on liability."
 
@@ -75,14 +74,10 @@ test "a replacement that's confirmed is only raised again by another difference"
   tab.click("Close")
 
   tab.type("Effective date", "2026-04-01")
-  tab.click("Add a driver")
-  tab.type("Name", "Rosa Alvarez")
-  tab.type("Age", "70 or over")
-  tab.click("Add")
+  add_driver(tab, "Rosa Alvarez", band: "70 or over")
   expect raised(tab).is_empty() and adjustment(tab) == "Extra premium: $45.21"
 
-  tab.click("Clear the form")
-  tab.click("Clear")
+  clear_the_form(tab)
   tab.type("Effective date", "2026-06-01")
   tab.type("Cover of 4PRT918", "Collision")
   choose(tab, "Carry collision over to the Kia Niro")
@@ -216,7 +211,7 @@ const one_part_issued: [u8] = embed "golden/one_part_issued.json"
 
 test "a saved notice that let a backdated cover end unseen still stands" {
   tab = open_saved(cover_ended_issued)
-  expect tab.count(css("#on-file li")) == 5 and premium(tab) == ["$1,919.86"]
+  expect notice_count(tab) == 5 and premium(tab) == ["$1,919.86"]
   tab.type("Effective date", "2026-09-01")
   expect tab.value("Cover of 5KIA300") == "liability"
   tab.click("Read notice 5")
@@ -226,7 +221,7 @@ test "a saved notice that let a backdated cover end unseen still stands" {
 
 test "a saved notice that made only one part of a replacement still stands" {
   tab = open_saved(one_part_issued)
-  expect tab.count(css("#on-file li")) == 5 and premium(tab) == ["$2,533.99"]
+  expect notice_count(tab) == 5 and premium(tab) == ["$2,533.99"]
   tab.type("Effective date", "2026-09-01")
   expect tab.texts(css(".vehicle .phrase > span")) == ["Honda Civic", "Ford Ranger", "Kia Niro"]
   expect tab.value("Cover of 5KIA300") == "full"
@@ -239,7 +234,7 @@ test "a saved notice that made only one part of a replacement still stands" {
 test "a saved form that backdates a cover still has its change, and now needs a decision" {
   tab = open_saved(cover_ended_form)
   expect premium(tab) == ["$1,749.35"] and tab.value("Effective date") == "2026-05-12"
-  expect tab.texts(css(".changes .phrase > span")) == ["Put the Ford Ranger on full cover"]
+  expect changes(tab) == ["Put the Ford Ranger on full cover"]
   expect not tab.is_visible("Review the notice")
   choose(tab, keep_as_written)
   expect adjustment(tab) == "Extra premium: $170.51"

@@ -1,8 +1,8 @@
 // A later amendment removes what's now the only vehicle, and goes on to add another.
 import test_tabs { BrowserTab, css }
 import ./page_steps {
-  adjustment, blank_form, choices, choose, enter, enter_the_kia, issue, marks, open_saved, premium,
-  raised, spans,
+  adjustment, blank_form, choices, choose, enter, enter_the_kia, issue, leave, marks, open_saved,
+  premium, raised, spans, withdraw, withdraw_change,
 }
 
 with test_tabs
@@ -80,10 +80,6 @@ test "it's kept though the plate, or the car itself, is the same" {
 const for_maria = "Add the Kia Niro for Maria Alvarez"
 const civic_goes = "Remove the Honda Civic (7KLM204)"
 
-fn withdraw(tab: BrowserTab, title: Str) {
-  tab.click(css(".clash[aria-label^='{title}'] label:last-child"))
-}
-
 test "if the addition is raised, the removal waits for that decision" {
   set_time_limit(120s)
   tab = after_the_sale(each(kia, kia_with_the_plate), driver: "Daniel Alvarez")
@@ -99,13 +95,13 @@ test "if the addition is raised, the removal waits for that decision" {
   for _ in 0..2 {
     choose(tab, for_maria)
     expect tab.texts(css(".kept")).has(civic_goes) and adjustment(tab) == "Refund: $494.79"
-    withdraw(tab, "Add the Kia")
+    withdraw_change(tab, "Add the Kia")
     expect raised(tab).size == 2
       and raised(tab)[0].ends_with("the only vehicle left on the policy.")
   }
 
   expect tab.is_visible("Settle 1 conflict")
-  withdraw(tab, "Remove the Honda")
+  withdraw_change(tab, "Remove the Honda")
   expect adjustment(tab) == "Refund: $347.05"
   issue(tab)
   tab.reload()
@@ -138,7 +134,7 @@ test "a new amendment can sell the only vehicle too" {
   expect raised(tab).size == 1 and raised(tab)[0].starts_with("Put the Honda Civic on full cover")
   choose(tab, "Put the Kia Niro on full cover")
   expect adjustment(tab) == "Extra premium: $207.20"
-  choose(tab, "Withdraw this change")
+  choose(tab, withdraw)
   expect adjustment(tab) == "Refund: $131.78"
 }
 
@@ -157,7 +153,7 @@ test "a replacement that follows the removal can only add its vehicle, and is re
 
   remove_the_ranger(tab)
   expect tab.is_visible("{civic_goes}, which waits for the decision below")
-  expect choices(tab) == ["Add the Kia Niro for Daniel Alvarez", "Withdraw this change"]
+  expect choices(tab) == ["Add the Kia Niro for Daniel Alvarez", withdraw]
   choose(tab, "Add the Kia Niro for Daniel Alvarez")
   expect tab.texts(css(".kept")).has(civic_goes) and adjustment(tab) == "Refund: $175.87"
   issue(tab)
@@ -187,7 +183,7 @@ test "a saved notice that withdrew it stands, and correcting that offers it back
   // The Ranger's extra day costs $1.86.
   tab.click("Correct notice 5")
   tab.type("Effective date", "2026-06-02")
-  expect choices(tab) == ["Restore: Remove the Honda Civic", "Leave it as it stands"]
+  expect choices(tab) == ["Restore: Remove the Honda Civic", leave]
   choose(tab, "Restore: Remove the Honda Civic")
   issue(tab)
   expect premium(tab) == ["$1,106.05"]

@@ -1,47 +1,40 @@
 // An issued notice stays on file, whatever other tabs do.
 import test_tabs { BrowserTab, css, open_blank_tab, open_tab }
-import ./page_steps { choose, issue, premium }
+import ./page_steps {
+  add_driver, choose, issue, notice_count, premium, start_over, try_to_issue, withdraw,
+}
 
 with test_tabs
 
 const earlier_save: [u8] = embed "golden/cover_ended_issued.json"
-
-fn notices(tab: BrowserTab) -> Int { tab.count(css("#on-file li")) }
-
-fn start_over(tab: BrowserTab) {
-  tab.click("Start over")
-  tab.click("Erase")
-}
 
 test "a notice outlasts a second tab, once a save that was too large to move has been erased" {
   set_time_limit(120s)
   first = open_blank_tab()
   first.store(:local, "desk", earlier_save.utf8_lossy() + " ".repeat(3_000_000))
   first.visit("/")
-  expect notices(first) == 5 and first.stored(:unsent, "desk") is none
+  expect notice_count(first) == 5 and first.stored(:unsent, "desk") is none
 
   start_over(first)
   second = open_tab("/")
-  choose(first, "Withdraw this change")
+  choose(first, withdraw)
   issue(first)
   for tab in [first, second] {
     tab.reload()
-    expect notices(tab) == 4 and premium(tab) == ["$1,553.14"]
+    expect notice_count(tab) == 4 and premium(tab) == ["$1,553.14"]
   }
 }
 
 type Earlier = nothing | moved | stuck
 type Step = type_in | start_over | issue | issue_when_full
 
-// Tries to issue a notice with this reason, and returns whether it was stamped Issued.
-fn try_to_issue(tab: BrowserTab, reason: Str) -> Bool {
+// Tries to issue a notice that has this reason, and adds a driver by that name. Returns whether it
+// was stamped Issued.
+fn issue_new_driver(tab: BrowserTab, reason: Str) -> Bool {
   tab.type("Effective date", "2026-12-01")
   tab.type("Reason", reason)
-  tab.click("Add a driver")
-  tab.type("Name", reason)
-  tab.click("Add")
-  tab.click("Review the notice")
-  tab.click("Issue the notice")
+  add_driver(tab, reason)
+  try_to_issue(tab)
   if tab.count(css(".stamp.issued")) == 0 { return false }
   tab.click("Close")
   true
@@ -57,7 +50,7 @@ fn take_step(tab: BrowserTab, step: Step, reason: Text, edit stamped: List<Text>
     }
     :issue | :issue_when_full => {
       tab.set_storage_full(step == :issue_when_full)
-      is_stamped = try_to_issue(tab, reason)
+      is_stamped = issue_new_driver(tab, reason)
       tab.set_storage_full(false)
       expect is_stamped == (step == :issue)
       if is_stamped { stamped.push(reason) }
@@ -81,7 +74,7 @@ test "whatever two tabs do, each notice that was stamped Issued since Start over
 
   // A tab that couldn't save won't save over what another has saved since, until it's reloaded.
   is_behind = before == :issue_when_full and meanwhile != :issue_when_full
-  if try_to_issue(first, "After") { stamped.push("After") } else { expect is_behind }
+  if issue_new_driver(first, "After") { stamped.push("After") } else { expect is_behind }
   for tab in [first, second] {
     tab.reload()
     expect stamped.filter(reason => not tab.has_text(css("#on-file"), reason)) == []
@@ -99,9 +92,9 @@ test "a tab follows a save that another has moved, even if it was frozen and mis
   is_heard = each(true, false)
   tab.store(:unsent, "desk", saved, is_heard: is_heard)
   tab.store(:local, "desk", none, is_heard: is_heard)
-  expect notices(tab) == 5 and try_to_issue(tab, "Nina")
+  expect notice_count(tab) == 5 and issue_new_driver(tab, "Nina")
   tab.reload()
-  expect notices(tab) == 6 and tab.stored(:local, "desk") is none
+  expect notice_count(tab) == 6 and tab.stored(:local, "desk") is none
 }
 
 test "Start over also erases what an earlier version saved after the move" {
@@ -110,5 +103,5 @@ test "Start over also erases what an earlier version saved after the move" {
   tab.store(:local, "desk", earlier_save.utf8_lossy())
   start_over(tab)
   tab.reload()
-  expect notices(tab) == 3
+  expect notice_count(tab) == 3
 }

@@ -1,4 +1,5 @@
 import test_tabs { css, open_tab, role }
+import ../page_steps { changes, clear_the_form, filled_in }
 
 with test_tabs
 
@@ -11,8 +12,7 @@ test "the form is filled in from the call, and is still there after a reload" {
   tab.reload()
   expect (tab.value("Effective date"), tab.value("Reported on")) == ("2026-06-20", "2026-11-18")
   expect tab.value("Reason") == "Ada has left "
-  expect tab.texts(css(".changes .phrase > span"))
-    == ["Remove the Toyota Yaris", "Remove Ada Okafor as a driver"]
+  expect changes(tab) == ["Remove the Toyota Yaris", "Remove Ada Okafor as a driver"]
 }
 
 test "a date outside the policy's year is refused, and the changes wait" {
@@ -35,21 +35,17 @@ test "the slider and the date field follow each other" {
 }
 
 test "a change that makes no sense on the new date says so, and can be taken back" {
-  tab = open_tab("/")
-  tab.click("Ruth Lindqvist")
-  tab.click("Fill in the form from this call")
+  tab = filled_in("Ruth Lindqvist")
   tab.type("Effective date", "2026-09-01")
   expect tab.texts(role(:alert))
     == ["Erik Lindqvist is already on the policy. Change the date, or take this back."]
   tab.click("Take back: Add Erik Lindqvist as a driver")
-  expect tab.texts(css(".changes .phrase > span")) == ["Move to Birch Hill Farm"]
+  expect changes(tab) == ["Move to Birch Hill Farm"]
   expect tab.count(role(:alert)) == 0
 }
 
 test "a double click takes back one change, and not the next as well" {
-  tab = open_tab("/")
-  tab.click("Tom Okafor")
-  tab.click("Fill in the form from this call")
+  tab = filled_in("Tom Okafor")
   tab.double_click("Take back: Remove the Toyota Yaris")
   expect tab.count(css(".changes li")) == 1
 }
@@ -59,7 +55,6 @@ test "clearing the form asks first" {
   tab.click("Clear the form")
   tab.click("Cancel")
   expect tab.value("Effective date") == "2026-05-12"
-  tab.click("Clear the form")
-  tab.click("Clear")
+  clear_the_form(tab)
   expect (tab.value("Effective date"), tab.count(css(".changes li"))) == ("", 0)
 }

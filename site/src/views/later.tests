@@ -1,9 +1,10 @@
-import test_tabs { BrowserTab, css, open_tab }
+import test_tabs { css, open_tab }
+import ../page_steps {
+  add_driver, badges, choices, choose, cover_the_rav4, filled_in, issue, notice_count, raised,
+  withdraw, without_the_swap,
+}
 
 with test_tabs
-
-fn badges(tab: BrowserTab) -> List<Text> { tab.texts(css("#later .badge")) }
-fn choose(tab: BrowserTab, title: Str) { tab.click(css(".choices .phrase > span", text: title)) }
 
 test "July's upgrade of the Civic is raised, and the other later changes are kept" {
   tab = open_tab("/")
@@ -14,16 +15,12 @@ test "July's upgrade of the Civic is raised, and the other later changes are kep
     "Add Leo Alvarez as a driver (Under 25)",
     "Move to 220 Harbor Street (City · from 14 Alder Lane)",
   ]
-  expect tab.texts(css(".clash p")) == [
+  expect raised(tab) == [
     "Put the Honda Civic on full cover (7KLM204 · was on liability). The Honda Civic with the plate 7KLM204 isn’t on the policy on that day.",
   ]
-  expect tab.texts(css(".choices .phrase > span")) == [
-    "Put the Toyota RAV4 on full cover",
-    "Put the Ford Ranger on full cover",
-    "Withdraw this change",
-  ]
+  expect choices(tab) == [cover_the_rav4, "Put the Ford Ranger on full cover", withdraw]
 
-  choose(tab, "Put the Toyota RAV4 on full cover")
+  choose(tab, cover_the_rav4)
   expect badges(tab) == ["Settled", "No conflict"]
   expect tab.texts(css(".span.added"))
     == ["Liability · Maria Alvarez", "Full cover · Maria Alvarez"]
@@ -31,7 +28,7 @@ test "July's upgrade of the Civic is raised, and the other later changes are kep
 
 test "a decision is asked for again once it no longer fits" {
   tab = open_tab("/")
-  choose(tab, "Put the Toyota RAV4 on full cover")
+  choose(tab, cover_the_rav4)
   tab.type("Cover of 9TRV551", "Collision")
   expect badges(tab) == ["Needs a decision", "No conflict"]
   expect tab.count(css(".choices :checked")) == 0
@@ -39,7 +36,7 @@ test "a decision is asked for again once it no longer fits" {
 
 test "a change that was to be withdrawn is kept if its conflict goes away" {
   tab = open_tab("/")
-  choose(tab, "Withdraw this change")
+  choose(tab, withdraw)
   tab.click("Take back: Replace the Honda Civic with the Toyota RAV4")
   expect badges(tab) == ["No conflict", "No conflict"]
   expect tab.texts(css(".kept"))
@@ -47,9 +44,7 @@ test "a change that was to be withdrawn is kept if its conflict goes away" {
 }
 
 test "settling one conflict can clear another that followed from it" {
-  tab = open_tab("/")
-  tab.click("Tom Okafor")
-  tab.click("Fill in the form from this call")
+  tab = filled_in("Tom Okafor")
   expect tab.count(css(".clash.open")) == 3
   choose(tab, "Add the Mazda MX-5 for Tom Okafor")
   expect tab.count(css(".clash.open")) == 1
@@ -65,14 +60,13 @@ test "a date after the last amendment has nothing to replay" {
 }
 
 test "a driver's removal is raised if it would hand over a vehicle that it wasn't written for" {
-  tab = open_tab("/")
-  tab.click("Take back: Replace the Honda Civic with the Toyota RAV4")
+  tab = without_the_swap()
   tab.type("Effective date", "2026-09-01")
   tab.click("Remove Daniel Alvarez")
   expect tab.is_visible("Someone has to take over the Ford Ranger.")
   tab.type("New main driver", "Leo Alvarez")
   tab.click(css("dialog .primary"))
-  for button in ["Review the notice", "Issue the notice", "Close"] { tab.click(button) }
+  issue(tab)
 
   tab.type("Effective date", "2026-05-12")
   tab.type("Main driver of 7KLM204", "Daniel Alvarez")
@@ -90,24 +84,21 @@ test "a driver's removal is raised if it would hand over a vehicle that it wasn'
 }
 
 test "a conflict and the notice say which of two Civics a later change was for" {
-  tab = open_tab("/")
-  tab.click("Take back: Replace the Honda Civic with the Toyota RAV4")
+  tab = without_the_swap()
   tab.click("Replace 7KLM204")
   tab.type("Make and model", "Honda Civic")
   tab.type("Plate", "5NEW123")
   tab.click(css("dialog .primary"))
   expect tab.has_text(css(".clash p"), "The Honda Civic with the plate 7KLM204 isn’t on the policy")
 
-  choose(tab, "Withdraw this change")
+  choose(tab, withdraw)
   tab.click("Review the notice")
   expect tab.has_text(css(".letter .later"), "Put the Honda Civic on full cover (7KLM204")
 }
 
 test "a conflict shows the age that withdrawing a later change would lose" {
   tab = open_tab("/")
-  tab.click("Add a driver")
-  tab.type("Name", "Leo Alvarez")
-  tab.click("Add")
+  add_driver(tab, "Leo Alvarez")
   expect tab.has_text(css(".clash p"), "Add Leo Alvarez as a driver (Under 25)")
 }
 
@@ -118,7 +109,7 @@ test "each later change says all that its own notice did, on the form and on the
   if tab.value("Effective date") == "" { tab.click("Fill in the form from this call") }
 
   // Each sample's call goes before its last two notices.
-  last = tab.count(css("#on-file li"))
+  last = notice_count(tab)
   var wanted = List<Text>()
   for number in last - 1..=last {
     tab.click("Read notice {number}")
@@ -128,8 +119,8 @@ test "each later change says all that its own notice did, on the form and on the
 
   on_the_form = tab.texts(css(".kept, .clash p")).join(" ")
   for position in 0..5 {
-    withdraw = css("#conflict-{position} label:last-child")
-    if tab.count(withdraw) > 0 { tab.click(withdraw) }
+    last_choice = css("#conflict-{position} label:last-child")
+    if tab.count(last_choice) > 0 { tab.click(last_choice) }
   }
 
   tab.click("Review the notice")

@@ -1,4 +1,5 @@
 import test_tabs { css, open_tab, role }
+import ../page_steps { issue, start_over }
 
 test "a new policy is opened once it's complete, and can be amended" with test_tabs {
   set_time_limit(120s)
@@ -21,15 +22,12 @@ test "a new policy is opened once it's complete, and can be amended" with test_t
   tab.type("Effective date", "2028-07-02")
   tab.type("Cover of NH5", "Full cover")
   expect tab.texts(css(".summary dd")) == ["$640.00", "$880.00", "$240.00"]
-  tab.click("Review the notice")
-  tab.click("Issue the notice")
-  tab.click("Close")
+  issue(tab)
   expect tab.has_text(css("#on-file li"), "Put the Skoda Octavia on full cover")
 
   tab.click("Start over")
   tab.click("Cancel")
   expect tab.count(role(:tab)) == 4
-  tab.click("Start over")
-  tab.click("Erase")
+  start_over(tab)
   expect tab.texts(role(:tab)) == ["Maria Alvarez", "Tom Okafor", "Ruth Lindqvist"]
 }

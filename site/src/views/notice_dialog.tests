@@ -1,14 +1,15 @@
 import test_tabs { BrowserTab, css, open_tab }
+import ../page_steps {
+  choose, cover_the_rav4, marks, notice_count, premium, try_to_issue, withdraw,
+}
 import ../printer { Printer }
 
 with test_tabs
 
-fn choose(tab: BrowserTab, title: Str) { tab.click(css(".choices .phrase > span", text: title)) }
-
 fn reviewing_the_trade() -> BrowserTab {
   tab = open_tab("/")
   tab.type("Reported on", "2026-09-15")
-  choose(tab, "Put the Toyota RAV4 on full cover")
+  choose(tab, cover_the_rav4)
   tab.click("Review the notice")
   tab
 }
@@ -27,7 +28,7 @@ test "the notice has the extra premium, and says what became of each later chang
     "Put the Honda Civic on full cover (7KLM204 · was on liability)",
     "Move to 220 Harbor Street (City · from 14 Alder Lane)",
   ]
-  expect tab.texts(css(".later .badge")) == ["Kept", "Rewritten", "Kept"]
+  expect marks(tab) == ["Kept", "Rewritten", "Kept"]
   expect tab.texts(css(".why")) == [
     "The Honda Civic with the plate 7KLM204 isn’t on the policy on that day. Instead: Put the Toyota RAV4 on full cover (9TRV551 · was on liability).",
   ]
@@ -38,7 +39,7 @@ test "the notice has the extra premium, and says what became of each later chang
   ]
 
   tab.click("Back to the form")
-  expect tab.count(css("#on-file li")) == 3
+  expect notice_count(tab) == 3
 }
 
 test "a notice is issued once, even by a double click, and can be read after a reload" {
@@ -47,7 +48,7 @@ test "a notice is issued once, even by a double click, and can be read after a r
   expect tab.texts(css(".stamp")) == ["Issued"]
   tab.reload()
   expect tab.texts(css("#on-file li .number")) == ["+$587.83", "+$307.40", "+$188.05", "+$168.84"]
-  expect tab.texts(css("#on-file header b")) == ["$1,892.12"]
+  expect premium(tab) == ["$1,892.12"]
   expect tab.value("Effective date") == "" and tab.is_disabled("Review the notice")
 
   // July's notice is a record of what was sent then, so it stays as it was.
@@ -57,9 +58,9 @@ test "a notice is issued once, even by a double click, and can be read after a r
 
 test "a withdrawn change is on the notice, and stays withdrawn in the next replay" {
   tab = open_tab("/")
-  choose(tab, "Withdraw this change")
+  choose(tab, withdraw)
   tab.click("Review the notice")
-  expect tab.texts(css(".later .badge")) == ["Kept", "Withdrawn", "Kept"]
+  expect marks(tab) == ["Kept", "Withdrawn", "Kept"]
   expect tab.is_visible("Refund: $170.14")
   tab.click("Issue the notice")
   tab.click("Close")
@@ -77,7 +78,7 @@ test "two tabs can't both issue the same amendment" {
   first.click("Issue the notice")
   second.click("Issue the notice")
   expect second.is_visible("Nothing was issued, because the form was changed in another tab.")
-  expect (first.count(css("#on-file li")), second.count(css("#on-file li"))) == (4, 4)
+  expect (notice_count(first), notice_count(second)) == (4, 4)
 }
 
 test "what's issued is what was read, even if another tab has changed the form" {
@@ -85,7 +86,7 @@ test "what's issued is what was read, even if another tab has changed the form" 
   open_tab("/").type("Effective date", "2026-05-01")
   first.click("Issue the notice")
   expect first.is_visible("Nothing was issued, because the form was changed in another tab.")
-  expect first.count(css("#on-file li")) == 3
+  expect notice_count(first) == 3
 }
 
 const not_saved = "Nothing was issued, because this browser couldn’t save the notice."
@@ -96,16 +97,15 @@ test "a notice that can't be saved isn't issued, until there's room for it" {
   tab.set_storage_full(true)
   tab.click("Issue the notice")
   expect tab.is_visible(not_saved)
-  expect not tab.is_visible("Print") and tab.count(css("#on-file li")) == 3
+  expect not tab.is_visible("Print") and notice_count(tab) == 3
   expect tab.stored(:unsent, "desk") == saved
 
   // The form is as it was, with its decision.
   tab.set_storage_full(false)
-  tab.click("Review the notice")
-  tab.click("Issue the notice")
+  try_to_issue(tab)
   expect tab.is_visible("Print") and tab.is_visible("Extra premium: $168.84")
   tab.reload()
-  expect tab.count(css("#on-file li")) == 4
+  expect notice_count(tab) == 4
 }
 
 test "a notice that was refused isn't saved along with a later change" {
@@ -115,7 +115,7 @@ test "a notice that was refused isn't saved along with a later change" {
   tab.set_storage_full(false)
   tab.type("Reason", "Try again tomorrow")
   tab.reload()
-  expect (tab.value("Reason"), tab.count(css("#on-file li"))) == ("Try again tomorrow", 3)
+  expect (tab.value("Reason"), notice_count(tab)) == ("Try again tomorrow", 3)
 }
 
 test "a tab that has fallen behind with its saves doesn't issue over another tab's notice" {
@@ -126,12 +126,10 @@ test "a tab that has fallen behind with its saves doesn't issue over another tab
   behind.set_storage_full(false)
 
   other = open_tab("/")
-  other.click("Review the notice")
-  other.click("Issue the notice")
+  try_to_issue(other)
   saved = other.stored(:unsent, "desk")
 
-  behind.click("Review the notice")
-  behind.click("Issue the notice")
+  try_to_issue(behind)
   expect behind.is_visible(not_saved)
   expect behind.stored(:unsent, "desk") == saved
   behind.reload()

@@ -1,11 +1,12 @@
 import test_tabs { css, open_tab }
+import ../page_steps { choose, cover_the_rav4 }
 
 with test_tabs
 
 test "the traded car is priced by stretch and by charge, and both come to the same" {
   tab = open_tab("/")
   expect tab.is_visible("For now, this leaves out the changes that need a decision.")
-  tab.click(css(".choices .phrase > span", text: "Put the Toyota RAV4 on full cover"))
+  choose(tab, cover_the_rav4)
   expect not tab.is_visible("For now, this leaves out the changes that need a decision.")
 
   expect tab.texts(css("#stretches td .phrase > span")) == [

@@ -1,4 +1,5 @@
 import test_tabs { css, open_tab }
+import ../page_steps { prompt }
 
 with test_tabs
 
@@ -16,12 +17,12 @@ test "the adjustment is provisional, and can't be issued, until the conflict is 
 test "the summary says what's missing" {
   tab = open_tab("/")
   tab.click("Ruth Lindqvist")
-  expect tab.texts(css(".summary p")) == ["Choose an effective date within the policy’s year."]
+  expect prompt(tab) == ["Choose an effective date within the policy’s year."]
   tab.type("Effective date", "2026-12-01")
-  expect tab.texts(css(".summary p")) == ["Change a vehicle, a driver or the address."]
+  expect prompt(tab) == ["Change a vehicle, a driver or the address."]
   expect tab.is_disabled("Review the notice")
   tab.click("Fill in the form from this call")
   tab.type("Effective date", "2026-12-01")
-  expect tab.texts(css(".summary p")) == ["One of your changes makes no sense on this date."]
+  expect prompt(tab) == ["One of your changes makes no sense on this date."]
   expect tab.is_disabled("Review the notice")
 }

@@ -1,18 +1,10 @@
-import test_tabs { BrowserTab, css, open_tab, role }
+import test_tabs { css, role }
+import ../page_steps { add_driver, changes, issue, without_the_swap }
 
 with test_tabs
 
-fn changes(tab: BrowserTab) -> List<Text> { tab.texts(css(".changes .phrase > span")) }
-
-// Maria's policy on May 12, with nothing changed yet.
-fn blank_form() -> BrowserTab {
-  tab = open_tab("/")
-  tab.click("Take back: Replace the Honda Civic with the Toyota RAV4")
-  tab
-}
-
 test "the terms are those of the effective date" {
-  tab = blank_form()
+  tab = without_the_swap()
   expect tab.texts(css("#terms .phrase > span"))
     == ["Honda Civic", "Ford Ranger", "Maria Alvarez", "Daniel Alvarez", "14 Alder Lane"]
   tab.type("Effective date", "2026-03-08")
@@ -27,7 +19,7 @@ test "the terms are those of the effective date" {
 }
 
 test "a replacement needs a model and a plate that no other vehicle has, and keeps the driver" {
-  tab = blank_form()
+  tab = without_the_swap()
   tab.click("Replace 4PRT918")
   tab.press_in("Plate", "enter")
   expect tab.texts(role(:alert)) == ["Enter the make and model."]
@@ -44,7 +36,7 @@ test "a replacement needs a model and a plate that no other vehicle has, and kee
 }
 
 test "a dialog that's abandoned changes nothing, and starts afresh" {
-  tab = blank_form()
+  tab = without_the_swap()
   tab.click("Add a vehicle")
   tab.type("Make and model", "Kia Soul")
   tab.press("escape")
@@ -53,7 +45,7 @@ test "a dialog that's abandoned changes nothing, and starts afresh" {
 }
 
 test "a cover or a driver that's put back leaves no change" {
-  tab = blank_form()
+  tab = without_the_swap()
   tab.type("Cover of 4PRT918", "Collision")
   tab.type("Main driver of 7KLM204", "Daniel Alvarez")
   tab.type("Cover of 4PRT918", "Full cover")
@@ -65,10 +57,8 @@ test "a cover or a driver that's put back leaves no change" {
 }
 
 test "a driver is known however their name is typed" {
-  tab = blank_form()
-  tab.click("Add a driver")
-  tab.type("Name", "daniel  ALVAREZ")
-  tab.click("Add")
+  tab = without_the_swap()
+  add_driver(tab, "daniel  ALVAREZ")
   expect tab.texts(role(:alert)) == ["Daniel Alvarez is already on the policy."]
   tab.type("Name", "leo alvarez")
   tab.click("Add")
@@ -77,7 +67,7 @@ test "a driver is known however their name is typed" {
 }
 
 test "someone takes over from a main driver who leaves" {
-  tab = blank_form()
+  tab = without_the_swap()
   tab.click("Remove Daniel Alvarez")
   expect tab.is_visible("Someone has to take over the Ford Ranger.")
   tab.click(css("dialog .primary"))
@@ -87,7 +77,7 @@ test "someone takes over from a main driver who leaves" {
 }
 
 test "a move needs another address" {
-  tab = blank_form()
+  tab = without_the_swap()
   tab.click("Change the address")
   tab.type("Street", " 14 Alder Lane ")
   tab.click("Move")
@@ -99,7 +89,7 @@ test "a move needs another address" {
 }
 
 test "a vehicle is added with the body, the cover and the driver that were chosen" {
-  tab = blank_form()
+  tab = without_the_swap()
   tab.click("Add a vehicle")
   tab.type("Make and model", "Kia Soul")
   tab.type("Plate", "5ABC123")
@@ -111,20 +101,14 @@ test "a vehicle is added with the body, the cover and the driver that were chose
   expect tab.texts(css(".changes small")) == ["5ABC123 · SUV · Collision · Daniel Alvarez"]
 }
 
-fn add_driver(tab: BrowserTab, name: Str) {
-  tab.click("Add a driver")
-  tab.type("Name", name)
-  tab.click("Add")
-}
-
 test "a driver who was entered twice on one form can't be listed twice afterward" {
-  tab = blank_form()
+  tab = without_the_swap()
   add_driver(tab, "sam reyes")
   tab.type("Main driver of 7KLM204", "sam reyes")
   tab.click("Remove sam reyes")
   tab.click(css("dialog .primary"))
   add_driver(tab, "Sam Reyes")
-  for button in ["Review the notice", "Issue the notice", "Close"] { tab.click(button) }
+  issue(tab)
 
   tab.type("Effective date", "2026-10-01")
   add_driver(tab, "Sam Reyes")
@@ -132,7 +116,7 @@ test "a driver who was entered twice on one form can't be listed twice afterward
 }
 
 test "a plate or a name that's pasted with an invisible mark is still known" {
-  tab = blank_form()
+  tab = without_the_swap()
   tab.click("Add a vehicle")
   tab.type("Make and model", "Honda Civic")
   tab.paste("Plate", "7KLM204\u{200e}")
