@@ -1,7 +1,7 @@
 // A small household that the rules' tests share.
 import time { Date }
 import ./history { Entry, History }
-import ./policy { Policy }
+import ./policy { Draft, Policy }
 import ./terms { Address, Car, Change, Driver, Terms, Vehicle }
 
 pub const civic = Car { plate: "CIV1", model: "Civic", body: :sedan }
@@ -26,6 +26,14 @@ pub fn driven(car: Car, driver: Driver) -> Vehicle {
   Vehicle { car, cover: :liability, driver: driver.name }
 }
 
+const bo_joins: List<Change> = [:add_driver(bo), :add_vehicle(driven(fiat, bo))]
+
+// Ann drives the Civic, and Bo the Fiat.
+pub const family = bo_joins[1].applied_to(bo_joins[0].applied_to(opening))
+
+expect (family.vehicles, family.drivers, family.address)
+  == ([driven(civic, ann), driven(fiat, bo)], [ann, bo], home)
+
 // A year that begins with `opening`, and has an amendment for each of these days and changes.
 pub fn history_of(changes: [(Int, Change)]) -> History {
   var history = History(opening, 365)
@@ -41,4 +49,11 @@ pub fn date(text: Str) -> Date { Date.parse(text) else panic("that isn't a date"
 // A policy for 2026 that begins with `opening`.
 pub fn new_policy() -> Policy {
   Policy.open("P-1", "Ann", date("2026-01-01"), opening) else panic("2026 is in the calendar")
+}
+
+// That policy, once its first notice has given it the terms of `family` from day 10.
+pub fn family_policy() -> Policy {
+  var policy = new_policy()
+  policy.issue(Draft { effective: policy.date_of(10), changes: bo_joins })
+  policy
 }

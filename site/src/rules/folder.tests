@@ -1,6 +1,6 @@
 import json
 import ./fixtures { bo, civic, cy, date, flat, home, new_policy }
-import ./replay { Ruling }
+import ./settling { settled }
 import ./spelling
 import ./terms { Driver }
 
@@ -74,19 +74,8 @@ type Step = add(spelled: Pick) | hand_over | remove | issue(next_day: Pick)
 
 // Issues the form if it can be, withdrawing whatever it raises.
 fn issue_by_withdrawing(edit folder: Folder) {
-  while folder.policy.preview(folder.draft) is some(previewed) {
-    later = previewed.replay.later
-    at = later.find_where(it => it.is_open()) else {
-      if previewed.is_ready() { folder.issue(previewed.notice) }
-      return
-    }
-
-    conflict = later[at].conflict else panic("it's open")
-    folder.draft.rulings[previewed.replay.places.position(at)] = Ruling {
-      problem: conflict.problem,
-      decision: :withdraw,
-    }
-  }
+  folder.draft = settled(folder.policy, folder.draft, _ => :withdraw)
+  if folder.policy.preview(folder.draft) is some(it) and it.is_ready() { folder.issue(it.notice) }
 }
 
 test "a driver has one spelling all year, whatever is typed and in whatever order" (

@@ -7,6 +7,7 @@ import ./model { Fate, PlainPolicy, plain }
 import ./policy { Draft, Policy }
 import ./remedies { Decision }
 import ./replay { Conflict, Replay, Ruling }
+import ./settling { first_question, replay_of, settled }
 import ./terms { Age, Car, Cover, Terms, Vehicle }
 
 type Pick = Int where 0 <= it <= 2
@@ -63,14 +64,7 @@ fn settled_draft(policy: Policy, round: Round) -> Draft {
     draft.changes.push(change)
   }
 
-  settle(edit draft, policy, it => it.choices[round.choice % it.choices.size])
-  draft
-}
-
-fn settle(edit draft: Draft, policy: Policy, decide: fn(Conflict) -> Decision) {
-  while first_open(policy, draft) is some((position, conflict)) {
-    draft.rulings[position] = conflict.ruling(decide(conflict))
-  }
+  settled(policy, draft, it => it.choice(round.choice))
 }
 
 // A correction may move the amendment to the round's day, make the round's wishes, or do both.
@@ -99,8 +93,8 @@ fn draft_for(policy: Policy, step: Step) -> Draft {
 
   // Which of its own changes fit depends on the decisions on those that it has moved past.
   loop {
-    settle(edit draft, policy, it => it.choices[step.round.choice % it.choices.size])
-    own = (policy.preview(draft) else panic("the day is in the year")).replay.own
+    draft = settled(policy, draft, it => it.choice(step.round.choice))
+    own = replay_of(policy, draft).own
     _ = draft.changes.remove(own.find_where(it => it.conflict is not none) else return draft)
   }
 }
@@ -114,13 +108,6 @@ fn fate(replayed: Replay, i: Int) -> Fate {
     choices.filter_map(it => if it is :restore(original) { some(original.change) } else { none })
   warned = restorable.filter(it => it.would_end(replayed.terms_met_by(i)) is not none)
   Fate { is_raised: review.conflict is not none, restorable, warned }
-}
-
-// The first conflict that the page asks about, with its entry's position.
-fn first_open(policy: Policy, draft: Draft) -> (Int, Conflict)? {
-  replayed = (policy.preview(draft) else panic("the day is in the year")).replay
-  at = try replayed.to_settle().first()
-  (replayed.places.position(at), try replayed.later[at].conflict)
 }
 
 // February 29 is missing, in the middle, on the first day and on the last.
@@ -205,7 +192,7 @@ fn check_against_the_model(year: Year, steps: [Step]) {
     decisions = Map.of(draft.rulings.keys(), at => (at, draft.rulings[at].decision))
     declined = draft.rulings.keys().filter(at => declines_to_restore(draft.rulings[at]))
     fates = model.amend(day, draft.changes, decisions, declined, draft.undoes)
-    replayed = (policy.preview(draft) else panic("the day is in the year")).replay
+    replayed = replay_of(policy, draft)
     notice = policy.issue(draft)
     billed += notice.adjustment()
 
@@ -283,10 +270,9 @@ fn check_the_reversal(steps: [Step], latest: Round) {
   mistake = settled_draft(policy, latest)
   if mistake.changes.is_empty() { return }
   issued = policy.issue(mistake)
-  var reversal =
-    policy.reversal(issued.amendment) else panic("the latest amendment can be reversed")
-  settle(edit reversal, policy, as_before)
-  expect policy.issue(reversal).adjustment() == -issued.adjustment()
+  reversal = policy.reversal(issued.amendment) else panic("the latest amendment can be reversed")
+  reversed = policy.issue(settled(policy, reversal, it => as_before(it.conflict)))
+  expect reversed.adjustment() == -issued.adjustment()
   for day in 0..365 { expect policy.history.terms_on(day) == before.terms_on(day) }
 }
 
@@ -305,9 +291,8 @@ test "a backdated band alters no vehicle and no other driver on any day, whateve
   day = latest.day.number()
   change = change_for(Wish { ..latest.wishes[0], kind: :age }, before.terms_on(day))
   :set_age(name, _, age) = change else panic("that's what was wished for")
-  var draft = Draft { effective: policy.date_of(day), changes: [change] }
-  settle(edit draft, policy, it => it.choices[latest.choice % it.choices.size])
-  notice = policy.issue(draft)
+  draft = Draft { effective: policy.date_of(day), changes: [change] }
+  notice = policy.issue(settled(policy, draft, it => it.choice(latest.choice)))
 
   expect policy.history.terms_on(day).age_of(name) == age
   for it in notice.stretches {
@@ -339,15 +324,16 @@ test "keeping the plate raises the same conflicts as a new plate, and costs the 
     changes: [:replace_vehicle(outgoing.car, Vehicle { ..outgoing, car })],
   })
 
-  while first_open(policy, drafts[0]) is some((position, kept)) {
+  while first_question(replay_of(policy, drafts[0])) is some(asked) {
+    (position, problem) = (asked.position, asked.conflict.problem)
+
     // A later car needs the plate too. Only the Jeep that kept it is in that car's way, so the
     // decisions can't be the same.
-    if kept.problem is some(:car_listed(car)) and car.plate == old_plate.plate { return }
+    if problem is some(:car_listed(car)) and car.plate == old_plate.plate { return }
 
     // The other draft gets the same ruling, which only counts if it has the same problem and
     // choice.
-    decision = kept.choices[choices[position % choices.size] % kept.choices.size]
-    ruling = Ruling { problem: kept.problem, decision }
+    ruling = Ruling { problem, decision: asked.choice(choices[position % choices.size]) }
     same = json.encode(ruling).replace(old_plate.plate + `","model":"Jeep`, `NEW1","model":"Jeep`)
     drafts[0].rulings[position] = ruling
     drafts[1].rulings[position] = json.decode<Ruling>(same)

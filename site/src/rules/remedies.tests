@@ -1,8 +1,4 @@
-import ./fixtures { ann, bo, civic, cy, driven, farm, fiat, flat, home, kia, opening, rav }
-
-// Ann drives the Civic, and Bo the Fiat.
-const family =
-  Change.add_vehicle(driven(fiat, bo)).applied_to(Change.add_driver(bo).applied_to(opening))
+import ./fixtures { ann, bo, civic, cy, driven, family, farm, fiat, flat, home, kia, opening, rav }
 
 fn rewrites(change: Change, terms: Terms = family) -> List<Change> {
   remedies(change, none, terms)

@@ -1,4 +1,5 @@
 import ./fixtures { ann, bo, civic, cy, driven, farm, fiat, flat, history_of, home, rav }
+import ./settling { first_question }
 import ./terms { Cover, Lapse, Vehicle }
 
 // Bo joins on day 50, the Civic gets full cover on day 200, and they move on day 250.
@@ -104,11 +105,9 @@ fn rav_on(cover: Cover) -> Decision {
 
 // The proposal with this decision on its first open conflict.
 fn deciding(history: History, proposal: Proposal, decision: Decision) -> Proposal {
-  replayed = replay(history, proposal)
-  at = replayed.later.find_where(it => it.is_open()) else panic("nothing was raised")
-  conflict = replayed.later[at].conflict else panic("it's open")
+  asked = first_question(replay(history, proposal)) else panic("nothing was raised")
   var answered = copy proposal
-  answered.rulings[replayed.places.position(at)] = conflict.ruling(decision)
+  answered.rulings[asked.position] = asked.conflict.ruling(decision)
   answered
 }
 

@@ -1,13 +1,6 @@
-import ./fixtures { ann, bo, civic, cy, driven, farm, fiat, flat, home, kia, opening, rav }
+import ./fixtures { ann, bo, civic, cy, driven, family, farm, fiat, flat, home, kia, opening, rav }
 import ./model { plain }
 import ./rates { yearly_rate }
-
-// Ann drives the Civic, and Bo the Fiat.
-const family = Terms {
-  vehicles: [driven(civic, ann), driven(fiat, bo)],
-  drivers: [ann, bo],
-  address: home,
-}
 
 fn after(change: Change) -> Terms { change.applied_to(family) }
 fn problem_of(change: Change) -> Problem? { change.problem(family) }

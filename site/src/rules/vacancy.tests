@@ -1,7 +1,8 @@
 // Amendments that take off the only vehicle.
 import json
-import ./fixtures { ann, bo, civic, cy, driven, fiat, kia, new_policy, rav }
+import ./fixtures { ann, bo, civic, cy, driven, family_policy, fiat, kia, rav }
 import ./policy { Draft, Policy }
+import ./settling { replay_of, settled }
 import ./terms { Car, Change, Problem, Terms }
 
 type Pick = Int where 0 <= it <= 3
@@ -37,27 +38,6 @@ fn Wish.change(self, terms: Terms) -> Change {
   }
 }
 
-// Ann drives the Civic, and Bo the Fiat.
-fn family() -> Policy {
-  var policy = new_policy()
-  changes: List<Change> = [:add_driver(bo), :add_vehicle(driven(fiat, bo))]
-  policy.issue(Draft { effective: policy.date_of(10), changes })
-  policy
-}
-
-// Settles the first conflict that's open, until none is.
-fn settled(policy: Policy, take draft: Draft, picks: [Pick]) -> Draft {
-  for _ in 0..50 {
-    replayed = (policy.preview(draft) else panic("the day is in the year")).replay
-    at = replayed.to_settle().first() else return draft
-    conflict = replayed.later[at].conflict else panic("it's open")
-    decision = conflict.choices[picks[at % picks.size] % conflict.choices.size]
-    draft.rulings[replayed.places.position(at)] = conflict.ruling(decision)
-  }
-
-  panic("the same conflicts keep coming back")
-}
-
 test "a removal is only raised as the last if its amendment ends up adding no vehicle" (
   sold: Pick,
   wishes: [Wish; 4],
@@ -65,12 +45,13 @@ test "a removal is only raised as the last if its amendment ends up adding no ve
   keeps_bo: Bool,
   picks: [Pick; 5],
 ) {
-  var policy = family()
+  var policy = family_policy()
   _ = amend(edit policy, 200, [Wish.remove(sold)] + wishes[..])
   _ = amend(edit policy, 200, [same_day])
   var changes: List<Change> = [:remove_vehicle(fiat)]
   if not keeps_bo { changes.push(:remove_driver("Bo", none)) }
-  notice = policy.issue(settled(policy, Draft { effective: policy.date_of(100), changes }, picks))
+  draft = Draft { effective: policy.date_of(100), changes }
+  notice = policy.issue(settled(policy, draft, it => it.choice(picks[it.position % picks.size])))
 
   for day in 0..365 { expect not policy.history.terms_on(day).vehicles.is_empty() }
   for i, review in notice.later {
@@ -83,7 +64,7 @@ test "a removal is only raised as the last if its amendment ends up adding no ve
 
 // On day 200 the Civic is sold, and then these changes are made.
 fn after_the_sale(rest: List<Change>) -> Policy {
-  var policy = family()
+  var policy = family_policy()
   sale = [Change.remove_vehicle(civic)] + rest
   policy.issue(Draft { effective: policy.date_of(200), changes: sale })
   policy
@@ -96,7 +77,7 @@ fn losing(policy: Policy, changes: List<Change>) -> Draft {
 
 // The problems that the page asks about.
 fn asked(policy: Policy, draft: Draft) -> List<Problem?> {
-  replayed = (policy.preview(draft) else panic("the day is in the year")).replay
+  replayed = replay_of(policy, draft)
   replayed.to_settle().map(i => replayed.later[i].conflict?.problem)
 }
 
@@ -123,22 +104,24 @@ test "if the new one's driver has gone, that's all that's asked until it's decid
 test "no vehicle is added beside the sold one, though its driver has to stay too" {
   var policy =
     after_the_sale([:remove_driver("Ann", none), :replace_vehicle(fiat, driven(rav, bo))])
-  policy.issue(settled(policy, losing(policy, [:remove_driver("Bo", none)]), [0]))
+  policy.issue(settled(policy, losing(policy, [:remove_driver("Bo", none)]), it => it.choice(0)))
   expect policy.history.terms_on(200).vehicles == [driven(civic, ann)]
 }
 
 test "a removal of a car that has gone can be made to the only one, if another follows" {
   var policy = after_the_sale([:add_vehicle(driven(rav, ann))])
-  policy.issue(settled(policy, losing(policy, [:replace_vehicle(civic, driven(kia, ann))]), [0]))
+  policy.issue(
+    settled(policy, losing(policy, [:replace_vehicle(civic, driven(kia, ann))]), it => it.choice(0))
+  )
   expect policy.history.terms_on(200).vehicles == [driven(rav, ann)]
 }
 
 test "a removal and an addition with the same plate are restored together" {
   var policy = after_the_sale([:add_vehicle(driven(kia, bo))])
-  policy.issue(settled(policy, losing(policy, [:remove_driver("Bo", none)]), [1]))
+  policy.issue(settled(policy, losing(policy, [:remove_driver("Bo", none)]), it => it.choice(1)))
   expect policy.history.terms_on(200).vehicles == [driven(civic, ann)]
 
-  policy.issue(settled(policy, Draft { ..losing(policy, []), undoes: 3 }, [0]))
+  policy.issue(settled(policy, Draft { ..losing(policy, []), undoes: 3 }, it => it.choice(0)))
   expect policy.history.terms_on(200).vehicles == [driven(kia, bo)]
 }
 
