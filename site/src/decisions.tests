@@ -1,9 +1,6 @@
 // How long a decision lasts while the form changes.
 import test_tabs { BrowserTab, css, open_tab }
-import ./page_steps {
-  adjustment, badges, blank_form, choose, cover_the_rav4, enter, enter_the_kia, open_saved,
-  withdraw,
-}
+import ./page_steps { adjustment, badges, blank_form, choose, cover_the_rav4, enter, enter_the_kia, open_saved, withdraw }
 
 with test_tabs
 

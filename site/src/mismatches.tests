@@ -1,9 +1,6 @@
 // A later change finds its vehicle or driver on the policy already, with another body or band.
 import test_tabs { BrowserTab, css }
-import ./page_steps {
-  add_driver, adjustment, after_september, blank_form, choices, choose, enter, issue, open_saved,
-  premium, raised, withdraw,
-}
+import ./page_steps { add_driver, adjustment, after_september, blank_form, choices, choose, enter, issue, open_saved, premium, raised, withdraw }
 
 with test_tabs
 

@@ -1,9 +1,6 @@
 // One driver, whose name has been typed in two ways.
 import test_tabs
-import ./page_steps {
-  add_driver, adjustment, blank_form, changes, choices, choose, issue, leave, marks, open_saved,
-  premium, raised, withdraw,
-}
+import ./page_steps { add_driver, adjustment, blank_form, changes, choices, choose, issue, leave, marks, open_saved, premium, raised, withdraw }
 
 with test_tabs
 

@@ -35,6 +35,16 @@ pub fn after_the_swap(decision: Str) -> BrowserTab {
   tab
 }
 
+// That notice, with the cover moved to the RAV4, is being corrected to April 20.
+pub fn swap_moved_to_april() -> BrowserTab {
+  tab = after_the_swap(cover_the_rav4)
+  expect premium(tab) == ["$1,892.12"]
+  tab.click("Correct notice 4")
+  expect tab.is_disabled("Review the notice")
+  tab.type("Effective date", "2026-04-20")
+  tab
+}
+
 // Issues September's amendment to Maria's policy, and opens the form on May 12.
 pub fn after_september(cover: Str, driver: Str, button: Str = "Replace 4PRT918") -> BrowserTab {
   tab = blank_form("Maria Alvarez", "2026-09-01")
@@ -88,6 +98,7 @@ pub const withdraw = "Withdraw this change"
 pub const leave = "Leave it as it stands"
 pub const keep_as_written = "Keep the replacement as written"
 pub const cover_the_rav4 = "Put the Toyota RAV4 on full cover"
+pub const restore_the_cover = "Restore: Put the Honda Civic on full cover"
 
 // Only one conflict may have a choice with this title.
 pub fn choose(tab: BrowserTab, title: Str) {
@@ -131,6 +142,11 @@ pub fn marks(tab: BrowserTab) -> List<Text> { tab.texts(css(".later .badge")) }
 // The premium and the number of notices on file.
 pub fn premium(tab: BrowserTab) -> List<Text> { tab.texts(css("#on-file header b")) }
 pub fn notice_count(tab: BrowserTab) -> Int { tab.count(css("#on-file li")) }
+
+// What the list on file offers for this notice, or says of it.
+pub fn offers(tab: BrowserTab, number: Int) -> List<Text> {
+  tab.texts(css("#on-file li:nth-child({number}) .actions > *"))
+}
 
 // What the bar at the foot of the window says to do next.
 pub fn prompt(tab: BrowserTab) -> List<Text> { tab.texts(css(".summary p")) }

@@ -1,9 +1,6 @@
 // A plate that moves from one vehicle to another, from the form through to the notice.
 import test_tabs { BrowserTab, css, open_blank_tab, open_tab, role }
-import ./page_steps {
-  badges, blank_form, choices, choose, cover_the_rav4, enter, figures, issue, marks, open_saved,
-  premium, raised, spans, withdraw, withdraw_change,
-}
+import ./page_steps { badges, blank_form, choices, choose, cover_the_rav4, enter, figures, issue, marks, open_saved, premium, raised, spans, withdraw, withdraw_change }
 
 with test_tabs
 

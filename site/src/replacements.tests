@@ -1,10 +1,6 @@
 // Amendments that are backdated to before September's replacement of Maria's Ranger with a Kia.
 import test_tabs { BrowserTab, css }
-import ./page_steps {
-  add_driver, adjustment, after_september, badges, blank_form, changes, choices, choose,
-  clear_the_form, each_adjustment, enter_the_kia, figures, issue, keep_as_written, marks,
-  notice_count, open_saved, premium, raised, spans, withdraw,
-}
+import ./page_steps { add_driver, adjustment, after_september, badges, blank_form, changes, choices, choose, clear_the_form, each_adjustment, enter_the_kia, figures, issue, keep_as_written, marks, notice_count, open_saved, premium, raised, spans, withdraw }
 
 with test_tabs
 

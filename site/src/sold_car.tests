@@ -1,9 +1,6 @@
 // A later amendment removes what's now the only vehicle, and goes on to add another.
 import test_tabs { BrowserTab, css }
-import ./page_steps {
-  adjustment, blank_form, choices, choose, enter, enter_the_kia, issue, leave, marks, open_saved,
-  premium, raised, spans, withdraw, withdraw_change,
-}
+import ./page_steps { adjustment, blank_form, choices, choose, enter, enter_the_kia, issue, leave, marks, open_saved, premium, raised, spans, withdraw, withdraw_change }
 
 with test_tabs
 

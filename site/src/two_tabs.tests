@@ -1,8 +1,6 @@
 // An issued notice stays on file, whatever other tabs do.
 import test_tabs { BrowserTab, css, open_blank_tab, open_tab }
-import ./page_steps {
-  add_driver, choose, issue, notice_count, premium, start_over, try_to_issue, withdraw,
-}
+import ./page_steps { add_driver, choose, issue, notice_count, premium, start_over, try_to_issue, withdraw }
 
 with test_tabs
 
