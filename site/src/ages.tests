@@ -1,6 +1,9 @@
 // Changing a driver's age band.
 import test_tabs { BrowserTab, css }
-import ./page_steps { add_driver, adjustment, badges, blank_form, choices, choose, figures, issue, marks, premium, raised, spans, withdraw }
+import ./page_steps {
+  add_driver, adjustment, badges, blank_form, choices, choose, figures, issue, marks, premium,
+  raised, spans, withdraw,
+}
 
 with test_tabs
 

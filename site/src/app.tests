@@ -1,5 +1,7 @@
 import test_tabs { BrowserTab, css, open_blank_tab, open_tab, role }
-import ./page_steps { add_driver, choose, notice_count, premium, start_over, try_to_issue, withdraw }
+import ./page_steps {
+  add_driver, choose, notice_count, premium, start_over, try_to_issue, withdraw,
+}
 
 with test_tabs
 

@@ -2,7 +2,7 @@
 import test_tabs { BrowserTab, css, open_tab }
 import ./page_steps {
   adjustment, after_september, after_the_swap, choices, choose, clear_the_form, cover_the_rav4,
-  figures, issue, marks, offers, open_saved, premium, prompt, raised, restore_the_cover, spans,
+  figures, issue, marks, offers, premium, prompt, raised, restore_the_cover, spans,
   swap_moved_to_april, withdraw, withdraw_change,
 }
 
@@ -13,27 +13,6 @@ fn form(tab: BrowserTab) -> List<Text> {
 }
 
 const the_swap = "Replace the Honda Civic with the Toyota RAV4"
-
-// Maria's folder, as it was saved by the page that couldn't put a notice right. In the first,
-// notice 4 swaps the Civic for the RAV4 and withdraws July's full cover. In the second, notice 5
-// splits September's replacement, and the form withdraws one of the parts.
-pub const cover_withdrawn: [u8] = embed "golden/cover_withdrawn.json"
-pub const split_and_form: [u8] = embed "golden/split_and_form.json"
-
-test "a saved notice that withdrew a change opens as it was" {
-  tab = open_saved(cover_withdrawn)
-  expect premium(tab) == ["$1,553.14"]
-  tab.click("Read notice 4")
-  expect tab.is_visible("Refund: $170.14") and marks(tab) == ["Kept", "Withdrawn", "Kept"]
-}
-
-test "a saved form still has its decision on a part of a split" {
-  tab = open_saved(split_and_form)
-  expect premium(tab) == ["$2,585.78"] and adjustment(tab) == "Refund: $93.92"
-  expect tab.texts(css("#change-form h3")) == ["New amendment"]
-  issue(tab)
-  expect premium(tab) == ["$2,491.86"]
-}
 
 test "Correct fills the form, which says what it puts right until it's cleared" {
   tab = after_the_swap(cover_the_rav4)

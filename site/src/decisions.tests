@@ -1,10 +1,12 @@
 // How long a decision lasts while the form changes.
 import test_tabs { BrowserTab, css, open_tab }
-import ./page_steps { adjustment, badges, blank_form, choose, cover_the_rav4, enter, enter_the_kia, open_saved, withdraw }
+import ./page_steps {
+  adjustment, badges, blank_form, choose, cover_the_rav4, enter, enter_the_kia, withdraw,
+}
 
 with test_tabs
 
-fn is_asked_again(tab: BrowserTab) -> Bool {
+pub fn is_asked_again(tab: BrowserTab) -> Bool {
   badges(tab) == ["Needs a decision", "No conflict"] and tab.count(css(".choices :checked")) == 0
 }
 
@@ -41,8 +43,3 @@ test "losing a choice that wasn't picked reopens nothing" {
   tab.click("Remove 4PRT918")
   expect badges(tab) == ["Settled", "No conflict"] and adjustment(tab) == "Refund: $678.74"
 }
-
-// The first test's form, as it was saved by the page that called it settled.
-const old_decision_form: [u8] = embed "golden/old_decision_form.json"
-
-test "a saved form asks again too" { expect is_asked_again(open_saved(old_decision_form)) }

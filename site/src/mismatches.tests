@@ -1,13 +1,16 @@
 // A later change finds its vehicle or driver on the policy already, with another body or band.
 import test_tabs { BrowserTab, css }
-import ./page_steps { add_driver, adjustment, after_september, blank_form, choices, choose, enter, issue, open_saved, premium, raised, withdraw }
+import ./page_steps {
+  add_driver, adjustment, after_september, blank_form, choices, choose, enter, issue, raised,
+  withdraw,
+}
 
 with test_tabs
 
 const august = "Add the Mazda MX-5 for Ada Okafor (8ZMX005 · Sports car · Collision · Ada Okafor)."
-const mazda_listed = "A vehicle with the plate 8ZMX005 is already on the policy."
+pub const mazda_listed = "A vehicle with the plate 8ZMX005 is already on the policy."
 
-const both_bodies = "This change adds a sports car, but the Mazda MX-5 is on the policy as a sedan and will go on being charged as one."
+pub const both_bodies = "This change adds a sports car, but the Mazda MX-5 is on the policy as a sedan and will go on being charged as one."
 
 fn mazda_from_july(body: Str) -> BrowserTab {
   tab = blank_form("Tom Okafor", "2026-07-01")
@@ -17,7 +20,7 @@ fn mazda_from_july(body: Str) -> BrowserTab {
   tab
 }
 
-fn why_on_notice(tab: BrowserTab, number: Int) -> List<Text> {
+pub fn why_on_notice(tab: BrowserTab, number: Int) -> List<Text> {
   tab.reload()
   tab.click("Read notice {number}")
   tab.texts(css(".later .why"))
@@ -65,19 +68,4 @@ test "a later replacement names both bodies, and keeps its choices" {
   choose(tab, "Remove the Ford Ranger")
   issue(tab)
   expect why_on_notice(tab, 5)[0].ends_with("{bodies} Instead: Remove the Ford Ranger (4PRT918).")
-}
-
-// Tom's folder, as it was saved by the page that didn't name the bodies, with the sedan on the form
-// and as issued.
-const other_body_form: [u8] = embed "golden/other_body_form.json"
-const other_body_issued: [u8] = embed "golden/other_body_issued.json"
-
-test "a saved form names them too, and keeps its decision" {
-  tab = open_saved(other_body_form)
-  expect raised(tab)[0].ends_with(both_bodies) and adjustment(tab) == "Refund: $494.90"
-}
-
-test "a saved notice reads as it was issued" {
-  tab = open_saved(other_body_issued)
-  expect premium(tab) == ["$3,450.08"] and why_on_notice(tab, 4) == [mazda_listed]
 }

@@ -1,5 +1,5 @@
 // What the page tests do on the page, and read from it.
-import test_tabs { BrowserTab, css, open_tab, role }
+import test_tabs { BrowserTab, css, open_tab }
 
 // Opening the page.
 
@@ -51,14 +51,6 @@ pub fn after_september(cover: Str, driver: Str, button: Str = "Replace 4PRT918")
   enter_the_kia(tab, button, cover, driver)
   issue(tab)
   tab.type("Effective date", "2026-05-12")
-  tab
-}
-
-pub fn open_saved(saved: [u8]) -> BrowserTab {
-  tab = open_tab("/")
-  tab.store(:unsent, "desk", saved.utf8_lossy())
-  tab.reload()
-  expect tab.count(role(:alert)) == 0
   tab
 }
 

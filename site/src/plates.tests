@@ -1,6 +1,9 @@
 // A plate that moves from one vehicle to another, from the form through to the notice.
-import test_tabs { BrowserTab, css, open_blank_tab, open_tab, role }
-import ./page_steps { badges, blank_form, choices, choose, cover_the_rav4, enter, figures, issue, marks, open_saved, premium, raised, spans, withdraw, withdraw_change }
+import test_tabs { BrowserTab, css, open_tab, role }
+import ./page_steps {
+  badges, blank_form, choices, choose, cover_the_rav4, enter, figures, issue, marks, raised, spans,
+  withdraw, withdraw_change,
+}
 
 with test_tabs
 
@@ -141,45 +144,4 @@ test "each later change to a replaced car needs a decision of its own" {
   }
 
   expect figures(tab) == ["$3,567.50", "$3,727.98", "Extra premium", "$160.48"]
-}
-
-// Maria's folder, as it was saved by the page that knew a vehicle by its plate alone. Its notice 4
-// gave the Civic's plate to a RAV4, and kept July's full cover for the Civic with nothing raised.
-const saved_by_plate_alone: [u8] = embed "golden/plate_alone.json"
-
-test "a notice that let a new car inherit a change still stands, and can be amended" {
-  tab = open_blank_tab()
-  tab.store(:local, "desk", saved_by_plate_alone.utf8_lossy())
-  tab.visit("/")
-  expect tab.count(role(:alert)) == 0
-  expect tab.texts(css("#on-file li .number")) == ["+$587.83", "+$307.40", "+$188.05", "+$168.84"]
-  expect premium(tab) == ["$1,892.12"]
-  tab.click("Read notice 4")
-  expect tab.is_visible("Extra premium: $168.84")
-  expect tab.texts(css(".later .change"))[1]
-    == "Put the Honda Civic on full cover (7KLM204 · was on liability)"
-  expect marks(tab) == ["Kept", "Kept", "Kept"]
-  tab.click("Close")
-
-  tab.type("Effective date", "2026-07-14")
-  expect raised(tab).is_empty() and tab.value("Cover of 7KLM204") == "liability"
-  tab.type("Effective date", "2026-07-15")
-  expect tab.texts(css(".vehicle .phrase > span")) == ["Ford Ranger", "Toyota RAV4"]
-  expect tab.value("Cover of 7KLM204") == "full"
-
-  // Taking the cover off again gives the premium that withdrawing it would have.
-  tab.type("Cover of 7KLM204", "Liability")
-  issue(tab)
-  tab.reload()
-  expect premium(tab) == ["$1,553.14"]
-}
-
-test "such a notice can be reversed too" {
-  tab = open_saved(saved_by_plate_alone)
-  tab.click("Reverse notice 4")
-  choose(tab, "Put the Honda Civic on full cover")
-  expect figures(tab) == ["$1,892.12", "$1,723.28", "Refund", "$168.84"]
-  issue(tab)
-  tab.reload()
-  expect tab.is_visible("Reversed by notice 5")
 }

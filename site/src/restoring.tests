@@ -1,77 +1,33 @@
 // Restoring a later change that a notice rewrote, split or withdrew, when that notice is put right.
 import test_tabs { BrowserTab, css }
-import ./corrections { cover_withdrawn, split_and_form }
 import ./page_steps {
   adjustment, after_september, after_the_swap, choices, choose, cover_the_rav4, each_adjustment,
-  enter, enter_the_kia, figures, issue, keep_as_written, leave, marks, offers, open_saved, premium,
-  prompt, raised, restore_the_cover, swap_moved_to_april, withdraw, withdraw_change,
+  enter, enter_the_kia, figures, issue, keep_as_written, leave, marks, premium, raised,
+  restore_the_cover, swap_moved_to_april, withdraw,
 }
 
 with test_tabs
 
-// Her folder as it was saved before a band could be changed. Notice 5 restores July's full cover,
-// and the form restores September's replacement, which ends the Ranger's full cover.
-const restored_and_form: [u8] = embed "golden/restored_and_form.json"
-
-test "a saved correction still has its decision to restore a replacement" {
-  tab = open_saved(restored_and_form)
-  expect figures(tab) == ["$1,998.25", "$1,773.80", "Refund", "$224.45"]
-  issue(tab)
-  expect premium(tab) == ["$1,773.80"]
-}
-
-const civic_covered = "Put the Honda Civic on full cover (7KLM204 · was on liability)"
+pub const civic_covered = "Put the Honda Civic on full cover (7KLM204 · was on liability)"
 
 // The open notice's line that's marked Restored, and what's said beneath it.
-fn restored_line(tab: BrowserTab) -> List<Text> {
+pub fn restored_line(tab: BrowserTab) -> List<Text> {
   at = marks(tab).find("Restored") else panic("nothing is marked Restored")
   tab.texts(css(".later li:nth-child({at + 1}) p"))
 }
 
-test "reversing a saved notice offers the cover that it withdrew" {
-  tab = open_saved(cover_withdrawn)
-  tab.click("Read notice 4")
-  as_issued = tab.texts(css(".letter"))
-  tab.click("Close")
+pub const cover_comes_back: List<Text> = [
+  civic_covered,
+  "It’s back as it stood before notice 4. In place of: {cover_the_rav4} (9TRV551 · was on liability).",
+]
 
-  tab.click("Reverse notice 4")
-  grounds = "This was withdrawn. It would now fit as it stood before notice 4."
-  expect raised(tab)
-    == ["Put the Honda Civic on full cover (7KLM204 · was on liability). {grounds}"]
-  expect choices(tab) == [restore_the_cover, leave] and tab.count(css(".choices :checked")) == 0
-  expect prompt(tab) == ["A later change can be restored."]
-  expect each_adjustment(tab) == ["Extra premium: $170.14", "Refund: $104.70"]
-  choose(tab, restore_the_cover)
-  issue(tab)
-  tab.reload()
-  expect premium(tab) == ["$1,723.28"]
-  expect (offers(tab, 4), offers(tab, 5)) == (["Reversed by notice 5", "Read"], ["Read"])
-
-  tab.click("Read notice 5")
-  expect tab.texts(css(".facts dd"))[2..] == ["May 12, 2026", "Notice 4"]
-  expect marks(tab) == ["Kept", "Restored", "Kept"]
-  expect restored_line(tab)
-    == [civic_covered, "This was withdrawn. It’s back as it stood before notice 4."]
-  tab.click("Close")
-  tab.click("Read notice 4")
-  expect tab.texts(css(".letter")) == as_issued
-}
-
-test "a notice leads with the restored change and then what it replaces, even one on file" {
+test "a notice leads with the restored change, and then what it replaces" {
   tab = after_the_swap(cover_the_rav4)
   tab.click("Correct notice 4")
   tab.type("Effective date", "2026-08-01")
   choose(tab, restore_the_cover)
   tab.click("Review the notice")
-  line: List<Text> = [
-    civic_covered,
-    "It’s back as it stood before notice 4. In place of: {cover_the_rav4} (9TRV551 · was on liability).",
-  ]
-  expect restored_line(tab) == line and tab.is_visible("Refund: $347.68")
-
-  saved = open_saved(restored_and_form)
-  saved.click("Read notice 5")
-  expect restored_line(saved) == line and saved.is_visible("Refund: $347.68")
+  expect restored_line(tab) == cover_comes_back and tab.is_visible("Refund: $347.68")
 }
 
 test "a change that's left as it stood stays withdrawn" {
@@ -134,14 +90,14 @@ test "reversing a cover that was carried over offers the replacement as it was w
   expect each_adjustment(tab)[..3] == ["Refund: $427.74", "Refund: $427.74", "Refund: $170.51"]
 }
 
-const restore_september = "Restore: Replace the Ford Ranger with the Kia Niro"
+pub const restore_september = "Restore: Replace the Ford Ranger with the Kia Niro"
 
-const september =
+pub const september =
   "Replace the Ford Ranger with the Kia Niro (4PRT918 → 5KIA300 · SUV · Full cover · Leo Alvarez)"
 
-const kia_covered = "Put the Kia Niro on full cover (5KIA300 · was on liability)"
-const leo_drives = "Make Leo Alvarez the Kia Niro’s main driver (5KIA300 · was Daniel Alvarez)"
-const ranger_goes = "Remove the Ford Ranger (4PRT918)"
+pub const kia_covered = "Put the Kia Niro on full cover (5KIA300 · was on liability)"
+pub const leo_drives = "Make Leo Alvarez the Kia Niro’s main driver (5KIA300 · was Daniel Alvarez)"
+pub const ranger_goes = "Remove the Ford Ranger (4PRT918)"
 
 // Notice 5 adds the Kia from May, and makes September's replacement in all three of its parts.
 fn after_the_split() -> BrowserTab {
@@ -190,48 +146,15 @@ test "if the whole isn't restored, each part is replayed by itself" {
   expect marks(tab)[3..] == ["Withdrawn", "Withdrawn", "Kept"]
 }
 
-test "a saved split comes back whole, though another notice has withdrawn a part" {
-  tab = open_saved(split_and_form)
-  issue(tab)
-  tab.click("Reverse notice 5")
-  withdraw_change(tab, "Put the Kia Niro on collision")
-  expect choices(tab)[choices(tab).size - 2..] == [restore_september, leave]
-  choose(tab, restore_september)
-  issue(tab)
-  expect premium(tab) == ["$2,353.85"]
-  tab.click("Read notice 7")
-  expect restored_line(tab) == [
-    september,
-    "It’s whole again, as it stood before notice 5. In place of: {leo_drives}. {ranger_goes}. Withdrawn earlier: {kia_covered}.",
-  ]
-  tab.click("Close")
-
-  // The part that notice 6 withdrew has gone with the rest, so there's nothing left to restore.
-  tab.click("Reverse notice 6")
-  expect raised(tab).is_empty() and adjustment(tab) == "Nothing to pay: $0.00"
-}
-
-test "a part is restored by itself, and the others stay as they are" {
-  tab = open_saved(split_and_form)
-  issue(tab)
-  tab.click("Reverse notice 6")
-  expect choices(tab) == ["Restore: Put the Kia Niro on full cover", leave]
-  choose(tab, "Restore: Put the Kia Niro on full cover")
-  issue(tab)
-  tab.type("Effective date", "2026-08-31")
-  expect tab.texts(css(".kept")) == [kia_covered, leo_drives, ranger_goes]
-  expect premium(tab) == ["$2,585.78"]
-}
-
 // The warnings on the first choice, which has to be the only one that has any.
-fn warnings(tab: BrowserTab) -> List<Text> {
+pub fn warnings(tab: BrowserTab) -> List<Text> {
   expect tab.count(css(".choices label:not(:first-child) .warning")) == 0
   tab.texts(css(".choices .warning"))
 }
 
 const by_then = "By then the Ford Ranger with the plate 4PRT918"
 const but_the_kia = "but the Kia Niro with the plate 5KIA300"
-const cover_would_end = "{by_then} is on full cover, {but_the_kia} would be on liability."
+pub const cover_would_end = "{by_then} is on full cover, {but_the_kia} would be on liability."
 
 test "the choice that restores a replacement says what that would end" {
   tab = after_the_carry_over()
@@ -260,9 +183,4 @@ test "it warns of a change that comes back whole too, though nothing was backdat
   expect warnings(tab) == [
     "{by_then} is on liability and has Daniel Alvarez as its main driver, {but_the_kia} would be on full cover and would have Leo Alvarez as its main driver.",
   ]
-}
-
-test "a saved form has the warning, and keeps its decision" {
-  tab = open_saved(restored_and_form)
-  expect warnings(tab) == [cover_would_end] and prompt(tab) == ["Ready to issue."]
 }

@@ -1,6 +1,9 @@
 // A later amendment removes what's now the only vehicle, and goes on to add another.
 import test_tabs { BrowserTab, css }
-import ./page_steps { adjustment, blank_form, choices, choose, enter, enter_the_kia, issue, leave, marks, open_saved, premium, raised, spans, withdraw, withdraw_change }
+import ./page_steps {
+  adjustment, blank_form, choices, choose, enter, enter_the_kia, issue, marks, premium, raised,
+  spans, withdraw, withdraw_change,
+}
 
 with test_tabs
 
@@ -158,37 +161,4 @@ test "a replacement that follows the removal can only add its vehicle, and is re
   tab.click("Reverse notice 5")
   choose(tab, "Restore: Replace the Ford Ranger with the Kia Niro")
   expect adjustment(tab) == "Extra premium: $175.87"
-}
-
-// Maria's folder, as it was saved by the page that raised the Civic's removal. The decision to
-// withdraw that is there on the form, and as issued.
-const sold_car_form: [u8] = embed "golden/sold_car_form.json"
-const sold_car_issued: [u8] = embed "golden/sold_car_issued.json"
-
-test "a saved form no longer withdraws the removal" {
-  tab = open_saved(sold_car_form)
-  expect raised(tab).is_empty() and adjustment(tab) == "Refund: $471.35"
-}
-
-test "a saved notice that withdrew it stands, and correcting that offers it back" {
-  tab = open_saved(sold_car_issued)
-  expect premium(tab) == ["$1,573.48"]
-  tab.click("Read notice 5")
-  expect tab.is_visible("Refund: $2.06") and marks(tab)[3..] == ["Withdrawn", "Kept"]
-  tab.click("Close")
-
-  // The Ranger's extra day costs $1.86.
-  tab.click("Correct notice 5")
-  tab.type("Effective date", "2026-06-02")
-  expect choices(tab) == ["Restore: Remove the Honda Civic", leave]
-  choose(tab, "Restore: Remove the Honda Civic")
-  issue(tab)
-  expect premium(tab) == ["$1,106.05"]
-}
-
-test "a save is no larger for being written again" {
-  tab = open_saved(sold_car_issued)
-  tab.type("Reason", "X")
-  tab.type("Reason", "")
-  expect (tab.stored(:unsent, "desk") else panic("it's saved")).size < sold_car_issued.size
 }

@@ -1,15 +1,16 @@
 // An issued notice stays on file, whatever other tabs do.
 import test_tabs { BrowserTab, css, open_blank_tab, open_tab }
-import ./page_steps { add_driver, choose, issue, notice_count, premium, start_over, try_to_issue, withdraw }
+import ./old_saves { cover_ended_issued }
+import ./page_steps {
+  add_driver, choose, issue, notice_count, premium, start_over, try_to_issue, withdraw,
+}
 
 with test_tabs
-
-const earlier_save: [u8] = embed "golden/cover_ended_issued.json"
 
 test "a notice outlasts a second tab, once a save that was too large to move has been erased" {
   set_time_limit(120s)
   first = open_blank_tab()
-  first.store(:local, "desk", earlier_save.utf8_lossy() + " ".repeat(3_000_000))
+  first.store(:local, "desk", cover_ended_issued.utf8_lossy() + " ".repeat(3_000_000))
   first.visit("/")
   expect notice_count(first) == 5 and first.stored(:unsent, "desk") is none
 
@@ -60,7 +61,7 @@ test "whatever two tabs do, each notice that was stamped Issued since Start over
   set_time_limit(240s)
   (earlier, before, meanwhile) = (each(Earlier.all), each(Step.all), each(Step.all))
   first = open_blank_tab()
-  if earlier != :nothing { first.store(:local, "desk", earlier_save.utf8_lossy()) }
+  if earlier != :nothing { first.store(:local, "desk", cover_ended_issued.utf8_lossy()) }
   first.set_storage_full(earlier == :stuck)
   first.visit("/")
   first.set_storage_full(false)
@@ -80,7 +81,7 @@ test "whatever two tabs do, each notice that was stamped Issued since Start over
 }
 
 test "a tab follows a save that another has moved, even if it was frozen and missed that" {
-  saved = earlier_save.utf8_lossy()
+  saved = cover_ended_issued.utf8_lossy()
   tab = open_blank_tab()
   tab.store(:local, "desk", saved)
   tab.set_storage_full(true)
@@ -98,7 +99,7 @@ test "a tab follows a save that another has moved, even if it was frozen and mis
 test "Start over also erases what an earlier version saved after the move" {
   tab = open_tab("/")
   tab.store(:unsent, "desk", "damaged")
-  tab.store(:local, "desk", earlier_save.utf8_lossy())
+  tab.store(:local, "desk", cover_ended_issued.utf8_lossy())
   start_over(tab)
   tab.reload()
   expect notice_count(tab) == 3

@@ -1,5 +1,8 @@
 import test_tabs { css, open_tab }
-import ../page_steps { add_driver, badges, choices, choose, cover_the_rav4, filled_in, issue, notice_count, raised, withdraw, without_the_swap }
+import ../page_steps {
+  add_driver, badges, choices, choose, cover_the_rav4, filled_in, issue, notice_count, raised,
+  withdraw, without_the_swap,
+}
 
 with test_tabs
 

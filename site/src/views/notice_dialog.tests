@@ -1,5 +1,7 @@
 import test_tabs { BrowserTab, css, open_tab }
-import ../page_steps { choose, cover_the_rav4, marks, notice_count, premium, try_to_issue, withdraw }
+import ../page_steps {
+  choose, cover_the_rav4, marks, notice_count, premium, try_to_issue, withdraw,
+}
 import ../printer { Printer }
 
 with test_tabs
