@@ -27,6 +27,15 @@ pub fn without_the_swap() -> BrowserTab {
   tab
 }
 
+// The notice for Maria's swap is open, with July's full cover moved to the RAV4.
+pub fn reviewing_the_swap() -> BrowserTab {
+  tab = open_tab("/")
+  tab.type("Reported on", "2026-09-15")
+  choose(tab, cover_the_rav4)
+  tab.click("Review the notice")
+  tab
+}
+
 // Issues Maria's swap as notice 4, with this decision on July's full cover.
 pub fn after_the_swap(decision: Str) -> BrowserTab {
   tab = open_tab("/")

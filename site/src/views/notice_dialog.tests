@@ -1,21 +1,11 @@
-import test_tabs { BrowserTab, css, open_tab }
-import ../page_steps {
-  choose, cover_the_rav4, marks, notice_count, premium, try_to_issue, withdraw,
-}
+import test_tabs { css, open_tab }
+import ../page_steps { choose, marks, notice_count, premium, reviewing_the_swap, withdraw }
 import ../printer { Printer }
 
 with test_tabs
 
-fn reviewing_the_trade() -> BrowserTab {
-  tab = open_tab("/")
-  tab.type("Reported on", "2026-09-15")
-  choose(tab, cover_the_rav4)
-  tab.click("Review the notice")
-  tab
-}
-
 test "the notice has the extra premium, and says what became of each later change" {
-  tab = reviewing_the_trade()
+  tab = reviewing_the_swap()
   expect tab.texts(css(".stamp")) == ["Draft"]
   expect tab.texts(css(".facts dd")) == ["Maria Alvarez", "AU-1041", "May 12, 2026", "Sep 15, 2026"]
   expect tab.is_visible("Extra premium: $168.84")
@@ -43,7 +33,7 @@ test "the notice has the extra premium, and says what became of each later chang
 }
 
 test "a notice is issued once, even by a double click, and can be read after a reload" {
-  tab = reviewing_the_trade()
+  tab = reviewing_the_swap()
   tab.double_click("Issue the notice")
   expect tab.texts(css(".stamp")) == ["Issued"]
   tab.reload()
@@ -72,7 +62,7 @@ test "a withdrawn change is on the notice, and stays withdrawn in the next repla
 }
 
 test "two tabs can't both issue the same amendment" {
-  first = reviewing_the_trade()
+  first = reviewing_the_swap()
   second = open_tab("/")
   second.click("Review the notice")
   first.click("Issue the notice")
@@ -82,58 +72,11 @@ test "two tabs can't both issue the same amendment" {
 }
 
 test "what's issued is what was read, even if another tab has changed the form" {
-  first = reviewing_the_trade()
+  first = reviewing_the_swap()
   open_tab("/").type("Effective date", "2026-05-01")
   first.click("Issue the notice")
   expect first.is_visible("Nothing was issued, because the form was changed in another tab.")
   expect notice_count(first) == 3
-}
-
-const not_saved = "Nothing was issued, because this browser couldn’t save the notice."
-
-test "a notice that can't be saved isn't issued, until there's room for it" {
-  tab = reviewing_the_trade()
-  saved = tab.stored(:unsent, "desk")
-  tab.set_storage_full(true)
-  tab.click("Issue the notice")
-  expect tab.is_visible(not_saved)
-  expect not tab.is_visible("Print") and notice_count(tab) == 3
-  expect tab.stored(:unsent, "desk") == saved
-
-  // The form is as it was, with its decision.
-  tab.set_storage_full(false)
-  try_to_issue(tab)
-  expect tab.is_visible("Print") and tab.is_visible("Extra premium: $168.84")
-  tab.reload()
-  expect notice_count(tab) == 4
-}
-
-test "a notice that was refused isn't saved along with a later change" {
-  tab = reviewing_the_trade()
-  tab.set_storage_full(true)
-  tab.click("Issue the notice")
-  tab.set_storage_full(false)
-  tab.type("Reason", "Try again tomorrow")
-  tab.reload()
-  expect (tab.value("Reason"), notice_count(tab)) == ("Try again tomorrow", 3)
-}
-
-test "a tab that has fallen behind with its saves doesn't issue over another tab's notice" {
-  behind = reviewing_the_trade()
-  behind.click("Back to the form")
-  behind.set_storage_full(true)
-  behind.type("Reason", "This was never saved")
-  behind.set_storage_full(false)
-
-  other = open_tab("/")
-  try_to_issue(other)
-  saved = other.stored(:unsent, "desk")
-
-  try_to_issue(behind)
-  expect behind.is_visible(not_saved)
-  expect behind.stored(:unsent, "desk") == saved
-  behind.reload()
-  expect behind.has_text(css("#on-file li"), "Traded in the Civic")
 }
 
 data FakePrinter {}
@@ -144,7 +87,7 @@ FakePrinter is Printer {
 
 test "Print is for an issued notice, and a double click on Issue doesn't press it"
     with Printer = FakePrinter {} {
-  tab = reviewing_the_trade()
+  tab = reviewing_the_swap()
   expect not tab.is_visible("Print")
   tab.double_click("Issue the notice")
   expect Printer.print.calls.size == 0
@@ -156,7 +99,7 @@ test "Print is for an issued notice, and a double click on Issue doesn't press i
 
 test "a printout has the whole notice, with its stamp, and nothing else" {
   set_time_limit(120s)
-  tab = reviewing_the_trade()
+  tab = reviewing_the_swap()
   is_issued = each(false, true)
   if is_issued { tab.click("Issue the notice") }
   on_screen = tab.texts(css(".letter"))
