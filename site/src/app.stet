@@ -7,6 +7,7 @@ import ./desk
 import ./printer { BrowserPrinter, Printer }
 import ./rules/folder { Folder }
 import ./rules/policy { Policy }
+import ./saving
 import ./views/change_form { ChangeForm, RequestNote }
 import ./views/later { LaterAmendments }
 import ./views/new_policy { NewPolicyDialog }
@@ -23,17 +24,19 @@ with Printer = BrowserPrinter {}
 
 // Nobody's work is erased unless they've agreed to that.
 claim before desk.start_over() { dialog.confirm returned true }
+claim never uses saving.erase except [desk.start_over]
 
 // No handler saves without asking whether what's there can be read, or issues a notice without
 // asking whether it was reviewed and saved.
 claim never uses Policy.issue except [Folder.issue]
 claim never uses Folder.issue except [desk.issue]
+claim never uses saving.change except [desk.change_folder, desk.add_policy]
 
 claim never uses Storage.set except [
-  desk.change_saved,
-  desk.start_over,
+  saving.change,
+  saving.erase,
+  saving.move_earlier_save,
   desk.open,
-  desk.move_earlier_save,
 ]
 
 view Page() {
@@ -58,12 +61,12 @@ view PolicyTabs() {
   <tabs.Tabs
     id="policies"
     aria-label="Policies"
-    items={desk.folders.map(it => it.policy.number)}
+    items={saving.folders.map(it => it.policy.number)}
     selected={desk.policy.number}
     on.select={desk.open(value)}
   >
     view label(number) {
-      folder = desk.folders.first_where(it => it.policy.number == number) else return
+      folder = saving.folders.first_where(it => it.policy.number == number) else return
       {folder.policy.holder}
     }
   </tabs.Tabs>
@@ -112,7 +115,7 @@ view Workspace() {
       }
     </div>
     <div class="effects">
-      if desk.is_unreadable {
+      if saving.is_unreadable {
         <div class="alert warning" role="alert">
           <div>
             <p>"What this browser had saved can’t be read, so these are the samples."</p>

@@ -1,5 +1,4 @@
-// The page's state: the folders, which are saved in the browser, and the one that's open.
-import json { Json }
+// The folder that's open, and all that the form can do to it. saving.stet keeps the folders.
 import storage
 import time { Date }
 import ./rules/folder { Folder }
@@ -9,52 +8,14 @@ import ./rules/replay { Ruling }
 import ./rules/stretches { compare }
 import ./rules/terms { Change, Terms }
 import ./samples
-
-data Saved { folders: List<Folder> } where not @folders.is_empty()
-Saved is Json { is_saved = true }
-
-const store_key = "desk"
-
-live fresh = Saved { folders: samples.folders() }
-
-// Only :unsent outlasts a crash. Earlier versions of the page saved in :local, and if there's no
-// room for a copy, that's used where it is. Another tab may move it at any time, and a slot stays
-// in its area, so there's a slot for each.
-var is_unmoved = not move_earlier_save()
-live lasting = storage.slot(store_key, @fresh, area: :unsent)
-live unmoved = storage.slot(store_key, @fresh, area: :local)
-live other_tabs = storage.watch(store_key, on.outside_change: look_again())
-
-fn has_unmoved_save() -> Bool {
-  Storage.get(:unsent, store_key) is none and Storage.get(:local, store_key) is not none
-}
-
-// It's moved as it is, even if it can't be read. This is false if there's no room.
-fn move_earlier_save() -> Bool {
-  if Storage.get(:unsent, store_key) is not none { return true }
-  earlier = Storage.get(:local, store_key) else return true
-  if not Storage.set(:unsent, store_key, earlier) { return false }
-  _ = Storage.set(:local, store_key, none)
-  true
-}
-
-fn look_again() {
-  @is_unmoved = has_unmoved_save()
-  if @is_unmoved { @unmoved.read_again() } else { @lasting.read_again() }
-}
-
-// What can't be read may hold issued notices, which another version of the page could still read.
-// So nothing is saved over it, and meanwhile any work on the samples is only kept here.
-var unsaved = @fresh
+import ./saving
 
 // Each tab has its own open folder.
 live chosen = storage.slot("open-policy", "", area: :session)
 
-live stored = if @is_unmoved { @unmoved.value } else { @lasting.value }
-live has_failed = if @is_unmoved { @unmoved.has_failed } else { @lasting.has_failed }
-pub live is_unreadable = if @is_unmoved { @unmoved.is_unreadable } else { @lasting.is_unreadable }
-pub live folders = if @is_unreadable { @unsaved.folders } else { @stored.folders }
-pub live folder = @folders.first_where(it => it.policy.number == @chosen.value) else @folders[0]
+pub live folder =
+  saving.folders.first_where(it => it.policy.number == @chosen.value) else saving.folders[0]
+
 pub live policy = @folder.policy
 pub live draft = @folder.draft
 pub live preview = @policy.preview(@draft)
@@ -74,22 +35,11 @@ pub fn has_open_conflict(amendment: Int) -> Bool {
 
 pub fn open(number: Str) { @chosen.set(number) }
 
-// A tab that was frozen may have missed another's save or move, so this looks again.
-fn may_save() -> Bool {
-  look_again()
-  not @is_unreadable
-}
-
-fn change_saved<R: Owned, E>(make_change: pure fn(edit Saved) -> R fails E) -> R fails E {
-  if not may_save() { return make_change(edit @unsaved) }
-  if @is_unmoved { @unmoved.change(make_change) } else { @lasting.change(make_change) }
-}
-
 // This is none if the open folder has gone, because another tab has just started over.
 fn change_folder<R: Owned, E>(make_change: pure fn(edit Folder) -> R fails E) -> ignorable R?
     fails E {
   number = copy @policy.number
-  change_saved(saved => {
+  saving.change(saved => {
     at = try saved.folders.find_where(it => it.policy.number == number)
     some(make_change(edit saved.folders[at]))
   })
@@ -122,7 +72,8 @@ pub data NotSaved {}
 
 // A notice only counts as issued once it has been saved.
 pub fn issue(reviewed: Notice) {
-  if not may_save() { fail NotSaved {} }
+  saving.reload()
+  if saving.is_unreadable { fail NotSaved {} }
 
   unissued = change_folder(it => {
     was = copy it
@@ -130,8 +81,8 @@ pub fn issue(reviewed: Notice) {
     was
   }) else fail NotReady {}
 
-  if @has_failed {
-    // The slot keeps a change that it couldn't save, and would save it along with the next one.
+  if saving.has_failed {
+    // Otherwise the notice would be saved along with the next change.
     change_folder(it => it = unissued)
     fail NotSaved {}
   }
@@ -139,7 +90,7 @@ pub fn issue(reviewed: Notice) {
 
 // Opens a folder for a policy that has no amendments yet.
 pub fn add_policy(holder: Str, start: Date, opening: Terms) {
-  number = change_saved(saved => {
+  number = saving.change(saved => {
     next = "AU-{samples.first_number + saved.folders.size}"
     added = Policy.open(next, holder, start, opening) else panic("the dialog checks the start date")
     saved.folders.push(Folder(added))
@@ -150,12 +101,6 @@ pub fn add_policy(holder: Str, start: Date, opening: Terms) {
 }
 
 pub fn start_over() {
-  _ = Storage.set(:local, store_key, none)
-  look_again()
-
-  // The slot already stands in the samples for what it can't read, so setting them saves nothing.
-  if @is_unreadable { _ = Storage.set(:unsent, store_key, none) }
-  @lasting.set(@fresh)
-  @unsaved = @fresh
+  saving.erase()
   open("")
 }
