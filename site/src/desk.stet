@@ -1,10 +1,11 @@
 // The folder that's open, and all that the form can do to it. saving.stet keeps the folders.
 import storage
 import time { Date }
+import ./rules/agenda
 import ./rules/folder { Folder }
 import ./rules/notice { Notice }
 import ./rules/policy { Draft, NotReady, Policy }
-import ./rules/replay { Ruling }
+import ./rules/review { Ruling }
 import ./rules/stretches { compare }
 import ./rules/terms { Change, Terms }
 import ./samples
@@ -24,7 +25,7 @@ pub live preview = @policy.preview(@draft)
 pub live stretches = @preview?.notice.stretches else compare(@policy.history, @policy.history)
 
 pub live open_conflicts = if @preview is some(it) {
-  it.replay.to_settle().map(i => it.replay.later[i])
+  agenda.to_settle(it.replay).map(i => it.replay.later[i])
 } else {
   []
 }

@@ -5,8 +5,8 @@ import ./rules/notice { Notice }
 import ./rules/policy { Policy }
 import ./rules/rates { Cents }
 import ./rules/remedies { Decision, Parts }
-import ./rules/replay { Conflict }
 import ./rules/restoring { Original }
+import ./rules/review { Conflict }
 import ./rules/terms { Body, Car, Change, Cover, Lapse, Mismatch, Problem, Vehicle }
 
 pub fn money(cents: Cents) -> Text {

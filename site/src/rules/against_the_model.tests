@@ -1,12 +1,14 @@
 // Issues generated amendments in any order of dates, and checks each notice against model.tests,
 // which goes through the year a day at a time.
 import json
+import ./agenda
 import ./drawn { Kind, Round, Step, draft_for, is_ready, ordinary, sale }
 import ./fixtures { date, opening }
 import ./folder { Folder }
 import ./model { Fate, PlainPolicy, plain }
 import ./policy { Policy }
-import ./replay { Replay, Ruling }
+import ./replay { Replay }
+import ./review { Ruling }
 import ./settling { replay_of }
 
 fn fate(replayed: Replay, i: Int) -> Fate {
@@ -14,7 +16,7 @@ fn fate(replayed: Replay, i: Int) -> Fate {
   choices = review.conflict?.choices else []
   restorable =
     choices.filter_map(it => if it is :restore(original) { some(original.change) } else { none })
-  warned = restorable.filter(it => it.would_end(replayed.terms_met_by(i)) is not none)
+  warned = restorable.filter(it => it.would_end(agenda.terms_met_by(replayed, i)) is not none)
   Fate { is_raised: review.conflict is not none, restorable, warned }
 }
 

@@ -7,7 +7,7 @@ import ./drawn {
 import ./fixtures { new_policy }
 import ./policy { Draft }
 import ./remedies { Decision }
-import ./replay { Conflict, Ruling }
+import ./review { Conflict, Ruling }
 import ./settling { first_question, replay_of, settled }
 import ./terms { Car, Vehicle }
 

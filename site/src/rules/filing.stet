@@ -5,7 +5,7 @@ import ./promises {
   drops_nothing, makes_its_changes, own_place, place_of, places_of, position_of,
   takes_off_just_that,
 }
-import ./replay { Ruling, entries_before }
+import ./review { Ruling }
 import ./terms { Change }
 
 // Amendment number n has the nth notice. The history has just the changes that the notices list,

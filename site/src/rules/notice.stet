@@ -3,7 +3,7 @@ import json { Json }
 import time { Date }
 import ./charges { Charge }
 import ./rates { Cents }
-import ./replay { Review }
+import ./review { Review }
 import ./stretches { Stretch }
 import ./terms { Change }
 

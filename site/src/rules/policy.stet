@@ -13,8 +13,9 @@ import ./promises {
   own_place, fits_its_place, replays_fairly, settles_everything, spares_the_past,
 }
 import ./rates { YearLength }
-import ./replay { Proposal, Replay, Ruling, replay }
+import ./replay { Proposal, Replay, replay }
 import ./restoring { Originals }
+import ./review { Ruling }
 import ./stretches
 import ./terms { Change, Terms }
 

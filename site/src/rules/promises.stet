@@ -4,11 +4,11 @@ import ./history { Entry, History }
 import ./notice { Notice }
 import ./places { Places, places_for }
 import ./replay {
-  Proposal, Replay, Review, Ruling, Turn, is_replay_of, is_played, absorbs_only_parts,
-  alters_only_its_own, entries_before, is_raised_truly, is_ruled_by, knew_each_choice,
-  needs_a_ruling, turn_at,
+  Proposal, Replay, Turn, absorbs_only_parts, alters_only_its_own, is_played, is_raised_truly,
+  is_replay_of, is_ruled_by, is_stranded, knew_each_choice, needs_a_ruling, turn_at,
 }
 import ./restoring { Originals }
+import ./review { Review, Ruling, entries_before }
 import ./stretches { is_true_to, tiles }
 import ./terms { Change }
 
@@ -169,7 +169,7 @@ spec fn is_kept_or_raised(listed: Review, turn: Turn, after: History, at: Int) -
   opaque
 
   // Only a new vehicle that's left out for now is judged on other terms than those that it meets.
-  if listed.outlook.supposed is not none and not listed.is_stranded(after.versions[at]) {
+  if listed.outlook.supposed is not none and not is_stranded(listed, after.versions[at]) {
     return false
   }
 

@@ -1,16 +1,11 @@
 // Slots an amendment into a history, and replays the later ones on top of it.
-import json { Json }
 import ./history { Entry, History }
 import ./places { Places, places_for }
 import ./remedies { Decision, remedies }
 import ./restoring { Original, Originals }
+import ./review { Conflict, Review, Ruling, entries_before }
 import ./terms { Change, Mismatch, Problem, Terms }
 import ./vacancy { Outlook, gets_a_vehicle, look_ahead }
-
-// The administrator's answer to a conflict, with the problem and the choices that they were looking
-// at. A form that an earlier version of the page saved doesn't have those choices.
-pub data Ruling { problem: Problem?, decision: Decision, choices: List<Decision>? = none }
-pub Ruling is Json
 
 // An amendment that hasn't been issued, and the one on file that it `undoes`, if any. Its rulings
 // are keyed by their entries' positions in the history on file.
@@ -31,28 +26,6 @@ pub data Turn {
   originals: List<Original> = [],
 }
 
-// A conflict is open until it has a decision. It has no problem if the change was only raised
-// because it can be restored. One that an earlier version of the page issued has no `mismatch`.
-pub data Conflict {
-  change: Change,
-  problem: Problem?,
-  choices: List<Decision>,
-  decision: Decision?,
-  mismatch: Mismatch? = none,
-}
-
-// A part of a split change is absorbed if the whole is restored in its place, and for as long as
-// that's undecided.
-pub data Review {
-  entry: Entry,
-  conflict: Conflict?,
-  is_absorbed: Bool = false,
-  outlook: Outlook = Outlook {},
-}
-
-// A save that has nearly filled the browser's storage mustn't grow just by being written again.
-pub Review is Json { omits_defaults = true }
-
 // `own` has a review of each of the proposal's changes, the first of which is at `first_own` in the
 // new history. `later` has one of each entry that was replayed.
 pub data Replay {
@@ -61,70 +34,6 @@ pub data Replay {
   later: List<Review>,
   places: Places,
   first_own: Size,
-}
-
-pub fn Conflict.ruling(self, decision: Decision) -> Ruling {
-  Ruling { problem: @problem, decision, choices: @choices }
-}
-
-pub fn Review.is_open(self) -> Bool { @conflict is some(conflict) and conflict.decision is none }
-
-fn Review.may_be_restored(self) -> Bool { @conflict?.choices.first() is some(:restore(_)) }
-
-fn Review.may_add_a_vehicle(self) -> Bool {
-  @conflict is some(conflict) and conflict.choices.any(it => it.adds_a_vehicle())
-}
-
-// The entry that comes next is a further part of the same change, which may be coming back whole.
-pub fn Review.absorbs(self, next: Entry) -> Bool {
-  next.part is some(:further)
-    and (next.amendment, next.day) == (@entry.amendment, @entry.day)
-    and (@is_absorbed or @conflict is some(it) and it.may_restore_the_whole())
-}
-
-fn Conflict.may_restore_the_whole(self) -> Bool {
-  if @decision is some(made) {
-    made.restores_the_whole()
-  } else {
-    @choices.any(it => it.restores_the_whole())
-  }
-}
-
-// How many entries take this one's place in the new history.
-pub fn Review.entry_count(self) -> Size {
-  claim (result == 0) == @is_absorbed
-
-  if @is_absorbed { return 0 }
-  if @conflict?.decision is some(:split(parts)) { parts.size } else { 1 }
-}
-
-// The nth of those entries. An open conflict is left without effect for now, so that the rest of
-// the year can still be shown. Such a history can't be issued.
-pub fn Review.outcome(self, n: Int) -> Entry {
-  proved require 0 <= n < @entry_count()
-  claim (result.amendment, result.day) == (@entry.amendment, @entry.day)
-
-  conflict = @conflict else return @entry
-  match conflict.decision {
-    some(:rewrite(change)) => Entry { ..@entry, decision: :rewrite(change) }
-    some(:split(parts)) => @entry.split_off(parts[n], n == 0)
-    some(:restore(original)) => @entry.restored(original)
-    some(:confirm | :leave) => @entry
-    some(:withdraw) | none => Entry { ..@entry, decision: :withdraw }
-  }
-}
-
-// How many entries the reviews before the one at `i` leave in the new history.
-pub spec fn entries_before(reviews: [Review], i: Int) -> Int {
-  reviews[..i].sum(it => it.entry_count())
-}
-
-// The review's outcome is in these entries, from `at` on.
-pub spec fn Review.is_recorded(self, entries: [Entry], at: Int) -> Bool {
-  0 <= at
-    and at + @entry_count() <= entries.size
-    and (@is_absorbed or entries[at] == @outcome(0))
-    and every n in 1..@entry_count() { entries[at + n] == @outcome(n) }
 }
 
 pub fn Replay.is_settled(self) -> Bool {
@@ -140,17 +49,6 @@ pub fn Replay.is_waiting(self, i: Int) -> Bool {
   rest = @later[i + 1..].filter(it => it.entry.shares_amendment(asked.entry) and it.is_open())
   @later[from..i + 1].any(it => it.entry.shares_amendment(asked.entry) and it.outlook.is_held_back)
     and rest.any(it => it.may_add_a_vehicle() or it.may_be_restored())
-}
-
-// Where among the later entries are the conflicts that the administrator has to settle now.
-pub fn Replay.to_settle(self) -> List<Int> {
-  List.filled_by(@later.size, i => i).filter(i => @later[i].is_open() and not @is_waiting(i))
-}
-
-// The terms that the later entry at `i` meets when its turn comes.
-pub fn Replay.terms_met_by(self, i: Int) -> read Terms {
-  own_count = if i < @places.passed() { 0 } else { @own.size }
-  @history.versions[@places.first() + own_count + @later[..i].sum(it => it.entry_count())]
 }
 
 // The decisions on offer for an entry, of which there are none unless it has to be raised.
@@ -226,7 +124,7 @@ pub fn review(turn: Turn, terms: Terms, outlook: Outlook) -> Review {
 
   if outlook.supposed is some(vacant) {
     without = review_on(turn, vacant, Outlook { supposed: vacant })
-    if without.is_stranded(terms) { return without }
+    if is_stranded(without, terms) { return without }
   }
 
   review_on(turn, terms, Outlook { ..outlook, supposed: none })
@@ -234,11 +132,12 @@ pub fn review(turn: Turn, terms: Terms, outlook: Outlook) -> Review {
 
 // It could add a vehicle, but it has no effect, and it couldn't have stayed in force on these
 // terms.
-pub fn Review.is_stranded(self, terms: Terms) -> Bool {
-  (@may_add_a_vehicle() or @entry.effect() is some(:add_vehicle(_) | :replace_vehicle(_, _)))
-    and not @is_absorbed
-    and @outcome(0).effect() is none
-    and not (@entry.effect() is some(change) and change.fits(terms))
+pub fn is_stranded(review: Review, terms: Terms) -> Bool {
+  (review.may_add_a_vehicle()
+      or review.entry.effect() is some(:add_vehicle(_) | :replace_vehicle(_, _)))
+    and not review.is_absorbed
+    and review.outcome(0).effect() is none
+    and not (review.entry.effect() is some(change) and change.fits(terms))
 }
 
 fn review_on(turn: Turn, terms: Terms, outlook: Outlook) -> Review {
@@ -278,7 +177,7 @@ pub spec fn is_fair(review: Review, turn: Turn, terms: Terms) -> Bool {
 
   (review.conflict is none) == turn.is_undisturbed(terms, review.outlook)
     and (review.outlook.supposed is none
-      or (review.is_stranded(terms) and not review.outlook.is_followed))
+      or (is_stranded(review, terms) and not review.outlook.is_followed))
     and is_ruled_by(review, turn.ruling)
     and is_raised_truly(review, turn, terms)
     and review.is_open() == needs_a_ruling(turn, terms, review.outlook)
@@ -628,40 +527,4 @@ proof fn stays_played(review: Review, turn: Turn, was: History, now: History, at
   require now.entries[..was.entries.size] == was.entries
     and now.versions[..was.versions.size] == was.versions
   claim is_played(review, turn, now, at)
-}
-
-// A later amendment's reviews. The first is at `start` among the replay's later ones.
-pub data Group { amendment: Int, day: Int, start: Int, reviews: List<Review> }
-
-pub fn Replay.groups(self) -> List<Group> {
-  claim result.flat_map(group => group.reviews) == @later
-
-  // A ruling's position is worked out from `start`, so that has to lead to its own entry.
-  claim every group in result { is_in_place(group, self) }
-
-  var groups = List<Group>()
-  for i, it in @later {
-    invariant groups.flat_map(group => group.reviews) == @later[..i]
-    invariant every group in groups { is_in_place(group, self) }
-    invariant if groups.last() is some(last) { last.start + last.reviews.size == i }
-
-    if groups.last()?.amendment == it.entry.amendment {
-      groups[groups.size - 1].reviews.push(it)
-    } else {
-      groups.push(Group {
-        amendment: it.entry.amendment,
-        day: it.entry.day,
-        start: i,
-        reviews: [it],
-      })
-    }
-  }
-
-  groups
-}
-
-spec fn is_in_place(group: Group, replayed: Replay) -> Bool {
-  every i, it in group.reviews {
-    it.entry.amendment == group.amendment and replayed.later.get(group.start + i) == it
-  }
 }

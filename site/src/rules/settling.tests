@@ -1,7 +1,9 @@
 // Settles a draft's conflicts as the administrator would, in the order that the page asks.
+import ./agenda
 import ./policy { Draft, Policy }
 import ./remedies { Decision }
-import ./replay { Conflict, Replay }
+import ./replay { Replay }
+import ./review { Conflict }
 
 // An open conflict, and the position on file under which its ruling is kept.
 pub data Question { position: Int, conflict: Conflict }
@@ -17,7 +19,7 @@ pub fn replay_of(policy: Policy, draft: Draft) -> Replay {
 
 // A conflict that waits for another isn't asked about yet.
 pub fn first_question(replayed: Replay) -> Question? {
-  at = try replayed.to_settle().first()
+  at = try agenda.to_settle(replayed).first()
   conflict = replayed.later[at].conflict else panic("it's open")
   Question { position: replayed.places.position(at), conflict }
 }

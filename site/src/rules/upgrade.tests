@@ -2,8 +2,8 @@ import json { Json }
 import ./fixtures { ann, bo, civic, date, driven, fiat, kia, new_policy, opening, rav }
 import ./history { Entry, Revision, SavedHistory }
 import ./policy { Draft, Policy }
-import ./replay { Ruling }
 import ./restoring { Original }
+import ./review { Ruling }
 import ./terms { Change, Cover, Terms, Vehicle }
 
 type Pick = Int where 0 <= it <= 2

@@ -1,5 +1,6 @@
 // Amendments that take off the only vehicle.
 import json
+import ./agenda
 import ./fixtures { ann, bo, civic, cy, driven, family_policy, fiat, kia, rav }
 import ./policy { Draft, Policy }
 import ./settling { replay_of, settled }
@@ -78,7 +79,7 @@ fn losing(policy: Policy, changes: List<Change>) -> Draft {
 // The problems that the page asks about.
 fn asked(policy: Policy, draft: Draft) -> List<Problem?> {
   replayed = replay_of(policy, draft)
-  replayed.to_settle().map(i => replayed.later[i].conflict?.problem)
+  agenda.to_settle(replayed).map(i => replayed.later[i].conflict?.problem)
 }
 
 test "another amendment's addition on the same day doesn't count" {

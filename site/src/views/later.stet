@@ -1,8 +1,10 @@
 // The later amendments as they were replayed, with a choice to make for each conflict.
 import icons { Icon }
 import ../desk
+import ../rules/agenda { Group }
 import ../rules/history { Entry }
-import ../rules/replay { Conflict, Group, Replay }
+import ../rules/replay { Replay }
+import ../rules/review { Conflict }
 import ../rules/terms { Terms }
 import ../wording
 import ./phrases { PhraseLines }
@@ -21,7 +23,7 @@ pub view LaterAmendments(replay: Replay) {
         }
       </p>
     </header>
-    for group in replay.groups() key group.amendment {
+    for group in agenda.groups(replay) key group.amendment {
       <Amendment group={group} replay={replay}/>
     }
   </section>
@@ -54,7 +56,7 @@ view Amendment(group: Group, replay: Replay) {
           position={replay.places.position(group.start + i)}
           entry={review.entry}
           conflict={conflict}
-          terms={replay.terms_met_by(group.start + i)}
+          terms={agenda.terms_met_by(replay, group.start + i)}
         />
       } else if review.is_absorbed {
         <p class="kept muted">

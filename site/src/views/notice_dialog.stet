@@ -7,8 +7,8 @@ import ../desk
 import ../printer { Printer }
 import ../rules/notice { Notice }
 import ../rules/policy { NotReady, Policy }
-import ../rules/replay { Review }
 import ../rules/restoring { Original }
+import ../rules/review { Review }
 import ../rules/terms { Change }
 import ../wording
 import ./phrases { PhraseLines }

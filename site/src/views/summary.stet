@@ -1,5 +1,6 @@
 // The bar at the foot of the window, with the adjustment and the next thing to do.
 import ../desk
+import ../rules/agenda
 import ../rules/notice { Notice }
 import ../wording
 import ./notice_dialog
@@ -45,7 +46,7 @@ fn next_step() -> Str {
 
 fn go_to_conflict() {
   replay = desk.preview?.replay else return
-  at = replay.to_settle().first() else return
+  at = agenda.to_settle(replay).first() else return
   Window.scroll_into_view("conflict-{replay.places.position(at)}")
   Window.focus("ruling-{replay.places.position(at)}-0")
 }
