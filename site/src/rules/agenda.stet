@@ -3,6 +3,7 @@
 import ./replay { Replay }
 import ./review { Review }
 import ./terms { Terms }
+import ./vacancy { is_waiting }
 
 // A later amendment's reviews. The first is at `start` among the replay's later ones.
 pub data Group { amendment: Int, day: Int, start: Int, reviews: List<Review> }
@@ -44,7 +45,7 @@ spec fn is_in_place(group: Group, replayed: Replay) -> Bool {
 pub fn to_settle(replayed: Replay) -> List<Int> {
   List
     .filled_by(replayed.later.size, i => i)
-    .filter(i => replayed.later[i].is_open() and not replayed.is_waiting(i))
+    .filter(i => replayed.later[i].is_open() and not is_waiting(replayed.later, i))
 }
 
 // The terms that the later entry at `i` meets when its turn comes.

@@ -1,16 +1,17 @@
 // What an issued notice promises about the histories before and after it. Nothing here runs.
 // `Policy.issue` claims each of these, and the lemmas are the steps that its proof needs.
 import ./history { Entry, History }
+import ./judging {
+  Turn, alters_only_its_own, is_raised_truly, is_ruled_by, knew_each_choice, needs_a_ruling,
+}
 import ./notice { Notice }
 import ./places { Places, places_for }
-import ./replay {
-  Proposal, Replay, Turn, absorbs_only_parts, alters_only_its_own, is_played, is_raised_truly,
-  is_replay_of, is_ruled_by, is_stranded, knew_each_choice, needs_a_ruling, turn_at,
-}
+import ./replay { Proposal, Replay, absorbs_only_parts, is_played, is_replay_of, turn_at }
 import ./restoring { Originals }
 import ./review { Review, Ruling, entries_before }
 import ./stretches { is_true_to, tiles }
 import ./terms { Change }
+import ./vacancy { is_stranded }
 
 // The days before this one keep their terms and their price.
 pub spec fn keeps_days_before(day: Int, before: History, after: History) -> Bool {

@@ -1,11 +1,12 @@
 // Slots an amendment into a history, and replays the later ones on top of it.
 import ./history { Entry, History }
+import ./judging { Turn, alters_only_its_own }
+import ./outlook { Outlook }
 import ./places { Places, places_for }
-import ./remedies { Decision, remedies }
-import ./restoring { Original, Originals }
-import ./review { Conflict, Review, Ruling, entries_before }
-import ./terms { Change, Mismatch, Problem, Terms }
-import ./vacancy { Outlook, gets_a_vehicle, look_ahead }
+import ./restoring { Originals }
+import ./review { Review, Ruling, entries_before }
+import ./terms { Change, Terms }
+import ./vacancy { gets_a_vehicle, is_fair, look_ahead, review_turn }
 
 // An amendment that hasn't been issued, and the one on file that it `undoes`, if any. Its rulings
 // are keyed by their entries' positions in the history on file.
@@ -16,14 +17,6 @@ pub data Proposal {
   rulings: Map<Int, Ruling> = Map(),
   undoes: Int? = none,
   originals: Originals = Map(),
-}
-
-// An entry that's to be played. If it's on file, `found` has the terms that it found there.
-pub data Turn {
-  entry: Entry,
-  found: Terms? = none,
-  ruling: Ruling? = none,
-  originals: List<Original> = [],
 }
 
 // `own` has a review of each of the proposal's changes, the first of which is at `first_own` in the
@@ -38,207 +31,6 @@ pub data Replay {
 
 pub fn Replay.is_settled(self) -> Bool {
   @own.all(it => it.conflict is none) and @later.all(it => not it.is_open())
-}
-
-// The later entry at `i` is a removal that's held back, or is of that vehicle's driver, so it may
-// fit after all. It waits while its amendment may yet add a vehicle, or restore a driver for one.
-pub fn Replay.is_waiting(self, i: Int) -> Bool {
-  asked = @later[i]
-  if not asked.is_open() or asked.may_be_restored() { return false }
-  from = if asked.conflict?.problem is some(:still_drives(_, _)) { 0 } else { i }
-  rest = @later[i + 1..].filter(it => it.entry.shares_amendment(asked.entry) and it.is_open())
-  @later[from..i + 1].any(it => it.entry.shares_amendment(asked.entry) and it.outlook.is_held_back)
-    and rest.any(it => it.may_add_a_vehicle() or it.may_be_restored())
-}
-
-// The decisions on offer for an entry, of which there are none unless it has to be raised.
-pub fn Turn.choices(self, terms: Terms, is_followed: Bool) -> List<Decision> {
-  spec problem = @entry.problem_on_replay(@found, terms, is_followed)
-  claim result.is_empty()
-    == (problem is none
-      and not @originals.any(it => it.change.fits(terms, is_followed: is_followed)))
-
-  // Each original that fits is on offer, and no other.
-  claim every original: Original {
-    result.has(:restore(original))
-      == (@originals.has(original) and original.change.fits(terms, is_followed: is_followed))
-  }
-
-  // Whatever is decided can go into the history.
-  spec may_stay = if @entry.effect() is some(change) { change.is_sound_on(terms) } else { true }
-  claim if result.is_empty() { may_stay }
-  claim every decision in result {
-    match decision {
-      :restore(original) => original.change.is_sound_on(terms)
-      :rewrite(other) => other.is_sound_on(terms)
-      :split(parts) => parts[0].is_sound_on(terms)
-      :confirm | :leave => may_stay
-      :withdraw => true
-    }
-  }
-
-  claim if @originals.any(it => it.change.fits(terms, is_followed: is_followed)) {
-    result[0] is :restore(_)
-  }
-
-  // Only a change that can't stay unquestioned is rewritten, split, confirmed or withdrawn.
-  claim every decision in result {
-    match decision {
-      :restore(_) => true
-      :leave => problem is none
-      else => problem is not none
-        and @entry.effect() is some(change)
-        and remedies(change, @found, terms, is_followed: is_followed).has(decision)
-    }
-  }
-
-  var offered = @originals
-    .filter(it => it.change.fits(terms, is_followed: is_followed))
-    .map(it => Decision.restore(it))
-  if @entry.effect() is some(change)
-      and change.problem_on_replay(@found, terms, is_followed) is not none {
-    offered.append(remedies(change, @found, terms, is_followed: is_followed))
-  } else if not offered.is_empty() {
-    offered.push(:leave)
-  }
-
-  offered
-}
-
-// The review is on the terms that the entry is supposed to meet if it's stranded, and else on
-// these.
-pub fn review(turn: Turn, terms: Terms, outlook: Outlook) -> Review {
-  spec made = result.outcome(0)
-  claim result.entry == turn.entry and not result.is_absorbed and made.is_possible(terms)
-  claim is_fair(result, turn, terms) and made.adds_no_namesake(terms)
-  claim alters_only_its_own(result, turn.found, terms, made.applied_to(terms))
-
-  // Only a removal that's followed leaves no vehicle, and only a change that finds one is split.
-  claim if terms.has_a_vehicle() and not made.applied_to(terms).has_a_vehicle() {
-    outlook.is_followed and made.applied_to(terms) == terms.without_vehicles()
-  }
-
-  claim if result.entry_count() > 1 {
-    terms.has_a_vehicle() and made.applied_to(terms).has_a_vehicle()
-  }
-
-  if outlook.supposed is some(vacant) {
-    without = review_on(turn, vacant, Outlook { supposed: vacant })
-    if is_stranded(without, terms) { return without }
-  }
-
-  review_on(turn, terms, Outlook { ..outlook, supposed: none })
-}
-
-// It could add a vehicle, but it has no effect, and it couldn't have stayed in force on these
-// terms.
-pub fn is_stranded(review: Review, terms: Terms) -> Bool {
-  (review.may_add_a_vehicle()
-      or review.entry.effect() is some(:add_vehicle(_) | :replace_vehicle(_, _)))
-    and not review.is_absorbed
-    and review.outcome(0).effect() is none
-    and not (review.entry.effect() is some(change) and change.fits(terms))
-}
-
-fn review_on(turn: Turn, terms: Terms, outlook: Outlook) -> Review {
-  claim result.entry == turn.entry and not result.is_absorbed and result.outlook == outlook
-  claim if result.outcome(0).effect() is some(change) {
-    change.fits(terms, is_followed: outlook.is_followed) and change.is_sound_on(terms)
-  }
-
-  entry = turn.entry
-  choices = turn.choices(terms, outlook.is_followed)
-  if choices.is_empty() { return Review { entry, conflict: none, outlook } }
-  problem = entry.problem_on_replay(turn.found, terms, outlook.is_followed)
-
-  var decision: Decision? = none
-  if turn.ruling is some(it) and it.problem == problem and choices.has(it.decision) {
-    // The form may have changed since, so that there's more to think about.
-    is_stale = it.choices is some(seen) and choices.any(choice => not seen.has(choice))
-    if not is_stale { decision = it.decision }
-  }
-
-  mismatch = entry.effect()?.mismatch(terms)
-  conflict = Conflict { change: entry.as_shown(), problem, choices, decision, mismatch }
-  Review { entry, conflict, outlook }
-}
-
-// It still fits, and there's no way to restore it.
-pub spec fn Turn.is_undisturbed(self, terms: Terms, outlook: Outlook) -> Bool {
-  (met, is_followed) = (outlook.supposed else terms, outlook.is_followed)
-  @entry.problem_on_replay(@found, met, is_followed) is none
-    and not @originals.any(it => it.change.fits(met, is_followed: is_followed))
-}
-
-// An entry is raised just when it no longer makes sense or can be restored, and settled just when
-// it has a valid ruling.
-pub spec fn is_fair(review: Review, turn: Turn, terms: Terms) -> Bool {
-  opaque
-
-  (review.conflict is none) == turn.is_undisturbed(terms, review.outlook)
-    and (review.outlook.supposed is none
-      or (is_stranded(review, terms) and not review.outlook.is_followed))
-    and is_ruled_by(review, turn.ruling)
-    and is_raised_truly(review, turn, terms)
-    and review.is_open() == needs_a_ruling(turn, terms, review.outlook)
-}
-
-// A conflict only has a decision if the administrator made that one, about that very problem, and
-// with each of its choices before them.
-pub spec fn is_ruled_by(review: Review, ruling: Ruling?) -> Bool {
-  conflict = review.conflict else return true
-  decision = conflict.decision else return true
-  made = ruling else return false
-  made.problem == conflict.problem
-    and made.decision == decision
-    and knew_each_choice(made, conflict)
-}
-
-// A ruling that was saved without its choices is taken to have known them.
-pub spec fn knew_each_choice(made: Ruling, conflict: Conflict) -> Bool {
-  seen = made.choices else return true
-  every choice in conflict.choices { seen.has(choice) }
-}
-
-// A conflict names the change in force, what that runs into, and the choices that are on offer.
-// Any decision is one of those.
-pub spec fn is_raised_truly(review: Review, turn: Turn, terms: Terms) -> Bool {
-  opaque
-
-  conflict = review.conflict else return true
-  (met, is_followed) = (review.outlook.supposed else terms, review.outlook.is_followed)
-  conflict.change == turn.entry.as_shown()
-    and conflict.problem == turn.entry.problem_on_replay(turn.found, met, is_followed)
-    and conflict.choices == turn.choices(met, is_followed)
-    and if conflict.decision is some(decision) { conflict.choices.has(decision) }
-}
-
-// A change on file that isn't raised alters no vehicle but those that it was written for.
-pub spec fn alters_only_its_own(
-  review: Review,
-  found: read Terms?,
-  before: Terms,
-  after: Terms,
-) -> Bool {
-  opaque
-
-  change = review.entry.effect() else return true
-  on_file = found else return true
-  review.conflict is not none or change.spares_the_rest(on_file, before, after)
-}
-
-// The entry has to be raised, and no ruling names its problem, knew of all that's on offer now and
-// picks one of its choices.
-pub spec fn needs_a_ruling(turn: Turn, terms: Terms, outlook: Outlook) -> Bool {
-  opaque
-
-  if turn.is_undisturbed(terms, outlook) { return false }
-  made = turn.ruling else return true
-  (met, is_followed) = (outlook.supposed else terms, outlook.is_followed)
-  choices = turn.choices(met, is_followed)
-  if made.choices is some(seen) and choices.any(it => not seen.has(it)) { return true }
-  made.problem != turn.entry.problem_on_replay(turn.found, met, is_followed)
-    or not choices.has(made.decision)
 }
 
 // Reviews the entry, and appends its outcome.
@@ -267,14 +59,14 @@ fn play_one(edit history: History, turn: Turn, outlook: Outlook) -> Review {
 
   spec met = (old history).latest()
   claim if not met.has_a_vehicle() {
-    history.latest() == review(turn, met, outlook).outcome(0).applied_to(met)
+    history.latest() == review_turn(turn, met, outlook).outcome(0).applied_to(met)
   }
 
   claim if met.has_a_vehicle() and not history.latest().has_a_vehicle() {
     outlook.is_followed and history.latest() == met.without_vehicles()
   }
 
-  reviewed = review(turn, history.latest(), outlook)
+  reviewed = review_turn(turn, history.latest(), outlook)
   history.append(reviewed.outcome(0))
   spec after_first = history.latest()
   for n in 1..reviewed.entry_count() {

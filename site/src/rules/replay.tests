@@ -1,6 +1,7 @@
 import ./fixtures { ann, bo, civic, cy, driven, farm, fiat, flat, history_of, home, rav }
+import ./remedies { Decision }
 import ./settling { first_question }
-import ./terms { Cover, Lapse, Vehicle }
+import ./terms { Cover, Lapse, Problem, Vehicle }
 
 // Bo joins on day 50, the Civic gets full cover on day 200, and they move on day 250.
 const on_file = history_of([

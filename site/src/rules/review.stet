@@ -2,9 +2,9 @@
 // the rulings, so any change to these types has to go on reading what's been saved.
 import json { Json }
 import ./history { Entry }
+import ./outlook { Outlook }
 import ./remedies { Decision }
 import ./terms { Change, Mismatch, Problem }
-import ./vacancy { Outlook }
 
 // The administrator's answer to a conflict, with the problem and the choices that they were looking
 // at. A form that an earlier version of the page saved doesn't have those choices.

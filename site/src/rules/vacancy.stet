@@ -1,18 +1,9 @@
 // An amendment may take off the only vehicle, so long as it goes on to add one. Whether it does
 // depends on the decisions about its further changes, so those are tried out first.
-import json { Json }
-import ./replay { Turn, review }
+import ./judging { Turn, alters_only_its_own, is_raised_truly, is_ruled_by, judge, needs_a_ruling }
+import ./outlook { Outlook }
+import ./review { Review }
 import ./terms { Change, Terms }
-
-// What the rest of its amendment means for an entry. A removal of the only vehicle `is_followed` if
-// another would be added after it, and `is_held_back` if it's only for want of one that it isn't
-// made.
-//
-// Then the old vehicle stays, and may have the plate that a new one needs. That isn't what the
-// administrator has to settle, so the new one is raised on the terms that it's `supposed` to meet,
-// without the old.
-pub data Outlook { is_followed: Bool = false, is_held_back: Bool = false, supposed: Terms? = none }
-pub Outlook is Json { omits_defaults = true }
 
 // The outlook for the turn at `i`, which meets these terms. If it's held back, this fills in what
 // the turns after it are `supposed` to meet.
@@ -58,7 +49,7 @@ fn may_remove_a_vehicle(turn: Turn) -> Bool {
 // The terms that the turn would leave. That's none if there's no telling, because it does something
 // but is a part that may be absorbed.
 fn leaves(turn: Turn, vacant: Terms) -> Terms? {
-  made = review(turn, vacant, Outlook {}).outcome(0)
+  made = review_turn(turn, vacant, Outlook {}).outcome(0)
   if turn.entry.part is some(:further) and made.effect() is not none { return none }
   made.applied_to(vacant)
 }
@@ -76,14 +67,73 @@ pub spec fn gets_a_vehicle(amendment: Int, day: Int, turns: [Turn], terms: Terms
 // chosen otherwise. That's by restoring another change in its place, or by not restoring this.
 fn is_held_back(turn: Turn, terms: Terms) -> Bool {
   if turn.entry.effect() is some(change) and takes_the_last(change, terms) {
-    return review(turn, terms, Outlook {}).conflict?.decision is not some(:restore(_))
+    return review_turn(turn, terms, Outlook {}).conflict?.decision is not some(:restore(_))
   }
 
   turn.originals.any(it => takes_the_last(it.change, terms))
-    and review(turn, terms, Outlook { is_followed: true }).conflict?.decision is none
+    and review_turn(turn, terms, Outlook { is_followed: true }).conflict?.decision is none
       | some(:restore(_))
 }
 
 fn takes_the_last(change: Change, terms: Terms) -> Bool {
   change.problem(terms) is some(:last_car(_))
+}
+
+// The review is on the terms that the entry is supposed to meet if it's stranded, and else on
+// these.
+pub fn review_turn(turn: Turn, terms: Terms, outlook: Outlook) -> Review {
+  spec made = result.outcome(0)
+  claim result.entry == turn.entry and not result.is_absorbed and made.is_possible(terms)
+  claim is_fair(result, turn, terms) and made.adds_no_namesake(terms)
+  claim alters_only_its_own(result, turn.found, terms, made.applied_to(terms))
+
+  // Only a removal that's followed leaves no vehicle, and only a change that finds one is split.
+  claim if terms.has_a_vehicle() and not made.applied_to(terms).has_a_vehicle() {
+    outlook.is_followed and made.applied_to(terms) == terms.without_vehicles()
+  }
+
+  claim if result.entry_count() > 1 {
+    terms.has_a_vehicle() and made.applied_to(terms).has_a_vehicle()
+  }
+
+  if outlook.supposed is some(vacant) {
+    without = judge(turn, vacant, Outlook { supposed: vacant })
+    if is_stranded(without, terms) { return without }
+  }
+
+  judge(turn, terms, Outlook { ..outlook, supposed: none })
+}
+
+// It could add a vehicle, but it has no effect, and it couldn't have stayed in force on these
+// terms.
+pub fn is_stranded(review: Review, terms: Terms) -> Bool {
+  (review.may_add_a_vehicle()
+      or review.entry.effect() is some(:add_vehicle(_) | :replace_vehicle(_, _)))
+    and not review.is_absorbed
+    and review.outcome(0).effect() is none
+    and not (review.entry.effect() is some(change) and change.fits(terms))
+}
+
+// An entry is raised just when it no longer makes sense or can be restored, and settled just when
+// it has a valid ruling.
+pub spec fn is_fair(review: Review, turn: Turn, terms: Terms) -> Bool {
+  opaque
+
+  (review.conflict is none) == turn.is_undisturbed(terms, review.outlook)
+    and (review.outlook.supposed is none
+      or (is_stranded(review, terms) and not review.outlook.is_followed))
+    and is_ruled_by(review, turn.ruling)
+    and is_raised_truly(review, turn, terms)
+    and review.is_open() == needs_a_ruling(turn, terms, review.outlook)
+}
+
+// The later entry at `i` is a removal that's held back, or is of that vehicle's driver, so it may
+// fit after all. It waits while its amendment may yet add a vehicle, or restore a driver for one.
+pub fn is_waiting(later: [Review], i: Int) -> Bool {
+  asked = later[i]
+  if not asked.is_open() or asked.may_be_restored() { return false }
+  from = if asked.conflict?.problem is some(:still_drives(_, _)) { 0 } else { i }
+  rest = later[i + 1..].filter(it => it.entry.shares_amendment(asked.entry) and it.is_open())
+  later[from..i + 1].any(it => it.entry.shares_amendment(asked.entry) and it.outlook.is_held_back)
+    and rest.any(it => it.may_add_a_vehicle() or it.may_be_restored())
 }

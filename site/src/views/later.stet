@@ -6,6 +6,7 @@ import ../rules/history { Entry }
 import ../rules/replay { Replay }
 import ../rules/review { Conflict }
 import ../rules/terms { Terms }
+import ../rules/vacancy { is_waiting }
 import ../wording
 import ./phrases { PhraseLines }
 
@@ -46,7 +47,7 @@ view Amendment(group: Group, replay: Replay) {
       }
     </header>
     for i, review in group.reviews key i {
-      if replay.is_waiting(group.start + i) {
+      if is_waiting(replay.later, group.start + i) {
         <p class="kept muted">
           <Icon name={icons.corner_left_down}/>
           "{wording.in_full(review.entry.as_shown())}, which waits for the decision below"

@@ -1,0 +1,95 @@
+// Judges one entry against the terms that it meets: whether it has to be raised, what's on offer if
+// so, and whether the administrator's ruling still settles it.
+import ./history { Entry }
+import ./outlook { Outlook }
+import ./remedies { Decision, remedies }
+import ./restoring { Original }
+import ./review { Conflict, Review, Ruling }
+import ./terms { Terms }
+
+part judging_specs
+
+// An entry that's to be played. If it's on file, `found` has the terms that it found there.
+pub data Turn {
+  entry: Entry,
+  found: Terms? = none,
+  ruling: Ruling? = none,
+  originals: List<Original> = [],
+}
+
+// The decisions on offer for an entry, of which there are none unless it has to be raised.
+pub fn Turn.choices(self, terms: Terms, is_followed: Bool) -> List<Decision> {
+  spec problem = @entry.problem_on_replay(@found, terms, is_followed)
+  claim result.is_empty()
+    == (problem is none
+      and not @originals.any(it => it.change.fits(terms, is_followed: is_followed)))
+
+  // Each original that fits is on offer, and no other.
+  claim every original: Original {
+    result.has(:restore(original))
+      == (@originals.has(original) and original.change.fits(terms, is_followed: is_followed))
+  }
+
+  // Whatever is decided can go into the history.
+  spec may_stay = if @entry.effect() is some(change) { change.is_sound_on(terms) } else { true }
+  claim if result.is_empty() { may_stay }
+  claim every decision in result {
+    match decision {
+      :restore(original) => original.change.is_sound_on(terms)
+      :rewrite(other) => other.is_sound_on(terms)
+      :split(parts) => parts[0].is_sound_on(terms)
+      :confirm | :leave => may_stay
+      :withdraw => true
+    }
+  }
+
+  claim if @originals.any(it => it.change.fits(terms, is_followed: is_followed)) {
+    result[0] is :restore(_)
+  }
+
+  // Only a change that can't stay unquestioned is rewritten, split, confirmed or withdrawn.
+  claim every decision in result {
+    match decision {
+      :restore(_) => true
+      :leave => problem is none
+      else => problem is not none
+        and @entry.effect() is some(change)
+        and remedies(change, @found, terms, is_followed: is_followed).has(decision)
+    }
+  }
+
+  var offered = @originals
+    .filter(it => it.change.fits(terms, is_followed: is_followed))
+    .map(it => Decision.restore(it))
+  if @entry.effect() is some(change)
+      and change.problem_on_replay(@found, terms, is_followed) is not none {
+    offered.append(remedies(change, @found, terms, is_followed: is_followed))
+  } else if not offered.is_empty() {
+    offered.push(:leave)
+  }
+
+  offered
+}
+
+pub fn judge(turn: Turn, terms: Terms, outlook: Outlook) -> Review {
+  claim result.entry == turn.entry and not result.is_absorbed and result.outlook == outlook
+  claim if result.outcome(0).effect() is some(change) {
+    change.fits(terms, is_followed: outlook.is_followed) and change.is_sound_on(terms)
+  }
+
+  entry = turn.entry
+  choices = turn.choices(terms, outlook.is_followed)
+  if choices.is_empty() { return Review { entry, conflict: none, outlook } }
+  problem = entry.problem_on_replay(turn.found, terms, outlook.is_followed)
+
+  var decision: Decision? = none
+  if turn.ruling is some(it) and it.problem == problem and choices.has(it.decision) {
+    // The form may have changed since, so that there's more to think about.
+    is_stale = it.choices is some(seen) and choices.any(choice => not seen.has(choice))
+    if not is_stale { decision = it.decision }
+  }
+
+  mismatch = entry.effect()?.mismatch(terms)
+  conflict = Conflict { change: entry.as_shown(), problem, choices, decision, mismatch }
+  Review { entry, conflict, outlook }
+}
