@@ -38,14 +38,12 @@ pub type Mismatch = body(listed: Car, written: Body) | age(listed: Age, written:
 pub Change is Json
 pub Problem is Json
 
-// A change `is_followed` if its amendment goes on to add a vehicle. Only then may it leave none.
-pub fn Change.problem(self, terms: Terms, is_followed: Bool = false) -> Problem? {
-  claim if result is none { @is_sound_on(terms) }
+pub fn Change.problem(self, terms: Terms) -> Problem? {
+  claim if result is none | some(:last_car(_)) { @is_sound_on(terms) }
 
   match self {
     :add_driver(driver) if terms.namesake(driver.name) is not none => :driver_listed(driver.name)
-    :remove_vehicle(car) if terms.vehicles.size == 1 and terms.has_car(car) and not is_followed =>
-      :last_car(car)
+    :remove_vehicle(car) if terms.vehicles.size == 1 and terms.has_car(car) => :last_car(car)
     else => @obstacle(terms)
   }
 }
@@ -101,10 +99,10 @@ fn departure_problem(name: Text, successor: Text?, terms: Terms) -> Problem? {
   if terms.has_driver(heir) { none } else { :driver_missing(heir) }
 }
 
-pub fn Change.fits(self, terms: Terms, is_followed: Bool = false) -> Bool {
+pub fn Change.fits(self, terms: Terms) -> Bool {
   claim if result { @is_sound_on(terms) }
 
-  @problem(terms, is_followed: is_followed) is none
+  @problem(terms) is none
 }
 
 pub fn Change.is_possible(self, terms: Terms) -> Bool { @obstacle(terms) is none }
@@ -112,16 +110,11 @@ pub fn Change.is_possible(self, terms: Terms) -> Bool { @obstacle(terms) is none
 // The problem with replaying a change, given the terms that it `found` on file, if it's on file. A
 // driver's removal doesn't name the vehicles that it hands over, nor a replacement the cover and
 // the main driver that it ends, so only those terms can tell whether they have changed since.
-pub fn Change.problem_on_replay(
-  self,
-  found: read Terms?,
-  terms: Terms,
-  is_followed: Bool,
-) -> Problem? {
-  spec fits = @fits(terms, is_followed: is_followed)
+pub fn Change.problem_on_replay(self, found: read Terms?, terms: Terms) -> Problem? {
+  spec fits = @fits(terms)
   claim if result is none { fits and @is_sound_on(terms) }
-  claim if found is none or not fits { result == @problem(terms, is_followed: is_followed) }
-  claim if result is none and found is some(on_file) {
+  claim if found is none or not fits { result == @problem(terms) }
+  claim if result is none | some(:last_car(_)) and found is some(on_file) {
     @spares_the_rest(on_file, terms, @applied_to(terms))
   }
 
@@ -130,7 +123,7 @@ pub fn Change.problem_on_replay(
     (result is some(:lapse(_))) == not @ends_nothing_backdated(on_file, terms)
   }
 
-  if @problem(terms, is_followed: is_followed) is some(problem) { return problem }
+  if @problem(terms) is some(problem) { return problem }
   on_file = try found
   match self {
     :remove_driver(name, _) => {

@@ -1,12 +1,13 @@
 // Keeps a draft's list of changes short. Someone who tries collision and then settles on full
 // cover has made one change, and someone who puts it back has made none.
+import ./outlook { followed }
 import ./terms { Age, Change, Driver, Terms, Vehicle }
 
 // The terms after all of these changes, or none if one of them doesn't fit or no vehicle is left.
 pub fn outcome(start: Terms, changes: [Change]) -> Terms? {
   var terms = copy start
   for change in changes {
-    if not change.fits(terms, is_followed: true) { return none }
+    if not followed.allows(change, terms) { return none }
     terms = change.applied_to(terms)
   }
 

@@ -69,13 +69,8 @@ pub fn Entry.is_possible(self, terms: Terms) -> Bool {
 }
 
 // This is none if it fits, and would do no more than it did to the terms that it `found` on file.
-pub fn Entry.problem_on_replay(
-  self,
-  found: read Terms?,
-  terms: Terms,
-  is_followed: Bool,
-) -> Problem? {
-  (try @effect()).problem_on_replay(found, terms, is_followed)
+pub fn Entry.problem_on_replay(self, found: read Terms?, terms: Terms) -> Problem? {
+  (try @effect()).problem_on_replay(found, terms)
 }
 
 pub fn Entry.applied_to(self, terms: Terms) -> Terms {

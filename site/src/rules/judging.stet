@@ -5,7 +5,7 @@ import ./outlook { Outlook }
 import ./remedies { Decision, remedies }
 import ./restoring { Original }
 import ./review { Conflict, Review, Ruling }
-import ./terms { Terms }
+import ./terms { Problem, Terms }
 
 part judging_specs
 
@@ -17,17 +17,22 @@ pub data Turn {
   originals: List<Original> = [],
 }
 
+// Why the entry can't simply stay as it is.
+pub fn Turn.problem(self, terms: Terms, outlook: Outlook) -> Problem? {
+  problem = @entry.problem_on_replay(@found, terms)
+  if outlook.excuses(problem) { none } else { problem }
+}
+
 // The decisions on offer for an entry, of which there are none unless it has to be raised.
-pub fn Turn.choices(self, terms: Terms, is_followed: Bool) -> List<Decision> {
-  spec problem = @entry.problem_on_replay(@found, terms, is_followed)
+pub fn Turn.choices(self, terms: Terms, outlook: Outlook) -> List<Decision> {
+  spec problem = @problem(terms, outlook)
   claim result.is_empty()
-    == (problem is none
-      and not @originals.any(it => it.change.fits(terms, is_followed: is_followed)))
+    == (problem is none and not @originals.any(it => outlook.allows(it.change, terms)))
 
   // Each original that fits is on offer, and no other.
   claim every original: Original {
     result.has(:restore(original))
-      == (@originals.has(original) and original.change.fits(terms, is_followed: is_followed))
+      == (@originals.has(original) and outlook.allows(original.change, terms))
   }
 
   // Whatever is decided can go into the history.
@@ -43,9 +48,7 @@ pub fn Turn.choices(self, terms: Terms, is_followed: Bool) -> List<Decision> {
     }
   }
 
-  claim if @originals.any(it => it.change.fits(terms, is_followed: is_followed)) {
-    result[0] is :restore(_)
-  }
+  claim if @originals.any(it => outlook.allows(it.change, terms)) { result[0] is :restore(_) }
 
   // Only a change that can't stay unquestioned is rewritten, split, confirmed or withdrawn.
   claim every decision in result {
@@ -54,16 +57,14 @@ pub fn Turn.choices(self, terms: Terms, is_followed: Bool) -> List<Decision> {
       :leave => problem is none
       else => problem is not none
         and @entry.effect() is some(change)
-        and remedies(change, @found, terms, is_followed: is_followed).has(decision)
+        and remedies(change, @found, terms, outlook).has(decision)
     }
   }
 
-  var offered = @originals
-    .filter(it => it.change.fits(terms, is_followed: is_followed))
-    .map(it => Decision.restore(it))
-  if @entry.effect() is some(change)
-      and change.problem_on_replay(@found, terms, is_followed) is not none {
-    offered.append(remedies(change, @found, terms, is_followed: is_followed))
+  var offered =
+    @originals.filter(it => outlook.allows(it.change, terms)).map(it => Decision.restore(it))
+  if @entry.effect() is some(change) and @problem(terms, outlook) is not none {
+    offered.append(remedies(change, @found, terms, outlook))
   } else if not offered.is_empty() {
     offered.push(:leave)
   }
@@ -71,16 +72,19 @@ pub fn Turn.choices(self, terms: Terms, is_followed: Bool) -> List<Decision> {
   offered
 }
 
+// The entry is kept if nothing is on offer. Otherwise it has a conflict, which is open unless the
+// turn's ruling answers it.
 pub fn judge(turn: Turn, terms: Terms, outlook: Outlook) -> Review {
   claim result.entry == turn.entry and not result.is_absorbed and result.outlook == outlook
+  claim is_judged_fairly(result, turn, terms)
   claim if result.outcome(0).effect() is some(change) {
-    change.fits(terms, is_followed: outlook.is_followed) and change.is_sound_on(terms)
+    outlook.allows(change, terms) and change.is_sound_on(terms)
   }
 
   entry = turn.entry
-  choices = turn.choices(terms, outlook.is_followed)
+  choices = turn.choices(terms, outlook)
   if choices.is_empty() { return Review { entry, conflict: none, outlook } }
-  problem = entry.problem_on_replay(turn.found, terms, outlook.is_followed)
+  problem = turn.problem(terms, outlook)
 
   var decision: Decision? = none
   if turn.ruling is some(it) and it.problem == problem and choices.has(it.decision) {

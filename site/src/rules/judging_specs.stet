@@ -1,11 +1,18 @@
 // What the claims mean by judging an entry fairly. Nothing here runs.
 part of judging
 
+// An entry is raised just when it no longer makes sense or can be restored, and settled just when
+// it has a valid ruling.
+pub spec fn is_judged_fairly(review: Review, turn: Turn, terms: Terms) -> Bool {
+  (review.conflict is none) == turn.is_undisturbed(terms, review.outlook)
+    and is_ruled_by(review, turn.ruling)
+    and is_raised_truly(review, turn, terms)
+    and review.is_open() == needs_a_ruling(turn, terms, review.outlook)
+}
+
 // It still fits, and there's no way to restore it.
 pub spec fn Turn.is_undisturbed(self, terms: Terms, outlook: Outlook) -> Bool {
-  (met, is_followed) = (outlook.supposed else terms, outlook.is_followed)
-  @entry.problem_on_replay(@found, met, is_followed) is none
-    and not @originals.any(it => it.change.fits(met, is_followed: is_followed))
+  @problem(terms, outlook) is none and not @originals.any(it => outlook.allows(it.change, terms))
 }
 
 // A conflict only has a decision if the administrator made that one, about that very problem, and
@@ -31,10 +38,9 @@ pub spec fn is_raised_truly(review: Review, turn: Turn, terms: Terms) -> Bool {
   opaque
 
   conflict = review.conflict else return true
-  (met, is_followed) = (review.outlook.supposed else terms, review.outlook.is_followed)
   conflict.change == turn.entry.as_shown()
-    and conflict.problem == turn.entry.problem_on_replay(turn.found, met, is_followed)
-    and conflict.choices == turn.choices(met, is_followed)
+    and conflict.problem == turn.problem(terms, review.outlook)
+    and conflict.choices == turn.choices(terms, review.outlook)
     and if conflict.decision is some(decision) { conflict.choices.has(decision) }
 }
 
@@ -59,9 +65,7 @@ pub spec fn needs_a_ruling(turn: Turn, terms: Terms, outlook: Outlook) -> Bool {
 
   if turn.is_undisturbed(terms, outlook) { return false }
   made = turn.ruling else return true
-  (met, is_followed) = (outlook.supposed else terms, outlook.is_followed)
-  choices = turn.choices(met, is_followed)
+  choices = turn.choices(terms, outlook)
   if made.choices is some(seen) and choices.any(it => not seen.has(it)) { return true }
-  made.problem != turn.entry.problem_on_replay(turn.found, met, is_followed)
-    or not choices.has(made.decision)
+  made.problem != turn.problem(terms, outlook) or not choices.has(made.decision)
 }

@@ -214,17 +214,12 @@ pub fn Policy.preview(self, draft: Draft) -> Preview? {
   prove identical(proposal.originals, @originals(draft))
   prove keeps_what_fits(notice, @history, replayed.history, draft.rulings, @originals(draft))
   prove every i, change in draft.changes {
-    (replayed.own[i].conflict is none) == change.fits(
-      replayed.history.versions[replayed.first_own + i],
-      is_followed: replayed.own[i].outlook.is_followed,
-    )
+    (replayed.own[i].conflict is none)
+      == replayed.own[i].outlook.allows(change, replayed.history.versions[replayed.first_own + i])
   }
 
   prove replayed.own.all(it => it.conflict is none) == every i, change in draft.changes {
-    change.fits(
-      replayed.history.versions[replayed.first_own + i],
-      is_followed: replayed.own[i].outlook.is_followed,
-    )
+    replayed.own[i].outlook.allows(change, replayed.history.versions[replayed.first_own + i])
   }
 
   prove own_place(notice, @history) == replayed.first_own

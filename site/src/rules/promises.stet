@@ -174,10 +174,11 @@ spec fn is_kept_or_raised(listed: Review, turn: Turn, after: History, at: Int) -
     return false
   }
 
-  if turn.is_undisturbed(after.versions[at], listed.outlook) {
+  terms = listed.outlook.judged_on(after.versions[at])
+  if turn.is_undisturbed(terms, listed.outlook) {
     listed.conflict is none and after.entries[at] == turn.entry
   } else {
-    listed.conflict is not none and is_raised_truly(listed, turn, after.versions[at])
+    listed.conflict is not none and is_raised_truly(listed, turn, terms)
   }
 }
 
@@ -199,10 +200,7 @@ pub spec fn is_in_order(
 
 pub spec fn fits_its_place(notice: Notice, own: [Review], before: History, after: History) -> Bool {
   every i, change in notice.changes {
-    change.fits(
-      after.versions[own_place(notice, before) + i],
-      is_followed: own[i].outlook.is_followed,
-    )
+    own[i].outlook.allows(change, after.versions[own_place(notice, before) + i])
   }
 }
 
@@ -217,8 +215,8 @@ spec fn has_each_ruling(
 
   every i, listed in notice.later {
     turn = turn_at(position_of(i, notice, before), before, rulings, originals)
-    listed.is_absorbed
-      or not needs_a_ruling(turn, after.versions[place_of(i, notice, before)], listed.outlook)
+    terms = listed.outlook.judged_on(after.versions[place_of(i, notice, before)])
+    listed.is_absorbed or not needs_a_ruling(turn, terms, listed.outlook)
   }
 }
 
@@ -314,9 +312,8 @@ pub proof fn replays_fairly(notice: Notice, replayed: Replay, before: History, p
 
   prove every i, listed in notice.later {
     turn = turn_at(position_of(i, notice, before), before, proposal.rulings, proposal.originals)
-    listed.is_open()
-      == (not listed.is_absorbed
-        and needs_a_ruling(turn, after.versions[place_of(i, notice, before)], listed.outlook))
+    terms = listed.outlook.judged_on(after.versions[place_of(i, notice, before)])
+    listed.is_open() == (not listed.is_absorbed and needs_a_ruling(turn, terms, listed.outlook))
   }
 
   prove every i, listed in notice.later {

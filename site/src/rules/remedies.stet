@@ -1,4 +1,5 @@
 // The ways to settle a change that no longer makes sense.
+import ./outlook { Outlook }
 import ./restoring { Original }
 import ./terms { Car, Change, Lapse, Terms, Vehicle }
 
@@ -23,9 +24,9 @@ pub fn remedies(
   change: Change,
   found: read Terms?,
   terms: Terms,
-  is_followed: Bool = false,
+  outlook: Outlook,
 ) -> List<Decision> {
-  spec is_lapse = change.problem_on_replay(found, terms, is_followed) is some(:lapse(_))
+  spec is_lapse = change.problem_on_replay(found, terms) is some(:lapse(_))
 
   // There's always a way out, and no way out is itself a conflict.
   claim result.has(:withdraw)
@@ -33,9 +34,7 @@ pub fn remedies(
   claim result.has(:confirm) == is_lapse
     and if is_lapse { change.fits(terms) and change.is_sound_on(terms) }
   claim every decision in result {
-    if decision is :rewrite(other) {
-      other.fits(terms, is_followed: is_followed) and other.is_sound_on(terms)
-    }
+    if decision is :rewrite(other) { outlook.allows(other, terms) and other.is_sound_on(terms) }
   }
 
   claim every decision in result {
@@ -63,14 +62,14 @@ pub fn remedies(
 
   claim if left.size >= 2 { result[0] is :split(_) }
 
-  if change.problem_on_replay(found, terms, is_followed) is some(:lapse(lapse)) {
+  if change.problem_on_replay(found, terms) is some(:lapse(lapse)) {
     return carry_overs(lapse) + [Decision.confirm, Decision.withdraw]
   }
 
   var offered = List<Decision>()
   if Parts.of(parts_left(change, terms)) is some(parts) { offered.push(:split(parts)) }
   for guess in guesses(change, terms) {
-    if guess.fits(terms, is_followed: is_followed) and guess.applied_to(terms) != terms {
+    if outlook.allows(guess, terms) and guess.applied_to(terms) != terms {
       offered.push(:rewrite(guess))
     }
   }

@@ -1,7 +1,11 @@
 import ./fixtures { ann, bo, civic, cy, driven, family, farm, fiat, flat, home, kia, opening, rav }
 
+fn offered(change: Change, terms: Terms = family) -> List<Decision> {
+  remedies(change, none, terms, Outlook {})
+}
+
 fn rewrites(change: Change, terms: Terms = family) -> List<Change> {
-  remedies(change, none, terms)
+  offered(change, terms: terms)
     .filter_map(it => if it is :rewrite(other) { some(other) } else { none })
 }
 
@@ -50,8 +54,8 @@ test "a change that finds something else in place can be made anyway" {
 
 test "a change of band is only offered for its own driver, and if it still changes something" {
   expect rewrites(:set_age("Bo", :adult, :senior)) == [:set_age("Bo", :young, :senior)]
-  expect remedies(:set_age("Bo", :adult, :young), none, family) == [:withdraw]
-  expect remedies(:set_age("Cy", :young, :senior), none, family) == [:withdraw]
+  expect offered(:set_age("Bo", :adult, :young)) == [:withdraw]
+  expect offered(:set_age("Cy", :young, :senior)) == [:withdraw]
 }
 
 test "a car that came earlier can still get the later amendment's cover and driver" {
@@ -62,8 +66,8 @@ test "a car that came earlier can still get the later amendment's cover and driv
 }
 
 test "a change that has already happened, or can't, can only be withdrawn" {
-  expect remedies(:add_driver(bo), none, family) == [:withdraw]
-  expect remedies(:move(farm, home), none, family) == [:withdraw]
-  expect remedies(:remove_driver("Cy", none), none, family) == [:withdraw]
-  expect remedies(:remove_vehicle(civic), none, opening) == [:withdraw]
+  expect offered(:add_driver(bo)) == [:withdraw]
+  expect offered(:move(farm, home)) == [:withdraw]
+  expect offered(:remove_driver("Cy", none)) == [:withdraw]
+  expect offered(:remove_vehicle(civic), terms: opening) == [:withdraw]
 }

@@ -200,10 +200,8 @@ pub spec fn is_replay_of(replayed: Replay, on_file: History, proposal: Proposal)
         day: proposal.day,
         written: proposal.changes[i],
       }
-        and (it.conflict is none) == proposal.changes[i].fits(
-          after.versions[first_own + i],
-          is_followed: it.outlook.is_followed,
-        )
+        and (it.conflict is none)
+          == it.outlook.allows(proposal.changes[i], after.versions[first_own + i])
         and (it.conflict is not none or after.entries[first_own + i] == it.entry)
     })
     and absorbs_only_parts(later)
@@ -244,10 +242,8 @@ pub fn replay(on_file: History, proposal: Proposal) -> Replay {
   prove every it in own { not it.is_absorbed and it.entry_count() == 1 }
   prove every i in 0..=own.size { entries_before(own, i) == i }
   prove every i, it in own {
-    (it.conflict is none) == proposal.changes[i].fits(
-      with_own.versions[first_own + i],
-      is_followed: it.outlook.is_followed,
-    )
+    (it.conflict is none)
+      == it.outlook.allows(proposal.changes[i], with_own.versions[first_own + i])
   } by {
     raises_a_misfit(it, Turn { entry: it.entry }, with_own.versions[first_own + i])
   }
@@ -309,8 +305,7 @@ proof fn raises_a_misfit(review: Review, turn: Turn, terms: Terms) {
     and turn.entry.decision is none
     and is_fair(review, turn, terms)
   require turn.found is none and turn.originals.is_empty()
-  claim (review.conflict is none)
-    == turn.entry.written.fits(terms, is_followed: review.outlook.is_followed)
+  claim (review.conflict is none) == review.outlook.allows(turn.entry.written, terms)
 }
 
 // Appending to a history doesn't disturb what has been played.

@@ -1,5 +1,6 @@
 import ./fixtures { ann, bo, civic, cy, driven, family, farm, fiat, flat, home, kia, opening, rav }
 import ./model { plain }
+import ./outlook { followed }
 import ./rates { yearly_rate }
 
 fn after(change: Change) -> Terms { change.applied_to(family) }
@@ -155,7 +156,7 @@ test "a change fits just when the model says so, and leaves its terms and its ra
   for pick in picks {
     for change in changes {
       expected = plain(terms).after(change)
-      expect change.fits(terms, is_followed: true) == (expected is not none)
+      expect followed.allows(change, terms) == (expected is not none)
       expect change.fits(terms) == (expected is some(it) and not it.vehicles.is_empty())
       expect plain(change.applied_to(terms)) == (expected else plain(terms))
     }

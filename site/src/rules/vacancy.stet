@@ -1,7 +1,21 @@
-// An amendment may take off the only vehicle, so long as it goes on to add one. Whether it does
-// depends on the decisions about its further changes, so those are tried out first.
-import ./judging { Turn, alters_only_its_own, is_raised_truly, is_ruled_by, judge, needs_a_ruling }
-import ./outlook { Outlook }
+// The rule for the only vehicle: an amendment may take it off, so long as it goes on to add one.
+//
+// Say that September removes the Civic and then adds a Kia for Daniel, and that a backdated change
+// has left the Civic as the only vehicle.
+//
+// 1. If the Kia's addition takes effect, the Civic's removal is *followed*, and is made. That
+//    depends on a decision that's further on, so `look_ahead` tries the addition out first.
+// 2. If it doesn't, as when Daniel has gone, the removal is *held back*, and the Civic stays.
+// 3. The Civic may then have the plate that the Kia needs. That isn't what the administrator has to
+//    settle, so `review_turn` judges the Kia on the terms that it's *supposed* to meet, without it.
+// 4. That review only stands if it leaves the Kia *stranded*, with no effect. Otherwise it's judged
+//    again on the real terms, so that nothing takes effect on terms that it wasn't judged on.
+// 5. While the Kia's conflict is open, the Civic's removal is *waiting*. The page doesn't ask about
+//    it, since finding the Kia a driver would make it followed after all.
+//
+// The first three are kept in each review's Outlook, and the last two are worked out from reviews.
+import ./judging { Turn, alters_only_its_own, is_judged_fairly, judge }
+import ./outlook { Outlook, followed }
 import ./review { Review }
 import ./terms { Change, Terms }
 
@@ -33,7 +47,7 @@ pub fn look_ahead(turns: [Turn], i: Int, terms: Terms, edit supposed: Map<Int, T
     if not turns[next].entry.shares_amendment(turn.entry) { break }
     met.push(vacant)
     vacant = leaves(turns[next], vacant) else break
-    if vacant.has_a_vehicle() { return Outlook { is_followed: true } }
+    if vacant.has_a_vehicle() { return followed }
   }
 
   if not is_held_back(turn, terms) { return Outlook {} }
@@ -54,33 +68,23 @@ fn leaves(turn: Turn, vacant: Terms) -> Terms? {
   made.applied_to(vacant)
 }
 
-// There's a vehicle, or these turns will add one before this amendment ends.
-pub spec fn gets_a_vehicle(amendment: Int, day: Int, turns: [Turn], terms: Terms) -> Bool {
-  if terms.has_a_vehicle() { return true }
-  next = turns.first() else return false
-  if (next.entry.amendment, next.entry.day) != (amendment, day) { return false }
-  left = leaves(next, terms) else return false
-  gets_a_vehicle(amendment, day, turns[1..], left)
-}
-
 // It would take the only vehicle, as it stands or if it's restored, and the administrator hasn't
 // chosen otherwise. That's by restoring another change in its place, or by not restoring this.
 fn is_held_back(turn: Turn, terms: Terms) -> Bool {
   if turn.entry.effect() is some(change) and takes_the_last(change, terms) {
-    return review_turn(turn, terms, Outlook {}).conflict?.decision is not some(:restore(_))
+    return judge(turn, terms, Outlook {}).conflict?.decision is not some(:restore(_))
   }
 
   turn.originals.any(it => takes_the_last(it.change, terms))
-    and review_turn(turn, terms, Outlook { is_followed: true }).conflict?.decision is none
-      | some(:restore(_))
+    and judge(turn, terms, followed).conflict?.decision is none | some(:restore(_))
 }
 
 fn takes_the_last(change: Change, terms: Terms) -> Bool {
   change.problem(terms) is some(:last_car(_))
 }
 
-// The review is on the terms that the entry is supposed to meet if it's stranded, and else on
-// these.
+// Judges the entry on the terms that it's supposed to meet if that leaves it stranded, and
+// otherwise on these, which it really meets.
 pub fn review_turn(turn: Turn, terms: Terms, outlook: Outlook) -> Review {
   spec made = result.outcome(0)
   claim result.entry == turn.entry and not result.is_absorbed and made.is_possible(terms)
@@ -107,33 +111,47 @@ pub fn review_turn(turn: Turn, terms: Terms, outlook: Outlook) -> Review {
 // It could add a vehicle, but it has no effect, and it couldn't have stayed in force on these
 // terms.
 pub fn is_stranded(review: Review, terms: Terms) -> Bool {
-  (review.may_add_a_vehicle()
-      or review.entry.effect() is some(:add_vehicle(_) | :replace_vehicle(_, _)))
+  change = review.entry.effect()
+  (review.may_add_a_vehicle() or change is some(:add_vehicle(_) | :replace_vehicle(_, _)))
     and not review.is_absorbed
     and review.outcome(0).effect() is none
-    and not (review.entry.effect() is some(change) and change.fits(terms))
+    and not (change is some(it) and it.fits(terms))
 }
 
-// An entry is raised just when it no longer makes sense or can be restored, and settled just when
-// it has a valid ruling.
-pub spec fn is_fair(review: Review, turn: Turn, terms: Terms) -> Bool {
+// The open conflict at `i` may yet go away, by a decision on a further change of its amendment.
+pub fn is_waiting(reviews: [Review], i: Int) -> Bool {
+  asked = reviews[i]
+  if not asked.is_open() or asked.may_be_restored() { return false }
+  (asked.outlook.is_held_back or drives_what_is_held_back(asked, reviews[..i]))
+    and reviews[i + 1..].any(it => it.entry.shares_amendment(asked.entry) and may_bring_one(it))
+}
+
+// It removes a driver who still has a vehicle, and that's the one that its amendment would have
+// taken off by now.
+fn drives_what_is_held_back(asked: Review, earlier: [Review]) -> Bool {
+  asked.conflict?.problem is some(:still_drives(_, _))
+    and earlier.any(it => it.entry.shares_amendment(asked.entry) and it.outlook.is_held_back)
+}
+
+// It's undecided, and may add a vehicle, or restore a driver for one.
+fn may_bring_one(review: Review) -> Bool {
+  review.is_open() and (review.may_add_a_vehicle() or review.may_be_restored())
+}
+
+// There's a vehicle, or these turns will add one before this amendment ends.
+pub spec fn gets_a_vehicle(amendment: Int, day: Int, turns: [Turn], terms: Terms) -> Bool {
+  if terms.has_a_vehicle() { return true }
+  next = turns.first() else return false
+  if (next.entry.amendment, next.entry.day) != (amendment, day) { return false }
+  left = leaves(next, terms) else return false
+  gets_a_vehicle(amendment, day, turns[1..], left)
+}
+
+// The entry was judged fairly, and on the terms that it `met` unless it's stranded.
+pub spec fn is_fair(review: Review, turn: Turn, met: Terms) -> Bool {
   opaque
 
-  (review.conflict is none) == turn.is_undisturbed(terms, review.outlook)
-    and (review.outlook.supposed is none
-      or (is_stranded(review, terms) and not review.outlook.is_followed))
-    and is_ruled_by(review, turn.ruling)
-    and is_raised_truly(review, turn, terms)
-    and review.is_open() == needs_a_ruling(turn, terms, review.outlook)
-}
-
-// The later entry at `i` is a removal that's held back, or is of that vehicle's driver, so it may
-// fit after all. It waits while its amendment may yet add a vehicle, or restore a driver for one.
-pub fn is_waiting(later: [Review], i: Int) -> Bool {
-  asked = later[i]
-  if not asked.is_open() or asked.may_be_restored() { return false }
-  from = if asked.conflict?.problem is some(:still_drives(_, _)) { 0 } else { i }
-  rest = later[i + 1..].filter(it => it.entry.shares_amendment(asked.entry) and it.is_open())
-  later[from..i + 1].any(it => it.entry.shares_amendment(asked.entry) and it.outlook.is_held_back)
-    and rest.any(it => it.may_add_a_vehicle() or it.may_be_restored())
+  outlook = review.outlook
+  is_judged_fairly(review, turn, outlook.judged_on(met))
+    and (outlook.supposed is none or (is_stranded(review, met) and not outlook.is_followed))
 }
