@@ -4,7 +4,7 @@ import json { Json }
 import unicode
 import ./spelling
 
-part change
+part change, change_specs, fitting
 
 pub table Body | label: Str {
   compact      | "Compact"
