@@ -77,9 +77,8 @@ pub fn Turn.choices(self, terms: Terms, outlook: Outlook) -> List<Decision> {
 pub fn judge(turn: Turn, terms: Terms, outlook: Outlook) -> Review {
   claim result.entry == turn.entry and not result.is_absorbed and result.outlook == outlook
   claim is_judged_fairly(result, turn, terms)
-  claim if result.outcome(0).effect() is some(change) {
-    outlook.allows(change, terms) and change.is_sound_on(terms)
-  }
+  claim if result.outcome(0).effect() is some(change) { outlook.allows(change, terms) }
+  claim if result.outcome(0).effect() is some(change) { change.is_sound_on(terms) }
 
   entry = turn.entry
   choices = turn.choices(terms, outlook)

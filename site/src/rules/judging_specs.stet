@@ -5,6 +5,7 @@ part of judging
 // it has a valid ruling.
 pub spec fn is_judged_fairly(review: Review, turn: Turn, terms: Terms) -> Bool {
   (review.conflict is none) == turn.is_undisturbed(terms, review.outlook)
+    and (review.conflict is not none or turn.ends_nothing_backdated(terms))
     and is_ruled_by(review, turn.ruling)
     and is_raised_truly(review, turn, terms)
     and review.is_open() == needs_a_ruling(turn, terms, review.outlook)
@@ -13,6 +14,13 @@ pub spec fn is_judged_fairly(review: Review, turn: Turn, terms: Terms) -> Bool {
 // It still fits, and there's no way to restore it.
 pub spec fn Turn.is_undisturbed(self, terms: Terms, outlook: Outlook) -> Bool {
   @problem(terms, outlook) is none and not @originals.any(it => outlook.allows(it.change, terms))
+}
+
+// If it's a replacement on file, it ends no cover or main driver that has been backdated.
+pub spec fn Turn.ends_nothing_backdated(self, terms: Terms) -> Bool {
+  change = @entry.effect() else return true
+  on_file = @found else return true
+  change.ends_nothing_backdated(on_file, terms)
 }
 
 // A conflict only has a decision if the administrator made that one, about that very problem, and

@@ -6,7 +6,8 @@ import ./judging {
 }
 import ./notice { Notice }
 import ./places { Places, places_for }
-import ./replay { Proposal, Replay, absorbs_only_parts, is_played, is_replay_of, turn_at }
+import ./playing { absorbs_only_parts, is_played }
+import ./replay { Proposal, Replay, is_replay_of, turn_at }
 import ./restoring { Originals }
 import ./review { Review, Ruling, entries_before }
 import ./stretches { is_true_to, tiles }
@@ -352,6 +353,20 @@ pub proof fn settles_everything(
       proposal.rulings.get(position_of(i, notice, before)),
     )
   }
+
+  prove every i, listed in notice.later {
+    position = position_of(i, notice, before)
+    at = place_of(i, notice, before)
+    if before.entries[position].effect() is some(change)
+        and listed.conflict?.decision is none
+        and not listed.is_absorbed {
+      change.ends_nothing_backdated(before.versions[position], after.versions[at])
+    }
+  } by {
+    spec turn =
+      turn_at(position_of(i, notice, before), before, proposal.rulings, proposal.originals)
+    keeps_no_lapse(listed, turn, after, place_of(i, notice, before))
+  }
 }
 
 pub proof fn spares_the_past(
@@ -378,6 +393,13 @@ pub proof fn spares_the_past(
 proof fn keeps_or_raises(listed: Review, turn: Turn, after: History, at: Int) {
   require is_played(listed, turn, after, at)
   claim listed.is_absorbed or is_kept_or_raised(listed, turn, after, at)
+}
+
+proof fn keeps_no_lapse(listed: Review, turn: Turn, after: History, at: Int) {
+  require is_played(listed, turn, after, at)
+  claim listed.is_absorbed
+    or listed.conflict is not none
+    or turn.ends_nothing_backdated(after.versions[at])
 }
 
 proof fn accounts_for(listed: Review, entries: [Entry], at: Int, ruling: Ruling?) {
