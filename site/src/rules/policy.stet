@@ -7,10 +7,11 @@ import ./history { History }
 import ./notice { Notice, Undone }
 import ./places { places_for }
 import ./promises {
-  takes_off_just_that, adds_nobody_twice, alters_nothing_unseen, charges_add_up, drops_nothing,
-  ends_nothing_unseen, is_always_insuring, is_in_order, is_priced_right, keeps_days_before,
-  keeps_vehicles_apart, keeps_what_fits, leaves_the_past_paid, makes_its_changes, past_stays_paid,
-  own_place, fits_its_place, replays_fairly, settles_everything, spares_the_past,
+  adds_nobody_twice, alters_nothing_unseen, charges_add_up, drops_nothing, ends_nothing_unseen,
+  fits_its_place, is_always_insuring, is_in_order, is_priced_right, keeps_days_before,
+  keeps_vehicles_apart, keeps_what_fits, leaves_the_past_paid, makes_its_changes, own_place,
+  past_stays_paid, records, replays_fairly, settles_everything, spares_the_past,
+  takes_off_just_that,
 }
 import ./rates { YearLength }
 import ./replay { Proposal, Replay, replay }
@@ -19,7 +20,7 @@ import ./review { Ruling }
 import ./stretches
 import ./terms { Change, Terms }
 
-part upgrade
+part policy_specs, upgrade
 
 // What's on the change form. `rulings` are as in a Proposal, and `undoes` is the number of the
 // notice that it puts right.
@@ -132,46 +133,14 @@ fn Policy.originals(self, draft: Draft) -> Originals {
   restoring.originals(@history, @notices, draft.undoes)
 }
 
+// What issuing the draft would do, though it may still have conflicts. That's none if its date
+// isn't in the year, or if it's to put right a notice that can't be.
 pub fn Policy.preview(self, draft: Draft) -> Preview? {
   claim (result is none)
     == (@day_of(draft.effective) is none
       or (draft.undoes is some(number) and @to_undo(number) is none))
-  claim if result is some(it) {
-    (notice, after) = (it.notice, it.replay.history)
-    notice.amendment == @notices.size + 1
-      and (notice.changes, notice.reported) == (draft.changes, draft.reported)
-      and notice.reason == draft.reason.trim()
-      and notice.undone?.amendment == draft.undoes
-      and (if notice.is_reversal() { notice.undone?.day } else { @day_of(draft.effective) })
-        == notice.day
-      and 0 <= notice.effective_day() < @history.length
-      and after.versions[0] == @history.versions[0]
-      and after.latest().has_a_vehicle()
-  }
-
-  claim if result is some(it) {
-    (notice, after) = (it.notice, it.replay.history)
-    takes_off_just_that(notice, @history)
-      and keeps_days_before(notice.effective_day(), @history, after)
-      and is_priced_right(notice, @history, after)
-      and charges_add_up(notice)
-      and keeps_what_fits(notice, @history, after, draft.rulings, @originals(draft))
-      and alters_nothing_unseen(notice, @history, after)
-      and adds_nobody_twice(notice, @history, after)
-      and it.is_ready()
-        == is_in_order(notice, it.replay.own, @history, after, draft.rulings, @originals(draft))
-  }
-
-  claim if result is some(it) and it.replay.is_settled() {
-    (notice, after) = (it.notice, it.replay.history)
-    makes_its_changes(notice, @history, after)
-      and drops_nothing(notice, @history, after, draft.rulings)
-      and ends_nothing_unseen(notice, @history, after)
-  }
-
-  claim if result is some(it) and is_filed(@history.entries, @notices) {
-    charges_none_after_it(it.notice) and (follows_on(it.notice, @notices) or not draft.is_begun())
-  }
+  claim if result is some(it) { follows_the_form(it, self, draft) }
+  claim if result is some(it) { keeps_its_promises(it, self, draft, @originals(draft)) }
 
   form_day = try @day_of(draft.effective)
   undone: Undone? = if draft.undoes is some(number) { try @to_undo(number) } else { none }
@@ -203,48 +172,16 @@ pub fn Policy.preview(self, draft: Draft) -> Preview? {
     undone,
   }
 
-  prove if is_filed(@history.entries, @notices) { charges_none_after_it(notice) } by {
-    prove every it in @history.entries { 1 <= it.amendment <= amendment }
-    prove every it in replayed.history.entries { 1 <= it.amendment <= amendment }
-  }
-
-  prove takes_off_just_that(notice, @history)
-  proof spares_the_past(notice, replayed, @history, proposal)
-  proof replays_fairly(notice, replayed, @history, proposal)
-  prove identical(proposal.originals, @originals(draft))
-  prove keeps_what_fits(notice, @history, replayed.history, draft.rulings, @originals(draft))
-  prove every i, change in draft.changes {
-    (replayed.own[i].conflict is none)
-      == replayed.own[i].outlook.allows(change, replayed.history.versions[replayed.first_own + i])
-  }
-
-  prove replayed.own.all(it => it.conflict is none) == every i, change in draft.changes {
-    replayed.own[i].outlook.allows(change, replayed.history.versions[replayed.first_own + i])
-  }
-
-  prove own_place(notice, @history) == replayed.first_own
-  prove replayed.own.all(it => it.conflict is none)
-    == fits_its_place(notice, replayed.own, @history, replayed.history)
-  prove (notice.is_worth_issuing() and replayed.is_settled()) == is_in_order(
-    notice,
-    replayed.own,
-    @history,
-    replayed.history,
-    draft.rulings,
-    @originals(draft),
-  )
-  prove if replayed.is_settled() {
-    makes_its_changes(notice, @history, replayed.history)
-      and drops_nothing(notice, @history, replayed.history, draft.rulings)
-      and ends_nothing_unseen(notice, @history, replayed.history)
-  } by {
-    settles_everything(notice, replayed, @history, proposal)
-  }
-
+  // A reversal ignores the form's date, but the form still shows the terms on that date. A change
+  // to those would make it a correction that goes last on that day.
   start = if day == form_day { replayed.first_own } else { replayed.history.count_by(form_day) }
-  Preview { replay: replayed, notice, day: form_day, start }
+  previewed = Preview { replay: replayed, notice, day: form_day, start }
+  proof previews_truly(previewed, self, draft, proposal)
+  previewed
 }
 
+// Puts the draft's notice on file and its changes in force, just as they were previewed. If it
+// isn't ready, this fails and changes nothing.
 pub fn Policy.issue(edit self, draft: Draft) -> ignorable Notice {
   spec before = old @history
   claim succeeds == ((old self).preview(draft) is some(it) and it.is_ready())
@@ -253,6 +190,7 @@ pub fn Policy.issue(edit self, draft: Draft) -> ignorable Notice {
     (old self).preview(draft) is some(it) and result == it.notice and @history == it.replay.history
   }
 
+  // The notice is the next on file, and says what the form did.
   claim if succeeds { @notices == old @notices + [result] }
   claim if succeeds {
     if result.is_reversal() {
@@ -274,17 +212,21 @@ pub fn Policy.issue(edit self, draft: Draft) -> ignorable Notice {
     result.reported == draft.reported and result.reason == draft.reason.trim()
   }
 
+  // The past is left alone, and each later change is kept or decided.
   claim if succeeds { keeps_days_before(result.effective_day(), before, @history) }
   claim if succeeds { drops_nothing(result, before, @history, draft.rulings) }
   claim if succeeds {
     keeps_what_fits(result, before, @history, draft.rulings, (old self).originals(draft))
   }
 
+  // The terms make sense on every day, and nothing in them changes unseen.
   claim is_always_insuring(@history)
   claim if succeeds { keeps_vehicles_apart(@history) }
   claim if succeeds { adds_nobody_twice(result, before, @history) }
   claim if succeeds { alters_nothing_unseen(result, before, @history) }
   claim if succeeds { ends_nothing_unseen(result, before, @history) }
+
+  // The figures are right to the cent.
   claim if succeeds { is_priced_right(result, before, @history) }
   claim if succeeds { result.adjustment() == @history.premium() - before.premium() }
   claim if succeeds { charges_add_up(result) }
@@ -293,20 +235,11 @@ pub fn Policy.issue(edit self, draft: Draft) -> ignorable Notice {
   previewed = @preview(draft) else fail NotReady {}
   if not previewed.is_ready() { fail NotReady {} }
 
-  // These repeat what `preview` claims, so that the prover doesn't go looking in its body.
-  spec after = previewed.replay.history
-  prove previewed.replay.is_settled() and draft.is_begun()
-  prove makes_its_changes(previewed.notice, @history, after)
-  prove drops_nothing(previewed.notice, @history, after, draft.rulings)
-  prove keeps_what_fits(previewed.notice, @history, after, draft.rulings, @originals(draft))
-  prove adds_nobody_twice(previewed.notice, @history, after)
-  prove alters_nothing_unseen(previewed.notice, @history, after)
-  prove ends_nothing_unseen(previewed.notice, @history, after)
-  proof past_stays_paid(previewed.notice, @history, previewed.replay.history)
-  prove if is_filed(@history.entries, @notices) {
-    is_filed(previewed.replay.history.entries, @notices + [previewed.notice])
-  } by {
-    stays_filed(@notices, previewed.notice, @history, previewed.replay.history, draft.rulings)
+  // The other promises are the preview's own.
+  spec (notice, after) = (previewed.notice, previewed.replay.history)
+  proof past_stays_paid(notice, @history, after)
+  proof if is_filed(@history.entries, @notices) {
+    stays_filed(@notices, notice, @history, after, draft.rulings)
   }
 
   @history = previewed.replay.history
