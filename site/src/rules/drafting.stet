@@ -3,19 +3,20 @@
 import ./outlook { followed }
 import ./terms { Age, Change, Driver, Terms, Vehicle }
 
-// The terms after all of these changes, or none if one of them doesn't fit or no vehicle is left.
-pub fn outcome(start: Terms, changes: [Change]) -> Terms? {
-  var terms = copy start
-  for change in changes {
-    if not followed.allows(change, terms) { return none }
-    terms = change.applied_to(terms)
+// Puts a change on the form, whose changes begin from the terms at `start`.
+//
+// Most changes are only folded if that's seen to have the same outcome, and there's no outcome
+// while one of the form's changes doesn't fit its date. No other change depends on a band, so that
+// can be folded even then.
+pub fn with_change(start: Terms, changes: [Change], change: Change) -> List<Change> {
+  match change {
+    :set_age(name, from, to) => with_age(start, changes, name, from, to)
+    else => with_same_outcome(start, changes, change)
   }
-
-  if terms.has_a_vehicle() { terms } else { none }
 }
 
 // Adds a change to the list, or folds it into an earlier one where that has the same outcome.
-pub fn with_change(start: Terms, changes: [Change], change: Change) -> List<Change> {
+fn with_same_outcome(start: Terms, changes: [Change], change: Change) -> List<Change> {
   claim outcome(start, result) == outcome(start, changes + [change])
 
   var longhand: List<Change> = changes
@@ -30,6 +31,17 @@ pub fn with_change(start: Terms, changes: [Change], change: Change) -> List<Chan
   }
 
   longhand
+}
+
+// The terms after all of these changes, or none if one of them doesn't fit or no vehicle is left.
+fn outcome(start: Terms, changes: [Change]) -> Terms? {
+  var terms = copy start
+  for change in changes {
+    if not followed.allows(change, terms) { return none }
+    terms = change.applied_to(terms)
+  }
+
+  if terms.has_a_vehicle() { terms } else { none }
 }
 
 // What the two might come to together. This is only a guess, which the caller checks.
@@ -50,8 +62,8 @@ fn folded(earlier: Change, later: Change) -> List<Change>? {
 }
 
 // Picks a driver's band, by altering the last change that gives them one, if there is such a
-// change. No other change depends on a band, so this works even while some don't fit the date.
-pub fn with_age(start: Terms, changes: [Change], name: Text, from: Age, to: Age) -> List<Change> {
+// change.
+fn with_age(start: Terms, changes: [Change], name: Text, from: Age, to: Age) -> List<Change> {
   var picked = changes + [Change.set_age(name, from, to)], terms = copy start
   for at, earlier in changes {
     if repicked(earlier, terms, name, to) is some(instead) {

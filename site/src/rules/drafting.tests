@@ -46,7 +46,8 @@ fn shown(changes: [Change]) -> Terms {
 }
 
 fn picking(changes: List<Change>, name: Text, to: Age) -> List<Change> {
-  with_age(opening, changes, name, shown(changes).age_of(name) else panic("they're listed"), to)
+  from = shown(changes).age_of(name) else panic("they're listed")
+  with_change(opening, changes, :set_age(name, from, to))
 }
 
 const ann_is_senior = Change.set_age("Ann", :adult, :senior)

@@ -28,11 +28,7 @@ pub fn Folder.new(policy: Policy, draft: Draft = Draft {}, request: Request? = n
 
 pub fn Folder.add_change(edit self, change: Change) {
   previewed = @policy.preview(@draft) else return
-  start = previewed.terms_at(0)
-  @draft.changes = match change {
-    :set_age(name, from, to) => drafting.with_age(start, @draft.changes, name, from, to)
-    else => drafting.with_change(start, @draft.changes, change)
-  }
+  @draft.changes = drafting.with_change(previewed.terms_at(0), @draft.changes, change)
 }
 
 // The terms in which to look up the spelling of what's typed on the form, including those between
