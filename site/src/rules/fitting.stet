@@ -5,7 +5,7 @@
 // - `problem_on_replay` is for a change on file that meets other terms than it first did.
 //
 // The last two refuse to take the only vehicle. Where the amendment may go on to add another, ask
-// through its Outlook, which can excuse that.
+// through its Outlook, which can excuse that. `is_sound_on` is only for claims.
 part of terms
 
 pub fn Change.fits(self, terms: Terms) -> Bool {

@@ -1,5 +1,6 @@
-// Plates and names identify cars and people, so what's typed is brought to one spelling. Otherwise
-// a replay wouldn't see that "leo alvarez" in May is the "Leo Alvarez" who was added in July.
+// Plates and names identify cars and people, so what's typed is brought to one spelling. That's
+// because a change finds its plate or its driver letter for letter. Only a driver's addition goes
+// by `name_key`, so that nobody is listed twice.
 import unicode
 import ./terms { Address, Car, Driver, Terms }
 

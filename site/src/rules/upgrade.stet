@@ -37,6 +37,9 @@ fn as_charged(saved: SavedHistory) -> History? {
 // that was being made to another car than it names.
 pub fn later_as_charged(notice: Notice) -> List<Entry> {
   var entries = notice.later.map(it => it.entry)
+
+  // Version 1 couldn't put a notice right, so such a notice needs no mending. Nor would the terms
+  // below be those that its later entries found, since it replays around what it takes off.
   if notice.undone is not none { return entries }
 
   stretch = notice.stretches.first_where(it => notice.day < it.until)
