@@ -43,15 +43,13 @@ spec fn is_in_place(group: Group, replayed: Replay) -> Bool {
 
 // Where among the later entries are the conflicts that the administrator has to settle now.
 pub fn to_settle(replayed: Replay) -> List<Int> {
-  List
-    .filled_by(replayed.later.size, i => i)
-    .filter(i => replayed.later[i].is_open() and not is_waiting(replayed.later, i))
+  later = replayed.later
+  List.filled_by(later.size, i => i).filter(i => later[i].is_open() and not is_waiting(later, i))
 }
 
 // The terms that the later entry at `i` meets when its turn comes.
 pub fn terms_met_by(replayed: Replay, i: Int) -> read Terms {
   own_count = if i < replayed.places.passed() { 0 } else { replayed.own.size }
-  replayed.history.versions[
-    replayed.places.first() + own_count + replayed.later[..i].sum(it => it.entry_count())
-  ]
+  later_count = replayed.later[..i].sum(it => it.entry_count())
+  replayed.history.versions[replayed.places.first() + own_count + later_count]
 }

@@ -18,6 +18,8 @@ pub fn Outlook.excuses(self, problem: Problem?) -> Bool {
 // The change fits these terms, or its one problem is excused.
 pub fn Outlook.allows(self, change: Change, terms: Terms) -> Bool {
   claim if result { change.is_sound_on(terms) }
+  claim if change.fits(terms) { result }
+  claim if result and not change.fits(terms) { @is_followed and change is :remove_vehicle(_) }
 
   problem = change.problem(terms)
   problem is none or @excuses(problem)
