@@ -40,10 +40,6 @@ pub fn play(edit history: History, turns: [Turn]) -> List<Review> {
       is_played(it, turns[k], history, start + entries_before(reviews, k))
     }
 
-    invariant every k in start..history.entries.size {
-      history.entries[k].adds_no_namesake(history.versions[k])
-    }
-
     invariant history.latest().has_a_vehicle()
       or history.entries.last() is some(last)
         and gets_a_vehicle(last.amendment, last.day, turns[i..], history.latest())

@@ -118,38 +118,16 @@ proof fn joins_the_runs(
     is_played(it, turn, history, first + own_count + entries_before(later, i))
   }
 
-  prove every i in 0..=ahead.size { entries_before(later, i) == entries_before(ahead, i) }
+  // Those behind are counted on from the end of those ahead.
   prove every i in 0..=behind.size {
     entries_before(later, ahead.size + i)
       == entries_before(ahead, ahead.size) + entries_before(behind, i)
   }
 
+  // Those ahead were played into a shorter history, which has only been appended to since.
   prove every i, it in ahead {
     is_played(it, turns[i], history, first + entries_before(later, i))
   } by {
     stays_played(it, turns[i], with_ahead, history, first + entries_before(ahead, i))
-  }
-
-  prove every i in ahead.size..later.size {
-    is_played(later[i], turns[i], history, first + proposal.changes.size + entries_before(later, i))
-  } by {
-    spec n = i - ahead.size
-    prove is_played(behind[n], turns[i], history, after_own + entries_before(behind, n))
-    prove entries_before(later, i) == entries_before(ahead, ahead.size) + entries_before(behind, n)
-  }
-
-  prove every i, it in later {
-    own_count = if i < passed { 0 } else { proposal.changes.size }
-    turn = turn_at(places.position(i), on_file, proposal.rulings, proposal.originals)
-    is_played(it, turn, history, first + own_count + entries_before(later, i))
-  } by {
-    spec own_count = if i < passed { 0 } else { proposal.changes.size }
-    prove identical(
-      turns[i],
-      turn_at(places.position(i), on_file, proposal.rulings, proposal.originals),
-    )
-    prove is_played(it, turns[i], history, first + own_count + entries_before(later, i)) by {
-      cases i < ahead.size
-    }
   }
 }

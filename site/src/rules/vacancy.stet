@@ -40,7 +40,6 @@ pub fn look_ahead(turns: [Turn], i: Int, terms: Terms, edit supposed: Map<Int, T
   spec (amendment, day) = (turn.entry.amendment, turn.entry.day)
   var met = List<Terms>(), vacant = terms.without_vehicles()
   for next in i + 1..turns.size {
-    invariant not vacant.has_a_vehicle()
     invariant gets_a_vehicle(amendment, day, turns[next..], vacant)
       == gets_a_vehicle(amendment, day, turns[i + 1..], terms.without_vehicles())
 
